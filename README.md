@@ -1,0 +1,3 @@
+# reconciler
+
+Keeps the declared number of each service's copies running across several hosts.

@@ -1,0 +1,91 @@
+// What the team has written down: the hosts, and the services that should run on them.
+import json { Json }
+import settings
+import system
+import time
+import web
+
+pub type Name = Text where is_name(it), "has to be made of letters, digits, '-', '_' and '.'"
+
+// The upper limit, four petabytes, keeps a host's total far from overflowing.
+pub type Megabytes = Int where 1 <= it <= 4_000_000_000
+
+pub data Service is Json { name: Name, copies: Size, memory_mb: Megabytes }
+
+pub data DeclaredHost { name: Name, memory_mb: Megabytes, is_in_repair: Bool = false }
+
+// `agents` has the address of each host's agent, by the host's name.
+pub data Declaration {
+  hosts: List<DeclaredHost>,
+  agents: Map<Text, web.Site>,
+  services: List<Service>,
+  grace: Duration,
+  interval: Duration,
+  timeout: Duration,
+}
+
+// Neither list has a default, so that a file that has lost one can't stop every copy.
+pub data File is Json {
+  hosts: List<HostEntry>,
+  services: List<Service>,
+  grace_seconds: time.Seconds = 60s,
+  interval_seconds: time.Seconds = 10s,
+  timeout_seconds: time.Seconds = 5s,
+}
+
+pub data HostEntry { name: Name, agent: system.Setting, memory_mb: Megabytes, repair: Bool = false }
+
+pub data Mistake { message: Text }
+
+fn is_name(text: Str) -> Bool {
+  not text.is_empty()
+    and text.bytes.all(byte => byte.is_letter() or byte.is_digit() or byte is '-' | '_' | '.')
+}
+
+pub fn Declaration.from_file(file: File) -> Declaration {
+  check_unique("host", file.hosts.map(host => copy host.name))
+  check_unique("service", file.services.map(service => copy service.name))
+  if file.grace_seconds < 0s { fail Mistake { message: "grace_seconds can't be negative" } }
+  if file.interval_seconds <= 0s {
+    fail Mistake { message: "interval_seconds has to be above 0" }
+  }
+
+  if file.timeout_seconds <= 0s {
+    fail Mistake { message: "timeout_seconds has to be above 0" }
+  }
+
+  var hosts = List<DeclaredHost>(), agents = Map<Text, web.Site>()
+  for host in file.hosts {
+    hosts.push(DeclaredHost {
+      name: host.name,
+      memory_mb: host.memory_mb,
+      is_in_repair: host.repair,
+    })
+
+    agents[host.name] = agent_site(host)
+  }
+
+  Declaration {
+    hosts,
+    agents,
+    services: file.services,
+    grace: file.grace_seconds,
+    interval: file.interval_seconds,
+    timeout: file.timeout_seconds,
+  }
+}
+
+fn check_unique(kind: Str, names: [Text]) {
+  var seen = Set<Text>()
+  for name in names {
+    if not seen.add(name) {
+      fail Mistake { message: "the {kind} {name} is declared twice" }
+    }
+  }
+}
+
+fn agent_site(host: HostEntry) -> web.Site {
+  mistake = Mistake { message: "the agent of {host.name} isn't an http:// or https:// address" }
+  url = settings.parse_url(host.agent) else fail mistake
+  web.site(url) catch _ { fail mistake }
+}
