@@ -1,0 +1,23 @@
+const declared = DeclaredHost { name: "a", memory_mb: 1000 }
+
+fn web(id: Str, state: State) -> Replica { Replica { id, service: "web", memory_mb: 300, state } }
+
+fn Host.misses(self, second: Int) -> Host {
+  @after_silence(declared, "timed out", Moment.from_seconds(second), 60s)
+}
+
+test "a host is lost after a whole grace period of silence, and its copies are remembered" {
+  host = Host(declared).after_report(declared, [web("1", :running)]).misses(1000)
+  expect host.misses(1059).contact is :silent(_)
+  expect host.misses(1059).misses(1060).contact is :lost(_)
+  expect host.misses(1060).replicas == [web("1", :running)]
+}
+
+test "one answer starts the grace period again" {
+  host = Host(declared).misses(1000).after_report(declared, []).misses(1059)
+  expect host.misses(1118).contact is :silent(_)
+}
+
+test "a clock that's set back doesn't put off the end of the grace period for long" {
+  expect Host(declared).misses(1_000_000).misses(1000).misses(1060).contact is :lost(_)
+}
