@@ -1,11 +1,18 @@
 // What's known about one host: whether it answers, and which copies it holds.
-import ./declaration { DeclaredHost, Megabytes }
+import ./declaration { DeclaredHost, Megabytes, Service }
 
 // The two `_sent` states are pending: the order may or may not have been carried out.
 pub type State = start_sent | starting | running | stop_sent | stopping
 
 // One copy of a service.
 pub data Replica { id: Text, service: Text, memory_mb: Megabytes, state: State }
+
+pub fn Replica.is_live(self) -> Bool { @state is :start_sent | :starting | :running }
+
+// Whether it's a copy of the service as that's declared now. One of an earlier size isn't.
+pub fn Replica.is_current(self, service: Service) -> Bool {
+  @memory_mb == service.memory_mb and @service == service.name
+}
 
 // A silent host becomes lost when its grace period is over.
 pub type Contact = answering | silent(Silence) | lost(Silence)
@@ -18,6 +25,14 @@ pub type Host {
   pub readonly contact: Contact,
   pub readonly replicas: List<Replica>,
 }
+  // Once a start is to be sent, all that's confirmed or pending fits in the declared memory.
+  claim if @contact is :answering and @replicas.any(replica => replica.state is :start_sent) {
+    @replicas.sum(replica => replica.memory_mb) <= @declared.memory_mb
+      and not @declared.is_in_repair
+  }
+
+// Why a host can't take another copy of a service.
+pub type Obstacle = no_answer | in_repair | no_room
 
 // A host that has never been asked. It's taken to be empty until it says otherwise.
 pub fn Host.new(declared: DeclaredHost) -> Host {
@@ -59,4 +74,41 @@ fn Host.silent_since(self) -> Moment? {
     :answering => none
     :silent(silence) | :lost(silence) => silence.since
   }
+}
+
+// A copy holds its memory until a report no longer lists it, even if it has been told to stop.
+pub fn Host.used_mb(self) -> Int { @replicas.sum(replica => replica.memory_mb) }
+
+pub fn Host.free_mb(self) -> Int { @declared.memory_mb - @used_mb() }
+
+// How many of the service's declared copies this host supplies. The rest need starting elsewhere.
+pub fn Host.supplies(self, service: Service) -> Int {
+  if @contact is :lost(_) or @declared.is_in_repair { return 0 }
+  @replicas.count(replica => replica.is_live() and replica.is_current(service))
+}
+
+pub spec fn Host.can_take(self, service: Service) -> Bool {
+  @contact is :answering
+    and not @declared.is_in_repair
+    and @replicas.sum(replica => replica.memory_mb) + service.memory_mb <= @declared.memory_mb
+}
+
+pub fn Host.obstacle(self, service: Service) -> Obstacle? {
+  claim (result is none) == @can_take(service)
+
+  if @contact is not :answering { return :no_answer }
+  if @declared.is_in_repair { return :in_repair }
+  if @free_mb() < service.memory_mb { return :no_room }
+  none
+}
+
+pub fn Host.start(edit self, service: Service, id: Str) {
+  proved require @can_take(service)
+
+  @replicas.push(Replica {
+    id,
+    service: service.name,
+    memory_mb: service.memory_mb,
+    state: :start_sent,
+  })
 }

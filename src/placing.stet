@@ -1,0 +1,47 @@
+// Chooses where to start the copies that are missing.
+import ./declaration { Service }
+import ./hosts { Host }
+
+// Makes the ids of new copies. Each pass has a random tag, so that ids don't repeat.
+pub data Ids { tag: Text, count: Int = 0 }
+
+fn Ids.next(edit self, service: Service) -> Text {
+  @count += 1
+  "{service.name}-{@tag}-{@count}"
+}
+
+pub fn supplied(fleet: [Host], service: Service) -> Int {
+  fleet.sum(host => host.supplies(service))
+}
+
+// A service that has no copy at all chooses first. Otherwise the largest does, since small copies
+// fit in the gaps that large ones leave.
+pub fn start_missing(edit fleet: List<Host>, services: [Service], edit ids: Ids) {
+  in_order = services.sorted_by(service => (supplied(fleet, service) > 0, -service.memory_mb))
+  for service in in_order { start_copies(edit fleet, service, edit ids) }
+}
+
+fn start_copies(edit fleet: List<Host>, service: Service, edit ids: Ids) {
+  // It starts no more than are missing, and stops short only if no host can take one.
+  claim supplied(fleet, service) <= max(supplied(old fleet, service), service.copies)
+  claim supplied(fleet, service) >= service.copies
+    or every host in fleet { not host.can_take(service) }
+
+  while supplied(fleet, service) < service.copies {
+    at = best_host(fleet, service) else return
+    fleet[at].start(service, ids.next(service))
+  }
+}
+
+// Prefers the host with the fewest copies of this service, and then the one with the most room.
+fn best_host(fleet: [Host], service: Service) -> Size? {
+  claim match result {
+    some(at) => at < fleet.size and fleet[at].can_take(service)
+    none => every host in fleet { not host.can_take(service) }
+  }
+
+  at = try fleet.find_min_by(
+    host => (host.obstacle(service) is not none, host.supplies(service), -host.free_mb())
+  )
+  if fleet[at].obstacle(service) is none { at } else { none }
+}
