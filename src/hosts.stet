@@ -112,3 +112,26 @@ pub fn Host.start(edit self, service: Service, id: Str) {
     state: :start_sent,
   })
 }
+
+// The memory that will be in use once the stops have taken effect.
+pub fn Host.live_mb(self) -> Int {
+  @replicas.sum(replica => if replica.is_live() { replica.memory_mb } else { 0 })
+}
+
+// That happens if its declared memory is lowered, or someone else starts a copy.
+pub fn Host.is_overfull(self) -> Bool {
+  @contact is :answering and @live_mb() > @declared.memory_mb
+}
+
+// Only a host that has just answered is believed.
+pub fn Host.running(self, name: Str) -> Int {
+  if @contact is not :answering { return 0 }
+  @replicas.count(replica => replica.state is :running and replica.service == name)
+}
+
+pub fn Host.stop(edit self, at: Size) {
+  proved require @contact is :answering
+  require at < @replicas.size
+
+  @replicas[at].state = :stop_sent
+}

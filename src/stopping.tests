@@ -1,0 +1,70 @@
+import ./samples { host, lost, replica, service, silent }
+
+// The ids of the copies that are told to stop.
+fn stops(given: [Host], services: [Service]) -> Text {
+  var fleet = copy given
+  stop_unwanted(edit fleet, services)
+  fleet
+    .flat_map(one => one.replicas.filter(held => held.state is :stop_sent))
+    .map(held => copy held.id)
+    .join(" ")
+}
+
+fn web(number: Int, state: State = :running) -> Replica { replica("web-{number}", 100, state) }
+
+test "a duplicate is cleared from where copies are most crowded" {
+  fleet = [host(200, [web(1)]), host(9000, [web(2), web(3)]), host(200, [web(4)])]
+  expect stops(fleet, [service("web", 4, 100)]) == ""
+  expect stops(fleet, [service("web", 3, 100)]) == "web-3"
+  expect stops(fleet, [service("web", 0, 100)]) == "web-1 web-2 web-3 web-4"
+}
+
+test "a copy that's still starting goes before one that's running" {
+  fleet = [host(500, [web(1), web(2)]), host(500, [web(3, :starting)])]
+  expect stops(fleet, [service("web", 2, 100)]) == "web-3"
+}
+
+test "a copy on a host that doesn't answer is neither stopped nor relied on" {
+  away = each(silent(host(50, [web(1), replica("old-1", 1)])), lost(host(50, [web(1)])))
+  expect stops([away, host(500, [web(2, each(:running, :starting))])], [service("web", 1, 100)])
+    == ""
+}
+
+test "a host in repair keeps a copy until its replacement is running" {
+  in_repair = host(500, [web(1)], is_in_repair: true)
+  expect stops([in_repair], [service("web", 1, 100)]) == ""
+  expect stops([in_repair, host(100, [web(2, :starting)])], [service("web", 1, 100)]) == ""
+  expect stops([in_repair, host(100, [web(2)])], [service("web", 1, 100)]) == "web-1"
+}
+
+test "a copy that's starting on a host in repair is stopped at once" {
+  in_repair = host(500, [web(1, :starting)], is_in_repair: true)
+  expect stops([in_repair], [service("web", 1, 100)]) == "web-1"
+}
+
+test "a copy of an earlier size goes once its replacement is running" {
+  expect stops([host(500, [web(1)])], [service("web", 1, 200)]) == ""
+  expect stops([host(500, [web(1), replica("web-2", 200)])], [service("web", 1, 200)]) == "web-1"
+}
+
+test "an undeclared service is stopped, but not again while it's stopping" {
+  expect stops([host(500, [web(1), web(2, :starting), web(3, :stopping)])], []) == "web-1 web-2"
+}
+
+test "an overfull host loses a duplicate before anything that's needed" {
+  fleet = [host(150, [web(1), replica("db-1", 100)]), host(900, [web(2), web(3)])]
+  expect stops(fleet, [service("web", 2, 100), service("db", 1, 100)]) == "web-1"
+}
+
+test "an overfull host loses the smallest copy that's enough, but not a service's last" {
+  held = [replica("db-1", 60), replica("big-1", 400), web(1), replica("tiny-1", 10)]
+  others = host(900, [replica("big-2", 400), web(2), replica("tiny-2", 10)])
+  services = [
+    service("db", 1, 60),
+    service("big", 2, 400),
+    service("web", 2, 100),
+    service("tiny", 2, 10),
+  ]
+  expect stops([host(520, held), others], services) == "web-1"
+  expect stops([host(5, held), others], services) == "db-1 big-1 web-1 tiny-1"
+}
