@@ -1,0 +1,139 @@
+// Tries the rules in NOTES.md on generated fleets. The checks count for themselves, and use none of
+// the planner's helpers.
+import ./hosts { Replica }
+import ./samples { host, lost, replica, service, silent }
+
+// There are few names and sizes, so that they often coincide.
+type Kind = web | db | cache
+type Units = Int where 1 <= it <= 3
+type Copies = Int where 0 <= it <= 4
+type Capacity = Int where 1 <= it <= 12
+type Reach = answers | is_silent | is_lost
+type Progress = running | starting | stopping
+
+data Held { kind: Kind, units: Units, progress: Progress }
+data Machine { capacity: Capacity, held: List<Held>, reach: Reach, is_in_repair: Bool }
+data Wanted { copies: Copies, units: Units }
+
+fn Machine.to_host(self) -> Host {
+  var replicas = List<Replica>()
+  for at, held in @held.first_items(6) {
+    state: hosts.State = match held.progress {
+      :running => :running
+      :starting => :starting
+      :stopping => :stopping
+    }
+
+    replicas.push(replica("{held.kind.name}-{at}", held.units, state))
+  }
+
+  answered = host(@capacity, replicas, @is_in_repair)
+  match @reach {
+    :answers => answered
+    :is_silent => silent(answered)
+    :is_lost => lost(answered)
+  }
+}
+
+// The cache is never declared.
+fn declare(web: Wanted, db: Wanted) -> List<Service> {
+  [service("web", web.copies, web.units), service("db", db.copies, db.units)]
+}
+
+fn planned(before: [Host], services: [Service]) -> List<Host> {
+  var fleet = copy before
+  close_gap(edit fleet, services, "t")
+  fleet
+}
+
+fn used(one: Host) -> Int { one.replicas.sum(held => held.memory_mb) }
+
+fn serving(fleet: [Host], name: Str) -> Int {
+  fleet
+    .filter(one => one.contact is :answering)
+    .sum(one => one.replicas.count(held => held.service == name and held.state is :running))
+}
+
+// The copies that can stay where they are, including pending ones and those in a grace period.
+fn staying(fleet: [Host], wanted: Service) -> Int {
+  fleet.filter(one => one.contact is not :lost(_) and not one.declared.is_in_repair).sum(one => {
+    one.replicas.count(held => {
+      held.service == wanted.name
+        and held.memory_mb == wanted.memory_mb
+        and held.state is not :stop_sent | :stopping
+    })
+  })
+}
+
+// What the next reports say, if every command is carried out.
+fn carried_out(fleet: [Host]) -> List<Host> {
+  fleet.map(one => {
+    if one.contact is not :answering { return copy one }
+    left = one.replicas.filter(held => held.state is not :stop_sent | :stopping)
+    one.after_report(one.declared, left.map(held => Replica { ..held, state: :running }))
+  })
+}
+
+test "one pass keeps the rules" (machines: List<Machine>, web: Wanted, db: Wanted) {
+  before = machines.map(machine => machine.to_host())
+  services = declare(web, db)
+  after = planned(before, services)
+
+  for at, one in after {
+    if one.contact is not :answering { expect one == before[at] }
+    if used(one) > used(before[at]) {
+      expect used(one) <= one.declared.memory_mb and not one.declared.is_in_repair
+    }
+  }
+
+  all_fit = before.all(one => used(one) <= one.declared.memory_mb)
+  for wanted in services {
+    if all_fit {
+      expect serving(after, wanted.name) == min(serving(before, wanted.name), wanted.copies)
+    }
+
+    expect staying(after, wanted) <= max(staying(before, wanted), wanted.copies)
+    if staying(after, wanted) < wanted.copies {
+      expect after.all(one => {
+        one.contact is not :answering
+          or one.declared.is_in_repair
+          or used(one) + wanted.memory_mb > one.declared.memory_mb
+      })
+    }
+  }
+}
+
+test "passes come to rest, with nothing extra" (machines: List<Machine>, web: Wanted, db: Wanted) {
+  var fleet = machines.map(machine => machine.to_host())
+  services = declare(web, db)
+
+  // In the slowest case, one copy is resized in every two passes.
+  for _ in 0..20 { fleet = carried_out(planned(fleet, services)) }
+
+  expect planned(fleet, services) == fleet
+  expect serving(fleet, "cache") == 0
+  for wanted in services { expect serving(fleet, wanted.name) <= wanted.copies }
+  for one in fleet {
+    expect one.contact is not :answering or used(one) <= one.declared.memory_mb
+  }
+}
+
+test "with room to spare, any fleet ends up as declared" (
+  machines: List<Machine>,
+  web: Wanted,
+  db: Wanted,
+) {
+  var fleet = machines.map(machine => Machine { ..machine, reach: :answers }.to_host())
+  fleet.push(host(100))
+  services = declare(web, db)
+  for _ in 0..3 { fleet = carried_out(planned(fleet, services)) }
+
+  for wanted in services {
+    expect staying(fleet, wanted) == wanted.copies and serving(fleet, wanted.name) == wanted.copies
+  }
+}
+
+test "copies that are bunched up but match the declaration are left alone" {
+  fleet = [host(900, [replica("web-1", 100), replica("web-2", 100)]), host(900)]
+  expect planned(fleet, [service("web", 2, 100)]) == fleet
+}
