@@ -1,11 +1,12 @@
 // What's known about one host: whether it answers, and which copies it holds.
+import json { Json }
 import ./declaration { DeclaredHost, Megabytes, Service }
 
 // The two `_sent` states are pending: the order may or may not have been carried out.
 pub type State = start_sent | starting | running | stop_sent | stopping
 
 // One copy of a service.
-pub data Replica { id: Text, service: Text, memory_mb: Megabytes, state: State }
+pub data Replica is Json { id: Text, service: Text, memory_mb: Megabytes, state: State }
 
 pub fn Replica.is_live(self) -> Bool { @state is :start_sent | :starting | :running }
 
@@ -31,8 +32,17 @@ pub type Host {
       and not @declared.is_in_repair
   }
 
+pub Host is Json
+
 // Why a host can't take another copy of a service.
 pub type Obstacle = no_answer | in_repair | no_room
+
+// A pass's commands for one host. `stop` holds ids.
+pub data Orders { stop: List<Text>, start: List<Start> }
+
+pub data Start { id: Text, service: Text, memory_mb: Megabytes }
+
+pub fn Orders.is_empty(self) -> Bool { @stop.is_empty() and @start.is_empty() }
 
 // A host that has never been asked. It's taken to be empty until it says otherwise.
 pub fn Host.new(declared: DeclaredHost) -> Host {
@@ -134,4 +144,25 @@ pub fn Host.stop(edit self, at: Size) {
   require at < @replicas.size
 
   @replicas[at].state = :stop_sent
+}
+
+// What's pending on a silent host is from an earlier pass, and has to be looked up, not sent again.
+pub fn Host.orders(self) -> Orders {
+  if @contact is not :answering { return Orders { stop: [], start: [] } }
+
+  stops = @replicas.filter(replica => replica.state is :stop_sent)
+  starts = @replicas.filter(replica => replica.state is :start_sent)
+  Orders {
+    stop: stops.map(replica => copy replica.id),
+    start: starts.map(replica => {
+      Start { id: replica.id, service: replica.service, memory_mb: replica.memory_mb }
+    }),
+  }
+}
+
+pub fn Host.note_acceptance(edit self) {
+  for edit replica in @replicas {
+    if replica.state is :start_sent { replica.state = :starting }
+    if replica.state is :stop_sent { replica.state = :stopping }
+  }
 }

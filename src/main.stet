@@ -1,24 +1,35 @@
 // reconciler check FILE
+// reconciler once FILE [--state DIR]
 //
 // Keeps the declared number of each service's copies running across several hosts.
 import cli
+import client
 import io
 import settings
 import system
 import ./declaration { Declaration, Mistake }
+import ./fleets
+import ./pass
 
 // Keeps the declared number of each service's copies running across several hosts.
-data Options { command: Command }
+data Options {
+  state: cli.File?,  // the folder for what's remembered between passes (default: reconciler-state)
+  command: Command,
+}
 
 type Command =
   | check(file: cli.File)  // look for mistakes in a declaration
+  | once(file: cli.File)   // make one pass
 
-Options is cli.Cli { command as "COMMAND" }
+Options is cli.Cli { state as "--state DIR", command as "COMMAND" }
+
+data AlreadyRunning {}
 
 fn read_declaration() -> Declaration {
   file = settings.load(() => {
-    :check(named) = cli.given<Options>().command
-    settings.read_json<declaration.File>(named.path())
+    match cli.given<Options>().command {
+      :check(named) | :once(named) => settings.read_json<declaration.File>(named.path())
+    }
   }) catch e {
     fail Mistake { message: "{e}" }
   }
@@ -34,9 +45,41 @@ fn check() -> u8 {
   0
 }
 
+// Two reconcilers that shared a folder would each forget the other's pending starts.
+fn lock_state(folder: Path) -> io.Lock {
+  io.make_folders(folder)
+  io.lock("{folder}/", 0s) catch io.Error { reason: :busy, .. } { fail AlreadyRunning {} }
+}
+
+fn once(folder: Path) -> u8 {
+  declared = read_declaration()
+  _lock = lock_state(folder)
+  var fleet = fleets.load(folder) else fleets.Fleet.empty()
+  pass.make(edit fleet, declared, folder)
+  0
+}
+
+fn dispatch(options: Options) -> u8 {
+  folder: Path = if options.state is some(named) { named.path() } else { "reconciler-state" }
+  match options.command {
+    :check(_) => check()
+    :once(_) => once(folder)
+  }
+}
+
 fn main() -> u8 {
-  _ = cli.read<Options>("reconciler") catch e { return cli.report(e) }
-  check() catch e {
-    io.report(2, "reconciler: {system.unquoted_line(e.message)}")
+  options = cli.read<Options>("reconciler") catch e { return cli.report(e) }
+
+  // A failed call is explained in the status, so the client needn't log it too.
+  with Http = client.new_pool(quiet: true) {
+    dispatch(options) catch e {
+      match e {
+        Mistake(mistake) => io.report(2, "reconciler: {system.unquoted_line(mistake.message)}")
+        AlreadyRunning(_) =>
+          io.report(3, "reconciler: another reconciler is using the state folder")
+        fleets.Damaged(damaged) => io.report(3, "reconciler: {damaged}")
+        io.Error(error) => io.report(3, "reconciler: {error}")
+      }
+    }
   }
 }

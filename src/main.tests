@@ -1,7 +1,17 @@
 // These tests run the real main on a simulated machine.
-import server/scenarios { CommandResult, run_command, write_file }
+import tasks
+import server/scenarios {
+  Behavior, CommandResult, Peers, checkpoint, run_command, set_disk_fault, set_peer,
+  set_peer_behavior, wait, write_file,
+}
+import ./fakes { Agents, declare }
 
 with scenarios
+with Peers = Agents {}
+
+fn scene(story: fn()) { scenarios.run(main, autostart: false, story) }
+
+// ## Checking a declaration
 
 const valid = `
   {
@@ -23,7 +33,7 @@ fn check_text(text: Str) -> CommandResult {
 }
 
 test "a valid declaration is accepted" {
-  scenarios.run(main, autostart: false, () => {
+  scene(() => {
     expect check_text(valid)
       == CommandResult { stdout: "The declaration is valid, with 2 hosts and 2 services.\n" }
   })
@@ -42,14 +52,158 @@ test "each mistake in a declaration is named" {
     (`"interval_seconds": 2`, `"interval_seconds": 0`, "interval_seconds"),
     ("0.5", "0", "timeout_seconds"),
   )
-  scenarios.run(main, autostart: false, () => {
+  scene(() => {
     outcome = check_text(valid.replace(right, wrong))
     expect outcome.exit_code == 2 and outcome.stderr.contains(message)
   })
 }
 
 test "a file that's cut off, or has no services, isn't taken to declare nothing" {
-  scenarios.run(main, autostart: false, () => {
+  scene(() => {
     expect check_text(each("", valid[..200], `{"hosts": []}`)).exit_code == 2
+  })
+}
+
+// ## Passes
+
+fn run_once() -> CommandResult { run_command("once fleet.json") }
+
+fn passes(count: Int) {
+  for _ in 0..count { expect run_once().stderr == "" }
+}
+
+test "copies are started, and then nothing more is sent" {
+  scene(() => {
+    declare(["a", "b", "c"], [("web", 3, 300), ("db", 1, 700)])
+    passes(1)
+    expect Peers.layout() == "a: db web, b: web, c: web"
+
+    since = checkpoint()
+    passes(4)
+    expect since.outgoing_calls("POST /report").size == 12
+    expect since.outgoing_calls("POST /orders").is_empty()
+  })
+}
+
+test "a lost host's copy is replaced after the grace period, and one is cleared when it returns" {
+  scene(() => {
+    declare(["a", "b", "c"], [("web", 2, 300)])
+    passes(3)
+    set_peer("a", :down)
+    wait(1h)  // Time in which nobody asked doesn't count.
+    passes(1)
+    wait(59s)
+    passes(1)
+    expect Peers.starts == 2
+
+    wait(1s)
+    passes(3)
+    expect Peers.layout() == "a: web, b: web, c: web"
+
+    set_peer("a", :ok)
+    passes(3)
+    expect Peers.layout() == "b: web, c: web" and Peers.starts == 3
+  })
+}
+
+test "a start that timed out but was carried out isn't repeated" {
+  scene(() => {
+    declare(["a", "b"], [("web", 1, 600)])
+    set_peer_behavior("a", Behavior { path: "/orders", send_duration: 20s })
+    passes(1)
+    set_peer("a", :down)
+    passes(2)
+    set_peer("a", :ok)
+    passes(2)
+    expect Peers.layout() == "a: web" and Peers.starts == 1
+  })
+}
+
+test "a start that's held up is repeated after a report, and the first does nothing" {
+  scene(() => {
+    declare(["a"], [("web", 1, 600)])
+    set_peer_behavior("a", Behavior { path: "/orders", response: :slow(20s) })
+    passes(1)
+    expect Peers.starts == 0
+
+    set_peer("a", :ok)
+    passes(1)
+    wait(1m)
+    expect Peers.layout() == "a: web" and Peers.starts == 1
+  })
+}
+
+test "a host in repair is emptied" {
+  scene(() => {
+    declare(["a", "b"], [("web", 2, 300)])
+    passes(3)
+    declare(["a", "b"], [("web", 2, 300)], in_repair: "a")
+    passes(2)
+    expect Peers.stops == 0
+
+    passes(2)
+    expect Peers.layout() == "b: web web"
+  })
+}
+
+test "hosts that hang are waited for together" {
+  scene(() => {
+    declare(["a", "b", "c", "d", "e"], [("web", 3, 300)])
+    for name in ["a", "b"] { set_peer(name, :stall) }
+    for name in ["c", "d"] {
+      set_peer_behavior(name, Behavior { path: "/orders", response: :stall })
+    }
+
+    began = Clock.monotonic()
+    passes(1)
+    expect Clock.monotonic() - began < 11s and Peers.layout() == "e: web"
+  })
+}
+
+test "a report that can't be trusted counts as silence" {
+  entry = `{"id": "x", "service": "web", "memory_mb": 300, "state": "running"}`
+  good = `{"host": "b", "ticket": "t", "copies": [ENTRY]}`
+  body = each(
+    "<html>",
+    `{"host": "b", "ticket": "t"}`,
+    good.replace(`"b"`, `"a"`).replace("ENTRY", entry),
+    good.replace("ENTRY", "{entry}, {entry}"),
+    good.replace("ENTRY", entry.replace("running", "start_sent")),
+    good.replace("ENTRY", entry.replace("300", "9223372036854775807")),
+  )
+  scene(() => {
+    declare(["a", "b"], [("web", 2, 300)])
+    set_peer_behavior("b", Behavior { body })
+    passes(3)
+    expect Peers.layout() == "a: web web" and Peers.stops == 0
+  })
+}
+
+test "nothing is sent unless it was saved" {
+  scene(() => {
+    declare(["a"], [])
+    passes(1)
+    declare(["a"], [("web", 1, 300)])
+    set_disk_fault(:full)
+    expect run_once().exit_code == 3 and Peers.starts == 0
+  })
+}
+
+test "damaged state isn't taken for none" {
+  scene(() => {
+    declare(["a"], [("web", 1, 300)])
+    write_file("reconciler-state/fleet.json", "\{")
+    outcome = run_once()
+    expect outcome.exit_code == 3 and outcome.stderr.contains("damaged") and Peers.starts == 0
+  })
+}
+
+test "of two passes at once, one is turned away" {
+  scene(() => {
+    declare(["a"], [("web", 1, 300)])
+    set_peer("a", :slow(1s))
+    outcomes = tasks.map_index(2, _ => run_once())
+    expect outcomes.count(outcome => outcome.stderr.contains("another reconciler")) == 1
+    expect Peers.starts == 1
   })
 }

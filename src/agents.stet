@@ -1,0 +1,63 @@
+// The two calls that a host's agent answers. README.md says what an agent has to promise.
+import json { Json }
+import web
+import ./declaration { Declaration }
+import ./hosts { Orders, Replica }
+
+pub type Agent { host: Text, api: web.Client }
+
+// The agent carries out orders only if they have the ticket of its latest report.
+pub data Report is Json { host: Text, ticket: Text, copies: List<Replica> }
+
+pub type Answer = report(Report) | no_report(reason: Text)
+
+// Without an acceptance, the orders may or may not have been carried out.
+pub type Reply = accepted | unconfirmed(reason: Text)
+
+data OrdersBody is Json { ticket: Text, stop: List<Text>, start: List<hosts.Start> }
+
+data Trouble { reason: Text }
+
+pub fn Agent.new(declared: Declaration, host: Str) -> Agent {
+  site = declared.agents.get(host) else panic("every declared host has an agent")
+  Agent { host, api: web.Client { site, timeout: declared.timeout } }
+}
+
+pub fn Agent.ask(self) -> Answer {
+  report = @post<Report>("/report", "\{}", :repeatable) catch e { return :no_report(e.reason) }
+  if flaw(report, @host) is some(reason) { :no_report(reason) } else { :report(report) }
+}
+
+// Either of the first two flaws would count a copy twice, and get a needed one stopped.
+fn flaw(report: Report, host: Str) -> Text? {
+  if report.host != host { return "the agent there says that it's {report.host}" }
+
+  var ids = Set<Text>()
+  for replica in report.copies {
+    if not ids.add(replica.id) { return "its report lists {replica.id} twice" }
+    if replica.state is :start_sent | :stop_sent {
+      return "its report has an unknown state for {replica.id}"
+    }
+  }
+
+  none
+}
+
+data Receipt is Json {}
+
+// It's tried only once. The next pass's report says what came of it.
+pub fn Agent.send(self, ticket: Str, orders: Orders) -> Reply {
+  body = json.encode(OrdersBody { ticket, stop: orders.stop, start: orders.start })
+  _ = @post<Receipt>("/orders", body, :once) catch e { return :unconfirmed(e.reason) }
+  :accepted
+}
+
+fn Agent.post<T: Json + Owned>(self, path: Url, body: Str, effect: web.Effect) -> T {
+  outcome = @api.send(path, web.Request { method: "POST", body: :json(body), effect })
+  :response(response) = outcome else fail Trouble { reason: outcome.describe() }
+  if response.status != 200 {
+    fail Trouble { reason: "it answered with status {response.status}" }
+  }
+
+  json.decode<T>(response.body) catch e { fail Trouble { reason: "its answer can't be read: {e}" } }
+}

@@ -1,0 +1,45 @@
+// All that's remembered from one pass to the next.
+import io
+import json { Json }
+import ./agents { Answer }
+import ./declaration { Declaration, Service }
+import ./hosts { Host }
+
+// `at` is the time of the last pass, and `services` is what that was aiming for.
+pub data Fleet { at: Moment, services: List<Service>, hosts: List<Host> }
+
+Fleet is Json { is_saved = true }
+
+pub data Damaged { reason: Text }
+
+Damaged is Shown {
+  fn text(self) -> LogLine {
+    "fleet.json in the state folder is damaged, so remove it to start afresh: {@reason}"
+  }
+}
+
+pub fn Fleet.empty() -> Fleet { Fleet { at: Moment.epoch(), services: [], hosts: [] } }
+
+// Takes an answer for each declared host. A host that's no longer declared is forgotten.
+pub fn Fleet.observed(self, declared: Declaration, answers: [Answer], now: Moment) -> Fleet {
+  require answers.size == declared.hosts.size
+
+  var updated = List<Host>()
+  for at, entry in declared.hosts {
+    known = @hosts.first_where(host => host.declared.name == entry.name) else Host(entry)
+    updated.push(match answers[at] {
+      :report(report) => known.after_report(entry, report.copies)
+      :no_report(reason) => known.after_silence(entry, reason, now, declared.grace)
+    })
+  }
+
+  Fleet { at: now, services: declared.services, hosts: updated }
+}
+
+// Returns none if there has been no pass yet.
+pub fn load(folder: Path) -> Fleet? {
+  saved = io.read("{folder}/fleet.json") catch io.Error { reason: :missing, .. } { return none }
+  json.decode<Fleet>(saved) catch e { fail Damaged { reason: "{e}" } }
+}
+
+pub fn save(folder: Path, fleet: Fleet) { io.save("{folder}/fleet.json", json.encode(fleet)) }
