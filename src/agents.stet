@@ -11,8 +11,11 @@ pub data Report is Json { host: Text, ticket: Text, copies: List<Replica> }
 
 pub type Answer = report(Report) | no_report(reason: Text)
 
-// Without an acceptance, the orders may or may not have been carried out.
-pub type Reply = accepted | unconfirmed(reason: Text)
+// `refused` has a reason for each id that the agent won't start or stop.
+pub data Receipt is Json { refused: Map<Text, Text> = Map() }
+
+// Without a receipt, the orders may or may not have been carried out.
+pub type Reply = receipt(Receipt) | no_receipt(reason: Text)
 
 data OrdersBody is Json { ticket: Text, stop: List<Text>, start: List<hosts.Start> }
 
@@ -43,13 +46,11 @@ fn flaw(report: Report, host: Str) -> Text? {
   none
 }
 
-data Receipt is Json {}
-
 // It's tried only once. The next pass's report says what came of it.
 pub fn Agent.send(self, ticket: Str, orders: Orders) -> Reply {
   body = json.encode(OrdersBody { ticket, stop: orders.stop, start: orders.start })
-  _ = @post<Receipt>("/orders", body, :once) catch e { return :unconfirmed(e.reason) }
-  :accepted
+  receipt = @post<Receipt>("/orders", body, :once) catch e { return :no_receipt(e.reason) }
+  :receipt(receipt)
 }
 
 fn Agent.post<T: Json + Owned>(self, path: Url, body: Str, effect: web.Effect) -> T {

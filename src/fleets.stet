@@ -33,6 +33,12 @@ pub fn Fleet.observed(self, declared: Declaration, answers: [Answer], now: Momen
     })
   }
 
+  // Once a service is whole, every host gets a fresh chance with it.
+  short =
+    declared.services.filter(service => updated.sum(host => host.settled(service)) < service.copies)
+  names = Set.of(short.map(service => "{service.name}"))
+  for edit host in updated { host.keep_setbacks(names) }
+
   Fleet { at: now, services: declared.services, hosts: updated }
 }
 

@@ -20,11 +20,17 @@ pub type Contact = answering | silent(Silence) | lost(Silence)
 
 pub data Silence { since: Moment, reason: Text }
 
-// A host that doesn't answer keeps the replicas that it was last known to have.
+// In how many passes a service has failed to start on a host, and why it did last.
+pub data Setback { passes: Int, reason: Text }
+
+// A host that doesn't answer keeps the replicas that it was last known to have. `setbacks` is by
+// service, and `troubles` says what went wrong with this pass's orders.
 pub type Host {
   pub readonly declared: DeclaredHost,
   pub readonly contact: Contact,
   pub readonly replicas: List<Replica>,
+  pub readonly setbacks: Map<Text, Setback> = Map(),
+  pub readonly troubles: List<Text> = [],
 }
   // Once a start is to be sent, all that's confirmed or pending fits in the declared memory.
   claim if @contact is :answering and @replicas.any(replica => replica.state is :start_sent) {
@@ -56,7 +62,29 @@ pub fn Host.after_report(self, declared: DeclaredHost, reported: [Replica]) -> H
   claim result.declared == declared and result.contact is :answering
   claim result.replicas == reported
 
-  Host { declared, contact: :answering, replicas: reported }
+  listed = Set.of(reported.map(replica => copy replica.id))
+  var failed = Map<Text, Text>()
+  for replica in @replicas {
+    if replica.state is :start_sent | :starting and not listed.has(replica.id) {
+      failed[replica.service] = "it never came up"
+    }
+  }
+
+  Host {
+    declared,
+    contact: :answering,
+    replicas: reported,
+    setbacks: with_failures(@setbacks, failed),
+  }
+}
+
+// `failed` has a reason for each service that didn't start.
+fn with_failures(take setbacks: Map<Text, Setback>, failed: Map<Text, Text>) -> Map<Text, Setback> {
+  for service, reason in failed {
+    setbacks[service] = Setback { passes: (setbacks.get(service)?.passes else 0) + 1, reason }
+  }
+
+  setbacks
 }
 
 // The grace period runs from the first question that went unanswered, and not from the last answer.
@@ -76,7 +104,7 @@ pub fn Host.after_silence(
   // If the clock was set back, the period starts again instead of waiting for it to catch up.
   silence = Silence { since: min(@silent_since() else now, now), reason }
   contact: Contact = if now - silence.since >= grace { :lost(silence) } else { :silent(silence) }
-  Host { declared, contact, replicas: @replicas }
+  Host { declared, contact, replicas: @replicas, setbacks: @setbacks }
 }
 
 fn Host.silent_since(self) -> Moment? {
@@ -160,9 +188,37 @@ pub fn Host.orders(self) -> Orders {
   }
 }
 
-pub fn Host.note_acceptance(edit self) {
-  for edit replica in @replicas {
-    if replica.state is :start_sent { replica.state = :starting }
-    if replica.state is :stop_sent { replica.state = :stopping }
+// The agent has taken every order but those in `refused`, which has a reason for each id.
+pub fn Host.note_receipt(edit self, refused: Map<Text, Text>) {
+  var kept = List<Replica>(), failed = Map<Text, Text>()
+  for replica in @replicas {
+    match (replica.state, refused.get(replica.id)) {
+      (:start_sent, none) => kept.push(Replica { ..replica, state: :starting })
+      (:stop_sent, none) => kept.push(Replica { ..replica, state: :stopping })
+      (:start_sent, some(reason)) => failed[replica.service] = reason
+      (:stop_sent, some(reason)) => {
+        @troubles.push("refused to stop {replica.id}: {reason}")
+        kept.push(replica)
+      }
+      (:starting | :running | :stopping, _) => kept.push(replica)
+    }
   }
+
+  @replicas = kept
+  @setbacks = with_failures(@setbacks, failed)
+}
+
+// The orders stay pending until the next report.
+pub fn Host.note_no_receipt(edit self, reason: Str) {
+  @troubles.push("didn't confirm its orders: {reason}")
+}
+
+pub fn Host.keep_setbacks(edit self, services: Set<Text>) {
+  @setbacks.retain((service, _) => services.has(service))
+}
+
+// How many of the service's copies are confirmed to be running here, and can stay.
+pub fn Host.settled(self, service: Service) -> Int {
+  if @contact is not :answering or @declared.is_in_repair { return 0 }
+  @replicas.count(replica => replica.state is :running and replica.is_current(service))
 }

@@ -21,3 +21,20 @@ test "one answer starts the grace period again" {
 test "a clock that's set back doesn't put off the end of the grace period for long" {
   expect Host(declared).misses(1_000_000).misses(1000).misses(1060).contact is :lost(_)
 }
+
+test "a receipt confirms the orders that it doesn't refuse" {
+  service = Service { name: "web", copies: 2, memory_mb: 300 }
+  var host = Host(declared).after_report(declared, [web("1", :running)])
+  host.stop(0)
+  host.start(service, "2")
+  host.start(service, "3")
+  host.note_receipt(Map.of_pairs([("1", "it's stuck"), ("3", "no image")]))
+
+  expect host.replicas == [web("1", :stop_sent), web("2", :starting)]
+  expect host.troubles == ["refused to stop 1: it's stuck"]
+  expect host.setbacks.get("web") == Setback { passes: 1, reason: "no image" }
+
+  next = host.after_report(declared, [])
+  expect next.setbacks.get("web") == Setback { passes: 2, reason: "it never came up" }
+  expect next.troubles.is_empty()
+}

@@ -207,3 +207,24 @@ test "of two passes at once, one is turned away" {
     expect Peers.starts == 1
   })
 }
+
+test "a host that keeps failing to start a service is passed over, and later tried again" {
+  broken = each(
+    Behavior { path: "/orders", response: :stall },
+    Behavior { path: "/orders", response: :status(500) },
+  )
+  scene(() => {
+    declare(["a", "b"], [("web", 1, 300)])
+    set_peer_behavior("a", broken)
+    passes(3)
+    expect Peers.layout() == ""
+
+    passes(3)
+    expect Peers.layout() == "b: web"
+
+    set_peer("a", :ok)
+    declare(["a", "b"], [("web", 2, 300)])
+    passes(1)
+    expect Peers.layout() == "a: web, b: web"
+  })
+}

@@ -41,7 +41,8 @@ fn deliver(edit host: Host, declared: Declaration, answer: Answer) {
   if orders.is_empty() { return }
 
   :report(report) = answer else panic("only a host that has reported gets orders")
-  if Agent(declared, host.declared.name).send(report.ticket, orders) is :accepted {
-    host.note_acceptance()
+  match Agent(declared, host.declared.name).send(report.ticket, orders) {
+    :receipt(receipt) => host.note_receipt(receipt.refused)
+    :no_receipt(reason) => host.note_no_receipt(reason)
   }
 }

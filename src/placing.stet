@@ -2,6 +2,9 @@
 import ./declaration { Service }
 import ./hosts { Host }
 
+// One failed start isn't worth giving up the best host for, since a copy is never moved back.
+const tries_per_host = 3
+
 // Makes the ids of new copies. Each pass has a random tag, so that ids don't repeat.
 pub data Ids { tag: Text, count: Int = 0 }
 
@@ -34,6 +37,7 @@ fn start_copies(edit fleet: List<Host>, service: Service, edit ids: Ids) {
 }
 
 // Prefers the host with the fewest copies of this service, and then the one with the most room.
+// One where the service keeps failing to start goes to the back of the queue.
 fn best_host(fleet: [Host], service: Service) -> Size? {
   claim match result {
     some(at) => at < fleet.size and fleet[at].can_take(service)
@@ -41,7 +45,12 @@ fn best_host(fleet: [Host], service: Service) -> Size? {
   }
 
   at = try fleet.find_min_by(
-    host => (host.obstacle(service) is not none, host.supplies(service), -host.free_mb())
+    host => (
+      host.obstacle(service) is not none,
+      (host.setbacks.get(service.name)?.passes else 0) / tries_per_host,
+      host.supplies(service),
+      -host.free_mb(),
+    )
   )
   if fleet[at].obstacle(service) is none { at } else { none }
 }
