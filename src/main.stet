@@ -1,5 +1,6 @@
 // reconciler check FILE
 // reconciler once FILE [--state DIR]
+// reconciler status [--state DIR]
 //
 // Keeps the declared number of each service's copies running across several hosts.
 import cli
@@ -10,6 +11,7 @@ import system
 import ./declaration { Declaration, Mistake }
 import ./fleets
 import ./pass
+import ./status
 
 // Keeps the declared number of each service's copies running across several hosts.
 data Options {
@@ -20,6 +22,7 @@ data Options {
 type Command =
   | check(file: cli.File)  // look for mistakes in a declaration
   | once(file: cli.File)   // make one pass
+  | status                 // show what the last pass found, and what it couldn't place
 
 Options is cli.Cli { state as "--state DIR", command as "COMMAND" }
 
@@ -29,6 +32,7 @@ fn read_declaration() -> Declaration {
   file = settings.load(() => {
     match cli.given<Options>().command {
       :check(named) | :once(named) => settings.read_json<declaration.File>(named.path())
+      :status => panic("status takes no declaration")
     }
   }) catch e {
     fail Mistake { message: "{e}" }
@@ -56,7 +60,21 @@ fn once(folder: Path) -> u8 {
   _lock = lock_state(folder)
   var fleet = fleets.load(folder) else fleets.Fleet.empty()
   pass.make(edit fleet, declared, folder)
-  0
+  print_status(fleet)
+}
+
+fn show_status(folder: Path) -> u8 {
+  fleet = fleets.load(folder)
+    else return io.report(3, "reconciler: no pass has been saved in the state folder")
+  age = Duration.from_seconds((Clock.now() - fleet.at).seconds())
+  Console.print("The last pass was {age} ago, at {fleet.at}.\n")
+  print_status(fleet)
+}
+
+// Returns the exit code.
+fn print_status(fleet: fleets.Fleet) -> u8 {
+  Console.print(status.describe(fleet))
+  if status.is_as_declared(fleet) { 0 } else { 1 }
 }
 
 fn dispatch(options: Options) -> u8 {
@@ -64,6 +82,7 @@ fn dispatch(options: Options) -> u8 {
   match options.command {
     :check(_) => check()
     :once(_) => once(folder)
+    :status => show_status(folder)
   }
 }
 

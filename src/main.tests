@@ -228,3 +228,35 @@ test "a host that keeps failing to start a service is passed over, and later tri
     expect Peers.layout() == "a: web, b: web"
   })
 }
+
+// ## The status
+
+test "the status is that of the last pass, and asks nobody" {
+  scene(() => {
+    expect run_command("status").exit_code == 3
+    declare(["a"], [("web", 2, 600)])
+    expect run_once().exit_code == 1
+    wait(30s)
+
+    since = checkpoint()
+    shown = run_command("status")
+    expect shown.exit_code == 1 and shown.stdout.starts_with("The last pass was 30s ago")
+    expect shown.stdout.contains("web: couldn't place 1 copy of 600 MB:\n  a has 400 MB free\n")
+    expect since.outgoing_calls("POST").is_empty()
+
+    declare(["a"], [("web", 1, 600)])
+    passes(1)
+    expect run_once().exit_code == 0 and run_command("status").exit_code == 0
+  })
+}
+
+test "a start that timed out is shown as pending" {
+  scene(() => {
+    declare(["a"], [("web", 1, 600)])
+    set_peer_behavior("a", Behavior { path: "/orders", response: :stall })
+    _ = run_command("once fleet.json --state elsewhere")
+    shown = run_command("status --state elsewhere").stdout
+    expect shown.contains("600/1000 MB  1 web (start pending)")
+    expect shown.contains("a didn't confirm its orders: ")
+  })
+}

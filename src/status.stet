@@ -1,0 +1,155 @@
+// Describes the fleet as the last pass left it, and explains whatever isn't as declared.
+import printf
+import unicode
+import ./declaration { Service }
+import ./fleets { Fleet }
+import ./hosts { Host }
+import ./placing
+import ./stopping
+
+// Whether the hosts that answer run exactly the declared copies, with nothing still changing.
+pub fn is_as_declared(fleet: Fleet) -> Bool {
+  held = fleet.hosts.sum(host => if host.contact is :answering { host.replicas.size } else { 0 })
+  fleet.services.all(service => fleet.hosts.sum(host => host.settled(service)) == service.copies)
+    and held == fleet.services.sum(service => service.copies)
+}
+
+// It leaves out the time of the pass, so it changes only when the fleet does.
+pub fn describe(fleet: Fleet) -> Text {
+  var notes = List<Text>()
+  for service in fleet.services { notes.append(explain(fleet.hosts, service)) }
+  for host in fleet.hosts { notes.append(host_notes(host)) }
+  notes.push(
+    if is_as_declared(fleet) {
+      "What's running matches the declaration."
+    } else {
+      "What's running doesn't match the declaration."
+    }
+  )
+
+  // Part of a note may be an agent's own words.
+  lines = notes.map(note => printf.replace_control_chars(note)).join("\n")
+  "{service_table(fleet)}\n{host_table(fleet.hosts)}\n{lines}"
+}
+
+fn unplaced(fleet: [Host], service: Service) -> Int {
+  max(service.copies - placing.supplied(fleet, service), 0)
+}
+
+fn service_table(fleet: Fleet) -> Text {
+  var rows: List<List<Text>> = [["SERVICE", "WANTED", "RUNNING", "STARTING", "SILENT", "UNPLACED"]]
+  for service in fleet.services {
+    var starting = 0, silent = 0
+    for host in fleet.hosts {
+      if host.contact is :answering {
+        starting += host.supplies(service) - host.settled(service)
+      } else {
+        silent += host.supplies(service)
+      }
+    }
+
+    running = stopping.running(fleet.hosts, service.name)
+    counts = [service.copies, running, starting, silent, unplaced(fleet.hosts, service)]
+    var row: List<Text> = [service.name]
+    for count in counts { row.push("{count}") }
+    rows.push(row)
+  }
+
+  unicode.format_table(rows, [:left, :right, :right, :right, :right, :right])
+}
+
+fn host_table(fleet: [Host]) -> Text {
+  var rows: List<List<Text>> = [["HOST", "STATE", "MEMORY", "COPIES"]]
+  for host in fleet {
+    contact = match host.contact {
+      :answering => "up"
+      :silent(_) => "silent"
+      :lost(_) => "lost"
+    }
+
+    state = if host.declared.is_in_repair { "{contact}, in repair" } else { "{contact}" }
+    memory = "{host.used_mb()}/{host.declared.memory_mb} MB"
+    rows.push([host.declared.name, state, memory, holdings(host)])
+  }
+
+  unicode.format_table(rows, [:left, :left, :right, :left])
+}
+
+// Such as "2 web, 1 web (starting)".
+fn holdings(host: Host) -> Text {
+  var counts = Map<Text, Int>()
+  for replica in host.replicas {
+    counts.increment(replica.service + state_label(replica.state))
+  }
+
+  if counts.is_empty() { return "none" }
+  counts.keys().sorted().map(label => "{counts[label]} {label}").join(", ")
+}
+
+table state_label(state: hosts.State) -> Str {
+  :start_sent => " (start pending)"
+  :starting   => " (starting)"
+  :running    => ""
+  :stop_sent  => " (stop pending)"
+  :stopping   => " (stopping)"
+}
+
+fn explain(fleet: [Host], service: Service) -> List<Text> {
+  var notes = List<Text>()
+  missing = unplaced(fleet, service)
+  if missing > 0 {
+    notes.push("{service.name}: couldn't place {copies(missing)} of {service.memory_mb} MB:")
+    if fleet.is_empty() { notes.push("  no host is declared") }
+    for host in fleet {
+      notes.push("  {host.declared.name} {why_not(host, service)}")
+    }
+  }
+
+  for host in fleet {
+    name = host.declared.name
+    if missing == 0 and host.setbacks.get(service.name) is some(setback) {
+      notes.push("{service.name}: a start on {name} failed: {setback.reason}")
+    }
+
+    leaving = host.running(service.name) - host.settled(service)
+    if leaving > 0 {
+      cause = if host.declared.is_in_repair { "for the repair" } else { "for the new size" }
+      notes.push("{service.name}: keeping {copies(leaving)} on {name} until replaced {cause}")
+    }
+  }
+
+  notes
+}
+
+fn why_not(host: Host, service: Service) -> Text {
+  match host.obstacle(service) {
+    some(:no_answer) => "isn't answering"
+    some(:in_repair) => "is in repair"
+    some(:no_room) => {
+      freeing = host.used_mb() - host.live_mb()
+      room = "has {max(host.free_mb(), 0)} MB free"
+      if freeing > 0 { "{room}, and is stopping {freeing} MB of copies" } else { room }
+    }
+
+    // With room to spare, a copy is only missing because its start was refused in this pass.
+    none => match host.setbacks.get(service.name) {
+      some(setback) => "failed to start it: {setback.reason}"
+      none => "has room, and may be tried in a later pass"
+    }
+  }
+}
+
+fn host_notes(host: Host) -> List<Text> {
+  name = host.declared.name
+  match host.contact {
+    :answering => host.troubles.map(trouble => "{name} {trouble}")
+    :silent(silence) => [
+      "{name} is in its grace period, silent since {silence.since}: {silence.reason}",
+    ]
+    :lost(silence) => [
+      "{name} is past its grace period, silent since {silence.since}: {silence.reason}",
+    ]
+  }
+}
+
+fn copies(count: Int) -> Text { count.with_noun("copy", "copies") }

@@ -1,0 +1,63 @@
+import ./declaration { DeclaredHost }
+import ./samples { host, lost, replica, service, silent }
+
+fn fleet_of(machines: [Host], services: [Service]) -> Fleet {
+  Fleet { at: Moment.epoch(), services, hosts: machines }
+}
+
+fn named(name: Str, one: Host) -> Host {
+  one.after_report(DeclaredHost { ..one.declared, name }, one.replicas)
+}
+
+test "every host's reason for not taking a copy is given" {
+  var refuser = named("e", host(400))
+  refuser.start(service("web", 4, 300), "web-9")
+  refuser.note_receipt(Map.of_pairs([("web-9", "no image\u{1b}[2J")]))
+  machines = [
+    named("a", host(800, [replica("web-1", 300, :starting), replica("old-1", 400, :stopping)])),
+    named("b", host(900, [replica("web-2", 300)], is_in_repair: true)),
+    silent(named("c", host(900, [replica("web-3", 300)]))),
+    lost(named("d", host(900, [replica("web-4", 300), replica("web-5", 300)]))),
+    refuser,
+  ]
+  expect describe(fleet_of(machines, [service("web", 4, 300)])) == """
+    SERVICE  WANTED  RUNNING  STARTING  SILENT  UNPLACED
+    web           4        1         1       1         2
+
+    HOST  STATE              MEMORY  COPIES
+    a     up             700/800 MB  1 old (stopping), 1 web (starting)
+    b     up, in repair  300/900 MB  1 web
+    c     silent         300/900 MB  1 web
+    d     lost           600/900 MB  2 web
+    e     up               0/400 MB  none
+
+    web: couldn't place 2 copies of 300 MB:
+      a has 100 MB free, and is stopping 400 MB of copies
+      b is in repair
+      c isn't answering
+      d isn't answering
+      e failed to start it: no image\u{fffd}[2J
+    web: keeping 1 copy on b until replaced for the repair
+    c is in its grace period, silent since 1970-01-01T00:00:00.000Z: down
+    d is past its grace period, silent since 1970-01-01T00:00:00.000Z: down
+    What's running doesn't match the declaration.
+    """
+}
+
+expect describe(fleet_of([], [service("web", 1, 300)])).contains("no host is declared")
+
+test "only confirmed copies, with nothing else beside them, match the declaration" {
+  services = [service("web", 1, 300)]
+  web = replica("web-1", 300)
+  expect is_as_declared(fleet_of([host(900, [web]), lost(host(900, [web]))], services))
+
+  differing = each(
+    host(900),
+    host(900, [replica("web-1", 300, :starting)]),
+    host(900, [replica("web-1", 200)]),
+    host(900, [web, replica("old-1", 100, :stopping)]),
+    host(900, [web], is_in_repair: true),
+    silent(host(900, [web])),
+  )
+  expect not is_as_declared(fleet_of([differing], services))
+}
