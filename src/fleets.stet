@@ -5,8 +5,9 @@ import ./agents { Answer }
 import ./declaration { Declaration, Service }
 import ./hosts { Host }
 
-// `at` is the time of the last pass, and `services` is what that was aiming for.
-pub data Fleet { at: Moment, services: List<Service>, hosts: List<Host> }
+// `at` is the time of the last pass, and `services` is what that was aiming for. `mistake` says
+// why it couldn't use the declaration's latest edit.
+pub data Fleet { at: Moment, services: List<Service>, hosts: List<Host>, mistake: Text? = none }
 
 Fleet is Json { is_saved = true }
 
@@ -39,7 +40,7 @@ pub fn Fleet.observed(self, declared: Declaration, answers: [Answer], now: Momen
   names = Set.of(short.map(service => "{service.name}"))
   for edit host in updated { host.keep_setbacks(names) }
 
-  Fleet { at: now, services: declared.services, hosts: updated }
+  Fleet { at: now, services: declared.services, hosts: updated, mistake: @mistake }
 }
 
 // Returns none if there has been no pass yet.

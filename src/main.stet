@@ -1,4 +1,5 @@
 // reconciler check FILE
+// reconciler run FILE [--state DIR]
 // reconciler once FILE [--state DIR]
 // reconciler status [--state DIR]
 //
@@ -8,6 +9,7 @@ import client
 import io
 import settings
 import system
+import tasks
 import ./declaration { Declaration, Mistake }
 import ./fleets
 import ./pass
@@ -21,6 +23,7 @@ data Options {
 
 type Command =
   | check(file: cli.File)  // look for mistakes in a declaration
+  | run(file: cli.File)    // make passes until stopped, reading the declaration before each
   | once(file: cli.File)   // make one pass
   | status                 // show what the last pass found, and what it couldn't place
 
@@ -31,7 +34,8 @@ data AlreadyRunning {}
 fn read_declaration() -> Declaration {
   file = settings.load(() => {
     match cli.given<Options>().command {
-      :check(named) | :once(named) => settings.read_json<declaration.File>(named.path())
+      :check(named) | :run(named) | :once(named) =>
+        settings.read_json<declaration.File>(named.path())
       :status => panic("status takes no declaration")
     }
   }) catch e {
@@ -55,10 +59,35 @@ fn lock_state(folder: Path) -> io.Lock {
   io.lock("{folder}/", 0s) catch io.Error { reason: :busy, .. } { fail AlreadyRunning {} }
 }
 
+// There's nothing to finish at a signal, since it's safe to kill a pass at any point.
+fn run(folder: Path) -> u8 {
+  var declared = read_declaration()
+  _lock = lock_state(folder)
+  var fleet = fleets.load(folder) else fleets.Fleet.empty(), shown = ""
+  loop {
+    pass.make(edit fleet, declared, folder) catch e {
+      _ = io.report(3, "reconciler: no orders are sent while the state can't be saved: {e}")
+    }
+
+    description = status.describe(fleet)
+    if description != shown { Console.print("{fleet.at} status\n{description}\n") }
+    shown = description
+    if tasks.sleep(declared.interval) is not :woke { return 0 }
+
+    // A slip in an edit mustn't leave the fleet unattended.
+    fleet.mistake = none
+    declared = read_declaration() catch e {
+      fleet.mistake = e.message
+      declared
+    }
+  }
+}
+
 fn once(folder: Path) -> u8 {
   declared = read_declaration()
   _lock = lock_state(folder)
   var fleet = fleets.load(folder) else fleets.Fleet.empty()
+  fleet.mistake = none
   pass.make(edit fleet, declared, folder)
   print_status(fleet)
 }
@@ -81,6 +110,7 @@ fn dispatch(options: Options) -> u8 {
   folder: Path = if options.state is some(named) { named.path() } else { "reconciler-state" }
   match options.command {
     :check(_) => check()
+    :run(_) => run(folder)
     :once(_) => once(folder)
     :status => show_status(folder)
   }

@@ -1,7 +1,7 @@
 // These tests run the real main on a simulated machine.
 import tasks
 import server/scenarios {
-  Behavior, CommandResult, Peers, checkpoint, run_command, set_disk_fault, set_peer,
+  Behavior, CommandResult, Peers, checkpoint, run_command, start_command, set_disk_fault, set_peer,
   set_peer_behavior, wait, write_file,
 }
 import ./fakes { Agents, declare }
@@ -258,5 +258,64 @@ test "a start that timed out is shown as pending" {
     shown = run_command("status --state elsewhere").stdout
     expect shown.contains("600/1000 MB  1 web (start pending)")
     expect shown.contains("a didn't confirm its orders: ")
+  })
+}
+
+// ## Running until stopped
+
+test "run follows edits, and is quiet while nothing changes" {
+  scene(() => {
+    declare(["a", "b"], [("web", 2, 300)])
+    process = start_command("run fleet.json")
+    wait(35s)
+    expect Peers.layout() == "a: web, b: web" and run_command("status").exit_code == 0
+
+    printed = process.stdout()
+    since = checkpoint()
+    wait(1m)
+    expect since.outgoing_calls("POST /report").size == 12
+    expect since.outgoing_calls("POST /orders").is_empty() and process.stdout() == printed
+
+    declare(["a", "b", "c"], [("db", 3, 900)])
+    wait(1m)
+    expect Peers.layout() == "a: db, b: db, c: db"
+    process.signal(:term)
+    expect process.wait_for_exit(1s) is not none
+  })
+}
+
+test "after a bad edit, run keeps to the last good declaration and says so" {
+  scene(() => {
+    declare(["a", "b"], [("web", 1, 300)])
+    process = start_command("run fleet.json")
+    wait(35s)
+    write_file("fleet.json", `{"hosts": [`)
+    set_peer("a", :down)
+    wait(2m)
+    shown = run_command("status")
+    expect Peers.layout() == "a: web, b: web"
+    expect shown.exit_code == 1 and shown.stdout.contains("the file has a mistake")
+
+    declare(["a", "b"], [("web", 1, 300)])
+    wait(20s)
+    expect run_command("status").exit_code == 0
+    process.signal(:kill)
+  })
+}
+
+test "run waits out a full disk" {
+  scene(() => {
+    declare(["a"], [])
+    process = start_command("run fleet.json")
+    wait(5s)
+    declare(["a"], [("web", 1, 300)])
+    set_disk_fault(:full)
+    wait(1m)
+    expect Peers.starts == 0 and process.stderr().contains("can't be saved")
+
+    set_disk_fault(:ok)
+    wait(1m)
+    expect Peers.starts == 1 and run_command("status").exit_code == 0
+    process.signal(:kill)
   })
 }

@@ -10,13 +10,20 @@ import ./stopping
 // Whether the hosts that answer run exactly the declared copies, with nothing still changing.
 pub fn is_as_declared(fleet: Fleet) -> Bool {
   held = fleet.hosts.sum(host => if host.contact is :answering { host.replicas.size } else { 0 })
-  fleet.services.all(service => fleet.hosts.sum(host => host.settled(service)) == service.copies)
+  fleet.mistake is none
+    and fleet.services.all(
+      service => fleet.hosts.sum(host => host.settled(service)) == service.copies
+    )
     and held == fleet.services.sum(service => service.copies)
 }
 
 // It leaves out the time of the pass, so it changes only when the fleet does.
 pub fn describe(fleet: Fleet) -> Text {
   var notes = List<Text>()
+  if fleet.mistake is some(mistake) {
+    notes.push("The last good declaration is in use, as the file has a mistake: {mistake}")
+  }
+
   for service in fleet.services { notes.append(explain(fleet.hosts, service)) }
   for host in fleet.hosts { notes.append(host_notes(host)) }
   notes.push(
