@@ -15,6 +15,7 @@ pub shared type Agents {
   pub machines: Map<Text, Machine> = Map(),
   pub starts: Int = 0,
   pub stops: Int = 0,
+  pub fewest_after_a_stop: Int? = none,  // the fewest copies that a stop has left running
 }
 
 pub Agents is Peers {
@@ -60,6 +61,12 @@ fn Agents.obey(edit self, host: Str, sent: Sent) -> FakeResponse {
     if sent.stop.has(process.id) { process.state = "stopping" }
   }
 
+  if not sent.stop.is_empty() {
+    running =
+      @machines.values().sum(one => one.processes.count(process => process.state == "running"))
+    @fewest_after_a_stop = min(@fewest_after_a_stop else running, running)
+  }
+
   @starts += sent.start.size
   @stops += sent.stop.size
   FakeResponse {}
@@ -76,8 +83,13 @@ pub fn Agents.layout(self) -> Text {
   parts.sorted().join(", ")
 }
 
-// Writes fleet.json, with the default times. Each service is a name, its copies and their memory.
-pub fn declare(hosts: [Str], services: [(Str, Int, Int)], in_repair: Str = "") {
+// Writes fleet.json, in which each service is a name, its copies and their memory.
+pub fn declare(
+  hosts: [Str],
+  services: [(Str, Int, Int)],
+  in_repair: Str = "",
+  grace: Duration = 60s,
+) {
   host_entries = hosts.map(name => {
     json.object()
       .put("name", name)
@@ -91,7 +103,10 @@ pub fn declare(hosts: [Str], services: [(Str, Int, Int)], in_repair: Str = "") {
     json.object().put("name", name).put("copies", copies).put("memory_mb", memory_mb).finish()
   })
 
-  text =
-    json.object().raw_list("hosts", host_entries).raw_list("services", service_entries).finish()
+  text = json.object()
+    .raw_list("hosts", host_entries)
+    .raw_list("services", service_entries)
+    .put("grace_seconds", grace.seconds())
+    .finish()
   write_file("fleet.json", text)
 }

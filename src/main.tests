@@ -319,3 +319,63 @@ test "run waits out a full disk" {
     process.signal(:kill)
   })
 }
+
+// ## Whatever fails
+
+// Calls are lost, repeated late or answered wrongly, the disk fails, and passes are killed.
+fn troubled_passes(count: Int) {
+  simulate(() => {
+    for _ in 0..count { _ = run_once() }
+  })
+}
+
+test "whatever fails, no copy is started twice" {
+  scene(() => {
+    declare(["a", "b", "c"], [("web", 2, 600), ("db", 1, 400)], grace: 24h)
+    troubled_passes(3)
+    passes(3)
+    wait(1m)
+    expect run_once().exit_code == 0 and Peers.starts == 3 and Peers.stops == 0
+  })
+}
+
+test "whatever fails, emptying a host never leaves a service short" {
+  scene(() => {
+    declare(["a", "b", "c"], [("web", 2, 600)], grace: 24h)
+    passes(2)
+    declare(["a", "b", "c"], [("web", 2, 600)], in_repair: "a", grace: 24h)
+    troubled_passes(4)
+    passes(4)
+    wait(1m)
+    expect Peers.layout() == "b: web, c: web" and Peers.fewest_after_a_stop == 2
+  })
+}
+
+test "hosts that come and go are never overfilled, and end up as declared" {
+  scene(() => {
+    hosts: [Str] = ["a", "b", "c"]
+    declare(hosts, [("web", 4, 400)], grace: 0s)
+    passes(3)
+    for name in hosts { set_peer(name, :flaky(40)) }
+    simulate(only: [], () => passes(12))
+
+    for name in hosts { set_peer(name, :ok) }
+    wait(1m)
+    passes(5)
+    expect run_once().exit_code == 0
+    expect (Peers.fewest_after_a_stop else 4) >= 4
+  })
+}
+
+test "a start is still pending after the reconciler is killed while sending it" {
+  scene(() => {
+    declare(["a", "b"], [("web", 1, 600)])
+    set_peer_behavior("a", Behavior { path: "/orders", send_duration: 20s })
+    process = start_command("run fleet.json")
+    wait(1s)
+    process.signal(:kill)
+    set_peer("a", :down)
+    passes(2)
+    expect Peers.layout() == "a: web"
+  })
+}
