@@ -176,6 +176,17 @@ pub fn Host.stop(edit self, at: Size) {
 
 // What's pending on a silent host is from an earlier pass, and has to be looked up, not sent again.
 pub fn Host.orders(self) -> Orders {
+  claim result.is_empty()
+    == (@contact is not :answering
+      or every replica in @replicas { replica.state is not :start_sent | :stop_sent })
+
+  // The starts that are sent fit beside all else that's there, even if every stop fails.
+  claim if not result.start.is_empty() {
+    result.start.sum(start => start.memory_mb)
+        + @replicas.sum(replica => if replica.state is :start_sent { 0 } else { replica.memory_mb })
+      <= @declared.memory_mb
+  }
+
   if @contact is not :answering { return Orders { stop: [], start: [] } }
 
   stops = @replicas.filter(replica => replica.state is :stop_sent)

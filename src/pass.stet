@@ -10,6 +10,9 @@ import ./hosts { Host }
 import ./plan
 
 pub fn make(edit fleet: Fleet, declared: Declaration, folder: Path) {
+  // Orders only go out once they've been saved.
+  claim before Agent.send(_, _, _) { fleets.save returned _ }
+
   answers = tasks.map(declared.hosts, host => Agent(declared, host.name).ask())
   fleet = fleet.observed(declared, answers, Clock.now())
 

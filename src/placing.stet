@@ -1,6 +1,7 @@
 // Chooses where to start the copies that are missing.
 import ./declaration { Service }
 import ./hosts { Host }
+import ./rules { counts_agree, is_met, matches, reported }
 
 // One failed start isn't worth giving up the best host for, since a copy is never moved back.
 const tries_per_host = 3
@@ -20,8 +21,14 @@ pub fn supplied(fleet: [Host], service: Service) -> Int {
 // A service that has no copy at all chooses first. Otherwise the largest does, since small copies
 // fit in the gaps that large ones leave.
 pub fn start_missing(edit fleet: List<Host>, services: [Service], edit ids: Ids) {
+  claim if matches(old fleet, services) { identical(fleet, old fleet) }
+
   in_order = services.sorted_by(service => (supplied(fleet, service) > 0, -service.memory_mb))
-  for service in in_order { start_copies(edit fleet, service, edit ids) }
+  for service in in_order {
+    invariant if matches(old fleet, services) { identical(fleet, old fleet) }
+
+    start_copies(edit fleet, service, edit ids)
+  }
 }
 
 fn start_copies(edit fleet: List<Host>, service: Service, edit ids: Ids) {
@@ -29,8 +36,19 @@ fn start_copies(edit fleet: List<Host>, service: Service, edit ids: Ids) {
   claim supplied(fleet, service) <= max(supplied(old fleet, service), service.copies)
   claim supplied(fleet, service) >= service.copies
     or every host in fleet { not host.can_take(service) }
+  claim if is_met(old fleet, service) { identical(fleet, old fleet) }
+
+  prove if is_met(fleet, service) {
+    fleet.sum(host => host.supplies(service)) >= service.copies
+  } by {
+    prove every host in fleet { host.supplies(service) >= reported(host, service.name) } by {
+      counts_agree(host, service)
+    }
+  }
 
   while supplied(fleet, service) < service.copies {
+    invariant if is_met(old fleet, service) { identical(fleet, old fleet) }
+
     at = best_host(fleet, service) else return
     fleet[at].start(service, ids.next(service))
   }

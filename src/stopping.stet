@@ -2,22 +2,40 @@
 // running, at which point it's a duplicate like any other.
 import ./declaration { Service }
 import ./hosts { Host, Replica, State }
+import ./rules { all_fit, counts_agree, has_only_declared, is_met, matches, reported }
 
 pub fn running(fleet: [Host], name: Str) -> Int { fleet.sum(host => host.running(name)) }
 
 pub fn stop_unwanted(edit fleet: List<Host>, services: [Service]) {
-  for edit host in fleet { stop_undeclared(edit host, services) }
+  claim if matches(old fleet, services) { identical(fleet, old fleet) }
+
+  for edit host in fleet {
+    invariant if matches(old fleet, services) { identical(fleet, old fleet) }
+
+    stop_undeclared(edit host, services)
+  }
+
   for service in services {
+    invariant if matches(old fleet, services) { identical(fleet, old fleet) }
+
     stop_extra_running(edit fleet, service)
     stop_extra_starting(edit fleet, service)
   }
 
-  for at in 0..fleet.size { relieve(edit fleet, at) }
+  for at in 0..fleet.size {
+    invariant if matches(old fleet, services) { identical(fleet, old fleet) }
+
+    relieve(edit fleet, at)
+  }
 }
 
 fn stop_undeclared(edit host: Host, services: [Service]) {
+  claim if has_only_declared(old host, services) { identical(host, old host) }
+
   if host.contact is not :answering { return }
   for at in 0..host.replicas.size {
+    invariant if has_only_declared(old host, services) { identical(host, old host) }
+
     replica = host.replicas[at]
     if replica.is_live() and not services.any(service => service.name == replica.service) {
       host.stop(at)
@@ -26,7 +44,19 @@ fn stop_undeclared(edit host: Host, services: [Service]) {
 }
 
 fn stop_extra_running(edit fleet: List<Host>, service: Service) {
+  claim if is_met(old fleet, service) { identical(fleet, old fleet) }
+
+  prove if is_met(fleet, service) {
+    fleet.sum(host => host.running(service.name)) <= service.copies
+  } by {
+    prove every host in fleet { host.running(service.name) <= reported(host, service.name) } by {
+      counts_agree(host, service)
+    }
+  }
+
   while running(fleet, service.name) > service.copies {
+    invariant if is_met(old fleet, service) { identical(fleet, old fleet) }
+
     spot = least_wanted(fleet, service, :running) else panic("a copy was counted as running")
     fleet[spot.host].stop(spot.replica)
   }
@@ -34,7 +64,22 @@ fn stop_extra_running(edit fleet: List<Host>, service: Service) {
 
 // These serve nobody yet, so there's no replacement to wait for.
 fn stop_extra_starting(edit fleet: List<Host>, service: Service) {
+  claim if is_met(old fleet, service) { identical(fleet, old fleet) }
+
+  prove if is_met(fleet, service) {
+    fleet.sum(host => if host.contact is :answering { host.supplies(service) } else { 0 })
+      <= service.copies
+  } by {
+    prove every host in fleet {
+      if host.contact is :answering { host.supplies(service) == reported(host, service.name) }
+    } by {
+      counts_agree(host, service)
+    }
+  }
+
   while least_wanted(fleet, service, :starting) is some(spot) {
+    invariant if is_met(old fleet, service) { identical(fleet, old fleet) }
+
     confirmed =
       fleet.sum(host => if host.contact is :answering { host.supplies(service) } else { 0 })
     if confirmed <= service.copies and may_stay(fleet[spot.host], spot.replica, service) { return }
@@ -45,14 +90,26 @@ fn stop_extra_starting(edit fleet: List<Host>, service: Service) {
 // Positions in the fleet, and in that host's replicas.
 data Spot { host: Size, replica: Size }
 
+spec fn is_at(fleet: [Host], spot: Spot, service: Service, state: State) -> Bool {
+  spot.host < fleet.size
+    and fleet[spot.host].contact is :answering
+    and spot.replica < fleet[spot.host].replicas.size
+    and fleet[spot.host].replicas[spot.replica].state == state
+    and fleet[spot.host].replicas[spot.replica].service == service.name
+}
+
 fn may_stay(host: Host, at: Size, service: Service) -> Bool {
   not host.declared.is_in_repair and host.replicas[at].is_current(service)
 }
 
 // Of the service's copies in this state, finds the one that would be missed least.
 fn least_wanted(fleet: [Host], service: Service, state: State) -> Spot? {
+  claim if result is some(spot) { is_at(fleet, spot, service, state) }
+
   var spots = List<Spot>()
   for at, host in fleet {
+    invariant every spot in spots { is_at(fleet, spot, service, state) }
+
     if candidate(host, service, state) is some(replica) { spots.push(Spot { host: at, replica }) }
   }
 
@@ -81,7 +138,11 @@ fn candidate(host: Host, service: Service, state: State) -> Size? {
 // Stops copies until the rest fit. It spares a service's last running copy if it can, and then
 // takes the smallest copy that frees enough, or else the largest.
 fn relieve(edit fleet: List<Host>, at: Size) {
+  claim if all_fit(old fleet) { identical(fleet, old fleet) }
+
   while fleet[at].is_overfull() {
+    invariant if all_fit(old fleet) { identical(fleet, old fleet) }
+
     excess = fleet[at].live_mb() - fleet[at].declared.memory_mb
     counts = running_counts(fleet)
     victim = fleet[at].replicas.find_min_by(
