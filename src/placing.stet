@@ -1,7 +1,7 @@
 // Chooses where to start the copies that are missing.
 import ./declaration { Service }
 import ./hosts { Host }
-import ./rules { counts_agree, is_met, matches, reported }
+import ./rules { counts_agree, is_met, is_placed_if_possible, matches, placed, reported, serving }
 
 // One failed start isn't worth giving up the best host for, since a copy is never moved back.
 const tries_per_host = 3
@@ -15,6 +15,8 @@ fn Ids.next(edit self, service: Service) -> Text {
 }
 
 pub fn supplied(fleet: [Host], service: Service) -> Int {
+  claim result == placed(fleet, service)
+
   fleet.sum(host => host.supplies(service))
 }
 
@@ -22,9 +24,13 @@ pub fn supplied(fleet: [Host], service: Service) -> Int {
 // fit in the gaps that large ones leave.
 pub fn start_missing(edit fleet: List<Host>, services: [Service], edit ids: Ids) {
   claim if matches(old fleet, services) { identical(fleet, old fleet) }
+  claim every service in services { is_placed_if_possible(fleet, service) }
+  claim every name: Text { serving(fleet, name) == serving(old fleet, name) }
 
   in_order = services.sorted_by(service => (supplied(fleet, service) > 0, -service.memory_mb))
-  for service in in_order {
+  for at, service in in_order {
+    invariant every done in in_order[..at] { is_placed_if_possible(fleet, done) }
+    invariant every name: Text { serving(fleet, name) == serving(old fleet, name) }
     invariant if matches(old fleet, services) { identical(fleet, old fleet) }
 
     start_copies(edit fleet, service, edit ids)
@@ -33,9 +39,13 @@ pub fn start_missing(edit fleet: List<Host>, services: [Service], edit ids: Ids)
 
 fn start_copies(edit fleet: List<Host>, service: Service, edit ids: Ids) {
   // It starts no more than are missing, and stops short only if no host can take one.
-  claim supplied(fleet, service) <= max(supplied(old fleet, service), service.copies)
-  claim supplied(fleet, service) >= service.copies
-    or every host in fleet { not host.can_take(service) }
+  claim placed(fleet, service) <= max(placed(old fleet, service), service.copies)
+  claim is_placed_if_possible(fleet, service)
+  claim every other: Service {
+    if is_placed_if_possible(old fleet, other) { is_placed_if_possible(fleet, other) }
+  }
+
+  claim every name: Text { serving(fleet, name) == serving(old fleet, name) }
   claim if is_met(old fleet, service) { identical(fleet, old fleet) }
 
   prove if is_met(fleet, service) {
@@ -47,6 +57,12 @@ fn start_copies(edit fleet: List<Host>, service: Service, edit ids: Ids) {
   }
 
   while supplied(fleet, service) < service.copies {
+    invariant placed(fleet, service) <= max(placed(old fleet, service), service.copies)
+    invariant every other: Service {
+      if is_placed_if_possible(old fleet, other) { is_placed_if_possible(fleet, other) }
+    }
+
+    invariant every name: Text { serving(fleet, name) == serving(old fleet, name) }
     invariant if is_met(old fleet, service) { identical(fleet, old fleet) }
 
     at = best_host(fleet, service) else return

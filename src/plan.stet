@@ -2,11 +2,19 @@
 import ./declaration { Service }
 import ./hosts { Host }
 import ./placing
-import ./rules { matches }
+import ./rules { all_fit, has_distinct_names, is_placed_if_possible, matches, serving }
 import ./stopping
 
 pub fn close_gap(edit fleet: List<Host>, services: [Service], tag: Str) {
   claim if matches(old fleet, services) { identical(fleet, old fleet) }
+  claim every service in services { is_placed_if_possible(fleet, service) }
+
+  // Extra copies are stopped and needed ones aren't, unless a host is over its memory.
+  claim if all_fit(old fleet) and has_distinct_names(services) {
+    every service in services {
+      serving(fleet, service.name) == min(serving(old fleet, service.name), service.copies)
+    }
+  }
 
   var ids = placing.Ids { tag }
   stopping.stop_unwanted(edit fleet, services)

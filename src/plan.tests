@@ -48,7 +48,7 @@ fn planned(before: [Host], services: [Service]) -> List<Host> {
 
 fn used(one: Host) -> Int { one.replicas.sum(held => held.memory_mb) }
 
-fn serving(fleet: [Host], name: Str) -> Int {
+fn running_copies(fleet: [Host], name: Str) -> Int {
   fleet
     .filter(one => one.contact is :answering)
     .sum(one => one.replicas.count(held => held.service == name and held.state is :running))
@@ -89,7 +89,8 @@ test "one pass keeps the rules" (machines: List<Machine>, web: Wanted, db: Wante
   all_fit = before.all(one => used(one) <= one.declared.memory_mb)
   for wanted in services {
     if all_fit {
-      expect serving(after, wanted.name) == min(serving(before, wanted.name), wanted.copies)
+      expect running_copies(after, wanted.name)
+        == min(running_copies(before, wanted.name), wanted.copies)
     }
 
     expect staying(after, wanted) <= max(staying(before, wanted), wanted.copies)
@@ -111,8 +112,8 @@ test "passes come to rest, with nothing extra" (machines: List<Machine>, web: Wa
   for _ in 0..20 { fleet = carried_out(planned(fleet, services)) }
 
   expect planned(fleet, services) == fleet
-  expect serving(fleet, "cache") == 0
-  for wanted in services { expect serving(fleet, wanted.name) <= wanted.copies }
+  expect running_copies(fleet, "cache") == 0
+  for wanted in services { expect running_copies(fleet, wanted.name) <= wanted.copies }
   for one in fleet {
     expect one.contact is not :answering or used(one) <= one.declared.memory_mb
   }
@@ -129,7 +130,8 @@ test "with room to spare, any fleet ends up as declared" (
   for _ in 0..3 { fleet = carried_out(planned(fleet, services)) }
 
   for wanted in services {
-    expect staying(fleet, wanted) == wanted.copies and serving(fleet, wanted.name) == wanted.copies
+    expect staying(fleet, wanted) == wanted.copies
+      and running_copies(fleet, wanted.name) == wanted.copies
   }
 }
 

@@ -10,11 +10,12 @@ pub spec fn matches(fleet: [Host], services: [Service]) -> Bool {
 }
 
 pub spec fn all_fit(fleet: [Host]) -> Bool {
-  every host in fleet {
-    if host.contact is :answering {
-      host.replicas.sum(replica => replica.memory_mb) <= host.declared.memory_mb
-    }
-  }
+  every host in fleet { fits(host) }
+}
+
+pub spec fn fits(host: Host) -> Bool {
+  host.contact is not :answering
+    or host.replicas.sum(replica => replica.memory_mb) <= host.declared.memory_mb
 }
 
 pub spec fn has_only_declared(host: Host, services: [Service]) -> Bool {
@@ -52,4 +53,36 @@ pub proof fn counts_agree(host: Host, service: Service) {
   require can_keep(host, service)
   claim host.running(service.name) <= reported(host, service.name) <= host.supplies(service)
   claim if host.contact is :answering { host.supplies(service) == reported(host, service.name) }
+}
+
+pub spec fn has_distinct_names(services: [Service]) -> Bool {
+  every i in 0..services.size {
+    every j in 0..i { services[i].name != services[j].name }
+  }
+}
+
+// The copies that are confirmed to be running, and haven't been told to stop.
+pub spec fn serving(fleet: [Host], name: Str) -> Int { fleet.sum(host => serving_on(host, name)) }
+
+pub spec fn serving_on(host: Host, name: Str) -> Int {
+  if host.contact is not :answering { return 0 }
+  host.replicas.count(replica => replica.state is :running and replica.service == name)
+}
+
+// The copies that need no replacement. That includes pending ones, and those in a grace period.
+pub spec fn placed(fleet: [Host], service: Service) -> Int {
+  fleet.sum(host => placed_on(host, service))
+}
+
+pub spec fn placed_on(host: Host, service: Service) -> Int {
+  if host.contact is :lost(_) or host.declared.is_in_repair { return 0 }
+  host.replicas.count(replica => {
+    replica.state is :start_sent | :starting | :running
+      and replica.service == service.name
+      and replica.memory_mb == service.memory_mb
+  })
+}
+
+pub spec fn is_placed_if_possible(fleet: [Host], service: Service) -> Bool {
+  placed(fleet, service) >= service.copies or every host in fleet { not host.can_take(service) }
 }

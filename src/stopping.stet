@@ -2,27 +2,58 @@
 // running, at which point it's a duplicate like any other.
 import ./declaration { Service }
 import ./hosts { Host, Replica, State }
-import ./rules { all_fit, counts_agree, has_only_declared, is_met, matches, reported }
+import ./rules {
+  all_fit, counts_agree, fits, has_distinct_names, has_only_declared, is_met, matches, reported,
+  serving, serving_on,
+}
 
-pub fn running(fleet: [Host], name: Str) -> Int { fleet.sum(host => host.running(name)) }
+pub fn running(fleet: [Host], name: Str) -> Int {
+  claim result == serving(fleet, name)
+
+  fleet.sum(host => host.running(name))
+}
 
 pub fn stop_unwanted(edit fleet: List<Host>, services: [Service]) {
   claim if matches(old fleet, services) { identical(fleet, old fleet) }
+  claim if all_fit(old fleet) and has_distinct_names(services) {
+    every service in services {
+      serving(fleet, service.name) == min(serving(old fleet, service.name), service.copies)
+    }
+  }
 
   for edit host in fleet {
+    invariant if all_fit(old fleet) { all_fit(fleet) }
+    invariant every service in services {
+      serving(fleet, service.name) == serving(old fleet, service.name)
+    }
+
     invariant if matches(old fleet, services) { identical(fleet, old fleet) }
 
     stop_undeclared(edit host, services)
   }
 
-  for service in services {
+  for at, service in services {
+    invariant if all_fit(old fleet) { all_fit(fleet) }
+    invariant if has_distinct_names(services) {
+      every i in 0..services.size {
+        serving(fleet, services[i].name)
+          == if i < at {
+            min(serving(old fleet, services[i].name), services[i].copies)
+          } else {
+            serving(old fleet, services[i].name)
+          }
+      }
+    }
+
     invariant if matches(old fleet, services) { identical(fleet, old fleet) }
 
     stop_extra_running(edit fleet, service)
     stop_extra_starting(edit fleet, service)
   }
 
+  spec before = fleet
   for at in 0..fleet.size {
+    invariant if all_fit(before) { identical(fleet, before) }
     invariant if matches(old fleet, services) { identical(fleet, old fleet) }
 
     relieve(edit fleet, at)
@@ -31,9 +62,19 @@ pub fn stop_unwanted(edit fleet: List<Host>, services: [Service]) {
 
 fn stop_undeclared(edit host: Host, services: [Service]) {
   claim if has_only_declared(old host, services) { identical(host, old host) }
+  claim every service in services {
+    serving_on(host, service.name) == serving_on(old host, service.name)
+  }
+
+  claim if fits(old host) { fits(host) }
 
   if host.contact is not :answering { return }
   for at in 0..host.replicas.size {
+    invariant every service in services {
+      serving_on(host, service.name) == serving_on(old host, service.name)
+    }
+
+    invariant if fits(old host) { fits(host) }
     invariant if has_only_declared(old host, services) { identical(host, old host) }
 
     replica = host.replicas[at]
@@ -44,6 +85,12 @@ fn stop_undeclared(edit host: Host, services: [Service]) {
 }
 
 fn stop_extra_running(edit fleet: List<Host>, service: Service) {
+  claim serving(fleet, service.name) == min(serving(old fleet, service.name), service.copies)
+  claim every name: Text {
+    name == service.name or serving(fleet, name) == serving(old fleet, name)
+  }
+
+  claim if all_fit(old fleet) { all_fit(fleet) }
   claim if is_met(old fleet, service) { identical(fleet, old fleet) }
 
   prove if is_met(fleet, service) {
@@ -55,6 +102,14 @@ fn stop_extra_running(edit fleet: List<Host>, service: Service) {
   }
 
   while running(fleet, service.name) > service.copies {
+    invariant min(serving(old fleet, service.name), service.copies)
+      <= serving(fleet, service.name)
+      <= serving(old fleet, service.name)
+    invariant every name: Text {
+      name == service.name or serving(fleet, name) == serving(old fleet, name)
+    }
+
+    invariant if all_fit(old fleet) { all_fit(fleet) }
     invariant if is_met(old fleet, service) { identical(fleet, old fleet) }
 
     spot = least_wanted(fleet, service, :running) else panic("a copy was counted as running")
@@ -64,6 +119,8 @@ fn stop_extra_running(edit fleet: List<Host>, service: Service) {
 
 // These serve nobody yet, so there's no replacement to wait for.
 fn stop_extra_starting(edit fleet: List<Host>, service: Service) {
+  claim every name: Text { serving(fleet, name) == serving(old fleet, name) }
+  claim if all_fit(old fleet) { all_fit(fleet) }
   claim if is_met(old fleet, service) { identical(fleet, old fleet) }
 
   prove if is_met(fleet, service) {
@@ -78,6 +135,8 @@ fn stop_extra_starting(edit fleet: List<Host>, service: Service) {
   }
 
   while least_wanted(fleet, service, :starting) is some(spot) {
+    invariant every name: Text { serving(fleet, name) == serving(old fleet, name) }
+    invariant if all_fit(old fleet) { all_fit(fleet) }
     invariant if is_met(old fleet, service) { identical(fleet, old fleet) }
 
     confirmed =
