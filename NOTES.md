@@ -16,8 +16,28 @@
 2. A start that got no answer is never repeated until its host has been asked what became of it,
    or has been silent for the whole grace period. That holds across a crash of the reconciler too.
 3. When what's running matches the declaration, a pass sends no commands.
-4. A silent host's copies are replaced once the grace period is over, and not before.
+4. A silent host's copies are replaced once the grace period is over, and not before, unless
+   they'd be replaced anyway, for a repair or a new size.
 5. Clearing duplicates or emptying a host never takes a service below its declared number of
-   running copies.
+   running copies. Only a host that's over its declared memory can lose a needed copy.
 6. A missing copy is started if any host can take it, and otherwise the status says why each
    host can't.
+
+## Other rules
+- A new copy goes to the host with the fewest copies of its service, and then the most free memory.
+  Copies share a host if they have to, and are never moved just to spread them or to make room.
+- Services with no copy at all are placed first, and then larger ones before smaller.
+- After three passes in which a service fails to start on a host, other hosts are tried first. That's
+  forgotten once all the service's copies are running.
+- Of duplicates, one that's still starting goes before any that's running. Then the order is: on an
+  overfull host, due to be replaced, on the host with most copies of it, on the fullest host.
+- An overfull host spares a service's last running copy if it can, and loses the smallest copy that
+  frees enough, or else the largest.
+- A copy holds its memory until a report no longer lists it, so its room is reused in a later pass.
+- A resized copy keeps running at its old size for as long as there's no room for its replacement.
+- The grace period runs by the wall clock from the first unanswered call, and survives a restart. If
+  the clock is set back to before that call, it starts again.
+- A report that can't be read, lists an id twice or names another host counts as silence.
+- A host that has never answered is taken to be empty, so its silence holds nothing up.
+- A silent host doesn't keep the status from matching, once all the copies are running elsewhere.
+- Names are made of ASCII letters, digits, `-`, `_` and `.`. A `memory_mb` is 1 to 4,000,000,000.
