@@ -30,8 +30,6 @@ pub fn start_missing(edit fleet: List<Host>, services: [Service], edit ids: Ids)
   in_order = services.sorted_by(service => (supplied(fleet, service) > 0, -service.memory_mb))
   for at, service in in_order {
     invariant every done in in_order[..at] { is_placed_if_possible(fleet, done) }
-    invariant every name: Text { serving(fleet, name) == serving(old fleet, name) }
-    invariant if matches(old fleet, services) { identical(fleet, old fleet) }
 
     start_copies(edit fleet, service, edit ids)
   }

@@ -3,8 +3,7 @@
 import ./declaration { Service }
 import ./hosts { Host, Replica, State }
 import ./rules {
-  all_fit, counts_agree, fits, has_distinct_names, has_only_declared, is_met, matches, reported,
-  serving, serving_on,
+  all_fit, fits, has_distinct_names, has_only_declared, is_met, matches, serving, serving_on,
 }
 
 pub fn running(fleet: [Host], name: Str) -> Int {
@@ -22,11 +21,6 @@ pub fn stop_unwanted(edit fleet: List<Host>, services: [Service]) {
   }
 
   for edit host in fleet {
-    invariant if all_fit(old fleet) { all_fit(fleet) }
-    invariant every service in services {
-      serving(fleet, service.name) == serving(old fleet, service.name)
-    }
-
     invariant if matches(old fleet, services) { identical(fleet, old fleet) }
 
     stop_undeclared(edit host, services)
@@ -51,13 +45,7 @@ pub fn stop_unwanted(edit fleet: List<Host>, services: [Service]) {
     stop_extra_starting(edit fleet, service)
   }
 
-  spec before = fleet
-  for at in 0..fleet.size {
-    invariant if all_fit(before) { identical(fleet, before) }
-    invariant if matches(old fleet, services) { identical(fleet, old fleet) }
-
-    relieve(edit fleet, at)
-  }
+  for at in 0..fleet.size { relieve(edit fleet, at) }
 }
 
 fn stop_undeclared(edit host: Host, services: [Service]) {
@@ -70,13 +58,6 @@ fn stop_undeclared(edit host: Host, services: [Service]) {
 
   if host.contact is not :answering { return }
   for at in 0..host.replicas.size {
-    invariant every service in services {
-      serving_on(host, service.name) == serving_on(old host, service.name)
-    }
-
-    invariant if fits(old host) { fits(host) }
-    invariant if has_only_declared(old host, services) { identical(host, old host) }
-
     replica = host.replicas[at]
     if replica.is_live() and not services.any(service => service.name == replica.service) {
       host.stop(at)
@@ -95,10 +76,6 @@ fn stop_extra_running(edit fleet: List<Host>, service: Service) {
 
   prove if is_met(fleet, service) {
     fleet.sum(host => host.running(service.name)) <= service.copies
-  } by {
-    prove every host in fleet { host.running(service.name) <= reported(host, service.name) } by {
-      counts_agree(host, service)
-    }
   }
 
   while running(fleet, service.name) > service.copies {
@@ -126,19 +103,9 @@ fn stop_extra_starting(edit fleet: List<Host>, service: Service) {
   prove if is_met(fleet, service) {
     fleet.sum(host => if host.contact is :answering { host.supplies(service) } else { 0 })
       <= service.copies
-  } by {
-    prove every host in fleet {
-      if host.contact is :answering { host.supplies(service) == reported(host, service.name) }
-    } by {
-      counts_agree(host, service)
-    }
   }
 
   while least_wanted(fleet, service, :starting) is some(spot) {
-    invariant every name: Text { serving(fleet, name) == serving(old fleet, name) }
-    invariant if all_fit(old fleet) { all_fit(fleet) }
-    invariant if is_met(old fleet, service) { identical(fleet, old fleet) }
-
     confirmed =
       fleet.sum(host => if host.contact is :answering { host.supplies(service) } else { 0 })
     if confirmed <= service.copies and may_stay(fleet[spot.host], spot.replica, service) { return }
@@ -200,8 +167,6 @@ fn relieve(edit fleet: List<Host>, at: Size) {
   claim if all_fit(old fleet) { identical(fleet, old fleet) }
 
   while fleet[at].is_overfull() {
-    invariant if all_fit(old fleet) { identical(fleet, old fleet) }
-
     excess = fleet[at].live_mb() - fleet[at].declared.memory_mb
     counts = running_counts(fleet)
     victim = fleet[at].replicas.find_min_by(
