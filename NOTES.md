@@ -14,7 +14,7 @@
 1. A copy is never started on a host unless it fits in that host's declared memory, beside
    everything that's confirmed or pending there.
 2. A start that got no answer is never repeated until its host has been asked what became of it,
-   or has been silent for the whole grace period. That holds across a crash of the reconciler too.
+   even across a crash of the reconciler. If that host stays silent, rule 4 applies to the copy.
 3. When what's running matches the declaration, a pass sends no commands.
 4. A silent host's copies are replaced once the grace period is over, and not before, unless
    they'd be replaced anyway, for a repair or a new size.

@@ -81,8 +81,9 @@ These are proved, for any fleet, given what the agents last reported:
 - A host that didn't answer in this pass has no orders, so a start that's pending there isn't sent
   to it again. A pass sends nothing until it has saved its state.
 - If the hosts that answer hold just the declared copies, the plan adds no commands.
-- A silent host counts as lost exactly when its grace period is over. Until then its copies count,
-  as pending ones do, and starts never take that count above the declared number.
+- A silent host counts as lost exactly when its grace period is over. Until then its copies count as
+  placed, as pending ones do, and starts never take that count above the declared number. A copy
+  that's on a host in repair, or of an earlier size, never counts.
 - A plan stops a service's extra running copies and never a needed one, provided that no host is
   over its declared memory.
 - After a plan, each service has all its copies placed, or else no host can take another.
