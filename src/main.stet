@@ -59,11 +59,18 @@ fn lock_state(folder: Path) -> io.Lock {
   io.lock("{folder}/", 0s) catch io.Error { reason: :busy, .. } { fail AlreadyRunning {} }
 }
 
+// The declaration has just been read, so any mistake that an earlier run saved has been mended.
+fn resume(folder: Path) -> fleets.Fleet {
+  var fleet = fleets.load(folder) else fleets.Fleet.empty()
+  fleet.mistake = none
+  fleet
+}
+
 // There's nothing to finish at a signal, since it's safe to kill a pass at any point.
 fn run(folder: Path) -> u8 {
   var declared = read_declaration()
   _lock = lock_state(folder)
-  var fleet = fleets.load(folder) else fleets.Fleet.empty(), shown = ""
+  var fleet = resume(folder), shown = ""
   loop {
     pass.make(edit fleet, declared, folder) catch e {
       _ = io.report(3, "reconciler: no orders are sent while the state can't be saved: {e}")
@@ -86,8 +93,7 @@ fn run(folder: Path) -> u8 {
 fn once(folder: Path) -> u8 {
   declared = read_declaration()
   _lock = lock_state(folder)
-  var fleet = fleets.load(folder) else fleets.Fleet.empty()
-  fleet.mistake = none
+  var fleet = resume(folder)
   pass.make(edit fleet, declared, folder)
   print_status(fleet)
 }

@@ -303,6 +303,25 @@ test "after a bad edit, run keeps to the last good declaration and says so" {
   })
 }
 
+test "a mistake that's mended while run is down is forgotten by the first pass" {
+  restart = each("run fleet.json", "once fleet.json")
+  scene(() => {
+    declare(["a"], [("web", 1, 300)])
+    first = start_command("run fleet.json")
+    wait(35s)
+    write_file("fleet.json", `{"hosts": [`)
+    wait(20s)
+    first.signal(:kill)
+    expect run_command("status").exit_code == 1
+
+    declare(["a"], [("web", 1, 300)])
+    second = start_command(restart)
+    wait(1s)
+    expect run_command("status").exit_code == 0
+    second.signal(:kill)
+  })
+}
+
 test "run waits out a full disk" {
   scene(() => {
     declare(["a"], [])
