@@ -31,6 +31,8 @@
   forgotten once all the service's copies are running.
 - Of duplicates, one that's still starting goes before any that's running. Then the order is: on an
   overfull host, due to be replaced, on the host with most copies of it, on the fullest host.
+- A starting copy on a host that's within its memory is kept if an overfull host loses the copy that
+  made it a duplicate.
 - An overfull host spares a service's last running copy if it can, and loses the smallest copy that
   frees enough, or else the largest.
 - A copy holds its memory until a report no longer lists it, so its room is reused in a later pass.

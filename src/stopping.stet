@@ -42,10 +42,13 @@ pub fn stop_unwanted(edit fleet: List<Host>, services: [Service]) {
     invariant if matches(old fleet, services) { identical(fleet, old fleet) }
 
     stop_extra_running(edit fleet, service)
-    stop_extra_starting(edit fleet, service)
+    stop_extra_starting(edit fleet, service, :overfull_hosts)
   }
 
   for at in 0..fleet.size { relieve(edit fleet, at) }
+
+  // Until now, a starting copy might yet have been needed in place of an overfull host's.
+  for service in services { stop_extra_starting(edit fleet, service, :all_hosts) }
 }
 
 fn stop_undeclared(edit host: Host, services: [Service]) {
@@ -94,8 +97,10 @@ fn stop_extra_running(edit fleet: List<Host>, service: Service) {
   }
 }
 
+type Scope = overfull_hosts | all_hosts
+
 // These serve nobody yet, so there's no replacement to wait for.
-fn stop_extra_starting(edit fleet: List<Host>, service: Service) {
+fn stop_extra_starting(edit fleet: List<Host>, service: Service, scope: Scope) {
   claim every name: Text { serving(fleet, name) == serving(old fleet, name) }
   claim if all_fit(old fleet) { all_fit(fleet) }
   claim if is_met(old fleet, service) { identical(fleet, old fleet) }
@@ -106,6 +111,7 @@ fn stop_extra_starting(edit fleet: List<Host>, service: Service) {
   }
 
   while least_wanted(fleet, service, :starting) is some(spot) {
+    if scope is :overfull_hosts and not fleet[spot.host].is_overfull() { return }
     confirmed =
       fleet.sum(host => if host.contact is :answering { host.supplies(service) } else { 0 })
     if confirmed <= service.copies and may_stay(fleet[spot.host], spot.replica, service) { return }

@@ -56,6 +56,26 @@ test "an overfull host loses a duplicate before anything that's needed" {
   expect stops(fleet, [service("web", 2, 100), service("db", 1, 100)]) == "web-1"
 }
 
+test "a starting copy isn't a duplicate of one that an overfull host is about to lose" {
+  fleet = [host(50, [web(1, each(:running, :starting))]), host(100, [web(2, :starting)])]
+  expect stops(fleet, [service("web", 1, 100)]) == "web-1"
+}
+
+test "an overfull host loses a starting duplicate before anything that's needed" {
+  fleet = [
+    host(150, [replica("db-1", 60), web(1, :starting)]),
+    host(900, [web(2), replica("db-2", 60)]),
+  ]
+  expect stops(fleet, [service("db", 2, 60), service("web", 1, 100)]) == "web-1"
+}
+
+test "a copy that's starting on a host in repair is stopped, even if another host is overfull" {
+  overfull = host(150, [web(1, :starting), replica("db-1", 60)])
+  in_repair = host(500, [web(2, :starting)], is_in_repair: true)
+  expect stops([overfull, in_repair], [service("web", 1, 100), service("db", 1, 60)])
+    == "web-1 web-2"
+}
+
 test "an overfull host loses the smallest copy that's enough, but not a service's last" {
   held = [replica("db-1", 60), replica("big-1", 400), web(1), replica("tiny-1", 10)]
   others = host(900, [replica("big-2", 400), web(2), replica("tiny-2", 10)])
