@@ -15,13 +15,23 @@ pub data Service is Json { name: Name, copies: Size, memory_mb: Megabytes }
 pub data DeclaredHost { name: Name, memory_mb: Megabytes, is_in_repair: Bool = false }
 
 // `agents` has the address of each host's agent, by the host's name.
-pub data Declaration {
-  hosts: List<DeclaredHost>,
-  agents: Map<Text, web.Site>,
-  services: List<Service>,
-  grace: Duration,
-  interval: Duration,
-  timeout: Duration,
+pub type Declaration {
+  pub readonly hosts: List<DeclaredHost>,
+  pub readonly agents: Map<Text, web.Site>,
+  pub readonly services: List<Service>,
+  pub readonly grace: Duration,
+  pub readonly interval: Duration,
+  pub readonly timeout: Duration,
+}
+  claim has_distinct_names(@services)
+  claim every i in 0..@hosts.size {
+    every j in 0..i { @hosts[i].name != @hosts[j].name }
+  }
+
+pub spec fn has_distinct_names(services: [Service]) -> Bool {
+  every i in 0..services.size {
+    every j in 0..i { services[i].name != services[j].name }
+  }
 }
 
 // Neither list has a default, so that a file that has lost one can't stop every copy.
@@ -43,6 +53,17 @@ fn is_name(text: Str) -> Bool {
 }
 
 pub fn Declaration.from_file(file: File) -> Declaration {
+  claim if succeeds {
+    result.services == file.services
+      and result.grace == file.grace_seconds
+      and result.hosts.size == file.hosts.size
+      and every at, host in file.hosts {
+        result.hosts[at].name == host.name
+          and result.hosts[at].memory_mb == host.memory_mb
+          and result.hosts[at].is_in_repair == host.repair
+      }
+  }
+
   check_unique("host", file.hosts.map(host => copy host.name))
   check_unique("service", file.services.map(service => copy service.name))
   if file.grace_seconds < 0s { fail Mistake { message: "grace_seconds can't be negative" } }
@@ -76,6 +97,10 @@ pub fn Declaration.from_file(file: File) -> Declaration {
 }
 
 fn check_unique(kind: Str, names: [Text]) {
+  claim succeeds == every i in 0..names.size {
+    every j in 0..i { names[i] != names[j] }
+  }
+
   var seen = Set<Text>()
   for name in names {
     if not seen.add(name) {

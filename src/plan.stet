@@ -1,8 +1,8 @@
 // Decides a pass's commands. They're left in the fleet as replicas in the two `_sent` states.
-import ./declaration { Service }
+import ./declaration { Service, has_distinct_names }
 import ./hosts { Host }
 import ./placing
-import ./rules { all_fit, has_distinct_names, is_placed_if_possible, matches, serving }
+import ./rules { all_fit, is_placed_if_possible, matches, serving }
 import ./stopping
 
 pub fn close_gap(edit fleet: List<Host>, services: [Service], tag: Str) {

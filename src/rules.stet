@@ -55,12 +55,6 @@ pub proof fn counts_agree(host: Host, service: Service) {
   claim if host.contact is :answering { host.supplies(service) == reported(host, service.name) }
 }
 
-pub spec fn has_distinct_names(services: [Service]) -> Bool {
-  every i in 0..services.size {
-    every j in 0..i { services[i].name != services[j].name }
-  }
-}
-
 // The copies that are confirmed to be running, and haven't been told to stop.
 pub spec fn serving(fleet: [Host], name: Str) -> Int { fleet.sum(host => serving_on(host, name)) }
 

@@ -1,10 +1,8 @@
 // Chooses the copies to stop. A copy that has to move is stopped only once its replacement is
 // running, at which point it's a duplicate like any other.
-import ./declaration { Service }
+import ./declaration { Service, has_distinct_names }
 import ./hosts { Host, Replica, State }
-import ./rules {
-  all_fit, fits, has_distinct_names, has_only_declared, is_met, matches, serving, serving_on,
-}
+import ./rules { all_fit, fits, has_only_declared, is_met, matches, serving, serving_on }
 
 pub fn running(fleet: [Host], name: Str) -> Int {
   claim result == serving(fleet, name)
