@@ -24,6 +24,11 @@ pub fn Fleet.empty() -> Fleet { Fleet { at: Moment.epoch(), services: [], hosts:
 // Takes an answer for each declared host. A host that's no longer declared is forgotten.
 pub fn Fleet.observed(self, declared: Declaration, answers: [Answer], now: Moment) -> Fleet {
   require answers.size == declared.hosts.size
+  claim result.services == declared.services and result.hosts.size == declared.hosts.size
+  claim every at, entry in declared.hosts {
+    result.hosts[at].declared == entry
+      and follows(result.hosts[at], @remembered(entry.name), answers[at], now, declared.grace)
+  }
 
   var updated = List<Host>()
   for at, entry in declared.hosts {
@@ -43,10 +48,48 @@ pub fn Fleet.observed(self, declared: Declaration, answers: [Answer], now: Momen
   Fleet { at: now, services: declared.services, hosts: updated, mistake: @mistake }
 }
 
+pub spec fn Fleet.remembered(self, name: Str) -> Host? {
+  @hosts[try @hosts.find_where(host => host.declared.name == name)]
+}
+
+// Only a report changes which copies a host is taken to hold, so a pending start stays pending
+// until then. Only a report ends a silence, too, and the host is lost once that has lasted `grace`.
+pub spec fn follows(host: Host, was: Host?, answer: Answer, now: Moment, grace: Duration) -> Bool {
+  match answer {
+    :report(report) => host.contact is :answering and host.replicas == report.copies
+    :no_report(_) => {
+      began = match was?.contact {
+        some(:silent(earlier)) | some(:lost(earlier)) => min(earlier.since, now)
+        some(:answering) | none => now
+      }
+
+      (if was is some(known) { host.replicas == known.replicas } else { host.replicas.is_empty() })
+        and host.contact is :silent(silence) | :lost(silence)
+        and silence.since == began
+        and (host.contact is :lost(_)) == (now - began >= grace)
+    }
+  }
+}
+
 // Returns none if there has been no pass yet.
 pub fn load(folder: Path) -> Fleet? {
+  // What `save` wrote is read back as it was, and only a missing file is taken for no state.
+  claim every fleet: Fleet {
+    every io.read(_, _) returned text {
+      if json.spells(text, fleet) { succeeds and result == fleet }
+    }
+  }
+
+  claim if succeeds and result is none { io.read failed io.Error { reason: :missing, .. } }
+
   saved = io.read("{folder}/fleet.json") catch io.Error { reason: :missing, .. } { return none }
   json.decode<Fleet>(saved) catch e { fail Damaged { reason: "{e}" } }
 }
 
-pub fn save(folder: Path, fleet: Fleet) { io.save("{folder}/fleet.json", json.encode(fleet)) }
+pub fn save(folder: Path, fleet: Fleet) {
+  claim if succeeds {
+    any io.save(_, text, is_durable) returned _ { json.spells(text, fleet) and is_durable }
+  }
+
+  io.save("{folder}/fleet.json", json.encode(fleet))
+}
