@@ -1,7 +1,9 @@
 // Chooses where to start the copies that are missing.
 import ./declaration { Service }
 import ./hosts { Host }
-import ./rules { counts_agree, is_met, is_placed_if_possible, matches, placed, reported, serving }
+import ./rules {
+  counts_agree, is_met, is_placed_if_possible, matches, only_starts, placed, reported, serving,
+}
 
 // One failed start isn't worth giving up the best host for, since a copy is never moved back.
 const tries_per_host = 3
@@ -23,6 +25,7 @@ pub fn supplied(fleet: [Host], service: Service) -> Int {
 // A service that has no copy at all chooses first. Otherwise the largest does, since small copies
 // fit in the gaps that large ones leave.
 pub fn start_missing(edit fleet: List<Host>, services: [Service], edit ids: Ids) {
+  claim only_starts(old fleet, fleet, services)
   claim if matches(old fleet, services) { identical(fleet, old fleet) }
   claim every service in services { is_placed_if_possible(fleet, service) }
   claim every name: Text { serving(fleet, name) == serving(old fleet, name) }
@@ -36,6 +39,8 @@ pub fn start_missing(edit fleet: List<Host>, services: [Service], edit ids: Ids)
 }
 
 fn start_copies(edit fleet: List<Host>, service: Service, edit ids: Ids) {
+  claim only_starts(old fleet, fleet, [service])
+
   // It starts no more than are missing, and stops short only if no host can take one.
   claim placed(fleet, service) <= max(placed(old fleet, service), service.copies)
   claim is_placed_if_possible(fleet, service)

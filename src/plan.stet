@@ -2,10 +2,11 @@
 import ./declaration { Service, has_distinct_names }
 import ./hosts { Host }
 import ./placing
-import ./rules { all_fit, is_placed_if_possible, matches, serving }
+import ./rules { all_fit, is_placed_if_possible, matches, only_orders, serving }
 import ./stopping
 
 pub fn close_gap(edit fleet: List<Host>, services: [Service], tag: Str) {
+  claim only_orders(old fleet, fleet, services)
   claim if matches(old fleet, services) { identical(fleet, old fleet) }
   claim every service in services { is_placed_if_possible(fleet, service) }
 

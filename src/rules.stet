@@ -1,6 +1,6 @@
 // The terms in which the claims state the rules of NOTES.md. The planner doesn't call any of them.
 import ./declaration { Service }
-import ./hosts { Host }
+import ./hosts { Host, Replica }
 
 // The hosts that answer have the declared copies and no others, within their memory.
 pub spec fn matches(fleet: [Host], services: [Service]) -> Bool {
@@ -79,4 +79,69 @@ pub spec fn placed_on(host: Host, service: Service) -> Int {
 
 pub spec fn is_placed_if_possible(fleet: [Host], service: Service) -> Bool {
   placed(fleet, service) >= service.copies or every host in fleet { not host.can_take(service) }
+}
+
+// Copies were marked to be stopped, and that's all. A host that didn't answer is just as it was.
+pub spec fn only_stops(before: [Host], after: [Host]) -> Bool {
+  after.size == before.size and every at, host in before { only_stops_on(host, after[at]) }
+}
+
+pub spec fn only_stops_on(before: Host, after: Host) -> Bool {
+  is_same_host(before, after)
+    and after.replicas.size == before.replicas.size
+    and every at, replica in before.replicas { is_kept_or_stopped(replica, after.replicas[at]) }
+}
+
+// The same, except that copies of declared services may also have been added, to be started.
+pub spec fn only_orders(before: [Host], after: [Host], services: [Service]) -> Bool {
+  after.size == before.size
+    and every at, host in before { only_orders_on(host, after[at], services) }
+}
+
+pub spec fn only_orders_on(before: Host, after: Host, services: [Service]) -> Bool {
+  is_same_host(before, after)
+    and after.replicas.size >= before.replicas.size
+    and every at, replica in after.replicas {
+      if at < before.replicas.size {
+        is_kept_or_stopped(before.replicas[at], replica)
+      } else {
+        is_new_copy(replica, services)
+      }
+    }
+}
+
+pub spec fn is_same_host(before: Host, after: Host) -> Bool {
+  after.declared == before.declared
+    and after.contact == before.contact
+    and (before.contact is :answering or after.replicas == before.replicas)
+}
+
+pub spec fn is_kept_or_stopped(before: Replica, after: Replica) -> Bool {
+  after == before
+    or (before.state is :start_sent | :starting | :running
+      and after == Replica { ..before, state: :stop_sent })
+}
+
+pub spec fn is_new_copy(replica: Replica, services: [Service]) -> Bool {
+  replica.state is :start_sent and any service in services {
+    service.name == replica.service and service.memory_mb == replica.memory_mb
+  }
+}
+
+// Copies were added to be started, and those that were there are untouched.
+pub spec fn only_starts(before: [Host], after: [Host], services: [Service]) -> Bool {
+  after.size == before.size
+    and every at, host in before { only_starts_on(host, after[at], services) }
+}
+
+pub spec fn only_starts_on(before: Host, after: Host, services: [Service]) -> Bool {
+  is_same_host(before, after)
+    and after.replicas.size >= before.replicas.size
+    and every at, replica in after.replicas {
+      if at < before.replicas.size {
+        replica == before.replicas[at]
+      } else {
+        is_new_copy(replica, services)
+      }
+    }
 }

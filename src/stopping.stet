@@ -2,7 +2,9 @@
 // running, at which point it's a duplicate like any other.
 import ./declaration { Service, has_distinct_names }
 import ./hosts { Host, Replica, State }
-import ./rules { all_fit, fits, has_only_declared, is_met, matches, serving, serving_on }
+import ./rules {
+  all_fit, fits, has_only_declared, is_met, matches, only_stops, only_stops_on, serving, serving_on,
+}
 
 pub fn running(fleet: [Host], name: Str) -> Int {
   claim result == serving(fleet, name)
@@ -11,6 +13,7 @@ pub fn running(fleet: [Host], name: Str) -> Int {
 }
 
 pub fn stop_unwanted(edit fleet: List<Host>, services: [Service]) {
+  claim only_stops(old fleet, fleet)
   claim if matches(old fleet, services) { identical(fleet, old fleet) }
   claim if all_fit(old fleet) and has_distinct_names(services) {
     every service in services {
@@ -50,6 +53,7 @@ pub fn stop_unwanted(edit fleet: List<Host>, services: [Service]) {
 }
 
 fn stop_undeclared(edit host: Host, services: [Service]) {
+  claim only_stops_on(old host, host)
   claim if has_only_declared(old host, services) { identical(host, old host) }
   claim every service in services {
     serving_on(host, service.name) == serving_on(old host, service.name)
@@ -67,6 +71,7 @@ fn stop_undeclared(edit host: Host, services: [Service]) {
 }
 
 fn stop_extra_running(edit fleet: List<Host>, service: Service) {
+  claim only_stops(old fleet, fleet)
   claim serving(fleet, service.name) == min(serving(old fleet, service.name), service.copies)
   claim every name: Text {
     name == service.name or serving(fleet, name) == serving(old fleet, name)
@@ -99,6 +104,7 @@ type Scope = overfull_hosts | all_hosts
 
 // These serve nobody yet, so there's no replacement to wait for.
 fn stop_extra_starting(edit fleet: List<Host>, service: Service, scope: Scope) {
+  claim only_stops(old fleet, fleet)
   claim every name: Text { serving(fleet, name) == serving(old fleet, name) }
   claim if all_fit(old fleet) { all_fit(fleet) }
   claim if is_met(old fleet, service) { identical(fleet, old fleet) }
@@ -168,6 +174,7 @@ fn candidate(host: Host, service: Service, state: State) -> Size? {
 // Stops copies until the rest fit. It spares a service's last running copy if it can, and then
 // takes the smallest copy that frees enough, or else the largest.
 fn relieve(edit fleet: List<Host>, at: Size) {
+  claim only_stops(old fleet, fleet)
   claim if all_fit(old fleet) { identical(fleet, old fleet) }
 
   while fleet[at].is_overfull() {
