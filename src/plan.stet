@@ -2,11 +2,18 @@
 import ./declaration { Service, has_distinct_names }
 import ./hosts { Host }
 import ./placing
-import ./rules { all_fit, is_placed_if_possible, matches, only_orders, serving }
+import ./rules {
+  all_fit, is_placed_if_possible, is_over_memory, keeps_only_declared, matches, only_orders,
+  serving,
+}
 import ./stopping
 
 pub fn close_gap(edit fleet: List<Host>, services: [Service], tag: Str) {
   claim only_orders(old fleet, fleet, services)
+  claim every host in fleet {
+    keeps_only_declared(host, services) and not is_over_memory(host)
+  }
+
   claim if matches(old fleet, services) { identical(fleet, old fleet) }
   claim every service in services { is_placed_if_possible(fleet, service) }
 

@@ -145,3 +145,27 @@ pub spec fn only_starts_on(before: Host, after: Host, services: [Service]) -> Bo
       }
     }
 }
+
+// Copies that have been told to stop are left out, since stopping more wouldn't free their memory.
+pub spec fn is_over_memory(host: Host) -> Bool {
+  host.contact is :answering
+    and host.declared.memory_mb < host.replicas.sum(replica => {
+      if replica.state is :stop_sent | :stopping { 0 } else { replica.memory_mb }
+    })
+}
+
+pub spec fn keeps_only_declared(host: Host, services: [Service]) -> Bool {
+  host.contact is not :answering or every replica in host.replicas {
+    replica.state is :stop_sent | :stopping
+      or any service in services { service.name == replica.service }
+  }
+}
+
+// What a stop has put right, a later stop doesn't undo.
+pub proof fn stops_only_free(before: Host, after: Host) {
+  about only_stops_on(before, after)
+
+  require only_stops_on(before, after)
+
+  claim is_over_memory(before) or not is_over_memory(after)
+}

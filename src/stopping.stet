@@ -3,7 +3,8 @@
 import ./declaration { Service, has_distinct_names }
 import ./hosts { Host, Replica, State }
 import ./rules {
-  all_fit, fits, has_only_declared, is_met, matches, only_stops, only_stops_on, serving, serving_on,
+  all_fit, fits, has_only_declared, is_met, is_over_memory, keeps_only_declared, matches,
+  only_stops, only_stops_on, serving, serving_on,
 }
 
 pub fn running(fleet: [Host], name: Str) -> Int {
@@ -14,6 +15,10 @@ pub fn running(fleet: [Host], name: Str) -> Int {
 
 pub fn stop_unwanted(edit fleet: List<Host>, services: [Service]) {
   claim only_stops(old fleet, fleet)
+  claim every host in fleet {
+    keeps_only_declared(host, services) and not is_over_memory(host)
+  }
+
   claim if matches(old fleet, services) { identical(fleet, old fleet) }
   claim if all_fit(old fleet) and has_distinct_names(services) {
     every service in services {
@@ -21,13 +26,17 @@ pub fn stop_unwanted(edit fleet: List<Host>, services: [Service]) {
     }
   }
 
-  for edit host in fleet {
+  for at, edit host in fleet {
+    invariant only_stops(old fleet, fleet)
+    invariant every done in fleet[..at] { keeps_only_declared(done, services) }
     invariant if matches(old fleet, services) { identical(fleet, old fleet) }
 
     stop_undeclared(edit host, services)
   }
 
   for at, service in services {
+    invariant only_stops(old fleet, fleet)
+    invariant every host in fleet { keeps_only_declared(host, services) }
     invariant if all_fit(old fleet) { all_fit(fleet) }
     invariant if has_distinct_names(services) {
       every i in 0..services.size {
@@ -46,14 +55,28 @@ pub fn stop_unwanted(edit fleet: List<Host>, services: [Service]) {
     stop_extra_starting(edit fleet, service, :overfull_hosts)
   }
 
-  for at in 0..fleet.size { relieve(edit fleet, at) }
+  for at in 0..fleet.size {
+    invariant only_stops(old fleet, fleet)
+    invariant every host in fleet { keeps_only_declared(host, services) }
+    invariant every i in 0..at { not is_over_memory(fleet[i]) }
+
+    relieve(edit fleet, at)
+  }
 
   // Until now, a starting copy might yet have been needed in place of an overfull host's.
-  for service in services { stop_extra_starting(edit fleet, service, :all_hosts) }
+  for service in services {
+    invariant only_stops(old fleet, fleet)
+    invariant every host in fleet {
+      keeps_only_declared(host, services) and not is_over_memory(host)
+    }
+
+    stop_extra_starting(edit fleet, service, :all_hosts)
+  }
 }
 
 fn stop_undeclared(edit host: Host, services: [Service]) {
   claim only_stops_on(old host, host)
+  claim keeps_only_declared(host, services)
   claim if has_only_declared(old host, services) { identical(host, old host) }
   claim every service in services {
     serving_on(host, service.name) == serving_on(old host, service.name)
@@ -175,6 +198,7 @@ fn candidate(host: Host, service: Service, state: State) -> Size? {
 // takes the smallest copy that frees enough, or else the largest.
 fn relieve(edit fleet: List<Host>, at: Size) {
   claim only_stops(old fleet, fleet)
+  claim at < fleet.size and not is_over_memory(fleet[at])
   claim if all_fit(old fleet) { identical(fleet, old fleet) }
 
   while fleet[at].is_overfull() {
