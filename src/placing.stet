@@ -1,6 +1,7 @@
 // Chooses where to start the copies that are missing.
 import ./declaration { Service }
 import ./hosts { Host }
+import ./needed { Tally, counted_on }
 import ./rules {
   counts_agree, is_met, is_placed_if_possible, matches, only_starts, placed, reported, serving,
 }
@@ -26,6 +27,14 @@ pub fn supplied(fleet: [Host], service: Service) -> Int {
 // fit in the gaps that large ones leave.
 pub fn start_missing(edit fleet: List<Host>, services: [Service], edit ids: Ids) {
   claim only_starts(old fleet, fleet, services)
+  claim every service: Service {
+    every tally: Tally {
+      every at, host in fleet {
+        counted_on(host, service, tally) == counted_on((old fleet)[at], service, tally)
+      }
+    }
+  }
+
   claim if matches(old fleet, services) { identical(fleet, old fleet) }
   claim every service in services { is_placed_if_possible(fleet, service) }
   claim every name: Text { serving(fleet, name) == serving(old fleet, name) }
@@ -40,6 +49,14 @@ pub fn start_missing(edit fleet: List<Host>, services: [Service], edit ids: Ids)
 
 fn start_copies(edit fleet: List<Host>, service: Service, edit ids: Ids) {
   claim only_starts(old fleet, fleet, [service])
+
+  claim every other: Service {
+    every tally: Tally {
+      every at, host in fleet {
+        counted_on(host, other, tally) == counted_on((old fleet)[at], other, tally)
+      }
+    }
+  }
 
   // It starts no more than are missing, and stops short only if no host can take one.
   claim placed(fleet, service) <= max(placed(old fleet, service), service.copies)

@@ -1,14 +1,16 @@
 // Decides a pass's commands. They're left in the fleet as replicas in the two `_sent` states.
 import ./declaration { Service, has_distinct_names }
 import ./hosts { Host }
+import ./needed { Tally, keeps_needed }
 import ./placing
 import ./rules {
-  all_fit, is_placed_if_possible, is_over_memory, keeps_only_declared, matches, only_orders,
-  serving,
+  has_no_start_to_send, all_fit, is_placed_if_possible, is_over_memory, keeps_only_declared,
+  matches, only_orders, serving,
 }
 import ./stopping
 
 pub fn close_gap(edit fleet: List<Host>, services: [Service], tag: Str) {
+  proved require has_distinct_names(services), every host in fleet { has_no_start_to_send(host) }
   claim only_orders(old fleet, fleet, services)
   claim every host in fleet {
     keeps_only_declared(host, services) and not is_over_memory(host)
@@ -17,8 +19,13 @@ pub fn close_gap(edit fleet: List<Host>, services: [Service], tag: Str) {
   claim if matches(old fleet, services) { identical(fleet, old fleet) }
   claim every service in services { is_placed_if_possible(fleet, service) }
 
-  // Extra copies are stopped and needed ones aren't, unless a host is over its memory.
-  claim if all_fit(old fleet) and has_distinct_names(services) {
+  // Extra copies are stopped, and only a host that's over its memory can lose a needed one.
+  claim every service in services { serving(fleet, service.name) <= service.copies }
+  claim every service in services {
+    every tally: Tally { keeps_needed(old fleet, fleet, service, tally) }
+  }
+
+  claim if all_fit(old fleet) {
     every service in services {
       serving(fleet, service.name) == min(serving(old fleet, service.name), service.copies)
     }

@@ -65,6 +65,10 @@ fn staying(fleet: [Host], wanted: Service) -> Int {
   })
 }
 
+fn is_started(fleet: [Host], name: Str) -> Bool {
+  fleet.any(one => one.orders().start.any(start => start.service == name))
+}
+
 // What the next reports say, if every command is carried out.
 fn carried_out(fleet: [Host]) -> List<Host> {
   fleet.map(one => {
@@ -100,6 +104,35 @@ test "one pass keeps the rules" (machines: List<Machine>, web: Wanted, db: Wante
           or one.declared.is_in_repair
           or used(one) + wanted.memory_mb > one.declared.memory_mb
       })
+    }
+  }
+}
+
+test "a service that ends up short lost copies only on overfull hosts" (
+  machines: List<Machine>,
+  web: Wanted,
+  db: Wanted,
+) {
+  before = machines.map(machine => machine.to_host())
+  services = declare(web, db)
+  after = planned(before, services)
+
+  for wanted in services {
+    for at, one in before {
+      if used(one) > one.declared.memory_mb { continue }
+      if running_copies(after, wanted.name) < wanted.copies {
+        expect running_copies([after[at]], wanted.name) == running_copies([one], wanted.name)
+      }
+
+      // A copy that could have stayed is never stopped only to be started again.
+      if is_started(after, wanted.name) {
+        expect after[at].replicas.all(
+          held => held.state is not :stop_sent
+            or held.service != wanted.name
+            or held.memory_mb != wanted.memory_mb
+            or one.declared.is_in_repair
+        )
+      }
     }
   }
 }

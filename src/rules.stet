@@ -169,3 +169,9 @@ pub proof fn stops_only_free(before: Host, after: Host) {
 
   claim is_over_memory(before) or not is_over_memory(after)
 }
+
+// A report settles every start that was pending, so this holds of the fleet that a pass observes.
+pub spec fn has_no_start_to_send(host: Host) -> Bool {
+  host.contact is not :answering
+    or every replica in host.replicas { replica.state is not :start_sent }
+}

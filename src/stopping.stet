@@ -1,10 +1,13 @@
 // Chooses the copies to stop. A copy that has to move is stopped only once its replacement is
 // running, at which point it's a duplicate like any other.
+part proofs/stopping
+
 import ./declaration { Service, has_distinct_names }
 import ./hosts { Host, Replica, State }
+import ./needed { Tally, counted_on, is_counted, only_overfull_lose, secure, spares }
 import ./rules {
-  all_fit, fits, has_only_declared, is_met, is_over_memory, keeps_only_declared, matches,
-  only_stops, only_stops_on, serving, serving_on,
+  has_no_start_to_send, all_fit, fits, has_only_declared, is_met, is_over_memory,
+  keeps_only_declared, matches, only_stops, only_stops_on, serving, serving_on,
 }
 
 pub fn running(fleet: [Host], name: Str) -> Int {
@@ -14,13 +17,16 @@ pub fn running(fleet: [Host], name: Str) -> Int {
 }
 
 pub fn stop_unwanted(edit fleet: List<Host>, services: [Service]) {
+  proved require has_distinct_names(services), every host in fleet { has_no_start_to_send(host) }
   claim only_stops(old fleet, fleet)
+  claim every service in services { spares(old fleet, fleet, service) }
+  claim every service in services { serving(fleet, service.name) <= service.copies }
   claim every host in fleet {
     keeps_only_declared(host, services) and not is_over_memory(host)
   }
 
   claim if matches(old fleet, services) { identical(fleet, old fleet) }
-  claim if all_fit(old fleet) and has_distinct_names(services) {
+  claim if all_fit(old fleet) {
     every service in services {
       serving(fleet, service.name) == min(serving(old fleet, service.name), service.copies)
     }
@@ -28,6 +34,10 @@ pub fn stop_unwanted(edit fleet: List<Host>, services: [Service]) {
 
   for at, edit host in fleet {
     invariant only_stops(old fleet, fleet)
+    invariant every service in services {
+      every tally: Tally { only_overfull_lose(old fleet, fleet, service, tally) }
+    }
+
     invariant every done in fleet[..at] { keeps_only_declared(done, services) }
     invariant if matches(old fleet, services) { identical(fleet, old fleet) }
 
@@ -37,16 +47,15 @@ pub fn stop_unwanted(edit fleet: List<Host>, services: [Service]) {
   for at, service in services {
     invariant only_stops(old fleet, fleet)
     invariant every host in fleet { keeps_only_declared(host, services) }
+    invariant every one in services { spares(old fleet, fleet, one) }
     invariant if all_fit(old fleet) { all_fit(fleet) }
-    invariant if has_distinct_names(services) {
-      every i in 0..services.size {
-        serving(fleet, services[i].name)
-          == if i < at {
-            min(serving(old fleet, services[i].name), services[i].copies)
-          } else {
-            serving(old fleet, services[i].name)
-          }
-      }
+    invariant every i in 0..services.size {
+      serving(fleet, services[i].name)
+        == if i < at {
+          min(serving(old fleet, services[i].name), services[i].copies)
+        } else {
+          serving(old fleet, services[i].name)
+        }
     }
 
     invariant if matches(old fleet, services) { identical(fleet, old fleet) }
@@ -58,6 +67,8 @@ pub fn stop_unwanted(edit fleet: List<Host>, services: [Service]) {
   for at in 0..fleet.size {
     invariant only_stops(old fleet, fleet)
     invariant every host in fleet { keeps_only_declared(host, services) }
+    invariant every one in services { spares(old fleet, fleet, one) }
+    invariant every one in services { serving(fleet, one.name) <= one.copies }
     invariant every i in 0..at { not is_over_memory(fleet[i]) }
 
     relieve(edit fleet, at)
@@ -66,6 +77,7 @@ pub fn stop_unwanted(edit fleet: List<Host>, services: [Service]) {
   // Until now, a starting copy might yet have been needed in place of an overfull host's.
   for service in services {
     invariant only_stops(old fleet, fleet)
+    invariant every one in services { spares(old fleet, fleet, one) }
     invariant every host in fleet {
       keeps_only_declared(host, services) and not is_over_memory(host)
     }
@@ -82,6 +94,12 @@ fn stop_undeclared(edit host: Host, services: [Service]) {
     serving_on(host, service.name) == serving_on(old host, service.name)
   }
 
+  claim every service in services {
+    every tally: Tally {
+      counted_on(host, service, tally) == counted_on(old host, service, tally)
+    }
+  }
+
   claim if fits(old host) { fits(host) }
 
   if host.contact is not :answering { return }
@@ -95,6 +113,10 @@ fn stop_undeclared(edit host: Host, services: [Service]) {
 
 fn stop_extra_running(edit fleet: List<Host>, service: Service) {
   claim only_stops(old fleet, fleet)
+  claim every other: Service {
+    if other == service or other.name != service.name { spares(old fleet, fleet, other) }
+  }
+
   claim serving(fleet, service.name) == min(serving(old fleet, service.name), service.copies)
   claim every name: Text {
     name == service.name or serving(fleet, name) == serving(old fleet, name)
@@ -108,6 +130,11 @@ fn stop_extra_running(edit fleet: List<Host>, service: Service) {
   }
 
   while running(fleet, service.name) > service.copies {
+    invariant only_stops(old fleet, fleet)
+    invariant every other: Service {
+      if other == service or other.name != service.name { spares(old fleet, fleet, other) }
+    }
+
     invariant min(serving(old fleet, service.name), service.copies)
       <= serving(fleet, service.name)
       <= serving(old fleet, service.name)
@@ -119,7 +146,8 @@ fn stop_extra_running(edit fleet: List<Host>, service: Service) {
     invariant if is_met(old fleet, service) { identical(fleet, old fleet) }
 
     spot = least_wanted(fleet, service, :running) else panic("a copy was counted as running")
-    fleet[spot.host].stop(spot.replica)
+    proof extra_running_is_spare(fleet, spot, service)
+    stop(edit fleet, spot)
   }
 }
 
@@ -127,6 +155,12 @@ type Scope = overfull_hosts | all_hosts
 
 // These serve nobody yet, so there's no replacement to wait for.
 fn stop_extra_starting(edit fleet: List<Host>, service: Service, scope: Scope) {
+  proved require every host in fleet { has_no_start_to_send(host) }
+  proved require scope is :overfull_hosts or every host in fleet { not is_over_memory(host) }
+  claim every other: Service {
+    if other == service or other.name != service.name { spares(old fleet, fleet, other) }
+  }
+
   claim only_stops(old fleet, fleet)
   claim every name: Text { serving(fleet, name) == serving(old fleet, name) }
   claim if all_fit(old fleet) { all_fit(fleet) }
@@ -138,23 +172,42 @@ fn stop_extra_starting(edit fleet: List<Host>, service: Service, scope: Scope) {
   }
 
   while least_wanted(fleet, service, :starting) is some(spot) {
+    invariant only_stops(old fleet, fleet)
+    invariant every other: Service {
+      if other == service or other.name != service.name { spares(old fleet, fleet, other) }
+    }
+
     if scope is :overfull_hosts and not fleet[spot.host].is_overfull() { return }
     confirmed =
       fleet.sum(host => if host.contact is :answering { host.supplies(service) } else { 0 })
     if confirmed <= service.copies and may_stay(fleet[spot.host], spot.replica, service) { return }
-    fleet[spot.host].stop(spot.replica)
+    proof extra_starting_is_spare(fleet, spot, service)
+    stop(edit fleet, spot)
   }
 }
 
 // Positions in the fleet, and in that host's replicas.
 data Spot { host: Size, replica: Size }
 
-spec fn is_at(fleet: [Host], spot: Spot, service: Service, state: State) -> Bool {
-  spot.host < fleet.size
+fn stop(edit fleet: List<Host>, spot: Spot) {
+  proved require spot.host < fleet.size
     and fleet[spot.host].contact is :answering
     and spot.replica < fleet[spot.host].replicas.size
-    and fleet[spot.host].replicas[spot.replica].state == state
-    and fleet[spot.host].replicas[spot.replica].service == service.name
+    and fleet[spot.host].replicas[spot.replica].is_live()
+  claim only_stops(old fleet, fleet)
+  claim every service: Service {
+    if is_spare(old fleet, spot, service) { spares(old fleet, fleet, service) }
+  }
+
+  claim every name: Text {
+    serving(fleet, name)
+      == serving(old fleet, name) - Int(
+        (old fleet)[spot.host].replicas[spot.replica].state is :running
+          and (old fleet)[spot.host].replicas[spot.replica].service == name
+      )
+  }
+
+  fleet[spot.host].stop(spot.replica)
 }
 
 fn may_stay(host: Host, at: Size, service: Service) -> Bool {
@@ -163,11 +216,24 @@ fn may_stay(host: Host, at: Size, service: Service) -> Bool {
 
 // Of the service's copies in this state, finds the one that would be missed least.
 fn least_wanted(fleet: [Host], service: Service, state: State) -> Spot? {
-  claim if result is some(spot) { is_at(fleet, spot, service, state) }
+  claim if result is some(spot) {
+    is_at(fleet, spot, service, state) and goes_first(fleet, spot, service, state)
+  }
 
   var spots = List<Spot>()
   for at, host in fleet {
     invariant every spot in spots { is_at(fleet, spot, service, state) }
+    invariant every spot in spots {
+      if may_stay(fleet[spot.host], spot.replica, service) {
+        all_may_stay(fleet[spot.host], service, state)
+      }
+    }
+
+    invariant every i in 0..at {
+      if holds(fleet[i], service, state) {
+        any spot in spots { spot.host == i }
+      }
+    }
 
     if candidate(host, service, state) is some(replica) { spots.push(Spot { host: at, replica }) }
   }
@@ -185,6 +251,14 @@ fn least_wanted(fleet: [Host], service: Service, state: State) -> Spot? {
 
 // The host's copy that should go first: one of an earlier size, or else the last one listed.
 fn candidate(host: Host, service: Service, state: State) -> Size? {
+  claim (result is not none) == holds(host, service, state)
+  claim if result is some(at) {
+    at < host.replicas.size
+      and host.replicas[at].state == state
+      and host.replicas[at].service == service.name
+      and (not may_stay(host, at, service) or all_may_stay(host, service, state))
+  }
+
   if host.contact is not :answering { return none }
   host.replicas.find_where(replica => {
     replica.state == state and replica.service == service.name and not replica.is_current(service)
@@ -198,6 +272,8 @@ fn candidate(host: Host, service: Service, state: State) -> Size? {
 // takes the smallest copy that frees enough, or else the largest.
 fn relieve(edit fleet: List<Host>, at: Size) {
   claim only_stops(old fleet, fleet)
+  claim every service: Service { spares(old fleet, fleet, service) }
+  claim every name: Text { serving(fleet, name) <= serving(old fleet, name) }
   claim at < fleet.size and not is_over_memory(fleet[at])
   claim if all_fit(old fleet) { identical(fleet, old fleet) }
 

@@ -1,0 +1,78 @@
+// The terms in which the claims say that a needed copy isn't stopped, which is rule 5 of NOTES.md.
+import ./declaration { DeclaredHost, Service }
+import ./hosts { Host, Replica }
+import ./rules { is_over_memory, only_stops }
+
+// The ways to count a service's copies on the hosts that answer. A copy can stay if it has the
+// declared size and its host isn't in repair, so the last two protect a replacement.
+pub type Tally = running | running_and_can_stay | confirmed_and_can_stay
+
+pub spec fn is_counted(replica: Replica, on: DeclaredHost, service: Service, tally: Tally) -> Bool {
+  can_stay = replica.memory_mb == service.memory_mb and not on.is_in_repair
+  replica.service == service.name and match tally {
+    :running => replica.state is :running
+    :running_and_can_stay => replica.state is :running and can_stay
+    :confirmed_and_can_stay => replica.state is :starting | :running and can_stay
+  }
+}
+
+pub spec fn counted_on(host: Host, service: Service, tally: Tally) -> Int {
+  if host.contact is not :answering { return 0 }
+  host.replicas.count(replica => is_counted(replica, host.declared, service, tally))
+}
+
+// Either the service still has its declared number, or only hosts over their memory lost any.
+pub spec fn keeps_needed(before: [Host], after: [Host], service: Service, tally: Tally) -> Bool {
+  after.sum(host => counted_on(host, service, tally)) >= service.copies
+    or only_overfull_lose(before, after, service, tally)
+}
+
+pub spec fn only_overfull_lose(
+  before: [Host],
+  after: [Host],
+  service: Service,
+  tally: Tally,
+) -> Bool {
+  after.size == before.size and every at, host in before {
+    is_over_memory(host)
+      or counted_on(after[at], service, tally) == counted_on(host, service, tally)
+  }
+}
+
+// ## Steps on the way
+
+// The copies that won't have to go to relieve their host.
+pub spec fn secure(fleet: [Host], service: Service, tally: Tally) -> Int {
+  fleet.sum(host => if is_over_memory(host) { 0 } else { counted_on(host, service, tally) })
+}
+
+// This is `keeps_needed` for one step of a plan. It relies only on the secure copies, since a later
+// step may stop the others.
+pub spec fn spares(before: [Host], after: [Host], service: Service) -> Bool {
+  every tally: Tally {
+    secure(after, service, tally) >= service.copies
+      or only_overfull_lose(before, after, service, tally)
+  }
+}
+
+pub proof fn secure_copies_stay(before: [Host], after: [Host], service: Service, tally: Tally) {
+  require only_stops(before, after), only_overfull_lose(before, after, service, tally)
+  claim secure(after, service, tally) >= secure(before, service, tally)
+}
+
+pub proof fn steps_add_up(first: [Host], second: [Host], third: [Host], service: Service) {
+  about spares(first, second, service), spares(second, third, service)
+
+  require only_stops(first, second), spares(first, second, service)
+  require only_stops(second, third), spares(second, third, service)
+
+  claim spares(first, third, service)
+
+  prove every tally: Tally {
+    if only_overfull_lose(second, third, service, tally) {
+      secure(third, service, tally) >= secure(second, service, tally)
+    }
+  } by {
+    secure_copies_stay(second, third, service, tally)
+  }
+}

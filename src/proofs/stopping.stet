@@ -1,0 +1,80 @@
+// Why the copy that `least_wanted` finds isn't needed.
+part of stopping
+
+spec fn is_at(fleet: [Host], spot: Spot, service: Service, state: State) -> Bool {
+  spot.host < fleet.size
+    and fleet[spot.host].contact is :answering
+    and spot.replica < fleet[spot.host].replicas.size
+    and fleet[spot.host].replicas[spot.replica].state == state
+    and fleet[spot.host].replicas[spot.replica].service == service.name
+}
+
+spec fn is_spare(fleet: [Host], spot: Spot, service: Service) -> Bool {
+  host = fleet[spot.host]
+  is_over_memory(host) or every tally: Tally {
+    if is_counted(host.replicas[spot.replica], host.declared, service, tally) {
+      secure(fleet, service, tally) > service.copies
+    }
+  }
+}
+
+spec fn holds(host: Host, service: Service, state: State) -> Bool {
+  host.contact is :answering
+    and any replica in host.replicas { replica.state == state and replica.service == service.name }
+}
+
+spec fn all_may_stay(host: Host, service: Service, state: State) -> Bool {
+  host.contact is not :answering or every replica in host.replicas {
+    if replica.state == state and replica.service == service.name {
+      replica.memory_mb == service.memory_mb and not host.declared.is_in_repair
+    }
+  }
+}
+
+// A copy on an overfull host goes before any other, and then one that's due to be replaced.
+spec fn goes_first(fleet: [Host], spot: Spot, service: Service, state: State) -> Bool {
+  is_over_memory(fleet[spot.host]) or every host in fleet {
+    not (is_over_memory(host) and holds(host, service, state))
+      and (not may_stay(fleet[spot.host], spot.replica, service)
+        or all_may_stay(host, service, state))
+  }
+}
+
+proof fn extra_running_is_spare(fleet: [Host], spot: Spot, service: Service) {
+  require is_at(fleet, spot, service, :running), goes_first(fleet, spot, service, :running)
+  require serving(fleet, service.name) > service.copies
+  claim is_spare(fleet, spot, service)
+
+  if is_over_memory(fleet[spot.host]) { return }
+  prove every tally: Tally {
+    if is_counted(
+      fleet[spot.host].replicas[spot.replica],
+      fleet[spot.host].declared,
+      service,
+      tally,
+    ) {
+      secure(fleet, service, tally) >= serving(fleet, service.name)
+    }
+  } by {
+    prove every host in fleet {
+      serving_on(host, service.name)
+        <= if is_over_memory(host) { 0 } else { counted_on(host, service, tally) }
+    }
+  }
+}
+
+proof fn extra_starting_is_spare(fleet: [Host], spot: Spot, service: Service) {
+  require is_at(fleet, spot, service, :starting)
+  require every host in fleet { has_no_start_to_send(host) }
+  require is_over_memory(fleet[spot.host]) or every host in fleet { not is_over_memory(host) }
+  require not may_stay(fleet[spot.host], spot.replica, service)
+    or fleet.sum(host => if host.contact is :answering { host.supplies(service) } else { 0 })
+      > service.copies
+  claim is_spare(fleet, spot, service)
+
+  prove every host in fleet {
+    if host.contact is :answering {
+      host.supplies(service) == counted_on(host, service, :confirmed_and_can_stay)
+    }
+  }
+}
