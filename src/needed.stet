@@ -1,7 +1,10 @@
 // The terms in which the claims say that a needed copy isn't stopped, which is rule 5 of NOTES.md.
 import ./declaration { DeclaredHost, Service }
 import ./hosts { Host, Replica }
-import ./rules { is_over_memory, only_stops }
+import ./rules {
+  has_no_start_to_send, is_over_memory, only_stops, placed, placed_on, shortfall, starts_to_send,
+  starts_to_send_on,
+}
 
 // The ways to count a service's copies on the hosts that answer. A copy can stay if it has the
 // declared size and its host isn't in repair, so the last two protect a replacement.
@@ -74,5 +77,27 @@ pub proof fn steps_add_up(first: [Host], second: [Host], third: [Host], service:
     }
   } by {
     secure_copies_stay(second, third, service, tally)
+  }
+}
+
+pub proof fn stops_add_no_shortfall(before: [Host], after: [Host], service: Service) {
+  require only_stops(before, after), spares(before, after, service)
+  require every host in before { has_no_start_to_send(host) }
+  claim starts_to_send(after, service.name) == 0
+  claim placed(after, service) <= placed(before, service)
+  claim service.copies - placed(after, service) <= shortfall(before, service)
+
+  prove every host in after { has_no_start_to_send(host) }
+  prove every host in after { starts_to_send_on(host, service.name) == 0 }
+  prove every at, host in before { placed_on(after[at], service) <= placed_on(host, service) }
+  prove every host in after {
+    counted_on(host, service, :confirmed_and_can_stay) <= placed_on(host, service)
+  }
+
+  prove secure(after, service, :confirmed_and_can_stay) <= placed(after, service)
+  prove if only_overfull_lose(before, after, service, :confirmed_and_can_stay) {
+    every at, host in before {
+      is_over_memory(host) or placed_on(after[at], service) == placed_on(host, service)
+    }
   }
 }

@@ -1,9 +1,10 @@
 // Chooses where to start the copies that are missing.
-import ./declaration { Service }
+import ./declaration { Service, has_distinct_names }
 import ./hosts { Host }
 import ./needed { Tally, counted_on }
 import ./rules {
   counts_agree, is_met, is_placed_if_possible, matches, only_starts, placed, reported, serving,
+  starts_to_send,
 }
 
 // One failed start isn't worth giving up the best host for, since a copy is never moved back.
@@ -26,7 +27,9 @@ pub fn supplied(fleet: [Host], service: Service) -> Int {
 // A service that has no copy at all chooses first. Otherwise the largest does, since small copies
 // fit in the gaps that large ones leave.
 pub fn start_missing(edit fleet: List<Host>, services: [Service], edit ids: Ids) {
+  proved require has_distinct_names(services)
   claim only_starts(old fleet, fleet, services)
+  claim every service in services { starts_only_missing(old fleet, fleet, service) }
   claim every service: Service {
     every tally: Tally {
       every at, host in fleet {
@@ -40,7 +43,10 @@ pub fn start_missing(edit fleet: List<Host>, services: [Service], edit ids: Ids)
   claim every name: Text { serving(fleet, name) == serving(old fleet, name) }
 
   in_order = services.sorted_by(service => (supplied(fleet, service) > 0, -service.memory_mb))
+  prove has_distinct_names(in_order)
   for at, service in in_order {
+    invariant every i in 0..at { starts_only_missing(old fleet, fleet, in_order[i]) }
+    invariant every i in at..in_order.size { is_unchanged(old fleet, fleet, in_order[i]) }
     invariant every done in in_order[..at] { is_placed_if_possible(fleet, done) }
 
     start_copies(edit fleet, service, edit ids)
@@ -59,7 +65,11 @@ fn start_copies(edit fleet: List<Host>, service: Service, edit ids: Ids) {
   }
 
   // It starts no more than are missing, and stops short only if no host can take one.
-  claim placed(fleet, service) <= max(placed(old fleet, service), service.copies)
+  claim starts_only_missing(old fleet, fleet, service)
+  claim every other: Service {
+    other.name == service.name or is_unchanged(old fleet, fleet, other)
+  }
+
   claim is_placed_if_possible(fleet, service)
   claim every other: Service {
     if is_placed_if_possible(old fleet, other) { is_placed_if_possible(fleet, other) }
@@ -77,7 +87,11 @@ fn start_copies(edit fleet: List<Host>, service: Service, edit ids: Ids) {
   }
 
   while supplied(fleet, service) < service.copies {
-    invariant placed(fleet, service) <= max(placed(old fleet, service), service.copies)
+    invariant starts_only_missing(old fleet, fleet, service)
+    invariant every other: Service {
+      other.name == service.name or is_unchanged(old fleet, fleet, other)
+    }
+
     invariant every other: Service {
       if is_placed_if_possible(old fleet, other) { is_placed_if_possible(fleet, other) }
     }
@@ -88,6 +102,18 @@ fn start_copies(edit fleet: List<Host>, service: Service, edit ids: Ids) {
     at = best_host(fleet, service) else return
     fleet[at].start(service, ids.next(service))
   }
+}
+
+// Each start places a copy, and none takes the service above its declared number.
+pub spec fn starts_only_missing(before: [Host], after: [Host], service: Service) -> Bool {
+  placed(after, service) <= max(placed(before, service), service.copies)
+    and starts_to_send(after, service.name) - starts_to_send(before, service.name)
+      == placed(after, service) - placed(before, service)
+}
+
+spec fn is_unchanged(before: [Host], after: [Host], service: Service) -> Bool {
+  placed(after, service) == placed(before, service)
+    and starts_to_send(after, service.name) == starts_to_send(before, service.name)
 }
 
 // Prefers the host with the fewest copies of this service, and then the one with the most room.

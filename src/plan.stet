@@ -5,7 +5,7 @@ import ./needed { Tally, keeps_needed }
 import ./placing
 import ./rules {
   has_no_start_to_send, all_fit, is_placed_if_possible, is_over_memory, keeps_only_declared,
-  matches, only_orders, serving,
+  matches, only_orders, placed, serving, shortfall, starts_to_send,
 }
 import ./stopping
 
@@ -18,6 +18,15 @@ pub fn close_gap(edit fleet: List<Host>, services: [Service], tag: Str) {
 
   claim if matches(old fleet, services) { identical(fleet, old fleet) }
   claim every service in services { is_placed_if_possible(fleet, service) }
+
+  // Nothing is started in place of a copy that's pending, or on a host in its grace period.
+  claim every service in services {
+    placed(fleet, service) <= max(placed(old fleet, service), service.copies)
+  }
+
+  claim every service in services {
+    starts_to_send(fleet, service.name) <= shortfall(old fleet, service)
+  }
 
   // Extra copies are stopped, and only a host that's over its memory can lose a needed one.
   claim every service in services { serving(fleet, service.name) <= service.copies }
@@ -33,5 +42,13 @@ pub fn close_gap(edit fleet: List<Host>, services: [Service], tag: Str) {
 
   var ids = placing.Ids { tag }
   stopping.stop_unwanted(edit fleet, services)
+  prove every service in services {
+    placed(fleet, service) <= placed(old fleet, service)
+      and starts_to_send(fleet, service.name) == 0
+      and service.copies - placed(fleet, service) <= shortfall(old fleet, service)
+  } by {
+    needed.stops_add_no_shortfall(old fleet, fleet, service)
+  }
+
   placing.start_missing(edit fleet, services, edit ids)
 }

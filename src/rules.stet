@@ -175,3 +175,23 @@ pub spec fn has_no_start_to_send(host: Host) -> Bool {
   host.contact is not :answering
     or every replica in host.replicas { replica.state is not :start_sent }
 }
+
+// The copies that are to be started in this pass.
+pub spec fn starts_to_send(fleet: [Host], name: Str) -> Int {
+  fleet.sum(host => starts_to_send_on(host, name))
+}
+
+pub spec fn starts_to_send_on(host: Host, name: Str) -> Int {
+  if host.contact is not :answering { return 0 }
+  host.replicas.count(replica => replica.state is :start_sent and replica.service == name)
+}
+
+// How many new copies a service can need. An overfull host may lose its copies, so they're left
+// out.
+pub spec fn shortfall(fleet: [Host], service: Service) -> Int {
+  max(
+    service.copies
+      - fleet.sum(host => if is_over_memory(host) { 0 } else { placed_on(host, service) }),
+    0,
+  )
+}
