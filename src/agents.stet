@@ -4,7 +4,7 @@ import web
 import ./declaration { Declaration }
 import ./hosts { Orders, Replica }
 
-pub type Agent { host: Text, api: web.Client }
+pub type Agent { pub readonly host: Text, api: web.Client }
 
 // The agent carries out orders only if they have the ticket of its latest report.
 pub data Report is Json { host: Text, ticket: Text, copies: List<Replica> }
@@ -27,6 +27,8 @@ pub fn Agent.new(declared: Declaration, host: Str) -> Agent {
 }
 
 pub fn Agent.ask(self) -> Answer {
+  claim if result is :report(report) { report.host == @host }
+
   report = @post<Report>("/report", "\{}", :repeatable) catch e { return :no_report(e.reason) }
   if flaw(report, @host) is some(reason) { :no_report(reason) } else { :report(report) }
 }

@@ -180,6 +180,18 @@ pub fn Host.orders(self) -> Orders {
     == (@contact is not :answering
       or every replica in @replicas { replica.state is not :start_sent | :stop_sent })
 
+  // They name the copies that the plan marked, each once, and no others.
+  claim if @contact is :answering {
+    result.stop
+        == @replicas.filter(replica => replica.state is :stop_sent).map(replica => copy replica.id)
+      and result.start
+        == @replicas.filter(replica => replica.state is :start_sent).map(replica => Start {
+          id: replica.id,
+          service: replica.service,
+          memory_mb: replica.memory_mb,
+        })
+  }
+
   // The starts that are sent fit beside all else that's there, even if every stop fails.
   claim if not result.start.is_empty() {
     result.start.sum(start => start.memory_mb)

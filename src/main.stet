@@ -10,6 +10,7 @@ import io
 import settings
 import system
 import tasks
+import ./agents
 import ./declaration { Declaration, Mistake }
 import ./fleets
 import ./pass
@@ -30,6 +31,10 @@ type Command =
 Options is cli.Cli { state as "--state DIR", command as "COMMAND" }
 
 data AlreadyRunning {}
+
+// So the claims of `pass.make` cover all that the program sends.
+claim never uses network except [agents.Agent.ask, agents.Agent.send]
+claim never uses agents.Agent.send except [pass.make]
 
 fn read_declaration() -> Declaration {
   file = settings.load(() => {

@@ -8,10 +8,51 @@ import ./declaration { Declaration }
 import ./fleets { Fleet }
 import ./hosts { Host }
 import ./plan
+import ./rules { matches }
 
 pub fn make(edit fleet: Fleet, declared: Declaration, folder: Path) {
-  // Orders only go out once they've been saved.
-  claim before Agent.send(_, _, _) { fleets.save returned _ }
+  // The orders that go to a host are those that the latest save holds for it.
+  claim before Agent.send(agent, _, orders) {
+    last fleets.save(into, saved) returned _
+      and into == folder
+      and any host in saved.hosts { host.declared.name == agent.host and host.orders() == orders }
+  }
+
+  claim before Agent.send(_, _, _) {
+    last fleets.save(_, saved) returned _
+      and last plan.close_gap(planned, _, _) returned _
+      and saved.hosts == planned
+  }
+
+  // The plan is made from this pass's answers, and from what earlier passes left.
+  claim before plan.close_gap(known, services, _) {
+    services == declared.services and last Fleet.observed returned seen and known == seen.hosts
+  }
+
+  claim before Fleet.observed(earlier, wanted, _, now) {
+    earlier == old fleet and identical(wanted, declared) and Clock.now returned now
+  }
+
+  claim before Fleet.observed(_, _, answers, _) {
+    answers.size == declared.hosts.size and every at, host in declared.hosts {
+      any Agent.ask(agent) returned answer { agent.host == host.name and answer == answers[at] }
+    }
+  }
+
+  // Orders carry the ticket of a report that their host gave in this pass.
+  claim before Agent.send(agent, ticket, _) {
+    last Fleet.observed(_, _, answers, _) returned _ and any at, host in declared.hosts {
+      host.name == agent.host
+        and at < answers.size
+        and answers[at] is :report(report)
+        and report.ticket == ticket
+    }
+  }
+
+  // Nothing is sent if the reports match the declaration.
+  claim before Agent.send(_, _, _) {
+    last Fleet.observed returned seen and not matches(seen.hosts, declared.services)
+  }
 
   answers = tasks.map(declared.hosts, host => Agent(declared, host.name).ask())
   fleet = fleet.observed(declared, answers, Clock.now())
@@ -22,6 +63,7 @@ pub fn make(edit fleet: Fleet, declared: Declaration, folder: Path) {
   plan.close_gap(edit planned.hosts, planned.services, codec.hex(Random.bytes(4)))
   fleets.save(folder, planned)
   fleet = planned
+  prove every at, host in fleet.hosts { host.declared.name == declared.hosts[at].name }
   if fleet.hosts.all(host => host.orders().is_empty()) { return }
 
   for host in fleet.hosts { announce(host, fleet.at) }

@@ -16,7 +16,10 @@ pub fn close_gap(edit fleet: List<Host>, services: [Service], tag: Str) {
     keeps_only_declared(host, services) and not is_over_memory(host)
   }
 
-  claim if matches(old fleet, services) { identical(fleet, old fleet) }
+  claim if matches(old fleet, services) {
+    identical(fleet, old fleet) and every host in fleet { host.orders().is_empty() }
+  }
+
   claim every service in services { is_placed_if_possible(fleet, service) }
 
   // Nothing is started in place of a copy that's pending, or on a host in its grace period.
