@@ -27,14 +27,23 @@ pub fn Agent.new(declared: Declaration, host: Str) -> Agent {
 }
 
 pub fn Agent.ask(self) -> Answer {
-  claim if result is :report(report) { report.host == @host }
+  claim if result is :report(report) { is_sound(report, @host) }
 
   report = @post<Report>("/report", "\{}", :repeatable) catch e { return :no_report(e.reason) }
   if flaw(report, @host) is some(reason) { :no_report(reason) } else { :report(report) }
 }
 
+pub spec fn is_sound(report: Report, host: Str) -> Bool {
+  report.host == host and every at, replica in report.copies {
+    replica.state is :starting | :running | :stopping
+      and every i in 0..at { report.copies[i].id != replica.id }
+  }
+}
+
 // Either of the first two flaws would count a copy twice, and get a needed one stopped.
 fn flaw(report: Report, host: Str) -> Text? {
+  claim (result is none) == is_sound(report, host)
+
   if report.host != host { return "the agent there says that it's {report.host}" }
 
   var ids = Set<Text>()
@@ -50,6 +59,13 @@ fn flaw(report: Report, host: Str) -> Text? {
 
 // It's tried only once. The next pass's report says what came of it.
 pub fn Agent.send(self, ticket: Str, orders: Orders) -> Reply {
+  claim web.Client.send.calls.size == 1
+  claim before web.Client.send(_, _, request) {
+    request.effect is :once
+      and request.body is :json(text)
+      and json.spells(text, OrdersBody { ticket, stop: orders.stop, start: orders.start })
+  }
+
   body = json.encode(OrdersBody { ticket, stop: orders.stop, start: orders.start })
   receipt = @post<Receipt>("/orders", body, :once) catch e { return :no_receipt(e.reason) }
   :receipt(receipt)

@@ -211,10 +211,31 @@ pub fn Host.orders(self) -> Orders {
   }
 }
 
+pub spec fn Host.remembers(self, was: Replica) -> Bool {
+  any replica in @replicas { is_same_copy(was, replica) }
+}
+
+// An order may have been confirmed, but the copy counts toward its service just as it did.
+pub spec fn is_same_copy(was: Replica, now: Replica) -> Bool {
+  now == Replica { ..was, state: now.state }
+    and now.is_live() == was.is_live()
+    and (now.state is :running) == (was.state is :running)
+}
+
 // The agent has taken every order but those in `refused`, which has a reason for each id.
 pub fn Host.note_receipt(edit self, refused: Map<Text, Text>) {
+  claim @declared == old @declared and @contact == old @contact
+  claim every was in old @replicas {
+    (was.state is :start_sent and refused.has(was.id)) or @remembers(was)
+  }
+
   var kept = List<Replica>(), failed = Map<Text, Text>()
-  for replica in @replicas {
+  for at, replica in @replicas {
+    invariant every was in @replicas[..at] {
+      (was.state is :start_sent and refused.has(was.id))
+        or any one in kept { is_same_copy(was, one) }
+    }
+
     match (replica.state, refused.get(replica.id)) {
       (:start_sent, none) => kept.push(Replica { ..replica, state: :starting })
       (:stop_sent, none) => kept.push(Replica { ..replica, state: :stopping })

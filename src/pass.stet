@@ -49,6 +49,26 @@ pub fn make(edit fleet: Fleet, declared: Declaration, folder: Path) {
     }
   }
 
+  // What a pass leaves behind has every copy of its plan, but for a start that an agent refused.
+  claim before fleets.save(_, saved) {
+    last plan.close_gap(planned, _, _) returned _
+      and saved.hosts.size == planned.size
+      and every at, host in planned {
+        every was in host.replicas {
+          saved.hosts[at].remembers(was)
+            or any Agent.send returned :receipt(receipt) { receipt.refused.has(was.id) }
+        }
+      }
+  }
+
+  // The next pass starts from what was saved last. If a save failed, it starts from what that held,
+  // or else, with nothing sent, from the reports.
+  claim if succeeds { last fleets.save(_, saved) returned _ and saved == fleet }
+  claim if fails {
+    any fleets.save(_, unsaved) failed _ { unsaved == fleet }
+      or (Agent.send never called and last Fleet.observed returned seen and seen == fleet)
+  }
+
   // Nothing is sent if the reports match the declaration.
   claim before Agent.send(_, _, _) {
     last Fleet.observed returned seen and not matches(seen.hosts, declared.services)
@@ -82,6 +102,16 @@ fn announce(host: Host, now: Moment) {
 }
 
 fn deliver(edit host: Host, declared: Declaration, answer: Answer) {
+  // Orders are sent once, and if no receipt comes they stay pending.
+  claim Agent.send.calls.size == if (old host).orders().is_empty() { 0 } else { 1 }
+  claim host.declared == old host.declared and host.contact == old host.contact
+  claim Agent.send returned :receipt(_) or host.replicas == old host.replicas
+  claim every was in old host.replicas {
+    host.remembers(was)
+      or was.state is :start_sent
+        and any Agent.send returned :receipt(receipt) { receipt.refused.has(was.id) }
+  }
+
   orders = host.orders()
   if orders.is_empty() { return }
 
