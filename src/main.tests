@@ -1,8 +1,8 @@
 // These tests run the real main on a simulated machine.
 import tasks
 import server/scenarios {
-  Behavior, CommandResult, Peers, checkpoint, run_command, start_command, set_disk_fault, set_peer,
-  set_peer_behavior, wait, write_file,
+  Behavior, CommandResult, Peers, checkpoint, read_file, run_command, start_command, set_disk_fault,
+  set_peer, set_peer_behavior, wait, write_file,
 }
 import ./fakes { Agents, declare }
 
@@ -335,6 +335,22 @@ test "run waits out a full disk" {
     set_disk_fault(:ok)
     wait(1m)
     expect Peers.starts == 1 and run_command("status").exit_code == 0
+    process.signal(:kill)
+  })
+}
+
+test "while nothing can be saved, run doesn't say that an overfull host matches" {
+  scene(() => {
+    declare(["a"], [("web", 1, 600)])
+    process = start_command("run fleet.json")
+    wait(35s)
+    expect process.stdout().ends_with("What's running matches the declaration.\n\n")
+
+    lowered = (read_file("fleet.json") else panic("it was declared")).replace(":1000", ":500")
+    write_file("fleet.json", lowered)
+    set_disk_fault(:full)
+    wait(20s)
+    expect process.stdout().ends_with("What's running doesn't match the declaration.\n\n")
     process.signal(:kill)
   })
 }

@@ -15,6 +15,7 @@ pub fn is_as_declared(fleet: Fleet) -> Bool {
       service => fleet.hosts.sum(host => host.settled(service)) == service.copies
     )
     and held == fleet.services.sum(service => service.copies)
+    and not fleet.hosts.any(host => host.is_overfull())
 }
 
 // It leaves out the time of the pass, so it changes only when the fleet does.

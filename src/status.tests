@@ -53,6 +53,7 @@ test "only confirmed copies, with nothing else beside them, match the declaratio
 
   differing = each(
     host(900),
+    host(299, [web]),
     host(900, [replica("web-1", 300, :starting)]),
     host(900, [replica("web-1", 200)]),
     host(900, [web, replica("old-1", 100, :stopping)]),
