@@ -11,7 +11,7 @@ import settings
 import system
 import tasks
 import ./agents
-import ./declaration { Declaration, Mistake }
+import ./declaration { Declaration, Mistake, has_distinct_names }
 import ./fleets
 import ./pass
 import ./status
@@ -96,6 +96,11 @@ fn run(folder: Path) -> u8 {
 }
 
 fn once(folder: Path) -> u8 {
+  claim if succeeds {
+    last pass.make(fleet, _, _) returned _
+      and result == if status.is_at_rest(fleet) { 0 } else { 1 }
+  }
+
   declared = read_declaration()
   _lock = lock_state(folder)
   var fleet = resume(folder)
@@ -104,6 +109,14 @@ fn once(folder: Path) -> u8 {
 }
 
 fn show_status(folder: Path) -> u8 {
+  claim if succeeds {
+    last fleets.load returned saved and match saved {
+      some(fleet) => not has_distinct_names(fleet.services)
+        or result == if status.is_at_rest(fleet) { 0 } else { 1 }
+      none => result == 3
+    }
+  }
+
   fleet = fleets.load(folder)
     else return io.report(3, "reconciler: no pass has been saved in the state folder")
   age = Duration.from_seconds((Clock.now() - fleet.at).seconds())
@@ -113,6 +126,10 @@ fn show_status(folder: Path) -> u8 {
 
 // Returns the exit code.
 fn print_status(fleet: fleets.Fleet) -> u8 {
+  claim if has_distinct_names(fleet.services) {
+    result == if status.is_at_rest(fleet) { 0 } else { 1 }
+  }
+
   Console.print(status.describe(fleet))
   if status.is_as_declared(fleet) { 0 } else { 1 }
 }

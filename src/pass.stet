@@ -11,6 +11,8 @@ import ./plan
 import ./rules { matches }
 
 pub fn make(edit fleet: Fleet, declared: Declaration, folder: Path) {
+  claim fleet.services == declared.services
+
   // The orders that go to a host are those that the latest save holds for it.
   claim before Agent.send(agent, _, orders) {
     last fleets.save(into, saved) returned _

@@ -1,14 +1,31 @@
 // Describes the fleet as the last pass left it, and explains whatever isn't as declared.
+part proofs/status
+
 import printf
 import unicode
-import ./declaration { Service }
+import ./declaration { Service, has_distinct_names }
 import ./fleets { Fleet }
 import ./hosts { Host }
 import ./placing
+import ./rules { can_keep, has_only_declared, matches, reported }
 import ./stopping
+
+// The fleet needs no commands, all its copies have come up, and the latest declaration is in use.
+pub spec fn is_at_rest(fleet: Fleet) -> Bool {
+  matches(fleet.hosts, fleet.services)
+    and fleet.mistake is none
+    and every host in fleet.hosts { all_run(host) }
+}
+
+pub spec fn all_run(host: Host) -> Bool {
+  host.contact is not :answering or every replica in host.replicas { replica.state is :running }
+}
 
 // Whether the hosts that answer run exactly the declared copies, with nothing still changing.
 pub fn is_as_declared(fleet: Fleet) -> Bool {
+  claim if has_distinct_names(fleet.services) { result == is_at_rest(fleet) }
+
+  proof totals_tell(fleet.hosts, fleet.services)
   held = fleet.hosts.sum(host => if host.contact is :answering { host.replicas.size } else { 0 })
   fleet.mistake is none
     and fleet.services.all(
@@ -20,6 +37,8 @@ pub fn is_as_declared(fleet: Fleet) -> Bool {
 
 // It leaves out the time of the pass, so it changes only when the fleet does.
 pub fn describe(fleet: Fleet) -> Text {
+  claim if has_distinct_names(fleet.services) { result.ends_with(verdict(is_at_rest(fleet))) }
+
   var notes = List<Text>()
   if fleet.mistake is some(mistake) {
     notes.push("The last good declaration is in use, as the file has a mistake: {mistake}")
@@ -27,17 +46,15 @@ pub fn describe(fleet: Fleet) -> Text {
 
   for service in fleet.services { notes.append(explain(fleet.hosts, service)) }
   for host in fleet.hosts { notes.append(host_notes(host)) }
-  notes.push(
-    if is_as_declared(fleet) {
-      "What's running matches the declaration."
-    } else {
-      "What's running doesn't match the declaration."
-    }
-  )
 
   // Part of a note may be an agent's own words.
-  lines = notes.map(note => printf.replace_control_chars(note)).join("\n")
-  "{service_table(fleet)}\n{host_table(fleet.hosts)}\n{lines}"
+  lines = notes.map(note => "{printf.replace_control_chars(note)}\n").join("")
+  "{service_table(fleet)}\n{host_table(fleet.hosts)}\n{lines}{verdict(is_as_declared(fleet))}"
+}
+
+pub table verdict(is_matched: Bool) -> Str {
+  true  => "What's running matches the declaration."
+  false => "What's running doesn't match the declaration."
 }
 
 fn unplaced(fleet: [Host], service: Service) -> Int {
