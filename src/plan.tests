@@ -1,44 +1,7 @@
 // Tries the rules in NOTES.md on generated fleets. The checks count for themselves, and use none of
 // the planner's helpers.
 import ./hosts { Replica }
-import ./samples { host, lost, replica, service, silent }
-
-// There are few names and sizes, so that they often coincide.
-type Kind = web | db | cache
-type Units = Int where 1 <= it <= 3
-type Copies = Int where 0 <= it <= 4
-type Capacity = Int where 1 <= it <= 12
-type Reach = answers | is_silent | is_lost
-type Progress = running | starting | stopping
-
-data Held { kind: Kind, units: Units, progress: Progress }
-data Machine { capacity: Capacity, held: List<Held>, reach: Reach, is_in_repair: Bool }
-data Wanted { copies: Copies, units: Units }
-
-fn Machine.to_host(self) -> Host {
-  var replicas = List<Replica>()
-  for at, held in @held.first_items(6) {
-    state: hosts.State = match held.progress {
-      :running => :running
-      :starting => :starting
-      :stopping => :stopping
-    }
-
-    replicas.push(replica("{held.kind.name}-{at}", held.units, state))
-  }
-
-  answered = host(@capacity, replicas, @is_in_repair)
-  match @reach {
-    :answers => answered
-    :is_silent => silent(answered)
-    :is_lost => lost(answered)
-  }
-}
-
-// The cache is never declared.
-fn declare(web: Wanted, db: Wanted) -> List<Service> {
-  [service("web", web.copies, web.units), service("db", db.copies, db.units)]
-}
+import ./samples { Machine, Wanted, declare, host, replica, service, staying }
 
 fn planned(before: [Host], services: [Service]) -> List<Host> {
   var fleet = copy before
@@ -52,17 +15,6 @@ fn running_copies(fleet: [Host], name: Str) -> Int {
   fleet
     .filter(one => one.contact is :answering)
     .sum(one => one.replicas.count(held => held.service == name and held.state is :running))
-}
-
-// The copies that can stay where they are, including pending ones and those in a grace period.
-fn staying(fleet: [Host], wanted: Service) -> Int {
-  fleet.filter(one => one.contact is not :lost(_) and not one.declared.is_in_repair).sum(one => {
-    one.replicas.count(held => {
-      held.service == wanted.name
-        and held.memory_mb == wanted.memory_mb
-        and held.state is not :stop_sent | :stopping
-    })
-  })
 }
 
 fn is_started(fleet: [Host], name: Str) -> Bool {

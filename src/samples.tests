@@ -11,11 +11,66 @@ pub fn replica(id: Str, memory_mb: Megabytes, state: State = :running) -> Replic
   Replica { id, service: id.cut('-').0, memory_mb, state }
 }
 
-pub fn host(memory_mb: Megabytes, replicas: [Replica] = [], is_in_repair: Bool = false) -> Host {
-  declared = DeclaredHost { name: "host", memory_mb, is_in_repair }
+pub fn host(
+  memory_mb: Megabytes,
+  replicas: [Replica] = [],
+  is_in_repair: Bool = false,
+  name: Str = "host",
+) -> Host {
+  declared = DeclaredHost { name, memory_mb, is_in_repair }
   Host(declared).after_report(declared, replicas)
 }
 
 pub fn silent(was: Host) -> Host { was.after_silence(was.declared, "down", Moment.epoch(), 60s) }
 
 pub fn lost(was: Host) -> Host { was.after_silence(was.declared, "down", Moment.epoch(), 0s) }
+
+// ## Generated fleets
+
+// There are few names and sizes, so that they often coincide.
+pub type Kind = web | db | cache
+pub type Units = Int where 1 <= it <= 3
+pub type Copies = Int where 0 <= it <= 4
+pub type Capacity = Int where 1 <= it <= 12
+pub type Reach = answers | is_silent | is_lost
+pub type Progress = running | starting | stopping
+
+pub data Held { kind: Kind, units: Units, progress: Progress }
+pub data Machine { capacity: Capacity, held: List<Held>, reach: Reach, is_in_repair: Bool }
+pub data Wanted { copies: Copies, units: Units }
+
+pub fn Machine.to_host(self, name: Str = "host") -> Host {
+  var replicas = List<Replica>()
+  for at, held in @held.first_items(6) {
+    state: State = match held.progress {
+      :running => :running
+      :starting => :starting
+      :stopping => :stopping
+    }
+
+    replicas.push(replica("{held.kind.name}-{at}", held.units, state))
+  }
+
+  answered = host(@capacity, replicas, @is_in_repair, name)
+  match @reach {
+    :answers => answered
+    :is_silent => silent(answered)
+    :is_lost => lost(answered)
+  }
+}
+
+// The cache is never declared.
+pub fn declare(web: Wanted, db: Wanted) -> List<Service> {
+  [service("web", web.copies, web.units), service("db", db.copies, db.units)]
+}
+
+// The copies that can stay where they are, including pending ones and those in a grace period.
+pub fn staying(fleet: [Host], wanted: Service) -> Int {
+  fleet.filter(one => one.contact is not :lost(_) and not one.declared.is_in_repair).sum(one => {
+    one.replicas.count(held => {
+      held.service == wanted.name
+        and held.memory_mb == wanted.memory_mb
+        and held.state is not :stop_sent | :stopping
+    })
+  })
+}

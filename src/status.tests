@@ -1,5 +1,6 @@
 import ./declaration { DeclaredHost }
-import ./samples { host, lost, replica, service, silent }
+import ./plan
+import ./samples { Machine, Wanted, declare, host, lost, replica, service, silent, staying }
 
 fn fleet_of(machines: [Host], services: [Service]) -> Fleet {
   Fleet { at: Moment.epoch(), services, hosts: machines }
@@ -42,6 +43,53 @@ test "every host's reason for not taking a copy is given" {
     d is past its grace period, silent since 1970-01-01T00:00:00.000Z: down
     What's running doesn't match the declaration.
     """
+}
+
+// Why a host has no room for a missing copy, worked out without the status's helpers.
+fn reason(one: Host) -> Text {
+  if one.contact is not :answering { return "isn't answering" }
+  if one.declared.is_in_repair { return "is in repair" }
+
+  free = max(one.declared.memory_mb - one.replicas.sum(held => held.memory_mb), 0)
+  freeing =
+    one.replicas.filter(held => held.state is :stop_sent | :stopping).sum(held => held.memory_mb)
+  if freeing == 0 { return "has {free} MB free" }
+  "has {free} MB free, and is stopping {freeing} MB of copies"
+}
+
+test "after any plan, each missing copy is explained host by host" (
+  machines: List<Machine>,
+  web: Wanted,
+  db: Wanted,
+) {
+  var fleet = List<Host>()
+  for at, machine in machines { fleet.push(machine.to_host("h{at}")) }
+  services = declare(web, db)
+  plan.close_gap(edit fleet, services, "t")
+  shown = describe(fleet_of(fleet, services))
+
+  reasons = if fleet.is_empty() {
+    "  no host is declared\n"
+  } else {
+    fleet.map(one => "  {one.declared.name} {reason(one)}\n").join("")
+  }
+
+  for wanted in services {
+    missing = wanted.copies - staying(fleet, wanted)
+    opening = "\n{wanted.name}: couldn't place "
+    if missing > 0 {
+      expect shown.contains(
+        "{opening}{missing.with_noun("copy", "copies")} of {wanted.memory_mb} MB:\n{reasons}"
+      )
+    } else {
+      expect not shown.contains(opening)
+    }
+  }
+}
+
+test "a resized copy with no room for its replacement is explained" {
+  shown = describe(fleet_of([host(500, [replica("web-1", 300)])], [service("web", 1, 400)]))
+  expect shown.contains("web: keeping 1 copy on host until replaced for the new size\n")
 }
 
 expect describe(fleet_of([], [service("web", 1, 300)])).contains("no host is declared")
