@@ -16,6 +16,7 @@ pub shared type Agents {
   pub starts: Int = 0,
   pub stops: Int = 0,
   pub fewest_after_a_stop: Int? = none,  // the fewest copies that a stop has left running
+  pub refusal: Text? = none,             // why every start is refused
 }
 
 pub Agents is Peers {
@@ -51,6 +52,11 @@ fn Agents.obey(edit self, host: Str, sent: Sent) -> FakeResponse {
   // Nothing is sent again without a new report, and the memory is never exceeded.
   expect sent.ticket != machine.spent_ticket
   machine.spent_ticket = sent.ticket
+  if @refusal is some(reason) {
+    refused = Map.of(sent.start, process => (copy process.id, copy reason))
+    return FakeResponse { body: json.object().raw("refused", json.encode(refused)).finish() }
+  }
+
   for process in sent.start {
     machine.processes.push(Process { ..process, state: "starting" })
   }
@@ -70,6 +76,13 @@ fn Agents.obey(edit self, host: Str, sent: Sent) -> FakeResponse {
   @starts += sent.start.size
   @stops += sent.stop.size
   FakeResponse {}
+}
+
+pub fn Agents.refuse_starts(edit self, reason: Str) { @refusal = reason }
+
+pub fn Agents.live_on(self, host: Str) -> Int {
+  machine = @machines.get(host) else return 0
+  machine.processes.count(process => process.state != "stopping")
 }
 
 // Such as "a: web web, b: db", for the hosts that hold anything.

@@ -133,6 +133,16 @@ test "a start that's held up is repeated after a report, and the first does noth
   })
 }
 
+test "a start that an agent refuses isn't pending, and the status gives its reason" {
+  scene(() => {
+    declare(["a"], [("web", 1, 600)])
+    Peers.refuse_starts("no such image")
+    outcome = run_once()
+    expect outcome.exit_code == 1 and outcome.stdout.contains(" 0/1000 MB  none\n")
+    expect outcome.stdout.contains("of 600 MB:\n  a failed to start it: no such image\n")
+  })
+}
+
 test "a host in repair is emptied" {
   scene(() => {
     declare(["a", "b"], [("web", 2, 300)])
@@ -322,6 +332,35 @@ test "a mistake that's mended while run is down is forgotten by the first pass" 
   })
 }
 
+test "run counts a grace period from pass to pass, and across a restart" {
+  scene(() => {
+    declare(["a", "b"], [("web", 1, 300)], grace: 100s)
+    first = start_command("run fleet.json")
+    wait(35s)
+    set_peer("a", :down)  // It's first missed at 40 s.
+    wait(50s)
+    first.signal(:kill)
+    second = start_command("run fleet.json")
+    wait(54s)
+    expect Peers.starts == 1
+
+    wait(10s)
+    expect Peers.layout() == "a: web, b: web"
+    second.signal(:kill)
+  })
+}
+
+test "run keeps the state folder to itself between its passes" {
+  scene(() => {
+    declare(["a"], [])
+    process = start_command("run fleet.json")
+    wait(15s)
+    outcome = run_once()
+    expect outcome.exit_code == 3 and outcome.stderr.contains("another reconciler")
+    process.signal(:kill)
+  })
+}
+
 test "run waits out a full disk" {
   scene(() => {
     declare(["a"], [])
@@ -413,4 +452,53 @@ test "a start is still pending after the reconciler is killed while sending it" 
     passes(2)
     expect Peers.layout() == "a: web"
   })
+}
+
+// ## Outages in any order
+
+type Peer = a | b | c
+type Link = works | is_down | loses_receipts
+type Event = nothing | link(Peer, Link) | time_passes
+type Events = List<Event> where it.size <= 12
+
+// A pass follows each event. The model knows only when each host first missed one.
+test "a copy is replaced when its host's grace period is over, and at no other time" (
+  events: Events,
+) {
+  scene(() => {
+    declare(["a", "b", "c"], [("web", 2, 100)], grace: 1h)
+    var minutes = 0, first_missed = Map<Text, Int>()
+    for event in events {
+      match event {
+        :nothing => {}
+        :time_passes => {
+          wait(35m)
+          minutes += 35
+        }
+        :link(peer, link) => {
+          set_link(peer.name, link)
+          if link is :is_down {
+            _ = first_missed.get_or_insert(peer.name, minutes)
+          } else {
+            _ = first_missed.swap_remove(peer.name)
+          }
+        }
+      }
+
+      starts_before = Peers.starts
+      passes(1)
+      counted = Peer.all
+        .filter(peer => minutes - (first_missed.get(peer.name) else minutes) < 60)
+        .sum(peer => Peers.live_on(peer.name))
+      if first_missed.size < 3 { expect counted >= 2 }
+      if Peers.starts > starts_before { expect counted == 2 }
+    }
+  })
+}
+
+fn set_link(host: Str, link: Link) {
+  set_peer(host, if link is :is_down { :down } else { :ok })
+  if link is :loses_receipts {
+    set_peer_behavior(host, Behavior { path: "/orders", send_duration: 20s })
+  }
 }
