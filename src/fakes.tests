@@ -16,7 +16,8 @@ pub shared type Agents {
   pub starts: Int = 0,
   pub stops: Int = 0,
   pub fewest_after_a_stop: Int? = none,  // the fewest copies that a stop has left running
-  pub refusal: Text? = none,             // why every start is refused
+  pub used_ids: Set<Text> = Set(),
+  pub refusal: Text? = none,  // why every start is refused
 }
 
 pub Agents is Peers {
@@ -58,6 +59,7 @@ fn Agents.obey(edit self, host: Str, sent: Sent) -> FakeResponse {
   }
 
   for process in sent.start {
+    expect @used_ids.add(process.id)
     machine.processes.push(Process { ..process, state: "starting" })
   }
 
@@ -101,7 +103,7 @@ pub fn declare(
   hosts: [Str],
   services: [(Str, Int, Int)],
   in_repair: Str = "",
-  grace: Duration = 60s,
+  grace: Duration? = none,
 ) {
   host_entries = hosts.map(name => {
     json.object()
@@ -116,10 +118,7 @@ pub fn declare(
     json.object().put("name", name).put("copies", copies).put("memory_mb", memory_mb).finish()
   })
 
-  text = json.object()
-    .raw_list("hosts", host_entries)
-    .raw_list("services", service_entries)
-    .put("grace_seconds", grace.seconds())
-    .finish()
-  write_file("fleet.json", text)
+  var file = json.object().raw_list("hosts", host_entries).raw_list("services", service_entries)
+  if grace is some(period) { file = file.put("grace_seconds", period.seconds()) }
+  write_file("fleet.json", file.finish())
 }

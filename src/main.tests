@@ -189,6 +189,33 @@ test "a report that can't be trusted counts as silence" {
   })
 }
 
+test "an answer that isn't a 200 is no report and no receipt, whatever it holds" {
+  status = each(202, 404, 409)
+  scene(() => {
+    declare(["a"], [("web", 1, 300)])
+    set_peer_behavior("a", Behavior { path: "/orders", response: :status(status), body: "\{}" })
+    expect run_once().stdout.contains("1 web (start pending)")
+
+    set_peer_behavior("a", Behavior {
+      response: :status(status),
+      body: `{"host": "a", "ticket": "t", "copies": []}`,
+    })
+
+    shown = run_once().stdout
+    expect shown.contains("1 web (start pending)")
+      and shown.contains("answered with status {status}")
+  })
+}
+
+test "each order is printed, with its host" {
+  scene(() => {
+    declare(["a"], [("web", 1, 300)])
+    [_, "start", id, "on", "a", ..] = run_once().stdout.words().list() else panic("no start")
+    declare(["a"], [])
+    expect run_once().stdout.lines()[0].ends_with(" stop {id} on a")
+  })
+}
+
 test "nothing is sent unless it was saved" {
   scene(() => {
     declare(["a"], [])

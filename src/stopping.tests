@@ -19,6 +19,11 @@ test "a duplicate is cleared from where copies are most crowded" {
   expect stops(fleet, [service("web", 0, 100)]) == "web-1 web-2 web-3 web-4"
 }
 
+test "where copies are spread evenly, a duplicate is cleared from the fullest host" {
+  fleet = [host(300, [web(1)]), host(200, [web(2)]), host(400, [web(3)])]
+  expect stops(fleet, [service("web", 2, 100)]) == "web-2"
+}
+
 test "a copy that's still starting goes before one that's running" {
   fleet = [host(500, [web(1), web(2)]), host(500, [web(3, :starting)])]
   expect stops(fleet, [service("web", 2, 100)]) == "web-3"
@@ -87,4 +92,22 @@ test "an overfull host loses the smallest copy that's enough, but not a service'
   ]
   expect stops([host(520, held), others], services) == "web-1"
   expect stops([host(5, held), others], services) == "db-1 big-1 web-1 tiny-1"
+}
+
+test "an overfull host loses a copy that frees just enough, or else its largest first" {
+  held = [replica("tiny-1", 10), web(1), replica("big-1", 400), replica("db-1", 60)]
+  services = [
+    service("tiny", 1, 10),
+    service("web", 1, 100),
+    service("big", 1, 400),
+    service("db", 1, 60),
+  ]
+  expect stops([host(470, held)], services) == "web-1"
+  expect stops([host(160, held)], services) == "tiny-1 big-1"
+}
+
+test "a copy on a silent host doesn't make a service's last running one expendable" {
+  held = [replica("db-1", 60), web(1)]
+  fleet = [host(100, held), host(100, [web(2)]), silent(host(100, [replica("db-2", 60)]))]
+  expect stops(fleet, [service("db", 2, 60), service("web", 2, 100)]) == "web-1"
 }
