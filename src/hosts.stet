@@ -230,12 +230,7 @@ pub fn Host.note_receipt(edit self, refused: Map<Text, Text>) {
   }
 
   var kept = List<Replica>(), failed = Map<Text, Text>()
-  for at, replica in @replicas {
-    invariant every was in @replicas[..at] {
-      (was.state is :start_sent and refused.has(was.id))
-        or any one in kept { is_same_copy(was, one) }
-    }
-
+  for replica in @replicas {
     match (replica.state, refused.get(replica.id)) {
       (:start_sent, none) => kept.push(Replica { ..replica, state: :starting })
       (:stop_sent, none) => kept.push(Replica { ..replica, state: :stopping })

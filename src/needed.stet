@@ -58,11 +58,6 @@ pub spec fn spares(before: [Host], after: [Host], service: Service) -> Bool {
   }
 }
 
-pub proof fn secure_copies_stay(before: [Host], after: [Host], service: Service, tally: Tally) {
-  require only_stops(before, after), only_overfull_lose(before, after, service, tally)
-  claim secure(after, service, tally) >= secure(before, service, tally)
-}
-
 pub proof fn steps_add_up(first: [Host], second: [Host], third: [Host], service: Service) {
   about spares(first, second, service), spares(second, third, service)
 
@@ -75,11 +70,10 @@ pub proof fn steps_add_up(first: [Host], second: [Host], third: [Host], service:
     if only_overfull_lose(second, third, service, tally) {
       secure(third, service, tally) >= secure(second, service, tally)
     }
-  } by {
-    secure_copies_stay(second, third, service, tally)
   }
 }
 
+// Stops never make it necessary to start more than was missing, or on an overfull host.
 pub proof fn stops_add_no_shortfall(before: [Host], after: [Host], service: Service) {
   require only_stops(before, after), spares(before, after, service)
   require every host in before { has_no_start_to_send(host) }
@@ -87,7 +81,6 @@ pub proof fn stops_add_no_shortfall(before: [Host], after: [Host], service: Serv
   claim placed(after, service) <= placed(before, service)
   claim service.copies - placed(after, service) <= shortfall(before, service)
 
-  prove every host in after { has_no_start_to_send(host) }
   prove every host in after { starts_to_send_on(host, service.name) == 0 }
   prove every at, host in before { placed_on(after[at], service) <= placed_on(host, service) }
   prove every host in after {

@@ -195,3 +195,12 @@ pub spec fn shortfall(fleet: [Host], service: Service) -> Int {
     0,
   )
 }
+
+// A host with a start to send is within its memory, by the claim on `Host`.
+pub proof fn starts_never_overfill(before: Host, after: Host, services: [Service]) {
+  about only_starts_on(before, after, services)
+
+  require only_starts_on(before, after, services)
+
+  claim is_over_memory(before) or not is_over_memory(after)
+}

@@ -60,7 +60,12 @@ pub fn stop_unwanted(edit fleet: List<Host>, services: [Service]) {
 
     invariant if matches(old fleet, services) { identical(fleet, old fleet) }
 
+    // Services have distinct names, so a step for one of them spares them all.
+    prove every one in services { one == service or one.name != service.name }
     stop_extra_running(edit fleet, service)
+
+    // This spares the prover from joining two steps at once.
+    prove only_stops(old fleet, fleet) and every one in services { spares(old fleet, fleet, one) }
     stop_extra_starting(edit fleet, service, :overfull_hosts)
   }
 
@@ -77,7 +82,6 @@ pub fn stop_unwanted(edit fleet: List<Host>, services: [Service]) {
   // Until now, a starting copy might yet have been needed in place of an overfull host's.
   for service in services {
     invariant only_stops(old fleet, fleet)
-    invariant every one in services { spares(old fleet, fleet, one) }
     invariant every host in fleet {
       keeps_only_declared(host, services) and not is_over_memory(host)
     }
@@ -138,11 +142,7 @@ fn stop_extra_running(edit fleet: List<Host>, service: Service) {
     invariant min(serving(old fleet, service.name), service.copies)
       <= serving(fleet, service.name)
       <= serving(old fleet, service.name)
-    invariant every name: Text {
-      name == service.name or serving(fleet, name) == serving(old fleet, name)
-    }
 
-    invariant if all_fit(old fleet) { all_fit(fleet) }
     invariant if is_met(old fleet, service) { identical(fleet, old fleet) }
 
     spot = least_wanted(fleet, service, :running) else panic("a copy was counted as running")

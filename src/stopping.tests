@@ -104,6 +104,7 @@ test "an overfull host loses a copy that frees just enough, or else its largest 
   ]
   expect stops([host(470, held)], services) == "web-1"
   expect stops([host(160, held)], services) == "tiny-1 big-1"
+  expect stops([host(15, held)], services) == "web-1 big-1 db-1"
 }
 
 test "a copy on a silent host doesn't make a service's last running one expendable" {

@@ -15,14 +15,6 @@ spec fn all_settled(host: Host, services: [Service]) -> Bool {
   }
 }
 
-proof fn counts_once(host: Host, replica: hosts.Replica, services: [Service]) {
-  require has_distinct_names(services)
-  claim services.sum(service => Int(is_settled(host, replica, service)))
-    == Int(any service in services { is_settled(host, replica, service) })
-
-  if services.size > 0 { counts_once(host, replica, services[..services.size - 1]) }
-}
-
 proof fn host_total(host: Host, services: [Service]) {
   require has_distinct_names(services)
   claim services.sum(service => host.settled(service)) <= held_on(host)
@@ -30,16 +22,6 @@ proof fn host_total(host: Host, services: [Service]) {
     == all_settled(host, services)
 
   if host.contact is not :answering { return }
-  prove every replica in host.replicas {
-    services.sum(service => Int(is_settled(host, replica, service)))
-      == Int(any service in services { is_settled(host, replica, service) })
-  } by {
-    counts_once(host, replica, services)
-  }
-
-  prove every service in services {
-    host.settled(service) == host.replicas.sum(replica => Int(is_settled(host, replica, service)))
-  }
 
   sum_by_rows_or_columns(
     host.replicas,
@@ -72,19 +54,6 @@ proof fn fleet_total(fleet: [Host], services: [Service]) {
   }
 }
 
-proof fn settled_means(host: Host, services: [Service]) {
-  require has_distinct_names(services)
-  claim all_settled(host, services)
-    == (all_run(host)
-      and has_only_declared(host, services)
-      and every service in services { can_keep(host, service) })
-  claim if all_settled(host, services) {
-    every service in services { host.settled(service) == reported(host, service.name) }
-  }
-
-  claim if all_run(host) { rules.is_over_memory(host) == not rules.fits(host) }
-}
-
 proof fn totals_tell(fleet: [Host], services: [Service]) {
   claim if has_distinct_names(services) {
     ((every service in services { fleet.sum(host => host.settled(service)) == service.copies })
@@ -103,8 +72,6 @@ proof fn totals_tell(fleet: [Host], services: [Service]) {
       and (not all_run(host) or rules.is_over_memory(host) == not rules.fits(host))
       and (not all_settled(host, services)
         or every service in services { host.settled(service) == reported(host, service.name) })
-  } by {
-    settled_means(host, services)
   }
 
   prove if every host in fleet { all_settled(host, services) } {

@@ -9,6 +9,7 @@ spec fn is_at(fleet: [Host], spot: Spot, service: Service, state: State) -> Bool
     and fleet[spot.host].replicas[spot.replica].service == service.name
 }
 
+// The host is overfull, or else the service has more than enough secure copies like this one.
 spec fn is_spare(fleet: [Host], spot: Spot, service: Service) -> Bool {
   host = fleet[spot.host]
   is_over_memory(host) or every tally: Tally {
@@ -44,23 +45,6 @@ proof fn extra_running_is_spare(fleet: [Host], spot: Spot, service: Service) {
   require is_at(fleet, spot, service, :running), goes_first(fleet, spot, service, :running)
   require serving(fleet, service.name) > service.copies
   claim is_spare(fleet, spot, service)
-
-  if is_over_memory(fleet[spot.host]) { return }
-  prove every tally: Tally {
-    if is_counted(
-      fleet[spot.host].replicas[spot.replica],
-      fleet[spot.host].declared,
-      service,
-      tally,
-    ) {
-      secure(fleet, service, tally) >= serving(fleet, service.name)
-    }
-  } by {
-    prove every host in fleet {
-      serving_on(host, service.name)
-        <= if is_over_memory(host) { 0 } else { counted_on(host, service, tally) }
-    }
-  }
 }
 
 proof fn extra_starting_is_spare(fleet: [Host], spot: Spot, service: Service) {
@@ -71,10 +55,4 @@ proof fn extra_starting_is_spare(fleet: [Host], spot: Spot, service: Service) {
     or fleet.sum(host => if host.contact is :answering { host.supplies(service) } else { 0 })
       > service.copies
   claim is_spare(fleet, spot, service)
-
-  prove every host in fleet {
-    if host.contact is :answering {
-      host.supplies(service) == counted_on(host, service, :confirmed_and_can_stay)
-    }
-  }
 }
