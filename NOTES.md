@@ -35,6 +35,7 @@
   made it a duplicate.
 - An overfull host spares a service's last running copy if it can, and loses the smallest copy that
   frees enough, or else the largest.
+- A host isn't overfull if the copies that it's already stopping free enough.
 - A copy holds its memory until a report no longer lists it, so its room is reused in a later pass.
 - A resized copy keeps running at its old size for as long as there's no room for its replacement.
 - The grace period runs by the wall clock from the first unanswered call, and survives a restart. If

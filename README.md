@@ -75,20 +75,51 @@ makes a report the last word on a start that timed out: if it isn't listed, it c
 is safe to repeat.
 
 ## What's proved, and what's only tested
-These are proved, for any fleet, given what the agents last reported:
-- A host's starts fit in its declared memory beside all that's confirmed or pending there, including
-  copies that are being stopped.
-- A host that didn't answer in this pass has no orders, so a start that's pending there isn't sent
-  to it again. A pass sends nothing until it has saved its state.
-- If the hosts that answer hold just the declared copies, the plan adds no commands.
-- A silent host counts as lost exactly when its grace period is over. Until then its copies count as
-  placed, as pending ones do, and starts never take that count above the declared number. A copy
-  that's on a host in repair, or of an earlier size, never counts.
-- A plan stops a service's extra running copies and never a needed one, provided that no host is
-  over its declared memory.
-- After a plan, each service has all its copies placed, or else no host can take another.
+The numbers are those of the rules in [NOTES.md](NOTES.md). A copy *can stay* if it has the declared
+size and its host isn't in repair. A host is *overfull* if its copies exceed its declared memory,
+leaving out those that are already stopping.
 
-These are only tested: which host is chosen, relieving a host that's over its memory, that passes
-come to rest, the status, the files and the calls, and the code that passes values between them and
-the proved parts. The tests run the whole program with lost and late calls, failing disks and kills,
-and run the built one with 3,000 copies. That an agent keeps its promises is assumed.
+These are proved, for any fleet, given what the agents report:
+- **Memory (1).** A host's starts fit in its declared memory beside all that's confirmed or pending
+  there, including copies that are being stopped. A plan stops copies on each overfull host that
+  answers, until the rest fit.
+- **Starts with no answer (2).** Only a pass sends orders. They're the ones that it has just saved
+  for that host, with the ticket of a report that the host gave in the same pass. A start is
+  remembered, and saved, until its agent refuses it or reports again, and a host that didn't answer
+  gets no orders. What was saved reads back as it was.
+- **Quiet (3).** If the hosts that answer hold just the declared copies, within their memory, a pass
+  sends no orders. The status says "matches", and `once` and `status` exit with 0, exactly when
+  that's so, every such copy is running and the declaration's latest edit is in use. For `status`,
+  that assumes a state file that names no service twice, as a pass's never does.
+- **Grace (4).** A silence runs from the first pass that got no answer, or from when the clock was set
+  back, and a host is lost exactly when that has lasted the grace period. A plan leaves a silent
+  host's copies as they were. Until it's lost, those that can stay count as placed, as pending
+  starts do. A plan starts no more copies than are missing or on overfull hosts, and its starts never
+  take that count above the declared number.
+- **Needed copies (5).** After a plan, a service has at most its declared number of running copies on
+  the hosts that answer. If it has fewer, none was stopped except on an overfull host. Likewise, a
+  copy that can stay is stopped only on an overfull host, or if the declared number of those is
+  left, which for a running copy have to be running too. So on other hosts, it's the copy in repair
+  that goes and not its replacement. Every copy of an undeclared service is told to stop, if its
+  host answers.
+- **Missing copies (6).** After a plan, each service has all its copies placed, or else no host can
+  take another.
+
+The proofs stop at the edge of a pass. They don't cover a crash, or how `run` and `once` hand the
+declaration and the state from one pass to the next. They say what a pass does if it ends, and not
+that it ends or never panics.
+
+These are only tested:
+- Which host gets a copy, which of equally spare copies is stopped, and that an overfull host loses
+  no more than it has to.
+- That every host's orders are sent, and only once in a pass, that ids don't repeat, and that passes
+  come to rest.
+- The status apart from its last line, including its reasons for a copy that couldn't be placed.
+- Reading the declaration's file, the lock on the state folder, and the HTTP calls.
+
+The tests run the whole program with lost and late calls, failing disks, kills and generated outages,
+and run the built one with 3,000 copies.
+
+These are checked as it runs: that a report names its own host, lists no id twice and has only known
+states, and that a state file that's read has no starts that overfill a host that answered. That an
+agent keeps its promises is assumed.

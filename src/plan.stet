@@ -4,13 +4,15 @@ import ./hosts { Host }
 import ./needed { Tally, keeps_needed }
 import ./placing
 import ./rules {
-  has_no_start_to_send, all_fit, is_placed_if_possible, is_over_memory, keeps_only_declared,
+  all_fit, has_no_start_to_send, is_placed_if_possible, is_over_memory, keeps_only_declared,
   matches, only_orders, placed, serving, shortfall, starts_to_send,
 }
 import ./stopping
 
 pub fn close_gap(edit fleet: List<Host>, services: [Service], tag: Str) {
   proved require has_distinct_names(services), every host in fleet { has_no_start_to_send(host) }
+
+  // A host that didn't answer is left as it was, and no other keeps what it mustn't hold.
   claim only_orders(old fleet, fleet, services)
   claim every host in fleet {
     keeps_only_declared(host, services) and not is_over_memory(host)
@@ -31,7 +33,8 @@ pub fn close_gap(edit fleet: List<Host>, services: [Service], tag: Str) {
     starts_to_send(fleet, service.name) <= shortfall(old fleet, service)
   }
 
-  // Extra copies are stopped, and only a host that's over its memory can lose a needed one.
+  // Extra copies are stopped, and only a host that's over its memory can lose a needed one, or a
+  // replacement.
   claim every service in services { serving(fleet, service.name) <= service.copies }
   claim every service in services {
     every tally: Tally { keeps_needed(old fleet, fleet, service, tally) }

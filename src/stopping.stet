@@ -6,7 +6,7 @@ import ./declaration { Service, has_distinct_names }
 import ./hosts { Host, Replica, State }
 import ./needed { Tally, counted_on, is_counted, only_overfull_lose, secure, spares }
 import ./rules {
-  has_no_start_to_send, all_fit, fits, has_only_declared, is_met, is_over_memory,
+  all_fit, has_no_start_to_send, fits, has_only_declared, is_met, is_over_memory,
   keeps_only_declared, matches, only_stops, only_stops_on, serving, serving_on,
 }
 
