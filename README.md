@@ -86,7 +86,7 @@ These are proved, for any fleet, given what the agents report:
 - **Starts with no answer (2).** Only a pass sends orders. They're the ones that it has just saved
   for that host, with the ticket of a report that the host gave in the same pass. A start is
   remembered, and saved, until its agent refuses it or reports again, and a host that didn't answer
-  gets no orders. What was saved reads back as it was.
+  gets no orders. The text that's saved reads back as the same state.
 - **Quiet (3).** If the hosts that answer hold just the declared copies, within their memory, a pass
   sends no orders. The status says "matches", and `once` and `status` exit with 0, exactly when
   that's so, every such copy is running and the declaration's latest edit is in use. For `status`,
@@ -96,12 +96,11 @@ These are proved, for any fleet, given what the agents report:
   host's copies as they were. Until it's lost, those that can stay count as placed, as pending
   starts do. A plan starts no more copies than are missing or on overfull hosts, and its starts never
   take that count above the declared number.
-- **Needed copies (5).** After a plan, a service has at most its declared number of running copies on
-  the hosts that answer. If it has fewer, none was stopped except on an overfull host. Likewise, a
-  copy that can stay is stopped only on an overfull host, or if the declared number of those is
-  left, which for a running copy have to be running too. So on other hosts, it's the copy in repair
-  that goes and not its replacement. Every copy of an undeclared service is told to stop, if its
-  host answers.
+- **Needed copies (5).** On the hosts that answer, a plan keeps at most the declared number of a
+  service's running copies. If it keeps fewer, it stops none of them except on an overfull host. On
+  any other host, it stops a copy that can stay only if it keeps the declared number of those, all
+  running if that one was. So it's the copy on a host in repair that goes, and not its replacement.
+  Every copy of an undeclared service is told to stop, if its host answers.
 - **Missing copies (6).** After a plan, each service has all its copies placed, or else no host can
   take another.
 
@@ -115,7 +114,7 @@ These are only tested:
 - That every host's orders are sent, and only once in a pass, that ids don't repeat, and that passes
   come to rest.
 - The status apart from its last line, including its reasons for a copy that couldn't be placed.
-- Reading the declaration's file, the lock on the state folder, and the HTTP calls.
+- Reading the declaration's file, the state folder and its lock, and the HTTP calls.
 
 The tests run the whole program with lost and late calls, failing disks, kills and generated outages,
 and run the built one with 3,000 copies.

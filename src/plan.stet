@@ -56,5 +56,10 @@ pub fn close_gap(edit fleet: List<Host>, services: [Service], tag: Str) {
     needed.stops_add_no_shortfall(old fleet, fleet, service)
   }
 
+  // Starts change none of these counts, so it's enough that the stops keep the needed copies.
+  prove every service in services {
+    every tally: Tally { keeps_needed(old fleet, fleet, service, tally) }
+  }
+
   placing.start_missing(edit fleet, services, edit ids)
 }
