@@ -17,7 +17,7 @@ pub shared type Agents {
   pub stops: Int = 0,
   pub fewest_after_a_stop: Int? = none,  // the fewest copies that a stop has left running
   pub used_ids: Set<Text> = Set(),
-  pub refusal: Text? = none,  // why every start is refused
+  pub refusals: Map<Text, Text> = Map(),  // by service, why its starts are refused
 }
 
 pub Agents is Peers {
@@ -53,14 +53,14 @@ fn Agents.obey(edit self, host: Str, sent: Sent) -> FakeResponse {
   // Nothing is sent again without a new report, and the memory is never exceeded.
   expect sent.ticket != machine.spent_ticket
   machine.spent_ticket = sent.ticket
-  if @refusal is some(reason) {
-    refused = Map.of(sent.start, process => (copy process.id, copy reason))
-    return FakeResponse { body: json.object().raw("refused", json.encode(refused)).finish() }
-  }
-
+  var refused = Map<Text, Text>()
   for process in sent.start {
     expect @used_ids.add(process.id)
-    machine.processes.push(Process { ..process, state: "starting" })
+    if @refusals.get(process.service) is some(reason) {
+      refused[process.id] = reason
+    } else {
+      machine.processes.push(Process { ..process, state: "starting" })
+    }
   }
 
   expect machine.processes.sum(process => process.memory_mb) <= host_memory_mb
@@ -75,12 +75,13 @@ fn Agents.obey(edit self, host: Str, sent: Sent) -> FakeResponse {
     @fewest_after_a_stop = min(@fewest_after_a_stop else running, running)
   }
 
-  @starts += sent.start.size
+  @starts += sent.start.size - refused.size
   @stops += sent.stop.size
-  FakeResponse {}
+  if refused.is_empty() { return FakeResponse {} }
+  FakeResponse { body: json.object().raw("refused", json.encode(refused)).finish() }
 }
 
-pub fn Agents.refuse_starts(edit self, reason: Str) { @refusal = reason }
+pub fn Agents.refuse_starts(edit self, service: Str, reason: Str) { @refusals[service] = reason }
 
 pub fn Agents.live_on(self, host: Str) -> Int {
   machine = @machines.get(host) else return 0

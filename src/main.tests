@@ -136,10 +136,22 @@ test "a start that's held up is repeated after a report, and the first does noth
 test "a start that an agent refuses isn't pending, and the status gives its reason" {
   scene(() => {
     declare(["a"], [("web", 1, 600)])
-    Peers.refuse_starts("no such image")
+    Peers.refuse_starts("web", "no such image")
     outcome = run_once()
     expect outcome.exit_code == 1 and outcome.stdout.contains(" 0/1000 MB  none\n")
     expect outcome.stdout.contains("of 600 MB:\n  a failed to start it: no such image\n")
+  })
+}
+
+test "a service that can't be started doesn't keep another off an empty host" {
+  scene(() => {
+    declare(["a"], [("db", 1, 800), ("web", 1, 300)])
+    Peers.refuse_starts("db", "no such image")
+    passes(3)
+    expect Peers.layout() == ""
+
+    passes(1)
+    expect Peers.layout() == "a: web"
   })
 }
 
