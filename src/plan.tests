@@ -1,7 +1,7 @@
 // Tries the rules in NOTES.md on generated fleets. The checks count for themselves, and use none of
 // the planner's helpers.
 import ./hosts { Replica }
-import ./samples { Machine, Wanted, declare, host, replica, service, staying }
+import ./samples { Kind, Machine, Wanted, declare, host, replica, service, staying }
 
 fn planned(before: [Host], services: [Service]) -> List<Host> {
   var fleet = copy before
@@ -123,4 +123,54 @@ test "with room to spare, any fleet ends up as declared" (
 test "copies that are bunched up but match the declaration are left alone" {
   fleet = [host(900, [replica("web-1", 100), replica("web-2", 100)]), host(900)]
   expect planned(fleet, [service("web", 2, 100)]) == fleet
+}
+
+// ## Starts that fail
+
+type FewMachines = List<Machine> where it.size <= 3
+type Position = Int where 0 <= it < 3
+
+// The host at this position never manages to start this service.
+data Fault { at: Position, kind: Kind }
+
+fn cannot_start(faults: [Fault], at: Int, name: Str) -> Bool {
+  faults.any(fault => fault.at == at and fault.kind.name == name)
+}
+
+// A start that fails is refused, or else is accepted and then missing from the next report.
+fn carried_out_despite(one: Host, failing: Map<Text, Text>, is_refused: Bool) -> Host {
+  if one.contact is not :answering { return one }
+
+  var told = copy one
+  told.note_receipt(if is_refused { copy failing } else { Map() })
+  left = told.replicas.filter(held => held.state is not :stopping and not failing.has(held.id))
+  told.after_report(one.declared, left.map(held => Replica { ..held, state: :running }))
+}
+
+test "whichever starts fail, a copy stays missing only if no host that could run it has room" (
+  machines: FewMachines,
+  web: Wanted,
+  db: Wanted,
+  faults: List<Fault>,
+  is_refused: Bool,
+) {
+  var fleet = machines.map(machine => machine.to_host())
+  services = declare(web, db)
+  for _ in 0..60 {
+    for at, one in planned(fleet, services) {
+      doomed = one.orders().start.filter(start => cannot_start(faults, at, start.service))
+      failing: Map<Text, Text> = Map.of(doomed, start => (copy start.id, "no such image"))
+      fleet[at] = carried_out_despite(one, failing, is_refused)
+    }
+  }
+
+  for wanted in services {
+    if staying(fleet, wanted) >= wanted.copies { continue }
+    for at, one in fleet {
+      expect one.contact is not :answering
+        or one.declared.is_in_repair
+        or cannot_start(faults, at, wanted.name)
+        or used(one) + wanted.memory_mb > one.declared.memory_mb
+    }
+  }
 }
