@@ -27,8 +27,9 @@
 - A new copy goes to the host with the fewest copies of its service, and then the most free memory.
   Copies share a host if they have to, and are never moved just to spread them or to make room.
 - Services with no copy at all are placed first, and then larger ones before smaller.
-- After three passes in which a service fails to start on a host, other hosts are tried first. That's
-  forgotten once all the service's copies are running.
+- After three passes in which a service fails to start on a host, other hosts are tried first. Once
+  that's so of every host with room for it, other services are placed first, and it's tried in the
+  room that's left. That's forgotten once all the service's copies are running.
 - Of duplicates, one that's still starting goes before any that's running. Then the order is: on an
   overfull host, due to be replaced, on the host with most copies of it, on the fullest host.
 - A starting copy on a host that's within its memory is kept if an overfull host loses the copy that

@@ -24,8 +24,9 @@ pub fn supplied(fleet: [Host], service: Service) -> Int {
   fleet.sum(host => host.supplies(service))
 }
 
-// A service that has no copy at all chooses first. Otherwise the largest does, since small copies
-// fit in the gaps that large ones leave.
+// A service that keeps failing chooses last, or it would take the same room in every pass. Of the
+// rest, one that has no copy at all chooses first, and then the largest, since small copies fit in
+// the gaps that large ones leave.
 pub fn start_missing(edit fleet: List<Host>, services: [Service], edit ids: Ids) {
   proved require has_distinct_names(services)
   claim only_starts(old fleet, fleet, services)
@@ -42,7 +43,13 @@ pub fn start_missing(edit fleet: List<Host>, services: [Service], edit ids: Ids)
   claim every service in services { is_placed_if_possible(fleet, service) }
   claim every name: Text { serving(fleet, name) == serving(old fleet, name) }
 
-  in_order = services.sorted_by(service => (supplied(fleet, service) > 0, -service.memory_mb))
+  in_order = services.sorted_by(
+    service => (
+      fewest_failed_turns(fleet, service),
+      supplied(fleet, service) > 0,
+      -service.memory_mb,
+    )
+  )
   prove has_distinct_names(in_order)
   for at, service in in_order {
     invariant every i in 0..at { starts_only_missing(old fleet, fleet, in_order[i]) }
@@ -127,10 +134,21 @@ fn best_host(fleet: [Host], service: Service) -> Size? {
   at = try fleet.find_min_by(
     host => (
       host.obstacle(service) is not none,
-      (host.setbacks.get(service.name)?.passes else 0) / tries_per_host,
+      failed_turns(host, service),
       host.supplies(service),
       -host.free_mb(),
     )
   )
   if fleet[at].obstacle(service) is none { at } else { none }
+}
+
+// A service has `tries_per_host` passes for each of its turns on a host.
+fn failed_turns(host: Host, service: Service) -> Int {
+  (host.setbacks.get(service.name)?.passes else 0) / tries_per_host
+}
+
+// A service loses its place only once it has failed on every host that can take it.
+fn fewest_failed_turns(fleet: [Host], service: Service) -> Int {
+  at = best_host(fleet, service) else return 0
+  failed_turns(fleet[at], service)
 }
