@@ -112,3 +112,12 @@ test "a copy on a silent host doesn't make a service's last running one expendab
   fleet = [host(100, held), host(100, [web(2)]), silent(host(100, [replica("db-2", 60)]))]
   expect stops(fleet, [service("db", 2, 60), service("web", 2, 100)]) == "web-1"
 }
+
+test "an overfull host that has to lose a service's last copy keeps the others that then fit" {
+  held = [replica("db-1", 600), web(1), web(2, each(:running, :starting))]
+  expect stops([host(500, held)], [service("db", 1, 600), service("web", 2, 100)]) == "db-1"
+}
+
+test "an overfull host that has to lose a replacement keeps the copy that it was to replace" {
+  expect stops([host(500, [web(1), replica("web-2", 600)])], [service("web", 1, 600)]) == "web-2"
+}
