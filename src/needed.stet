@@ -2,8 +2,8 @@
 import ./declaration { DeclaredHost, Service }
 import ./hosts { Host, Replica }
 import ./rules {
-  has_no_start_to_send, is_over_memory, only_stops, placed, placed_on, shortfall, starts_to_send,
-  starts_to_send_on,
+  has_no_start_to_send, is_over_memory, kept_mb, only_stops, placed, placed_on, shortfall,
+  starts_to_send, starts_to_send_on,
 }
 
 // The ways to count a service's copies on the hosts that answer. A copy can stay if it has the
@@ -39,6 +39,23 @@ pub spec fn only_overfull_lose(
   after.size == before.size and every at, host in before {
     is_over_memory(host)
       or counted_on(after[at], service, tally) == counted_on(host, service, tally)
+  }
+}
+
+// Either the service still has its declared number, or each such copy that an overfull host lost
+// is too large to fit beside those that it keeps.
+pub spec fn keeps_what_fits(before: [Host], after: [Host], service: Service, tally: Tally) -> Bool {
+  after.sum(host => counted_on(host, service, tally)) >= service.copies
+    or after.size == before.size and every at, host in before {
+      not is_over_memory(host) or loses_none_that_fit(host, after[at], service, tally)
+    }
+}
+
+pub spec fn loses_none_that_fit(before: Host, after: Host, service: Service, tally: Tally) -> Bool {
+  after.replicas.size >= before.replicas.size and every at, was in before.replicas {
+    if is_counted(was, before.declared, service, tally) and after.replicas[at].state is :stop_sent {
+      kept_mb(after) + was.memory_mb > before.declared.memory_mb
+    }
   }
 }
 

@@ -1,7 +1,7 @@
 // Decides a pass's commands. They're left in the fleet as replicas in the two `_sent` states.
 import ./declaration { Service, has_distinct_names }
 import ./hosts { Host }
-import ./needed { Tally, keeps_needed }
+import ./needed { Tally, keeps_needed, keeps_what_fits }
 import ./placing
 import ./rules {
   all_fit, has_no_start_to_send, is_placed_if_possible, is_over_memory, keeps_only_declared,
@@ -38,6 +38,12 @@ pub fn close_gap(edit fleet: List<Host>, services: [Service], tag: Str) {
   claim every service in services { serving(fleet, service.name) <= service.copies }
   claim every service in services {
     every tally: Tally { keeps_needed(old fleet, fleet, service, tally) }
+  }
+
+  // Even that host keeps a needed copy that fits.
+  claim every service in services {
+    keeps_what_fits(old fleet, fleet, service, :running)
+      and keeps_what_fits(old fleet, fleet, service, :confirmed_and_can_stay)
   }
 
   claim if all_fit(old fleet) {

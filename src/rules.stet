@@ -148,10 +148,13 @@ pub spec fn only_starts_on(before: Host, after: Host, services: [Service]) -> Bo
 
 // Copies that have been told to stop are left out, since stopping more wouldn't free their memory.
 pub spec fn is_over_memory(host: Host) -> Bool {
-  host.contact is :answering
-    and host.declared.memory_mb < host.replicas.sum(replica => {
-      if replica.state is :stop_sent | :stopping { 0 } else { replica.memory_mb }
-    })
+  host.contact is :answering and host.declared.memory_mb < kept_mb(host)
+}
+
+pub spec fn kept_mb(host: Host) -> Int {
+  host.replicas.sum(replica => {
+    if replica.state is :stop_sent | :stopping { 0 } else { replica.memory_mb }
+  })
 }
 
 pub spec fn keeps_only_declared(host: Host, services: [Service]) -> Bool {
