@@ -35,7 +35,8 @@
 - A starting copy on a host that's within its memory is kept if an overfull host loses the copy that
   made it a duplicate.
 - An overfull host spares a service's last running copy if it can, and loses the smallest copy that
-  frees enough, or else the largest.
+  frees enough, or else the largest. If it then has room for a needed copy that it was to lose, it
+  keeps that one, starting with the service that has the fewest running.
 - A host isn't overfull if the copies that it's already stopping free enough.
 - A copy holds its memory until a report no longer lists it, so its room is reused in a later pass.
 - A resized copy keeps running at its old size for as long as there's no room for its replacement.

@@ -97,9 +97,10 @@ These are proved, for any fleet, given what the agents report:
   starts do. A plan starts no more copies than are missing or on overfull hosts, and its starts never
   take that count above the declared number.
 - **Needed copies (5).** On the hosts that answer, a plan keeps at most the declared number of a
-  service's running copies. If it keeps fewer, it stops none of them except on an overfull host. On
-  any other host, it stops a copy that can stay only if it keeps the declared number of those, all
-  running if that one was. So it's the copy on a host in repair that goes, and not its replacement.
+  service's running copies. If it keeps fewer, it stops one only on an overfull host, and only if it
+  wouldn't fit beside what that host keeps. On any other host, it stops a copy that can stay only if
+  it keeps the declared number of those, all running if that one was. So it's the copy on a host in
+  repair that goes, and not its replacement.
   Every copy of an undeclared service is told to stop, if its host answers.
 - **Missing copies (6).** After a plan, each service has all its copies placed, or else no host can
   take another.
@@ -109,8 +110,8 @@ declaration and the state from one pass to the next. They say what a pass does i
 that it ends or never panics.
 
 These are only tested:
-- Which host gets a copy, which of equally spare copies is stopped, and that an overfull host loses
-  no more than it has to.
+- Which host gets a copy, which of equally spare copies is stopped, and which ones an overfull host
+  loses.
 - That every host's orders are sent, and only once in a pass, that ids don't repeat, and that passes
   come to rest.
 - The status apart from its last line, including its reasons for a copy that couldn't be placed.

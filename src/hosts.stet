@@ -174,6 +174,14 @@ pub fn Host.stop(edit self, at: Size) {
   @replicas[at].state = :stop_sent
 }
 
+// Takes back a stop that hasn't been sent yet. `was` is the state that the report gave.
+pub fn Host.keep(edit self, at: Size, was: State) {
+  proved require @contact is :answering and was is :starting | :running
+  require at < @replicas.size
+
+  @replicas[at].state = was
+}
+
 // What's pending on a silent host is from an earlier pass, and has to be looked up, not sent again.
 pub fn Host.orders(self) -> Orders {
   claim result.is_empty()

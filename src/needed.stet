@@ -1,9 +1,9 @@
 // The terms in which the claims say that a needed copy isn't stopped, which is rule 5 of NOTES.md.
 import ./declaration { DeclaredHost, Service }
-import ./hosts { Host, Replica }
+import ./hosts { Host, Replica, State }
 import ./rules {
-  has_no_start_to_send, is_over_memory, kept_mb, only_stops, placed, placed_on, shortfall,
-  starts_to_send, starts_to_send_on,
+  has_no_start_to_send, is_over_memory, kept_mb, only_stops, placed, placed_on, serving, serving_on,
+  only_starts, shortfall, starts_to_send, starts_to_send_on,
 }
 
 // The ways to count a service's copies on the hosts that answer. A copy can stay if it has the
@@ -42,21 +42,34 @@ pub spec fn only_overfull_lose(
   }
 }
 
-// Either the service still has its declared number, or each such copy that an overfull host lost
-// is too large to fit beside those that it keeps.
-pub spec fn keeps_what_fits(before: [Host], after: [Host], service: Service, tally: Tally) -> Bool {
-  after.sum(host => counted_on(host, service, tally)) >= service.copies
-    or after.size == before.size and every at, host in before {
-      not is_over_memory(host) or loses_none_that_fit(host, after[at], service, tally)
-    }
+// Each needed copy that an overfull host loses is too large to fit beside those that it keeps. A
+// running copy is needed if too few run, and a starting one if too few can stay.
+pub spec fn keeps_what_fits(before: [Host], after: [Host], service: Service) -> Bool {
+  (serving(after, service.name) >= service.copies
+      or none_lost_fit(before, after, service, :running))
+    and (after.sum(host => counted_on(host, service, :confirmed_and_can_stay)) >= service.copies
+      or none_lost_fit(before, after, service, :starting))
 }
 
-pub spec fn loses_none_that_fit(before: Host, after: Host, service: Service, tally: Tally) -> Bool {
+pub spec fn none_lost_fit(before: [Host], after: [Host], service: Service, state: State) -> Bool {
+  after.size == before.size and every at, host in before {
+    not is_over_memory(host) or none_lost_fit_on(host, after[at], service, state)
+  }
+}
+
+pub spec fn none_lost_fit_on(before: Host, after: Host, service: Service, state: State) -> Bool {
   after.replicas.size >= before.replicas.size and every at, was in before.replicas {
-    if is_counted(was, before.declared, service, tally) and after.replicas[at].state is :stop_sent {
+    if was.state == state
+        and is_of_use(was, before.declared, service)
+        and after.replicas[at].state is :stop_sent {
       kept_mb(after) + was.memory_mb > before.declared.memory_mb
     }
   }
+}
+
+pub spec fn is_of_use(replica: Replica, on: DeclaredHost, service: Service) -> Bool {
+  is_counted(replica, on, service, :running)
+    or is_counted(replica, on, service, :confirmed_and_can_stay)
 }
 
 // ## Steps on the way
@@ -109,5 +122,26 @@ pub proof fn stops_add_no_shortfall(before: [Host], after: [Host], service: Serv
     every at, host in before {
       is_over_memory(host) or placed_on(after[at], service) == placed_on(host, service)
     }
+  }
+}
+
+pub proof fn starts_make_no_room(
+  before: [Host],
+  stopped: [Host],
+  after: [Host],
+  services: [Service],
+  service: Service,
+) {
+  require only_stops(before, stopped), only_starts(stopped, after, services)
+  require keeps_what_fits(before, stopped, service)
+  claim keeps_what_fits(before, after, service)
+
+  prove every at, host in stopped {
+    kept_mb(after[at]) >= kept_mb(host)
+      and serving_on(after[at], service.name) >= serving_on(host, service.name)
+      and counted_on(after[at], service, :confirmed_and_can_stay)
+        >= counted_on(host, service, :confirmed_and_can_stay)
+  } by {
+    prove after[at].replicas == host.replicas + after[at].replicas[host.replicas.size..]
   }
 }

@@ -41,10 +41,7 @@ pub fn close_gap(edit fleet: List<Host>, services: [Service], tag: Str) {
   }
 
   // Even that host keeps a needed copy that fits.
-  claim every service in services {
-    keeps_what_fits(old fleet, fleet, service, :running)
-      and keeps_what_fits(old fleet, fleet, service, :confirmed_and_can_stay)
-  }
+  claim every service in services { keeps_what_fits(old fleet, fleet, service) }
 
   claim if all_fit(old fleet) {
     every service in services {
@@ -67,5 +64,9 @@ pub fn close_gap(edit fleet: List<Host>, services: [Service], tag: Str) {
     every tally: Tally { keeps_needed(old fleet, fleet, service, tally) }
   }
 
+  spec stopped = fleet
   placing.start_missing(edit fleet, services, edit ids)
+  prove every service in services { keeps_what_fits(old fleet, fleet, service) } by {
+    needed.starts_make_no_room(old fleet, stopped, fleet, services, service)
+  }
 }

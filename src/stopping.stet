@@ -4,10 +4,13 @@ part proofs/stopping
 
 import ./declaration { Service, has_distinct_names }
 import ./hosts { Host, Replica, State }
-import ./needed { Tally, counted_on, is_counted, only_overfull_lose, secure, spares }
+import ./needed {
+  Tally, counted_on, is_counted, is_of_use, keeps_what_fits, none_lost_fit_on, only_overfull_lose,
+  secure, spares,
+}
 import ./rules {
   all_fit, has_no_start_to_send, fits, has_only_declared, is_met, is_over_memory,
-  keeps_only_declared, matches, only_stops, only_stops_on, serving, serving_on,
+  keeps_only_declared, kept_mb, matches, only_stops, only_stops_on, serving, serving_on,
 }
 
 pub fn running(fleet: [Host], name: Str) -> Int {
@@ -20,6 +23,7 @@ pub fn stop_unwanted(edit fleet: List<Host>, services: [Service]) {
   proved require has_distinct_names(services), every host in fleet { has_no_start_to_send(host) }
   claim only_stops(old fleet, fleet)
   claim every service in services { spares(old fleet, fleet, service) }
+  claim every service in services { keeps_what_fits(old fleet, fleet, service) }
   claim every service in services { serving(fleet, service.name) <= service.copies }
   claim every host in fleet {
     keeps_only_declared(host, services) and not is_over_memory(host)
@@ -32,6 +36,7 @@ pub fn stop_unwanted(edit fleet: List<Host>, services: [Service]) {
     }
   }
 
+  reported = copy fleet
   for at, edit host in fleet {
     invariant only_stops(old fleet, fleet)
     invariant every service in services {
@@ -88,6 +93,8 @@ pub fn stop_unwanted(edit fleet: List<Host>, services: [Service]) {
 
     stop_extra_starting(edit fleet, service, :all_hosts)
   }
+
+  keep_needed(edit fleet, reported, services)
 }
 
 fn stop_undeclared(edit host: Host, services: [Service]) {
@@ -151,6 +158,11 @@ fn stop_extra_running(edit fleet: List<Host>, service: Service) {
   }
 }
 
+// The copies that can stay, on hosts that have just answered.
+fn confirmed(fleet: [Host], service: Service) -> Int {
+  fleet.sum(host => if host.contact is :answering { host.supplies(service) } else { 0 })
+}
+
 type Scope = overfull_hosts | all_hosts
 
 // These serve nobody yet, so there's no replacement to wait for.
@@ -178,9 +190,11 @@ fn stop_extra_starting(edit fleet: List<Host>, service: Service, scope: Scope) {
     }
 
     if scope is :overfull_hosts and not fleet[spot.host].is_overfull() { return }
-    confirmed =
-      fleet.sum(host => if host.contact is :answering { host.supplies(service) } else { 0 })
-    if confirmed <= service.copies and may_stay(fleet[spot.host], spot.replica, service) { return }
+    if confirmed(fleet, service) <= service.copies
+        and may_stay(fleet[spot.host], spot.replica, service) {
+      return
+    }
+
     proof extra_starting_is_spare(fleet, spot, service)
     stop(edit fleet, spot)
   }
@@ -302,4 +316,107 @@ fn running_counts(fleet: [Host]) -> Map<Text, Int> {
   }
 
   counts
+}
+
+// An overfull host's later losses may have made room for its earlier ones. The service with the
+// fewest running copies gets that room first.
+fn keep_needed(edit fleet: List<Host>, reported: [Host], services: [Service]) {
+  proved require has_distinct_names(services), is_sound_plan(reported, fleet, services)
+  claim is_sound_plan(reported, fleet, services)
+  claim every service in services { keeps_what_fits(reported, fleet, service) }
+  claim if all_fit(reported) { identical(fleet, old fleet) }
+
+  in_order = services.sorted_by(service => running(fleet, service.name))
+  for at, service in in_order {
+    invariant is_sound_plan(reported, fleet, services)
+    invariant every done in in_order[..at] { keeps_what_fits(reported, fleet, done) }
+    invariant if all_fit(reported) { identical(fleet, old fleet) }
+
+    while needless_stop(fleet, reported, service) is some(spot) {
+      invariant is_sound_plan(reported, fleet, services)
+      invariant every done in in_order[..at] { keeps_what_fits(reported, fleet, done) }
+      invariant if all_fit(reported) { identical(fleet, old fleet) }
+
+      keep(edit fleet, reported, spot)
+    }
+  }
+}
+
+fn keep(edit fleet: List<Host>, reported: [Host], spot: Spot) {
+  proved require only_stops(reported, fleet), can_be_kept(fleet, reported, spot)
+  claim only_stops(reported, fleet)
+  claim every at, host in old fleet { is_over_memory(fleet[at]) == is_over_memory(host) }
+  claim every service: Service {
+    if spares(reported, old fleet, service) { spares(reported, fleet, service) }
+  }
+
+  claim every service: Service {
+    if keeps_what_fits(reported, old fleet, service) { keeps_what_fits(reported, fleet, service) }
+  }
+
+  claim every name: Text {
+    serving(fleet, name)
+      == serving(old fleet, name) + Int(
+        reported[spot.host].replicas[spot.replica].state is :running
+          and reported[spot.host].replicas[spot.replica].service == name
+      )
+  }
+
+  fleet[spot.host].keep(spot.replica, reported[spot.host].replicas[spot.replica].state)
+}
+
+// Finds a copy that's to be stopped, though the service is short and its host has room for it.
+fn needless_stop(fleet: [Host], reported: [Host], service: Service) -> Spot? {
+  proved require only_stops(reported, fleet), every host in fleet { has_no_start_to_send(host) }
+  claim match result {
+    some(spot) => can_be_kept(fleet, reported, spot)
+      and reported[spot.host].replicas[spot.replica].service == service.name
+      and (reported[spot.host].replicas[spot.replica].state is :starting
+        or serving(fleet, service.name) < service.copies)
+    none => keeps_what_fits(reported, fleet, service)
+  }
+
+  prove every host in fleet {
+    counted_on(host, service, :running) == serving_on(host, service.name)
+      and counted_on(host, service, :confirmed_and_can_stay)
+        == if host.contact is :answering { host.supplies(service) } else { 0 }
+  }
+
+  lacks_running = running(fleet, service.name) < service.copies
+  lacks_confirmed = confirmed(fleet, service) < service.copies
+  for at, host in reported {
+    invariant every i in 0..at {
+      not is_over_memory(reported[i])
+        or (not lacks_running or none_lost_fit_on(reported[i], fleet[i], service, :running))
+          and (not lacks_confirmed or none_lost_fit_on(reported[i], fleet[i], service, :starting))
+    }
+
+    if not host.is_overfull() { continue }
+
+    room = host.declared.memory_mb - fleet[at].live_mb()
+    for replica, was in host.replicas {
+      invariant every i in 0..replica {
+        if fleet[at].replicas[i].state is :stop_sent
+            and host.replicas[i].memory_mb <= room
+            and is_of_use(host.replicas[i], host.declared, service) {
+          if host.replicas[i].state is :running { not lacks_running } else { not lacks_confirmed }
+        }
+      }
+
+      is_needed = match was.state {
+        :running => lacks_running
+        :starting => lacks_confirmed and may_stay(host, replica, service)
+        :start_sent | :stop_sent | :stopping => false
+      }
+
+      if was.service == service.name
+          and is_needed
+          and was.memory_mb <= room
+          and fleet[at].replicas[replica].state is :stop_sent {
+        return Spot { host: at, replica }
+      }
+    }
+  }
+
+  none
 }

@@ -121,3 +121,9 @@ test "an overfull host that has to lose a service's last copy keeps the others t
 test "an overfull host that has to lose a replacement keeps the copy that it was to replace" {
   expect stops([host(500, [web(1), replica("web-2", 600)])], [service("web", 1, 600)]) == "web-2"
 }
+
+test "room that's left on an overfull host goes first to a service that would have no copy" {
+  held = [replica("db-1", 450), web(1), replica("web-2", 600)]
+  fleet = [host(500, held), host(450, [replica("db-2", 450)])]
+  expect stops(fleet, [service("db", 2, 450), service("web", 1, 600)]) == "db-1 web-2"
+}
