@@ -19,6 +19,16 @@ test "a duplicate is cleared from where copies are most crowded" {
   expect stops(fleet, [service("web", 0, 100)]) == "web-1 web-2 web-3 web-4"
 }
 
+test "a host isn't taken for crowded because of a starting copy that's about to go" {
+  fleet = [host(500, [web(1), web(2, :starting)]), host(1000, [web(3), web(4)])]
+  expect stops(fleet, [service("web", 2, 100)]) == "web-2 web-4"
+}
+
+test "copies of an earlier size are also cleared from where they're most crowded" {
+  fleet = [host(450, [web(1), web(2), web(3)]), host(200, [web(4)])]
+  expect stops(fleet, [service("web", 2, 500)]) == "web-1 web-2"
+}
+
 test "where copies are spread evenly, a duplicate is cleared from the fullest host" {
   fleet = [host(300, [web(1)]), host(200, [web(2)]), host(400, [web(3)])]
   expect stops(fleet, [service("web", 2, 100)]) == "web-2"
