@@ -39,16 +39,18 @@ pub data Held { kind: Kind, units: Units, progress: Progress }
 pub data Machine { capacity: Capacity, held: List<Held>, reach: Reach, is_in_repair: Bool }
 pub data Wanted { copies: Copies, units: Units }
 
+pub fn Progress.state(self) -> State {
+  match self {
+    :running => :running
+    :starting => :starting
+    :stopping => :stopping
+  }
+}
+
 pub fn Machine.to_host(self, name: Str = "host") -> Host {
   var replicas = List<Replica>()
   for at, held in @held.first_items(6) {
-    state: State = match held.progress {
-      :running => :running
-      :starting => :starting
-      :stopping => :stopping
-    }
-
-    replicas.push(replica("{held.kind.name}-{at}", held.units, state))
+    replicas.push(replica("{held.kind.name}-{at}", held.units, held.progress.state()))
   }
 
   answered = host(@capacity, replicas, @is_in_repair, name)

@@ -1,4 +1,4 @@
-import ./samples { host, lost, replica, service, silent }
+import ./samples { Copies, Progress, host, lost, replica, service, silent }
 
 // The ids of the copies that are told to stop.
 fn stops(given: [Host], services: [Service]) -> Text {
@@ -136,4 +136,47 @@ test "room that's left on an overfull host goes first to a service that would ha
   held = [replica("db-1", 450), web(1), replica("web-2", 600)]
   fleet = [host(500, held), host(450, [replica("db-2", 450)])]
   expect stops(fleet, [service("db", 2, 450), service("web", 1, 600)]) == "db-1 web-2"
+}
+
+// ## Spread
+
+data WebCopy { progress: Progress, is_earlier_size: Bool }
+data WebHost { held: List<WebCopy>, spare_mb: u8, is_in_repair: Bool }
+
+fn WebHost.to_host(self) -> Host {
+  var replicas = List<Replica>()
+  for at, one in @held.first_items(4) {
+    replicas.push(
+      replica("web-{at}", if one.is_earlier_size { 90 } else { 100 }, one.progress.state())
+    )
+  }
+
+  host(400 + Int(@spare_mb), replicas, @is_in_repair)
+}
+
+fn can_stay(on: Host, held: Replica) -> Bool {
+  held.memory_mb == 100 and not on.declared.is_in_repair
+}
+
+fn still_running(one: Host) -> List<Replica> { one.replicas.filter(held => held.state is :running) }
+
+test "no running duplicate is cleared where a more crowded host could have lost one like it" (
+  machines: List<WebHost>,
+  copies: Copies,
+) {
+  before = machines.map(machine => machine.to_host())
+  var after = copy before
+  stop_unwanted(edit after, [service("web", copies, 100)])
+
+  for at, loser in after {
+    for i, was in before[at].replicas {
+      if was.state is not :running or loser.replicas[i].state is :running { continue }
+      for other in after {
+        kept = still_running(other)
+        if kept.any(held => can_stay(other, held) == can_stay(loser, was)) {
+          expect kept.size <= still_running(loser).size + 1
+        }
+      }
+    }
+  }
 }
