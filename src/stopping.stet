@@ -254,10 +254,13 @@ fn least_wanted(fleet: [Host], service: Service, state: State) -> Spot? {
 
   spots.min_by(spot => {
     host = fleet[spot.host]
+
+    // Running copies of any size crowd a running one, but starting copies may be about to go.
+    crowd = if state is :running { host.running(service.name) } else { host.supplies(service) }
     (
       not host.is_overfull(),
       may_stay(host, spot.replica, service),
-      -host.supplies(service),
+      -crowd,
       host.declared.memory_mb - host.live_mb(),
     )
   })
