@@ -38,6 +38,12 @@ test "when room is short, a service with no copy comes first" {
   expect starts(fleet, [service("db", 2, 500), service("web", 1, 100)]) == ["web"]
 }
 
+test "a service that's down comes before one whose running copy is due to be replaced" {
+  moving =
+    each(host(500, [replica("web-1", 500)], is_in_repair: true), host(450, [replica("web-1", 450)]))
+  expect starts([moving, host(600)], [service("web", 1, 500), service("db", 1, 400)]) == ["", "db"]
+}
+
 test "a silent host gets nothing, and its copies are replaced only once it's lost" {
   holder = host(1000, [replica("web-1", 100)])
   expect starts([silent(holder), host(1000)], [service("web", 2, 100)]) == ["", "web"]
