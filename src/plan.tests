@@ -3,6 +3,8 @@
 import ./hosts { Replica }
 import ./samples { Kind, Machine, Wanted, declare, host, replica, service, staying }
 
+type FewMachines = List<Machine> where it.size <= 3
+
 fn planned(before: [Host], services: [Service]) -> List<Host> {
   var fleet = copy before
   close_gap(edit fleet, services, "t")
@@ -89,6 +91,28 @@ test "a service that ends up short lost copies only on overfull hosts" (
   }
 }
 
+fn is_down(fleet: [Host], wanted: Service) -> Bool {
+  running_copies(fleet, wanted.name) == 0 and staying(fleet, wanted) == 0
+}
+
+test "a service is never left down so that a running one can have the room" (
+  machines: FewMachines,
+  web: Wanted,
+  db: Wanted,
+) {
+  before = machines.map(machine => machine.to_host())
+  services = declare(web, db)
+  after = planned(before, services)
+
+  (down, up) = each((services[0], services[1]), (services[1], services[0]))
+  if down.copies == 0 or not is_down(after, down) or running_copies(after, up.name) == 0 { return }
+  for one in before {
+    if one.contact is :answering and not one.declared.is_in_repair {
+      expect used(one) + down.memory_mb > one.declared.memory_mb
+    }
+  }
+}
+
 test "passes come to rest, with nothing extra" (machines: List<Machine>, web: Wanted, db: Wanted) {
   var fleet = machines.map(machine => machine.to_host())
   services = declare(web, db)
@@ -127,7 +151,6 @@ test "copies that are bunched up but match the declaration are left alone" {
 
 // ## Starts that fail
 
-type FewMachines = List<Machine> where it.size <= 3
 type Position = Int where 0 <= it < 3
 
 // The host at this position never manages to start this service.
