@@ -44,11 +44,7 @@ pub fn start_missing(edit fleet: List<Host>, services: [Service], edit ids: Ids)
   claim every name: Text { serving(fleet, name) == serving(old fleet, name) }
 
   in_order = services.sorted_by(
-    service => (
-      fewest_failed_turns(fleet, service),
-      supplied(fleet, service) > 0,
-      -service.memory_mb,
-    )
+    service => (fewest_failed_turns(fleet, service), has_a_copy(fleet, service), -service.memory_mb)
   )
   prove has_distinct_names(in_order)
   for at, service in in_order {
@@ -58,6 +54,11 @@ pub fn start_missing(edit fleet: List<Host>, services: [Service], edit ids: Ids)
 
     start_copies(edit fleet, service, edit ids)
   }
+}
+
+// One that's due to be replaced counts, as long as it's running.
+fn has_a_copy(fleet: [Host], service: Service) -> Bool {
+  fleet.any(host => host.supplies(service) > 0 or host.running(service.name) > 0)
 }
 
 fn start_copies(edit fleet: List<Host>, service: Service, edit ids: Ids) {
