@@ -1,4 +1,5 @@
 // These tests run the real main on a simulated machine.
+import io
 import tasks
 import server/scenarios {
   Behavior, CommandResult, Peers, checkpoint, read_file, run_command, start_command, set_disk_fault,
@@ -397,6 +398,37 @@ test "run keeps the state folder to itself between its passes" {
     outcome = run_once()
     expect outcome.exit_code == 3 and outcome.stderr.contains("another reconciler")
     process.signal(:kill)
+  })
+}
+
+fn remove_state() {
+  io.remove_tree("reconciler-state") catch e { panic("{e}") }
+}
+
+test "run makes its state folder again if that's removed, and forgets nothing" {
+  scene(() => {
+    declare(["a", "b"], [("web", 1, 300)], grace: 1h)
+    process = start_command("run fleet.json")
+    wait(35s)
+    set_peer("a", :down)
+    remove_state()
+    declare(["a", "b"], [("web", 1, 300), ("db", 1, 300)], grace: 1h)
+    wait(1m)
+    expect Peers.layout() == "a: web, b: db"
+    expect run_once().stderr.contains("another reconciler")
+    process.signal(:kill)
+  })
+}
+
+test "run gives way to one that has taken over a new state folder" {
+  scene(() => {
+    declare(["a"], [])
+    first = start_command("run fleet.json")
+    wait(15s)
+    remove_state()
+    second = start_command("run fleet.json")
+    expect first.wait_for_exit(10s) == 3 and first.stderr().contains("another reconciler")
+    second.signal(:kill)
   })
 }
 
