@@ -2,8 +2,8 @@
 import io
 import tasks
 import server/scenarios {
-  Behavior, CommandResult, Peers, checkpoint, read_file, run_command, start_command, set_disk_fault,
-  set_peer, set_peer_behavior, wait, write_file,
+  Behavior, CommandResult, HostProcess, Peers, checkpoint, read_file, remove_file, run_command,
+  start_command, set_disk_fault, set_peer, set_peer_behavior, wait, write_file,
 }
 import ./fakes { Agents, declare }
 
@@ -571,5 +571,48 @@ fn set_link(host: Str, link: Link) {
   set_peer(host, if link is :is_down { :down } else { :ok })
   if link is :loses_receipts {
     set_peer_behavior(host, Behavior { path: "/orders", send_duration: 20s })
+  }
+}
+
+// ## Changes to the state folder, in any order
+
+type Upset = removed | emptied | moved_away | moved_back | another_run | another_once | one_pass
+type Upsets = List<Upset> where it.size <= 6
+
+test "whatever becomes of the state folder, just one run goes on, and saves its passes" (
+  upsets: Upsets,
+) {
+  scene(() => {
+    declare(["a"], [])
+    var runs: List<HostProcess> = [start_command("run fleet.json")]
+    for upset in upsets {
+      wait(1s)
+      match upset {
+        :removed => remove_state()
+        :emptied => remove_file("reconciler-state/fleet.json")
+        :moved_away => move_folder("reconciler-state", "aside")
+        :moved_back => move_folder("aside", "reconciler-state")
+        :another_run => runs.push(start_command("run fleet.json"))
+        :another_once => _ = run_once()
+        :one_pass => wait(10s)
+      }
+    }
+
+    wait(15s)
+    declare(["a"], [("web", 1, 300)])
+    wait(35s)
+    expect runs.count(process => process.exit_code() is none) == 1
+    expect Peers.layout() == "a: web" and run_command("status").exit_code == 0
+    for process in runs { process.signal(:kill) }
+  })
+}
+
+fn move_folder(from: Path, to: Path) {
+  {
+    if not io.exists(from) { return }
+    io.remove_tree(to)
+    io.rename(from, to)
+  } catch e {
+    panic("{e}")
   }
 }
