@@ -45,4 +45,6 @@
 - A report that can't be read, lists an id twice or names another host counts as silence.
 - A host that has never answered is taken to be empty, so its silence holds nothing up.
 - A silent host doesn't keep the status from matching, once all the copies are running elsewhere.
+- If `run` finds before a pass that its state folder was removed or replaced, it takes over the new
+  one, with any state that's there. If that's in use or damaged, it exits, as it would at its start.
 - Names are made of ASCII letters, digits, `-`, `_` and `.`. A `memory_mb` is 1 to 4,000,000,000.

@@ -59,9 +59,23 @@ fn check() -> u8 {
 }
 
 // Two reconcilers that shared a folder would each forget the other's pending starts.
-fn lock_state(folder: Path) -> io.Lock {
-  io.make_folders(folder)
-  io.lock("{folder}/", 0s) catch io.Error { reason: :busy, .. } { fail AlreadyRunning {} }
+data StateLock { locked: io.Folder, lock: io.Lock }
+
+fn lock_state(folder: Path) -> StateLock {
+  locked = io.Folder.open_or_create(folder)
+  lock = locked.lock(0s) catch io.Error { reason: :busy, .. } { fail AlreadyRunning {} }
+  StateLock { locked, lock }
+}
+
+// If the folder has been removed or replaced, takes over the new one, with any state that it has.
+fn StateLock.renew(edit self, folder: Path, edit fleet: fleets.Fleet) {
+  if io.stat(folder) is some(named) and @locked.stat() is some(held) and held.is_same_file(named) {
+    return
+  }
+
+  renewed = lock_state(folder)
+  if fleets.load(folder) is some(saved) { fleet = fleets.Fleet { ..saved, mistake: fleet.mistake } }
+  self = renewed
 }
 
 // The declaration has just been read, so any mistake that an earlier run saved has been mended.
@@ -74,10 +88,13 @@ fn resume(folder: Path) -> fleets.Fleet {
 // There's nothing to finish at a signal, since it's safe to kill a pass at any point.
 fn run(folder: Path) -> u8 {
   var declared = read_declaration()
-  _lock = lock_state(folder)
+  var lock = lock_state(folder)
   var fleet = resume(folder), shown = ""
   loop {
-    pass.make(edit fleet, declared, folder) catch e {
+    {
+      lock.renew(folder, edit fleet)
+      pass.make(edit fleet, declared, folder)
+    } catch io.Error(e) {
       _ = io.report(3, "reconciler: no orders are sent while the state can't be saved: {e}")
     }
 
