@@ -248,6 +248,18 @@ test "damaged state isn't taken for none" {
   })
 }
 
+test "the user is never told to remove a file that may not be the reconciler's" {
+  text = each(valid, "", "\{", "[]", "some notes")
+  command = each("status", "once other.json", "run other.json")
+  scene(() => {
+    write_file("other.json", valid)
+    write_file("config/fleet.json", text)
+    outcome = run_command("{command} --state config")
+    expect outcome.exit_code == 3 and read_file("config/fleet.json") == text
+    expect not outcome.stderr.contains("remove") and outcome.stderr.contains("check --state")
+  })
+}
+
 test "of two passes at once, one is turned away" {
   scene(() => {
     declare(["a"], [("web", 1, 300)])
