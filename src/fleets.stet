@@ -11,11 +11,12 @@ pub data Fleet { at: Moment, services: List<Service>, hosts: List<Host>, mistake
 
 Fleet is Json { is_saved = true }
 
+// The file may also be someone else's, such as a declaration with the same name.
 pub data Damaged { reason: Text }
 
 Damaged is Shown {
   fn text(self) -> LogLine {
-    "fleet.json in the state folder is damaged, so remove it to start afresh: {@reason}"
+    "fleet.json is damaged or isn't a saved state, so check --state, or move it aside: {@reason}"
   }
 }
 
