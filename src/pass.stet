@@ -63,6 +63,15 @@ pub fn make(edit fleet: Fleet, declared: Declaration, folder: Path) {
       }
   }
 
+  // Each host's silence is saved as it was observed, so its grace period goes on in the next pass.
+  claim before fleets.save(_, saved) {
+    last Fleet.observed returned seen
+      and saved.hosts.size == seen.hosts.size
+      and every at, host in seen.hosts {
+        saved.hosts[at].declared == host.declared and saved.hosts[at].contact == host.contact
+      }
+  }
+
   // The next pass starts from what was saved last. If a save failed, it starts from what that held,
   // or else, with nothing sent, from the reports.
   claim if succeeds { last fleets.save(_, saved) returned _ and saved == fleet }
