@@ -331,13 +331,10 @@ fn keep_needed(edit fleet: List<Host>, reported: [Host], services: [Service]) {
 
   in_order = services.sorted_by(service => running(fleet, service.name))
   for at, service in in_order {
-    invariant is_sound_plan(reported, fleet, services)
     invariant every done in in_order[..at] { keeps_what_fits(reported, fleet, done) }
-    invariant if all_fit(reported) { identical(fleet, old fleet) }
 
     while needless_stop(fleet, reported, service) is some(spot) {
       invariant is_sound_plan(reported, fleet, services)
-      invariant every done in in_order[..at] { keeps_what_fits(reported, fleet, done) }
       invariant if all_fit(reported) { identical(fleet, old fleet) }
 
       keep(edit fleet, reported, spot)
