@@ -9,6 +9,22 @@
   therefore take copies down.
 - **What if a host in repair has a copy that fits nowhere else?** It keeps running there, and the
   status says why. The repair waits, and the service doesn't lose a copy.
+- **Should a silent host that was never heard from hold things up?** It's taken to be empty. So with
+  a new or lost state folder, what it runs is started elsewhere at once, with no grace period.
+- **When should `status` stop exiting with 0?** It does so however old the last saved pass is, and
+  while a silent host in repair may still be running copies. Only its text shows either.
+- **Should a copy that's stuck be worked around?** One that stays `starting` is never replaced. A
+  stop that's refused is asked for again in each pass, so an overfull host can stay overfull.
+- **How long should a failing service keep its claim to room?** It gives way after three passes on
+  each host. So a short outage, of an image registry say, can cost it that room for good.
+- **Should a plan look further ahead?** It decides one copy at a time, and never moves one later:
+  - Overfull hosts are relieved in turn. One may drop a service that another then has to drop too,
+    which leaves it with no copy, though the first could have dropped something else.
+  - Of two services with no copy, the larger gets all its copies before the other gets one.
+  - A resize on nearly full hosts can leave on one host the copies that were spread over two.
+- **Should a call name the host that it's for?** If two hosts are given one agent's address, each
+  spoils the other's ticket, and the real host may get no orders. `status` shows the wrong name, but
+  `check` doesn't, and couldn't where the address is spelled in two ways.
 
 ## Rules that must always hold
 1. A copy is never started on a host unless it fits in that host's declared memory, beside
@@ -26,12 +42,14 @@
 ## Other rules
 - A new copy goes to the host with the fewest copies of its service, and then the most free memory.
   Copies share a host if they have to, and are never moved just to spread them or to make room.
-- Services with no copy at all are placed first, and then larger ones before smaller.
+- Services with no copy at all are placed first, and then larger ones before smaller. A running copy
+  counts even if it's due to be replaced.
 - After three passes in which a service fails to start on a host, other hosts are tried first. Once
   that's so of every host with room for it, other services are placed first, and it's tried in the
   room that's left. That's forgotten once all the service's copies are running.
 - Of duplicates, one that's still starting goes before any that's running. Then the order is: on an
-  overfull host, due to be replaced, on the host with most copies of it, on the fullest host.
+  overfull host, due to be replaced, on the host with most copies of it, on the fullest host. For a
+  running duplicate, only a host's running copies are counted.
 - A starting copy on a host that's within its memory is kept if an overfull host loses the copy that
   made it a duplicate.
 - An overfull host spares a service's last running copy if it can, and loses the smallest copy that
@@ -47,4 +65,5 @@
 - A silent host doesn't keep the status from matching, once all the copies are running elsewhere.
 - If `run` finds before a pass that its state folder was removed or replaced, it takes over the new
   one, with any state that's there. If that's in use or damaged, it exits, as it would at its start.
+  A pass that's under way doesn't notice.
 - Names are made of ASCII letters, digits, `-`, `_` and `.`. A `memory_mb` is 1 to 4,000,000,000.

@@ -82,7 +82,7 @@ leaving out those that are already stopping.
 These are proved, for any fleet, given what the agents report:
 - **Memory (1).** A host's starts fit in its declared memory beside all that's confirmed or pending
   there, including copies that are being stopped. A plan stops copies on each overfull host that
-  answers, until the rest fit.
+  answers, until the rest fit, though an agent may refuse a stop.
 - **Starts with no answer (2).** Only a pass sends orders. They're the ones that it has just saved
   for that host, with the ticket of a report that the host gave in the same pass. A start is
   remembered, and saved, until its agent refuses it or reports again, and a host that didn't answer
@@ -100,10 +100,10 @@ These are proved, for any fleet, given what the agents report:
   service's running copies. If it keeps fewer, it stops one only on an overfull host, and only if it
   wouldn't fit beside what that host keeps. On any other host, it stops a copy that can stay only if
   it keeps the declared number of those, all running if that one was. So it's the copy on a host in
-  repair that goes, and not its replacement.
-  Every copy of an undeclared service is told to stop, if its host answers.
+  repair that goes, and not its replacement. Every copy of an undeclared service is told to stop, if
+  its host answers.
 - **Missing copies (6).** After a plan, each service has all its copies placed, or else no host can
-  take another.
+  take another. A start counts as placed here even if it goes on to fail.
 
 The proofs stop at the edge of a pass. They don't cover a crash, or how `run` and `once` hand the
 declaration and the state from one pass to the next. They say what a pass does if it ends, and not
@@ -112,6 +112,7 @@ that it ends or never panics.
 These are only tested:
 - Which host gets a copy, which of equally spare copies is stopped, and which ones an overfull host
   loses.
+- That a service whose starts keep failing gives up its room to the others.
 - That every host's orders are sent, and only once in a pass, that ids don't repeat, and that passes
   come to rest.
 - The status apart from its last line, including its reasons for a copy that couldn't be placed.

@@ -67,6 +67,7 @@ pub spec fn none_lost_fit_on(before: Host, after: Host, service: Service, state:
   }
 }
 
+// The copy is running, or else is starting and can stay.
 pub spec fn is_of_use(replica: Replica, on: DeclaredHost, service: Service) -> Bool {
   is_counted(replica, on, service, :running)
     or is_counted(replica, on, service, :confirmed_and_can_stay)
