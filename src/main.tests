@@ -86,6 +86,27 @@ test "copies are started, and then nothing more is sent" {
   })
 }
 
+test "a large service's second copy gives way to a service that would have none" {
+  scene(() => {
+    declare(["a", "b"], [("db", 2, 800), ("web", 2, 300)])
+    passes(1)
+    expect Peers.layout() == "a: db, b: web web"
+
+    since = checkpoint()
+    passes(4)
+    expect since.outgoing_calls("POST /orders").is_empty()
+    expect run_command("status").stdout.contains("db: couldn't place 1 copy of 800 MB:\n")
+  })
+}
+
+test "a large service gets all its copies first if that leaves no service without one" {
+  scene(() => {
+    declare(["a", "b"], [("db", 2, 900), ("mail", 1, 100), ("cron", 1, 100)])
+    passes(1)
+    expect Peers.layout() == "a: db mail, b: cron db"
+  })
+}
+
 test "a lost host's copy is replaced after the grace period, and one is cleared when it returns" {
   scene(() => {
     declare(["a", "b", "c"], [("web", 2, 300)])

@@ -38,6 +38,11 @@ test "when room is short, a service with no copy comes first" {
   expect starts(fleet, [service("db", 2, 500), service("web", 1, 100)]) == ["web"]
 }
 
+test "a service doesn't get all its copies while another gets none" {
+  expect starts([host(2000)], [service("worker", 4, 500), service("login", 1, 200)])
+    == ["worker login worker worker"]
+}
+
 test "a service that's down comes before one whose running copy is due to be replaced" {
   moving =
     each(host(500, [replica("web-1", 500)], is_in_repair: true), host(450, [replica("web-1", 450)]))
