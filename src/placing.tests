@@ -1,4 +1,4 @@
-import ./samples { host, lost, replica, service, silent }
+import ./samples { Capacity, Kind, Machine, Wanted, host, lost, replica, service, silent, staying }
 
 // The services that each host is told to start.
 fn starts(given: [Host], services: [Service]) -> List<Text> {
@@ -62,3 +62,74 @@ test "copies on a host in repair, or of an earlier size, are replaced" {
 }
 
 expect starts([], [service("web", 1, 100)]).is_empty()
+
+// ## Three services that compete for room
+
+type Passes = Int where 1 <= it <= 7
+
+// An empty host, which has refused to start these services for so many passes.
+data Vacant { capacity: Capacity, refused: List<(Kind, Passes)> }
+
+fn Vacant.to_host(self) -> Host {
+  var one = host(@capacity)
+  for (kind, passes) in @refused.first_items(2) {
+    for _ in 0..passes {
+      one.start(service(kind.name, 1, 1), "id")
+      one.note_receipt(Map.of_pairs([("id", "no such image")]))
+    }
+  }
+
+  one
+}
+
+// Most of the hosts are empty, so that several services often have no copy.
+data Contest { first: Vacant, second: Vacant?, in_use: Machine?, wanted: [Wanted; 3] }
+
+fn Contest.fleet(self) -> List<Host> {
+  var fleet: List<Host> = [@first.to_host()]
+  if @second is some(vacant) { fleet.push(vacant.to_host()) }
+  if @in_use is some(machine) { fleet.push(machine.to_host()) }
+  fleet
+}
+
+fn Contest.services(self) -> List<Service> {
+  Kind.all.map(kind => service(kind.name, @wanted[Int(kind)].copies, @wanted[Int(kind)].units))
+}
+
+fn serves(fleet: [Host], wanted: Service) -> Bool {
+  fleet.any(one => {
+    one.contact is :answering
+      and one.replicas.any(held => held.service == wanted.name and held.state is :running)
+  })
+}
+
+fn is_down(fleet: [Host], wanted: Service) -> Bool {
+  wanted.copies > 0 and staying(fleet, wanted) == 0 and not serves(fleet, wanted)
+}
+
+fn room(one: Host) -> Int {
+  if one.contact is not :answering or one.declared.is_in_repair { return 0 }
+  one.declared.memory_mb - one.replicas.sum(held => held.memory_mb)
+}
+
+fn failures(one: Host, wanted: Service) -> Int { one.setbacks.get(wanted.name)?.passes else 0 }
+
+test "a service is left with no copy only if it wouldn't fit in place of every second copy" (
+  contest: Contest,
+) {
+  before = contest.fleet()
+  services = contest.services()
+  var after = copy before, ids = Ids { tag: "t" }
+  start_missing(edit after, services, edit ids)
+
+  with_one_copy =
+    services.filter(wanted => staying(after, wanted) == 1 and not serves(after, wanted))
+  for down in services.filter(wanted => is_down(after, wanted)) {
+    if before.all(one => room(one) < down.memory_mb or failures(one, down) >= 3) { continue }
+    for at, one in after {
+      firsts =
+        one.orders().start.filter(start => with_one_copy.any(only => only.name == start.service))
+      expect room(before[at]) - firsts.sum(start => start.memory_mb) < down.memory_mb
+    }
+  }
+}

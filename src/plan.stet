@@ -1,5 +1,6 @@
 // Decides a pass's commands. They're left in the fleet as replicas in the two `_sent` states.
 import ./declaration { Service, has_distinct_names }
+import ./fairness { is_fair_to }
 import ./hosts { Host }
 import ./needed { Tally, keeps_needed, keeps_what_fits }
 import ./placing
@@ -23,6 +24,9 @@ pub fn close_gap(edit fleet: List<Host>, services: [Service], tag: Str) {
   }
 
   claim every service in services { is_placed_if_possible(fleet, service) }
+
+  // No service gets a second copy in room that one with none could have had.
+  claim every service in services { is_fair_to(fleet, service, services) }
 
   // Nothing is started in place of a copy that's pending, or on a host in its grace period.
   claim every service in services {
