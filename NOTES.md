@@ -20,7 +20,6 @@
 - **Should a plan look further ahead?** It decides one copy at a time, and never moves one later:
   - Overfull hosts are relieved in turn. One may drop a service that another then has to drop too,
     which leaves it with no copy, though the first could have dropped something else.
-  - Of two services with no copy, the larger gets all its copies before the other gets one.
   - A resize on nearly full hosts can leave on one host the copies that were spread over two.
 - **Should a call name the host that it's for?** If two hosts are given one agent's address, each
   spoils the other's ticket, and the real host may get no orders. `status` shows the wrong name, but
@@ -38,12 +37,18 @@
    running copies. Only a host that's over its declared memory can lose a needed copy.
 6. A missing copy is started if any host can take it, and otherwise the status says why each
    host can't.
+7. No pass gives one service a second copy in room that another, left with none, could have had,
+   unless that other keeps failing to start.
 
 ## Other rules
 - A new copy goes to the host with the fewest copies of its service, and then the most free memory.
   Copies share a host if they have to, and are never moved just to spread them or to make room.
 - Services with no copy at all are placed first, and then larger ones before smaller. A running copy
   counts even if it's due to be replaced.
+- If that order would leave a service with no copy, though a host had room for one before the pass's
+  starts, each service with none first gets one where it fits, and then the rest are placed. In both
+  rounds larger services go first, and ties go in declared order. A service that has lost its place
+  by failing has no part in this, and still goes last.
 - After three passes in which a service fails to start on a host, other hosts are tried first. Once
   that's so of every host with room for it, other services are placed first, and it's tried in the
   room that's left. That's forgotten once all the service's copies are running.

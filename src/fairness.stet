@@ -32,7 +32,9 @@ pub spec fn was_open_to(host: Host, service: Service) -> Bool {
 
 // No host could take a copy, even if the plan started no smaller ones.
 pub spec fn has_no_room_before_smaller(fleet: [Host], service: Service) -> Bool {
-  every host in fleet { not fits_beside(host, service, mb_before_smaller(host, service)) }
+  every host in fleet {
+    not fits_beside(host, service, mb_before_smaller(host, service))
+  }
 }
 
 pub spec fn mb_before_smaller(host: Host, service: Service) -> Int {

@@ -24,9 +24,7 @@ pub fn supplied(fleet: [Host], service: Service) -> Int {
   fleet.sum(host => host.supplies(service))
 }
 
-// A service that keeps failing chooses last, or it would take the same room in every pass. Of the
-// rest, one that has no copy at all chooses first, and then the largest, since small copies fit in
-// the gaps that large ones leave.
+// Each service gets all its copies in its turn, unless that would leave another with none.
 pub fn start_missing(edit fleet: List<Host>, services: [Service], edit ids: Ids) {
   proved require has_distinct_names(services)
   claim only_starts(old fleet, fleet, services)
@@ -43,8 +41,57 @@ pub fn start_missing(edit fleet: List<Host>, services: [Service], edit ids: Ids)
   claim every service in services { is_placed_if_possible(fleet, service) }
   claim every name: Text { serving(fleet, name) == serving(old fleet, name) }
 
+  before = copy fleet
+  start_in_turn(edit fleet, before, services, edit ids)
+  if services.any(service => not has_a_copy(fleet, service) and is_owed_a_copy(before, service)) {
+    fleet = before
+    start_first_copies(edit fleet, before, services, edit ids)
+    start_in_turn(edit fleet, before, services, edit ids)
+  }
+}
+
+// The service has no copy, and a host where it doesn't keep failing has room for one.
+fn is_owed_a_copy(fleet: [Host], service: Service) -> Bool {
+  service.copies > 0
+    and not has_a_copy(fleet, service)
+    and fleet.any(host => host.obstacle(service) is none and failed_turns(host, service) < 1)
+}
+
+// Here and below, `before` is the fleet with none of the pass's starts. Judging by that keeps a
+// service's place from depending on which hosts the others have filled.
+fn start_first_copies(edit fleet: List<Host>, before: [Host], services: [Service], edit ids: Ids) {
+  for service in services.sorted_by(service => -service.memory_mb) {
+    if is_owed_a_copy(before, service) and best_host(fleet, service) is some(at) {
+      fleet[at].start(service, ids.next(service))
+    }
+  }
+}
+
+// A service that keeps failing chooses last, or it would take the same room in every pass. Of the
+// rest, one that has no copy at all chooses first, and then the largest, since small copies fit in
+// the gaps that large ones leave.
+fn start_in_turn(edit fleet: List<Host>, before: [Host], services: [Service], edit ids: Ids) {
+  proved require has_distinct_names(services)
+  claim only_starts(old fleet, fleet, services)
+  claim every service in services { starts_only_missing(old fleet, fleet, service) }
+  claim every service: Service {
+    every tally: Tally {
+      every at, host in fleet {
+        counted_on(host, service, tally) == counted_on((old fleet)[at], service, tally)
+      }
+    }
+  }
+
+  claim if matches(old fleet, services) { identical(fleet, old fleet) }
+  claim every service in services { is_placed_if_possible(fleet, service) }
+  claim every name: Text { serving(fleet, name) == serving(old fleet, name) }
+
   in_order = services.sorted_by(
-    service => (fewest_failed_turns(fleet, service), has_a_copy(fleet, service), -service.memory_mb)
+    service => (
+      fewest_failed_turns(before, service),
+      has_a_copy(fleet, service),
+      -service.memory_mb,
+    )
   )
   prove has_distinct_names(in_order)
   for at, service in in_order {

@@ -43,6 +43,25 @@ test "a service doesn't get all its copies while another gets none" {
     == ["worker login worker worker"]
 }
 
+test "first copies go to the larger services, and then in declared order" {
+  services = [service("cron", 2, 100), service("web", 2, 300), service("db", 2, 300)]
+  expect starts([host(400)], services) == ["web cron"]
+  expect starts([host(600)], services) == ["web db"]
+  expect starts([host(1100)], services) == ["web web db cron cron"]
+  expect starts([host(1200)], services) == ["web db cron web cron"]
+}
+
+test "after the first copies, a larger service goes first even if it had a copy all along" {
+  services = [service("web", 4, 300), service("cron", 1, 100), service("db", 2, 500)]
+  expect starts([host(1400, [replica("db-1", 500)])], services) == ["web cron db"]
+}
+
+test "a service that wants no copy, or never had room, doesn't change the order" {
+  odd = each(service("cron", 0, 100), service("cron", 1, 901))
+  services = [service("web", 4, 300), odd, service("db", 2, 500)]
+  expect starts([host(1400, [replica("db-1", 500)])], services) == ["web web web"]
+}
+
 test "a service that's down comes before one whose running copy is due to be replaced" {
   moving =
     each(host(500, [replica("web-1", 500)], is_in_repair: true), host(450, [replica("web-1", 450)]))
