@@ -152,3 +152,59 @@ test "a service is left with no copy only if it wouldn't fit in place of every s
     }
   }
 }
+
+// ## A model of the order of placing, from the words of NOTES.md
+
+// Starts copies until the service has `goal` of them, or no host has room.
+fn model_fill(edit fleet: List<Host>, wanted: Service, goal: Int) {
+  while staying(fleet, wanted) < goal {
+    roomy = List.filled_by(fleet.size, at => at).filter(at => room(fleet[at]) >= wanted.memory_mb)
+    chosen = roomy.min_by(at => {
+      (failures(fleet[at], wanted) / 3, staying([fleet[at]], wanted), -room(fleet[at]))
+    }) else return
+
+    fleet[chosen].start(wanted, "id")
+  }
+}
+
+// This is above 0 for a service that has lost its place.
+fn model_turns(fleet: [Host], wanted: Service) -> Int {
+  roomy = fleet.filter(one => room(one) >= wanted.memory_mb)
+  roomy.map(one => failures(one, wanted) / 3).min() else 0
+}
+
+fn model_plan(before: [Host], services: [Service]) -> List<Host> {
+  by_size = services.sorted_by(wanted => -wanted.memory_mb)
+  usual = by_size.sorted_by(wanted => (model_turns(before, wanted), not is_down(before, wanted)))
+  var fleet = copy before
+  for wanted in usual { model_fill(edit fleet, wanted, wanted.copies) }
+
+  healthy = by_size.filter(wanted => model_turns(before, wanted) == 0)
+  left_down = healthy.filter(wanted => is_down(fleet, wanted))
+  if left_down.all(wanted => before.all(one => room(one) < wanted.memory_mb)) { return fleet }
+
+  fleet = copy before
+  for wanted in healthy {
+    if is_down(before, wanted) { model_fill(edit fleet, wanted, 1) }
+  }
+
+  failing = usual.filter(wanted => model_turns(before, wanted) > 0)
+  for wanted in healthy + failing { model_fill(edit fleet, wanted, wanted.copies) }
+  fleet
+}
+
+test "each host is told to start what the model says, in the same order" (contest: Contest) {
+  modeled = model_plan(contest.fleet(), contest.services())
+  expect starts(contest.fleet(), contest.services())
+    == modeled.map(one => one.orders().start.map(start => copy start.service).join(" "))
+}
+
+test "a service that keeps failing gets no first copy, and no plan is changed for it" {
+  failing = Vacant { capacity: 8, refused: [(:cache, 3)] }.to_host()
+  services = [service("web", 4, 2), service("cache", 1, 2), service("db", 1, 1)]
+  expect starts([failing], services[..2]) == ["web web web web"]
+  expect starts([failing], services) == ["web db web web"]
+
+  still_trying = Vacant { capacity: 8, refused: [(:cache, 2)] }.to_host()
+  expect starts([still_trying], services) == ["web cache db web"]
+}
