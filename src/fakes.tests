@@ -105,6 +105,8 @@ pub fn declare(
   services: [(Str, Int, Int)],
   in_repair: Str = "",
   grace: Duration? = none,
+  interval: Duration? = none,
+  timeout: Duration? = none,
 ) {
   host_entries = hosts.map(name => {
     json.object()
@@ -121,5 +123,7 @@ pub fn declare(
 
   var file = json.object().raw_list("hosts", host_entries).raw_list("services", service_entries)
   if grace is some(period) { file = file.put("grace_seconds", period.seconds()) }
+  if interval is some(pause) { file = file.put("interval_seconds", pause.float_seconds()) }
+  if timeout is some(limit) { file = file.put("timeout_seconds", limit.float_seconds()) }
   write_file("fleet.json", file.finish())
 }

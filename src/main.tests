@@ -344,6 +344,48 @@ test "a start that timed out is shown as pending" {
   })
 }
 
+const matching = "What's running matches the declaration.\n"
+const out_of_date = "This is out of date: is the reconciler running?\n"
+
+test "the status says when the last pass is out of date, until there's another" {
+  scene(() => {
+    declare(["a"], [("web", 1, 300)], interval: 1s, timeout: 1s)
+    passes(2)
+    found = run_once()
+    expect found.exit_code == 0
+
+    wait(5s)
+    recent = run_command("status")
+    expect recent.exit_code == 0 and recent.stdout.starts_with("The last pass was 5s ago")
+    expect recent.stdout.cut_text("\n\n").1 == found.stdout
+
+    wait(2s)
+    stale = run_command("status")
+    expect stale.exit_code == 1 and stale.stdout.starts_with("The last pass was 7s ago")
+    expect stale.stdout.cut_text("\n\n").1 == found.stdout + out_of_date
+
+    expect run_once() == found and run_command("status").exit_code == 0
+  })
+}
+
+test "a state that was saved with no interval or timeout is judged by the defaults" {
+  saved = `
+    {"at":"NOW","services":[{"name":"web","copies":1,"memory_mb":300}],
+     "hosts":[{"declared":{"name":"a","memory_mb":1000,"is_in_repair":false},"contact":"answering",
+     "replicas":[{"id":"web-0f1a143d-1","service":"web","memory_mb":300,"state":"running"}],
+     "setbacks":{},"troubles":[]}]}
+    `
+  scene(() => {
+    write_file("reconciler-state/fleet.json", saved.replace("NOW", "{Clock.now()}"))
+    wait(44s)
+    expect run_command("status").exit_code == 0
+
+    wait(2s)
+    shown = run_command("status")
+    expect shown.exit_code == 1 and shown.stdout.ends_with(matching + out_of_date)
+  })
+}
+
 // ## Running until stopped
 
 test "run follows edits, and is quiet while nothing changes" {
