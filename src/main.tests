@@ -386,6 +386,41 @@ test "a state that was saved with no interval or timeout is judged by the defaul
   })
 }
 
+type Quarters = Int where 1 <= it <= 400  // of a second
+type LastPass = by_once | by_killed_run
+
+test "whatever the last pass used, it's out of date just when it's older than three such rounds" (
+  interval: Quarters,
+  timeout: Quarters,
+  last_pass: LastPass,
+  is_matched: Bool,
+) {
+  scene(() => {
+    // Neither an earlier pass's settings count, nor a later edit's.
+    declare(["a"], [], interval: 1h)
+    passes(1)
+    wanted: (Str, Int, Int) = ("huge", Int(not is_matched), 2000)
+    declare(["a"], [wanted], interval: interval * 250ms, timeout: timeout * 250ms)
+    match last_pass {
+      :by_once => passes(1)
+      :by_killed_run => {
+        process = start_command("run fleet.json")
+        wait(100ms)
+        process.signal(:kill)
+      }
+    }
+
+    declare(["a"], [], interval: 1h)
+    wait((3 * (interval + timeout) - 1) * 250ms)
+    recent = run_command("status")
+    expect recent.exit_code == Int(not is_matched) and recent.stdout.ends_with("declaration.\n")
+
+    wait(250ms)
+    stale = run_command("status")
+    expect stale.exit_code == 1 and stale.stdout.ends_with("declaration.\n" + out_of_date)
+  })
+}
+
 // ## Running until stopped
 
 test "run follows edits, and is quiet while nothing changes" {
