@@ -11,8 +11,6 @@
   status says why. The repair waits, and the service doesn't lose a copy.
 - **Should a silent host that was never heard from hold things up?** It's taken to be empty. So with
   a new or lost state folder, what it runs is started elsewhere at once, with no grace period.
-- **When should `status` stop exiting with 0?** It does so however old the last saved pass is, and
-  while a silent host in repair may still be running copies. Only its text shows either.
 - **Should a copy that's stuck be worked around?** One that stays `starting` is never replaced. A
   stop that's refused is asked for again in each pass, so an overfull host can stay overfull.
 - **How long should a failing service keep its claim to room?** It gives way after three passes on
@@ -39,6 +37,7 @@
    host can't.
 7. No pass gives one service a second copy in room that another, left with none, could have had,
    unless that other keeps failing to start.
+8. `status` never exits with 0 on a pass that's out of date.
 
 ## Other rules
 - A new copy goes to the host with the fewest copies of its service, and then the most free memory.
@@ -68,6 +67,9 @@
 - A report that can't be read, lists an id twice or names another host counts as silence.
 - A host that has never answered is taken to be empty, so its silence holds nothing up.
 - A silent host doesn't keep the status from matching, once all the copies are running elsewhere.
+  That goes for one in repair too, though it may still be running copies.
+- A pass's age runs by the wall clock from when its reports were in. A state that was saved with no
+  interval or timeout is judged by the defaults.
 - If `run` finds before a pass that its state folder was removed or replaced, it takes over the new
   one, with any state that's there. If that's in use or damaged, it exits, as it would at its start.
   A pass that's under way doesn't notice.

@@ -38,6 +38,11 @@ What's remembered between passes is kept in `./reconciler-state`, or in the fold
 yet, as in any pass that sends orders. 2 is a mistake in the command line or the declaration, and 3
 a state folder that's in use, damaged, unwritable or, for `status`, empty.
 
+The last pass is out of date once it's older than three times the sum of the `interval_seconds` and
+`timeout_seconds` that it used, which is 45 seconds by default. `status` then adds the last line
+`This is out of date: is the reconciler running?` and exits with 1. **If you run `once` on a
+schedule, set `interval_seconds` to match it.**
+
 ## The declaration
 [demo/fleet.json](demo/fleet.json) has every field.
 

@@ -56,6 +56,8 @@ pub fn Declaration.from_file(file: File) -> Declaration {
   claim if succeeds {
     result.services == file.services
       and result.grace == file.grace_seconds
+      and result.interval == file.interval_seconds
+      and result.timeout == file.timeout_seconds
       and result.hosts.size == file.hosts.size
       and every at, host in file.hosts {
         result.hosts[at].name == host.name

@@ -1,13 +1,22 @@
 // All that's remembered from one pass to the next.
 import io
 import json { Json }
+import time
 import ./agents { Answer }
 import ./declaration { Declaration, Service }
 import ./hosts { Host }
 
 // `at` is the time of the last pass, and `services` is what that was aiming for. `mistake` says
-// why it couldn't use the declaration's latest edit.
-pub data Fleet { at: Moment, services: List<Service>, hosts: List<Host>, mistake: Text? = none }
+// why it couldn't use the declaration's latest edit. The interval and the timeout are those that it
+// used, and their defaults are for a state that was saved without them.
+pub data Fleet {
+  at: Moment,
+  services: List<Service>,
+  hosts: List<Host>,
+  mistake: Text? = none,
+  interval_seconds: time.Seconds = 10s,
+  timeout_seconds: time.Seconds = 5s,
+}
 
 Fleet is Json { is_saved = true }
 
@@ -22,10 +31,20 @@ Damaged is Shown {
 
 pub fn Fleet.empty() -> Fleet { Fleet { at: Moment.epoch(), services: [], hosts: [] } }
 
+pub fn Fleet.is_out_of_date(self, now: Moment) -> Bool {
+  now - @at > (@interval_seconds + @timeout_seconds) * 3
+}
+
+expect not Fleet.empty().is_out_of_date(Moment.epoch() + 45s)
+expect Fleet.empty().is_out_of_date(Moment.epoch() + 45s + 1us)
+
 // Takes an answer for each declared host. A host that's no longer declared is forgotten.
 pub fn Fleet.observed(self, declared: Declaration, answers: [Answer], now: Moment) -> Fleet {
   require answers.size == declared.hosts.size
   claim result.services == declared.services and result.hosts.size == declared.hosts.size
+  claim result.at == now
+    and result.interval_seconds == declared.interval
+    and result.timeout_seconds == declared.timeout
   claim every at, entry in declared.hosts {
     result.hosts[at].declared == entry
       and follows(result.hosts[at], @remembered(entry.name), answers[at], now, declared.grace)
@@ -46,7 +65,14 @@ pub fn Fleet.observed(self, declared: Declaration, answers: [Answer], now: Momen
   names = Set.of(short.map(service => "{service.name}"))
   for edit host in updated { host.keep_setbacks(names) }
 
-  Fleet { at: now, services: declared.services, hosts: updated, mistake: @mistake }
+  Fleet {
+    at: now,
+    services: declared.services,
+    hosts: updated,
+    mistake: @mistake,
+    interval_seconds: declared.interval,
+    timeout_seconds: declared.timeout,
+  }
 }
 
 pub spec fn Fleet.remembered(self, name: Str) -> Host? {

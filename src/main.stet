@@ -128,17 +128,27 @@ fn once(folder: Path) -> u8 {
 fn show_status(folder: Path) -> u8 {
   claim if succeeds {
     last fleets.load returned saved and match saved {
-      some(fleet) => not has_distinct_names(fleet.services)
-        or result == if status.is_at_rest(fleet) { 0 } else { 1 }
+      some(fleet) => last Clock.now returned now
+        and if now - fleet.at > (fleet.interval_seconds + fleet.timeout_seconds) * 3 {
+          result == 1
+        } else {
+          not has_distinct_names(fleet.services)
+            or result == if status.is_at_rest(fleet) { 0 } else { 1 }
+        }
       none => result == 3
     }
   }
 
   fleet = fleets.load(folder)
     else return io.report(3, "reconciler: no pass has been saved in the state folder")
-  age = Duration.from_seconds((Clock.now() - fleet.at).seconds())
+  now = Clock.now()
+  age = Duration.from_seconds((now - fleet.at).seconds())
   Console.print("The last pass was {age} ago, at {fleet.at}.\n")
-  print_status(fleet)
+  exit_code = print_status(fleet)
+  if not fleet.is_out_of_date(now) { return exit_code }
+
+  Console.print("This is out of date: is the reconciler running?")
+  1
 }
 
 // Returns the exit code.

@@ -72,6 +72,14 @@ pub fn make(edit fleet: Fleet, declared: Declaration, folder: Path) {
       }
   }
 
+  // What's saved has all that `status` needs to tell when this pass is out of date.
+  claim before fleets.save(_, saved) {
+    last Fleet.observed(_, _, _, now) returned _
+      and saved.at == now
+      and saved.interval_seconds == declared.interval
+      and saved.timeout_seconds == declared.timeout
+  }
+
   // The next pass starts from what was saved last. If a save failed, it starts from what that held,
   // or else, with nothing sent, from the reports.
   claim if succeeds { last fleets.save(_, saved) returned _ and saved == fleet }
