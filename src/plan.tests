@@ -149,6 +149,17 @@ test "copies that are bunched up but match the declaration are left alone" {
   expect planned(fleet, [service("web", 2, 100)]) == fleet
 }
 
+test "two overfull hosts don't drop a whole service between them" {
+  fleet = [
+    host(600, [replica("db-a", 500), replica("web-a", 600)]),
+    host(400, [replica("db-b", 500)]),
+    host(600, [replica("web-c", 600)]),
+  ]
+  after = planned(fleet, [service("db", 2, 500), service("web", 2, 600)])
+  expect after.map(one => one.orders().stop.join(" ")) == ["web-a", "db-b", ""]
+  expect after.all(one => one.orders().start.is_empty())
+}
+
 // ## Starts that fail
 
 type Position = Int where 0 <= it < 3

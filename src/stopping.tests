@@ -138,6 +138,15 @@ test "room that's left on an overfull host goes first to a service that would ha
   expect stops(fleet, [service("db", 2, 450), service("web", 1, 600)]) == "db-1 web-2"
 }
 
+test "room that's left on an overfull host doesn't go to a second copy while a service has none" {
+  fleet = [
+    host(200, [web(1), web(2), replica("mail-1", 100), replica("db-1", 600)]),
+    host(50, [web(3), replica("mail-2", 100)]),
+  ]
+  expect stops(fleet, [service("web", 3, 100), service("mail", 2, 100), service("db", 1, 600)])
+    == "web-2 db-1 web-3 mail-2"
+}
+
 // ## Spread
 
 data WebCopy { progress: Progress, is_earlier_size: Bool }
