@@ -1,4 +1,4 @@
-import ./samples { Copies, Progress, host, lost, replica, service, silent }
+import ./samples { Copies, Kind, Progress, Units, host, lost, replica, service, silent }
 
 // The ids of the copies that are told to stop.
 fn stops(given: [Host], services: [Service]) -> Text {
@@ -186,6 +186,46 @@ test "no running duplicate is cleared where a more crowded host could have lost 
           expect kept.size <= still_running(loser).size + 1
         }
       }
+    }
+  }
+}
+
+// ## Several overfull hosts
+
+type LittleMemory = Int where 1 <= it <= 5
+data Cramped { memory_mb: LittleMemory, held: [Kind?; 4] }
+
+fn Cramped.to_host(self, sizes: [Units; 3]) -> Host {
+  var replicas = List<Replica>()
+  for at, slot in @held {
+    if slot is some(kind) { replicas.push(replica("{kind.name}-{at}", sizes[Int(kind)])) }
+  }
+
+  host(@memory_mb, replicas)
+}
+
+fn count_running(fleet: [Host], name: Str) -> Int {
+  fleet.sum(one => still_running(one).count(held => held.service == name))
+}
+
+// Each service declares just the copies that it has, since duplicates go by an order of their own.
+test "no service loses its last copy to a host's second copy, or to one that's safe elsewhere" (
+  machines: [Cramped; 3],
+  sizes: [Units; 3],
+) {
+  before = machines.map(machine => machine.to_host(sizes))
+  services =
+    Kind.all.map(kind => service(kind.name, count_running(before, kind.name), sizes[Int(kind)]))
+  var after = copy before
+  stop_unwanted(edit after, services)
+
+  safe = before.filter(one => one.replicas.sum(held => held.memory_mb) <= one.declared.memory_mb)
+  at_risk = services.filter(wanted => count_running(safe, wanted.name) == 0)
+  for dropped in services.filter(wanted => count_running(after, wanted.name) == 0) {
+    for at, one in after {
+      if count_running([before[at]], dropped.name) == 0 { continue }
+      spared = at_risk.filter(wanted => count_running([one], wanted.name) > 0)
+      expect spared.sum(wanted => wanted.memory_mb) + dropped.memory_mb > one.declared.memory_mb
     }
   }
 }
