@@ -16,8 +16,6 @@
 - **How long should a failing service keep its claim to room?** It gives way after three passes on
   each host. So a short outage, of an image registry say, can cost it that room for good.
 - **Should a plan look further ahead?** It decides one copy at a time, and never moves one later:
-  - Overfull hosts are relieved in turn. One may drop a service that another then has to drop too,
-    which leaves it with no copy, though the first could have dropped something else.
   - A resize on nearly full hosts can leave on one host the copies that were spread over two.
 - **Should a call name the host that it's for?** If two hosts are given one agent's address, each
   spoils the other's ticket, and the real host may get no orders. `status` shows the wrong name, but
@@ -56,9 +54,11 @@
   running duplicate, only a host's running copies are counted.
 - A starting copy on a host that's within its memory is kept if an overfull host loses the copy that
   made it a duplicate.
-- An overfull host spares a service's last running copy if it can, and loses the smallest copy that
-  frees enough, or else the largest. If it then has room for a needed copy that it was to lose, it
-  keeps that one, starting with the service that has the fewest running.
+- Overfull hosts are relieved in declared order. Each spares a service's last running copy if it can,
+  and next a running copy whose service's other running copies are all on other hosts that are still
+  overfull. Of copies that rank alike, it loses the smallest that frees enough, or else the largest.
+- If an overfull host then has room for a needed copy that it was to lose, it keeps that one. Each
+  service with none running gets one back first. The rest go first to the one that had the fewest.
 - A host isn't overfull if the copies that it's already stopping free enough.
 - A copy holds its memory until a report no longer lists it, so its room is reused in a later pass.
 - A resized copy keeps running at its old size for as long as there's no room for its replacement.

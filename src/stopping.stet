@@ -285,8 +285,9 @@ fn candidate(host: Host, service: Service, state: State) -> Size? {
     })
 }
 
-// Stops copies until the rest fit. It spares a service's last running copy if it can, and then
-// takes the smallest copy that frees enough, or else the largest.
+// Stops copies until the rest fit. It spares a service's last running copy if it can, and next one
+// that other overfull hosts may yet make the last. Of the rest, it takes the smallest copy that
+// frees enough, or else the largest.
 fn relieve(edit fleet: List<Host>, at: Size) {
   claim only_stops(old fleet, fleet)
   claim every service: Service { spares(old fleet, fleet, service) }
@@ -294,25 +295,36 @@ fn relieve(edit fleet: List<Host>, at: Size) {
   claim at < fleet.size and not is_over_memory(fleet[at])
   claim if all_fit(old fleet) { identical(fleet, old fleet) }
 
+  if not fleet[at].is_overfull() { return }
+
+  var anywhere = running_counts(fleet, _ => true)
+  var here_or_safe = running_counts(fleet, other => other == at or not fleet[other].is_overfull())
   while fleet[at].is_overfull() {
     excess = fleet[at].live_mb() - fleet[at].declared.memory_mb
-    counts = running_counts(fleet)
     victim = fleet[at].replicas.find_min_by(
       replica => (
         not replica.is_live(),
-        replica.state is :running and counts.get(replica.service) == 1,
+        replica.state is :running and anywhere.get(replica.service) == 1,
+        replica.state is :running and here_or_safe.get(replica.service) == 1,
         replica.memory_mb < excess,
         (replica.memory_mb - excess).abs(),
       )
     ) else panic("an overfull host has a copy")
+    lost = fleet[at].replicas[victim]
+    if lost.state is :running {
+      anywhere[lost.service] -= 1
+      here_or_safe[lost.service] -= 1
+    }
+
     fleet[at].stop(victim)
   }
 }
 
-fn running_counts(fleet: [Host]) -> Map<Text, Int> {
+// Counts each service's running copies, on the hosts whose positions are included.
+fn running_counts(fleet: [Host], is_included: fn(Size) -> Bool) -> Map<Text, Int> {
   var counts = Map<Text, Int>()
-  for host in fleet {
-    if host.contact is not :answering { continue }
+  for at, host in fleet {
+    if host.contact is not :answering or not is_included(at) { continue }
     for replica in host.replicas {
       if replica.state is :running { counts.increment(replica.service) }
     }
@@ -321,8 +333,8 @@ fn running_counts(fleet: [Host]) -> Map<Text, Int> {
   counts
 }
 
-// An overfull host's later losses may have made room for its earlier ones. The service with the
-// fewest running copies gets that room first.
+// An overfull host's later losses may have made room for its earlier ones. Each service with no
+// running copy gets one back first, and then the one that had the fewest gets the room that's left.
 fn keep_needed(edit fleet: List<Host>, reported: [Host], services: [Service]) {
   proved require has_distinct_names(services), is_sound_plan(reported, fleet, services)
   claim is_sound_plan(reported, fleet, services)
@@ -330,6 +342,13 @@ fn keep_needed(edit fleet: List<Host>, reported: [Host], services: [Service]) {
   claim if all_fit(reported) { identical(fleet, old fleet) }
 
   in_order = services.sorted_by(service => running(fleet, service.name))
+  for service in in_order {
+    if running(fleet, service.name) > 0 { break }
+    if needless_stop(fleet, reported, service, only_running: true) is some(spot) {
+      keep(edit fleet, reported, spot)
+    }
+  }
+
   for at, service in in_order {
     invariant every done in in_order[..at] { keeps_what_fits(reported, fleet, done) }
 
@@ -366,14 +385,19 @@ fn keep(edit fleet: List<Host>, reported: [Host], spot: Spot) {
 }
 
 // Finds a copy that's to be stopped, though the service is short and its host has room for it.
-fn needless_stop(fleet: [Host], reported: [Host], service: Service) -> Spot? {
+fn needless_stop(
+  fleet: [Host],
+  reported: [Host],
+  service: Service,
+  only_running: Bool = false,
+) -> Spot? {
   proved require only_stops(reported, fleet), every host in fleet { has_no_start_to_send(host) }
   claim match result {
     some(spot) => can_be_kept(fleet, reported, spot)
       and reported[spot.host].replicas[spot.replica].service == service.name
       and (reported[spot.host].replicas[spot.replica].state is :starting
         or serving(fleet, service.name) < service.copies)
-    none => keeps_what_fits(reported, fleet, service)
+    none => only_running or keeps_what_fits(reported, fleet, service)
   }
 
   prove every host in fleet {
@@ -383,7 +407,7 @@ fn needless_stop(fleet: [Host], reported: [Host], service: Service) -> Spot? {
   }
 
   lacks_running = running(fleet, service.name) < service.copies
-  lacks_confirmed = confirmed(fleet, service) < service.copies
+  lacks_confirmed = not only_running and confirmed(fleet, service) < service.copies
   for at, host in reported {
     invariant every i in 0..at {
       not is_over_memory(reported[i])

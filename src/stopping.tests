@@ -117,6 +117,39 @@ test "an overfull host loses a copy that frees just enough, or else its largest 
   expect stops([host(15, held)], services) == "web-1 big-1 db-1"
 }
 
+test "an overfull host spares a last copy before one whose others are on overfull hosts" {
+  fleet = [host(600, [replica("db-1", 600), web(1)]), host(400, [replica("db-2", 600)])]
+  expect stops(fleet, [service("db", 2, 600), service("web", 1, 100)]) == "db-1 db-2"
+}
+
+test "a copy isn't spared if its service has another on the same host" {
+  fleet = [
+    host(700, [web(1), web(2), replica("db-1", 600)]),
+    host(50, [web(3)]),
+    host(600, [replica("db-2", 600)]),
+  ]
+  expect stops(fleet, [service("db", 2, 600), service("web", 3, 100)]) == "web-1 web-3"
+}
+
+test "a copy is safe on a host that has already been relieved" {
+  fleet = [
+    host(100, [web(1), replica("db-1", 600)]),
+    host(600, [web(2), replica("db-2", 600)]),
+    host(600, [replica("db-3", 600)]),
+  ]
+  expect stops(fleet, [service("db", 3, 600), service("web", 2, 100)]) == "db-1 web-2"
+}
+
+test "a copy that's only starting, or is on a silent host, doesn't make its service safe" {
+  fleet = [
+    host(600, [web(1), replica("db-1", 600)]),
+    host(50, [web(2)]),
+    host(600, [replica("db-2", 600)]),
+    each(host(100, [web(3, :starting)]), silent(host(100, [web(3)]))),
+  ]
+  expect stops(fleet, [service("db", 2, 600), service("web", 3, 100)]) == "db-1 web-2"
+}
+
 test "a copy on a silent host doesn't make a service's last running one expendable" {
   held = [replica("db-1", 60), web(1)]
   fleet = [host(100, held), host(100, [web(2)]), silent(host(100, [replica("db-2", 60)]))]
