@@ -1,9 +1,10 @@
 // These tests run the real main on a simulated machine.
 import io
+import json
 import tasks
 import server/scenarios {
-  Behavior, CommandResult, HostProcess, Peers, checkpoint, read_file, remove_file, run_command,
-  start_command, set_disk_fault, set_peer, set_peer_behavior, wait, write_file,
+  Behavior, CommandResult, HostProcess, Peers, checkpoint, peer_address, read_file, remove_file,
+  run_command, start_command, set_disk_fault, set_peer, set_peer_behavior, wait, write_file,
 }
 import ./fakes { Agents, declare }
 
@@ -63,6 +64,48 @@ test "a file that's cut off, or has no services, isn't taken to declare nothing"
   scene(() => {
     expect check_text(each("", valid[..200], `{"hosts": []}`)).exit_code == 2
   })
+}
+
+// Each host is a name, its agent's port and whether it's in repair.
+fn with_agents(hosts: [(Str, Int, Bool)]) -> Text {
+  entries = hosts.map(((name, agent_port, is_in_repair)) => {
+    json.object()
+      .put("name", name)
+      .put("agent", "http://127.0.0.1:{agent_port}")
+      .put("memory_mb", 1000)
+      .put("repair", is_in_repair)
+      .finish()
+  })
+
+  web = `[{"name": "web", "copies": 2, "memory_mb": 100}]`
+  json.object().raw_list("hosts", entries).raw("services", web).finish()
+}
+
+fn same_agent(first: Str, second: Str) -> CommandResult {
+  stderr = "reconciler: the hosts {first} and {second} have the same agent\n"
+  CommandResult { exit_code: 2, stderr }
+}
+
+test "two hosts with the same agent are a mistake, for every command" {
+  command = each("check", "once", "run")
+  scene(() => {
+    expect check_text(with_agents([("alpha", 7071, false), ("beta", 7072, false)]))
+      == CommandResult { stdout: "The declaration is valid, with 2 hosts and 1 service.\n" }
+
+    write_file("fleet.json", with_agents([("alpha", 7071, false), ("beta", 7071, false)]))
+    expect run_command("{command} fleet.json") == same_agent("alpha", "beta")
+  })
+}
+
+test "the first host that repeats an address is named, even if the other is in repair" {
+  text = with_agents([
+    ("alpha", 7071, false),
+    ("gamma", 7072, true),
+    ("delta", 7073, false),
+    ("beta", 7072, false),
+    ("omega", 7071, false),
+  ])
+  scene(() => { expect check_text(text) == same_agent("gamma", "beta") })
 }
 
 // ## Passes
@@ -459,6 +502,21 @@ test "after a bad edit, run keeps to the last good declaration and says so" {
     declare(["a", "b"], [("web", 1, 300)])
     wait(20s)
     expect run_command("status").exit_code == 0
+    process.signal(:kill)
+  })
+}
+
+test "run doesn't follow an edit that gives two hosts the same agent" {
+  scene(() => {
+    declare(["a", "b"], [("web", 2, 300)])
+    process = start_command("run fleet.json")
+    wait(35s)
+    text = read_file("fleet.json") else panic("it was declared")
+    write_file("fleet.json", text.replace(peer_address("b"), peer_address("a")))
+    wait(2m)
+    shown = run_command("status")
+    expect shown.exit_code == 1 and Peers.layout() == "a: web, b: web"
+    expect shown.stdout.contains("has a mistake: the hosts a and b have the same agent\n")
     process.signal(:kill)
   })
 }
