@@ -66,6 +66,13 @@ pub fn Declaration.from_file(file: File) -> Declaration {
       }
   }
 
+  // Two hosts that shared an agent would each spoil the other's ticket.
+  claim if succeeds {
+    every i in 0..file.hosts.size {
+      every j in 0..i { file.hosts[i].agent[..] != file.hosts[j].agent[..] }
+    }
+  }
+
   check_unique("host", file.hosts.map(host => copy host.name))
   check_unique("service", file.services.map(service => copy service.name))
   if file.grace_seconds < 0s { fail Mistake { message: "grace_seconds can't be negative" } }
