@@ -17,9 +17,6 @@
   each host. So a short outage, of an image registry say, can cost it that room for good.
 - **Should a plan look further ahead?** It decides one copy at a time, and never moves one later:
   - A resize on nearly full hosts can leave on one host the copies that were spread over two.
-- **Should a call name the host that it's for?** If two hosts are given one agent's address, each
-  spoils the other's ticket, and the real host may get no orders. `status` shows the wrong name, but
-  `check` doesn't, and couldn't where the address is spelled in two ways.
 
 ## Rules that must always hold
 1. A copy is never started on a host unless it fits in that host's declared memory, beside

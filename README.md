@@ -54,6 +54,10 @@ schedule, set `interval_seconds` to match it.**
 | `interval_seconds` | The pause between passes. The default is 10 |
 | `timeout_seconds` | How long an agent has to answer a call. The default is 5 |
 
+Two hosts whose `agent` is the same text are a mistake, even if one is in repair. One address that's
+spelled in two ways, as with `localhost` and `127.0.0.1`, isn't caught, and its host may then get no
+orders.
+
 A copy on a host in repair is stopped only once its replacement is running, and so is one whose
 service's `memory_mb` has changed. Copies of a service that isn't declared are stopped. **Empty a
 host before you delete it from the file,** since it's then forgotten, along with whatever it runs.

@@ -95,6 +95,7 @@ pub fn Declaration.from_file(file: File) -> Declaration {
     agents[host.name] = agent_site(host)
   }
 
+  check_own_agents(file.hosts)
   Declaration {
     hosts,
     agents,
@@ -115,6 +116,22 @@ fn check_unique(kind: Str, names: [Text]) {
     if not seen.add(name) {
       fail Mistake { message: "the {kind} {name} is declared twice" }
     }
+  }
+}
+
+// Addresses are compared as text, so two spellings of one aren't caught.
+fn check_own_agents(hosts: [HostEntry]) {
+  claim succeeds == every i in 0..hosts.size {
+    every j in 0..i { hosts[i].agent[..] != hosts[j].agent[..] }
+  }
+
+  var owners = Map<Text, Text>()
+  for host in hosts {
+    if owners.get(host.agent[..]) is some(owner) {
+      fail Mistake { message: "the hosts {owner} and {host.name} have the same agent" }
+    }
+
+    owners[host.agent[..]] = host.name
   }
 }
 
