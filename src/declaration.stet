@@ -126,7 +126,11 @@ fn check_own_agents(hosts: [HostEntry]) {
   }
 
   var owners = Map<Text, Text>()
-  for host in hosts {
+  for at, host in hosts {
+    invariant every address: Text {
+      owners.has(address) == any i in 0..at { hosts[i].agent[..] == address }
+    }
+
     if owners.get(host.agent[..]) is some(owner) {
       fail Mistake { message: "the hosts {owner} and {host.name} have the same agent" }
     }

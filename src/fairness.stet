@@ -2,7 +2,10 @@
 // They're about a fleet as a plan leaves it, with its starts still to be sent.
 import ./declaration { Service }
 import ./hosts { Host }
-import ./rules { placed, serving, starts_to_send }
+import ./rules {
+  counts_agree, is_met, only_starts, only_starts_on, placed, placed_on, reported, serving,
+  serving_on, starts_to_send,
+}
 
 // If the service is left with no copy though a host was open to it, then it lost that room to
 // services that are at least as large, and each of those got only its first copy.
@@ -54,4 +57,76 @@ pub spec fn fits_beside(host: Host, service: Service, taken_mb: Int) -> Bool {
 pub spec fn gets_no_second_copy(fleet: [Host], service: Service) -> Bool {
   starts_to_send(fleet, service.name) == 0
     or (placed(fleet, service) == 1 and serving(fleet, service.name) == 0)
+}
+
+// ## Steps on the way
+
+pub spec fn has_no_room(fleet: [Host], service: Service) -> Bool {
+  every host in fleet { not host.can_take(service) }
+}
+
+pub spec fn has_no_smaller_start(fleet: [Host], service: Service) -> Bool {
+  every host in fleet {
+    host.contact is not :answering or every replica in host.replicas {
+      replica.state is not :start_sent or replica.memory_mb >= service.memory_mb
+    }
+  }
+}
+
+pub spec fn had_its_chance(fleet: [Host], service: Service) -> Bool {
+  not is_left_out(fleet, service) or has_no_room_before_smaller(fleet, service)
+}
+
+pub proof fn met_is_not_left_out(fleet: [Host], service: Service) {
+  claim not (is_met(fleet, service) and is_left_out(fleet, service))
+
+  if not is_met(fleet, service) { return }
+  prove every host in fleet { placed_on(host, service) >= reported(host, service.name) } by {
+    counts_agree(host, service)
+  }
+}
+
+proof fn starts_only_add(before: Host, after: Host, services: [Service], service: Service) {
+  require only_starts_on(before, after, services)
+  claim was_open_to(after, service) == was_open_to(before, service)
+  claim mb_before_smaller(after, service) >= mb_before_smaller(before, service)
+  claim placed_on(after, service) >= placed_on(before, service)
+  claim serving_on(after, service.name) >= serving_on(before, service.name)
+
+  prove after.replicas == before.replicas + after.replicas[before.replicas.size..]
+}
+
+pub proof fn starts_leave_no_more_out(
+  before: [Host],
+  after: [Host],
+  services: [Service],
+  service: Service,
+) {
+  require only_starts(before, after, services)
+  claim if is_left_out(after, service) { is_left_out(before, service) }
+  claim if had_its_chance(before, service) { had_its_chance(after, service) }
+
+  prove every at, host in before {
+    was_open_to(after[at], service) == was_open_to(host, service)
+      and mb_before_smaller(after[at], service) >= mb_before_smaller(host, service)
+      and placed_on(after[at], service) >= placed_on(host, service)
+      and serving_on(after[at], service.name) >= serving_on(host, service.name)
+  } by {
+    starts_only_add(host, after[at], services, service)
+  }
+}
+
+// If the first copies leave no room for a service, they leave none for a larger one either.
+pub proof fn stays_fair(firsts: [Host], after: [Host], services: [Service], service: Service) {
+  require only_starts(firsts, after, services), had_its_chance(firsts, service)
+  require every other in services {
+    if has_no_room(firsts, other) { gets_no_second_copy(after, other) }
+  }
+
+  claim is_fair_to(after, service, services)
+
+  starts_leave_no_more_out(firsts, after, services, service)
+  prove every host in firsts {
+    mb_before_smaller(host, service) <= host.replicas.sum(replica => replica.memory_mb)
+  }
 }

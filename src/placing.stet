@@ -1,10 +1,14 @@
 // Chooses where to start the copies that are missing.
 import ./declaration { Service, has_distinct_names }
+import ./fairness {
+  gets_no_second_copy, had_its_chance, has_no_copy, has_no_room, has_no_smaller_start, is_fair_to,
+  is_left_out,
+}
 import ./hosts { Host }
 import ./needed { Tally, counted_on }
 import ./rules {
-  counts_agree, is_met, is_placed_if_possible, matches, only_starts, placed, reported, serving,
-  starts_to_send,
+  counts_agree, has_no_start_to_send, is_met, is_placed_if_possible, matches, only_starts, placed,
+  reported, serving, starts_to_send,
 }
 
 // One failed start isn't worth giving up the best host for, since a copy is never moved back.
@@ -26,7 +30,7 @@ pub fn supplied(fleet: [Host], service: Service) -> Int {
 
 // Each service gets all its copies in its turn, unless that would leave another with none.
 pub fn start_missing(edit fleet: List<Host>, services: [Service], edit ids: Ids) {
-  proved require has_distinct_names(services)
+  proved require has_distinct_names(services), every host in fleet { has_no_start_to_send(host) }
   claim only_starts(old fleet, fleet, services)
   claim every service in services { starts_only_missing(old fleet, fleet, service) }
   claim every service: Service {
@@ -39,19 +43,38 @@ pub fn start_missing(edit fleet: List<Host>, services: [Service], edit ids: Ids)
 
   claim if matches(old fleet, services) { identical(fleet, old fleet) }
   claim every service in services { is_placed_if_possible(fleet, service) }
+  claim every service in services { is_fair_to(fleet, service, services) }
   claim every name: Text { serving(fleet, name) == serving(old fleet, name) }
+
+  prove every service in services {
+    not (is_met(fleet, service) and is_left_out(fleet, service))
+  } by {
+    fairness.met_is_not_left_out(fleet, service)
+  }
 
   before = copy fleet
   start_in_turn(edit fleet, before, services, edit ids)
   if services.any(service => not has_a_copy(fleet, service) and is_owed_a_copy(before, service)) {
     fleet = before
     start_first_copies(edit fleet, before, services, edit ids)
+    spec firsts = fleet
     start_in_turn(edit fleet, before, services, edit ids)
+    prove every service in services { is_fair_to(fleet, service, services) } by {
+      fairness.stays_fair(firsts, fleet, services, service)
+    }
+  } else {
+    prove every service in services { not is_left_out(fleet, service) } by {
+      fairness.starts_leave_no_more_out(before, fleet, services, service)
+    }
   }
 }
 
 // The service has no copy, and a host where it doesn't keep failing has room for one.
 fn is_owed_a_copy(fleet: [Host], service: Service) -> Bool {
+  claim if every host in fleet { has_no_start_to_send(host) } {
+    result == is_left_out(fleet, service)
+  }
+
   service.copies > 0
     and not has_a_copy(fleet, service)
     and fleet.any(host => host.obstacle(service) is none and failed_turns(host, service) < 1)
@@ -60,10 +83,69 @@ fn is_owed_a_copy(fleet: [Host], service: Service) -> Bool {
 // Here and below, `before` is the fleet with none of the pass's starts. Judging by that keeps a
 // service's place from depending on which hosts the others have filled.
 fn start_first_copies(edit fleet: List<Host>, before: [Host], services: [Service], edit ids: Ids) {
-  for service in services.sorted_by(service => -service.memory_mb) {
-    if is_owed_a_copy(before, service) and best_host(fleet, service) is some(at) {
-      fleet[at].start(service, ids.next(service))
+  proved require has_distinct_names(services), identical(fleet[..], before)
+  proved require every host in fleet { has_no_start_to_send(host) }
+  claim only_starts(old fleet, fleet, services)
+  claim every service in services { starts_only_missing(old fleet, fleet, service) }
+  claim every service in services { gets_no_second_copy(fleet, service) }
+  claim every service in services { had_its_chance(fleet, service) }
+  claim every name: Text { serving(fleet, name) == serving(old fleet, name) }
+  claim every other: Service {
+    every tally: Tally {
+      every at, host in fleet {
+        counted_on(host, other, tally) == counted_on((old fleet)[at], other, tally)
+      }
     }
+  }
+
+  in_order = services.sorted_by(service => -service.memory_mb)
+  prove has_distinct_names(in_order)
+  for at, service in in_order {
+    invariant only_starts(old fleet, fleet, services)
+    invariant every name: Text { serving(fleet, name) == serving(old fleet, name) }
+    invariant every i in 0..at { starts_only_missing(old fleet, fleet, in_order[i]) }
+    invariant every i in 0..at { gets_no_second_copy(fleet, in_order[i]) }
+    invariant every i in 0..at { had_its_chance(fleet, in_order[i]) }
+    invariant every i in at..in_order.size { is_unchanged(old fleet, fleet, in_order[i]) }
+    invariant every i in at..in_order.size { has_no_smaller_start(fleet, in_order[i]) }
+    invariant every other: Service {
+      if had_its_chance(old fleet, other) { had_its_chance(fleet, other) }
+    }
+
+    if is_owed_a_copy(before, service) { start_one(edit fleet, service, edit ids) }
+  }
+}
+
+fn start_one(edit fleet: List<Host>, service: Service, edit ids: Ids) {
+  claim only_starts(old fleet, fleet, [service])
+  claim every name: Text { serving(fleet, name) == serving(old fleet, name) }
+  claim every other: Service {
+    every tally: Tally {
+      every at, host in fleet {
+        counted_on(host, other, tally) == counted_on((old fleet)[at], other, tally)
+      }
+    }
+  }
+
+  claim every other: Service {
+    other.name == service.name or is_unchanged(old fleet, fleet, other)
+  }
+
+  claim is_unchanged(old fleet, fleet, service)
+    or (placed(fleet, service) == placed(old fleet, service) + 1
+      and starts_to_send(fleet, service.name) == starts_to_send(old fleet, service.name) + 1)
+
+  claim if has_no_smaller_start(old fleet, service) { had_its_chance(fleet, service) }
+  claim every other: Service {
+    if had_its_chance(old fleet, other) { had_its_chance(fleet, other) }
+  }
+
+  at = best_host(fleet, service) else return
+  fleet[at].start(service, ids.next(service))
+  prove every other: Service {
+    if had_its_chance(old fleet, other) { had_its_chance(fleet, other) }
+  } by {
+    fairness.starts_leave_no_more_out(old fleet, fleet, [service], other)
   }
 }
 
@@ -85,6 +167,9 @@ fn start_in_turn(edit fleet: List<Host>, before: [Host], services: [Service], ed
   claim if matches(old fleet, services) { identical(fleet, old fleet) }
   claim every service in services { is_placed_if_possible(fleet, service) }
   claim every name: Text { serving(fleet, name) == serving(old fleet, name) }
+  claim every service in services {
+    if has_no_room(old fleet, service) { is_unchanged(old fleet, fleet, service) }
+  }
 
   in_order = services.sorted_by(
     service => (
@@ -98,6 +183,13 @@ fn start_in_turn(edit fleet: List<Host>, before: [Host], services: [Service], ed
     invariant every i in 0..at { starts_only_missing(old fleet, fleet, in_order[i]) }
     invariant every i in at..in_order.size { is_unchanged(old fleet, fleet, in_order[i]) }
     invariant every done in in_order[..at] { is_placed_if_possible(fleet, done) }
+    invariant every other: Service {
+      if has_no_room(old fleet, other) { has_no_room(fleet, other) }
+    }
+
+    invariant every i in 0..at {
+      if has_no_room(old fleet, in_order[i]) { is_unchanged(old fleet, fleet, in_order[i]) }
+    }
 
     start_copies(edit fleet, service, edit ids)
   }
@@ -105,6 +197,8 @@ fn start_in_turn(edit fleet: List<Host>, before: [Host], services: [Service], ed
 
 // One that's due to be replaced counts, as long as it's running.
 fn has_a_copy(fleet: [Host], service: Service) -> Bool {
+  claim result == not has_no_copy(fleet, service)
+
   fleet.any(host => host.supplies(service) > 0 or host.running(service.name) > 0)
 }
 
@@ -132,6 +226,10 @@ fn start_copies(edit fleet: List<Host>, service: Service, edit ids: Ids) {
 
   claim every name: Text { serving(fleet, name) == serving(old fleet, name) }
   claim if is_met(old fleet, service) { identical(fleet, old fleet) }
+  claim if has_no_room(old fleet, service) { identical(fleet, old fleet) }
+  claim every other: Service {
+    if has_no_room(old fleet, other) { has_no_room(fleet, other) }
+  }
 
   prove if is_met(fleet, service) {
     fleet.sum(host => host.supplies(service)) >= service.copies
@@ -153,6 +251,10 @@ fn start_copies(edit fleet: List<Host>, service: Service, edit ids: Ids) {
 
     invariant every name: Text { serving(fleet, name) == serving(old fleet, name) }
     invariant if is_met(old fleet, service) { identical(fleet, old fleet) }
+    invariant if has_no_room(old fleet, service) { identical(fleet, old fleet) }
+    invariant every other: Service {
+      if has_no_room(old fleet, other) { has_no_room(fleet, other) }
+    }
 
     at = best_host(fleet, service) else return
     fleet[at].start(service, ids.next(service))

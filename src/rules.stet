@@ -136,6 +136,7 @@ pub spec fn only_starts(before: [Host], after: [Host], services: [Service]) -> B
 
 pub spec fn only_starts_on(before: Host, after: Host, services: [Service]) -> Bool {
   is_same_host(before, after)
+    and identical(after.setbacks, before.setbacks)
     and after.replicas.size >= before.replicas.size
     and every at, replica in after.replicas {
       if at < before.replicas.size {

@@ -343,6 +343,9 @@ fn keep_needed(edit fleet: List<Host>, reported: [Host], services: [Service]) {
 
   in_order = services.sorted_by(service => running(fleet, service.name))
   for service in in_order {
+    invariant is_sound_plan(reported, fleet, services)
+    invariant if all_fit(reported) { identical(fleet, old fleet) }
+
     if running(fleet, service.name) > 0 { break }
     if needless_stop(fleet, reported, service, only_running: true) is some(spot) {
       keep(edit fleet, reported, spot)
