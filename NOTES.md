@@ -1,22 +1,14 @@
 # Notes
 
 ## Open questions
-- **What do the agents speak?** The spec gives no protocol and asks only for the reconciler. So
-  README.md defines two HTTP calls, with no sign-in. Rules 1, 2 and 5 rely on an agent that keeps
-  to them, and above all on its refusing orders that arrive after a later report.
-- **What if a host's memory is lowered below what it runs?** The spec says "never exceed", so copies
-  are stopped until the rest fit, even if they have nowhere else to go. A typo in `memory_mb` can
-  therefore take copies down.
-- **What if a host in repair has a copy that fits nowhere else?** It keeps running there, and the
-  status says why. The repair waits, and the service doesn't lose a copy.
-- **Should a silent host that was never heard from hold things up?** It's taken to be empty. So with
-  a new or lost state folder, what it runs is started elsewhere at once, with no grace period.
-- **Should a copy that's stuck be worked around?** One that stays `starting` is never replaced. A
-  stop that's refused is asked for again in each pass, so an overfull host can stay overfull.
-- **How long should a failing service keep its claim to room?** It gives way after three passes on
-  each host. So a short outage, of an image registry say, can cost it that room for good.
-- **Should a plan look further ahead?** It decides one copy at a time, and never moves one later:
-  - A resize on nearly full hosts can leave on one host the copies that were spread over two.
+- **Should clearing a duplicate look ahead too?** Duplicates go before any host is relieved. If all
+  of a service's copies are on overfull hosts, the one that's cleared may be the only one that could
+  have stayed, and the service is left with none.
+- **Should room that's being freed be held for a service with no copy?** Rule 7 goes by the room that
+  a pass finds. While a stop is under way, a smaller service's second copy can take part of the room
+  that the other was waiting for.
+- **Is a pass that's dated in the future out of date?** It isn't. So if the clock is set back after
+  the reconciler has died, `status` takes that much longer to notice.
 
 ## Rules that must always hold
 1. A copy is never started on a host unless it fits in that host's declared memory, beside
@@ -35,6 +27,13 @@
 8. `status` never exits with 0 on a pass that's out of date.
 
 ## Other rules
+- Agents answer the two HTTP calls in README.md, with no sign-in. Rules 1, 2 and 5 rely on an agent
+  that keeps to them, and above all on its refusing orders that arrive after a later report.
+- If a host's memory is lowered below what it runs, copies are stopped until the rest fit, even if
+  they have nowhere else to go.
+- A repair waits for room. A copy that fits nowhere else keeps running, and the status says why.
+- A copy that stays `starting` is waited for, and never replaced. A stop that's refused is asked for
+  again in each pass, so an overfull host can stay overfull.
 - A new copy goes to the host with the fewest copies of its service, and then the most free memory.
   Copies share a host if they have to, and are never moved just to spread them or to make room.
 - Services with no copy at all are placed first, and then larger ones before smaller. A running copy
@@ -45,7 +44,8 @@
   by failing has no part in this, and still goes last.
 - After three passes in which a service fails to start on a host, other hosts are tried first. Once
   that's so of every host with room for it, other services are placed first, and it's tried in the
-  room that's left. That's forgotten once all the service's copies are running.
+  room that's left, so a short outage can cost it its room for good. That's forgotten once all the
+  service's copies are running.
 - Of duplicates, one that's still starting goes before any that's running. Then the order is: on an
   overfull host, due to be replaced, on the host with most copies of it, on the fullest host. For a
   running duplicate, only a host's running copies are counted.
@@ -59,10 +59,12 @@
 - A host isn't overfull if the copies that it's already stopping free enough.
 - A copy holds its memory until a report no longer lists it, so its room is reused in a later pass.
 - A resized copy keeps running at its old size for as long as there's no room for its replacement.
+  A resize may leave on one host the copies that were spread over several.
 - The grace period runs by the wall clock from the first unanswered call, and survives a restart. If
   the clock is set back to before that call, it starts again.
 - A report that can't be read, lists an id twice or names another host counts as silence.
-- A host that has never answered is taken to be empty, so its silence holds nothing up.
+- A host that has never answered is taken to be empty, so its silence holds nothing up. With a new or
+  lost state folder, what it runs is started elsewhere with no grace period.
 - A silent host doesn't keep the status from matching, once all the copies are running elsewhere.
   That goes for one in repair too, though it may still be running copies.
 - A pass's age runs by the wall clock from when its reports were in. A state that was saved with no

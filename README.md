@@ -33,6 +33,8 @@ includes:
 
 What's remembered between passes is kept in `./reconciler-state`, or in the folder that
 `--state DIR` names. Only one `run` or `once` can use a folder at a time, and either is safe to kill.
+**Losing that folder can skip a grace period.** A host that was never heard from is taken to be
+empty, so the copies of one that's silent just then are started elsewhere at once.
 
 `once` and `status` exit with 0 if what's running matches the declaration, and with 1 if it doesn't
 yet, as in any pass that sends orders. 2 is a mistake in the command line or the declaration, and 3
@@ -61,6 +63,15 @@ orders.
 A copy on a host in repair is stopped only once its replacement is running, and so is one whose
 service's `memory_mb` has changed. Copies of a service that isn't declared are stopped. **Empty a
 host before you delete it from the file,** since it's then forgotten, along with whatever it runs.
+
+When room is short, a service that would be left with no copy gets one before another gets a second,
+unless it keeps failing to start.
+
+If a host's memory is lowered below what it runs, it stops copies until the rest fit. It spares a
+service's last running copy first, and next one whose others are all on other hosts that are still
+overfull. Hosts are relieved one at a time, in declared order, and after duplicates are cleared. **This
+doesn't find the best choice for every fleet,** so a service can still lose all its copies where
+another choice would have kept one.
 
 ## What an agent has to do
 No real agent comes with this program. One answers two calls, in JSON and with status 200, as
@@ -99,7 +110,8 @@ These are proved, for any fleet, given what the agents report:
 - **Quiet (3).** If the hosts that answer hold just the declared copies, within their memory, a pass
   sends no orders. The status says "matches", and `once` and `status` exit with 0, exactly when
   that's so, every such copy is running and the declaration's latest edit is in use. For `status`,
-  that assumes a state file that names no service twice, as a pass's never does.
+  that assumes a pass that isn't out of date, and a state file that names no service twice, as a
+  pass's never does.
 - **Grace (4).** A silence runs from the first pass that got no answer, or from when the clock was set
   back, and a host is lost exactly when that has lasted the grace period. A plan leaves a silent
   host's copies as they were. Until it's lost, those that can stay count as placed, as pending
@@ -113,18 +125,25 @@ These are proved, for any fleet, given what the agents report:
   its host answers.
 - **Missing copies (6).** After a plan, each service has all its copies placed, or else no host can
   take another. A start counts as placed here even if it goes on to fail.
+- **First copies (7).** Say that a plan leaves a service that wants copies with none, though before
+  its starts there was room on a host where the service hasn't failed in three passes. Then that room
+  went to services that are at least as large, and each such start is its service's only copy.
+- **An old pass (8).** A pass saves its time, and the interval and the timeout that it used. `status`
+  exits with 1 if by those the saved pass is out of date.
+- **Agents.** A declaration is accepted only if no two hosts have the same text as their `agent`.
 
 The proofs stop at the edge of a pass. They don't cover a crash, or how `run` and `once` hand the
 declaration and the state from one pass to the next. They say what a pass does if it ends, and not
 that it ends or never panics.
 
 These are only tested:
-- Which host gets a copy, which of equally spare copies is stopped, and which ones an overfull host
-  loses.
+- The order in which services are placed, which host gets a copy, which of equally spare copies is
+  stopped, and which ones an overfull host loses or keeps.
 - That a service whose starts keep failing gives up its room to the others.
 - That every host's orders are sent, and only once in a pass, that ids don't repeat, and that passes
   come to rest.
-- The status apart from its last line, including its reasons for a copy that couldn't be placed.
+- The status apart from the line that says whether it matches. That includes its reasons for a copy
+  that couldn't be placed, and the line that says it's out of date.
 - Reading the declaration's file, the state folder and its lock, and the HTTP calls.
 
 The tests run the whole program with lost and late calls, failing disks, kills and generated outages,
