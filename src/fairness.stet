@@ -3,8 +3,7 @@
 import ./declaration { Service }
 import ./hosts { Host }
 import ./rules {
-  counts_agree, is_met, only_starts, only_starts_on, placed, placed_on, reported, serving,
-  serving_on, starts_to_send,
+  only_starts, only_starts_on, placed, placed_on, serving, serving_on, starts_to_send,
 }
 
 // If the service is left with no copy though a host was open to it, then it lost that room to
@@ -75,15 +74,6 @@ pub spec fn has_no_smaller_start(fleet: [Host], service: Service) -> Bool {
 
 pub spec fn had_its_chance(fleet: [Host], service: Service) -> Bool {
   not is_left_out(fleet, service) or has_no_room_before_smaller(fleet, service)
-}
-
-pub proof fn met_is_not_left_out(fleet: [Host], service: Service) {
-  claim not (is_met(fleet, service) and is_left_out(fleet, service))
-
-  if not is_met(fleet, service) { return }
-  prove every host in fleet { placed_on(host, service) >= reported(host, service.name) } by {
-    counts_agree(host, service)
-  }
 }
 
 proof fn starts_only_add(before: Host, after: Host, services: [Service], service: Service) {

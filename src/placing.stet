@@ -46,11 +46,7 @@ pub fn start_missing(edit fleet: List<Host>, services: [Service], edit ids: Ids)
   claim every service in services { is_fair_to(fleet, service, services) }
   claim every name: Text { serving(fleet, name) == serving(old fleet, name) }
 
-  prove every service in services {
-    not (is_met(fleet, service) and is_left_out(fleet, service))
-  } by {
-    fairness.met_is_not_left_out(fleet, service)
-  }
+  prove every service in services { not (is_met(fleet, service) and is_left_out(fleet, service)) }
 
   before = copy fleet
   start_in_turn(edit fleet, before, services, edit ids)
@@ -99,11 +95,9 @@ fn start_first_copies(edit fleet: List<Host>, before: [Host], services: [Service
   }
 
   in_order = services.sorted_by(service => -service.memory_mb)
-  prove has_distinct_names(in_order)
   for at, service in in_order {
     invariant only_starts(old fleet, fleet, services)
     invariant every name: Text { serving(fleet, name) == serving(old fleet, name) }
-    invariant every i in 0..at { starts_only_missing(old fleet, fleet, in_order[i]) }
     invariant every i in 0..at { gets_no_second_copy(fleet, in_order[i]) }
     invariant every i in 0..at { had_its_chance(fleet, in_order[i]) }
     invariant every i in at..in_order.size { is_unchanged(old fleet, fleet, in_order[i]) }
@@ -185,10 +179,6 @@ fn start_in_turn(edit fleet: List<Host>, before: [Host], services: [Service], ed
     invariant every done in in_order[..at] { is_placed_if_possible(fleet, done) }
     invariant every other: Service {
       if has_no_room(old fleet, other) { has_no_room(fleet, other) }
-    }
-
-    invariant every i in 0..at {
-      if has_no_room(old fleet, in_order[i]) { is_unchanged(old fleet, fleet, in_order[i]) }
     }
 
     start_copies(edit fleet, service, edit ids)

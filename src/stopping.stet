@@ -5,8 +5,7 @@ part proofs/stopping
 import ./declaration { Service, has_distinct_names }
 import ./hosts { Host, Replica, State }
 import ./needed {
-  Tally, counted_on, is_counted, is_of_use, keeps_what_fits, none_lost_fit_on, only_overfull_lose,
-  secure, spares,
+  Tally, counted_on, is_counted, is_of_use, keeps_what_fits, none_lost_fit_on, secure, spares,
 }
 import ./rules {
   all_fit, has_no_start_to_send, fits, has_only_declared, is_met, is_over_memory,
@@ -37,20 +36,13 @@ pub fn stop_unwanted(edit fleet: List<Host>, services: [Service]) {
   }
 
   reported = copy fleet
-  for at, edit host in fleet {
-    invariant only_stops(old fleet, fleet)
-    invariant every service in services {
-      every tally: Tally { only_overfull_lose(old fleet, fleet, service, tally) }
-    }
-
-    invariant every done in fleet[..at] { keeps_only_declared(done, services) }
+  for edit host in fleet {
     invariant if matches(old fleet, services) { identical(fleet, old fleet) }
 
     stop_undeclared(edit host, services)
   }
 
   for at, service in services {
-    invariant only_stops(old fleet, fleet)
     invariant every host in fleet { keeps_only_declared(host, services) }
     invariant every one in services { spares(old fleet, fleet, one) }
     invariant if all_fit(old fleet) { all_fit(fleet) }
@@ -135,10 +127,6 @@ fn stop_extra_running(edit fleet: List<Host>, service: Service) {
 
   claim if all_fit(old fleet) { all_fit(fleet) }
   claim if is_met(old fleet, service) { identical(fleet, old fleet) }
-
-  prove if is_met(fleet, service) {
-    fleet.sum(host => host.running(service.name)) <= service.copies
-  }
 
   while running(fleet, service.name) > service.copies {
     invariant only_stops(old fleet, fleet)
