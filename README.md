@@ -69,9 +69,9 @@ unless it keeps failing to start.
 
 If a host's memory is lowered below what it runs, it stops copies until the rest fit. It spares a
 service's last running copy first, and next one whose others are all on other hosts that are still
-overfull. Hosts are relieved one at a time, in declared order, and after duplicates are cleared. **This
-doesn't find the best choice for every fleet,** so a service can still lose all its copies where
-another choice would have kept one.
+overfull. Hosts are relieved one at a time, in declared order, and after duplicates are cleared.
+**This doesn't find the best choice for every fleet,** so a service can still lose all its copies
+where another choice would have kept one.
 
 ## What an agent has to do
 No real agent comes with this program. One answers two calls, in JSON and with status 200, as
