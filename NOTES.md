@@ -1,21 +1,20 @@
 # Notes
 
 ## Open questions
-- **Should clearing a duplicate look ahead too?** Duplicates go before any host is relieved. If all
-  of a service's copies are on overfull hosts, the one that's cleared may be the only one that could
-  have stayed, and the service is left with none.
-- **Should room that's being freed be held for a service with no copy?** Rule 7 goes by the room that
-  a pass finds. While a stop is under way, a smaller service's second copy can take part of the room
-  that the other was waiting for.
-- **Is a pass that's dated in the future out of date?** It isn't. So if the clock is set back after
-  the reconciler has died, `status` takes that much longer to notice.
+- **Should a move that keeps failing lose its turn?** Only its wait holds it back. If
+  `move_wait_seconds` is no longer than the time between passes, as with `once` every five minutes, a
+  host that refuses the copy is chosen again in each pass. Then no other host is tried, and with
+  `max_moves` 1 no service that comes later in the order is moved.
+- **Should a move time out?** It doesn't. One whose copy stays `starting` counts toward `max_moves`
+  until it's called off, as by an edit to its service.
 
 ## Rules that must always hold
 1. A copy is never started on a host unless it fits in that host's declared memory, beside
    everything that's confirmed or pending there.
 2. A start that got no answer is never repeated until its host has been asked what became of it,
    even across a crash of the reconciler. If that host stays silent, rule 4 applies to the copy.
-3. When what's running matches the declaration, a pass sends no commands.
+3. When what's running matches the declaration, a pass sends no commands. It doesn't match while a
+   move is under way or a spread service is crowded.
 4. A silent host's copies are replaced once the grace period is over, and not before, unless
    they'd be replaced anyway, for a repair or a new size.
 5. Clearing duplicates or emptying a host never takes a service below its declared number of
@@ -25,6 +24,9 @@
 7. No pass gives one service a second copy in room that another, left with none, could have had,
    unless that other keeps failing to start.
 8. `status` never exits with 0 on a pass that's out of date.
+9. A move never takes a service below its declared number of running copies.
+10. No move begins while `max_moves` are under way, or a second for one service.
+11. If nothing fails or changes, moves come to an end, with no whole service left crowded.
 
 ## Other rules
 - Agents answer the two HTTP calls in README.md, with no sign-in. Rules 1, 2 and 5 rely on an agent
@@ -35,7 +37,8 @@
 - A copy that stays `starting` is waited for, and never replaced. A stop that's refused is asked for
   again in each pass, so an overfull host can stay overfull.
 - A new copy goes to the host with the fewest copies of its service, and then the most free memory.
-  Copies share a host if they have to, and are never moved just to spread them or to make room.
+  Copies share a host if they have to. They're never moved to make room, and only those of a service
+  with `"spread": true` are moved apart again.
 - Services with no copy at all are placed first, and then larger ones before smaller. A running copy
   counts even if it's due to be replaced.
 - If that order would leave a service with no copy, though a host had room for one before the pass's
@@ -49,6 +52,7 @@
 - Of duplicates, one that's still starting goes before any that's running. Then the order is: on an
   overfull host, due to be replaced, on the host with most copies of it, on the fullest host. For a
   running duplicate, only a host's running copies are counted.
+- Duplicates are cleared before any host is relieved, and without looking ahead to that.
 - A starting copy on a host that's within its memory is kept if an overfull host loses the copy that
   made it a duplicate.
 - Overfull hosts are relieved in declared order. Each spares a service's last running copy if it can,
@@ -58,6 +62,7 @@
   service with none running gets one back first. The rest go first to the one that had the fewest.
 - A host isn't overfull if the copies that it's already stopping free enough.
 - A copy holds its memory until a report no longer lists it, so its room is reused in a later pass.
+  That room isn't held for anyone, even a service with no copy.
 - A resized copy keeps running at its old size for as long as there's no room for its replacement.
   A resize may leave on one host the copies that were spread over several.
 - The grace period runs by the wall clock from the first unanswered call, and survives a restart. If
@@ -68,8 +73,34 @@
 - A silent host doesn't keep the status from matching, once all the copies are running elsewhere.
   That goes for one in repair too, though it may still be running copies.
 - A pass's age runs by the wall clock from when its reports were in. A state that was saved with no
-  interval or timeout is judged by the defaults.
+  interval or timeout is judged by the defaults. A pass that's dated in the future isn't out of date.
 - If `run` finds before a pass that its state folder was removed or replaced, it takes over the new
   one, with any state that's there. If that's in use or damaged, it exits, as it would at its start.
   A pass that's under way doesn't notice.
 - Names are made of ASCII letters, digits, `-`, `_` and `.`. A `memory_mb` is 1 to 4,000,000,000.
+
+### Moves
+- For a spread service, a host is *behind* if it has at least two fewer running copies than another.
+  One that doesn't answer counts as having none. The service is *crowded* if a host that's behind
+  answers, isn't in repair and has room for a copy. It's *whole* if its declared copies are all
+  running and can stay, and it has no others, even stopping ones, except on lost hosts.
+- Moves come after a pass's other starts, in the room that's left. Only a whole, crowded service
+  begins one. Those that run on the fewest hosts go first, and ties go in declared order. One with
+  nowhere to go holds up no other.
+- A move starts one extra copy on a host that makes the service crowded: the one with the fewest of
+  its copies, then the most free memory, then the first declared.
+- It passes over a host that's stopping any copy or being told to, one that has been silent and hasn't
+  since answered without a break for `move_wait_seconds`, and one that failed a move of this service
+  less than that long ago.
+- Waits run by the wall clock from the pass that saw the return or the failure, and start again if
+  the clock is set back to before it. They go by the latest `move_wait_seconds`, outlast an edit to
+  the service, and never delay a missing copy.
+- While a move is under way, its copy counts toward the service, but isn't cleared as a duplicate.
+- A move ends by the first of these that applies, and the other rules take over in that same pass:
+  its copy is reported running; it fails, as the start is refused or a later report doesn't list the
+  copy as starting; or it's called off, as the service's entry is changed or removed, or the new host
+  is lost, overfull, in repair or removed. Only a failure starts a wait.
+- Lowering `max_moves` calls off no move.
+- Moves and waits survive a restart. A state that was saved before there were moves has none.
+- The status notes each move. For a whole spread service with no move, it says why each host that's
+  behind took no copy. It names `max_moves` only for a host that nothing else rules out.
