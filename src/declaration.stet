@@ -10,7 +10,8 @@ pub type Name = Text where is_name(it), "has to be made of letters, digits, '-',
 // The upper limit, four petabytes, keeps a host's total far from overflowing.
 pub type Megabytes = Int where 1 <= it <= 4_000_000_000
 
-pub data Service is Json { name: Name, copies: Size, memory_mb: Megabytes }
+// Only a service that's `spread` has its copies moved apart.
+pub data Service is Json { name: Name, copies: Size, memory_mb: Megabytes, spread: Bool = false }
 
 pub data DeclaredHost { name: Name, memory_mb: Megabytes, is_in_repair: Bool = false }
 
@@ -22,6 +23,8 @@ pub type Declaration {
   pub readonly grace: Duration,
   pub readonly interval: Duration,
   pub readonly timeout: Duration,
+  pub readonly max_moves: Int,
+  pub readonly move_wait: Duration,
 }
   claim has_distinct_names(@services)
   claim every i in 0..@hosts.size {
@@ -41,6 +44,8 @@ pub data File is Json {
   grace_seconds: time.Seconds = 60s,
   interval_seconds: time.Seconds = 10s,
   timeout_seconds: time.Seconds = 5s,
+  max_moves: Int = 1,
+  move_wait_seconds: time.Seconds = 300s,
 }
 
 pub data HostEntry { name: Name, agent: system.Setting, memory_mb: Megabytes, repair: Bool = false }
@@ -58,6 +63,8 @@ pub fn Declaration.from_file(file: File) -> Declaration {
       and result.grace == file.grace_seconds
       and result.interval == file.interval_seconds
       and result.timeout == file.timeout_seconds
+      and result.max_moves == file.max_moves
+      and result.move_wait == file.move_wait_seconds
       and result.hosts.size == file.hosts.size
       and every at, host in file.hosts {
         result.hosts[at].name == host.name
@@ -84,6 +91,11 @@ pub fn Declaration.from_file(file: File) -> Declaration {
     fail Mistake { message: "timeout_seconds has to be above 0" }
   }
 
+  if file.max_moves < 1 { fail Mistake { message: "max_moves has to be at least 1" } }
+  if file.move_wait_seconds < 0s {
+    fail Mistake { message: "move_wait_seconds can't be negative" }
+  }
+
   var hosts = List<DeclaredHost>(), agents = Map<Text, web.Site>()
   for host in file.hosts {
     hosts.push(DeclaredHost {
@@ -103,6 +115,8 @@ pub fn Declaration.from_file(file: File) -> Declaration {
     grace: file.grace_seconds,
     interval: file.interval_seconds,
     timeout: file.timeout_seconds,
+    max_moves: file.max_moves,
+    move_wait: file.move_wait_seconds,
   }
 }
 

@@ -108,6 +108,43 @@ test "the first host that repeats an address is named, even if the other is in r
   scene(() => { expect check_text(text) == same_agent("gamma", "beta") })
 }
 
+const with_moves = `
+  {
+    "hosts": [
+      {"name": "alpha", "agent": "http://127.0.0.1:7071", "memory_mb": 1000},
+      {"name": "beta", "agent": "http://127.0.0.1:7072", "memory_mb": 1000}
+    ],
+    "services": [
+      {"name": "web", "copies": 2, "memory_mb": 100, "spread": true},
+      {"name": "db", "copies": 1, "memory_mb": 300, "spread": false}
+    ],
+    "max_moves": 3, "move_wait_seconds": 0
+  }
+  `
+
+test "the settings for moves are accepted" {
+  scene(() => {
+    expect check_text(with_moves)
+      == CommandResult { stdout: "The declaration is valid, with 2 hosts and 2 services.\n" }
+  })
+}
+
+test "each mistake in the settings for moves is named, by every command" {
+  command = each("check", "once", "run")
+  (right, wrong, message) = each(
+    (`"max_moves": 3`, `"max_moves": 0`, "max_moves has to be at least 1"),
+    (`"max_moves": 3`, `"max_moves": -1`, "max_moves has to be at least 1"),
+    (`"max_moves": 3`, `"max_moves": 1.5`, "max_moves"),
+    (`seconds": 0`, `seconds": -1`, "move_wait_seconds can't be negative"),
+    ("true", `"yes"`, "spread"),
+  )
+  scene(() => {
+    write_file("fleet.json", with_moves.replace(right, wrong))
+    outcome = run_command("{command} fleet.json")
+    expect outcome.exit_code == 2 and outcome.stdout == "" and outcome.stderr.contains(message)
+  })
+}
+
 // ## Passes
 
 fn run_once() -> CommandResult { run_command("once fleet.json") }
