@@ -6,6 +6,10 @@ pub fn service(name: Str, copies: Size, memory_mb: Megabytes) -> Service {
   Service { name, copies, memory_mb }
 }
 
+pub fn spread_service(name: Str, copies: Size, memory_mb: Megabytes) -> Service {
+  Service { name, copies, memory_mb, spread: true }
+}
+
 // The id names the service, as in "web-1".
 pub fn replica(id: Str, memory_mb: Megabytes, state: State = :running) -> Replica {
   Replica { id, service: id.cut('-').0, memory_mb, state }

@@ -8,6 +8,7 @@ import ./fleets { Fleet }
 import ./hosts { Host }
 import ./placing
 import ./rules { can_keep, has_only_declared, matches, reported }
+import ./spread
 import ./stopping
 
 // The fleet needs no commands, all its copies have come up, and the latest declaration is in use.
@@ -33,6 +34,7 @@ pub fn is_as_declared(fleet: Fleet) -> Bool {
     )
     and held == fleet.services.sum(service => service.copies)
     and not fleet.hosts.any(host => host.is_overfull())
+    and not fleet.services.any(service => spread.is_crowded(fleet.hosts, service))
 }
 
 // It leaves out the time of the pass, so it changes only when the fleet does.
@@ -44,7 +46,11 @@ pub fn describe(fleet: Fleet) -> Text {
     notes.push("The last good declaration is in use, as the file has a mistake: {mistake}")
   }
 
-  for service in fleet.services { notes.append(explain(fleet.hosts, service)) }
+  for service in fleet.services {
+    notes.append(explain(fleet.hosts, service))
+    notes.append(explain_spread(fleet, service))
+  }
+
   for host in fleet.hosts { notes.append(host_notes(host)) }
 
   // Part of a note may be an agent's own words.
@@ -162,6 +168,19 @@ fn why_not(host: Host, service: Service) -> Text {
       none => "has room, and may be tried in a later pass"
     }
   }
+}
+
+fn explain_spread(fleet: Fleet, service: Service) -> List<Text> {
+  behind = spread.hosts_behind(fleet.hosts, service)
+  if behind.is_empty() or not spread.is_whole(fleet.hosts, service) { return [] }
+
+  var notes: List<Text> = ["{service.name}: isn't evenly spread:"]
+  for at in behind {
+    host = fleet.hosts[at]
+    notes.push("  {host.declared.name} {why_not(host, service)}")
+  }
+
+  notes
 }
 
 fn host_notes(host: Host) -> List<Text> {

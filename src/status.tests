@@ -1,6 +1,8 @@
 import ./declaration { DeclaredHost }
 import ./plan
-import ./samples { Machine, Wanted, declare, host, lost, replica, service, silent, staying }
+import ./samples {
+  Machine, Wanted, declare, host, lost, replica, service, silent, spread_service, staying,
+}
 
 fn fleet_of(machines: [Host], services: [Service]) -> Fleet {
   Fleet { at: Moment.epoch(), services, hosts: machines }
@@ -109,4 +111,36 @@ test "only confirmed copies, with nothing else beside them, match the declaratio
     silent(host(900, [web])),
   )
   expect not is_as_declared(fleet_of([differing], services))
+}
+
+// ## Spread services
+
+fn bunched() -> Host {
+  host(900, [replica("web-1", 300), replica("web-2", 300)], name: "a")
+}
+
+test "a crowded service doesn't match the declaration" {
+  expect not is_as_declared(fleet_of([bunched(), host(300)], [spread_service("web", 2, 300)]))
+  expect is_as_declared(fleet_of([bunched(), host(300)], [service("web", 2, 300)]))
+}
+
+test "a whole service with nowhere to go matches, and each host that's behind is explained" {
+  machines = [
+    bunched(),
+    host(299, name: "b"),
+    host(900, is_in_repair: true, name: "c"),
+    lost(host(900, name: "d")),
+  ]
+  expect describe(fleet_of(machines, [spread_service("web", 2, 300)])).ends_with("""
+
+    web: isn't evenly spread:
+      b has 299 MB free
+      c is in repair
+      d isn't answering
+    d is past its grace period, silent since 1970-01-01T00:00:00.000Z: down
+    What's running matches the declaration.
+    """)
+
+  unnoted = each(service("web", 2, 300), spread_service("web", 3, 300))
+  expect not describe(fleet_of(machines, [unnoted])).contains("evenly")
 }
