@@ -6,11 +6,20 @@ pub data Process is Json { id: Text, service: Text, memory_mb: Int, state: Text 
 
 data Sent is Json { ticket: Text, stop: List<Text>, start: List<Process> }
 
-pub data Machine { processes: List<Process> = [], reports: Int = 0, spent_ticket: Text = "" }
+// When a copy has started or stopped, after the order.
+pub type Finish = by_the_second_report | at_once | not_yet
+
+pub data Machine {
+  processes: List<Process> = [],
+  reports: Int = 0,
+  spent_ticket: Text = "",
+  memory_mb: Int = host_memory_mb,
+  finish: Finish = :by_the_second_report,
+  refusal: Text? = none,  // why it refuses every start
+}
 
 pub const host_memory_mb = 1000
 
-// A copy starts or stops by the time of the second report after the order.
 pub shared type Agents {
   pub machines: Map<Text, Machine> = Map(),
   pub starts: Int = 0,
@@ -34,15 +43,20 @@ pub Agents is Peers {
 fn Agents.report(edit self, host: Str) -> FakeResponse {
   edit machine = @machines.get_or_insert(host, Machine {})
   machine.reports += 1
+  if machine.finish is :at_once { machine.finish_orders() }
   body = json.object()
     .put("host", host)
     .put("ticket", "t{machine.reports}")
     .raw_list("copies", machine.processes.map(process => json.encode(process)))
     .finish()
 
-  machine.processes.retain(process => process.state != "stopping")
-  for edit process in machine.processes { process.state = "running" }
+  if machine.finish is :by_the_second_report { machine.finish_orders() }
   FakeResponse { body }
+}
+
+fn Machine.finish_orders(edit self) {
+  @processes.retain(process => process.state != "stopping")
+  for edit process in @processes { process.state = "running" }
 }
 
 fn Agents.obey(edit self, host: Str, sent: Sent) -> FakeResponse {
@@ -56,14 +70,14 @@ fn Agents.obey(edit self, host: Str, sent: Sent) -> FakeResponse {
   var refused = Map<Text, Text>()
   for process in sent.start {
     expect @used_ids.add(process.id)
-    if @refusals.get(process.service) is some(reason) {
+    if (machine.refusal else @refusals.get(process.service)) is some(reason) {
       refused[process.id] = reason
     } else {
       machine.processes.push(Process { ..process, state: "starting" })
     }
   }
 
-  expect machine.processes.sum(process => process.memory_mb) <= host_memory_mb
+  expect machine.processes.sum(process => process.memory_mb) <= machine.memory_mb
 
   for edit process in machine.processes {
     if sent.stop.has(process.id) { process.state = "stopping" }
@@ -83,6 +97,21 @@ fn Agents.obey(edit self, host: Str, sent: Sent) -> FakeResponse {
 
 pub fn Agents.refuse_starts(edit self, service: Str, reason: Str) { @refusals[service] = reason }
 
+// Adds a machine that finishes its orders at once, and runs these copies, as `declare` lists them.
+pub fn Agents.add(edit self, host: Str, memory_mb: Int, running: [(Str, Int, Int)] = []) {
+  processes = running.flat_map(((service, copies, size)) => {
+    List.filled_by(copies, at => Process { id: "{service}-{host}{at}", service, memory_mb: size })
+  })
+
+  @machines[host] = Machine { processes, memory_mb, finish: :at_once }
+}
+
+pub fn Agents.set_finish(edit self, host: Str, finish: Finish) { @machines[host].finish = finish }
+
+pub fn Agents.set_refusal(edit self, host: Str, take reason: Text?) {
+  @machines[host].refusal = reason
+}
+
 pub fn Agents.live_on(self, host: Str) -> Int {
   machine = @machines.get(host) else return 0
   machine.processes.count(process => process.state != "stopping")
@@ -99,7 +128,8 @@ pub fn Agents.layout(self) -> Text {
   parts.sorted().join(", ")
 }
 
-// Writes fleet.json, in which each service is a name, its copies and their memory.
+// Writes fleet.json, in which each service is a name, its copies and their memory. `host_mb` has
+// each host's memory, if that isn't the usual.
 pub fn declare(
   hosts: [Str],
   services: [(Str, Int, Int)],
@@ -107,23 +137,29 @@ pub fn declare(
   grace: Duration? = none,
   interval: Duration? = none,
   timeout: Duration? = none,
+  host_mb: [Int] = [],
+  spread: [Str] = [],
+  max_moves: Int? = none,
 ) {
   host_entries = hosts.map(name => {
+    at = hosts.find(name) else panic("it's one of them")
     json.object()
       .put("name", name)
       .put("agent", peer_address(name))
-      .put("memory_mb", host_memory_mb)
+      .put("memory_mb", host_mb.get(at) else host_memory_mb)
       .put("repair", name == in_repair)
       .finish()
   })
 
   service_entries = services.map(((name, copies, memory_mb)) => {
-    json.object().put("name", name).put("copies", copies).put("memory_mb", memory_mb).finish()
+    entry = json.object().put("name", name).put("copies", copies).put("memory_mb", memory_mb)
+    if spread.has(name) { entry.put("spread", true).finish() } else { entry.finish() }
   })
 
   var file = json.object().raw_list("hosts", host_entries).raw_list("services", service_entries)
   if grace is some(period) { file = file.put("grace_seconds", period.seconds()) }
   if interval is some(pause) { file = file.put("interval_seconds", pause.float_seconds()) }
   if timeout is some(limit) { file = file.put("timeout_seconds", limit.float_seconds()) }
+  if max_moves is some(most) { file = file.put("max_moves", most) }
   write_file("fleet.json", file.finish())
 }

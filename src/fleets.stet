@@ -5,10 +5,11 @@ import time
 import ./agents { Answer }
 import ./declaration { Declaration, Service }
 import ./hosts { Host }
+import ./moving { Pace }
 
 // `at` is the time of the last pass, and `services` is what that was aiming for. `mistake` says
-// why it couldn't use the declaration's latest edit. The interval and the timeout are those that it
-// used, and their defaults are for a state that was saved without them.
+// why it couldn't use the declaration's latest edit. The settings are those that it used, and their
+// defaults are for a state that was saved without them.
 pub data Fleet {
   at: Moment,
   services: List<Service>,
@@ -16,6 +17,7 @@ pub data Fleet {
   mistake: Text? = none,
   interval_seconds: time.Seconds = 10s,
   timeout_seconds: time.Seconds = 5s,
+  max_moves: Int = 1,
 }
 
 Fleet is Json { is_saved = true }
@@ -37,6 +39,8 @@ pub fn Fleet.is_out_of_date(self, now: Moment) -> Bool {
 
 expect not Fleet.empty().is_out_of_date(Moment.epoch() + 45s)
 expect Fleet.empty().is_out_of_date(Moment.epoch() + 45s + 1us)
+
+pub fn Fleet.pace(self) -> Pace { Pace { max_moves: @max_moves } }
 
 // Takes an answer for each declared host. A host that's no longer declared is forgotten.
 pub fn Fleet.observed(self, declared: Declaration, answers: [Answer], now: Moment) -> Fleet {
@@ -63,7 +67,10 @@ pub fn Fleet.observed(self, declared: Declaration, answers: [Answer], now: Momen
   short =
     declared.services.filter(service => updated.sum(host => host.settled(service)) < service.copies)
   names = Set.of(short.map(service => "{service.name}"))
-  for edit host in updated { host.keep_setbacks(names) }
+  for edit host in updated {
+    host.keep_setbacks(names)
+    host.call_off_moves(declared.services)
+  }
 
   Fleet {
     at: now,
@@ -72,6 +79,7 @@ pub fn Fleet.observed(self, declared: Declaration, answers: [Answer], now: Momen
     mistake: @mistake,
     interval_seconds: declared.interval,
     timeout_seconds: declared.timeout,
+    max_moves: declared.max_moves,
   }
 }
 

@@ -23,14 +23,19 @@ pub data Silence { since: Moment, reason: Text }
 // In how many passes a service has failed to start on a host, and why it did last.
 pub data Setback { passes: Int, reason: Text }
 
+// The extra copy that a move has started, and its service's entry as that was then.
+pub data Move { id: Text, service: Service }
+
 // A host that doesn't answer keeps the replicas that it was last known to have. `setbacks` is by
-// service, and `troubles` says what went wrong with this pass's orders.
+// service, and `troubles` says what went wrong with this pass's orders. `moves` has those that are
+// under way to this host.
 pub type Host {
   pub readonly declared: DeclaredHost,
   pub readonly contact: Contact,
   pub readonly replicas: List<Replica>,
   pub readonly setbacks: Map<Text, Setback> = Map(),
   pub readonly troubles: List<Text> = [],
+  pub readonly moves: List<Move> = [],
 }
   // Once a start is to be sent, all that's confirmed or pending fits in the declared memory.
   claim if @contact is :answering and @replicas.any(replica => replica.state is :start_sent) {
@@ -70,11 +75,16 @@ pub fn Host.after_report(self, declared: DeclaredHost, reported: [Replica]) -> H
     }
   }
 
+  moves = @moves.filter(move => {
+    reported.any(replica => replica.id == move.id and replica.state is :starting)
+  })
+
   Host {
     declared,
     contact: :answering,
     replicas: reported,
     setbacks: with_failures(@setbacks, failed),
+    moves,
   }
 }
 
@@ -104,7 +114,7 @@ pub fn Host.after_silence(
   // If the clock was set back, the period starts again instead of waiting for it to catch up.
   silence = Silence { since: min(@silent_since() else now, now), reason }
   contact: Contact = if now - silence.since >= grace { :lost(silence) } else { :silent(silence) }
-  Host { declared, contact, replicas: @replicas, setbacks: @setbacks }
+  Host { declared, contact, replicas: @replicas, setbacks: @setbacks, moves: @moves }
 }
 
 fn Host.silent_since(self) -> Moment? {
@@ -253,6 +263,7 @@ pub fn Host.note_receipt(edit self, refused: Map<Text, Text>) {
 
   @replicas = kept
   @setbacks = with_failures(@setbacks, failed)
+  @moves.retain(move => not refused.has(move.id))
 }
 
 // The orders stay pending until the next report.
@@ -268,4 +279,28 @@ pub fn Host.keep_setbacks(edit self, services: Set<Text>) {
 pub fn Host.settled(self, service: Service) -> Int {
   if @contact is not :answering or @declared.is_in_repair { return 0 }
   @replicas.count(replica => replica.state is :running and replica.is_current(service))
+}
+
+// ## Moves
+
+pub fn Host.begin_move(edit self, service: Service, id: Str) {
+  proved require @can_take(service)
+
+  @start(service, id)
+  @moves.push(Move { id, service })
+}
+
+pub fn Host.has_move_of(self, name: Str) -> Bool { @moves.any(move => move.service.name == name) }
+
+// Whether it's the copy of a move that's under way.
+pub fn Host.is_moving_in(self, replica: Replica) -> Bool {
+  replica.state is :start_sent | :starting and @moves.any(move => move.id == replica.id)
+}
+
+pub fn Host.is_stopping_a_copy(self) -> Bool { @replicas.any(replica => not replica.is_live()) }
+
+// The copy of a move that's called off is left to be treated like any other.
+pub fn Host.call_off_moves(edit self, services: [Service]) {
+  is_unfit = @contact is :lost(_) or @is_overfull() or @declared.is_in_repair
+  @moves.retain(move => not is_unfit and services.has(move.service))
 }

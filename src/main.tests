@@ -821,3 +821,109 @@ fn move_folder(from: Path, to: Path) {
     panic("{e}")
   }
 }
+
+// ## Moves
+
+// A pass's orders, such as "stop web on a, start db on b".
+fn orders_in(outcome: CommandResult) -> Text {
+  var orders = List<Text>()
+  for line in outcome.stdout.lines() {
+    if line.words().list() is [_, verb, id, "on", host] {
+      orders.push("{verb} {id.cut('-').0} on {host}")
+    }
+  }
+
+  orders.join(", ")
+}
+
+// Makes a pass that has to send just these orders, and returns what `status` then prints.
+fn pass_sending(orders: Str, exit_code: Int = 1) -> Text {
+  outcome = run_once()
+  expect orders_in(outcome) == orders and outcome.exit_code == exit_code
+  shown = run_command("status")
+  (_, some(description)) = shown.stdout.cut_text("\n\n") else panic("no status")
+  expect shown.exit_code == exit_code and outcome.stdout.ends_with(description)
+  description
+}
+
+fn seven_on_one_host(max_moves: Int? = none) {
+  services: [(Str, Int, Int)] = [("web", 3, 500), ("api", 2, 800), ("db", 2, 1000)]
+  Peers.add("a", 8000, services)
+  Peers.add("b", 8000)
+  declare(["a", "b"], services, host_mb: [8000, 8000], spread: ["web", "db"], max_moves: max_moves)
+}
+
+test "spread services are moved apart, one move at a time" {
+  scene(() => {
+    seven_on_one_host()
+    expect pass_sending("start web on b").ends_with("""
+
+
+      web: moving a copy to b
+      db: isn't evenly spread:
+        b has to wait its turn, as max_moves is 1
+      What's running doesn't match the declaration.
+
+      """)
+
+    _ = pass_sending("stop web on a, start db on b")
+    _ = pass_sending("stop db on a")
+    _ = pass_sending("", exit_code: 0)
+    expect Peers.layout() == "a: api api db web web, b: db web"
+  })
+}
+
+test "max_moves lets several services move at once" {
+  scene(() => {
+    seven_on_one_host(max_moves: 2)
+    _ = pass_sending("start web on b, start db on b")
+    _ = pass_sending("stop web on a, stop db on a")
+    _ = pass_sending("", exit_code: 0)
+  })
+}
+
+test "a missing copy gets the room before a move does" {
+  scene(() => {
+    Peers.add("a", 1000, [("web", 2, 400)])
+    Peers.add("b", 1000)
+    declare(["a", "b"], [("web", 2, 400), ("db", 1, 700)], spread: ["web"])
+    _ = pass_sending("start db on b")
+    expect pass_sending("", exit_code: 0)
+      .contains("web: isn't evenly spread:\n  b has 300 MB free\n")
+  })
+}
+
+// Web is spread, and both its copies run on a.
+const two_webs: [(Str, Int, Int)] = [("web", 2, 500)]
+
+type Edit = not_spread | fewer_copies | service_removed | in_repair | overfull | host_removed
+
+test "an edit calls a move off, and the other rules take over in the same pass" {
+  change = each(Edit.all)
+  scene(() => {
+    Peers.add("a", 1000, two_webs)
+    Peers.add("b", 1000)
+    Peers.set_finish("b", :not_yet)
+    declare(["a", "b"], two_webs, spread: ["web"])
+    _ = pass_sending("start web on b")
+    expect pass_sending("").contains("web: moving a copy to b\n")
+
+    match change {
+      :not_spread => declare(["a", "b"], two_webs)
+      :fewer_copies => declare(["a", "b"], [("web", 1, 500)], spread: ["web"])
+      :service_removed => declare(["a", "b"], [])
+      :in_repair => declare(["a", "b"], two_webs, in_repair: "b", spread: ["web"])
+      :overfull => declare(["a", "b"], two_webs, host_mb: [1000, 499], spread: ["web"])
+      :host_removed => declare(["a", "c"], two_webs, spread: ["web"])
+    }
+
+    shown = pass_sending(match change {
+      :not_spread | :in_repair | :overfull => "stop web on b"
+      :fewer_copies => "stop web on a, stop web on b"
+      :service_removed => "stop web on a, stop web on a, stop web on b"
+      :host_removed => "start web on c"
+    })
+
+    expect not shown.contains("moving a copy to b")
+  })
+}

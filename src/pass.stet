@@ -22,12 +22,12 @@ pub fn make(edit fleet: Fleet, declared: Declaration, folder: Path) {
 
   claim before Agent.send(_, _, _) {
     last fleets.save(_, saved) returned _
-      and last plan.close_gap(planned, _, _) returned _
+      and last plan.close_gap(planned, _, _, _) returned _
       and saved.hosts == planned
   }
 
   // The plan is made from this pass's answers, and from what earlier passes left.
-  claim before plan.close_gap(known, services, _) {
+  claim before plan.close_gap(known, services, _, _) {
     services == declared.services and last Fleet.observed returned seen and known == seen.hosts
   }
 
@@ -53,7 +53,7 @@ pub fn make(edit fleet: Fleet, declared: Declaration, folder: Path) {
 
   // What a pass leaves behind has every copy of its plan, but for a start that an agent refused.
   claim before fleets.save(_, saved) {
-    last plan.close_gap(planned, _, _) returned _
+    last plan.close_gap(planned, _, _, _) returned _
       and saved.hosts.size == planned.size
       and every at, host in planned {
         every was in host.replicas {
@@ -99,7 +99,7 @@ pub fn make(edit fleet: Fleet, declared: Declaration, folder: Path) {
   // The commands are saved first, so that they're still pending after a crash. If that fails they
   // aren't sent, and so mustn't be remembered.
   var planned = copy fleet
-  plan.close_gap(edit planned.hosts, planned.services, codec.hex(Random.bytes(4)))
+  plan.close_gap(edit planned.hosts, planned.services, fleet.pace(), codec.hex(Random.bytes(4)))
   fleets.save(folder, planned)
   fleet = planned
   prove every at, host in fleet.hosts { host.declared.name == declared.hosts[at].name }

@@ -11,13 +11,13 @@ import ./rules {
   reported, serving, starts_to_send,
 }
 
-// One failed start isn't worth giving up the best host for, since a copy is never moved back.
+// One failed start isn't worth giving up the best host for, since most copies never move back.
 const tries_per_host = 3
 
 // Makes the ids of new copies. Each pass has a random tag, so that ids don't repeat.
 pub data Ids { tag: Text, count: Int = 0 }
 
-fn Ids.next(edit self, service: Service) -> Text {
+pub fn Ids.next(edit self, service: Service) -> Text {
   @count += 1
   "{service.name}-{@tag}-{@count}"
 }

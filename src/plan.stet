@@ -2,6 +2,7 @@
 import ./declaration { Service, has_distinct_names }
 import ./fairness { is_fair_to }
 import ./hosts { Host }
+import ./moving { Pace }
 import ./needed { Tally, keeps_needed, keeps_what_fits }
 import ./placing
 import ./rules {
@@ -10,7 +11,7 @@ import ./rules {
 }
 import ./stopping
 
-pub fn close_gap(edit fleet: List<Host>, services: [Service], tag: Str) {
+pub fn close_gap(edit fleet: List<Host>, services: [Service], pace: Pace, tag: Str) {
   proved require has_distinct_names(services), every host in fleet { has_no_start_to_send(host) }
 
   // A host that didn't answer is left as it was, and no other keeps what it mustn't hold.
@@ -73,4 +74,6 @@ pub fn close_gap(edit fleet: List<Host>, services: [Service], tag: Str) {
   prove every service in services { keeps_what_fits(old fleet, fleet, service) } by {
     needed.starts_make_no_room(old fleet, stopped, fleet, services, service)
   }
+
+  moving.begin_moves(edit fleet, services, pace, edit ids)
 }

@@ -1,13 +1,13 @@
 // Tries the rules in NOTES.md on generated fleets. The checks count for themselves, and use none of
 // the planner's helpers.
 import ./hosts { Replica }
-import ./samples { Kind, Machine, Wanted, declare, host, replica, service, staying }
+import ./samples { Kind, Machine, Wanted, declare, host, replica, service, staying, usual_pace }
 
 type FewMachines = List<Machine> where it.size <= 3
 
 fn planned(before: [Host], services: [Service]) -> List<Host> {
   var fleet = copy before
-  close_gap(edit fleet, services, "t")
+  close_gap(edit fleet, services, usual_pace, "t")
   fleet
 }
 

@@ -1,6 +1,9 @@
 // Short ways to write hosts and services in tests.
 import ./declaration { DeclaredHost, Megabytes, Service }
 import ./hosts { Host, Replica, State }
+import ./moving { Pace }
+
+pub const usual_pace = Pace { max_moves: 1 }
 
 pub fn service(name: Str, copies: Size, memory_mb: Megabytes) -> Service {
   Service { name, copies, memory_mb }

@@ -6,6 +6,7 @@ import unicode
 import ./declaration { Service, has_distinct_names }
 import ./fleets { Fleet }
 import ./hosts { Host }
+import ./moving
 import ./placing
 import ./rules { can_keep, has_only_declared, matches, reported }
 import ./spread
@@ -34,6 +35,7 @@ pub fn is_as_declared(fleet: Fleet) -> Bool {
     )
     and held == fleet.services.sum(service => service.copies)
     and not fleet.hosts.any(host => host.is_overfull())
+    and moving.count_moves(fleet.hosts) == 0
     and not fleet.services.any(service => spread.is_crowded(fleet.hosts, service))
 }
 
@@ -152,6 +154,8 @@ fn explain(fleet: [Host], service: Service) -> List<Text> {
   notes
 }
 
+const untried = "has room, and may be tried in a later pass"
+
 fn why_not(host: Host, service: Service) -> Text {
   match host.obstacle(service) {
     some(:no_answer) => "isn't answering"
@@ -165,22 +169,36 @@ fn why_not(host: Host, service: Service) -> Text {
     // With room to spare, a copy is only missing because its start was refused in this pass.
     none => match host.setbacks.get(service.name) {
       some(setback) => "failed to start it: {setback.reason}"
-      none => "has room, and may be tried in a later pass"
+      none => untried
     }
   }
 }
 
 fn explain_spread(fleet: Fleet, service: Service) -> List<Text> {
+  if fleet.hosts.first_where(host => host.has_move_of(service.name)) is some(destination) {
+    return ["{service.name}: moving a copy to {destination.declared.name}"]
+  }
+
   behind = spread.hosts_behind(fleet.hosts, service)
   if behind.is_empty() or not spread.is_whole(fleet.hosts, service) { return [] }
 
   var notes: List<Text> = ["{service.name}: isn't evenly spread:"]
   for at in behind {
     host = fleet.hosts[at]
-    notes.push("  {host.declared.name} {why_not(host, service)}")
+    notes.push("  {host.declared.name} {why_no_move(fleet, host, service)}")
   }
 
   notes
+}
+
+fn why_no_move(fleet: Fleet, host: Host, service: Service) -> Text {
+  if host.obstacle(service) is not none { return why_not(host, service) }
+  if host.is_stopping_a_copy() { return "is stopping a copy" }
+  if moving.count_moves(fleet.hosts) >= fleet.max_moves {
+    return "has to wait its turn, as max_moves is {fleet.max_moves}"
+  }
+
+  untried
 }
 
 fn host_notes(host: Host) -> List<Text> {

@@ -2,6 +2,7 @@ import ./declaration { DeclaredHost }
 import ./plan
 import ./samples {
   Machine, Wanted, declare, host, lost, replica, service, silent, spread_service, staying,
+  usual_pace,
 }
 
 fn fleet_of(machines: [Host], services: [Service]) -> Fleet {
@@ -67,7 +68,7 @@ test "after any plan, each missing copy is explained host by host" (
   var fleet = List<Host>()
   for at, machine in machines { fleet.push(machine.to_host("h{at}")) }
   services = declare(web, db)
-  plan.close_gap(edit fleet, services, "t")
+  plan.close_gap(edit fleet, services, usual_pace, "t")
   shown = describe(fleet_of(fleet, services))
 
   reasons = if fleet.is_empty() {

@@ -254,7 +254,8 @@ fn least_wanted(fleet: [Host], service: Service, state: State) -> Spot? {
   })
 }
 
-// The host's copy that should go first: one of an earlier size, or else the last one listed.
+// The host's copy that should go first: one of an earlier size, or else the last one listed. A
+// move's copy is never a duplicate.
 fn candidate(host: Host, service: Service, state: State) -> Size? {
   claim (result is not none) == holds(host, service, state)
   claim if result is some(at) {
@@ -266,11 +267,12 @@ fn candidate(host: Host, service: Service, state: State) -> Size? {
 
   if host.contact is not :answering { return none }
   host.replicas.find_where(replica => {
-    replica.state == state and replica.service == service.name and not replica.is_current(service)
-  })
-    else host.replicas.find_last_where(replica => {
-      replica.state == state and replica.service == service.name
-    })
+    may_go(host, replica, service, state) and not replica.is_current(service)
+  }) else host.replicas.find_last_where(replica => may_go(host, replica, service, state))
+}
+
+fn may_go(host: Host, replica: Replica, service: Service, state: State) -> Bool {
+  replica.state == state and replica.service == service.name and not host.is_moving_in(replica)
 }
 
 // Stops copies until the rest fit. It spares a service's last running copy if it can, and next one
