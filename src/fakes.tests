@@ -140,6 +140,7 @@ pub fn declare(
   host_mb: [Int] = [],
   spread: [Str] = [],
   max_moves: Int? = none,
+  move_wait: Duration? = none,
 ) {
   host_entries = hosts.map(name => {
     at = hosts.find(name) else panic("it's one of them")
@@ -161,5 +162,6 @@ pub fn declare(
   if interval is some(pause) { file = file.put("interval_seconds", pause.float_seconds()) }
   if timeout is some(limit) { file = file.put("timeout_seconds", limit.float_seconds()) }
   if max_moves is some(most) { file = file.put("max_moves", most) }
+  if move_wait is some(period) { file = file.put("move_wait_seconds", period.float_seconds()) }
   write_file("fleet.json", file.finish())
 }

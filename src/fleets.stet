@@ -18,6 +18,7 @@ pub data Fleet {
   interval_seconds: time.Seconds = 10s,
   timeout_seconds: time.Seconds = 5s,
   max_moves: Int = 1,
+  move_wait_seconds: time.Seconds = 300s,
 }
 
 Fleet is Json { is_saved = true }
@@ -40,7 +41,9 @@ pub fn Fleet.is_out_of_date(self, now: Moment) -> Bool {
 expect not Fleet.empty().is_out_of_date(Moment.epoch() + 45s)
 expect Fleet.empty().is_out_of_date(Moment.epoch() + 45s + 1us)
 
-pub fn Fleet.pace(self) -> Pace { Pace { max_moves: @max_moves } }
+pub fn Fleet.pace(self) -> Pace {
+  Pace { now: @at, max_moves: @max_moves, wait: @move_wait_seconds }
+}
 
 // Takes an answer for each declared host. A host that's no longer declared is forgotten.
 pub fn Fleet.observed(self, declared: Declaration, answers: [Answer], now: Moment) -> Fleet {
@@ -58,7 +61,7 @@ pub fn Fleet.observed(self, declared: Declaration, answers: [Answer], now: Momen
   for at, entry in declared.hosts {
     known = @hosts.first_where(host => host.declared.name == entry.name) else Host(entry)
     updated.push(match answers[at] {
-      :report(report) => known.after_report(entry, report.copies)
+      :report(report) => known.after_report(entry, report.copies, now)
       :no_report(reason) => known.after_silence(entry, reason, now, declared.grace)
     })
   }
@@ -80,6 +83,7 @@ pub fn Fleet.observed(self, declared: Declaration, answers: [Answer], now: Momen
     interval_seconds: declared.interval,
     timeout_seconds: declared.timeout,
     max_moves: declared.max_moves,
+    move_wait_seconds: declared.move_wait,
   }
 }
 

@@ -28,7 +28,7 @@ pub data Move { id: Text, service: Service }
 
 // A host that doesn't answer keeps the replicas that it was last known to have. `setbacks` is by
 // service, and `troubles` says what went wrong with this pass's orders. `moves` has those that are
-// under way to this host.
+// under way to this host, and `returned_at` is the time of the pass that last saw a silence end.
 pub type Host {
   pub readonly declared: DeclaredHost,
   pub readonly contact: Contact,
@@ -36,6 +36,7 @@ pub type Host {
   pub readonly setbacks: Map<Text, Setback> = Map(),
   pub readonly troubles: List<Text> = [],
   pub readonly moves: List<Move> = [],
+  pub readonly returned_at: Moment? = none,
 }
   // Once a start is to be sent, all that's confirmed or pending fits in the declared memory.
   claim if @contact is :answering and @replicas.any(replica => replica.state is :start_sent) {
@@ -62,7 +63,7 @@ pub fn Host.new(declared: DeclaredHost) -> Host {
 
 // A report settles everything that was pending, since an agent refuses any orders that reach it
 // after a later report.
-pub fn Host.after_report(self, declared: DeclaredHost, reported: [Replica]) -> Host {
+pub fn Host.after_report(self, declared: DeclaredHost, reported: [Replica], now: Moment) -> Host {
   require reported.all(replica => replica.state is :starting | :running | :stopping)
   claim result.declared == declared and result.contact is :answering
   claim result.replicas == reported
@@ -85,6 +86,7 @@ pub fn Host.after_report(self, declared: DeclaredHost, reported: [Replica]) -> H
     replicas: reported,
     setbacks: with_failures(@setbacks, failed),
     moves,
+    returned_at: if @contact is :answering { @returned_at.map(at => min(at, now)) } else { now },
   }
 }
 
@@ -114,7 +116,7 @@ pub fn Host.after_silence(
   // If the clock was set back, the period starts again instead of waiting for it to catch up.
   silence = Silence { since: min(@silent_since() else now, now), reason }
   contact: Contact = if now - silence.since >= grace { :lost(silence) } else { :silent(silence) }
-  Host { declared, contact, replicas: @replicas, setbacks: @setbacks, moves: @moves }
+  Host { ..self, declared, contact, troubles: [] }
 }
 
 fn Host.silent_since(self) -> Moment? {

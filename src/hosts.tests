@@ -2,19 +2,23 @@ const declared = DeclaredHost { name: "a", memory_mb: 1000 }
 
 fn web(id: Str, state: State) -> Replica { Replica { id, service: "web", memory_mb: 300, state } }
 
+fn Host.reports(self, copies: [Replica], second: Int = 1000) -> Host {
+  @after_report(declared, copies, Moment.from_seconds(second))
+}
+
 fn Host.misses(self, second: Int) -> Host {
   @after_silence(declared, "timed out", Moment.from_seconds(second), 60s)
 }
 
 test "a host is lost after a whole grace period of silence, and its copies are remembered" {
-  host = Host(declared).after_report(declared, [web("1", :running)]).misses(1000)
+  host = Host(declared).reports([web("1", :running)]).misses(1000)
   expect host.misses(1059).contact is :silent(_)
   expect host.misses(1059).misses(1060).contact is :lost(_)
   expect host.misses(1060).replicas == [web("1", :running)]
 }
 
 test "one answer starts the grace period again" {
-  host = Host(declared).misses(1000).after_report(declared, []).misses(1059)
+  host = Host(declared).misses(1000).reports([]).misses(1059)
   expect host.misses(1118).contact is :silent(_)
 }
 
@@ -24,7 +28,7 @@ test "a clock that's set back doesn't put off the end of the grace period for lo
 
 test "a receipt confirms the orders that it doesn't refuse" {
   service = Service { name: "web", copies: 2, memory_mb: 300 }
-  var host = Host(declared).after_report(declared, [web("1", :running)])
+  var host = Host(declared).reports([web("1", :running)])
   host.stop(0)
   host.start(service, "2")
   host.start(service, "3")
@@ -34,7 +38,20 @@ test "a receipt confirms the orders that it doesn't refuse" {
   expect host.troubles == ["refused to stop 1: it's stuck"]
   expect host.setbacks.get("web") == Setback { passes: 1, reason: "no image" }
 
-  next = host.after_report(declared, [])
+  next = host.reports([])
   expect next.setbacks.get("web") == Setback { passes: 2, reason: "it never came up" }
   expect next.troubles.is_empty()
+}
+
+// ## Moves
+
+test "a host's wait runs from the pass that saw it return, and a break starts it again" {
+  expect Host(declared).reports([]).returned_at is none
+
+  back = Host(declared).misses(1000).reports([], 1010).reports([], 1020)
+  expect back.returned_at == Moment.from_seconds(1010)
+  expect back.misses(1030).reports([], 1040).returned_at == Moment.from_seconds(1040)
+
+  // So does a clock that's set back to before the return.
+  expect back.reports([], 500).reports([], 510).returned_at == Moment.from_seconds(500)
 }

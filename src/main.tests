@@ -2,6 +2,7 @@
 import io
 import json
 import tasks
+import time
 import server/scenarios {
   Behavior, CommandResult, HostProcess, Peers, checkpoint, peer_address, read_file, remove_file,
   run_command, start_command, set_disk_fault, set_peer, set_peer_behavior, wait, write_file,
@@ -925,5 +926,36 @@ test "an edit calls a move off, and the other rules take over in the same pass" 
     })
 
     expect not shown.contains("moving a copy to b")
+  })
+}
+
+// The time of the last pass, as `status` gives it.
+fn last_pass_time() -> Moment {
+  heading = run_command("status").stdout.lines()[0].trim_suffix(".")
+  time.parse(heading.cut_last(' ').1 else "") else panic("no time")
+}
+
+test "a host that has been silent takes no move until its wait is over, but takes a missing copy" {
+  scene(() => {
+    Peers.add("a", 2000, two_webs)
+    Peers.add("b", 2000)
+    declare(["a", "b"], two_webs, host_mb: [2000, 2000], spread: ["web"], move_wait: 2s)
+    set_peer("b", :down)
+    expect pass_sending("", exit_code: 0)
+      .contains("web: isn't evenly spread:\n  b isn't answering\n")
+
+    set_peer("b", :ok)
+    shown = pass_sending("")
+    end = last_pass_time() + 2s
+    expect shown.contains("evenly spread:\n  b was silent, and has to wait until {end}\n")
+
+    with_mail: [(Str, Int, Int)] = [("web", 2, 500), ("mail", 1, 100)]
+    declare(["a", "b"], with_mail, host_mb: [2000, 2000], spread: ["web"], move_wait: 2s)
+    _ = pass_sending("start mail on b")
+    wait(end - Clock.now() - 100ms)
+    expect pass_sending("").contains("until {end}\n")
+
+    wait(100ms)
+    _ = pass_sending("start web on b")
   })
 }

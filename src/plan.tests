@@ -28,7 +28,11 @@ fn carried_out(fleet: [Host]) -> List<Host> {
   fleet.map(one => {
     if one.contact is not :answering { return copy one }
     left = one.replicas.filter(held => held.state is not :stop_sent | :stopping)
-    one.after_report(one.declared, left.map(held => Replica { ..held, state: :running }))
+    one.after_report(
+      one.declared,
+      left.map(held => Replica { ..held, state: :running }),
+      Moment.epoch(),
+    )
   })
 }
 
@@ -178,7 +182,11 @@ fn carried_out_despite(one: Host, failing: Map<Text, Text>, is_refused: Bool) ->
   var told = copy one
   told.note_receipt(if is_refused { copy failing } else { Map() })
   left = told.replicas.filter(held => held.state is not :stopping and not failing.has(held.id))
-  told.after_report(one.declared, left.map(held => Replica { ..held, state: :running }))
+  told.after_report(
+    one.declared,
+    left.map(held => Replica { ..held, state: :running }),
+    Moment.epoch(),
+  )
 }
 
 test "whichever starts fail, a copy stays missing only if no host that could run it has room" (

@@ -3,7 +3,7 @@ import ./declaration { DeclaredHost, Megabytes, Service }
 import ./hosts { Host, Replica, State }
 import ./moving { Pace }
 
-pub const usual_pace = Pace { max_moves: 1 }
+pub const usual_pace = Pace { now: Moment.epoch(), max_moves: 1, wait: 300s }
 
 pub fn service(name: Str, copies: Size, memory_mb: Megabytes) -> Service {
   Service { name, copies, memory_mb }
@@ -25,7 +25,7 @@ pub fn host(
   name: Str = "host",
 ) -> Host {
   declared = DeclaredHost { name, memory_mb, is_in_repair }
-  Host(declared).after_report(declared, replicas)
+  Host(declared).after_report(declared, replicas, Moment.epoch())
 }
 
 pub fn silent(was: Host) -> Host { was.after_silence(was.declared, "down", Moment.epoch(), 60s) }

@@ -193,7 +193,14 @@ fn explain_spread(fleet: Fleet, service: Service) -> List<Text> {
 
 fn why_no_move(fleet: Fleet, host: Host, service: Service) -> Text {
   if host.obstacle(service) is not none { return why_not(host, service) }
-  if host.is_stopping_a_copy() { return "is stopping a copy" }
+
+  var reasons = List<Text>()
+  if host.is_stopping_a_copy() { reasons.push("is stopping a copy") }
+  if fleet.pace().wait_end(host.returned_at) is some(end) {
+    reasons.push("was silent, and has to wait until {end}")
+  }
+
+  if not reasons.is_empty() { return reasons.join("; ") }
   if moving.count_moves(fleet.hosts) >= fleet.max_moves {
     return "has to wait its turn, as max_moves is {fleet.max_moves}"
   }

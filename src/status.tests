@@ -10,7 +10,7 @@ fn fleet_of(machines: [Host], services: [Service]) -> Fleet {
 }
 
 fn named(name: Str, one: Host) -> Host {
-  one.after_report(DeclaredHost { ..one.declared, name }, one.replicas)
+  one.after_report(DeclaredHost { ..one.declared, name }, one.replicas, Moment.epoch())
 }
 
 test "every host's reason for not taking a copy is given" {
