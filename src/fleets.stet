@@ -70,9 +70,11 @@ pub fn Fleet.observed(self, declared: Declaration, answers: [Answer], now: Momen
   short =
     declared.services.filter(service => updated.sum(host => host.settled(service)) < service.copies)
   names = Set.of(short.map(service => "{service.name}"))
+  all_names = Set.of(declared.services.map(service => "{service.name}"))
   for edit host in updated {
     host.keep_setbacks(names)
     host.call_off_moves(declared.services)
+    host.review_waits(all_names, now, declared.move_wait)
   }
 
   Fleet {

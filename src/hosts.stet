@@ -26,9 +26,14 @@ pub data Setback { passes: Int, reason: Text }
 // The extra copy that a move has started, and its service's entry as that was then.
 pub data Move { id: Text, service: Service }
 
+// `at` is the time of the pass that saw the move fail.
+pub data FailedMove { at: Moment, reason: Text }
+
 // A host that doesn't answer keeps the replicas that it was last known to have. `setbacks` is by
 // service, and `troubles` says what went wrong with this pass's orders. `moves` has those that are
 // under way to this host, and `returned_at` is the time of the pass that last saw a silence end.
+// `failed_moves` has each service's latest, and `refused_moves` names the services whose moves were
+// refused in this pass.
 pub type Host {
   pub readonly declared: DeclaredHost,
   pub readonly contact: Contact,
@@ -37,6 +42,8 @@ pub type Host {
   pub readonly troubles: List<Text> = [],
   pub readonly moves: List<Move> = [],
   pub readonly returned_at: Moment? = none,
+  pub readonly failed_moves: Map<Text, FailedMove> = Map(),
+  pub readonly refused_moves: List<Text> = [],
 }
   // Once a start is to be sent, all that's confirmed or pending fits in the declared memory.
   claim if @contact is :answering and @replicas.any(replica => replica.state is :start_sent) {
@@ -61,6 +68,8 @@ pub fn Host.new(declared: DeclaredHost) -> Host {
   Host { declared, contact: :answering, replicas: [] }
 }
 
+const never_came_up = "it never came up"
+
 // A report settles everything that was pending, since an agent refuses any orders that reach it
 // after a later report.
 pub fn Host.after_report(self, declared: DeclaredHost, reported: [Replica], now: Moment) -> Host {
@@ -72,13 +81,18 @@ pub fn Host.after_report(self, declared: DeclaredHost, reported: [Replica], now:
   var failed = Map<Text, Text>()
   for replica in @replicas {
     if replica.state is :start_sent | :starting and not listed.has(replica.id) {
-      failed[replica.service] = "it never came up"
+      failed[replica.service] = never_came_up
     }
   }
 
-  moves = @moves.filter(move => {
-    reported.any(replica => replica.id == move.id and replica.state is :starting)
-  })
+  var moves = List<Move>(), failed_moves = copy @failed_moves
+  for move in @moves {
+    match reported.first_where(replica => replica.id == move.id)?.state {
+      some(:running) => {}
+      some(:starting) => moves.push(move)
+      else => failed_moves[move.service.name] = FailedMove { at: now, reason: never_came_up }
+    }
+  }
 
   Host {
     declared,
@@ -86,7 +100,9 @@ pub fn Host.after_report(self, declared: DeclaredHost, reported: [Replica], now:
     replicas: reported,
     setbacks: with_failures(@setbacks, failed),
     moves,
-    returned_at: if @contact is :answering { @returned_at.map(at => min(at, now)) } else { now },
+    returned_at: if @contact is :answering { @returned_at } else { now },
+    failed_moves,
+    refused_moves: [],
   }
 }
 
@@ -116,7 +132,7 @@ pub fn Host.after_silence(
   // If the clock was set back, the period starts again instead of waiting for it to catch up.
   silence = Silence { since: min(@silent_since() else now, now), reason }
   contact: Contact = if now - silence.since >= grace { :lost(silence) } else { :silent(silence) }
-  Host { ..self, declared, contact, troubles: [] }
+  Host { ..self, declared, contact, troubles: [], refused_moves: [] }
 }
 
 fn Host.silent_since(self) -> Moment? {
@@ -243,7 +259,7 @@ pub spec fn is_same_copy(was: Replica, now: Replica) -> Bool {
 }
 
 // The agent has taken every order but those in `refused`, which has a reason for each id.
-pub fn Host.note_receipt(edit self, refused: Map<Text, Text>) {
+pub fn Host.note_receipt(edit self, refused: Map<Text, Text>, now: Moment) {
   claim @declared == old @declared and @contact == old @contact
   claim every was in old @replicas {
     (was.state is :start_sent and refused.has(was.id)) or @remembers(was)
@@ -254,7 +270,14 @@ pub fn Host.note_receipt(edit self, refused: Map<Text, Text>) {
     match (replica.state, refused.get(replica.id)) {
       (:start_sent, none) => kept.push(Replica { ..replica, state: :starting })
       (:stop_sent, none) => kept.push(Replica { ..replica, state: :stopping })
-      (:start_sent, some(reason)) => failed[replica.service] = reason
+      (:start_sent, some(reason)) => {
+        failed[replica.service] = reason
+        if @moves.find_where(move => move.id == replica.id) is some(at) {
+          @moves.remove(at)
+          @failed_moves[replica.service] = FailedMove { at: now, reason }
+          @refused_moves.push(replica.service)
+        }
+      }
       (:stop_sent, some(reason)) => {
         @troubles.push("refused to stop {replica.id}: {reason}")
         kept.push(replica)
@@ -265,7 +288,6 @@ pub fn Host.note_receipt(edit self, refused: Map<Text, Text>) {
 
   @replicas = kept
   @setbacks = with_failures(@setbacks, failed)
-  @moves.retain(move => not refused.has(move.id))
 }
 
 // The orders stay pending until the next report.
@@ -305,4 +327,12 @@ pub fn Host.is_stopping_a_copy(self) -> Bool { @replicas.any(replica => not repl
 pub fn Host.call_off_moves(edit self, services: [Service]) {
   is_unfit = @contact is :lost(_) or @is_overfull() or @declared.is_in_repair
   @moves.retain(move => not is_unfit and services.has(move.service))
+}
+
+// If the clock was set back, a wait starts again, as a grace period does. A failure is forgotten
+// only once its wait is over and its service is no longer declared.
+pub fn Host.review_waits(edit self, services: Set<Text>, now: Moment, wait: Duration) {
+  @returned_at = @returned_at.map(at => min(at, now))
+  for _, edit failure in @failed_moves { failure.at = min(failure.at, now) }
+  @failed_moves.retain((service, failure) => services.has(service) or now - failure.at < wait)
 }

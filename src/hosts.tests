@@ -3,7 +3,10 @@ const declared = DeclaredHost { name: "a", memory_mb: 1000 }
 fn web(id: Str, state: State) -> Replica { Replica { id, service: "web", memory_mb: 300, state } }
 
 fn Host.reports(self, copies: [Replica], second: Int = 1000) -> Host {
-  @after_report(declared, copies, Moment.from_seconds(second))
+  now = Moment.from_seconds(second)
+  var host = @after_report(declared, copies, now)
+  host.review_waits(Set.of(["web"]), now, 300s)
+  host
 }
 
 fn Host.misses(self, second: Int) -> Host {
@@ -32,7 +35,7 @@ test "a receipt confirms the orders that it doesn't refuse" {
   host.stop(0)
   host.start(service, "2")
   host.start(service, "3")
-  host.note_receipt(Map.of_pairs([("1", "it's stuck"), ("3", "no image")]))
+  host.note_receipt(Map.of_pairs([("1", "it's stuck"), ("3", "no image")]), Moment.epoch())
 
   expect host.replicas == [web("1", :stop_sent), web("2", :starting)]
   expect host.troubles == ["refused to stop 1: it's stuck"]
@@ -54,4 +57,47 @@ test "a host's wait runs from the pass that saw it return, and a break starts it
 
   // So does a clock that's set back to before the return.
   expect back.reports([], 500).reports([], 510).returned_at == Moment.from_seconds(500)
+}
+
+fn with_a_move() -> Host {
+  var host = Host(declared)
+  host.begin_move(Service { name: "web", copies: 2, memory_mb: 300, spread: true }, "1")
+  host
+}
+
+fn failure_at(second: Int, reason: Str = "it never came up") -> FailedMove {
+  FailedMove { at: Moment.from_seconds(second), reason }
+}
+
+test "a move goes on while its copy is starting, and fails unless that comes to be running" {
+  starting = with_a_move().misses(990).reports([web("1", :starting)])
+  expect starting.has_move_of("web") and starting.failed_moves.is_empty()
+
+  done = starting.reports([web("1", :running)])
+  expect done.moves.is_empty() and done.failed_moves.is_empty()
+
+  failed = starting.reports([each(web("1", :stopping), web("2", :starting))], 1010)
+  expect failed.moves.is_empty() and failed.failed_moves.get("web") == failure_at(1010)
+}
+
+test "a move fails if its start is refused, but not if a later receipt names its copy" {
+  refusal: Map<Text, Text> = Map.of_pairs([("1", "no image")])
+  var host = with_a_move()
+  host.note_receipt(refusal, Moment.from_seconds(1000))
+  expect host.moves.is_empty() and host.failed_moves.get("web") == failure_at(1000, "no image")
+
+  host = with_a_move().reports([web("1", :starting)])
+  host.note_receipt(refusal, Moment.from_seconds(1000))
+  expect host.has_move_of("web") and host.failed_moves.is_empty()
+}
+
+test "a failure outlasts a silence, and its service's removal for as long as its wait" {
+  var host = with_a_move().reports([], 1000).misses(1010).reports([], 5000)
+  expect host.failed_moves.get("web") == failure_at(1000)
+  expect host.reports([], 500).failed_moves.get("web") == failure_at(500)
+
+  host.review_waits(Set(), Moment.from_seconds(1299), 300s)
+  expect host.failed_moves.has("web")
+  host.review_waits(Set(), Moment.from_seconds(1300), 300s)
+  expect host.failed_moves.is_empty()
 }

@@ -959,3 +959,83 @@ test "a host that has been silent takes no move until its wait is over, but take
     _ = pass_sending("start web on b")
   })
 }
+
+// The roomier of the two empty hosts refuses web, which is then tried on the other.
+fn refused_by_b() {
+  Peers.add("a", 2000, two_webs)
+  Peers.add("b", 2000)
+  Peers.add("c", 1000)
+  Peers.set_refusal("b", "no such image")
+  Peers.set_finish("c", :not_yet)
+  declare(["a", "b", "c"], two_webs, host_mb: [2000, 2000, 1000], spread: ["web"])
+  shown = pass_sending("start web on b")
+  expect shown.contains("""
+    web: isn't evenly spread:
+      b has to wait until {last_pass_time() + 300s}, as a move failed there: no such image
+      c has room, but b was tried first
+
+    """)
+}
+
+test "a move that's refused is tried on the next host, and waits for its copy to run" {
+  scene(() => {
+    refused_by_b()
+    _ = pass_sending("start web on c")
+    for _ in 0..3 {
+      expect pass_sending("").contains("web: moving a copy to c\n")
+    }
+
+    Peers.set_finish("c", :at_once)
+    _ = pass_sending("stop web on a")
+    _ = pass_sending("", exit_code: 0)
+  })
+}
+
+test "a move to a silent host is under way until that's lost, and its copy counts if it returns" {
+  scene(() => {
+    refused_by_b()
+    set_link("c", :loses_receipts)
+    _ = pass_sending("start web on c")
+    set_peer("c", :down)
+    expect pass_sending("").contains("web: moving a copy to c\n")
+    wait(59s)
+    expect pass_sending("").contains("web: moving a copy to c\n")
+    wait(1s)
+    expect pass_sending("").contains("no such image\n  c isn't answering\n")
+
+    set_peer("c", :ok)
+    Peers.set_finish("c", :at_once)
+    _ = pass_sending("stop web on a")
+    _ = pass_sending("", exit_code: 0)
+  })
+}
+
+test "a failed move holds back only its own service's moves, and only until its wait is over" {
+  scene(() => {
+    seven_on_one_host()
+    Peers.refuse_starts("web", "no such image")
+    expect pass_sending("start web on b")
+      .contains("db: isn't evenly spread:\n  b has to wait its turn, as max_moves is 1\n")
+
+    end = last_pass_time() + 300s
+    _ = pass_sending("start db on b")
+    _ = pass_sending("stop db on a")
+    wait(end - Clock.now() - 100ms)
+    expect pass_sending("").contains("until {end}, as a move failed there: no such image\n")
+
+    wait(100ms)
+    _ = pass_sending("start web on b")
+  })
+}
+
+test "the status gives an agent's reason for a refusal, however short or long the wait" {
+  move_wait = each(0s, 30_000 * 365 * 24h)
+  scene(() => {
+    Peers.add("a", 1000, two_webs)
+    Peers.refuse_starts("web", "no such image")
+    declare(["a", "b"], two_webs, spread: ["web"], move_wait: move_wait)
+    (_, some(line)) = pass_sending("start web on b").cut_text("spread:\n  b ") else panic("no line")
+    expect line.lines()[0].ends_with(": no such image")
+    _ = pass_sending(if move_wait == 0s { "start web on b" } else { "" })
+  })
+}

@@ -38,10 +38,14 @@ fn begin_move(edit fleet: List<Host>, service: Service, pace: Pace, edit ids: Id
 
 fn destination(fleet: [Host], service: Service, pace: Pace) -> Size? {
   spread.hosts_behind(fleet, service)
-    .filter(at => fleet[at].obstacle(service) is none and not is_passed_over(fleet[at], pace))
+    .filter(
+      at => fleet[at].obstacle(service) is none and not is_passed_over(fleet[at], service, pace)
+    )
     .min_by(at => (fleet[at].running(service.name), -fleet[at].free_mb()))
 }
 
-fn is_passed_over(host: Host, pace: Pace) -> Bool {
-  host.is_stopping_a_copy() or pace.wait_end(host.returned_at) is not none
+fn is_passed_over(host: Host, service: Service, pace: Pace) -> Bool {
+  host.is_stopping_a_copy()
+    or pace.wait_end(host.returned_at) is not none
+    or pace.wait_end(host.failed_moves.get(service.name)?.at) is not none
 }

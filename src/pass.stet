@@ -105,8 +105,9 @@ pub fn make(edit fleet: Fleet, declared: Declaration, folder: Path) {
   prove every at, host in fleet.hosts { host.declared.name == declared.hosts[at].name }
   if fleet.hosts.all(host => host.orders().is_empty()) { return }
 
-  for host in fleet.hosts { announce(host, fleet.at) }
-  tasks.each(edit fleet.hosts, (at, edit host) => deliver(edit host, declared, answers[at]))
+  now = fleet.at
+  for host in fleet.hosts { announce(host, now) }
+  tasks.each(edit fleet.hosts, (at, edit host) => deliver(edit host, declared, answers[at], now))
   fleets.save(folder, fleet)
 }
 
@@ -120,7 +121,7 @@ fn announce(host: Host, now: Moment) {
   for start in orders.start { Console.print("{now} start {start.id} on {name}") }
 }
 
-fn deliver(edit host: Host, declared: Declaration, answer: Answer) {
+fn deliver(edit host: Host, declared: Declaration, answer: Answer, now: Moment) {
   // Orders are sent once, and if no receipt comes they stay pending.
   claim Agent.send.calls.size == if (old host).orders().is_empty() { 0 } else { 1 }
   claim host.declared == old host.declared and host.contact == old host.contact
@@ -136,7 +137,7 @@ fn deliver(edit host: Host, declared: Declaration, answer: Answer) {
 
   :report(report) = answer else panic("only a host that has reported gets orders")
   match Agent(declared, host.declared.name).send(report.ticket, orders) {
-    :receipt(receipt) => host.note_receipt(receipt.refused)
+    :receipt(receipt) => host.note_receipt(receipt.refused, now)
     :no_receipt(reason) => host.note_no_receipt(reason)
   }
 }

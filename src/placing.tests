@@ -94,7 +94,7 @@ fn Vacant.to_host(self) -> Host {
   for (kind, passes) in @refused.first_items(2) {
     for _ in 0..passes {
       one.start(service(kind.name, 1, 1), "id")
-      one.note_receipt(Map.of_pairs([("id", "no such image")]))
+      one.note_receipt(Map.of_pairs([("id", "no such image")]), Moment.epoch())
     }
   }
 

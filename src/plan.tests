@@ -180,7 +180,7 @@ fn carried_out_despite(one: Host, failing: Map<Text, Text>, is_refused: Bool) ->
   if one.contact is not :answering { return one }
 
   var told = copy one
-  told.note_receipt(if is_refused { copy failing } else { Map() })
+  told.note_receipt(if is_refused { copy failing } else { Map() }, Moment.epoch())
   left = told.replicas.filter(held => held.state is not :stopping and not failing.has(held.id))
   told.after_report(
     one.declared,

@@ -200,8 +200,23 @@ fn why_no_move(fleet: Fleet, host: Host, service: Service) -> Text {
     reasons.push("was silent, and has to wait until {end}")
   }
 
+  if host.failed_moves.get(service.name) is some(failure) {
+    if fleet.pace().wait_end(failure.at) is some(end) {
+      reasons.push("has to wait until {end}, as a move failed there: {failure.reason}")
+    } else if host.refused_moves.has(service.name) {
+      reasons.push("refused the move: {failure.reason}")
+    }
+  }
+
   if not reasons.is_empty() { return reasons.join("; ") }
-  if moving.count_moves(fleet.hosts) >= fleet.max_moves {
+
+  // A move that was refused is over, but it had its turn in this pass.
+  if fleet.hosts.first_where(other => other.refused_moves.has(service.name)) is some(refuser) {
+    return "has room, but {refuser.declared.name} was tried first"
+  }
+
+  refusals = fleet.hosts.sum(other => other.refused_moves.size)
+  if moving.count_moves(fleet.hosts) + refusals >= fleet.max_moves {
     return "has to wait its turn, as max_moves is {fleet.max_moves}"
   }
 

@@ -16,7 +16,7 @@ fn named(name: Str, one: Host) -> Host {
 test "every host's reason for not taking a copy is given" {
   var refuser = named("e", host(400))
   refuser.start(service("web", 4, 300), "web-9")
-  refuser.note_receipt(Map.of_pairs([("web-9", "no image\u{1b}[2J")]))
+  refuser.note_receipt(Map.of_pairs([("web-9", "no image\u{1b}[2J")]), Moment.epoch())
   machines = [
     named("a", host(800, [replica("web-1", 300, :starting), replica("old-1", 400, :stopping)])),
     named("b", host(900, [replica("web-2", 300)], is_in_repair: true)),
