@@ -847,11 +847,12 @@ fn pass_sending(orders: Str, exit_code: Int = 1) -> Text {
   description
 }
 
+const seven: [(Str, Int, Int)] = [("web", 3, 500), ("api", 2, 800), ("db", 2, 1000)]
+
 fn seven_on_one_host(max_moves: Int? = none) {
-  services: [(Str, Int, Int)] = [("web", 3, 500), ("api", 2, 800), ("db", 2, 1000)]
-  Peers.add("a", 8000, services)
+  Peers.add("a", 8000, seven)
   Peers.add("b", 8000)
-  declare(["a", "b"], services, host_mb: [8000, 8000], spread: ["web", "db"], max_moves: max_moves)
+  declare(["a", "b"], seven, host_mb: [8000, 8000], spread: ["web", "db"], max_moves: max_moves)
 }
 
 test "spread services are moved apart, one move at a time" {
@@ -1037,5 +1038,105 @@ test "the status gives an agent's reason for a refusal, however short or long th
     (_, some(line)) = pass_sending("start web on b").cut_text("spread:\n  b ") else panic("no line")
     expect line.lines()[0].ends_with(": no such image")
     _ = pass_sending(if move_wait == 0s { "start web on b" } else { "" })
+  })
+}
+
+test "a state from before there were moves opens, with none under way and no wait" {
+  saved = `
+    {"at":"NOW","services":[{"name":"web","copies":2,"memory_mb":500}],
+     "hosts":[{"declared":{"name":"b","memory_mb":1000,"is_in_repair":false},"contact":"answering",
+     "replicas":[{"id":"web-0f1a143d-1","service":"web","memory_mb":500,"state":"starting"}],
+     "setbacks":{},"troubles":[]}],"interval_seconds":10,"timeout_seconds":5}
+    `
+  scene(() => {
+    write_file("reconciler-state/fleet.json", saved.replace("NOW", "{Clock.now()}"))
+    shown = run_command("status")
+    expect shown.exit_code == 1 and not shown.stdout.contains("moving")
+
+    Peers.add("a", 1000, two_webs)
+    declare(["a", "b"], two_webs, spread: ["web"])
+    _ = pass_sending("start web on b")
+  })
+}
+
+test "run carries a wait and a move across restarts" {
+  scene(() => {
+    Peers.add("a", 1000, two_webs)
+    Peers.add("b", 1000)
+    Peers.set_finish("b", :not_yet)
+    declare(["a", "b"], two_webs, spread: ["web"], move_wait: 100s)
+    set_peer("b", :down)
+    first = start_command("run fleet.json")
+    wait(5s)
+    set_peer("b", :ok)  // It's seen to be back at 10 s.
+    wait(50s)
+    first.signal(:kill)
+    second = start_command("run fleet.json")
+    wait(54s)
+    expect Peers.starts == 0
+
+    wait(10s)
+    second.signal(:kill)
+    third = start_command("run fleet.json")
+    wait(1m)
+    expect Peers.starts == 1 and Peers.stops == 0
+
+    Peers.set_finish("b", :at_once)
+    wait(20s)
+    expect Peers.layout() == "a: web, b: web" and run_command("status").exit_code == 0
+    third.signal(:kill)
+  })
+}
+
+test "lowering max_moves calls off no move" {
+  scene(() => {
+    seven_on_one_host(max_moves: 2)
+    Peers.set_finish("b", :not_yet)
+    _ = pass_sending("start web on b, start db on b")
+    declare(["a", "b"], seven, host_mb: [8000, 8000], spread: ["web", "db"])
+    expect pass_sending("").contains("web: moving a copy to b\ndb: moving a copy to b\n")
+  })
+}
+
+test "whatever fails, a move never leaves a service short, and its copies end up apart" {
+  scene(() => {
+    three_webs: [(Str, Int, Int)] = [("web", 3, 300)]
+    Peers.add("a", 1000, three_webs)
+    declare(["a"], three_webs)
+    passes(1)  // A host that has never answered would be taken to be empty.
+    declare(["a", "b", "c"], three_webs, grace: 24h, spread: ["web"], move_wait: 0s)
+    troubled_passes(4)
+    wait(1m)
+    passes(8)
+    expect run_once().exit_code == 0 and Peers.layout() == "a: web, b: web, c: web"
+    expect Peers.fewest_after_a_stop == 3 and Peers.starts == 2
+  })
+}
+
+test "whichever hosts come and go, no stop leaves a spread service short, and it ends up apart" (
+  events: Events,
+) {
+  scene(() => {
+    three_webs: [(Str, Int, Int)] = [("web", 3, 100)]
+    Peers.add("a", 1000, three_webs)
+    declare(["a", "b", "c"], three_webs, grace: 1h, spread: ["web"])
+    for event in events {
+      match event {
+        :nothing => {}
+        :time_passes => wait(35m)
+        :link(peer, link) => set_link(peer.name, link)
+      }
+
+      passes(1)
+    }
+
+    for peer in Peer.all { set_link(peer.name, :works) }
+    for _ in 0..10 {
+      passes(1)
+      wait(5m)
+    }
+
+    expect run_once().exit_code == 0 and Peers.layout() == "a: web, b: web, c: web"
+    expect Peers.fewest_after_a_stop is some(fewest) and fewest >= 3
   })
 }
