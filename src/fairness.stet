@@ -110,7 +110,11 @@ pub proof fn starts_leave_no_more_out(
 pub proof fn stays_fair(firsts: [Host], after: [Host], services: [Service], service: Service) {
   require only_starts(firsts, after, services), had_its_chance(firsts, service)
   require every other in services {
-    if has_no_room(firsts, other) { gets_no_second_copy(after, other) }
+    if is_left_out(firsts, service)
+        and other.memory_mb >= service.memory_mb
+        and has_no_room(firsts, other) {
+      gets_no_second_copy(after, other)
+    }
   }
 
   claim is_fair_to(after, service, services)

@@ -52,6 +52,8 @@ pub fn Fleet.observed(self, declared: Declaration, answers: [Answer], now: Momen
   claim result.at == now
     and result.interval_seconds == declared.interval
     and result.timeout_seconds == declared.timeout
+    and result.max_moves == declared.max_moves
+    and result.move_wait_seconds == declared.move_wait
   claim every at, entry in declared.hosts {
     result.hosts[at].declared == entry
       and follows(result.hosts[at], @remembered(entry.name), answers[at], now, declared.grace)

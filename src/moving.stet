@@ -1,8 +1,12 @@
 // Chooses the moves to begin. A move only starts an extra copy. Once that's running, the service
 // has a duplicate, which is cleared like any other.
-import ./declaration { Service }
+import ./declaration { Service, has_distinct_names }
+import ./fairness { has_no_room }
 import ./hosts { Host }
-import ./placing { Ids }
+import ./move_rules { begins_a_move, crowded, is_behind, moves_of, under_way, whole }
+import ./needed { Tally, counted_on }
+import ./placing { Ids, is_unchanged }
+import ./rules { only_starts, serving }
 import ./spread
 
 // What holds a pass's moves back. `now` is the time of the pass.
@@ -18,16 +22,48 @@ pub fn count_moves(fleet: [Host]) -> Int { fleet.sum(host => host.moves.size) }
 
 // The services that run on the fewest hosts go first, since a failure would cost them most.
 pub fn begin_moves(edit fleet: List<Host>, services: [Service], pace: Pace, edit ids: Ids) {
-  in_order = services
-    .filter(service => service.spread)
-    .sorted_by(service => fleet.count(host => host.running(service.name) > 0))
-  for service in in_order {
+  proved require has_distinct_names(services)
+  claim only_starts(old fleet, fleet, services)
+  claim under_way(fleet) <= max(under_way(old fleet), pace.max_moves)
+  claim every service in services { moves_once_or_not(old fleet, fleet, service) }
+  claim every name: Text { serving(fleet, name) == serving(old fleet, name) }
+  claim counts_stay(old fleet, fleet)
+  claim if every service in services { not crowded(old fleet, service) } {
+    identical(fleet, old fleet)
+  }
+
+  in_order = services.sorted_by(service => fleet.count(host => host.running(service.name) > 0))
+  prove has_distinct_names(in_order)
+  for at, service in in_order {
+    invariant only_starts(old fleet, fleet, services)
+    invariant every name: Text { serving(fleet, name) == serving(old fleet, name) }
+    invariant every i in 0..at { moves_once_or_not(old fleet, fleet, in_order[i]) }
+    invariant every i in at..in_order.size { is_unmoved(old fleet, fleet, in_order[i]) }
+    invariant every other: Service {
+      if has_no_room(old fleet, other) { has_no_room(fleet, other) }
+    }
+
     if count_moves(fleet) >= pace.max_moves { return }
     begin_move(edit fleet, service, pace, edit ids)
   }
 }
 
 fn begin_move(edit fleet: List<Host>, service: Service, pace: Pace, edit ids: Ids) {
+  claim only_starts(old fleet, fleet, [service])
+  claim under_way(fleet) <= under_way(old fleet) + 1
+  claim moves_once_or_not(old fleet, fleet, service)
+  claim identical(fleet, old fleet) or (whole(old fleet, service) and crowded(old fleet, service))
+  claim every other: Service {
+    other.name == service.name or is_unmoved(old fleet, fleet, other)
+  }
+
+  claim every name: Text { serving(fleet, name) == serving(old fleet, name) }
+  claim counts_stay(old fleet, fleet)
+  claim every other: Service {
+    if has_no_room(old fleet, other) { has_no_room(fleet, other) }
+  }
+
+  if not service.spread { return }
   if fleet.any(host => host.has_move_of(service.name)) or not spread.is_whole(fleet, service) {
     return
   }
@@ -37,6 +73,10 @@ fn begin_move(edit fleet: List<Host>, service: Service, pace: Pace, edit ids: Id
 }
 
 fn destination(fleet: [Host], service: Service, pace: Pace) -> Size? {
+  claim if result is some(at) {
+    at < fleet.size and is_behind(fleet[at], fleet, service) and fleet[at].can_take(service)
+  }
+
   spread.hosts_behind(fleet, service)
     .filter(
       at => fleet[at].obstacle(service) is none and not is_passed_over(fleet[at], service, pace)
@@ -48,4 +88,24 @@ fn is_passed_over(host: Host, service: Service, pace: Pace) -> Bool {
   host.is_stopping_a_copy()
     or pace.wait_end(host.returned_at) is not none
     or pace.wait_end(host.failed_moves.get(service.name)?.at) is not none
+}
+
+pub spec fn moves_once_or_not(before: [Host], after: [Host], service: Service) -> Bool {
+  is_unmoved(before, after, service)
+    or (begins_a_move(before, after, service) and not has_no_room(before, service))
+}
+
+spec fn is_unmoved(before: [Host], after: [Host], service: Service) -> Bool {
+  is_unchanged(before, after, service)
+    and moves_of(after, service.name) == moves_of(before, service.name)
+}
+
+pub spec fn counts_stay(before: [Host], after: [Host]) -> Bool {
+  after.size == before.size and every service: Service {
+    every tally: Tally {
+      every at, host in after {
+        counted_on(host, service, tally) == counted_on(before[at], service, tally)
+      }
+    }
+  }
 }

@@ -7,8 +7,8 @@ import ./agents { Agent, Answer }
 import ./declaration { Declaration }
 import ./fleets { Fleet }
 import ./hosts { Host }
+import ./move_rules { needs_no_orders }
 import ./plan
-import ./rules { matches }
 
 pub fn make(edit fleet: Fleet, declared: Declaration, folder: Path) {
   claim fleet.services == declared.services
@@ -29,6 +29,10 @@ pub fn make(edit fleet: Fleet, declared: Declaration, folder: Path) {
   // The plan is made from this pass's answers, and from what earlier passes left.
   claim before plan.close_gap(known, services, _, _) {
     services == declared.services and last Fleet.observed returned seen and known == seen.hosts
+  }
+
+  claim before plan.close_gap(_, _, pace, _) {
+    pace.max_moves == declared.max_moves and pace.wait == declared.move_wait
   }
 
   claim before Fleet.observed(earlier, wanted, _, now) {
@@ -90,7 +94,7 @@ pub fn make(edit fleet: Fleet, declared: Declaration, folder: Path) {
 
   // Nothing is sent if the reports match the declaration.
   claim before Agent.send(_, _, _) {
-    last Fleet.observed returned seen and not matches(seen.hosts, declared.services)
+    last Fleet.observed returned seen and not needs_no_orders(seen.hosts, declared.services)
   }
 
   answers = tasks.map(declared.hosts, host => Agent(declared, host.name).ask())

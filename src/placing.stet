@@ -5,6 +5,7 @@ import ./fairness {
   is_left_out,
 }
 import ./hosts { Host }
+import ./move_rules { has_same_moves }
 import ./needed { Tally, counted_on }
 import ./rules {
   counts_agree, has_no_start_to_send, is_met, is_placed_if_possible, matches, only_starts, placed,
@@ -32,6 +33,7 @@ pub fn supplied(fleet: [Host], service: Service) -> Int {
 pub fn start_missing(edit fleet: List<Host>, services: [Service], edit ids: Ids) {
   proved require has_distinct_names(services), every host in fleet { has_no_start_to_send(host) }
   claim only_starts(old fleet, fleet, services)
+  claim has_same_moves(old fleet, fleet)
   claim every service in services { starts_only_missing(old fleet, fleet, service) }
   claim every service: Service {
     every tally: Tally {
@@ -82,6 +84,7 @@ fn start_first_copies(edit fleet: List<Host>, before: [Host], services: [Service
   proved require has_distinct_names(services), identical(fleet[..], before)
   proved require every host in fleet { has_no_start_to_send(host) }
   claim only_starts(old fleet, fleet, services)
+  claim has_same_moves(old fleet, fleet)
   claim every service in services { starts_only_missing(old fleet, fleet, service) }
   claim every service in services { gets_no_second_copy(fleet, service) }
   claim every service in services { had_its_chance(fleet, service) }
@@ -93,6 +96,9 @@ fn start_first_copies(edit fleet: List<Host>, before: [Host], services: [Service
       }
     }
   }
+
+  // So a service that's left unchanged gets no second copy.
+  prove every name: Text { starts_to_send(fleet, name) == 0 }
 
   in_order = services.sorted_by(service => -service.memory_mb)
   for at, service in in_order {
@@ -112,6 +118,7 @@ fn start_first_copies(edit fleet: List<Host>, before: [Host], services: [Service
 
 fn start_one(edit fleet: List<Host>, service: Service, edit ids: Ids) {
   claim only_starts(old fleet, fleet, [service])
+  claim has_same_moves(old fleet, fleet)
   claim every name: Text { serving(fleet, name) == serving(old fleet, name) }
   claim every other: Service {
     every tally: Tally {
@@ -149,6 +156,7 @@ fn start_one(edit fleet: List<Host>, service: Service, edit ids: Ids) {
 fn start_in_turn(edit fleet: List<Host>, before: [Host], services: [Service], edit ids: Ids) {
   proved require has_distinct_names(services)
   claim only_starts(old fleet, fleet, services)
+  claim has_same_moves(old fleet, fleet)
   claim every service in services { starts_only_missing(old fleet, fleet, service) }
   claim every service: Service {
     every tally: Tally {
@@ -194,6 +202,7 @@ fn has_a_copy(fleet: [Host], service: Service) -> Bool {
 
 fn start_copies(edit fleet: List<Host>, service: Service, edit ids: Ids) {
   claim only_starts(old fleet, fleet, [service])
+  claim has_same_moves(old fleet, fleet)
 
   claim every other: Service {
     every tally: Tally {
@@ -258,7 +267,7 @@ pub spec fn starts_only_missing(before: [Host], after: [Host], service: Service)
       == placed(after, service) - placed(before, service)
 }
 
-spec fn is_unchanged(before: [Host], after: [Host], service: Service) -> Bool {
+pub spec fn is_unchanged(before: [Host], after: [Host], service: Service) -> Bool {
   placed(after, service) == placed(before, service)
     and starts_to_send(after, service.name) == starts_to_send(before, service.name)
 }

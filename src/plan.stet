@@ -1,13 +1,16 @@
 // Decides a pass's commands. They're left in the fleet as replicas in the two `_sent` states.
+part proofs/plan
+
 import ./declaration { Service, has_distinct_names }
 import ./fairness { is_fair_to }
 import ./hosts { Host }
-import ./moving { Pace }
+import ./move_rules { begins_a_move, has_same_moves, moves_of, needs_no_orders, under_way }
+import ./moving { Pace, counts_stay, moves_once_or_not }
 import ./needed { Tally, keeps_needed, keeps_what_fits }
 import ./placing
 import ./rules {
   all_fit, has_no_start_to_send, is_placed_if_possible, is_over_memory, keeps_only_declared,
-  matches, only_orders, placed, serving, shortfall, starts_to_send,
+  only_orders, only_starts, placed, serving, shortfall, starts_to_send,
 }
 import ./stopping
 
@@ -20,7 +23,7 @@ pub fn close_gap(edit fleet: List<Host>, services: [Service], pace: Pace, tag: S
     keeps_only_declared(host, services) and not is_over_memory(host)
   }
 
-  claim if matches(old fleet, services) {
+  claim if needs_no_orders(old fleet, services) {
     identical(fleet, old fleet) and every host in fleet { host.orders().is_empty() }
   }
 
@@ -29,14 +32,17 @@ pub fn close_gap(edit fleet: List<Host>, services: [Service], pace: Pace, tag: S
   // No service gets a second copy in room that one with none could have had.
   claim every service in services { is_fair_to(fleet, service, services) }
 
-  // Nothing is started in place of a copy that's pending, or on a host in its grace period.
+  // Nothing is started in place of a copy that's pending, or on a host in its grace period. The
+  // only copy that's started without being missing is a move's.
   claim every service in services {
-    placed(fleet, service) <= max(placed(old fleet, service), service.copies)
+    begins_a_move(old fleet, fleet, service)
+      or (placed(fleet, service) <= max(placed(old fleet, service), service.copies)
+        and starts_to_send(fleet, service.name) <= shortfall(old fleet, service)
+        and moves_of(fleet, service.name) == moves_of(old fleet, service.name))
   }
 
-  claim every service in services {
-    starts_to_send(fleet, service.name) <= shortfall(old fleet, service)
-  }
+  // No move begins while `max_moves` are under way.
+  claim under_way(fleet) <= max(under_way(old fleet), pace.max_moves)
 
   // Extra copies are stopped, and only a host that's over its memory can lose a needed one, or a
   // replacement.
@@ -71,9 +77,34 @@ pub fn close_gap(edit fleet: List<Host>, services: [Service], pace: Pace, tag: S
 
   spec stopped = fleet
   placing.start_missing(edit fleet, services, edit ids)
+  proof same_moves_count_alike(old fleet, fleet)
+  prove every service in services {
+    placed(fleet, service) <= max(placed(old fleet, service), service.copies)
+      and starts_to_send(fleet, service.name) <= shortfall(old fleet, service)
+  }
+
+  prove every service in services {
+    every tally: Tally { keeps_needed(old fleet, fleet, service, tally) }
+  }
+
+  spec started = fleet
+  moving.begin_moves(edit fleet, services, pace, edit ids)
+  proof starts_add_up(stopped, started, fleet, services)
   prove every service in services { keeps_what_fits(old fleet, fleet, service) } by {
     needed.starts_make_no_room(old fleet, stopped, fleet, services, service)
   }
 
-  moving.begin_moves(edit fleet, services, pace, edit ids)
+  prove every service in services { is_placed_if_possible(fleet, service) } by {
+    moves_keep_placed(started, fleet, services, service)
+  }
+
+  prove every service in services { is_fair_to(fleet, service, services) } by {
+    moves_keep_fair(started, fleet, services, service)
+  }
+
+  prove every service in services {
+    every tally: Tally { keeps_needed(old fleet, fleet, service, tally) }
+  } by {
+    moves_keep_needed(old fleet, started, fleet, service, tally)
+  }
 }

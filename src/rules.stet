@@ -88,6 +88,7 @@ pub spec fn only_stops(before: [Host], after: [Host]) -> Bool {
 
 pub spec fn only_stops_on(before: Host, after: Host) -> Bool {
   is_same_host(before, after)
+    and after.moves == before.moves
     and after.replicas.size == before.replicas.size
     and every at, replica in before.replicas { is_kept_or_stopped(replica, after.replicas[at]) }
 }

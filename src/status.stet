@@ -6,15 +6,18 @@ import unicode
 import ./declaration { Service, has_distinct_names }
 import ./fleets { Fleet }
 import ./hosts { Host }
+import ./move_rules { needs_no_orders, under_way }
 import ./moving
 import ./placing
 import ./rules { can_keep, has_only_declared, matches, reported }
 import ./spread
 import ./stopping
 
-// The fleet needs no commands, all its copies have come up, and the latest declaration is in use.
+// The fleet needs no commands, no move is under way, all its copies have come up, and the latest
+// declaration is in use.
 pub spec fn is_at_rest(fleet: Fleet) -> Bool {
-  matches(fleet.hosts, fleet.services)
+  needs_no_orders(fleet.hosts, fleet.services)
+    and under_way(fleet.hosts) == 0
     and fleet.mistake is none
     and every host in fleet.hosts { all_run(host) }
 }

@@ -19,14 +19,20 @@ spec fn is_spare(fleet: [Host], spot: Spot, service: Service) -> Bool {
   }
 }
 
+spec fn is_candidate(host: Host, replica: Replica, service: Service, state: State) -> Bool {
+  replica.state == state
+    and replica.service == service.name
+    and (state is not :start_sent | :starting or every move in host.moves { move.id != replica.id })
+}
+
 spec fn holds(host: Host, service: Service, state: State) -> Bool {
   host.contact is :answering
-    and any replica in host.replicas { replica.state == state and replica.service == service.name }
+    and any replica in host.replicas { is_candidate(host, replica, service, state) }
 }
 
 spec fn all_may_stay(host: Host, service: Service, state: State) -> Bool {
   host.contact is not :answering or every replica in host.replicas {
-    if replica.state == state and replica.service == service.name {
+    if is_candidate(host, replica, service, state) {
       replica.memory_mb == service.memory_mb and not host.declared.is_in_repair
     }
   }
