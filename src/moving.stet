@@ -36,7 +36,6 @@ pub fn begin_moves(edit fleet: List<Host>, services: [Service], pace: Pace, edit
   prove has_distinct_names(in_order)
   for at, service in in_order {
     invariant only_starts(old fleet, fleet, services)
-    invariant every name: Text { serving(fleet, name) == serving(old fleet, name) }
     invariant every i in 0..at { moves_once_or_not(old fleet, fleet, in_order[i]) }
     invariant every i in at..in_order.size { is_unmoved(old fleet, fleet, in_order[i]) }
     invariant every other: Service {

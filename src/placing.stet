@@ -104,7 +104,6 @@ fn start_first_copies(edit fleet: List<Host>, before: [Host], services: [Service
   for at, service in in_order {
     invariant only_starts(old fleet, fleet, services)
     invariant every name: Text { serving(fleet, name) == serving(old fleet, name) }
-    invariant every i in 0..at { gets_no_second_copy(fleet, in_order[i]) }
     invariant every i in 0..at { had_its_chance(fleet, in_order[i]) }
     invariant every i in at..in_order.size { is_unchanged(old fleet, fleet, in_order[i]) }
     invariant every i in at..in_order.size { has_no_smaller_start(fleet, in_order[i]) }

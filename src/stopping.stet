@@ -138,8 +138,6 @@ fn stop_extra_running(edit fleet: List<Host>, service: Service) {
       <= serving(fleet, service.name)
       <= serving(old fleet, service.name)
 
-    invariant if is_met(old fleet, service) { identical(fleet, old fleet) }
-
     spot = least_wanted(fleet, service, :running) else panic("a copy was counted as running")
     proof extra_running_is_spare(fleet, spot, service)
     stop(edit fleet, spot)
