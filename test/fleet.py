@@ -19,7 +19,7 @@ def spawn(*command):
     return children[-1]
 
 
-def declare(services, memory_mb=1000, in_repair=None):
+def declare(services, memory_mb=1000, in_repair=None, spread=False):
     """Replaces the file by a rename, as many editors do."""
     declaration = {
         "hosts": [
@@ -31,10 +31,14 @@ def declare(services, memory_mb=1000, in_repair=None):
             }
             for at, name in enumerate(HOSTS)
         ],
-        "services": [{"name": n, "copies": c, "memory_mb": m} for n, c, m in services],
+        "services": [
+            {"name": n, "copies": c, "memory_mb": m, "spread": spread} for n, c, m in services
+        ],
         "grace_seconds": 2,
         "interval_seconds": 0.1,
         "timeout_seconds": 2,
+        "max_moves": 100,
+        "move_wait_seconds": 1,
     }
     pathlib.Path("new.json").write_text(json.dumps(declaration))
     os.replace("new.json", "fleet.json")
@@ -72,9 +76,12 @@ try:
     declare([("web", 3, 600)], in_repair="b")
     wait_for_status(1, "couldn't place 1 copy of 600 MB: a has 400 MB free b is in repair")
 
-    # Far more copies than a small team has are started, and then stopped.
-    declare([(f"s{n}", 30, 10 + n) for n in range(100)], memory_mb=100_000)
+    # Far more copies than a small team has are started, moved apart after a repair, and then stopped.
+    many = [(f"s{n}", 30, 10 + n) for n in range(100)]
+    declare(many, memory_mb=100_000, in_repair="b")
     wait_for_status(0, "s99 30 30 0 0 0")
+    declare(many, memory_mb=100_000, spread=True)
+    wait_for_status(0, *(f"{name} up 59500/100000 MB" for name in HOSTS))
     declare([(f"s{n}", 1, 10 + n) for n in range(100)], memory_mb=100_000)
     wait_for_status(0, "s99 1 1 0 0 0")
 finally:
