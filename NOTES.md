@@ -94,7 +94,8 @@
   less than that long ago.
 - Waits run by the wall clock from the pass that saw the return or the failure, and start again if
   the clock is set back to before it. They go by the latest `move_wait_seconds`, outlast an edit to
-  the service, and never delay a missing copy.
+  the service, and never delay a missing copy. A missing receipt isn't a silence, and a host that's
+  new to the declaration has no wait.
 - While a move is under way, its copy counts toward the service, but isn't cleared as a duplicate.
 - A move ends by the first of these that applies, and the other rules take over in that same pass:
   its copy is reported running; it fails, as the start is refused or a later report doesn't list the
@@ -104,3 +105,5 @@
 - Moves and waits survive a restart. A state that was saved before there were moves has none.
 - The status notes each move. For a whole spread service with no move, it says why each host that's
   behind took no copy. It names `max_moves` only for a host that nothing else rules out.
+- A move that's refused has had its turn in that pass, so no other begins in its place until the
+  next.

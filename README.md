@@ -3,7 +3,8 @@
 Keeps the declared number of each service's copies running across several hosts. In each pass it
 asks every host's agent what's really running, and sends the starts and stops that close the gap.
 It spreads copies apart, replaces those on a silent host after a grace period, clears the duplicates
-when that host returns, and empties hosts that are marked for repair.
+when that host returns, and empties hosts that are marked for repair. If a service asks for it, its
+copies are moved apart again afterward.
 
 ## Try it
 This builds the program and runs it against three pretend agents. To move the program, take the
@@ -43,7 +44,8 @@ a state folder that's in use, damaged, unwritable or, for `status`, empty.
 The last pass is out of date once it's older than three times the sum of the `interval_seconds` and
 `timeout_seconds` that it used, which is 45 seconds by default. `status` then adds the last line
 `This is out of date: is the reconciler running?` and exits with 1. **If you run `once` on a
-schedule, set `interval_seconds` to match it.**
+schedule, set `interval_seconds` to match it.** A pass that's dated in the future isn't out of date,
+so after the clock is set back, a reconciler that has stopped goes unnoticed for that much longer.
 
 ## The declaration
 [demo/fleet.json](demo/fleet.json) has every field.
@@ -51,10 +53,12 @@ schedule, set `interval_seconds` to match it.**
 | Field | Meaning |
 |-|-|
 | `hosts` | Each has a `name`, its `agent`'s URL and the `memory_mb` that copies may use. `"repair": true` empties it |
-| `services` | Each has a `name`, a number of `copies` and the `memory_mb` of one copy |
+| `services` | Each has a `name`, a number of `copies` and the `memory_mb` of one copy. `"spread": true` has its copies moved apart |
 | `grace_seconds` | How long a host may be silent before its copies are replaced. The default is 60 |
 | `interval_seconds` | The pause between passes. The default is 10 |
 | `timeout_seconds` | How long an agent has to answer a call. The default is 5 |
+| `max_moves` | How many moves may be under way at once. The default is 1 |
+| `move_wait_seconds` | How long moves avoid a host that has returned from a silence, or failed a move of that service. The default is 300 |
 
 Two hosts whose `agent` is the same text are a mistake, even if one is in repair. One address that's
 spelled in two ways, as with `localhost` and `127.0.0.1`, isn't caught, and its host may then get no
@@ -65,13 +69,34 @@ service's `memory_mb` has changed. Copies of a service that isn't declared are s
 host before you delete it from the file,** since it's then forgotten, along with whatever it runs.
 
 When room is short, a service that would be left with no copy gets one before another gets a second,
-unless it keeps failing to start.
+unless it keeps failing to start. Room that's being freed isn't held for anyone, so **stop a service
+in one edit, and use its room in the next.**
 
 If a host's memory is lowered below what it runs, it stops copies until the rest fit. It spares a
 service's last running copy first, and next one whose others are all on other hosts that are still
-overfull. Hosts are relieved one at a time, in declared order, and after duplicates are cleared.
-**This doesn't find the best choice for every fleet,** so a service can still lose all its copies
-where another choice would have kept one.
+overfull. Hosts are relieved one at a time, in declared order, and after duplicates are cleared,
+which is done without looking ahead. **This doesn't find the best choice for every fleet,** so a
+service can still lose all its copies where another choice would have kept one.
+
+## Moving copies apart
+For a spread service, a host is *behind* if it runs at least two fewer copies than another. The
+service is *crowded* if such a host answers, isn't in repair and has room for a copy. A move then
+starts one extra copy there, and once that's running, a duplicate is stopped. Moves get the room
+that's left after a pass's other starts. A service has one at a time, and only begins one when it's
+*whole*: its declared copies are all running and can stay, and it has no others but on lost hosts.
+[NOTES.md](NOTES.md) says which service and host are chosen, and when a move fails or is called off.
+
+What's running doesn't match while a move is under way or a spread service is crowded, even if it's
+only waiting. The status says why:
+
+    web: moving a copy to b
+    db: isn't evenly spread:
+      b has to wait its turn, as max_moves is 1
+      c was silent, and has to wait until 2027-01-07T09:05:00.000Z
+
+A move doesn't time out, so one whose copy stays `starting` counts toward `max_moves` until it's
+called off. **Keep `move_wait_seconds` well above the time between passes,** or a host that refuses a
+move is chosen again in each pass, and other moves may never get a turn.
 
 ## What an agent has to do
 No real agent comes with this program. One answers two calls, in JSON and with status 200, as
@@ -107,16 +132,16 @@ These are proved, for any fleet, given what the agents report:
   for that host, with the ticket of a report that the host gave in the same pass. A start is
   remembered, and saved, until its agent refuses it or reports again, and a host that didn't answer
   gets no orders. The text that's saved reads back as the same state.
-- **Quiet (3).** If the hosts that answer hold just the declared copies, within their memory, a pass
-  sends no orders. The status says "matches", and `once` and `status` exit with 0, exactly when
-  that's so, every such copy is running and the declaration's latest edit is in use. For `status`,
-  that assumes a pass that isn't out of date, and a state file that names no service twice, as a
-  pass's never does.
+- **Quiet (3).** If the hosts that answer hold just the declared copies, within their memory, and no
+  spread service is crowded, a pass sends no orders. The status says "matches", and `once` and
+  `status` exit with 0, exactly when that's so, every such copy is running, no move is under way and
+  the declaration's latest edit is in use. For `status`, that assumes a pass that isn't out of date,
+  and a state file that names no service twice, as a pass's never does.
 - **Grace (4).** A silence runs from the first pass that got no answer, or from when the clock was set
   back, and a host is lost exactly when that has lasted the grace period. A plan leaves a silent
   host's copies as they were. Until it's lost, those that can stay count as placed, as pending
-  starts do. A plan starts no more copies than are missing or on overfull hosts, and its starts never
-  take that count above the declared number.
+  starts do. Unless it begins a move of the service, a plan starts no more copies than are missing or
+  on overfull hosts, and its starts never take that count above the declared number.
 - **Needed copies (5).** On the hosts that answer, a plan keeps at most the declared number of a
   service's running copies. If it keeps fewer, it stops one only on an overfull host, and only if it
   wouldn't fit beside what that host keeps. On any other host, it stops a copy that can stay only if
@@ -130,6 +155,10 @@ These are proved, for any fleet, given what the agents report:
   went to services that are at least as large, and each such start is its service's only copy.
 - **An old pass (8).** A pass saves its time, and the interval and the timeout that it used. `status`
   exits with 1 if by those the saved pass is out of date.
+- **Moves (9, 10).** A plan begins a move only for a spread service that has no other. It then keeps
+  the declared number of that service's copies running, and starts just one more. It begins none while
+  the declared `max_moves` are under way. The stop that follows a move keeps the needed copies, as
+  every stop does (5).
 - **Agents.** A declaration is accepted only if no two hosts have the same text as their `agent`.
 
 The proofs stop at the edge of a pass. They don't cover a crash, or how `run` and `once` hand the
@@ -140,10 +169,13 @@ These are only tested:
 - The order in which services are placed, which host gets a copy, which of equally spare copies is
   stopped, and which ones an overfull host loses or keeps.
 - That a service whose starts keep failing gives up its room to the others.
+- That a crowded service does get its move, which service and host are chosen, the waits, and that a
+  move's copy isn't cleared while it starts.
+- When a move ends, that it's remembered until then, and that moves come to an end (11).
 - That every host's orders are sent, and only once in a pass, that ids don't repeat, and that passes
   come to rest.
 - The status apart from the line that says whether it matches. That includes its reasons for a copy
-  that couldn't be placed, and the line that says it's out of date.
+  that couldn't be placed or moved, and the line that says it's out of date.
 - Reading the declaration's file, the state folder and its lock, and the HTTP calls.
 
 The tests run the whole program with lost and late calls, failing disks, kills and generated outages,
