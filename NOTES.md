@@ -1,12 +1,10 @@
 # Notes
 
 ## Open questions
-- **Should a move that keeps failing lose its turn?** Only its wait holds it back. If
-  `move_wait_seconds` is no longer than the time between passes, as with `once` every five minutes, a
-  host that refuses the copy is chosen again in each pass. Then no other host is tried, and with
-  `max_moves` 1 no service that comes later in the order is moved.
-- **Should a move time out?** It doesn't. One whose copy stays `starting` counts toward `max_moves`
-  until it's called off, as by an edit to its service.
+- **Should an edit to `start_limit_seconds` alone call off a move?** It does, like any other edit to
+  the service's entry, unless the move's copy is past the new limit, in which case the move fails.
+- **Should copies that are given up together each count toward passing their host over?** They don't.
+  That rule counts passes, so three copies that are given up in one pass count as one would.
 
 ## Rules that must always hold
 1. A copy is never started on a host unless it fits in that host's declared memory, beside
@@ -14,7 +12,7 @@
 2. A start that got no answer is never repeated until its host has been asked what became of it,
    even across a crash of the reconciler. If that host stays silent, rule 4 applies to the copy.
 3. When what's running matches the declaration, a pass sends no commands. It doesn't match while a
-   move is under way or a spread service is crowded.
+   move is under way, a spread service is crowded or a copy is past its start limit.
 4. A silent host's copies are replaced once the grace period is over, and not before, unless
    they'd be replaced anyway, for a repair or a new size.
 5. Clearing duplicates or emptying a host never takes a service below its declared number of
@@ -27,6 +25,8 @@
 9. A move never takes a service below its declared number of running copies.
 10. No move begins while `max_moves` are under way, or a second for one service.
 11. If nothing fails or changes, moves come to an end, with no whole service left crowded.
+12. No copy is given up before its limit, or without one.
+13. A copy that's reported running is never given up, however late it came up.
 
 ## Other rules
 - Agents answer the two HTTP calls in README.md, with no sign-in. Rules 1, 2 and 5 rely on an agent
@@ -34,8 +34,7 @@
 - If a host's memory is lowered below what it runs, copies are stopped until the rest fit, even if
   they have nowhere else to go.
 - A repair waits for room. A copy that fits nowhere else keeps running, and the status says why.
-- A copy that stays `starting` is waited for, and never replaced. A stop that's refused is asked for
-  again in each pass, so an overfull host can stay overfull.
+- A stop that's refused is asked for again in each pass, so an overfull host can stay overfull.
 - A new copy goes to the host with the fewest copies of its service, and then the most free memory.
   Copies share a host if they have to. They're never moved to make room, and only those of a service
   with `"spread": true` are moved apart again.
@@ -79,6 +78,23 @@
   A pass that's under way doesn't notice.
 - Names are made of ASCII letters, digits, `-`, `_` and `.`. A `memory_mb` is 1 to 4,000,000,000.
 
+### Start limits
+- A copy that stays `starting` is given up once its service's `start_limit_seconds` have passed. With
+  no limit, it's waited for without end.
+- Its time runs by the wall clock from the pass that ordered it. If it's just found starting, as with
+  an older state or after it was reported running or stopping, that's from the first pass that saw it
+  so. The time survives a restart, and starts again if the clock is set back to before it.
+- A copy is judged as of when its own host's report came in, so the time that a pass then spends
+  waiting for other hosts isn't held against it.
+- A copy on a silent host isn't given up, as rules 2 and 4 apply to it. Its time runs on, and it's
+  judged by the host's next report.
+- Giving up comes before a pass's other stops. The copy is told to stop and no longer counts toward
+  its service, so that pass places its replacement by the usual rules, perhaps on the same host.
+- It counts as one failed start on its host, however often the stop has to be asked for. The status
+  of each pass that asks has the note `web: a start on a failed: it took too long to start`.
+- Each pass judges afresh, by the latest limit. So a copy that's still there after it was given up
+  counts toward its service again if it comes up, or if it's no longer past a limit.
+
 ### Moves
 - For a spread service, a host is *behind* if it has at least two fewer running copies than another.
   One that doesn't answer counts as having none. The service is *crowded* if a host that's behind
@@ -98,9 +114,11 @@
   new to the declaration has no wait.
 - While a move is under way, its copy counts toward the service, but isn't cleared as a duplicate.
 - A move ends by the first of these that applies, and the other rules take over in that same pass:
-  its copy is reported running; it fails, as the start is refused or a later report doesn't list the
-  copy as starting; or it's called off, as the service's entry is changed or removed, or the new host
-  is lost, overfull, in repair or removed. Only a failure starts a wait.
+  its copy is reported running; it fails, as the start is refused, a later report doesn't list the
+  copy as starting or the copy is given up; or it's called off, as the service's entry is changed or
+  removed, or the new host is lost, overfull, in repair or removed. Only a failure starts a wait.
+- A move times out only by its service's start limit. One that keeps failing loses no turn, and only
+  its wait holds it back.
 - Lowering `max_moves` calls off no move.
 - Moves and waits survive a restart. A state that was saved before there were moves has none.
 - The status notes each move. For a whole spread service with no move, it says why each host that's
