@@ -10,8 +10,15 @@ pub type Name = Text where is_name(it), "has to be made of letters, digits, '-',
 // The upper limit, four petabytes, keeps a host's total far from overflowing.
 pub type Megabytes = Int where 1 <= it <= 4_000_000_000
 
-// Only a service that's `spread` has its copies moved apart.
-pub data Service is Json { name: Name, copies: Size, memory_mb: Megabytes, spread: Bool = false }
+// Only a service that's `spread` has its copies moved apart. With no `start_limit_seconds`, a copy
+// may take any time to start.
+pub data Service is Json {
+  name: Name,
+  copies: Size,
+  memory_mb: Megabytes,
+  spread: Bool = false,
+  start_limit_seconds: time.Seconds? = none,
+}
 
 pub data DeclaredHost { name: Name, memory_mb: Megabytes, is_in_repair: Bool = false }
 
@@ -94,6 +101,12 @@ pub fn Declaration.from_file(file: File) -> Declaration {
   if file.max_moves < 1 { fail Mistake { message: "max_moves has to be at least 1" } }
   if file.move_wait_seconds < 0s {
     fail Mistake { message: "move_wait_seconds can't be negative" }
+  }
+
+  for service in file.services {
+    if service.start_limit_seconds is some(limit) and limit <= 0s {
+      fail Mistake { message: "the start_limit_seconds of {service.name} has to be above 0" }
+    }
   }
 
   var hosts = List<DeclaredHost>(), agents = Map<Text, web.Site>()

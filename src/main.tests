@@ -146,6 +146,41 @@ test "each mistake in the settings for moves is named, by every command" {
   })
 }
 
+const with_limits = `
+  {
+    "hosts": [
+      {"name": "alpha", "agent": "http://127.0.0.1:7071", "memory_mb": 1000},
+      {"name": "beta", "agent": "http://127.0.0.1:7072", "memory_mb": 1000}
+    ],
+    "services": [
+      {"name": "web", "copies": 2, "memory_mb": 100, "spread": true, "start_limit_seconds": 0.5},
+      {"name": "db", "copies": 2, "memory_mb": 100, "start_limit_seconds": 600},
+      {"name": "mail", "copies": 2, "memory_mb": 100}
+    ]
+  }
+  `
+
+test "a service may have a start limit" {
+  scene(() => {
+    expect check_text(with_limits)
+      == CommandResult { stdout: "The declaration is valid, with 2 hosts and 3 services.\n" }
+  })
+}
+
+test "each mistake in a start limit is named, by every command" {
+  command = each("check", "once", "run")
+  (right, wrong, message) = each(
+    ("0.5", "0", "the start_limit_seconds of web has to be above 0"),
+    ("600", "-1", "the start_limit_seconds of db has to be above 0"),
+    ("0.5", `"soon"`, "start_limit_seconds"),
+  )
+  scene(() => {
+    write_file("fleet.json", with_limits.replace(right, wrong))
+    outcome = run_command("{command} fleet.json")
+    expect outcome.exit_code == 2 and outcome.stdout == "" and outcome.stderr.contains(message)
+  })
+}
+
 // ## Passes
 
 fn run_once() -> CommandResult { run_command("once fleet.json") }
