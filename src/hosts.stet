@@ -29,11 +29,15 @@ pub data Move { id: Text, service: Service }
 // `at` is the time of the pass that saw the move fail.
 pub data FailedMove { at: Moment, reason: Text }
 
+// A copy that has yet to come up. `since` is the time of the pass that ordered it, or that first
+// saw it starting.
+pub data Attempt { since: Moment }
+
 // A host that doesn't answer keeps the replicas that it was last known to have. `setbacks` is by
 // service, and `troubles` says what went wrong with this pass's orders. `moves` has those that are
 // under way to this host, and `returned_at` is the time of the pass that last saw a silence end.
 // `failed_moves` has each service's latest, and `refused_moves` names the services whose moves were
-// refused in this pass.
+// refused in this pass. `attempts` is by id.
 pub type Host {
   pub readonly declared: DeclaredHost,
   pub readonly contact: Contact,
@@ -44,6 +48,7 @@ pub type Host {
   pub readonly returned_at: Moment? = none,
   pub readonly failed_moves: Map<Text, FailedMove> = Map(),
   pub readonly refused_moves: List<Text> = [],
+  pub readonly attempts: Map<Text, Attempt> = Map(),
 }
   // Once a start is to be sent, all that's confirmed or pending fits in the declared memory.
   claim if @contact is :answering and @replicas.any(replica => replica.state is :start_sent) {
@@ -94,6 +99,13 @@ pub fn Host.after_report(self, declared: DeclaredHost, reported: [Replica], now:
     }
   }
 
+  var attempts = Map<Text, Attempt>()
+  for replica in reported {
+    if replica.state is not :starting { continue }
+    earlier = @attempts.get(replica.id) else Attempt { since: now }
+    attempts[replica.id] = earlier.as_of(now)
+  }
+
   Host {
     declared,
     contact: :answering,
@@ -103,8 +115,12 @@ pub fn Host.after_report(self, declared: DeclaredHost, reported: [Replica], now:
     returned_at: if @contact is :answering { @returned_at } else { now },
     failed_moves,
     refused_moves: [],
+    attempts,
   }
 }
+
+// If the clock was set back, a copy's time starts again, as a grace period does.
+fn Attempt.as_of(self, now: Moment) -> Attempt { Attempt { ..self, since: min(@since, now) } }
 
 // `failed` has a reason for each service that didn't start.
 fn with_failures(take setbacks: Map<Text, Setback>, failed: Map<Text, Text>) -> Map<Text, Setback> {
@@ -132,7 +148,9 @@ pub fn Host.after_silence(
   // If the clock was set back, the period starts again instead of waiting for it to catch up.
   silence = Silence { since: min(@silent_since() else now, now), reason }
   contact: Contact = if now - silence.since >= grace { :lost(silence) } else { :silent(silence) }
-  Host { ..self, declared, contact, troubles: [], refused_moves: [] }
+  var attempts = copy @attempts
+  for _, edit attempt in attempts { attempt = attempt.as_of(now) }
+  Host { ..self, declared, contact, troubles: [], refused_moves: [], attempts }
 }
 
 fn Host.silent_since(self) -> Moment? {
@@ -335,4 +353,15 @@ pub fn Host.review_waits(edit self, services: Set<Text>, now: Moment, wait: Dura
   @returned_at = @returned_at.map(at => min(at, now))
   for _, edit failure in @failed_moves { failure.at = min(failure.at, now) }
   @failed_moves.retain((service, failure) => services.has(service) or now - failure.at < wait)
+}
+
+// ## Start limits
+
+// Every start is timed, since its service may yet be given a limit. What's pending on a silent host
+// is from an earlier pass.
+pub fn Host.time_starts(edit self, now: Moment) {
+  if @contact is not :answering { return }
+  for replica in @replicas {
+    if replica.state is :start_sent { @attempts[replica.id] = Attempt { since: now } }
+  }
 }

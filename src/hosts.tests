@@ -101,3 +101,38 @@ test "a failure outlasts a silence, and its service's removal for as long as its
   host.review_waits(Set(), Moment.from_seconds(1300), 300s)
   expect host.failed_moves.is_empty()
 }
+
+// ## Start limits
+
+// The copy "1" is ordered at 1000 s.
+fn with_a_start() -> Host {
+  var host = Host(declared)
+  host.start(Service { name: "web", copies: 1, memory_mb: 300 }, "1")
+  host.time_starts(Moment.from_seconds(1000))
+  host
+}
+
+fn Host.starting(self, second: Int) -> Host { @reports([web("1", :starting)], second) }
+
+fn Host.timed_from(self) -> Int? { @attempts.get("1").map(attempt => attempt.since.seconds()) }
+
+test "a start is timed from the pass that ordered it, through reports and silences" {
+  expect with_a_start().starting(1010).starting(1020).timed_from() == 1000
+
+  var silent = with_a_start().misses(1010)
+  silent.time_starts(Moment.from_seconds(1010))
+  expect silent.misses(2000).starting(2010).timed_from() == 1000
+}
+
+test "a copy that's just found starting is timed from the first pass that saw it so" {
+  expect Host(declared).starting(1010).starting(1020).timed_from() == 1010
+
+  over = with_a_start().reports([each(web("1", :running), web("1", :stopping), web("2", :running))])
+  expect over.attempts.is_empty() and over.starting(1020).starting(1030).timed_from() == 1020
+}
+
+test "a start is timed afresh if the clock is set back to before it, even on a silent host" {
+  expect with_a_start().starting(500).starting(510).timed_from() == 500
+  expect with_a_start().misses(500).starting(510).timed_from() == 500
+  expect with_a_start().starting(1020).starting(1010).timed_from() == 1000
+}

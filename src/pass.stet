@@ -104,6 +104,7 @@ pub fn make(edit fleet: Fleet, declared: Declaration, folder: Path) {
   // aren't sent, and so mustn't be remembered.
   var planned = copy fleet
   plan.close_gap(edit planned.hosts, planned.services, fleet.pace(), codec.hex(Random.bytes(4)))
+  for edit host in planned.hosts { host.time_starts(fleet.at) }
   fleets.save(folder, planned)
   fleet = planned
   prove every at, host in fleet.hosts { host.declared.name == declared.hosts[at].name }
