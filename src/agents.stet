@@ -9,7 +9,8 @@ pub type Agent { pub readonly host: Text, api: web.Client }
 // The agent carries out orders only if they have the ticket of its latest report.
 pub data Report is Json { host: Text, ticket: Text, copies: List<Replica> }
 
-pub type Answer = report(Report) | no_report(reason: Text)
+// `at` is when the report came in.
+pub type Answer = report(Report, at: Moment) | no_report(reason: Text)
 
 // `refused` has a reason for each id that the agent won't start or stop.
 pub data Receipt is Json { refused: Map<Text, Text> = Map() }
@@ -27,10 +28,14 @@ pub fn Agent.new(declared: Declaration, host: Str) -> Agent {
 }
 
 pub fn Agent.ask(self) -> Answer {
-  claim if result is :report(report) { is_sound(report, @host) }
+  claim if result is :report(report, _) { is_sound(report, @host) }
 
   report = @post<Report>("/report", "\{}", :repeatable) catch e { return :no_report(e.reason) }
-  if flaw(report, @host) is some(reason) { :no_report(reason) } else { :report(report) }
+  if flaw(report, @host) is some(reason) {
+    :no_report(reason)
+  } else {
+    :report(report, Clock.now())
+  }
 }
 
 pub spec fn is_sound(report: Report, host: Str) -> Bool {

@@ -6,8 +6,9 @@ pub data Process is Json { id: Text, service: Text, memory_mb: Int, state: Text 
 
 data Sent is Json { ticket: Text, stop: List<Text>, start: List<Process> }
 
-// When a copy has started or stopped, after the order.
-pub type Finish = by_the_second_report | at_once | not_yet
+// When a copy has started or stopped, after the order. On a machine that `sticks`, copies stop at
+// once, but never come up.
+pub type Finish = by_the_second_report | at_once | not_yet | sticks
 
 pub data Machine {
   processes: List<Process> = [],
@@ -44,6 +45,7 @@ fn Agents.report(edit self, host: Str) -> FakeResponse {
   edit machine = @machines.get_or_insert(host, Machine {})
   machine.reports += 1
   if machine.finish is :at_once { machine.finish_orders() }
+  if machine.finish is :sticks { machine.finish_stops() }
   body = json.object()
     .put("host", host)
     .put("ticket", "t{machine.reports}")
@@ -54,8 +56,10 @@ fn Agents.report(edit self, host: Str) -> FakeResponse {
   FakeResponse { body }
 }
 
+fn Machine.finish_stops(edit self) { @processes.retain(process => process.state != "stopping") }
+
 fn Machine.finish_orders(edit self) {
-  @processes.retain(process => process.state != "stopping")
+  @finish_stops()
   for edit process in @processes { process.state = "running" }
 }
 
@@ -108,6 +112,12 @@ pub fn Agents.add(edit self, host: Str, memory_mb: Int, running: [(Str, Int, Int
 
 pub fn Agents.set_finish(edit self, host: Str, finish: Finish) { @machines[host].finish = finish }
 
+// The machine's copies go back to starting, and stay so.
+pub fn Agents.hang_copies(edit self, host: Str) {
+  @set_finish(host, :sticks)
+  for edit process in @machines[host].processes { process.state = "starting" }
+}
+
 pub fn Agents.set_refusal(edit self, host: Str, take reason: Text?) {
   @machines[host].refusal = reason
 }
@@ -141,6 +151,7 @@ pub fn declare(
   spread: [Str] = [],
   max_moves: Int? = none,
   move_wait: Duration? = none,
+  web_limit: Duration? = none,
 ) {
   host_entries = hosts.map(name => {
     at = hosts.find(name) else panic("it's one of them")
@@ -153,7 +164,11 @@ pub fn declare(
   })
 
   service_entries = services.map(((name, copies, memory_mb)) => {
-    entry = json.object().put("name", name).put("copies", copies).put("memory_mb", memory_mb)
+    var entry = json.object().put("name", name).put("copies", copies).put("memory_mb", memory_mb)
+    if name == "web" and web_limit is some(limit) {
+      entry = entry.put("start_limit_seconds", limit.float_seconds())
+    }
+
     if spread.has(name) { entry.put("spread", true).finish() } else { entry.finish() }
   })
 

@@ -4,6 +4,7 @@ import json { Json }
 import time
 import ./agents { Answer }
 import ./declaration { Declaration, Service }
+import ./giving_up
 import ./hosts { Host }
 import ./moving { Pace }
 
@@ -63,7 +64,11 @@ pub fn Fleet.observed(self, declared: Declaration, answers: [Answer], now: Momen
   for at, entry in declared.hosts {
     known = @hosts.first_where(host => host.declared.name == entry.name) else Host(entry)
     updated.push(match answers[at] {
-      :report(report) => known.after_report(entry, report.copies, now)
+      :report(report, heard_at) => {
+        // A copy may have come up while the pass waited for other hosts.
+        overdue = giving_up.overdue(known, report.copies, declared.services, min(heard_at, now))
+        known.after_report(entry, report.copies, now, overdue)
+      }
       :no_report(reason) => known.after_silence(entry, reason, now, declared.grace)
     })
   }
@@ -99,7 +104,7 @@ pub spec fn Fleet.remembered(self, name: Str) -> Host? {
 // until then. Only a report ends a silence, too, and the host is lost once that has lasted `grace`.
 pub spec fn follows(host: Host, was: Host?, answer: Answer, now: Moment, grace: Duration) -> Bool {
   match answer {
-    :report(report) => host.contact is :answering and host.replicas == report.copies
+    :report(report, _) => host.contact is :answering and host.replicas == report.copies
     :no_report(_) => {
       began = match was?.contact {
         some(:silent(earlier)) | some(:lost(earlier)) => min(earlier.since, now)

@@ -37,7 +37,8 @@ pub data Attempt { since: Moment }
 // service, and `troubles` says what went wrong with this pass's orders. `moves` has those that are
 // under way to this host, and `returned_at` is the time of the pass that last saw a silence end.
 // `failed_moves` has each service's latest, and `refused_moves` names the services whose moves were
-// refused in this pass. `attempts` is by id.
+// refused in this pass. `attempts` is by id, and `overdue` has the ids of the copies
+// that this pass gives up.
 pub type Host {
   pub readonly declared: DeclaredHost,
   pub readonly contact: Contact,
@@ -49,6 +50,7 @@ pub type Host {
   pub readonly failed_moves: Map<Text, FailedMove> = Map(),
   pub readonly refused_moves: List<Text> = [],
   pub readonly attempts: Map<Text, Attempt> = Map(),
+  pub readonly overdue: Set<Text> = Set(),
 }
   // Once a start is to be sent, all that's confirmed or pending fits in the declared memory.
   claim if @contact is :answering and @replicas.any(replica => replica.state is :start_sent) {
@@ -74,10 +76,17 @@ pub fn Host.new(declared: DeclaredHost) -> Host {
 }
 
 const never_came_up = "it never came up"
+pub const took_too_long = "it took too long to start"
 
 // A report settles everything that was pending, since an agent refuses any orders that reach it
 // after a later report.
-pub fn Host.after_report(self, declared: DeclaredHost, reported: [Replica], now: Moment) -> Host {
+pub fn Host.after_report(
+  self,
+  declared: DeclaredHost,
+  reported: [Replica],
+  now: Moment,
+  overdue: Set<Text> = Set(),
+) -> Host {
   require reported.all(replica => replica.state is :starting | :running | :stopping)
   claim result.declared == declared and result.contact is :answering
   claim result.replicas == reported
@@ -116,6 +125,7 @@ pub fn Host.after_report(self, declared: DeclaredHost, reported: [Replica], now:
     failed_moves,
     refused_moves: [],
     attempts,
+    overdue,
   }
 }
 
@@ -150,7 +160,7 @@ pub fn Host.after_silence(
   contact: Contact = if now - silence.since >= grace { :lost(silence) } else { :silent(silence) }
   var attempts = copy @attempts
   for _, edit attempt in attempts { attempt = attempt.as_of(now) }
-  Host { ..self, declared, contact, troubles: [], refused_moves: [], attempts }
+  Host { ..self, declared, contact, troubles: [], refused_moves: [], attempts, overdue: Set() }
 }
 
 fn Host.silent_since(self) -> Moment? {
@@ -364,4 +374,9 @@ pub fn Host.time_starts(edit self, now: Moment) {
   for replica in @replicas {
     if replica.state is :start_sent { @attempts[replica.id] = Attempt { since: now } }
   }
+}
+
+pub fn Host.gives_up_a_copy_of(self, name: Str) -> Bool {
+  not @overdue.is_empty()
+    and @replicas.any(replica => replica.service == name and @overdue.has(replica.id))
 }

@@ -4,8 +4,9 @@ import json
 import tasks
 import time
 import server/scenarios {
-  Behavior, CommandResult, HostProcess, Peers, checkpoint, peer_address, read_file, remove_file,
-  run_command, start_command, set_disk_fault, set_peer, set_peer_behavior, wait, write_file,
+  Behavior, CommandResult, HostProcess, Peers, checkpoint, move_clock, peer_address, read_file,
+  remove_file, run_command, start_command, set_disk_fault, set_peer, set_peer_behavior, wait,
+  write_file,
 }
 import ./fakes { Agents, declare }
 
@@ -1173,5 +1174,116 @@ test "whichever hosts come and go, no stop leaves a spread service short, and it
 
     expect run_once().exit_code == 0 and Peers.layout() == "a: web, b: web, c: web"
     expect Peers.fewest_after_a_stop is some(fewest) and fewest >= 3
+  })
+}
+
+// ## Start limits
+
+const one_web: [(Str, Int, Int)] = [("web", 1, 400)]
+const too_long_on_a = "\nweb: a start on a failed: it took too long to start\n"
+
+// Web has a limit of 2 s, and is started on a, which sticks. Returns the time of that pass.
+fn stuck_on_a(a_mb: Int = 1000) -> Moment {
+  Peers.add("a", a_mb)
+  Peers.add("b", 1000)
+  Peers.set_finish("a", :sticks)
+  declare(["a", "b"], one_web, host_mb: [a_mb, 1000], web_limit: 2s)
+  _ = pass_sending("start web on a")
+  last_pass_time()
+}
+
+test "a copy that's still starting at its limit is stopped, and replaced in the same pass" {
+  scene(() => {
+    end = stuck_on_a() + 2s
+    wait(end - Clock.now() - 100ms)
+    expect not pass_sending("").contains("failed")
+
+    wait(100ms)
+    expect pass_sending("stop web on a, start web on b").count(too_long_on_a.trim()) == 1
+    expect not pass_sending("", exit_code: 0).contains("failed")
+  })
+}
+
+test "a copy that came up late is kept" {
+  scene(() => {
+    _ = stuck_on_a()
+    wait(3s)
+    Peers.set_finish("a", :at_once)
+    wait(1s)
+    _ = pass_sending("", exit_code: 0)
+  })
+}
+
+test "a new limit applies to a copy that's already starting, even with no room to replace it" {
+  scene(() => {
+    Peers.add("a", 1000)
+    Peers.set_finish("a", :sticks)
+    declare(["a"], [("web", 1, 600)])
+    _ = pass_sending("start web on a")
+    wait(3s)
+    _ = pass_sending("")
+
+    declare(["a"], [("web", 1, 600)], web_limit: 2s)
+    shown = pass_sending("stop web on a")
+    expect shown.contains(too_long_on_a)
+    expect shown.contains("a has 400 MB free, and is stopping 600 MB of copies")
+
+    _ = pass_sending("start web on a")
+    _ = pass_sending("")
+  })
+}
+
+test "a copy on a silent host is given up only once that has reported it again" {
+  scene(() => {
+    _ = stuck_on_a()
+    set_peer("a", :down)
+    wait(3s)
+    expect not pass_sending("").contains("too long")
+
+    set_peer("a", :ok)
+    expect pass_sending("stop web on a, start web on b").contains(too_long_on_a)
+  })
+}
+
+test "a report from before the limit isn't held against a copy, however long another host hangs" {
+  scene(() => {
+    _ = stuck_on_a()
+    set_peer("b", :stall)
+    _ = pass_sending("")
+    Peers.set_finish("a", :at_once)
+    _ = pass_sending("", exit_code: 0)
+  })
+}
+
+test "a copy's time starts again if the clock is set back to before its order" {
+  scene(() => {
+    _ = stuck_on_a()
+    move_clock(-1h)
+    _ = pass_sending("")
+    wait(1900ms)
+    _ = pass_sending("")
+    wait(100ms)
+    _ = pass_sending("stop web on a, start web on b")
+  })
+}
+
+test "a copy that's starting in an older state is timed from the first pass that sees it" {
+  saved = `
+    {"at":"NOW","services":[{"name":"web","copies":1,"memory_mb":400,"spread":false}],
+     "hosts":[{"declared":{"name":"a","memory_mb":1000,"is_in_repair":false},"contact":"answering",
+     "replicas":[{"id":"web-a0","service":"web","memory_mb":400,"state":"STATE"}],
+     "setbacks":{},"troubles":[],"moves":[],"failed_moves":{},"refused_moves":[]}]}
+    `.replace("STATE", each("starting", "start_sent"))
+  scene(() => {
+    write_file("reconciler-state/fleet.json", saved.replace("NOW", "{Clock.now()}"))
+    Peers.add("a", 1000, one_web)
+    Peers.hang_copies("a")
+    declare(["a"], one_web, web_limit: 2s)
+    wait(1h)
+    _ = pass_sending("")
+    wait(1900ms)
+    _ = pass_sending("")
+    wait(100ms)
+    _ = pass_sending("stop web on a, start web on a")
   })
 }

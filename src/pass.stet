@@ -6,6 +6,7 @@ import tasks
 import ./agents { Agent, Answer }
 import ./declaration { Declaration }
 import ./fleets { Fleet }
+import ./giving_up
 import ./hosts { Host }
 import ./move_rules { needs_no_orders }
 import ./plan
@@ -50,7 +51,7 @@ pub fn make(edit fleet: Fleet, declared: Declaration, folder: Path) {
     last Fleet.observed(_, _, answers, _) returned _ and any at, host in declared.hosts {
       host.name == agent.host
         and at < answers.size
-        and answers[at] is :report(report)
+        and answers[at] is :report(report, _)
         and report.ticket == ticket
     }
   }
@@ -103,6 +104,7 @@ pub fn make(edit fleet: Fleet, declared: Declaration, folder: Path) {
   // The commands are saved first, so that they're still pending after a crash. If that fails they
   // aren't sent, and so mustn't be remembered.
   var planned = copy fleet
+  for edit host in planned.hosts { giving_up.stop_overdue(edit host) }
   plan.close_gap(edit planned.hosts, planned.services, fleet.pace(), codec.hex(Random.bytes(4)))
   for edit host in planned.hosts { host.time_starts(fleet.at) }
   fleets.save(folder, planned)
@@ -140,7 +142,7 @@ fn deliver(edit host: Host, declared: Declaration, answer: Answer, now: Moment) 
   orders = host.orders()
   if orders.is_empty() { return }
 
-  :report(report) = answer else panic("only a host that has reported gets orders")
+  :report(report, _) = answer else panic("only a host that has reported gets orders")
   match Agent(declared, host.declared.name).send(report.ticket, orders) {
     :receipt(receipt) => host.note_receipt(receipt.refused, now)
     :no_receipt(reason) => host.note_no_receipt(reason)

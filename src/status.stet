@@ -143,8 +143,14 @@ fn explain(fleet: [Host], service: Service) -> List<Text> {
 
   for host in fleet {
     name = host.declared.name
+    var reasons = List<Text>()
+    if host.gives_up_a_copy_of(service.name) { reasons.push(hosts.took_too_long) }
     if missing == 0 and host.setbacks.get(service.name) is some(setback) {
-      notes.push("{service.name}: a start on {name} failed: {setback.reason}")
+      reasons.push_unique(setback.reason)
+    }
+
+    for reason in reasons {
+      notes.push("{service.name}: a start on {name} failed: {reason}")
     }
 
     leaving = host.running(service.name) - host.settled(service)
