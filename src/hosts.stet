@@ -103,7 +103,11 @@ pub fn Host.after_report(
   for move in @moves {
     match reported.first_where(replica => replica.id == move.id)?.state {
       some(:running) => {}
-      some(:starting) => moves.push(move)
+      some(:starting) if not overdue.has(move.id) => moves.push(move)
+      some(:starting) => failed_moves[move.service.name] = FailedMove {
+        at: now,
+        reason: took_too_long,
+      }
       else => failed_moves[move.service.name] = FailedMove { at: now, reason: never_came_up }
     }
   }

@@ -1287,3 +1287,59 @@ test "a copy that's starting in an older state is timed from the first pass that
     _ = pass_sending("stop web on a, start web on a")
   })
 }
+
+const too_long_on_b = "\nweb: a start on b failed: it took too long to start\n"
+
+test "a move whose copy is given up fails, and makes way for the next" {
+  services: [(Str, Int, Int)] = [("web", 2, 500), ("db", 2, 300)]
+  scene(() => {
+    Peers.add("a", 2000, services)
+    Peers.add("b", 2000)
+    Peers.add("c", 1000)
+    Peers.set_finish("b", :sticks)
+    declare(["a", "b", "c"], services, host_mb: [2000, 2000], spread: ["web", "db"], web_limit: 2s)
+    _ = pass_sending("start web on b")
+    wait(3s)
+    shown = pass_sending("stop web on b, start db on c")
+    expect shown.contains(too_long_on_b) and shown.contains("\ndb: moving a copy to c\n")
+
+    _ = pass_sending("stop db on a, start web on c")
+    _ = pass_sending("stop web on a")
+    _ = pass_sending("", exit_code: 0)
+  })
+}
+
+fn moving_to_stuck_b() {
+  Peers.add("a", 1000, two_webs)
+  Peers.add("b", 1000)
+  Peers.set_finish("b", :sticks)
+  declare(["a", "b"], two_webs, spread: ["web"])
+  _ = pass_sending("start web on b")
+  wait(1h)
+  expect pass_sending("").contains("web: moving a copy to b\n")
+}
+
+test "a new limit fails a move that's past it, with the usual wait" {
+  scene(() => {
+    moving_to_stuck_b()
+    declare(["a", "b"], two_webs, spread: ["web"], web_limit: 2s)
+    expect pass_sending("stop web on b").contains(too_long_on_b)
+
+    end = last_pass_time() + 300s
+    wait(end - Clock.now() - 100ms)
+    expect pass_sending("")
+      .contains("b has to wait until {end}, as a move failed there: it took too long to start\n")
+
+    wait(100ms)
+    _ = pass_sending("start web on b")
+  })
+}
+
+test "a new limit calls off a move that isn't past it, as any edit does" {
+  scene(() => {
+    moving_to_stuck_b()
+    declare(["a", "b"], two_webs, spread: ["web"], web_limit: 2h)
+    expect not pass_sending("stop web on b").contains("failed")
+    _ = pass_sending("start web on b")
+  })
+}
