@@ -17,6 +17,7 @@ pub data Machine {
   memory_mb: Int = host_memory_mb,
   finish: Finish = :by_the_second_report,
   refusal: Text? = none,  // why it refuses every start
+  refuses_stops: Bool = false,
 }
 
 pub const host_memory_mb = 1000
@@ -84,7 +85,12 @@ fn Agents.obey(edit self, host: Str, sent: Sent) -> FakeResponse {
   expect machine.processes.sum(process => process.memory_mb) <= machine.memory_mb
 
   for edit process in machine.processes {
-    if sent.stop.has(process.id) { process.state = "stopping" }
+    if not sent.stop.has(process.id) { continue }
+    if machine.refuses_stops {
+      refused[process.id] = "it's busy"
+    } else {
+      process.state = "stopping"
+    }
   }
 
   if not sent.stop.is_empty() {
@@ -93,7 +99,7 @@ fn Agents.obey(edit self, host: Str, sent: Sent) -> FakeResponse {
     @fewest_after_a_stop = min(@fewest_after_a_stop else running, running)
   }
 
-  @starts += sent.start.size - refused.size
+  @starts += sent.start.count(process => not refused.has(process.id))
   @stops += sent.stop.size
   if refused.is_empty() { return FakeResponse {} }
   FakeResponse { body: json.object().raw("refused", json.encode(refused)).finish() }
@@ -121,6 +127,8 @@ pub fn Agents.hang_copies(edit self, host: Str) {
 pub fn Agents.set_refusal(edit self, host: Str, take reason: Text?) {
   @machines[host].refusal = reason
 }
+
+pub fn Agents.refuse_stops(edit self, host: Str) { @machines[host].refuses_stops = true }
 
 pub fn Agents.live_on(self, host: Str) -> Int {
   machine = @machines.get(host) else return 0

@@ -30,8 +30,8 @@ pub data Move { id: Text, service: Service }
 pub data FailedMove { at: Moment, reason: Text }
 
 // A copy that has yet to come up. `since` is the time of the pass that ordered it, or that first
-// saw it starting.
-pub data Attempt { since: Moment }
+// saw it starting. It `has_failed` once it has been given up, even if it then isn't stopped.
+pub data Attempt { since: Moment, has_failed: Bool = false }
 
 // A host that doesn't answer keeps the replicas that it was last known to have. `setbacks` is by
 // service, and `troubles` says what went wrong with this pass's orders. `moves` has those that are
@@ -94,6 +94,7 @@ pub fn Host.after_report(
   listed = Set.of(reported.map(replica => copy replica.id))
   var failed = Map<Text, Text>()
   for replica in @replicas {
+    if @attempts.get(replica.id)?.has_failed == true { continue }
     if replica.state is :start_sent | :starting and not listed.has(replica.id) {
       failed[replica.service] = never_came_up
     }
@@ -115,8 +116,13 @@ pub fn Host.after_report(
   var attempts = Map<Text, Attempt>()
   for replica in reported {
     if replica.state is not :starting { continue }
-    earlier = @attempts.get(replica.id) else Attempt { since: now }
-    attempts[replica.id] = earlier.as_of(now)
+    var attempt = (@attempts.get(replica.id) else Attempt { since: now }).as_of(now)
+    if overdue.has(replica.id) and not attempt.has_failed {
+      failed[replica.service] = took_too_long
+      attempt.has_failed = true
+    }
+
+    attempts[replica.id] = attempt
   }
 
   Host {

@@ -136,3 +136,24 @@ test "a start is timed afresh if the clock is set back to before it, even on a s
   expect with_a_start().misses(500).starting(510).timed_from() == 500
   expect with_a_start().starting(1020).starting(1010).timed_from() == 1000
 }
+
+fn Host.gives_up(self, ids: [Text]) -> Host {
+  copies = ids.map(id => web(id, :starting))
+  @after_report(declared, copies, Moment.from_seconds(2000), overdue: Set.of(ids))
+}
+
+test "a copy that's given up is one failed start, whatever becomes of it" {
+  once = Setback { passes: 1, reason: "it took too long to start" }
+  host = with_a_start().gives_up(["1"]).gives_up(["1"]).misses(2010).starting(500).gives_up(["1"])
+  expect host.setbacks.get("web") == once
+  expect host.starting(2020).reports([], 2030).setbacks.get("web") == once
+
+  // Once it has run, starting again is another start.
+  again = host.reports([web("1", :running)], 2020).starting(2030).gives_up(["1"])
+  expect again.setbacks.get("web")?.passes == 2
+}
+
+test "failed starts that one report shows count as one pass" {
+  host = Host(declared).reports(["1", "2", "3"].map(id => web(id, :starting))).gives_up(["1", "2"])
+  expect host.setbacks.get("web")?.passes == 1
+}

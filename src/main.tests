@@ -1343,3 +1343,56 @@ test "a new limit calls off a move that isn't past it, as any edit does" {
     _ = pass_sending("start web on b")
   })
 }
+
+test "a host where three starts have taken too long is passed over" {
+  scene(() => {
+    _ = stuck_on_a(a_mb: 4000)
+    for host in ["a", "a", "b"] {
+      wait(3s)
+      expect pass_sending("stop web on a, start web on {host}").count(too_long_on_a.trim()) == 1
+    }
+
+    wait(3s)
+    _ = pass_sending("", exit_code: 0)
+  })
+}
+
+test "a stop that's refused is asked for again, and is still just one failed start" {
+  scene(() => {
+    _ = stuck_on_a(a_mb: 4000)
+    Peers.refuse_stops("a")
+    wait(3s)
+    _ = pass_sending("stop web on a, start web on a")
+    for _ in 0..4 { expect pass_sending("stop web on a").contains(too_long_on_a) }
+
+    wait(3s)
+    _ = pass_sending("stop web on a, stop web on a, start web on a")
+    wait(3s)
+    _ = pass_sending("stop web on a, stop web on a, stop web on a, start web on b")
+  })
+}
+
+test "a copy that wouldn't stop counts again if it comes up, or has no limit to be past" {
+  comes_up = each(true, false)
+  scene(() => {
+    Peers.add("a", 1000)
+    Peers.set_finish("a", :sticks)
+    Peers.refuse_stops("a")
+    declare(["a"], [("web", 1, 600)], web_limit: 2s)
+    _ = pass_sending("start web on a")
+    wait(3s)
+    _ = pass_sending("stop web on a")
+    if comes_up { Peers.set_finish("a", :at_once) } else { declare(["a"], [("web", 1, 600)]) }
+    _ = pass_sending("", exit_code: Int(not comes_up))
+  })
+}
+
+test "the status notes a copy that's given up, even if its host then refuses the replacement" {
+  scene(() => {
+    _ = stuck_on_a(a_mb: 4000)
+    Peers.set_refusal("a", "no such image")
+    wait(3s)
+    shown = pass_sending("stop web on a, start web on a")
+    expect shown.contains(too_long_on_a) and shown.contains("a failed to start it: no such image")
+  })
+}
