@@ -118,10 +118,12 @@ pub fn Agents.add(edit self, host: Str, memory_mb: Int, running: [(Str, Int, Int
 
 pub fn Agents.set_finish(edit self, host: Str, finish: Finish) { @machines[host].finish = finish }
 
-// The machine's copies go back to starting, and stay so.
+// The machine's running copies go back to starting, and stay so.
 pub fn Agents.hang_copies(edit self, host: Str) {
   @set_finish(host, :sticks)
-  for edit process in @machines[host].processes { process.state = "starting" }
+  for edit process in @machines[host].processes {
+    if process.state == "running" { process.state = "starting" }
+  }
 }
 
 pub fn Agents.set_refusal(edit self, host: Str, take reason: Text?) {

@@ -1396,3 +1396,113 @@ test "the status notes a copy that's given up, even if its host then refuses the
     expect shown.contains(too_long_on_a) and shown.contains("a failed to start it: no such image")
   })
 }
+
+test "run times a start from its order, even if it's killed while sending that" {
+  scene(() => {
+    Peers.add("a", 1000)
+    Peers.add("b", 1000)
+    Peers.set_finish("a", :sticks)
+    declare(["a", "b"], one_web, web_limit: 100s)
+    set_link("a", :loses_receipts)
+    first = start_command("run fleet.json")
+    wait(1s)
+    first.signal(:kill)
+    set_link("a", :works)
+    wait(54s)
+    second = start_command("run fleet.json")  // Its passes are at 55 s, 65 s and so on.
+    wait(49s)
+    expect Peers.starts == 1 and Peers.stops == 0
+
+    wait(12s)
+    expect Peers.layout() == "b: web" and run_command("status").exit_code == 0
+    second.signal(:kill)
+  })
+}
+
+test "whatever fails, a copy is given up only after its limit, and is replaced just once" {
+  scene(() => {
+    Peers.add("a", 1000)
+    Peers.set_finish("a", :sticks)
+    declare(["a", "b"], [("web", 1, 600)], grace: 24h, web_limit: 1h)
+    passes(1)
+    simulate(() => {
+      _ = run_once()
+      expect Peers.stops == 0
+
+      wait(1h)
+      for _ in 0..2 { _ = run_once() }
+    })
+
+    wait(1m)
+    passes(3)
+
+    // The replacement goes to a if b missed the pass that placed it.
+    expect Peers.starts == 2 and Peers.stops == 1 and Peers.live_on("a") + Peers.live_on("b") == 1
+  })
+}
+
+type Limit = no_limit | half_an_hour | an_hour
+type Happening = event(Event) | hangs(Peer) | recovers(Peer) | limit(Limit) | clock_set_back
+type Happenings = List<Happening> where it.size <= 12
+
+// A pass follows each happening. There's room to spare and no host is lost, so nothing else is ever
+// stopped. The model knows only the minute in which each copy was ordered or first seen starting.
+test "the copies that are stopped are just those that are still starting at their limit" (
+  happenings: Happenings,
+) {
+  scene(() => {
+    declare(["a", "b", "c"], [])
+    for peer in Peer.all {
+      Peers.add(peer.name, 1000)
+      Peers.hang_copies(peer.name)
+    }
+
+    var minute = 0, limit: Int? = 30, since = Map<Text, Int>(), down = Set<Text>()
+    for happening in happenings {
+      var step = 0
+      match happening {
+        :event(:nothing) => {}
+        :event(:time_passes) => step = 35
+        :clock_set_back => step = -70
+        :event(:link(peer, link)) => {
+          set_link(peer.name, link)
+          _ = if link is :is_down { down.add(peer.name) } else { down.swap_remove(peer.name) }
+        }
+        :hangs(peer) => Peers.hang_copies(peer.name)
+        :recovers(peer) => Peers.set_finish(peer.name, :at_once)
+        :limit(:no_limit) => limit = none
+        :limit(:half_an_hour) => limit = 30
+        :limit(:an_hour) => limit = 60
+      }
+
+      minute += step
+      if step < 0 { move_clock(step * 1m) } else { wait(step * 1m) }
+      for _, edit began in since { began = min(began, minute) }
+
+      var late = Set<Text>()
+      for host, machine in Peers.machines {
+        if down.has(host) { continue }
+        for process in machine.processes {
+          if machine.finish is not :sticks or process.state != "starting" {
+            _ = since.swap_remove(process.id)
+          } else if minute - since.get_or_insert(process.id, minute) >= (limit else 1_000_000) {
+            _ = late.add(process.id)
+          }
+        }
+      }
+
+      declare(["a", "b", "c"], [("web", 2, 100)], grace: 24h, web_limit: limit.map(n => n * 1m))
+      var stopped = Set<Text>()
+      for line in run_once().stdout.lines() {
+        match line.words().list() {
+          [_, "start", id, "on", _] => since[id] = minute
+          [_, "stop", id, "on", _] => _ = stopped.add(id)
+          else => {}
+        }
+      }
+
+      expect stopped == late
+      if down.size < 3 { expect Peer.all.sum(peer => Peers.live_on(peer.name)) == 2 }
+    }
+  })
+}
