@@ -28,7 +28,7 @@ pub fn Agent.new(declared: Declaration, host: Str) -> Agent {
 }
 
 pub fn Agent.ask(self) -> Answer {
-  claim if result is :report(report, _) { is_sound(report, @host) }
+  claim if result is :report(report, at) { is_sound(report, @host) and Clock.now returned at }
 
   report = @post<Report>("/report", "\{}", :repeatable) catch e { return :no_report(e.reason) }
   if flaw(report, @host) is some(reason) {

@@ -6,6 +6,7 @@ import ./agents { Answer }
 import ./declaration { Declaration, Service }
 import ./giving_up
 import ./hosts { Host }
+import ./limit_rules { finds_overdue, keeps_times }
 import ./moving { Pace }
 
 // `at` is the time of the last pass, and `services` is what that was aiming for. `mistake` says
@@ -60,8 +61,22 @@ pub fn Fleet.observed(self, declared: Declaration, answers: [Answer], now: Momen
       and follows(result.hosts[at], @remembered(entry.name), answers[at], now, declared.grace)
   }
 
+  claim every at, entry in declared.hosts {
+    follows_limits(result.hosts[at], @remembered(entry.name), answers[at], now, declared.services)
+  }
+
   var updated = List<Host>()
   for at, entry in declared.hosts {
+    invariant updated.size == at and every i in 0..at {
+      follows_limits(
+        updated[i],
+        @remembered(declared.hosts[i].name),
+        answers[i],
+        now,
+        declared.services,
+      )
+    }
+
     known = @hosts.first_where(host => host.declared.name == entry.name) else Host(entry)
     updated.push(match answers[at] {
       :report(report, heard_at) => {
@@ -116,6 +131,20 @@ pub spec fn follows(host: Host, was: Host?, answer: Answer, now: Moment, grace: 
         and silence.since == began
         and (host.contact is :lost(_)) == (now - began >= grace)
     }
+  }
+}
+
+// Only a report makes a copy overdue, and it's judged as of when that came in.
+pub spec fn follows_limits(
+  host: Host,
+  was: Host?,
+  answer: Answer,
+  now: Moment,
+  services: [Service],
+) -> Bool {
+  keeps_times(host, was, now) and match answer {
+    :report(_, heard_at) => finds_overdue(host, was, services, min(heard_at, now))
+    :no_report(_) => host.overdue.is_empty()
   }
 }
 

@@ -1,10 +1,18 @@
 // Finds the copies that have taken too long to start, and stops them.
 import ./declaration { Service }
-import ./hosts { Host, Replica }
+import ./hosts { Host, Replica, gives_up_overdue }
+import ./limit_rules { is_past_its_limit }
+import ./rules { serving_on }
 
 // The ids of the reported copies that are past their limits. `known` is the host as the last pass
 // left it, and `at` is when its report came in.
 pub fn overdue(known: Host, reported: [Replica], services: [Service], at: Moment) -> Set<Text> {
+  claim every id: Text {
+    result.has(id) == any replica in reported {
+      replica.id == id and is_past_its_limit(replica, known.attempts.get(id)?.since, services, at)
+    }
+  }
+
   var ids = Set<Text>()
   for replica in reported {
     if replica.state is not :starting { continue }
@@ -22,6 +30,12 @@ pub fn overdue(known: Host, reported: [Replica], services: [Service], at: Moment
 }
 
 pub fn stop_overdue(edit host: Host) {
+  claim gives_up_overdue(old host, host)
+  claim if (old host).overdue.is_empty() { identical(host, old host) }
+
+  // Whatever is taken to be overdue, no service loses a running copy by it.
+  claim every name: Text { serving_on(host, name) == serving_on(old host, name) }
+
   if host.contact is not :answering { return }
   for at in 0..host.replicas.size {
     replica = host.replicas[at]

@@ -1,6 +1,7 @@
 // What's known about one host: whether it answers, and which copies it holds.
 import json { Json }
 import ./declaration { DeclaredHost, Megabytes, Service }
+import ./limit_rules { keeps_times }
 
 // The two `_sent` states are pending: the order may or may not have been carried out.
 pub type State = start_sent | starting | running | stop_sent | stopping
@@ -89,7 +90,8 @@ pub fn Host.after_report(
 ) -> Host {
   require reported.all(replica => replica.state is :starting | :running | :stopping)
   claim result.declared == declared and result.contact is :answering
-  claim result.replicas == reported
+  claim result.replicas == reported and result.overdue == overdue
+  claim keeps_times(result, self, now)
 
   listed = Set.of(reported.map(replica => copy replica.id))
   var failed = Map<Text, Text>()
@@ -164,6 +166,7 @@ pub fn Host.after_silence(
   claim result.contact is :silent(silence) | :lost(silence)
     and silence.since == min(@silent_since() else now, now)
     and (result.contact is :lost(_)) == (now - silence.since >= grace)
+  claim result.overdue.is_empty() and keeps_times(result, self, now)
 
   // If the clock was set back, the period starts again instead of waiting for it to catch up.
   silence = Silence { since: min(@silent_since() else now, now), reason }
@@ -380,13 +383,39 @@ pub fn Host.review_waits(edit self, services: Set<Text>, now: Moment, wait: Dura
 // Every start is timed, since its service may yet be given a limit. What's pending on a silent host
 // is from an earlier pass.
 pub fn Host.time_starts(edit self, now: Moment) {
+  claim times_its_starts(old self, self, now)
+
   if @contact is not :answering { return }
   for replica in @replicas {
     if replica.state is :start_sent { @attempts[replica.id] = Attempt { since: now } }
   }
 }
 
+pub spec fn Host.is_to_start(self, id: Str) -> Bool {
+  @contact is :answering
+    and any replica in @replicas { replica.id == id and replica.state is :start_sent }
+}
+
+// The copies that are to be started in this pass are timed from `now`, and that's all.
+pub spec fn times_its_starts(before: Host, after: Host, now: Moment) -> Bool {
+  identical(after, Host { ..before, attempts: after.attempts }) and every id: Text {
+    after.attempts.get(id)?.since
+      == if before.is_to_start(id) { now } else { before.attempts.get(id)?.since }
+  }
+}
+
 pub fn Host.gives_up_a_copy_of(self, name: Str) -> Bool {
   not @overdue.is_empty()
     and @replicas.any(replica => replica.service == name and @overdue.has(replica.id))
+}
+
+// The overdue copies that are starting are told to stop, and that's all.
+pub spec fn gives_up_overdue(before: Host, after: Host) -> Bool {
+  identical(after, Host { ..before, replicas: after.replicas })
+    and after.replicas.size == before.replicas.size
+    and every at, was in before.replicas {
+      is_given_up =
+        before.contact is :answering and was.state is :starting and before.overdue.has(was.id)
+      after.replicas[at] == if is_given_up { Replica { ..was, state: :stop_sent } } else { was }
+    }
 }

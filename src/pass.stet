@@ -7,7 +7,7 @@ import ./agents { Agent, Answer }
 import ./declaration { Declaration }
 import ./fleets { Fleet }
 import ./giving_up
-import ./hosts { Host }
+import ./hosts { Host, gives_up_overdue, times_its_starts }
 import ./move_rules { needs_no_orders }
 import ./plan
 
@@ -21,15 +21,21 @@ pub fn make(edit fleet: Fleet, declared: Declaration, folder: Path) {
       and any host in saved.hosts { host.declared.name == agent.host and host.orders() == orders }
   }
 
+  // That save is the plan, with its starts timed from this pass.
   claim before Agent.send(_, _, _) {
     last fleets.save(_, saved) returned _
       and last plan.close_gap(planned, _, _, _) returned _
-      and saved.hosts == planned
+      and saved.hosts.size == planned.size
+      and every at, host in planned { times_its_starts(host, saved.hosts[at], saved.at) }
   }
 
-  // The plan is made from this pass's answers, and from what earlier passes left.
+  // The plan is made from this pass's answers, and from what earlier passes left, once the overdue
+  // copies are given up.
   claim before plan.close_gap(known, services, _, _) {
-    services == declared.services and last Fleet.observed returned seen and known == seen.hosts
+    services == declared.services
+      and last Fleet.observed returned seen
+      and known.size == seen.hosts.size
+      and every at, host in seen.hosts { gives_up_overdue(host, known[at]) }
   }
 
   claim before plan.close_gap(_, _, pace, _) {
@@ -77,6 +83,20 @@ pub fn make(edit fleet: Fleet, declared: Declaration, folder: Path) {
       }
   }
 
+  // So are the copies' times. Only those of the plan's starts are new.
+  claim before fleets.save(_, saved) {
+    last Fleet.observed returned seen
+      and last plan.close_gap(planned, _, _, _) returned _
+      and saved.hosts.size == seen.hosts.size
+      and planned.size == seen.hosts.size
+      and every at, host in seen.hosts {
+        every id: Text {
+          saved.hosts[at].attempts.get(id)?.since
+            == if planned[at].is_to_start(id) { seen.at } else { host.attempts.get(id)?.since }
+        }
+      }
+  }
+
   // What's saved has all that `status` needs to tell when this pass is out of date.
   claim before fleets.save(_, saved) {
     last Fleet.observed(_, _, _, now) returned _
@@ -93,9 +113,11 @@ pub fn make(edit fleet: Fleet, declared: Declaration, folder: Path) {
       or (Agent.send never called and last Fleet.observed returned seen and seen == fleet)
   }
 
-  // Nothing is sent if the reports match the declaration.
+  // Nothing is sent if the reports match the declaration, and no copy is overdue.
   claim before Agent.send(_, _, _) {
-    last Fleet.observed returned seen and not needs_no_orders(seen.hosts, declared.services)
+    last Fleet.observed returned seen
+      and (not needs_no_orders(seen.hosts, declared.services)
+        or any host in seen.hosts { not host.overdue.is_empty() })
   }
 
   answers = tasks.map(declared.hosts, host => Agent(declared, host.name).ask())
@@ -105,8 +127,14 @@ pub fn make(edit fleet: Fleet, declared: Declaration, folder: Path) {
   // aren't sent, and so mustn't be remembered.
   var planned = copy fleet
   for edit host in planned.hosts { giving_up.stop_overdue(edit host) }
+  prove if every host in fleet.hosts { host.overdue.is_empty() } {
+    identical(planned.hosts, fleet.hosts)
+  }
+
   plan.close_gap(edit planned.hosts, planned.services, fleet.pace(), codec.hex(Random.bytes(4)))
+  spec untimed = planned.hosts
   for edit host in planned.hosts { host.time_starts(fleet.at) }
+  prove every at, host in untimed { times_its_starts(host, planned.hosts[at], fleet.at) }
   fleets.save(folder, planned)
   fleet = planned
   prove every at, host in fleet.hosts { host.declared.name == declared.hosts[at].name }
@@ -132,6 +160,7 @@ fn deliver(edit host: Host, declared: Declaration, answer: Answer, now: Moment) 
   // Orders are sent once, and if no receipt comes they stay pending.
   claim Agent.send.calls.size == if (old host).orders().is_empty() { 0 } else { 1 }
   claim host.declared == old host.declared and host.contact == old host.contact
+  claim identical(host.attempts, (old host).attempts)
   claim Agent.send returned :receipt(_) or host.replicas == old host.replicas
   claim every was in old host.replicas {
     host.remembers(was)

@@ -114,6 +114,7 @@ pub spec fn only_orders_on(before: Host, after: Host, services: [Service]) -> Bo
 pub spec fn is_same_host(before: Host, after: Host) -> Bool {
   after.declared == before.declared
     and after.contact == before.contact
+    and identical(after.attempts, before.attempts)
     and (before.contact is :answering or after.replicas == before.replicas)
 }
 
