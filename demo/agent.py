@@ -1,13 +1,14 @@
-"""A pretend agent, for trying the reconciler: python3 demo/agent.py NAME PORT
+"""A pretend agent, for trying the reconciler: python3 demo/agent.py NAME PORT [SERVICE...]
 
-It keeps to the protocol in README.md, but its copies are only entries in memory.
+It keeps to the protocol in README.md, but its copies are only entries in memory. Copies of
+any SERVICE that's named never come up.
 """
 import json
 import sys
 import uuid
 from http.server import BaseHTTPRequestHandler, HTTPServer
 
-name, port = sys.argv[1], int(sys.argv[2])
+name, port, stuck = sys.argv[1], int(sys.argv[2]), sys.argv[3:]
 copies = {}
 ticket = None
 
@@ -24,7 +25,8 @@ def obey(orders):
     for copy_id in orders["stop"]:
         copies.pop(copy_id, None)
     for copy in orders["start"]:
-        copies[copy["id"]] = {**copy, "state": "running"}
+        state = "starting" if copy["service"] in stuck else "running"
+        copies[copy["id"]] = {**copy, "state": state}
     return 200, {}
 
 

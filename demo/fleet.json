@@ -6,7 +6,7 @@
   ],
   "services": [
     {"name": "web", "copies": 3, "memory_mb": 512, "spread": true},
-    {"name": "search", "copies": 2, "memory_mb": 3000}
+    {"name": "search", "copies": 2, "memory_mb": 3000, "start_limit_seconds": 30}
   ],
   "grace_seconds": 5,
   "interval_seconds": 1,

@@ -11,6 +11,7 @@ import time
 PROGRAM, FIRST_PORT = os.environ["PROGRAM"], int(os.environ["PORT"])
 AGENT = pathlib.Path(__file__).resolve().parent.parent / "demo" / "agent.py"
 HOSTS = ["a", "b", "c"]
+STUCK = {"a": ["slow"]}
 children = []
 
 
@@ -19,8 +20,9 @@ def spawn(*command):
     return children[-1]
 
 
-def declare(services, memory_mb=1000, in_repair=None, spread=False):
+def declare(services, memory_mb=1000, in_repair=None, spread=False, limit=None):
     """Replaces the file by a rename, as many editors do."""
+    limits = {"start_limit_seconds": limit} if limit else {}
     declaration = {
         "hosts": [
             {
@@ -32,7 +34,8 @@ def declare(services, memory_mb=1000, in_repair=None, spread=False):
             for at, name in enumerate(HOSTS)
         ],
         "services": [
-            {"name": n, "copies": c, "memory_mb": m, "spread": spread} for n, c, m in services
+            {"name": n, "copies": c, "memory_mb": m, "spread": spread, **limits}
+            for n, c, m in services
         ],
         "grace_seconds": 2,
         "interval_seconds": 0.1,
@@ -57,7 +60,8 @@ def wait_for_status(exit_code, *phrases):
 
 try:
     agents = [
-        spawn(sys.executable, AGENT, name, str(FIRST_PORT + at)) for at, name in enumerate(HOSTS)
+        spawn(sys.executable, AGENT, name, str(FIRST_PORT + at), *STUCK.get(name, []))
+        for at, name in enumerate(HOSTS)
     ]
     declare([])
     spawn(PROGRAM, "run", "fleet.json")
@@ -84,6 +88,12 @@ try:
     wait_for_status(0, *(f"{name} up 59500/100000 MB" for name in HOSTS))
     declare([(f"s{n}", 1, 10 + n) for n in range(100)], memory_mb=100_000)
     wait_for_status(0, "s99 1 1 0 0 0")
+
+    # Copies that never come up on a are waited for until they have a limit, and then end up elsewhere.
+    declare([("slow", 3000, 10)], memory_mb=100_000)
+    wait_for_status(1, "slow 3000 2000 1000 0 0")
+    declare([("slow", 3000, 10)], memory_mb=100_000, limit=0.5)
+    wait_for_status(0, "slow 3000 3000 0 0 0", "a up 0/100000 MB none")
 finally:
     for child in children:
         child.kill()
