@@ -4,7 +4,7 @@ Keeps the declared number of each service's copies running across several hosts.
 asks every host's agent what's really running, and sends the starts and stops that close the gap.
 It spreads copies apart, replaces those on a silent host after a grace period, clears the duplicates
 when that host returns, and empties hosts that are marked for repair. If a service asks for it, its
-copies are moved apart again afterward.
+copies are moved apart again afterward, and one that takes too long to start is given up.
 
 ## Try it
 This builds the program and runs it against three pretend agents. To move the program, take the
@@ -53,7 +53,7 @@ so after the clock is set back, a reconciler that has stopped goes unnoticed for
 | Field | Meaning |
 |-|-|
 | `hosts` | Each has a `name`, its `agent`'s URL and the `memory_mb` that copies may use. `"repair": true` empties it |
-| `services` | Each has a `name`, a number of `copies` and the `memory_mb` of one copy. `"spread": true` has its copies moved apart |
+| `services` | Each has a `name`, a number of `copies` and the `memory_mb` of one copy. `"spread": true` has its copies moved apart. `start_limit_seconds`, above 0, is how long a copy may take to start |
 | `grace_seconds` | How long a host may be silent before its copies are replaced. The default is 60 |
 | `interval_seconds` | The pause between passes. The default is 10 |
 | `timeout_seconds` | How long an agent has to answer a call. The default is 5 |
@@ -78,6 +78,19 @@ overfull. Hosts are relieved one at a time, in declared order, and after duplica
 which is done without looking ahead. **This doesn't find the best choice for every fleet,** so a
 service can still lose all its copies where another choice would have kept one.
 
+## Giving up on a start
+A copy that stays `starting` is waited for without end, unless its service has a
+`start_limit_seconds`. Then one that still isn't running that long after it was ordered is given up.
+It's told to stop, the same pass places its replacement, and the status says:
+
+    web: a start on a failed: it took too long to start
+
+That counts as one failed start on its host. The replacement may go to the same host, until starts
+have failed there in three passes. A new limit also applies to copies that are already starting. A
+copy that's reported running is kept, however late it came up, and one on a silent host waits for
+that host's next report, or for the end of its grace period. [NOTES.md](NOTES.md) says how the time
+is counted.
+
 ## Moving copies apart
 For a spread service, a host is *behind* if it runs at least two fewer copies than another. The
 service is *crowded* if such a host answers, isn't in repair and has room for a copy. A move then
@@ -94,9 +107,10 @@ only waiting. The status says why:
       b has to wait its turn, as max_moves is 1
       c was silent, and has to wait until 2027-01-07T09:05:00.000Z
 
-A move doesn't time out, so one whose copy stays `starting` counts toward `max_moves` until it's
-called off. **Keep `move_wait_seconds` well above the time between passes,** or a host that refuses a
-move is chosen again in each pass, and other moves may never get a turn.
+A move times out only by its service's `start_limit_seconds`: if its copy is given up, it fails. With
+no limit, one whose copy stays `starting` counts toward `max_moves` until it's called off. **Keep
+`move_wait_seconds` well above the time between passes,** or a host that refuses a move is chosen
+again in each pass, and other moves may never get a turn.
 
 ## What an agent has to do
 No real agent comes with this program. One answers two calls, in JSON and with status 200, as
@@ -122,7 +136,8 @@ is safe to repeat.
 ## What's proved, and what's only tested
 The numbers are those of the rules in [NOTES.md](NOTES.md). A copy *can stay* if it has the declared
 size and its host isn't in repair. A host is *overfull* if its copies exceed its declared memory,
-leaving out those that are already stopping.
+leaving out those that are already stopping. A *plan* is what a pass decides after it has given up
+any copies, so it takes those to be stopping.
 
 These are proved, for any fleet, given what the agents report:
 - **Memory (1).** A host's starts fit in its declared memory beside all that's confirmed or pending
@@ -132,11 +147,12 @@ These are proved, for any fleet, given what the agents report:
   for that host, with the ticket of a report that the host gave in the same pass. A start is
   remembered, and saved, until its agent refuses it or reports again, and a host that didn't answer
   gets no orders. The text that's saved reads back as the same state.
-- **Quiet (3).** If the hosts that answer hold just the declared copies, within their memory, and no
-  spread service is crowded, a pass sends no orders. The status says "matches", and `once` and
-  `status` exit with 0, exactly when that's so, every such copy is running, no move is under way and
-  the declaration's latest edit is in use. For `status`, that assumes a pass that isn't out of date,
-  and a state file that names no service twice, as a pass's never does.
+- **Quiet (3).** If the hosts that answer hold just the declared copies, within their memory, no
+  spread service is crowded and no copy is past its start limit, a pass sends no orders. The status
+  says "matches", and `once` and `status` exit with 0, exactly when that's so, every such copy is
+  running, no move is under way and the declaration's latest edit is in use. For `status`, that
+  assumes a pass that isn't out of date, and a state file that names no service twice, as a pass's
+  never does.
 - **Grace (4).** A silence runs from the first pass that got no answer, or from when the clock was set
   back, and a host is lost exactly when that has lasted the grace period. A plan leaves a silent
   host's copies as they were. Until it's lost, those that can stay count as placed, as pending
@@ -159,6 +175,11 @@ These are proved, for any fleet, given what the agents report:
   the declared number of that service's copies running, and starts just one more. It begins none while
   the declared `max_moves` are under way. The stop that follows a move keeps the needed copies, as
   every stop does (5).
+- **Start limits (12, 13).** A pass gives up a copy exactly when its host has just reported it
+  starting, its service has a limit, and by that report the limit has passed since the copy's time
+  began. So giving up never costs a service a running copy. A copy's time is that of the pass that
+  ordered it or found it starting, and is saved before any order is sent. It's kept through silences,
+  and for as long as reports list the copy as starting, unless the clock is set back to before it.
 - **Agents.** A declaration is accepted only if no two hosts have the same text as their `agent`.
 
 The proofs stop at the edge of a pass. They don't cover a crash, or how `run` and `once` hand the
@@ -171,11 +192,12 @@ These are only tested:
 - That a service whose starts keep failing gives up its room to the others.
 - That a crowded service does get its move, which service and host are chosen, the waits, and that a
   move's copy isn't cleared while it starts.
+- That a copy that's given up counts as one failed start, and fails its move.
 - When a move ends, that it's remembered until then, and that moves come to an end (11).
 - That every host's orders are sent, and only once in a pass, that ids don't repeat, and that passes
   come to rest.
 - The status apart from the line that says whether it matches. That includes its reasons for a copy
-  that couldn't be placed or moved, and the line that says it's out of date.
+  that couldn't be placed or moved or was given up, and the line that says it's out of date.
 - Reading the declaration's file, the state folder and its lock, and the HTTP calls.
 
 The tests run the whole program with lost and late calls, failing disks, kills and generated outages,
