@@ -134,12 +134,19 @@ makes a report the last word on a start that timed out: if it isn't listed, it c
 is safe to repeat.
 
 ## What's proved, and what's only tested
-The numbers are those of the rules in [NOTES.md](NOTES.md). A copy *can stay* if it has the declared
-size and its host isn't in repair. A host is *overfull* if its copies exceed its declared memory,
-leaving out those that are already stopping. A *plan* is what a pass decides after it has given up
-any copies, so it takes those to be stopping.
+The numbers are those of the rules in [NOTES.md](NOTES.md). These words are used below:
+- A copy *can stay* if it has the declared size and its host isn't in repair.
+- A copy is *placed* if it can stay, is ordered, starting or running, and its host isn't lost.
+- A host is *overfull* if its copies exceed its declared memory, leaving out those that are stopping.
+- A *plan* is what a pass decides after it has given up any copies, so it takes those to be stopping.
 
-These are proved, for any fleet, given what the agents report:
+**Each proof is about one pass, and takes the agents' reports at their word.** A copy that's reported
+running counts as running, even if an earlier pass told it to stop, so two passes can between them
+stop both copies of a duplicate. A copy that comes up just after its report can still be given up.
+The proofs don't cover a crash, or how `run` and `once` hand the declaration and the state from one
+pass to the next. They say what a pass does if it ends, and not that it ends or never panics.
+
+These are proved, for any fleet:
 - **Memory (1).** A host's starts fit in its declared memory beside all that's confirmed or pending
   there, including copies that are being stopped. A plan stops copies on each overfull host that
   answers, until the rest fit, though an agent may refuse a stop.
@@ -147,17 +154,18 @@ These are proved, for any fleet, given what the agents report:
   for that host, with the ticket of a report that the host gave in the same pass. A start is
   remembered, and saved, until its agent refuses it or reports again, and a host that didn't answer
   gets no orders. The text that's saved reads back as the same state.
-- **Quiet (3).** If the hosts that answer hold just the declared copies, within their memory, no
-  spread service is crowded and no copy is past its start limit, a pass sends no orders. The status
-  says "matches", and `once` and `status` exit with 0, exactly when that's so, every such copy is
-  running, no move is under way and the declaration's latest edit is in use. For `status`, that
-  assumes a pass that isn't out of date, and a state file that names no service twice, as a pass's
-  never does.
+- **Quiet (3).** A pass sends no orders if the hosts that answer hold just the declared copies, within
+  their memory, all of those can stay, no spread service is crowded and no copy is past its start
+  limit.
+- **"Matches".** The status says so, and `once` and `status` exit with 0, exactly when the fleet is
+  quiet in that way, those copies are all running, no move is under way and no bad edit has been
+  noted. Silent hosts are left out, whatever they may still run. For `status`, this assumes a state
+  file that a pass wrote, and that isn't out of date.
 - **Grace (4).** A silence runs from the first pass that got no answer, or from when the clock was set
   back, and a host is lost exactly when that has lasted the grace period. A plan leaves a silent
-  host's copies as they were. Until it's lost, those that can stay count as placed, as pending
-  starts do. Unless it begins a move of the service, a plan starts no more copies than are missing or
-  on overfull hosts, and its starts never take that count above the declared number.
+  host's copies as they were, so they're still placed until it's lost. Apart from a move, a plan
+  starts copies only for those that aren't placed or are on overfull hosts, and never beyond the
+  declared number.
 - **Needed copies (5).** On the hosts that answer, a plan keeps at most the declared number of a
   service's running copies. If it keeps fewer, it stops one only on an overfull host, and only if it
   wouldn't fit beside what that host keeps. On any other host, it stops a copy that can stay only if
@@ -165,10 +173,10 @@ These are proved, for any fleet, given what the agents report:
   repair that goes, and not its replacement. Every copy of an undeclared service is told to stop, if
   its host answers.
 - **Missing copies (6).** After a plan, each service has all its copies placed, or else no host can
-  take another. A start counts as placed here even if it goes on to fail.
-- **First copies (7).** Say that a plan leaves a service that wants copies with none, though before
-  its starts there was room on a host where the service hasn't failed in three passes. Then that room
-  went to services that are at least as large, and each such start is its service's only copy.
+  take another. That doesn't mean that they ever run: a start is placed even if it goes on to fail.
+- **First copies (7).** If a plan leaves a service that wants copies with none, any room that it could
+  have had went to services that are at least as large, each for its only copy. That leaves out room
+  that's still being freed, and hosts where it's recorded as having failed in three passes.
 - **An old pass (8).** A pass saves its time, and the interval and the timeout that it used. `status`
   exits with 1 if by those the saved pass is out of date.
 - **Moves (9, 10).** A plan begins a move only for a spread service that has no other. It then keeps
@@ -176,28 +184,28 @@ These are proved, for any fleet, given what the agents report:
   the declared `max_moves` are under way. The stop that follows a move keeps the needed copies, as
   every stop does (5).
 - **Start limits (12, 13).** A pass gives up a copy exactly when its host has just reported it
-  starting, its service has a limit, and by that report the limit has passed since the copy's time
-  began. So giving up never costs a service a running copy. A copy's time is that of the pass that
-  ordered it or found it starting, and is saved before any order is sent. It's kept through silences,
-  and for as long as reports list the copy as starting, unless the clock is set back to before it.
+  starting, its service has a limit, and that limit had passed when the report came in. So it never
+  gives up one that's reported running. A copy's time runs from the pass that ordered it or found it
+  starting, and is saved before any order is sent. It's kept through silences, and for as long as
+  reports list the copy as starting, unless the clock is set back to before it.
 - **Agents.** A declaration is accepted only if no two hosts have the same text as their `agent`.
-
-The proofs stop at the edge of a pass. They don't cover a crash, or how `run` and `once` hand the
-declaration and the state from one pass to the next. They say what a pass does if it ends, and not
-that it ends or never panics.
 
 These are only tested:
 - The order in which services are placed, which host gets a copy, which of equally spare copies is
   stopped, and which ones an overfull host loses or keeps.
-- That a service whose starts keep failing gives up its room to the others.
+- That a duplicate that's still starting is stopped.
+- Counting failed starts, and passing over a host for them. A start that's refused, dropped or given
+  up counts, but one that its agent first reports as `stopping` doesn't.
+- That a service whose starts keep failing is placed after the others. It can still keep a larger
+  one out, if its copies are given up and each replacement fits beside the one that's stopping.
 - That a crowded service does get its move, which service and host are chosen, the waits, and that a
   move's copy isn't cleared while it starts.
-- That a copy that's given up counts as one failed start, and fails its move.
-- When a move ends, that it's remembered until then, and that moves come to an end (11).
+- When a move ends or fails, that it's remembered until then, and that moves come to an end (11).
 - That every host's orders are sent, and only once in a pass, that ids don't repeat, and that passes
   come to rest.
 - The status apart from the line that says whether it matches. That includes its reasons for a copy
   that couldn't be placed or moved or was given up, and the line that says it's out of date.
+- That `run` follows edits to the declaration, and notes a bad one.
 - Reading the declaration's file, the state folder and its lock, and the HTTP calls.
 
 The tests run the whole program with lost and late calls, failing disks, kills and generated outages,
