@@ -60,3 +60,70 @@ Each of these was seen. They follow from the written rules, but could hurt.
    - With the clock set back a day, `status` exits with 0 though nothing is making passes.
    - With `move_wait_seconds` below the time between passes, one refused move keeps another waiting.
    - With one agent's address spelled in two ways, its host's orders are turned away.
+
+## 2027-01-07, at faedbf4
+A second review of the same code, so the bugs above still stand. Tried with the built program and
+scripted agents:
+- Long histories of failed starts, and copies that go back to `starting` in a move, repair or resize.
+- Agents that answer in chunks, with no length or a byte at a time, keep connections open, sit below a
+  path, or send extra fields, nulls or control characters. Odd addresses, and nulls in the declaration.
+- SIGTERM, SIGINT and SIGHUP in each half of a pass, a full or stalled log, odd `--state` paths, a
+  state folder whose parent is removed or relinked, and states that three older builds wrote.
+- 14,000 passes of one `run`, whose memory and open files didn't grow. 2,000 services on 20 hosts,
+  moved, resized and overfull. The slowest pass took 1.2 seconds.
+
+Below, each pass is a `once`, and settings that aren't given are the defaults.
+
+### Bugs
+**1. After a long run of failed starts, a mended host isn't tried again for just as long.**
+- Input: web wants 1 copy of 400 MB. The only host, a (1000 MB), refuses it for 360 passes, which is an
+  hour at the default interval. Host b (1000 MB) is added, and refuses it too. Three passes later, a is
+  mended and would start it.
+- Right answer: a is tried within a few passes, and web runs. NOTES.md says "After three passes in
+  which a service fails to start on a host, other hosts are tried first", and b has had its three.
+- What it did: the next 357 passes all sent the start to b, and none to a. Web stayed down for that
+  second hour, while the status said `a failed to start it: no image`, as if a had just been asked.
+- It's the same between services. With a as the only host, web (600 MB) is refused for 360 passes and
+  then mended, as bad (600 MB, always refused) is declared. Bad got the room for the next 360 passes.
+
+**2. A service whose starts have long since succeeded is left with no copy, while another gets two.**
+- Input: the only host has 1000 MB. Login wants 4 copies of 300 MB, so one never fits. Its starts are
+  refused for 3 passes. Then they succeed, and three copies run for 50 passes. Worker, which wants 2 of
+  500 MB, is declared and finds no room. The host then reboots, and reports no copies.
+- Right answer: one login and one worker, which is what it starts if those 3 refusals are left out.
+  Rule 7 makes an exception only for a service that "keeps failing to start", and login doesn't.
+  NOTES.md does say that failures are forgotten once all of a service's copies are running, but for one
+  that doesn't all fit, that's never.
+- What it did: it started two workers and no login. 50 passes later login still had none, and the only
+  reason in the status was `a has 0 MB free`.
+
+**3. A copy that's starting is stopped for a resize or a repair, though nothing can replace it.**
+- Input: the only host, a (1000 MB), runs web's 1 copy of 600 MB. Web's size is changed to 1200 MB,
+  which fits nowhere, and the status says that the copy is kept. The copy then restarts, so one report
+  lists it as `starting`. Web has no start limit.
+- Right answer: it's kept. README.md says "A copy on a host in repair is stopped only once its
+  replacement is running, and so is one whose service's `memory_mb` has changed", and NOTES.md that a
+  resized copy keeps running "for as long as there's no room for its replacement".
+- What it did: it stopped the copy and started none, so web is down until the file is edited. It did
+  the same to a starting copy of 400 MB on a host in repair, when the only other host had 300 MB. A test
+  expects a starting copy on a host in repair to be stopped at once, so if the owner wants that even
+  with no room elsewhere, it's README.md and NOTES.md that are wrong.
+
+### For the owner to decide
+Each of these was seen.
+1. **A move that sticks can cost a service a good copy.** Web is spread, with no start limit, and its 2
+   copies run on a. Its move to b sticks. One copy on a restarts, and is reported `starting` once. That
+   one was stopped as the duplicate, and web stayed at 1 running copy, beside an empty host c. Rule 9
+   holds only in that the copy wasn't running just then.
+2. **The status hides dropped starts while any copy is unplaced.** Web wants 3 copies of 400 MB, and the
+   only host (1000 MB) drops every start. After 11 passes it showed 2 starting and `a has 200 MB free`,
+   and nothing about a failure.
+3. **Failed starts are forgotten in each pass while an overfull host refuses a stop.** Web's 1 copy runs
+   on that host, and b drops each replacement. All 21 passes tried b, none tried the empty and smaller
+   c, and the status had no note of a failed start.
+4. **An agent that rounds a copy's memory has it replaced in every pass.** With 500 MB ordered and 512
+   reported, 21 passes sent 21 starts. README.md doesn't say that a report has to repeat the order's size.
+5. **The declaration can't be inside the state folder.** `once f.json --state .` exits with 2, saying
+   that the file "can't be a config, since the program may edit it". README.md doesn't warn of that.
+6. **A log that nobody reads stops `run`.** Once its output pipe was full, it sent no orders and made
+   no more passes.
