@@ -1,10 +1,7 @@
 # Notes
 
 ## Open questions
-- **Should an edit to `start_limit_seconds` alone call off a move?** It does, like any other edit to
-  the service's entry, unless the move's copy is past the new limit, in which case the move fails.
-- **Should copies that are given up together each count toward passing their host over?** They don't.
-  That rule counts passes, so three copies that are given up in one pass count as one would.
+None.
 
 ## Rules that must always hold
 1. A copy is never started on a host unless it fits in that host's declared memory, beside
@@ -92,6 +89,7 @@
   its service, so that pass places its replacement by the usual rules, perhaps on the same host.
 - It counts as one failed start on its host, however often the stop has to be asked for. The status
   of each pass that asks has the note `web: a start on a failed: it took too long to start`.
+- Failed starts are counted by the pass, so three copies that are given up together count as one would.
 - Each pass judges afresh, by the latest limit. So a copy that's still there after it was given up
   counts toward its service again if it comes up, or if it's no longer past a limit.
 
@@ -119,6 +117,8 @@
   removed, or the new host is lost, overfull, in repair or removed. Only a failure starts a wait.
 - A move times out only by its service's start limit. One that keeps failing loses no turn, and only
   its wait holds it back.
+- An edit to `start_limit_seconds` alone calls off a move, like any other edit to the service's entry,
+  unless the move's copy is past the new limit, in which case the move fails.
 - Lowering `max_moves` calls off no move.
 - Moves and waits survive a restart. A state that was saved before there were moves has none.
 - The status notes each move. For a whole spread service with no move, it says why each host that's
