@@ -182,6 +182,15 @@ test "each mistake in a start limit is named, by every command" {
   })
 }
 
+test "a null in place of a number of copies is named" {
+  scene(() => {
+    outcome =
+      check_text(`{"hosts": [], "services": [{"name": "web", "copies": null, "memory_mb": 400}]}`)
+    expect outcome.exit_code == 2 and outcome.stdout == ""
+    expect outcome.stderr.contains("copies is null")
+  })
+}
+
 // ## Passes
 
 fn run_once() -> CommandResult { run_command("once fleet.json") }
@@ -426,6 +435,60 @@ test "a host that keeps failing to start a service is passed over, and later tri
     declare(["a", "b"], [("web", 2, 300)])
     passes(1)
     expect Peers.layout() == "a: web, b: web"
+  })
+}
+
+// Web has failed for an hour on a host that's no longer declared.
+const saved_with_failures = `
+  {"at":"2027-01-07T08:53:52.536452Z",
+   "services":[{"name":"web","copies":1,"memory_mb":400,"spread":false},
+     {"name":"db","copies":1,"memory_mb":100,"spread":false}],
+   "hosts":[{"declared":{"name":"a","memory_mb":1000,"is_in_repair":false},"contact":"answering",
+     "replicas":[{"id":"db-1","service":"db","memory_mb":100,"state":"running"}],
+     "setbacks":{"web":{"passes":360,"reason":"no such image"}},
+     "troubles":[],"moves":[],"failed_moves":{},"refused_moves":[],
+     "attempts":{"web-d55ea691-1":{"since":"2027-01-07T08:53:52.536452Z","has_failed":false}},
+     "overdue":[]}],
+   "interval_seconds":10,"timeout_seconds":5,"max_moves":1,"move_wait_seconds":300}
+  `
+
+test "a state with failed starts opens, unless it's cut short" {
+  scene(() => {
+    declare([], [("web", 1, 400)])
+    write_file("reconciler-state/fleet.json", saved_with_failures[..350])
+    cut_short = run_once()
+    expect cut_short.exit_code == 3 and cut_short.stdout == ""
+    expect cut_short.stderr.contains("damaged")
+
+    write_file("reconciler-state/fleet.json", saved_with_failures)
+    stdout = """
+      SERVICE  WANTED  RUNNING  STARTING  SILENT  UNPLACED
+      web           1        0         0       0         1
+
+      HOST  STATE  MEMORY  COPIES
+
+      web: couldn't place 1 copy of 400 MB:
+        no host is declared
+      What's running doesn't match the declaration.
+
+      """
+    expect run_once() == CommandResult { exit_code: 1, stdout }
+  })
+}
+
+test "a service that wants no copies matches, even with no hosts" {
+  scene(() => {
+    declare([], [("web", 0, 400)])
+    stdout = """
+      SERVICE  WANTED  RUNNING  STARTING  SILENT  UNPLACED
+      web           0        0         0       0         0
+
+      HOST  STATE  MEMORY  COPIES
+
+      What's running matches the declaration.
+
+      """
+    expect run_once() == CommandResult { stdout }
   })
 }
 
