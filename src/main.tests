@@ -349,6 +349,24 @@ test "a report that can't be trusted counts as silence" {
   })
 }
 
+test "a null list of copies or an unknown state is silence, for a reason that an agent can mend" {
+  (copies, reason) = each(
+    ("null", `"copies": is null`),
+    (
+      `[{"id": "x", "service": "web", "memory_mb": 300, "state": "paused"}]`,
+      `"copies[0].state": must be starting, running or stopping`,
+    ),
+  )
+  scene(() => {
+    declare(["a"], [])
+    body = `{"host": "a", "ticket": "t", "copies": COPIES}`.replace("COPIES", copies)
+    set_peer_behavior("a", Behavior { body })
+    shown = run_once().stdout
+    expect shown.contains("a is in its grace period")
+    expect shown.contains(": its answer can't be read: {reason}\n")
+  })
+}
+
 test "an answer that isn't a 200 is no report and no receipt, whatever it holds" {
   status = each(202, 404, 409)
   scene(() => {
