@@ -367,6 +367,31 @@ test "a null list of copies or an unknown state is silence, for a reason that an
   })
 }
 
+// The text with the value of its first member of this name replaced.
+fn spoiled(text: Str, name: Str, value: Str) -> Text {
+  (before, some(after)) = text.cut_text("\"{name}\":") else panic("it has no {name}")
+  "{before}\"{name}\":{value},\"unused\":{after}"
+}
+
+fn odd_value() -> Str { each("null", "true", "[null]", `"paused"`) }
+
+fn speaks_of_the_source(message: Str) -> Bool {
+  ["default", "field", "`", "_sent"].any(word => message.contains(word))
+}
+
+test "whichever value of a report is wrong, the reason keeps to the terms of the protocol" {
+  good = `
+    {"host":"a","ticket":"t","copies":[{"id":"x","service":"web","memory_mb":1,"state":"running"}]}
+    `
+  name = each("host", "ticket", "copies", "id", "service", "memory_mb", "state")
+  body = spoiled(good, name, odd_value())
+  scene(() => {
+    declare(["a"], [])
+    set_peer_behavior("a", Behavior { path: "/report", body })
+    expect not speaks_of_the_source(run_once().stdout)
+  })
+}
+
 test "an answer that isn't a 200 is no report and no receipt, whatever it holds" {
   status = each(202, 404, 409)
   scene(() => {
@@ -491,6 +516,15 @@ test "a state with failed starts opens, unless it's cut short" {
 
       """
     expect run_once() == CommandResult { exit_code: 1, stdout }
+  })
+}
+
+test "whichever list of a saved state is wrong, the message doesn't ask for a change to the source" {
+  text = spoiled(saved_with_failures, each("services", "hosts", "replicas"), odd_value())
+  scene(() => {
+    write_file("reconciler-state/fleet.json", text)
+    outcome = run_command("status")
+    expect outcome.exit_code == 3 and not speaks_of_the_source(outcome.stderr)
   })
 }
 
