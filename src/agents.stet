@@ -2,12 +2,13 @@
 import json { Json }
 import web
 import ./declaration { Declaration }
-import ./hosts { Orders, Replica }
+import ./hosts { Listed, Orders }
+import ./unreadable
 
 pub type Agent { pub readonly host: Text, api: web.Client }
 
 // The agent carries out orders only if they have the ticket of its latest report.
-pub data Report is Json { host: Text, ticket: Text, copies: List<Replica> }
+pub data Report is Json { host: Text, ticket: Text, copies: List<Listed> }
 
 // `at` is when the report came in.
 pub type Answer = report(Report, at: Moment) | no_report(reason: Text)
@@ -40,12 +41,11 @@ pub fn Agent.ask(self) -> Answer {
 
 pub spec fn is_sound(report: Report, host: Str) -> Bool {
   report.host == host and every at, replica in report.copies {
-    replica.state is :starting | :running | :stopping
-      and every i in 0..at { report.copies[i].id != replica.id }
+    every i in 0..at { report.copies[i].id != replica.id }
   }
 }
 
-// Either of the first two flaws would count a copy twice, and get a needed one stopped.
+// Either flaw would count a copy twice, and get a needed one stopped.
 fn flaw(report: Report, host: Str) -> Text? {
   claim (result is none) == is_sound(report, host)
 
@@ -54,9 +54,6 @@ fn flaw(report: Report, host: Str) -> Text? {
   var ids = Set<Text>()
   for replica in report.copies {
     if not ids.add(replica.id) { return "its report lists {replica.id} twice" }
-    if replica.state is :start_sent | :stop_sent {
-      return "its report has an unknown state for {replica.id}"
-    }
   }
 
   none
@@ -83,5 +80,7 @@ fn Agent.post<T: Json + Owned>(self, path: Url, body: Str, effect: web.Effect) -
     fail Trouble { reason: "it answered with status {response.status}" }
   }
 
-  json.decode<T>(response.body) catch e { fail Trouble { reason: "its answer can't be read: {e}" } }
+  json.decode<T>(response.body) catch e {
+    fail Trouble { reason: "its answer can't be read: {unreadable.reason(e)}" }
+  }
 }

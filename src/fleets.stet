@@ -8,6 +8,7 @@ import ./giving_up
 import ./hosts { Host }
 import ./limit_rules { finds_overdue, keeps_times }
 import ./moving { Pace }
+import ./unreadable
 
 // `at` is the time of the last pass, and `services` is what that was aiming for. `mistake` says
 // why it couldn't use the declaration's latest edit. The settings are those that it used, and their
@@ -119,7 +120,8 @@ pub spec fn Fleet.remembered(self, name: Str) -> Host? {
 // until then. Only a report ends a silence, too, and the host is lost once that has lasted `grace`.
 pub spec fn follows(host: Host, was: Host?, answer: Answer, now: Moment, grace: Duration) -> Bool {
   match answer {
-    :report(report, _) => host.contact is :answering and host.replicas == report.copies
+    :report(report, _) => host.contact is :answering
+      and host.replicas == report.copies.map(listed => listed.to_replica())
     :no_report(_) => {
       began = match was?.contact {
         some(:silent(earlier)) | some(:lost(earlier)) => min(earlier.since, now)
@@ -160,7 +162,7 @@ pub fn load(folder: Path) -> Fleet? {
   claim if succeeds and result is none { io.read failed io.Error { reason: :missing, .. } }
 
   saved = io.read("{folder}/fleet.json") catch io.Error { reason: :missing, .. } { return none }
-  json.decode<Fleet>(saved) catch e { fail Damaged { reason: "{e}" } }
+  json.decode<Fleet>(saved) catch e { fail Damaged { reason: unreadable.reason(e) } }
 }
 
 pub fn save(folder: Path, fleet: Fleet) {

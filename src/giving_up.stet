@@ -1,15 +1,16 @@
 // Finds the copies that have taken too long to start, and stops them.
 import ./declaration { Service }
-import ./hosts { Host, Replica, gives_up_overdue }
+import ./hosts { Host, Listed, gives_up_overdue }
 import ./limit_rules { is_past_its_limit }
 import ./rules { serving_on }
 
 // The ids of the reported copies that are past their limits. `known` is the host as the last pass
 // left it, and `at` is when its report came in.
-pub fn overdue(known: Host, reported: [Replica], services: [Service], at: Moment) -> Set<Text> {
+pub fn overdue(known: Host, reported: [Listed], services: [Service], at: Moment) -> Set<Text> {
   claim every id: Text {
     result.has(id) == any replica in reported {
-      replica.id == id and is_past_its_limit(replica, known.attempts.get(id)?.since, services, at)
+      replica.id == id
+        and is_past_its_limit(replica.to_replica(), known.attempts.get(id)?.since, services, at)
     }
   }
 

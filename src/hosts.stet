@@ -6,6 +6,22 @@ import ./limit_rules { keeps_times }
 // The two `_sent` states are pending: the order may or may not have been carried out.
 pub type State = start_sent | starting | running | stop_sent | stopping
 
+// The states that an agent may report.
+pub type Phase = starting | running | stopping
+
+pub table Phase.state(self) -> State {
+  :starting => :starting
+  :running  => :running
+  :stopping => :stopping
+}
+
+// A copy as its agent lists it.
+pub data Listed is Json { id: Text, service: Text, memory_mb: Megabytes, state: Phase }
+
+pub fn Listed.to_replica(self) -> Replica {
+  Replica { id: @id, service: @service, memory_mb: @memory_mb, state: @state.state() }
+}
+
 // One copy of a service.
 pub data Replica is Json { id: Text, service: Text, memory_mb: Megabytes, state: State }
 
@@ -84,13 +100,12 @@ pub const took_too_long = "it took too long to start"
 pub fn Host.after_report(
   self,
   declared: DeclaredHost,
-  reported: [Replica],
+  reported: [Listed],
   now: Moment,
   overdue: Set<Text> = Set(),
 ) -> Host {
-  require reported.all(replica => replica.state is :starting | :running | :stopping)
   claim result.declared == declared and result.contact is :answering
-  claim result.replicas == reported and result.overdue == overdue
+  claim result.replicas == reported.map(listed => listed.to_replica()) and result.overdue == overdue
   claim keeps_times(result, self, now)
 
   listed = Set.of(reported.map(replica => copy replica.id))
@@ -130,7 +145,7 @@ pub fn Host.after_report(
   Host {
     declared,
     contact: :answering,
-    replicas: reported,
+    replicas: reported.map(one => one.to_replica()),
     setbacks: with_failures(@setbacks, failed),
     moves,
     returned_at: if @contact is :answering { @returned_at } else { now },

@@ -1,10 +1,12 @@
+import ./samples { listing }
+
 const declared = DeclaredHost { name: "a", memory_mb: 1000 }
 
 fn web(id: Str, state: State) -> Replica { Replica { id, service: "web", memory_mb: 300, state } }
 
 fn Host.reports(self, copies: [Replica], second: Int = 1000) -> Host {
   now = Moment.from_seconds(second)
-  var host = @after_report(declared, copies, now)
+  var host = @after_report(declared, listing(copies), now)
   host.review_waits(Set.of(["web"]), now, 300s)
   host
 }
@@ -139,7 +141,7 @@ test "a start is timed afresh if the clock is set back to before it, even on a s
 
 fn Host.gives_up(self, ids: [Text]) -> Host {
   copies = ids.map(id => web(id, :starting))
-  @after_report(declared, copies, Moment.from_seconds(2000), overdue: Set.of(ids))
+  @after_report(declared, listing(copies), Moment.from_seconds(2000), overdue: Set.of(ids))
 }
 
 test "a copy that's given up is one failed start, whatever becomes of it" {

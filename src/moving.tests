@@ -2,7 +2,7 @@
 // the planner's helpers.
 import ./hosts { Replica }
 import ./plan
-import ./samples { Kind, Units, host, lost, replica, silent, spread_service, usual_pace }
+import ./samples { Kind, Units, host, listing, lost, replica, silent, spread_service, usual_pace }
 
 type Few = Int where 0 <= it <= 3
 type Room = Int where 0 <= it <= 6
@@ -32,11 +32,11 @@ fn Site.to_host(self, entries: [Entry]) -> Host {
     :fine | :in_repair | :is_stopping => made
     :is_silent => silent(made)
     :is_lost => lost(made)
-    :is_back => silent(made).after_report(made.declared, held, Moment.epoch())
+    :is_back => silent(made).after_report(made.declared, listing(held), Moment.epoch())
     :failed(kind) => {
       made = host(1)
       made.begin_move(spread_service(kind.name, 2, 1), "gone")
-      made.after_report(host(memory_mb).declared, held, Moment.epoch())
+      made.after_report(host(memory_mb).declared, listing(held), Moment.epoch())
     }
   }
 }
@@ -150,7 +150,7 @@ fn carried_out(one: Host, is_slow: Bool, now: Moment) -> Host {
     }
   })
 
-  one.after_report(one.declared, left, now)
+  one.after_report(one.declared, listing(left), now)
 }
 
 test "if nothing fails, moves end with no whole service crowded, and none is ever short" (

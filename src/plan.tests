@@ -1,7 +1,9 @@
 // Tries the rules in NOTES.md on generated fleets. The checks count for themselves, and use none of
 // the planner's helpers.
 import ./hosts { Replica }
-import ./samples { Kind, Machine, Wanted, declare, host, replica, service, staying, usual_pace }
+import ./samples {
+  Kind, Machine, Wanted, declare, host, listing, replica, service, staying, usual_pace,
+}
 
 type FewMachines = List<Machine> where it.size <= 3
 
@@ -30,7 +32,7 @@ fn carried_out(fleet: [Host]) -> List<Host> {
     left = one.replicas.filter(held => held.state is not :stop_sent | :stopping)
     one.after_report(
       one.declared,
-      left.map(held => Replica { ..held, state: :running }),
+      listing(left.map(held => Replica { ..held, state: :running })),
       Moment.epoch(),
     )
   })
@@ -184,7 +186,7 @@ fn carried_out_despite(one: Host, failing: Map<Text, Text>, is_refused: Bool) ->
   left = told.replicas.filter(held => held.state is not :stopping and not failing.has(held.id))
   told.after_report(
     one.declared,
-    left.map(held => Replica { ..held, state: :running }),
+    listing(left.map(held => Replica { ..held, state: :running })),
     Moment.epoch(),
   )
 }

@@ -1,6 +1,6 @@
 // Short ways to write hosts and services in tests.
 import ./declaration { DeclaredHost, Megabytes, Service }
-import ./hosts { Host, Replica, State }
+import ./hosts { Host, Listed, Replica, State }
 import ./moving { Pace }
 
 pub const usual_pace = Pace { now: Moment.epoch(), max_moves: 1, wait: 300s }
@@ -18,6 +18,16 @@ pub fn replica(id: Str, memory_mb: Megabytes, state: State = :running) -> Replic
   Replica { id, service: id.cut('-').0, memory_mb, state }
 }
 
+// What an agent with these copies reports.
+pub fn listing(replicas: [Replica]) -> List<Listed> {
+  replicas.map(held => Listed {
+    id: held.id,
+    service: held.service,
+    memory_mb: held.memory_mb,
+    state: hosts.Phase.from_name(held.state.name) else panic("no agent reports {held.state}"),
+  })
+}
+
 pub fn host(
   memory_mb: Megabytes,
   replicas: [Replica] = [],
@@ -25,7 +35,7 @@ pub fn host(
   name: Str = "host",
 ) -> Host {
   declared = DeclaredHost { name, memory_mb, is_in_repair }
-  Host(declared).after_report(declared, replicas, Moment.epoch())
+  Host(declared).after_report(declared, listing(replicas), Moment.epoch())
 }
 
 pub fn silent(was: Host) -> Host { was.after_silence(was.declared, "down", Moment.epoch(), 60s) }

@@ -1,7 +1,7 @@
 import ./declaration { DeclaredHost }
 import ./plan
 import ./samples {
-  Machine, Wanted, declare, host, lost, replica, service, silent, spread_service, staying,
+  Machine, Wanted, declare, host, listing, lost, replica, service, silent, spread_service, staying,
   usual_pace,
 }
 
@@ -10,7 +10,7 @@ fn fleet_of(machines: [Host], services: [Service]) -> Fleet {
 }
 
 fn named(name: Str, one: Host) -> Host {
-  one.after_report(DeclaredHost { ..one.declared, name }, one.replicas, Moment.epoch())
+  one.after_report(DeclaredHost { ..one.declared, name }, listing(one.replicas), Moment.epoch())
 }
 
 test "every host's reason for not taking a copy is given" {
