@@ -7,8 +7,8 @@ pub data Process is Json { id: Text, service: Text, memory_mb: Int, state: Text 
 data Sent is Json { ticket: Text, stop: List<Text>, start: List<Process> }
 
 // When a copy has started or stopped, after the order. On a machine that `sticks`, copies stop at
-// once, but never come up.
-pub type Finish = by_the_second_report | at_once | not_yet | sticks
+// once, but never come up. On one that `aborts`, a new copy is reported stopping once, and is gone.
+pub type Finish = by_the_second_report | at_once | not_yet | sticks | aborts
 
 pub data Machine {
   processes: List<Process> = [],
@@ -46,7 +46,8 @@ fn Agents.report(edit self, host: Str) -> FakeResponse {
   edit machine = @machines.get_or_insert(host, Machine {})
   machine.reports += 1
   if machine.finish is :at_once { machine.finish_orders() }
-  if machine.finish is :sticks { machine.finish_stops() }
+  if machine.finish is :sticks | :aborts { machine.finish_stops() }
+  if machine.finish is :aborts { machine.change_states("starting", "stopping") }
   body = json.object()
     .put("host", host)
     .put("ticket", "t{machine.reports}")
@@ -58,6 +59,12 @@ fn Agents.report(edit self, host: Str) -> FakeResponse {
 }
 
 fn Machine.finish_stops(edit self) { @processes.retain(process => process.state != "stopping") }
+
+fn Machine.change_states(edit self, from: Str, to: Str) {
+  for edit process in @processes {
+    if process.state == from { process.state = to }
+  }
+}
 
 fn Machine.finish_orders(edit self) {
   @finish_stops()
@@ -121,9 +128,7 @@ pub fn Agents.set_finish(edit self, host: Str, finish: Finish) { @machines[host]
 // The machine's running copies go back to starting, and stay so.
 pub fn Agents.hang_copies(edit self, host: Str) {
   @set_finish(host, :sticks)
-  for edit process in @machines[host].processes {
-    if process.state == "running" { process.state = "starting" }
-  }
+  @machines[host].change_states("running", "starting")
 }
 
 pub fn Agents.set_refusal(edit self, host: Str, take reason: Text?) {

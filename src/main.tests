@@ -1621,3 +1621,21 @@ test "the copies that are stopped are just those that are still starting at thei
     }
   })
 }
+
+// ## Starts that keep failing
+
+test "a host whose new copies are next reported stopping is passed over" {
+  scene(() => {
+    Peers.add("a", 4000)
+    Peers.add("b", 1000)
+    Peers.set_finish("a", :aborts)
+    declare(["a", "b"], one_web, host_mb: [4000, 1000])
+    expect not pass_sending("start web on a").contains("failed")
+    for host in ["a", "a", "b"] {
+      expect pass_sending("start web on {host}")
+        .contains("\nweb: a start on a failed: it never came up\n")
+    }
+
+    _ = pass_sending("", exit_code: 0)
+  })
+}
