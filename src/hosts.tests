@@ -159,3 +159,37 @@ test "failed starts that one report shows count as one pass" {
   host = Host(declared).reports(["1", "2", "3"].map(id => web(id, :starting))).gives_up(["1", "2"])
   expect host.setbacks.get("web")?.passes == 1
 }
+
+// ## Failed starts
+
+type Few = Int where 0 <= it <= 2
+
+// A start that never comes up. Its copy is listed as starting and then as stopping, each for so
+// many reports, and is then gone.
+data Flop { is_confirmed: Bool, starting: Few, is_stopped: Bool, stopping: Few, has_gaps: Bool }
+
+fn Host.failed_passes(self) -> Int { @setbacks.get("web")?.passes else 0 }
+
+test "however a start ends without coming up, it counts once, unless it was told to stop" (
+  flops: List<Flop>,
+) {
+  var host = Host(declared)
+  for flop in flops {
+    before = host.failed_passes()
+    host.start(Service { name: "web", copies: 1, memory_mb: 300 }, "1")
+    if flop.is_confirmed { host.note_receipt(Map(), Moment.epoch()) }
+    for _ in 0..flop.starting { host = host.starting(1000) }
+    expect host.failed_passes() == before
+
+    if flop.is_stopped {
+      host.stop(0)
+      if flop.is_confirmed { host.note_receipt(Map(), Moment.epoch()) }
+    }
+
+    for left in reverse 0..=flop.stopping {
+      if flop.has_gaps { host = host.misses(1000) }
+      host = host.reports(List.filled(min(left, 1), web("1", :stopping)))
+      expect host.failed_passes() == before + Int(not flop.is_stopped)
+    }
+  }
+}
