@@ -41,6 +41,9 @@ None.
   starts, each service with none first gets one where it fits, and then the rest are placed. In both
   rounds larger services go first, and ties go in declared order. A service that has lost its place
   by failing has no part in this, and still goes last.
+- A start fails if it's refused or given up. It also fails if an ordered or starting copy that wasn't
+  told to stop is next reported `stopping`, or isn't listed. That counts once, in the pass that sees
+  it, with the reason `it never came up`.
 - After three passes in which a service fails to start on a host, other hosts are tried first. Once
   that's so of every host with room for it, other services are placed first, and it's tried in the
   room that's left, so a short outage can cost it its room for good. That's forgotten once all the

@@ -194,8 +194,8 @@ These are only tested:
 - The order in which services are placed, which host gets a copy, which of equally spare copies is
   stopped, and which ones an overfull host loses or keeps.
 - That a duplicate that's still starting is stopped.
-- Counting failed starts, and passing over a host for them. A start that's refused, dropped or given
-  up counts, but one that its agent first reports as `stopping` doesn't.
+- Counting failed starts, and passing over a host for them. A start counts if it's refused, dropped,
+  given up, or reported `stopping` before it came up.
 - That a service whose starts keep failing is placed after the others. It can still keep a larger
   one out, if its copies are given up and each replacement fits beside the one that's stopping.
 - That a crowded service does get its move, which service and host are chosen, the waits, and that a

@@ -108,11 +108,11 @@ pub fn Host.after_report(
   claim result.replicas == reported.map(listed => listed.to_replica()) and result.overdue == overdue
   claim keeps_times(result, self, now)
 
-  listed = Set.of(reported.map(replica => copy replica.id))
+  alive = Set.of(reported.filter(one => one.state is not :stopping).map(one => copy one.id))
   var failed = Map<Text, Text>()
   for replica in @replicas {
     if @attempts.get(replica.id)?.has_failed == true { continue }
-    if replica.state is :start_sent | :starting and not listed.has(replica.id) {
+    if replica.state is :start_sent | :starting and not alive.has(replica.id) {
       failed[replica.service] = never_came_up
     }
   }
