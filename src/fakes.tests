@@ -18,6 +18,8 @@ pub data Machine {
   finish: Finish = :by_the_second_report,
   refusal: Text? = none,  // why it refuses every start
   refuses_stops: Bool = false,
+  hides_stops: Bool = false,   // whether it accepts a stop, and goes on listing the copy as it was
+  exiting: Set<Text> = Set(),  // the ids of those copies
 }
 
 pub const host_memory_mb = 1000
@@ -95,6 +97,8 @@ fn Agents.obey(edit self, host: Str, sent: Sent) -> FakeResponse {
     if not sent.stop.has(process.id) { continue }
     if machine.refuses_stops {
       refused[process.id] = "it's busy"
+    } else if machine.hides_stops {
+      _ = machine.exiting.add(process.id)
     } else {
       process.state = "stopping"
     }
@@ -136,6 +140,16 @@ pub fn Agents.set_refusal(edit self, host: Str, take reason: Text?) {
 }
 
 pub fn Agents.refuse_stops(edit self, host: Str) { @machines[host].refuses_stops = true }
+
+pub fn Agents.hide_stops(edit self, host: Str) { @machines[host].hides_stops = true }
+
+// The copies whose stops the machine has hidden are gone.
+pub fn Agents.finish_exits(edit self, host: Str) {
+  edit machine = @machines[host]
+  machine.processes.retain(process => not machine.exiting.has(process.id))
+}
+
+pub fn Agents.crash_copies(edit self, host: Str) { @machines[host].processes.clear() }
 
 pub fn Agents.live_on(self, host: Str) -> Int {
   machine = @machines.get(host) else return 0

@@ -1639,3 +1639,36 @@ test "a host whose new copies are next reported stopping is passed over" {
     _ = pass_sending("", exit_code: 0)
   })
 }
+
+// ## Stops that were accepted
+
+// Both hosts run web, and a goes on listing a copy as it was after accepting its stop.
+fn duplicate_on_slow_a(services: [(Str, Int, Int)] = one_web) {
+  Peers.add("a", 1000, one_web)
+  Peers.add("b", 1200, one_web)
+  Peers.hide_stops("a")
+  declare(["a", "b"], services, host_mb: [1000, 1200])
+}
+
+const web_and_db: [(Str, Int, Int)] = [("web", 1, 400), ("db", 1, 500)]
+
+test "a duplicate that's still listed as running after its stop doesn't get the other stopped" {
+  scene(() => {
+    duplicate_on_slow_a(web_and_db)
+    _ = pass_sending("stop web on a, start db on b")
+    _ = pass_sending("stop web on a")
+    Peers.finish_exits("a")
+    _ = pass_sending("", exit_code: 0)
+  })
+}
+
+test "a copy that's still listed as running after its stop doesn't stand in for one that crashed" {
+  scene(() => {
+    duplicate_on_slow_a()
+    _ = pass_sending("stop web on a")
+    Peers.crash_copies("b")
+    _ = pass_sending("stop web on a, start web on b")
+    Peers.finish_exits("a")
+    _ = pass_sending("", exit_code: 0)
+  })
+}
