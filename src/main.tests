@@ -1672,3 +1672,80 @@ test "a copy that's still listed as running after its stop doesn't stand in for 
     _ = pass_sending("", exit_code: 0)
   })
 }
+
+type Webs = Int where 0 <= it <= 2
+
+type Mishap =
+  | wanted(Webs)
+  | in_repair(Peer)
+  | link(Peer, Link)
+  | refuses_stops(Peer)
+  | restarts(Peer)
+  | crashes(Peer)
+  | exits(Peer)
+  | nothing
+
+type Mishaps = List<Mishap> where it.size <= 8
+
+// The copies on these hosts, leaving out those whose stops were accepted.
+fn webs_that_stay(hosts: [Text], only_running: Bool = false) -> Int {
+  hosts.sum(host => {
+    machine = Peers.machines[host]
+    machine.processes.count(process => {
+      not machine.exiting.has(process.id) and (not only_running or process.state == "running")
+    })
+  })
+}
+
+// A pass follows each mishap, and each is a new process. The first stop is always confirmed.
+test "however long a stopped copy is listed, it's asked for again and never stands in for another" (
+  mishaps: Mishaps,
+) {
+  scene(() => {
+    for peer in Peer.all {
+      Peers.add(peer.name, 10_000, one_web)
+      Peers.hide_stops(peer.name)
+    }
+
+    var wanted = 2, in_repair = "", links = Map<Text, Link>()
+    declare(["a", "b", "c"], [("web", wanted, 400)])
+    _ = pass_sending("stop web on a")
+    var confirmed = copy Peers.machines["a"].exiting
+    for mishap in mishaps {
+      match mishap {
+        :wanted(copies) => wanted = copies
+        :in_repair(peer) => in_repair = peer.name
+        :link(peer, link) => {
+          set_link(peer.name, link)
+          links[peer.name] = link
+        }
+        :refuses_stops(peer) => Peers.refuse_stops(peer.name)
+        :restarts(peer) => Peers.hang_copies(peer.name)
+        :crashes(peer) => Peers.crash_copies(peer.name)
+        :exits(peer) => Peers.finish_exits(peer.name)
+        :nothing => {}
+      }
+
+      hosts: [Str] = ["a", "b", "c"]
+      declare(hosts, [("web", wanted, 400)], in_repair, grace: 0s, host_mb: [10_000; 3])
+      up = Peer.all.map(peer => "{peer.name}").filter(host => links.get(host) != :is_down)
+      had = webs_that_stay(up, only_running: true)
+      printed = run_once().stdout
+      for host in up {
+        for process in Peers.machines[host].processes {
+          if confirmed.has(process.id) { expect printed.contains(" stop {process.id} on {host}\n") }
+        }
+      }
+
+      // After a stop with no receipt, the reports are believed.
+      for host in up {
+        if links.get(host) != :loses_receipts { confirmed.add_all(Peers.machines[host].exiting) }
+      }
+
+      if not up.all(host => confirmed.has_all(Peers.machines[host].exiting)) { return }
+
+      expect webs_that_stay(up, only_running: true) >= min(had, wanted)
+      if up.any(host => host != in_repair) { expect webs_that_stay(up) >= wanted }
+    }
+  })
+}
