@@ -23,7 +23,10 @@ None.
 10. No move begins while `max_moves` are under way, or a second for one service.
 11. If nothing fails or changes, moves come to an end, with no whole service left crowded.
 12. No copy is given up before its limit, or without one.
-13. A copy that's reported running is never given up, however late it came up.
+13. A copy that's reported running is never given up, however late it came up. Rule 14 applies if it
+    had been given up already.
+14. A copy whose stop was accepted never counts toward its service again, even after a restart of the
+    reconciler.
 
 ## Other rules
 - Agents answer the two HTTP calls in README.md, with no sign-in. Rules 1, 2 and 5 rely on an agent
@@ -31,6 +34,10 @@ None.
 - If a host's memory is lowered below what it runs, copies are stopped until the rest fit, even if
   they have nowhere else to go.
 - A repair waits for room. A copy that fits nowhere else keeps running, and the status says why.
+- Once its stop is accepted, a copy counts as stopping for every rule, for as long as it's listed. Each
+  pass that finds it `running` or `starting` asks again, and no answer to that takes the first back.
+- A stop is accepted once its receipt is saved, at the end of the pass. Until one is, reports are
+  believed. A copy that's `stopping` in a state from before this was recorded counts as accepted.
 - A stop that's refused is asked for again in each pass, so an overfull host can stay overfull.
 - A new copy goes to the host with the fewest copies of its service, and then the most free memory.
   Copies share a host if they have to. They're never moved to make room, and only those of a service
@@ -91,10 +98,12 @@ None.
 - Giving up comes before a pass's other stops. The copy is told to stop and no longer counts toward
   its service, so that pass places its replacement by the usual rules, perhaps on the same host.
 - It counts as one failed start on its host, however often the stop has to be asked for. The status
-  of each pass that asks has the note `web: a start on a failed: it took too long to start`.
+  of each pass that finds it still past its limit has the note
+  `web: a start on a failed: it took too long to start`.
 - Failed starts are counted by the pass, so three copies that are given up together count as one would.
-- Each pass judges afresh, by the latest limit. So a copy that's still there after it was given up
-  counts toward its service again if it comes up, or if it's no longer past a limit.
+- Each pass judges afresh, by the latest limit. So a copy that was given up, but whose stop wasn't
+  accepted, counts toward its service again if it comes up, or if it's no longer past a limit.
+- A copy whose stop was accepted before it was given up never is, and is no failed start.
 
 ### Moves
 - For a spread service, a host is *behind* if it has at least two fewer running copies than another.

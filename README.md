@@ -87,9 +87,9 @@ It's told to stop, the same pass places its replacement, and the status says:
 
 That counts as one failed start on its host. The replacement may go to the same host, until starts
 have failed there in three passes. A new limit also applies to copies that are already starting. A
-copy that's reported running is kept, however late it came up, and one on a silent host waits for
-that host's next report, or for the end of its grace period. [NOTES.md](NOTES.md) says how the time
-is counted.
+copy that's reported running is kept, however late it came up, unless its stop has been accepted. One
+on a silent host waits for that host's next report, or for the end of its grace period.
+[NOTES.md](NOTES.md) says how the time is counted.
 
 ## Moving copies apart
 For a spread service, a host is *behind* if it runs at least two fewer copies than another. The
@@ -132,6 +132,12 @@ accepted until its memory is free, and the agent drops one that fails to come up
 **If the ticket isn't that of its latest report, the agent has to do nothing,** and answers 409. That
 makes a report the last word on a start that timed out: if it isn't listed, it can never happen, and
 is safe to repeat.
+
+**Report a copy as `stopping` as soon as its stop is accepted.** Once the reconciler has the receipt,
+it counts the copy as stopping for as long as that's listed, and each pass that finds it `running` or
+`starting` asks for the stop again. But after a refusal or no receipt, it believes the report. So it
+does if it's killed, or its disk fails, before the end of the pass, which is when receipts are saved.
+A copy that's still listed as `running` can then get the service's other copy stopped as a duplicate.
 
 ## What's proved, and what's only tested
 The numbers are those of the rules in [NOTES.md](NOTES.md). These words are used below:

@@ -5,7 +5,7 @@ import time
 import ./agents { Answer }
 import ./declaration { Declaration, Service }
 import ./giving_up
-import ./hosts { Host }
+import ./hosts { Host, takes_in }
 import ./limit_rules { finds_overdue, keeps_times }
 import ./moving { Pace }
 import ./unreadable
@@ -120,8 +120,7 @@ pub spec fn Fleet.remembered(self, name: Str) -> Host? {
 // until then. Only a report ends a silence, too, and the host is lost once that has lasted `grace`.
 pub spec fn follows(host: Host, was: Host?, answer: Answer, now: Moment, grace: Duration) -> Bool {
   match answer {
-    :report(report, _) => host.contact is :answering
-      and host.replicas == report.copies.map(listed => listed.to_replica())
+    :report(report, _) => host.contact is :answering and takes_in(host, was, report.copies)
     :no_report(_) => {
       began = match was?.contact {
         some(:silent(earlier)) | some(:lost(earlier)) => min(earlier.since, now)
@@ -144,9 +143,10 @@ pub spec fn follows_limits(
   now: Moment,
   services: [Service],
 ) -> Bool {
-  keeps_times(host, was, now) and match answer {
-    :report(_, heard_at) => finds_overdue(host, was, services, min(heard_at, now))
-    :no_report(_) => host.overdue.is_empty()
+  match answer {
+    :report(report, heard_at) => keeps_times(host, was, report.copies, now)
+      and finds_overdue(host.overdue, was, report.copies, services, min(heard_at, now))
+    :no_report(_) => keeps_times(host, was, [], now) and host.overdue.is_empty()
   }
 }
 

@@ -1,23 +1,23 @@
 // Finds the copies that have taken too long to start, and stops them.
 import ./declaration { Service }
 import ./hosts { Host, Listed, gives_up_overdue }
-import ./limit_rules { is_past_its_limit }
+import ./limit_rules { finds_overdue }
 import ./rules { serving_on }
 
 // The ids of the reported copies that are past their limits. `known` is the host as the last pass
 // left it, and `at` is when its report came in.
 pub fn overdue(known: Host, reported: [Listed], services: [Service], at: Moment) -> Set<Text> {
-  claim every id: Text {
-    result.has(id) == any replica in reported {
-      replica.id == id
-        and is_past_its_limit(replica.to_replica(), known.attempts.get(id)?.since, services, at)
-    }
-  }
+  claim finds_overdue(result, known, reported, services, at)
 
+  accepted = known.accepted_stops()
   var ids = Set<Text>()
   for replica in reported {
     if replica.state is not :starting { continue }
     attempt = known.attempts.get(replica.id) else continue
+
+    // A copy that was stopped for another reason isn't a failed start, however slow it is to go.
+    if accepted.has(replica.id) and not attempt.has_failed { continue }
+
     is_late = services.any(service => {
       service.name == replica.service
         and service.start_limit_seconds is some(limit)

@@ -18,12 +18,28 @@ pub table Phase.state(self) -> State {
 // A copy as its agent lists it.
 pub data Listed is Json { id: Text, service: Text, memory_mb: Megabytes, state: Phase }
 
-pub fn Listed.to_replica(self) -> Replica {
-  Replica { id: @id, service: @service, memory_mb: @memory_mb, state: @state.state() }
+// Once its stop has been accepted, a copy is told to stop again until it's listed as stopping.
+fn Listed.to_replica(self, is_stop_accepted: Bool) -> Replica {
+  state: State = if is_stop_accepted and @state is not :stopping {
+    :stop_sent
+  } else {
+    @state.state()
+  }
+
+  Replica { id: @id, service: @service, memory_mb: @memory_mb, state, is_stop_accepted }
 }
 
-// One copy of a service.
-pub data Replica is Json { id: Text, service: Text, memory_mb: Megabytes, state: State }
+// One copy of a service. Ask `has_accepted_stop` in place of reading the last field.
+pub data Replica is Json {
+  id: Text,
+  service: Text,
+  memory_mb: Megabytes,
+  state: State,
+  is_stop_accepted: Bool? = none,
+}
+
+// Older states don't say why a copy is stopping, so it's taken to have been told to.
+pub fn Replica.has_accepted_stop(self) -> Bool { @is_stop_accepted else (@state is :stopping) }
 
 pub fn Replica.is_live(self) -> Bool { @state is :start_sent | :starting | :running }
 
@@ -75,6 +91,9 @@ pub type Host {
       and not @declared.is_in_repair
   }
 
+  // A copy whose stop was accepted doesn't count toward its service.
+  claim every replica in @replicas { not (replica.has_accepted_stop() and replica.is_live()) }
+
 pub Host is Json
 
 // Why a host can't take another copy of a service.
@@ -105,8 +124,8 @@ pub fn Host.after_report(
   overdue: Set<Text> = Set(),
 ) -> Host {
   claim result.declared == declared and result.contact is :answering
-  claim result.replicas == reported.map(listed => listed.to_replica()) and result.overdue == overdue
-  claim keeps_times(result, self, now)
+  claim takes_in(result, self, reported) and result.overdue == overdue
+  claim keeps_times(result, self, reported, now)
 
   alive = Set.of(reported.filter(one => one.state is not :stopping).map(one => copy one.id))
   var failed = Map<Text, Text>()
@@ -142,10 +161,11 @@ pub fn Host.after_report(
     attempts[replica.id] = attempt
   }
 
+  accepted = @accepted_stops()
   Host {
     declared,
     contact: :answering,
-    replicas: reported.map(one => one.to_replica()),
+    replicas: reported.map(one => one.to_replica(accepted.has(one.id))),
     setbacks: with_failures(@setbacks, failed),
     moves,
     returned_at: if @contact is :answering { @returned_at } else { now },
@@ -154,6 +174,35 @@ pub fn Host.after_report(
     attempts,
     overdue,
   }
+}
+
+// The host holds just the listed copies, each in its listed state unless its stop was accepted.
+// `was` is the host as the last pass left it, if that knew of it.
+pub spec fn takes_in(host: Host, was: Host?, reported: [Listed]) -> Bool {
+  host.replicas.size == reported.size and every at, listed in reported {
+    replica = host.replicas[at]
+    is_accepted = was is some(known) and known.has_accepted_stop_of(listed.id)
+    replica.id == listed.id
+      and replica.service == listed.service
+      and replica.memory_mb == listed.memory_mb
+      and replica.has_accepted_stop() == is_accepted
+      and match listed.state {
+        :starting => replica.state == if is_accepted { :stop_sent } else { :starting }
+        :running => replica.state == if is_accepted { :stop_sent } else { :running }
+        :stopping => replica.state is :stopping
+      }
+  }
+}
+
+pub spec fn Host.has_accepted_stop_of(self, id: Str) -> Bool {
+  any replica in @replicas { replica.id == id and replica.has_accepted_stop() }
+}
+
+// The ids of the copies that the agent has agreed to stop, in any pass.
+pub fn Host.accepted_stops(self) -> Set<Text> {
+  claim every id: Text { result.has(id) == @has_accepted_stop_of(id) }
+
+  Set.of(@replicas.filter(replica => replica.has_accepted_stop()).map(replica => copy replica.id))
 }
 
 // If the clock was set back, a copy's time starts again, as a grace period does.
@@ -181,7 +230,7 @@ pub fn Host.after_silence(
   claim result.contact is :silent(silence) | :lost(silence)
     and silence.since == min(@silent_since() else now, now)
     and (result.contact is :lost(_)) == (now - silence.since >= grace)
-  claim result.overdue.is_empty() and keeps_times(result, self, now)
+  claim result.overdue.is_empty() and keeps_times(result, self, [], now)
 
   // If the clock was set back, the period starts again instead of waiting for it to catch up.
   silence = Silence { since: min(@silent_since() else now, now), reason }
@@ -232,6 +281,7 @@ pub fn Host.start(edit self, service: Service, id: Str) {
     service: service.name,
     memory_mb: service.memory_mb,
     state: :start_sent,
+    is_stop_accepted: false,
   })
 }
 
@@ -261,7 +311,7 @@ pub fn Host.stop(edit self, at: Size) {
 // Takes back a stop that hasn't been sent yet. `was` is the state that the report gave.
 pub fn Host.keep(edit self, at: Size, was: State) {
   proved require @contact is :answering and was is :starting | :running
-  require at < @replicas.size
+  proved require at < @replicas.size and @replicas[at].is_stop_accepted != true
 
   @replicas[at].state = was
 }
@@ -309,7 +359,8 @@ pub spec fn Host.remembers(self, was: Replica) -> Bool {
 
 // An order may have been confirmed, but the copy counts toward its service just as it did.
 pub spec fn is_same_copy(was: Replica, now: Replica) -> Bool {
-  now == Replica { ..was, state: now.state }
+  now == Replica { ..was, state: now.state, is_stop_accepted: now.is_stop_accepted }
+    and (now.has_accepted_stop() or not was.has_accepted_stop())
     and now.is_live() == was.is_live()
     and (now.state is :running) == (was.state is :running)
 }
@@ -321,11 +372,16 @@ pub fn Host.note_receipt(edit self, refused: Map<Text, Text>, now: Moment) {
     (was.state is :start_sent and refused.has(was.id)) or @remembers(was)
   }
 
+  claim every was in old @replicas {
+    if was.state is :stop_sent and not refused.has(was.id) { @has_accepted_stop_of(was.id) }
+  }
+
   var kept = List<Replica>(), failed = Map<Text, Text>()
   for replica in @replicas {
     match (replica.state, refused.get(replica.id)) {
       (:start_sent, none) => kept.push(Replica { ..replica, state: :starting })
-      (:stop_sent, none) => kept.push(Replica { ..replica, state: :stopping })
+      (:stop_sent, none) =>
+        kept.push(Replica { ..replica, state: :stopping, is_stop_accepted: true })
       (:start_sent, some(reason)) => {
         failed[replica.service] = reason
         if @moves.find_where(move => move.id == replica.id) is some(at) {

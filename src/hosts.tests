@@ -2,7 +2,9 @@ import ./samples { listing }
 
 const declared = DeclaredHost { name: "a", memory_mb: 1000 }
 
-fn web(id: Str, state: State) -> Replica { Replica { id, service: "web", memory_mb: 300, state } }
+fn web(id: Str, state: State) -> Replica {
+  Replica { id, service: "web", memory_mb: 300, state, is_stop_accepted: false }
+}
 
 fn Host.reports(self, copies: [Replica], second: Int = 1000) -> Host {
   now = Moment.from_seconds(second)
@@ -46,6 +48,11 @@ test "a receipt confirms the orders that it doesn't refuse" {
   next = host.reports([])
   expect next.setbacks.get("web") == Setback { passes: 2, reason: "it never came up" }
   expect next.troubles.is_empty()
+}
+
+test "a copy that was reported stopping, but never told to, counts again if it runs" {
+  expect Host(declared).reports([web("1", :stopping)]).reports([web("1", :running)]).running("web")
+    == 1
 }
 
 // ## Moves

@@ -1,14 +1,14 @@
 // The terms in which the claims state the rules for start limits. The planner doesn't call any of
 // them.
 import ./declaration { Service }
-import ./hosts { Host, Replica }
+import ./hosts { Host, Listed }
 
 // `was` is the host as the last pass left it, if that knew of it.
 pub spec fn timed_from(was: Host?, id: Str) -> Moment? { (try was).attempts.get(id)?.since }
 
 // The copy is listed as starting, and by `at` its service's limit has passed since its time began.
 pub spec fn is_past_its_limit(
-  replica: Replica,
+  replica: Listed,
   since: Moment?,
   services: [Service],
   at: Moment,
@@ -20,21 +20,35 @@ pub spec fn is_past_its_limit(
   }
 }
 
-// The overdue copies are just those that are past their limits.
-pub spec fn finds_overdue(host: Host, was: Host?, services: [Service], at: Moment) -> Bool {
+// The copy's stop was accepted without its having been given up.
+pub spec fn was_stopped_in_time(was: Host?, id: Str) -> Bool {
+  was is some(known)
+    and known.has_accepted_stop_of(id)
+    and known.attempts.get(id)?.has_failed != true
+}
+
+// The overdue copies are just those that are past their limits, and weren't stopped before that.
+pub spec fn finds_overdue(
+  overdue: Set<Text>,
+  was: Host?,
+  reported: [Listed],
+  services: [Service],
+  at: Moment,
+) -> Bool {
   every id: Text {
-    host.overdue.has(id) == any replica in host.replicas {
-      replica.id == id and is_past_its_limit(replica, timed_from(was, id), services, at)
-    }
+    overdue.has(id)
+      == (not was_stopped_in_time(was, id) and any replica in reported {
+        replica.id == id and is_past_its_limit(replica, timed_from(was, id), services, at)
+      })
   }
 }
 
 // A report leaves a time on just the copies that it lists as starting, and a silence on those that
 // had one. Each keeps the time that it had, unless the clock is now before that.
-pub spec fn keeps_times(host: Host, was: Host?, now: Moment) -> Bool {
+pub spec fn keeps_times(host: Host, was: Host?, reported: [Listed], now: Moment) -> Bool {
   every id: Text {
     is_timed = if host.contact is :answering {
-      any replica in host.replicas { replica.id == id and replica.state is :starting }
+      any replica in reported { replica.id == id and replica.state is :starting }
     } else {
       timed_from(was, id) is not none
     }

@@ -1673,6 +1673,56 @@ test "a copy that's still listed as running after its stop doesn't stand in for 
   })
 }
 
+test "after a stop that's refused or gets no receipt, the report is believed" {
+  is_refused = each(true, false)
+  scene(() => {
+    duplicate_on_slow_a()
+    if is_refused { Peers.refuse_stops("a") } else { set_link("a", :loses_receipts) }
+    _ = pass_sending("stop web on a")
+    Peers.crash_copies("b")
+    _ = pass_sending("", exit_code: 0)
+  })
+}
+
+test "a copy that's given up doesn't count again once its stop is accepted, even if it comes up" {
+  scene(() => {
+    _ = stuck_on_a()
+    Peers.hide_stops("a")
+    wait(3s)
+    _ = pass_sending("stop web on a, start web on b")
+    expect pass_sending("stop web on a").contains(too_long_on_a)
+
+    Peers.set_finish("a", :at_once)
+    Peers.crash_copies("b")
+    expect not pass_sending("stop web on a, start web on b").contains("failed")
+  })
+}
+
+test "a copy that was stopped before its limit is no failed start, however long it's listed" {
+  scene(() => {
+    _ = stuck_on_a()
+    Peers.hide_stops("a")
+    declare(["a", "b"], one_web, in_repair: "a", web_limit: 2s)
+    _ = pass_sending("stop web on a, start web on b")
+    wait(3s)
+    expect not pass_sending("stop web on a").contains("failed")
+  })
+}
+
+test "a copy that's stopping in an older state is taken to have had its stop accepted" {
+  saved = `
+    {"at":"NOW","services":[{"name":"web","copies":1,"memory_mb":400}],
+     "hosts":[{"declared":{"name":"a","memory_mb":1000,"is_in_repair":false},"contact":"answering",
+     "replicas":[{"id":"web-a0","service":"web","memory_mb":400,"state":"stopping"}]}]}
+    `
+  scene(() => {
+    write_file("reconciler-state/fleet.json", saved.replace("NOW", "{Clock.now()}"))
+    duplicate_on_slow_a()
+    Peers.crash_copies("b")
+    _ = pass_sending("stop web on a, start web on b")
+  })
+}
+
 type Webs = Int where 0 <= it <= 2
 
 type Mishap =
