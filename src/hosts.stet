@@ -19,23 +19,32 @@ pub table Phase.state(self) -> State {
 pub data Listed is Json { id: Text, service: Text, memory_mb: Megabytes, state: Phase }
 
 // Once its stop has been accepted, a copy is told to stop again until it's listed as stopping.
-fn Listed.to_replica(self, is_stop_accepted: Bool) -> Replica {
+fn Listed.to_replica(self, is_stop_accepted: Bool, ran_earlier: Bool) -> Replica {
   state: State = if is_stop_accepted and @state is not :stopping {
     :stop_sent
   } else {
     @state.state()
   }
 
-  Replica { id: @id, service: @service, memory_mb: @memory_mb, state, is_stop_accepted }
+  Replica {
+    id: @id,
+    service: @service,
+    memory_mb: @memory_mb,
+    state,
+    is_stop_accepted,
+    has_run: ran_earlier or state is :running,
+  }
 }
 
-// One copy of a service. Ask `has_accepted_stop` in place of reading the last field.
+// One copy of a service. It `has_run` once it has been reported running. Ask `has_accepted_stop` in
+// place of reading `is_stop_accepted`.
 pub data Replica is Json {
   id: Text,
   service: Text,
   memory_mb: Megabytes,
   state: State,
   is_stop_accepted: Bool? = none,
+  has_run: Bool = false,
 }
 
 // Older states don't say why a copy is stopping, so it's taken to have been told to.
@@ -162,10 +171,11 @@ pub fn Host.after_report(
   }
 
   accepted = @accepted_stops()
+  have_run = @have_run()
   Host {
     declared,
     contact: :answering,
-    replicas: reported.map(one => one.to_replica(accepted.has(one.id))),
+    replicas: reported.map(one => one.to_replica(accepted.has(one.id), have_run.has(one.id))),
     setbacks: with_failures(@setbacks, failed),
     moves,
     returned_at: if @contact is :answering { @returned_at } else { now },
@@ -186,6 +196,8 @@ pub spec fn takes_in(host: Host, was: Host?, reported: [Listed]) -> Bool {
       and replica.service == listed.service
       and replica.memory_mb == listed.memory_mb
       and replica.has_accepted_stop() == is_accepted
+      and replica.has_run
+        == (replica.state is :running or (was is some(known) and known.has_run(listed.id)))
       and match listed.state {
         :starting => replica.state == if is_accepted { :stop_sent } else { :starting }
         :running => replica.state == if is_accepted { :stop_sent } else { :running }
@@ -203,6 +215,20 @@ pub fn Host.accepted_stops(self) -> Set<Text> {
   claim every id: Text { result.has(id) == @has_accepted_stop_of(id) }
 
   Set.of(@replicas.filter(replica => replica.has_accepted_stop()).map(replica => copy replica.id))
+}
+
+pub spec fn Host.has_run(self, id: Str) -> Bool {
+  any replica in @replicas {
+    replica.id == id and (replica.has_run or replica.state is :running)
+  }
+}
+
+// The ids of the copies that have been reported running. In older states, only the state says so.
+fn Host.have_run(self) -> Set<Text> {
+  claim every id: Text { result.has(id) == @has_run(id) }
+
+  have_run = @replicas.filter(replica => replica.has_run or replica.state is :running)
+  Set.of(have_run.map(replica => copy replica.id))
 }
 
 // If the clock was set back, a copy's time starts again, as a grace period does.

@@ -3,7 +3,14 @@ import ./samples { listing }
 const declared = DeclaredHost { name: "a", memory_mb: 1000 }
 
 fn web(id: Str, state: State) -> Replica {
-  Replica { id, service: "web", memory_mb: 300, state, is_stop_accepted: false }
+  Replica {
+    id,
+    service: "web",
+    memory_mb: 300,
+    state,
+    is_stop_accepted: false,
+    has_run: state is :running,
+  }
 }
 
 fn Host.reports(self, copies: [Replica], second: Int = 1000) -> Host {
@@ -41,7 +48,7 @@ test "a receipt confirms the orders that it doesn't refuse" {
   host.start(service, "3")
   host.note_receipt(Map.of_pairs([("1", "it's stuck"), ("3", "no image")]), Moment.epoch())
 
-  expect host.replicas == [web("1", :stop_sent), web("2", :starting)]
+  expect host.replicas == [Replica { ..web("1", :stop_sent), has_run: true }, web("2", :starting)]
   expect host.troubles == ["refused to stop 1: it's stuck"]
   expect host.setbacks.get("web") == Setback { passes: 1, reason: "no image" }
 

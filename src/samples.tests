@@ -28,6 +28,11 @@ pub fn listing(replicas: [Replica]) -> List<Listed> {
   })
 }
 
+// A copy that was running, and is starting again.
+pub fn restarted(id: Str, memory_mb: Megabytes) -> Replica {
+  Replica { ..replica(id, memory_mb, :starting), has_run: true }
+}
+
 pub fn host(
   memory_mb: Megabytes,
   replicas: [Replica] = [],
@@ -35,7 +40,10 @@ pub fn host(
   name: Str = "host",
 ) -> Host {
   declared = DeclaredHost { name, memory_mb, is_in_repair }
-  Host(declared).after_report(declared, listing(replicas), Moment.epoch())
+  earlier = replicas.filter(held => held.has_run).map(held => Replica { ..held, state: :running })
+  Host(declared)
+    .after_report(declared, listing(earlier), Moment.epoch())
+    .after_report(declared, listing(replicas), Moment.epoch())
 }
 
 pub fn silent(was: Host) -> Host { was.after_silence(was.declared, "down", Moment.epoch(), 60s) }
@@ -50,24 +58,25 @@ pub type Units = Int where 1 <= it <= 3
 pub type Copies = Int where 0 <= it <= 4
 pub type Capacity = Int where 1 <= it <= 12
 pub type Reach = answers | is_silent | is_lost
-pub type Progress = running | starting | stopping
+pub type Progress = running | starting | stopping | restarting
 
 pub data Held { kind: Kind, units: Units, progress: Progress }
 pub data Machine { capacity: Capacity, held: List<Held>, reach: Reach, is_in_repair: Bool }
 pub data Wanted { copies: Copies, units: Units }
 
-pub fn Progress.state(self) -> State {
+pub fn Progress.to_replica(self, id: Str, memory_mb: Megabytes) -> Replica {
   match self {
-    :running => :running
-    :starting => :starting
-    :stopping => :stopping
+    :running => replica(id, memory_mb)
+    :starting => replica(id, memory_mb, :starting)
+    :stopping => replica(id, memory_mb, :stopping)
+    :restarting => restarted(id, memory_mb)
   }
 }
 
 pub fn Machine.to_host(self, name: Str = "host") -> Host {
   var replicas = List<Replica>()
   for at, held in @held.first_items(6) {
-    replicas.push(replica("{held.kind.name}-{at}", held.units, held.progress.state()))
+    replicas.push(held.progress.to_replica("{held.kind.name}-{at}", held.units))
   }
 
   answered = host(@capacity, replicas, @is_in_repair, name)

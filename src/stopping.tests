@@ -1,4 +1,4 @@
-import ./samples { Copies, Kind, Progress, Units, host, lost, replica, service, silent }
+import ./samples { Copies, Kind, Progress, Units, host, lost, replica, service, silent, staying }
 
 // The ids of the copies that are told to stop.
 fn stops(given: [Host], services: [Service]) -> Text {
@@ -188,9 +188,7 @@ data WebHost { held: List<WebCopy>, spare_mb: u8, is_in_repair: Bool }
 fn WebHost.to_host(self) -> Host {
   var replicas = List<Replica>()
   for at, one in @held.first_items(4) {
-    replicas.push(
-      replica("web-{at}", if one.is_earlier_size { 90 } else { 100 }, one.progress.state())
-    )
+    replicas.push(one.progress.to_replica("web-{at}", if one.is_earlier_size { 90 } else { 100 }))
   }
 
   host(400 + Int(@spare_mb), replicas, @is_in_repair)
@@ -221,6 +219,33 @@ test "no running duplicate is cleared where a more crowded host could have lost 
       }
     }
   }
+}
+
+// The starting copies that can't stay, and have or haven't run.
+fn leaving_starters(fleet: [Host], has_run: Bool) -> Int {
+  fleet.sum(one => {
+    one.replicas.count(
+      held => held.state is :starting and held.has_run == has_run and not can_stay(one, held)
+    )
+  })
+}
+
+test "of the starting copies that can't stay, a service keeps those that have run and that it lacks" (
+  machines: List<WebHost>,
+  copies: Copies,
+) {
+  before = machines.map(machine => machine.to_host())
+  var after = copy before
+  stop_unwanted(edit after, [service("web", copies, 100)])
+
+  lacking = copies - after.sum(one => still_running(one).size)
+  expect leaving_starters(after, has_run: true)
+    == min(leaving_starters(before, has_run: true), lacking)
+  expect leaving_starters(after, has_run: false) == 0
+
+  // They cost no replacement its place, and spare no duplicate.
+  wanted = service("web", copies, 100)
+  expect staying(after, wanted) == min(staying(before, wanted), copies)
 }
 
 // ## Several overfull hosts
