@@ -38,6 +38,11 @@ None.
   pass that finds it `running` or `starting` asks again, and no answer to that takes the first back.
 - A stop is accepted once its receipt is saved, at the end of the pass. Until one is, reports are
   believed. A copy that's `stopping` in a state from before this was recorded counts as accepted.
+- A copy that's due to be replaced, and is starting again after it was reported running, waits for its
+  replacement, with the same note as a running one. A service keeps as many of these as it lacks
+  running copies. Start limits and overfull hosts treat it as starting, and it doesn't keep its service
+  from being placed as one with no copy. One that was never reported running goes at once, as does one
+  that was already starting in a state from before this was recorded.
 - A stop that's refused is asked for again in each pass, so an overfull host can stay overfull.
 - A new copy goes to the host with the fewest copies of its service, and then the most free memory.
   Copies share a host if they have to. They're never moved to make room, and only those of a service

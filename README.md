@@ -65,8 +65,12 @@ spelled in two ways, as with `localhost` and `127.0.0.1`, isn't caught, and its 
 orders.
 
 A copy on a host in repair is stopped only once its replacement is running, and so is one whose
-service's `memory_mb` has changed. Copies of a service that isn't declared are stopped. **Empty a
-host before you delete it from the file,** since it's then forgotten, along with whatever it runs.
+service's `memory_mb` has changed. Such a copy also waits if it restarts and is reported `starting`:
+a service keeps as many of those as it lacks running copies, though start limits and overfull hosts
+still apply. One that was never reported running is stopped at once.
+
+Copies of a service that isn't declared are stopped. **Empty a host before you delete it from the
+file,** since it's then forgotten, along with whatever it runs.
 
 When room is short, a service that would be left with no copy gets one before another gets a second,
 unless it keeps failing to start. Room that's being freed isn't held for anyone, so **stop a service

@@ -443,6 +443,19 @@ pub fn Host.settled(self, service: Service) -> Int {
   @replicas.count(replica => replica.state is :running and replica.is_current(service))
 }
 
+// Whether the copy is due to be replaced, and is starting again after it has run.
+pub fn Host.is_waiting(self, replica: Replica, service: Service) -> Bool {
+  replica.state is :starting
+    and replica.has_run
+    and replica.service == service.name
+    and (@declared.is_in_repair or not replica.is_current(service))
+}
+
+pub fn Host.waiting(self, service: Service) -> Int {
+  if @contact is not :answering { return 0 }
+  @replicas.count(replica => @is_waiting(replica, service))
+}
+
 // ## Moves
 
 pub fn Host.begin_move(edit self, service: Service, id: Str) {

@@ -153,7 +153,7 @@ fn explain(fleet: [Host], service: Service) -> List<Text> {
       notes.push("{service.name}: a start on {name} failed: {reason}")
     }
 
-    leaving = host.running(service.name) - host.settled(service)
+    leaving = host.running(service.name) - host.settled(service) + host.waiting(service)
     if leaving > 0 {
       cause = if host.declared.is_in_repair { "for the repair" } else { "for the new size" }
       notes.push("{service.name}: keeping {copies(leaving)} on {name} until replaced {cause}")

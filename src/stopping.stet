@@ -149,9 +149,17 @@ fn confirmed(fleet: [Host], service: Service) -> Int {
   fleet.sum(host => if host.contact is :answering { host.supplies(service) } else { 0 })
 }
 
+// The copies that are running, or are kept in place of running ones.
+fn running_or_waiting(fleet: [Host], service: Service) -> Int {
+  claim result == fleet.sum(host => counted_on(host, service, :running_or_waiting))
+
+  fleet.sum(host => host.running(service.name) + host.waiting(service))
+}
+
 type Scope = overfull_hosts | all_hosts
 
-// These serve nobody yet, so there's no replacement to wait for.
+// A copy that has never run has no replacement to wait for. Of those that have, and can't stay, the
+// service keeps as many as it lacks running copies.
 fn stop_extra_starting(edit fleet: List<Host>, service: Service, scope: Scope) {
   proved require every host in fleet { has_no_start_to_send(host) }
   proved require scope is :overfull_hosts or every host in fleet { not is_over_memory(host) }
@@ -169,19 +177,22 @@ fn stop_extra_starting(edit fleet: List<Host>, service: Service, scope: Scope) {
       <= service.copies
   }
 
-  while least_wanted(fleet, service, :starting) is some(spot) {
+  loop {
     invariant only_stops(old fleet, fleet)
     invariant every other: Service {
       if other == service or other.name != service.name { spares(old fleet, fleet, other) }
     }
 
+    needs_waiting = running_or_waiting(fleet, service) <= service.copies
+    group: Group = if needs_waiting { :starting_but_not_waiting } else { :starting }
+    spot = least_wanted(fleet, service, group) else return
     if scope is :overfull_hosts and not fleet[spot.host].is_overfull() { return }
     if confirmed(fleet, service) <= service.copies
         and may_stay(fleet[spot.host], spot.replica, service) {
       return
     }
 
-    proof extra_starting_is_spare(fleet, spot, service)
+    proof extra_starting_is_spare(fleet, spot, service, group)
     stop(edit fleet, spot)
   }
 }
@@ -214,35 +225,42 @@ fn may_stay(host: Host, at: Size, service: Service) -> Bool {
   not host.declared.is_in_repair and host.replicas[at].is_current(service)
 }
 
-// Of the service's copies in this state, finds the one that would be missed least.
-fn least_wanted(fleet: [Host], service: Service, state: State) -> Spot? {
+// The copies from which a duplicate is chosen.
+table Group                | state: State {
+  running                  | :running
+  starting                 | :starting
+  starting_but_not_waiting | :starting
+}
+
+// Of the service's copies in this group, finds the one that would be missed least.
+fn least_wanted(fleet: [Host], service: Service, group: Group) -> Spot? {
   claim if result is some(spot) {
-    is_at(fleet, spot, service, state) and goes_first(fleet, spot, service, state)
+    is_at(fleet, spot, service, group) and goes_first(fleet, spot, service, group)
   }
 
   var spots = List<Spot>()
   for at, host in fleet {
-    invariant every spot in spots { is_at(fleet, spot, service, state) }
+    invariant every spot in spots { is_at(fleet, spot, service, group) }
     invariant every spot in spots {
       if may_stay(fleet[spot.host], spot.replica, service) {
-        all_may_stay(fleet[spot.host], service, state)
+        all_may_stay(fleet[spot.host], service, group)
       }
     }
 
     invariant every i in 0..at {
-      if holds(fleet[i], service, state) {
+      if holds(fleet[i], service, group) {
         any spot in spots { spot.host == i }
       }
     }
 
-    if candidate(host, service, state) is some(replica) { spots.push(Spot { host: at, replica }) }
+    if candidate(host, service, group) is some(replica) { spots.push(Spot { host: at, replica }) }
   }
 
   spots.min_by(spot => {
     host = fleet[spot.host]
 
     // Running copies of any size crowd a running one, but starting copies may be about to go.
-    crowd = if state is :running { host.running(service.name) } else { host.supplies(service) }
+    crowd = if group is :running { host.running(service.name) } else { host.supplies(service) }
     (
       not host.is_overfull(),
       may_stay(host, spot.replica, service),
@@ -254,23 +272,25 @@ fn least_wanted(fleet: [Host], service: Service, state: State) -> Spot? {
 
 // The host's copy that should go first: one of an earlier size, or else the last one listed. A
 // move's copy is never a duplicate.
-fn candidate(host: Host, service: Service, state: State) -> Size? {
-  claim (result is not none) == holds(host, service, state)
+fn candidate(host: Host, service: Service, group: Group) -> Size? {
+  claim (result is not none) == holds(host, service, group)
   claim if result is some(at) {
     at < host.replicas.size
-      and host.replicas[at].state == state
-      and host.replicas[at].service == service.name
-      and (not may_stay(host, at, service) or all_may_stay(host, service, state))
+      and is_candidate(host, host.replicas[at], service, group)
+      and (not may_stay(host, at, service) or all_may_stay(host, service, group))
   }
 
   if host.contact is not :answering { return none }
   host.replicas.find_where(replica => {
-    may_go(host, replica, service, state) and not replica.is_current(service)
-  }) else host.replicas.find_last_where(replica => may_go(host, replica, service, state))
+    may_go(host, replica, service, group) and not replica.is_current(service)
+  }) else host.replicas.find_last_where(replica => may_go(host, replica, service, group))
 }
 
-fn may_go(host: Host, replica: Replica, service: Service, state: State) -> Bool {
-  replica.state == state and replica.service == service.name and not host.is_moving_in(replica)
+fn may_go(host: Host, replica: Replica, service: Service, group: Group) -> Bool {
+  replica.state == group.state
+    and replica.service == service.name
+    and not host.is_moving_in(replica)
+    and not (group is :starting_but_not_waiting and host.is_waiting(replica, service))
 }
 
 // Stops copies until the rest fit. It spares a service's last running copy if it can, and next one
@@ -375,7 +395,8 @@ fn keep(edit fleet: List<Host>, reported: [Host], spot: Spot) {
   fleet[spot.host].keep(spot.replica, reported[spot.host].replicas[spot.replica].state)
 }
 
-// Finds a copy that's to be stopped, though the service is short and its host has room for it.
+// Finds a copy that's to be stopped, though the service is short and its host has room for it. One
+// that would only wait for its replacement comes last.
 fn needless_stop(
   fleet: [Host],
   reported: [Host],
@@ -399,6 +420,8 @@ fn needless_stop(
 
   lacks_running = running(fleet, service.name) < service.copies
   lacks_confirmed = not only_running and confirmed(fleet, service) < service.copies
+  lacks_waiting = not only_running and running_or_waiting(fleet, service) < service.copies
+  var waiting: Spot? = none
   for at, host in reported {
     invariant every i in 0..at {
       not is_over_memory(reported[i])
@@ -420,6 +443,7 @@ fn needless_stop(
 
       is_needed = match was.state {
         :running => lacks_running
+        :starting if host.is_waiting(was, service) => lacks_waiting
         :starting => lacks_confirmed and may_stay(host, replica, service)
         :start_sent | :stop_sent | :stopping => false
       }
@@ -428,10 +452,12 @@ fn needless_stop(
           and is_needed
           and was.memory_mb <= room
           and fleet[at].replicas[replica].state is :stop_sent {
-        return Spot { host: at, replica }
+        spot = Spot { host: at, replica }
+        if not host.is_waiting(was, service) { return spot }
+        waiting = waiting else spot
       }
     }
   }
 
-  none
+  waiting
 }

@@ -1,4 +1,6 @@
-import ./samples { Copies, Kind, Progress, Units, host, lost, replica, service, silent, staying }
+import ./samples {
+  Copies, Kind, Progress, Units, host, lost, replica, restarted, service, silent, staying,
+}
 
 // The ids of the copies that are told to stop.
 fn stops(given: [Host], services: [Service]) -> Text {
@@ -52,7 +54,7 @@ test "a host in repair keeps a copy until its replacement is running" {
   expect stops([in_repair, host(100, [web(2)])], [service("web", 1, 100)]) == "web-1"
 }
 
-test "a copy that's starting on a host in repair is stopped at once" {
+test "a copy that has never run on a host in repair is stopped at once" {
   in_repair = host(500, [web(1, :starting)], is_in_repair: true)
   expect stops([in_repair], [service("web", 1, 100)]) == "web-1"
 }
@@ -178,6 +180,36 @@ test "room that's left on an overfull host doesn't go to a second copy while a s
   ]
   expect stops(fleet, [service("web", 3, 100), service("mail", 2, 100), service("db", 1, 600)])
     == "web-2 db-1 web-3 mail-2"
+}
+
+// ## Copies that restart
+
+test "a restarted copy that can stay is a duplicate like any other that's starting" {
+  fleet = [host(500, [web(1)]), host(500, [restarted("web-2", 100)])]
+  expect stops(fleet, [service("web", 1, 100)]) == "web-2"
+}
+
+test "a restarted copy isn't stopped for one that's running on a silent host" {
+  fleet = [host(500, [restarted("web-1", 100)], is_in_repair: true), silent(host(500, [web(2)]))]
+  expect stops(fleet, [service("web", 1, 100)]) == ""
+}
+
+test "a restarted copy waits if an overfull host loses the running one" {
+  fleet = [host(50, [web(1)]), host(500, [restarted("web-2", 100)], is_in_repair: true)]
+  expect stops(fleet, [service("web", 1, 100)]) == "web-1"
+}
+
+test "an overfull host loses a restarted copy, unless that fits beside what it keeps" {
+  held = [restarted("web-1", 100), replica("db-1", 600)]
+  services = [service("web", 1, 200), service("db", 1, 600)]
+  expect stops([host(650, held)], services) == "web-1"
+  expect stops([host(500, held)], services) == "db-1"
+  expect stops([host(50, held)], services) == "web-1 db-1"
+}
+
+test "room that's left on an overfull host goes to a running copy before a restarted one" {
+  fleet = [host(100, [restarted("web-1", 100), web(2), replica("db-1", 600)]), host(100, [web(3)])]
+  expect stops(fleet, [service("web", 3, 200), service("db", 1, 600)]) == "web-1 db-1"
 }
 
 // ## Spread

@@ -1,12 +1,11 @@
 // Why the copy that `least_wanted` finds isn't needed.
 part of stopping
 
-spec fn is_at(fleet: [Host], spot: Spot, service: Service, state: State) -> Bool {
+spec fn is_at(fleet: [Host], spot: Spot, service: Service, group: Group) -> Bool {
   spot.host < fleet.size
     and fleet[spot.host].contact is :answering
     and spot.replica < fleet[spot.host].replicas.size
-    and fleet[spot.host].replicas[spot.replica].state == state
-    and fleet[spot.host].replicas[spot.replica].service == service.name
+    and is_candidate(fleet[spot.host], fleet[spot.host].replicas[spot.replica], service, group)
 }
 
 // The host is overfull, or else the service has more than enough secure copies like this one.
@@ -19,31 +18,33 @@ spec fn is_spare(fleet: [Host], spot: Spot, service: Service) -> Bool {
   }
 }
 
-spec fn is_candidate(host: Host, replica: Replica, service: Service, state: State) -> Bool {
-  replica.state == state
+spec fn is_candidate(host: Host, replica: Replica, service: Service, group: Group) -> Bool {
+  replica.state == group.state
     and replica.service == service.name
-    and (state is not :start_sent | :starting or every move in host.moves { move.id != replica.id })
+    and (group is :running or every move in host.moves { move.id != replica.id })
+    and not (group is :starting_but_not_waiting
+      and is_counted(replica, host.declared, service, :running_or_waiting))
 }
 
-spec fn holds(host: Host, service: Service, state: State) -> Bool {
+spec fn holds(host: Host, service: Service, group: Group) -> Bool {
   host.contact is :answering
-    and any replica in host.replicas { is_candidate(host, replica, service, state) }
+    and any replica in host.replicas { is_candidate(host, replica, service, group) }
 }
 
-spec fn all_may_stay(host: Host, service: Service, state: State) -> Bool {
+spec fn all_may_stay(host: Host, service: Service, group: Group) -> Bool {
   host.contact is not :answering or every replica in host.replicas {
-    if is_candidate(host, replica, service, state) {
+    if is_candidate(host, replica, service, group) {
       replica.memory_mb == service.memory_mb and not host.declared.is_in_repair
     }
   }
 }
 
 // A copy on an overfull host goes before any other, and then one that's due to be replaced.
-spec fn goes_first(fleet: [Host], spot: Spot, service: Service, state: State) -> Bool {
+spec fn goes_first(fleet: [Host], spot: Spot, service: Service, group: Group) -> Bool {
   is_over_memory(fleet[spot.host]) or every host in fleet {
-    not (is_over_memory(host) and holds(host, service, state))
+    not (is_over_memory(host) and holds(host, service, group))
       and (not may_stay(fleet[spot.host], spot.replica, service)
-        or all_may_stay(host, service, state))
+        or all_may_stay(host, service, group))
   }
 }
 
@@ -53,8 +54,10 @@ proof fn extra_running_is_spare(fleet: [Host], spot: Spot, service: Service) {
   claim is_spare(fleet, spot, service)
 }
 
-proof fn extra_starting_is_spare(fleet: [Host], spot: Spot, service: Service) {
-  require is_at(fleet, spot, service, :starting)
+proof fn extra_starting_is_spare(fleet: [Host], spot: Spot, service: Service, group: Group) {
+  require is_at(fleet, spot, service, group), group is not :running
+  require group is :starting_but_not_waiting
+    or fleet.sum(host => counted_on(host, service, :running_or_waiting)) > service.copies
   require every host in fleet { has_no_start_to_send(host) }
   require is_over_memory(fleet[spot.host]) or every host in fleet { not is_over_memory(host) }
   require not may_stay(fleet[spot.host], spot.replica, service)
