@@ -1640,6 +1640,21 @@ test "a host whose new copies are next reported stopping is passed over" {
   })
 }
 
+test "failures that are long over don't cost a service its room, though it never all fits" {
+  scene(() => {
+    Peers.add("a", 1000)
+    Peers.set_refusal("a", "no such image")
+    declare(["a"], [("login", 4, 300)])
+    passes(3)
+    Peers.set_refusal("a", none)
+    passes(50)
+    declare(["a"], [("login", 4, 300), ("worker", 2, 500)])
+    _ = pass_sending("")
+    Peers.crash_copies("a")
+    _ = pass_sending("start worker on a, start login on a")
+  })
+}
+
 // ## Stops that were accepted
 
 // Both hosts run web, and a goes on listing a copy as it was after accepting its stop.
