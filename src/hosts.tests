@@ -207,3 +207,53 @@ test "however a start ends without coming up, it counts once, unless it was told
     }
   }
 }
+
+// What a report says of each of two copies, and whether their stops are then refused or accepted.
+data Sighting { phases: [Phase?; 2], stops_are_refused: Bool? }
+
+fn Host.after(self, sighting: Sighting) -> Host {
+  var copies = List<Replica>()
+  for at, slot in sighting.phases {
+    if slot is some(phase) { copies.push(web("{at}", phase.state())) }
+  }
+
+  var host = @reports(copies)
+  if sighting.stops_are_refused is some(is_refused) {
+    for at in 0..copies.size {
+      if host.replicas[at].is_live() { host.stop(at) }
+    }
+
+    refused: Map<Text, Text> = Map.of(copies, one => (copy one.id, "it's busy"))
+    host.note_receipt(if is_refused { refused } else { Map() }, Moment.epoch())
+  }
+
+  host
+}
+
+fn Host.refuses(self, name: Str) -> Host {
+  var host = copy self
+  host.start(Service { name, copies: 1, memory_mb: 1 }, "new")
+  host.note_receipt(Map.of_pairs([("new", "no image")]), Moment.epoch())
+  host
+}
+
+// Two hosts give the same reports, and one of them also refuses a start in every pass.
+test "a failure counts until a copy of its service is first reported running, and no longer" (
+  sightings: List<Sighting>,
+) {
+  var plain = Host(declared), refuser = Host(declared), seen = Set<Text>(), refusals = 0
+  for number, sighting in sightings {
+    stopped = plain.accepted_stops()
+    plain = plain.after(sighting)
+    refuser = refuser.after(sighting)
+    for at, slot in sighting.phases {
+      if slot is none { _ = seen.swap_remove("{at}") }
+      if slot == :running and not stopped.has("{at}") and seen.add("{at}") { refusals = 0 }
+    }
+
+    expect refuser.failed_passes() == plain.failed_passes() + refusals
+    expect (refuser.setbacks.get("db")?.passes else 0) == number
+    refuser = refuser.refuses("web").refuses("db")
+    refusals += 1
+  }
+}
