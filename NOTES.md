@@ -58,8 +58,10 @@ None.
   it, with the reason `it never came up`.
 - After three passes in which a service fails to start on a host, other hosts are tried first. Once
   that's so of every host with room for it, other services are placed first, and it's tried in the
-  room that's left, so a short outage can cost it its room for good. That's forgotten once all the
-  service's copies are running.
+  room that's left, so a short outage can cost it its room for good.
+- A service's failures are forgotten once all its copies are running. Those on one host are also
+  forgotten when a copy of it is first reported running there, though that report's own still count.
+  A copy that comes back from a restart, or whose stop was accepted, clears nothing.
 - Of duplicates, one that's still starting goes before any that's running. Then the order is: on an
   overfull host, due to be replaced, on the host with most copies of it, on the fullest host. For a
   running duplicate, only a host's running copies are counted.

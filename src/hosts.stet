@@ -172,11 +172,21 @@ pub fn Host.after_report(
 
   accepted = @accepted_stops()
   have_run = @have_run()
+  replicas = reported.map(one => one.to_replica(accepted.has(one.id), have_run.has(one.id)))
+
+  // A copy that comes up shows that its service's earlier failures here are over.
+  var setbacks = copy @setbacks
+  for replica in replicas {
+    if replica.state is :running and not have_run.has(replica.id) {
+      _ = setbacks.swap_remove(replica.service)
+    }
+  }
+
   Host {
     declared,
     contact: :answering,
-    replicas: reported.map(one => one.to_replica(accepted.has(one.id), have_run.has(one.id))),
-    setbacks: with_failures(@setbacks, failed),
+    replicas,
+    setbacks: with_failures(setbacks, failed),
     moves,
     returned_at: if @contact is :answering { @returned_at } else { now },
     failed_moves,

@@ -164,9 +164,11 @@ test "a copy that's given up is one failed start, whatever becomes of it" {
   expect host.setbacks.get("web") == once
   expect host.starting(2020).reports([], 2030).setbacks.get("web") == once
 
-  // Once it has run, starting again is another start.
+  // Once it has run, starting again is another start. Only its first run clears its failures.
   again = host.reports([web("1", :running)], 2020).starting(2030).gives_up(["1"])
-  expect again.setbacks.get("web")?.passes == 2
+  expect again.setbacks.get("web")?.passes == 1
+  twice = again.reports([web("1", :running)], 2040).starting(2050).gives_up(["1"])
+  expect twice.setbacks.get("web")?.passes == 2
 }
 
 test "failed starts that one report shows count as one pass" {
@@ -208,6 +210,15 @@ test "however a start ends without coming up, it counts once, unless it was told
   }
 }
 
+test "a failure counts even if the same report shows another copy coming up" {
+  host =
+    Host(declared).refuses("web").refuses("web").reports([web("1", :starting), web("2", :starting)])
+  next = host.reports(
+    each([web("1", :running), web("2", :stopping)], [web("1", :stopping), web("2", :running)])
+  )
+  expect next.failed_passes() == 1
+}
+
 // What a report says of each of two copies, and whether their stops are then refused or accepted.
 data Sighting { phases: [Phase?; 2], stops_are_refused: Bool? }
 
@@ -230,10 +241,11 @@ fn Host.after(self, sighting: Sighting) -> Host {
   host
 }
 
+// It refuses a start of the service, and any stops that are pending.
 fn Host.refuses(self, name: Str) -> Host {
   var host = copy self
   host.start(Service { name, copies: 1, memory_mb: 1 }, "new")
-  host.note_receipt(Map.of_pairs([("new", "no image")]), Moment.epoch())
+  host.note_receipt(Map.of(host.replicas, one => (copy one.id, "no image")), Moment.epoch())
   host
 }
 
