@@ -1640,6 +1640,72 @@ test "a host whose new copies are next reported stopping is passed over" {
   })
 }
 
+// Makes a pass for each of these hosts, which has to be told to start web.
+fn web_is_tried_on(hosts: Str) {
+  for host in hosts.words() { _ = pass_sending("start web on {host}") }
+}
+
+test "hosts that have each refused three times take turns, even if the clock is set back" {
+  step = each(0s, -1h)
+  scene(() => {
+    Peers.refuse_starts("web", "no such image")
+    declare(["a", "b"], one_web, host_mb: [2000, 1000])
+    for hosts in ["a a a", "b b b", "a", "b", "a", "b"] {
+      web_is_tried_on(hosts)
+      move_clock(step)
+    }
+  })
+}
+
+// The only host has 1000 MB, and has refused web for an hour.
+fn refused_for_an_hour(memory_mb: Int) {
+  Peers.add("a", 1000)
+  Peers.set_refusal("a", "no such image")
+  declare(["a"], [("web", 1, memory_mb)])
+  passes(360)
+}
+
+test "a mended host is tried as soon as the other has had its three passes" {
+  scene(() => {
+    refused_for_an_hour(400)
+    Peers.add("b", 1000)
+    Peers.set_refusal("b", "no such image")
+    declare(["a", "b"], one_web)
+    web_is_tried_on("b b b")
+    Peers.set_refusal("a", none)
+    web_is_tried_on("a")
+    _ = pass_sending("", exit_code: 0)
+  })
+}
+
+test "a mended service is tried as soon as the other has had its three passes" {
+  scene(() => {
+    refused_for_an_hour(600)
+    Peers.set_refusal("a", none)
+    Peers.refuse_starts("bad", "no such image")
+    declare(["a"], [("web", 1, 600), ("bad", 1, 600)])
+    for _ in 0..3 { _ = pass_sending("start bad on a") }
+    web_is_tried_on("a")
+    _ = pass_sending("")
+  })
+}
+
+test "failures in an older state tie, whatever their counts, and are older than any since" {
+  saved = `
+    {"at":"NOW","services":[{"name":"web","copies":1,"memory_mb":400}],"hosts":[
+     {"declared":{"name":"a","memory_mb":1000},"contact":"answering","replicas":[],
+      "setbacks":{"web":{"passes":3,"reason":"no such image"}}},
+     {"declared":{"name":"b","memory_mb":2000},"contact":"answering","replicas":[],
+      "setbacks":{"web":{"passes":360,"reason":"no such image"}}}]}
+    `
+  scene(() => {
+    write_file("reconciler-state/fleet.json", saved.replace("NOW", "{Clock.now()}"))
+    Peers.refuse_starts("web", "no such image")
+    declare(["a", "b"], one_web, host_mb: [1000, 2000])
+    web_is_tried_on("b a b a")
+  })
+}
+
 test "failures that are long over don't cost a service its room, though it never all fits" {
   scene(() => {
     Peers.add("a", 1000)
