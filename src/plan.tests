@@ -218,3 +218,61 @@ test "whichever starts fail, a copy stays missing only if no host that could run
     }
   }
 }
+
+// ## Turns
+
+type Failures = Int where 3 <= it <= 400
+type Histories = List<Failures> where 2 <= it.size <= 4
+
+// The host after it has refused to start the service in so many passes.
+fn after_refusing(take one: Host, name: Str, passes: Int) -> Host {
+  for _ in 0..passes {
+    one.start(service(name, 1, 1), "id")
+    one.note_receipt(Map.of_pairs([("id", "no such image")]), Moment.epoch())
+  }
+
+  one.after_report(one.declared, [], Moment.epoch())
+}
+
+// Makes a pass in which every start fails. Returns the host's position and the service of each.
+fn failing_pass(
+  edit fleet: List<Host>,
+  services: [Service],
+  is_refused: fn(Int) -> Bool,
+) -> List<(Int, Text)> {
+  var tried = List<(Int, Text)>()
+  for at, one in planned(fleet, services) {
+    starts = one.orders().start
+    for start in starts { tried.push((at, start.service)) }
+    failing: Map<Text, Text> = Map.of(starts, start => (copy start.id, "no such image"))
+    fleet[at] = carried_out_despite(one, failing, is_refused(at))
+  }
+
+  tried
+}
+
+test "however long each has failed, hosts take turns with a service, and services with a host" (
+  histories: Histories,
+  is_refused: Bool,
+) {
+  var fleet = List<Host>(), services = List<Service>()
+  if each("hosts", "services") == "hosts" {
+    services.push(service("web", 1, 2))
+    for at, passes in histories { fleet.push(after_refusing(host(2 + at), "web", passes)) }
+  } else {
+    fleet.push(host(3))
+    for at, passes in histories {
+      services.push(service("s{at}", 1, 2))
+      fleet[0] = after_refusing(fleet[0], "s{at}", passes)
+    }
+  }
+
+  for _ in 0..3 {
+    var tried = Set<(Int, Text)>()
+    for _ in histories {
+      tried.extend(failing_pass(edit fleet, services, _ => is_refused))
+    }
+
+    expect tried.size == histories.size
+  }
+}
