@@ -59,6 +59,10 @@ None.
 - After three passes in which a service fails to start on a host, other hosts are tried first. Once
   that's so of every host with room for it, other services are placed first, and it's tried in the
   room that's left, so a short outage can cost it its room for good.
+- Of hosts where it has failed in three passes, the one whose latest failure of that service is oldest
+  goes first, whatever its count. Of services that have lost their place, the one whose latest failure
+  on any host is oldest goes first. Ages are counted in passes, and not by the clock. Failures in one
+  pass tie, as do all those in a state from before this was recorded, and ties go by the usual order.
 - A service's failures are forgotten once all its copies are running. Those on one host are also
   forgotten when a copy of it is first reported running there, though that report's own still count.
   A copy that comes back from a restart, or whose stop was accepted, clears nothing.

@@ -62,8 +62,10 @@ pub type Contact = answering | silent(Silence) | lost(Silence)
 
 pub data Silence { since: Moment, reason: Text }
 
-// In how many passes a service has failed to start on a host, and why it did last.
-pub data Setback { passes: Int, reason: Text }
+// In how many passes a service has failed to start on a host, and why it did last. `age` is how
+// many passes ago that was. It isn't a time, so that a clock that's set back costs no host its
+// turn.
+pub data Setback { passes: Int, reason: Text, age: Int = 0 }
 
 // The extra copy that a move has started, and its service's entry as that was then.
 pub data Move { id: Text, service: Service }
@@ -175,7 +177,7 @@ pub fn Host.after_report(
   replicas = reported.map(one => one.to_replica(accepted.has(one.id), have_run.has(one.id)))
 
   // A copy that comes up shows that its service's earlier failures here are over.
-  var setbacks = copy @setbacks
+  var setbacks = one_pass_older(@setbacks)
   for replica in replicas {
     if replica.state is :running and not have_run.has(replica.id) {
       _ = setbacks.swap_remove(replica.service)
@@ -244,10 +246,19 @@ fn Host.have_run(self) -> Set<Text> {
 // If the clock was set back, a copy's time starts again, as a grace period does.
 fn Attempt.as_of(self, now: Moment) -> Attempt { Attempt { ..self, since: min(@since, now) } }
 
+fn one_pass_older(take setbacks: Map<Text, Setback>) -> Map<Text, Setback> {
+  for _, edit setback in setbacks { setback.age += 1 }
+  setbacks
+}
+
 // `failed` has a reason for each service that didn't start.
 fn with_failures(take setbacks: Map<Text, Setback>, failed: Map<Text, Text>) -> Map<Text, Setback> {
   for service, reason in failed {
-    setbacks[service] = Setback { passes: (setbacks.get(service)?.passes else 0) + 1, reason }
+    setbacks[service] = Setback {
+      passes: (setbacks.get(service)?.passes else 0) + 1,
+      reason,
+      age: 0,
+    }
   }
 
   setbacks
@@ -273,7 +284,16 @@ pub fn Host.after_silence(
   contact: Contact = if now - silence.since >= grace { :lost(silence) } else { :silent(silence) }
   var attempts = copy @attempts
   for _, edit attempt in attempts { attempt = attempt.as_of(now) }
-  Host { ..self, declared, contact, troubles: [], refused_moves: [], attempts, overdue: Set() }
+  Host {
+    ..self,
+    declared,
+    contact,
+    setbacks: one_pass_older(@setbacks),
+    troubles: [],
+    refused_moves: [],
+    attempts,
+    overdue: Set(),
+  }
 }
 
 fn Host.silent_since(self) -> Moment? {

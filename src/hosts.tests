@@ -161,8 +161,8 @@ fn Host.gives_up(self, ids: [Text]) -> Host {
 test "a copy that's given up is one failed start, whatever becomes of it" {
   once = Setback { passes: 1, reason: "it took too long to start" }
   host = with_a_start().gives_up(["1"]).gives_up(["1"]).misses(2010).starting(500).gives_up(["1"])
-  expect host.setbacks.get("web") == once
-  expect host.starting(2020).reports([], 2030).setbacks.get("web") == once
+  expect host.setbacks.get("web") == Setback { ..once, age: 4 }
+  expect host.starting(2020).reports([], 2030).setbacks.get("web") == Setback { ..once, age: 6 }
 
   // Once it has run, starting again is another start. Only its first run clears its failures.
   again = host.reports([web("1", :running)], 2020).starting(2030).gives_up(["1"])

@@ -153,6 +153,12 @@ fn carried_out(one: Host, is_slow: Bool, now: Moment) -> Host {
   one.after_report(one.declared, listing(left), now)
 }
 
+// A failure goes on aging in a fleet that's at rest.
+fn without_failures(take fleet: List<Host>) -> List<Host> {
+  for edit one in fleet { one.keep_setbacks(Set()) }
+  fleet
+}
+
 test "if nothing fails, moves end with no whole service crowded, and none is ever short" (
   sites: Sites,
   entries: [Entry; 3],
@@ -174,7 +180,7 @@ test "if nothing fails, moves end with no whole service crowded, and none is eve
     // Every wait is over by the fourth pass.
     pace.now += 100s
     fleet = fleet.map(one => carried_out(one, is_slow, pace.now))
-    if number >= 3 and fleet == before { break }
+    if number >= 3 and without_failures(fleet) == without_failures(before) { break }
     expect number < 99
   }
 

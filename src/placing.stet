@@ -75,7 +75,7 @@ fn is_owed_a_copy(fleet: [Host], service: Service) -> Bool {
 
   service.copies > 0
     and not has_a_copy(fleet, service)
-    and fleet.any(host => host.obstacle(service) is none and failed_turns(host, service) < 1)
+    and fleet.any(host => host.obstacle(service) is none and not keeps_failing(host, service))
 }
 
 // Here and below, `before` is the fleet with none of the pass's starts. Judging by that keeps a
@@ -173,11 +173,7 @@ fn start_in_turn(edit fleet: List<Host>, before: [Host], services: [Service], ed
   }
 
   in_order = services.sorted_by(
-    service => (
-      fewest_failed_turns(before, service),
-      has_a_copy(fleet, service),
-      -service.memory_mb,
-    )
+    service => (place_in_queue(before, service), has_a_copy(fleet, service), -service.memory_mb)
   )
   prove has_distinct_names(in_order)
   for at, service in in_order {
@@ -282,7 +278,7 @@ fn best_host(fleet: [Host], service: Service) -> Size? {
   at = try fleet.find_min_by(
     host => (
       host.obstacle(service) is not none,
-      failed_turns(host, service),
+      host_place(host, service),
       host.supplies(service),
       -host.free_mb(),
     )
@@ -290,13 +286,21 @@ fn best_host(fleet: [Host], service: Service) -> Size? {
   if fleet[at].obstacle(service) is none { at } else { none }
 }
 
-// A service has `tries_per_host` passes for each of its turns on a host.
-fn failed_turns(host: Host, service: Service) -> Int {
-  (host.setbacks.get(service.name)?.passes else 0) / tries_per_host
+fn keeps_failing(host: Host, service: Service) -> Bool {
+  (host.setbacks.get(service.name)?.passes else 0) >= tries_per_host
 }
 
-// A service loses its place only once it has failed on every host that can take it.
-fn fewest_failed_turns(fleet: [Host], service: Service) -> Int {
-  at = best_host(fleet, service) else return 0
-  failed_turns(fleet[at], service)
+// Hosts where the service keeps failing come last, and of those the oldest failure comes first.
+fn host_place(host: Host, service: Service) -> (Bool, Int) {
+  if keeps_failing(host, service) { (true, -host.setbacks[service.name].age) } else { (false, 0) }
+}
+
+// A service loses its place only once it has failed on every host that can take it. Of those that
+// have, the one whose latest failure on any host is oldest comes first.
+fn place_in_queue(fleet: [Host], service: Service) -> (Bool, Int) {
+  at = best_host(fleet, service) else return (false, 0)
+  if not keeps_failing(fleet[at], service) { return (false, 0) }
+
+  ages = fleet.filter_map(host => host.setbacks.get(service.name)?.age)
+  (true, -(ages.min() else panic("it has failed on its best host")))
 }

@@ -86,8 +86,11 @@ expect starts([], [service("web", 1, 100)]).is_empty()
 
 type Passes = Int where 1 <= it <= 7
 
-// An empty host, which has refused to start these services for so many passes.
-data Vacant { capacity: Capacity, refused: List<(Kind, Passes)> }
+type Pause = Int where 0 <= it <= 2
+
+// An empty host, which has refused to start these services for so many passes, with a pause after
+// each.
+data Vacant { capacity: Capacity, refused: List<(Kind, Passes)>, pause: Pause = 0 }
 
 fn Vacant.to_host(self) -> Host {
   var one = host(@capacity)
@@ -96,6 +99,8 @@ fn Vacant.to_host(self) -> Host {
       one.start(service(kind.name, 1, 1), "id")
       one.note_receipt(Map.of_pairs([("id", "no such image")]), Moment.epoch())
     }
+
+    for _ in 0..@pause { one = one.after_report(one.declared, [], Moment.epoch()) }
   }
 
   one
@@ -160,26 +165,37 @@ fn model_fill(edit fleet: List<Host>, wanted: Service, goal: Int) {
   while staying(fleet, wanted) < goal {
     roomy = List.filled_by(fleet.size, at => at).filter(at => room(fleet[at]) >= wanted.memory_mb)
     chosen = roomy.min_by(at => {
-      (failures(fleet[at], wanted) / 3, staying([fleet[at]], wanted), -room(fleet[at]))
+      is_failing = failures(fleet[at], wanted) >= 3
+      waited = if is_failing { fleet[at].setbacks[wanted.name].age } else { 0 }
+      (is_failing, -waited, staying([fleet[at]], wanted), -room(fleet[at]))
     }) else return
 
     fleet[chosen].start(wanted, "id")
   }
 }
 
-// This is above 0 for a service that has lost its place.
-fn model_turns(fleet: [Host], wanted: Service) -> Int {
+fn has_lost_its_place(fleet: [Host], wanted: Service) -> Bool {
   roomy = fleet.filter(one => room(one) >= wanted.memory_mb)
-  roomy.map(one => failures(one, wanted) / 3).min() else 0
+  not roomy.is_empty() and roomy.all(one => failures(one, wanted) >= 3)
+}
+
+fn passes_since_failing(fleet: [Host], wanted: Service) -> Int {
+  failed = fleet.filter(one => failures(one, wanted) > 0)
+  failed.map(one => one.setbacks[wanted.name].age).min() else panic("it has failed")
 }
 
 fn model_plan(before: [Host], services: [Service]) -> List<Host> {
   by_size = services.sorted_by(wanted => -wanted.memory_mb)
-  usual = by_size.sorted_by(wanted => (model_turns(before, wanted), not is_down(before, wanted)))
+  usual = by_size.sorted_by(wanted => not is_down(before, wanted))
+  failing = usual
+    .filter(wanted => has_lost_its_place(before, wanted))
+    .sorted_by(wanted => -passes_since_failing(before, wanted))
   var fleet = copy before
-  for wanted in usual { model_fill(edit fleet, wanted, wanted.copies) }
+  for wanted in usual.filter(wanted => not failing.has(wanted)) + failing {
+    model_fill(edit fleet, wanted, wanted.copies)
+  }
 
-  healthy = by_size.filter(wanted => model_turns(before, wanted) == 0)
+  healthy = by_size.filter(wanted => not failing.has(wanted))
   left_down = healthy.filter(wanted => is_down(fleet, wanted))
   if left_down.all(wanted => before.all(one => room(one) < wanted.memory_mb)) { return fleet }
 
@@ -188,7 +204,6 @@ fn model_plan(before: [Host], services: [Service]) -> List<Host> {
     if is_down(before, wanted) { model_fill(edit fleet, wanted, 1) }
   }
 
-  failing = usual.filter(wanted => model_turns(before, wanted) > 0)
   for wanted in healthy + failing { model_fill(edit fleet, wanted, wanted.copies) }
   fleet
 }
@@ -207,4 +222,19 @@ test "a service that keeps failing gets no first copy, and no plan is changed fo
 
   still_trying = Vacant { capacity: 8, refused: [(:cache, 2)] }.to_host()
   expect starts([still_trying], services) == ["web cache db web"]
+}
+
+test "of services that have lost their place, the latest failure on any host decides" {
+  services = [service("web", 1, 2), service("db", 1, 2)]
+  roomy = Vacant { capacity: 2, refused: [(:web, 3), (:db, 7)], pause: 2 }.to_host()
+  expect starts([roomy], services) == ["web"]
+
+  cramped = Vacant { capacity: 1, refused: [(:web, 1)], pause: 1 }.to_host()
+  expect starts([roomy, cramped], services) == ["db", ""]
+}
+
+test "services that failed in the same pass go in the usual order" {
+  both = Vacant { capacity: 3, refused: [(:web, 3), (:db, 7)] }.to_host()
+  expect starts([both], [service("web", 1, 2), service("db", 1, 3)]) == ["db"]
+  expect starts([both], [service("web", 1, 2), service("db", 1, 2)]) == ["web"]
 }
