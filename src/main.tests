@@ -1690,6 +1690,24 @@ test "a mended service is tried as soon as the other has had its three passes" {
   })
 }
 
+test "a service that keeps failing on one host isn't kept off another by a rival that fails too" {
+  scene(() => {
+    Peers.add("a", 1000)
+    Peers.add("b", 500)
+    Peers.set_refusal("a", "no such image")
+    Peers.set_refusal("b", "no such image")
+    Peers.refuse_starts("bad", "no such image")
+    declare(["a", "b"], [("bad", 1, 800), ("web", 1, 400)], host_mb: [1000, 500])
+    passes(6)
+    Peers.set_refusal("a", none)
+
+    // They fail in the same passes, so they tie, and the larger goes first.
+    for _ in 0..11 { _ = pass_sending("start bad on a, start web on b") }
+    web_is_tried_on("a")
+    _ = pass_sending("")
+  })
+}
+
 test "failures in an older state tie, whatever their counts, and are older than any since" {
   saved = `
     {"at":"NOW","services":[{"name":"web","copies":1,"memory_mb":400}],"hosts":[
