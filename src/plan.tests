@@ -2,7 +2,7 @@
 // the planner's helpers.
 import ./hosts { Replica }
 import ./samples {
-  Kind, Machine, Wanted, declare, host, listing, replica, service, staying, usual_pace,
+  Capacity, Kind, Machine, Wanted, declare, host, listing, replica, service, staying, usual_pace,
 }
 
 type FewMachines = List<Machine> where it.size <= 3
@@ -274,5 +274,32 @@ test "however long each has failed, hosts take turns with a service, and service
     }
 
     expect tried.size == histories.size
+  }
+}
+
+// An empty host, which either refuses every start or drops it.
+data Broken { capacity: Capacity, is_refuser: Bool }
+type FewBroken = List<Broken> where it.size <= 3
+
+test "however failing services compete, each keeps getting turns on every host with room for it" (
+  machines: FewBroken,
+  wanted: [Wanted; 3],
+) {
+  var fleet = machines.map(machine => host(machine.capacity))
+  services =
+    Kind.all.map(kind => service(kind.name, wanted[Int(kind)].copies, wanted[Int(kind)].units))
+
+  // The first round includes each host's three tries.
+  for _ in 0..3 {
+    var tried = Set<(Int, Text)>()
+    for _ in 0..45 {
+      tried.extend(failing_pass(edit fleet, services, at => machines[at].is_refuser))
+    }
+
+    for one in services.filter(one => one.copies > 0) {
+      for at, machine in machines {
+        expect tried.has((at, one.name)) == (one.memory_mb <= machine.capacity)
+      }
+    }
   }
 }
