@@ -1,7 +1,11 @@
 # Notes
 
 ## Open questions
-None.
+- **Should a service that has missed ten turns on a host go ahead of other failing services?** It does,
+  to keep rule 15. By the latest failure on any host alone, it could wait for good: if bad only fits
+  on a, and web also fits on b, where it's refused, they tie in every pass and bad always takes a.
+  The ten is a guess. Ordering services by their failure on the host that's next for each would need
+  no number, but changes the order in more cases.
 
 ## Rules that must always hold
 1. A copy is never started on a host unless it fits in that host's declared memory, beside
@@ -27,6 +31,7 @@ None.
     had been given up already.
 14. A copy whose stop was accepted never counts toward its service again, even after a restart of the
     reconciler.
+15. If nothing else changes, every host with room for a failing service keeps getting turns.
 
 ## Other rules
 - Agents answer the two HTTP calls in README.md, with no sign-in. Rules 1, 2 and 5 rely on an agent
@@ -63,6 +68,9 @@ None.
   goes first, whatever its count. Of services that have lost their place, the one whose latest failure
   on any host is oldest goes first. Ages are counted in passes, and not by the clock. Failures in one
   pass tie, as do all those in a state from before this was recorded, and ties go by the usual order.
+- A service misses a turn in each pass in which it lacks a copy and isn't tried on the host that's next
+  for it, though that had room before the pass's starts. After ten on one host, it goes ahead of the
+  others that have lost their place, and the one that has missed most goes first.
 - A service's failures are forgotten once all its copies are running. Those on one host are also
   forgotten when a copy of it is first reported running there, though that report's own still count.
   A copy that comes back from a restart, or whose stop was accepted, clears nothing.

@@ -8,6 +8,7 @@ import ./giving_up
 import ./hosts { Host, takes_in }
 import ./limit_rules { finds_overdue, keeps_times }
 import ./moving { Pace }
+import ./placing
 import ./unreadable
 
 // `at` is the time of the last pass, and `services` is what that was aiming for. `mistake` says
@@ -100,6 +101,7 @@ pub fn Fleet.observed(self, declared: Declaration, answers: [Answer], now: Momen
     host.review_waits(all_names, now, declared.move_wait)
   }
 
+  placing.count_turns(edit updated, declared.services)
   Fleet {
     at: now,
     services: declared.services,

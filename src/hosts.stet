@@ -64,8 +64,9 @@ pub data Silence { since: Moment, reason: Text }
 
 // In how many passes a service has failed to start on a host, and why it did last. `age` is how
 // many passes ago that was. It isn't a time, so that a clock that's set back costs no host its
-// turn.
-pub data Setback { passes: Int, reason: Text, age: Int = 0 }
+// turn. `turns` is in how many of those the service has lacked a copy, and this host was next for
+// it.
+pub data Setback { passes: Int, reason: Text, age: Int = 0, turns: Int = 0 }
 
 // The extra copy that a move has started, and its service's entry as that was then.
 pub data Move { id: Text, service: Service }
@@ -258,6 +259,7 @@ fn with_failures(take setbacks: Map<Text, Setback>, failed: Map<Text, Text>) -> 
       passes: (setbacks.get(service)?.passes else 0) + 1,
       reason,
       age: 0,
+      turns: 0,
     }
   }
 
@@ -465,6 +467,14 @@ pub fn Host.note_no_receipt(edit self, reason: Str) {
 
 pub fn Host.keep_setbacks(edit self, services: Set<Text>) {
   @setbacks.retain((service, _) => services.has(service))
+}
+
+pub fn Host.count_turn(edit self, name: Str) {
+  if edit @setbacks.get(name) is some(setback) { setback.turns += 1 }
+}
+
+pub spec fn differs_only_in_setbacks(before: Host, after: Host) -> Bool {
+  identical(after, Host { ..before, setbacks: after.setbacks })
 }
 
 // How many of the service's copies are confirmed to be running here, and can stay.

@@ -4,7 +4,7 @@ import ./fairness {
   gets_no_second_copy, had_its_chance, has_no_copy, has_no_room, has_no_smaller_start, is_fair_to,
   is_left_out,
 }
-import ./hosts { Host }
+import ./hosts { Host, differs_only_in_setbacks }
 import ./move_rules { has_same_moves }
 import ./needed { Tally, counted_on }
 import ./rules {
@@ -14,6 +14,10 @@ import ./rules {
 
 // One failed start isn't worth giving up the best host for, since most copies never move back.
 const tries_per_host = 3
+
+// By the usual order, services that keep failing can keep one of their number off a host for good.
+// So one that has missed this many turns there goes ahead of the rest.
+const most_missed_turns = 10
 
 // Makes the ids of new copies. Each pass has a random tag, so that ids don't repeat.
 pub data Ids { tag: Text, count: Int = 0 }
@@ -296,11 +300,27 @@ fn host_place(host: Host, service: Service) -> (Bool, Int) {
 }
 
 // A service loses its place only once it has failed on every host that can take it. Of those that
-// have, the one whose latest failure on any host is oldest comes first.
-fn place_in_queue(fleet: [Host], service: Service) -> (Bool, Int) {
-  at = best_host(fleet, service) else return (false, 0)
-  if not keeps_failing(fleet[at], service) { return (false, 0) }
+// have, any that's owed a turn comes first, and then the one whose latest failure is oldest.
+fn place_in_queue(fleet: [Host], service: Service) -> (Bool, Int, Int) {
+  at = best_host(fleet, service) else return (false, 0, 0)
+  if not keeps_failing(fleet[at], service) { return (false, 0, 0) }
 
+  // The count includes this pass's turn.
+  turns = fleet[at].setbacks[service.name].turns
+  owed = if turns > most_missed_turns { turns } else { 0 }
   ages = fleet.filter_map(host => host.setbacks.get(service.name)?.age)
-  (true, -(ages.min() else panic("it has failed on its best host")))
+  (true, -owed, -(ages.min() else panic("it has failed on its best host")))
+}
+
+// Each service that lacks a copy, or is about to, has a turn on its best host in this pass. The
+// count starts again when it's tried there and fails.
+pub fn count_turns(edit fleet: List<Host>, services: [Service]) {
+  claim fleet.size == (old fleet).size
+    and every at, host in old fleet { differs_only_in_setbacks(host, fleet[at]) }
+
+  for service in services {
+    lacks_a_copy = supplied(fleet, service) < service.copies
+      or fleet.any(host => host.gives_up_a_copy_of(service.name))
+    if lacks_a_copy and best_host(fleet, service) is some(at) { fleet[at].count_turn(service.name) }
+  }
 }

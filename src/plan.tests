@@ -201,6 +201,7 @@ test "whichever starts fail, a copy stays missing only if no host that could run
   var fleet = machines.map(machine => machine.to_host())
   services = declare(web, db)
   for _ in 0..60 {
+    placing.count_turns(edit fleet, services)
     for at, one in planned(fleet, services) {
       doomed = one.orders().start.filter(start => cannot_start(faults, at, start.service))
       failing: Map<Text, Text> = Map.of(doomed, start => (copy start.id, "no such image"))
@@ -240,6 +241,7 @@ fn failing_pass(
   services: [Service],
   is_refused: fn(Int) -> Bool,
 ) -> List<(Int, Text)> {
+  placing.count_turns(edit fleet, services)
   var tried = List<(Int, Text)>()
   for at, one in planned(fleet, services) {
     starts = one.orders().start
