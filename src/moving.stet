@@ -68,6 +68,11 @@ fn begin_move(edit fleet: List<Host>, service: Service, pace: Pace, edit ids: Id
   }
 
   at = destination(fleet, service, pace) else return
+  prove every host in fleet {
+    rules.starts_to_send_on(host, service.name) == 0
+      and rules.placed_on(host, service) == rules.serving_on(host, service.name)
+  }
+
   fleet[at].begin_move(service, ids.next(service))
 }
 

@@ -168,6 +168,13 @@ fn deliver(edit host: Host, declared: Declaration, answer: Answer, now: Moment) 
         and any Agent.send returned :receipt(receipt) { receipt.refused.has(was.id) }
   }
 
+  // Each stop that a receipt accepts is remembered.
+  claim every Agent.send(_, _, sent) returned reply {
+    if reply is :receipt(receipt) {
+      every id in sent.stop { receipt.refused.has(id) or host.has_accepted_stop_of(id) }
+    }
+  }
+
   orders = host.orders()
   if orders.is_empty() { return }
 

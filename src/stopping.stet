@@ -128,7 +128,9 @@ fn stop_extra_running(edit fleet: List<Host>, service: Service) {
   claim if all_fit(old fleet) { all_fit(fleet) }
   claim if is_met(old fleet, service) { identical(fleet, old fleet) }
 
+  prove if is_met(fleet, service) { serving(fleet, service.name) <= service.copies }
   while running(fleet, service.name) > service.copies {
+    invariant if is_met(old fleet, service) { identical(fleet, old fleet) }
     invariant only_stops(old fleet, fleet)
     invariant every other: Service {
       if other == service or other.name != service.name { spares(old fleet, fleet, other) }
@@ -423,6 +425,7 @@ fn needless_stop(
   lacks_waiting = not only_running and running_or_waiting(fleet, service) < service.copies
   var waiting: Spot? = none
   for at, host in reported {
+    invariant if waiting is some(spot) { was_starting(fleet, reported, spot, service) }
     invariant every i in 0..at {
       not is_over_memory(reported[i])
         or (not lacks_running or none_lost_fit_on(reported[i], fleet[i], service, :running))
@@ -433,6 +436,7 @@ fn needless_stop(
 
     room = host.declared.memory_mb - fleet[at].live_mb()
     for replica, was in host.replicas {
+      invariant if waiting is some(spot) { was_starting(fleet, reported, spot, service) }
       invariant every i in 0..replica {
         if fleet[at].replicas[i].state is :stop_sent
             and host.replicas[i].memory_mb <= room

@@ -89,3 +89,10 @@ spec fn can_be_kept(fleet: [Host], reported: [Host], spot: Spot) -> Bool {
     and kept_mb(fleet[spot.host]) + reported[spot.host].replicas[spot.replica].memory_mb
       <= reported[spot.host].declared.memory_mb
 }
+
+// It's also one of the service's, and was reported starting.
+spec fn was_starting(fleet: [Host], reported: [Host], spot: Spot, service: Service) -> Bool {
+  can_be_kept(fleet, reported, spot)
+    and reported[spot.host].replicas[spot.replica].service == service.name
+    and reported[spot.host].replicas[spot.replica].state is :starting
+}
