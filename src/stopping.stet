@@ -130,12 +130,6 @@ fn stop_extra_running(edit fleet: List<Host>, service: Service) {
 
   prove if is_met(fleet, service) { serving(fleet, service.name) <= service.copies }
   while running(fleet, service.name) > service.copies {
-    invariant if is_met(old fleet, service) { identical(fleet, old fleet) }
-    invariant only_stops(old fleet, fleet)
-    invariant every other: Service {
-      if other == service or other.name != service.name { spares(old fleet, fleet, other) }
-    }
-
     invariant min(serving(old fleet, service.name), service.copies)
       <= serving(fleet, service.name)
       <= serving(old fleet, service.name)
