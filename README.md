@@ -82,6 +82,13 @@ overfull. Hosts are relieved one at a time, in declared order, and after duplica
 which is done without looking ahead. **This doesn't find the best choice for every fleet,** so a
 service can still lose all its copies where another choice would have kept one.
 
+## Starts that keep failing
+A start fails if its agent refuses it, or if its copy is dropped or reported `stopping` before it has
+come up. After three passes of that on a host, the service's other hosts are tried first. Hosts that
+have all had their three then take turns, oldest failure first, and so do failing services that want
+the same room. A host's failures are forgotten when a copy of that service is first reported running
+there. [NOTES.md](NOTES.md) gives the exact order.
+
 ## Giving up on a start
 A copy that stays `starting` is waited for without end, unless its service has a
 `start_limit_seconds`. Then one that still isn't running that long after it was ordered is given up.
@@ -139,19 +146,20 @@ is safe to repeat.
 
 **Report a copy as `stopping` as soon as its stop is accepted.** Once the reconciler has the receipt,
 it counts the copy as stopping for as long as that's listed, and each pass that finds it `running` or
-`starting` asks for the stop again. But after a refusal or no receipt, it believes the report. So it
-does if it's killed, or its disk fails, before the end of the pass, which is when receipts are saved.
-A copy that's still listed as `running` can then get the service's other copy stopped as a duplicate.
+`starting` asks for the stop again. But after a refusal or no receipt, it believes the report, and a
+copy that's still listed as `running` can then get the service's other copy stopped as a duplicate.
+Receipts are saved at the end of their pass, so one is lost if the reconciler ends before that save.
 
 ## What's proved, and what's only tested
 The numbers are those of the rules in [NOTES.md](NOTES.md). These words are used below:
 - A copy *can stay* if it has the declared size and its host isn't in repair.
 - A copy is *placed* if it can stay, is ordered, starting or running, and its host isn't lost.
 - A host is *overfull* if its copies exceed its declared memory, leaving out those that are stopping.
+- A copy whose stop was accepted is *stopping*, whatever it's reported to be.
 - A *plan* is what a pass decides after it has given up any copies, so it takes those to be stopping.
 
-**Each proof is about one pass, and takes the agents' reports at their word.** A copy that's reported
-running counts as running, even if an earlier pass told it to stop, so two passes can between them
+**Each proof is about one pass, and otherwise takes the agents' reports at their word.** After a stop
+with no saved receipt, a copy that's reported running counts as running, so two passes can between them
 stop both copies of a duplicate. A copy that comes up just after its report can still be given up.
 The proofs don't cover a crash, or how `run` and `once` hand the declaration and the state from one
 pass to the next. They say what a pass does if it ends, and not that it ends or never panics.
@@ -182,6 +190,13 @@ These are proved, for any fleet:
   it keeps the declared number of those, all running if that one was. So it's the copy on a host in
   repair that goes, and not its replacement. Every copy of an undeclared service is told to stop, if
   its host answers.
+- **Restarts.** A copy is known to have run from the first report that shows it running, for as long
+  as it's listed. If it's starting again and can't stay, a plan stops it only on an overfull host, or
+  if the service keeps its declared number of running copies and ones like it.
+- **Accepted stops (14).** A receipt marks each stop that it doesn't refuse as accepted. The mark lasts
+  through reports, silences and saves for as long as the copy is listed, and a marked copy never counts
+  as ordered, starting or running. A report that lists it as starting or running leaves its stop to be
+  sent again. That a new mark is in the pass's last save is only tested.
 - **Missing copies (6).** After a plan, each service has all its copies placed, or else no host can
   take another. That doesn't mean that they ever run: a start is placed even if it goes on to fail.
 - **First copies (7).** If a plan leaves a service that wants copies with none, any room that it could
@@ -194,18 +209,20 @@ These are proved, for any fleet:
   the declared `max_moves` are under way. The stop that follows a move keeps the needed copies, as
   every stop does (5).
 - **Start limits (12, 13).** A pass gives up a copy exactly when its host has just reported it
-  starting, its service has a limit, and that limit had passed when the report came in. So it never
-  gives up one that's reported running. A copy's time runs from the pass that ordered it or found it
-  starting, and is saved before any order is sent. It's kept through silences, and for as long as
-  reports list the copy as starting, unless the clock is set back to before it.
+  starting, its service has a limit, that limit had passed when the report came in, and no stop of it
+  has been accepted. So it never gives up one that's reported running. A copy's time runs from the pass
+  that ordered it or found it starting, and is saved before any order is sent. It's kept through
+  silences, and for as long as reports list the copy as starting, unless the clock is set back to
+  before it.
 - **Agents.** A declaration is accepted only if no two hosts have the same text as their `agent`.
 
 These are only tested:
 - The order in which services are placed, which host gets a copy, which of equally spare copies is
   stopped, and which ones an overfull host loses or keeps.
-- That a duplicate that's still starting is stopped.
-- Counting failed starts, and passing over a host for them. A start counts if it's refused, dropped,
-  given up, or reported `stopping` before it came up.
+- That a duplicate that's still starting is stopped, as is a restarted copy that's no longer needed,
+  and one that can't stay and has never run.
+- Counting and forgetting failed starts, passing over a host for them, and that every host with room
+  for a failing service keeps getting turns (15).
 - That a service whose starts keep failing is placed after the others. It can still keep a larger
   one out, if its copies are given up and each replacement fits beside the one that's stopping.
 - That a crowded service does get its move, which service and host are chosen, the waits, and that a
@@ -222,5 +239,5 @@ The tests run the whole program with lost and late calls, failing disks, kills a
 and run the built one with 3,000 copies.
 
 These are checked as it runs: that a report names its own host, lists no id twice and has only known
-states, and that a state file that's read has no starts that overfill a host that answered. That an
-agent keeps its promises is assumed.
+states, and that a state file that's read has no starts that overfill a host that answered, and counts
+no copy whose stop was accepted. That an agent keeps its promises is assumed.

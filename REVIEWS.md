@@ -1,4 +1,5 @@
 # Reviews
+The five bugs below have been fixed, and the owner has settled the rest as built.
 
 ## 2027-01-07, at ffc60dd
 Tried with the built program and scripted agents:
