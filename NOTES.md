@@ -1,12 +1,5 @@
 # Notes
 
-## Open questions
-- **Should a service that has missed ten turns on a host go ahead of other failing services?** It does,
-  to keep rule 15. By the latest failure on any host alone, it could wait for good: if bad only fits
-  on a, and web also fits on b, where it's refused, they tie in every pass and bad always takes a.
-  The ten is a guess. Ordering services by their failure on the host that's next for each would need
-  no number, but changes the order in more cases.
-
 ## Rules that must always hold
 1. A copy is never started on a host unless it fits in that host's declared memory, beside
    everything that's confirmed or pending there.
