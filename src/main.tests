@@ -43,6 +43,25 @@ test "a valid declaration is accepted" {
   })
 }
 
+test "a declaration may be at the edge of every limit" {
+  text = `
+    {"hosts": [{"name": "Rack_1.a-2", "agent": "http://127.0.0.1:7071", "memory_mb": 4000000000}],
+     "services": [], "grace_seconds": 0}
+    `
+  scene(() => {
+    expect check_text(text)
+      == CommandResult { stdout: "The declaration is valid, with 1 host and 0 services.\n" }
+  })
+}
+
+test "a file that has lost its services is refused before any pass" {
+  scene(() => {
+    write_file("fleet.json", `{"hosts": [{"name": "a", "agent": "http://a", "memory_mb": 1000}]}`)
+    outcome = run_once()
+    expect outcome.exit_code == 2 and outcome.stdout == "" and outcome.stderr.contains("services")
+  })
+}
+
 test "each mistake in a declaration is named" {
   (right, wrong, message) = each(
     (`"name": "b"`, `"name": "a"`, "the host a is declared twice"),
@@ -58,7 +77,7 @@ test "each mistake in a declaration is named" {
   )
   scene(() => {
     outcome = check_text(valid.replace(right, wrong))
-    expect outcome.exit_code == 2 and outcome.stderr.contains(message)
+    expect outcome.exit_code == 2 and outcome.stdout == "" and outcome.stderr.contains(message)
   })
 }
 
@@ -445,7 +464,8 @@ test "the user is never told to remove a file that may not be the reconciler's" 
     write_file("other.json", valid)
     write_file("config/fleet.json", text)
     outcome = run_command("{command} --state config")
-    expect outcome.exit_code == 3 and read_file("config/fleet.json") == text
+    expect outcome.exit_code == 3 and outcome.stdout == ""
+    expect read_file("config/fleet.json") == text
     expect not outcome.stderr.contains("remove") and outcome.stderr.contains("check --state")
   })
 }
@@ -519,6 +539,78 @@ test "a state with failed starts opens, unless it's cut short" {
   })
 }
 
+// Both hosts have long been silent, with orders pending.
+const saved_in_a_silence = `
+  {"at":"2020-01-01T00:00:00.000Z",
+   "services":[{"name":"web","copies":3,"memory_mb":300,"spread":false}],
+   "hosts":[
+    {"declared":{"name":"alpha","memory_mb":1000,"is_in_repair":false},
+     "contact":{"silent":{"since":"2020-01-01T00:00:00.000Z","reason":"timed out"}},
+     "replicas":[
+      {"id":"web-1","service":"web","memory_mb":300,"state":"running",
+       "is_stop_accepted":false,"has_run":true},
+      {"id":"web-2","service":"web","memory_mb":300,"state":"start_sent",
+       "is_stop_accepted":false,"has_run":false},
+      {"id":"web-3","service":"web","memory_mb":300,"state":"stop_sent",
+       "is_stop_accepted":true,"has_run":true}],
+     "setbacks":{"web":{"passes":4,"reason":"no such image","age":2,"turns":1}},
+     "troubles":[],"moves":[],"failed_moves":{},"refused_moves":[],
+     "attempts":{"web-2":{"since":"2020-01-01T00:00:00.000Z","has_failed":false}},"overdue":[]},
+    {"declared":{"name":"beta","memory_mb":1000,"is_in_repair":true},
+     "contact":{"silent":{"since":"2020-01-01T00:00:00.000Z","reason":"timed out"}},
+     "replicas":[
+      {"id":"web-4","service":"web","memory_mb":300,"state":"starting",
+       "is_stop_accepted":false,"has_run":true}],
+     "setbacks":{},"troubles":[],"moves":[],"failed_moves":{},"refused_moves":[],
+     "attempts":{"web-4":{"since":"2020-01-01T00:00:00.000Z","has_failed":false}},"overdue":[]}],
+   "interval_seconds":10,"timeout_seconds":5,"max_moves":1,"move_wait_seconds":300}
+  `
+
+test "a saved silence goes on, with its pending orders, until its host is lost or undeclared" {
+  since = "silent since 2020-01-01T00:00:00.000Z"
+  why = "not sent, because the connection failed: connection refused"
+  scene(() => {
+    write_file("kept/fleet.json", saved_in_a_silence)
+    declare(["alpha", "beta"], [("web", 3, 300)], in_repair: "beta", grace: 3_000_000_000 * 1s)
+    for name in ["alpha", "beta"] { set_peer(name, :down) }
+    in_grace = """
+      SERVICE  WANTED  RUNNING  STARTING  SILENT  UNPLACED
+      web           3        0         0       2         1
+
+      HOST   STATE                   MEMORY  COPIES
+      alpha  silent             900/1000 MB  1 web, 1 web (start pending), 1 web (stop pending)
+      beta   silent, in repair  300/1000 MB  1 web (starting)
+
+      web: couldn't place 1 copy of 300 MB:
+        alpha isn't answering
+        beta isn't answering
+      alpha is in its grace period, {since}: {why}
+      beta is in its grace period, {since}: {why}
+      What's running doesn't match the declaration.
+
+      """
+    expect run_command("once fleet.json --state kept")
+      == CommandResult { exit_code: 1, stdout: in_grace }
+
+    declare(["alpha"], [("web", 3, 300)])
+    past_grace = """
+      SERVICE  WANTED  RUNNING  STARTING  SILENT  UNPLACED
+      web           3        0         0       0         3
+
+      HOST   STATE       MEMORY  COPIES
+      alpha  lost   900/1000 MB  1 web, 1 web (start pending), 1 web (stop pending)
+
+      web: couldn't place 3 copies of 300 MB:
+        alpha isn't answering
+      alpha is past its grace period, {since}: {why}
+      What's running doesn't match the declaration.
+
+      """
+    expect run_command("once fleet.json --state kept")
+      == CommandResult { exit_code: 1, stdout: past_grace }
+  })
+}
+
 test "whichever list of a saved state is wrong, the message doesn't ask for a change to the source" {
   text = spoiled(saved_with_failures, each("services", "hosts", "replicas"), odd_value())
   scene(() => {
@@ -548,7 +640,9 @@ test "a service that wants no copies matches, even with no hosts" {
 
 test "the status is that of the last pass, and asks nobody" {
   scene(() => {
-    expect run_command("status").exit_code == 3
+    stderr = "reconciler: no pass has been saved in the state folder\n"
+    expect run_command("status") == CommandResult { exit_code: 3, stderr }
+
     declare(["a"], [("web", 2, 600)])
     expect run_once().exit_code == 1
     wait(30s)
@@ -1705,6 +1799,50 @@ test "a service that keeps failing on one host isn't kept off another by a rival
     for _ in 0..11 { _ = pass_sending("start bad on a, start web on b") }
     web_is_tried_on("a")
     _ = pass_sending("")
+  })
+}
+
+test "a pass whose plan can't be saved is still a missed turn" {
+  scene(() => {
+    Peers.add("a", 1000)
+    Peers.add("b", 500)
+    Peers.set_refusal("a", "no such image")
+    Peers.set_refusal("b", "no such image")
+    Peers.refuse_starts("bad", "no such image")
+    declare(["a", "b"], [("bad", 1, 800), ("web", 1, 400)], host_mb: [1000, 500])
+    passes(12)
+    Peers.set_refusal("a", none)
+
+    // Web has missed six turns on a, and now misses five more.
+    process = start_command("run fleet.json")
+    wait(5s)
+    set_disk_fault(:full)
+    wait(40s)
+    expect Peers.layout() == ""
+
+    set_disk_fault(:ok)
+    wait(10s)
+    expect Peers.layout() == "a: web"
+    process.signal(:kill)
+  })
+}
+
+test "a turn goes to the host that was next before the pass gave up any copy" {
+  scene(() => {
+    for name in ["a", "b"] {
+      Peers.add(name, 4000)
+      Peers.set_finish(name, :sticks)
+    }
+
+    declare(["a", "b"], [("web", 3, 400)], host_mb: [4000, 2000], web_limit: 2s)
+    _ = pass_sending("start web on a, start web on a, start web on b")
+    wait(3s)
+    passes(1)
+
+    // By then a had two copies and b had one. With those given up, a would be next, for its room.
+    saved = json.parse(read_file("reconciler-state/fleet.json") else panic("it was saved"))
+    turns = [0, 1].map(at => saved.at("hosts").item(at).at("setbacks").at("web").at("turns").int())
+    expect turns == [0, 1]
   })
 }
 
