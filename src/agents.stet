@@ -2,7 +2,8 @@
 import json { Json }
 import web
 import ./declaration { Declaration }
-import ./hosts { Listed, Orders }
+import ./hosts { Listed, Orders, Start }
+import ./terms/reports { is_sound }
 import ./unreadable
 
 pub type Agent { pub readonly host: Text, api: web.Client }
@@ -19,7 +20,7 @@ pub data Receipt is Json { refused: Map<Text, Text> = Map() }
 // Without a receipt, the orders may or may not have been carried out.
 pub type Reply = receipt(Receipt) | no_receipt(reason: Text)
 
-data OrdersBody is Json { ticket: Text, stop: List<Text>, start: List<hosts.Start> }
+data OrdersBody is Json { ticket: Text, stop: List<Text>, start: List<Start> }
 
 data Trouble { reason: Text }
 
@@ -36,12 +37,6 @@ pub fn Agent.ask(self) -> Answer {
     :no_report(reason)
   } else {
     :report(report, Clock.now())
-  }
-}
-
-pub spec fn is_sound(report: Report, host: Str) -> Bool {
-  report.host == host and every at, replica in report.copies {
-    every i in 0..at { report.copies[i].id != replica.id }
   }
 }
 

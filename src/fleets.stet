@@ -5,10 +5,11 @@ import time
 import ./agents { Answer }
 import ./declaration { Declaration, Service }
 import ./giving_up
-import ./hosts { Host, takes_in }
-import ./limit_rules { finds_overdue, keeps_times }
+import ./hosts { Host }
 import ./moving { Pace }
 import ./placing
+import ./terms/reports { follows, remembered }
+import ./terms/start_limits { follows_limits }
 import ./unreadable
 
 // `at` is the time of the last pass, and `services` is what that was aiming for. `mistake` says
@@ -60,11 +61,17 @@ pub fn Fleet.observed(self, declared: Declaration, answers: [Answer], now: Momen
     and result.move_wait_seconds == declared.move_wait
   claim every at, entry in declared.hosts {
     result.hosts[at].declared == entry
-      and follows(result.hosts[at], @remembered(entry.name), answers[at], now, declared.grace)
+      and follows(result.hosts[at], remembered(self, entry.name), answers[at], now, declared.grace)
   }
 
   claim every at, entry in declared.hosts {
-    follows_limits(result.hosts[at], @remembered(entry.name), answers[at], now, declared.services)
+    follows_limits(
+      result.hosts[at],
+      remembered(self, entry.name),
+      answers[at],
+      now,
+      declared.services,
+    )
   }
 
   var updated = List<Host>()
@@ -72,7 +79,7 @@ pub fn Fleet.observed(self, declared: Declaration, answers: [Answer], now: Momen
     invariant updated.size == at and every i in 0..at {
       follows_limits(
         updated[i],
-        @remembered(declared.hosts[i].name),
+        remembered(self, declared.hosts[i].name),
         answers[i],
         now,
         declared.services,
@@ -111,44 +118,6 @@ pub fn Fleet.observed(self, declared: Declaration, answers: [Answer], now: Momen
     timeout_seconds: declared.timeout,
     max_moves: declared.max_moves,
     move_wait_seconds: declared.move_wait,
-  }
-}
-
-pub spec fn Fleet.remembered(self, name: Str) -> Host? {
-  @hosts[try @hosts.find_where(host => host.declared.name == name)]
-}
-
-// Only a report changes which copies a host is taken to hold, so a pending start stays pending
-// until then. Only a report ends a silence, too, and the host is lost once that has lasted `grace`.
-pub spec fn follows(host: Host, was: Host?, answer: Answer, now: Moment, grace: Duration) -> Bool {
-  match answer {
-    :report(report, _) => host.contact is :answering and takes_in(host, was, report.copies)
-    :no_report(_) => {
-      began = match was?.contact {
-        some(:silent(earlier)) | some(:lost(earlier)) => min(earlier.since, now)
-        some(:answering) | none => now
-      }
-
-      (if was is some(known) { host.replicas == known.replicas } else { host.replicas.is_empty() })
-        and host.contact is :silent(silence) | :lost(silence)
-        and silence.since == began
-        and (host.contact is :lost(_)) == (now - began >= grace)
-    }
-  }
-}
-
-// Only a report makes a copy overdue, and it's judged as of when that came in.
-pub spec fn follows_limits(
-  host: Host,
-  was: Host?,
-  answer: Answer,
-  now: Moment,
-  services: [Service],
-) -> Bool {
-  match answer {
-    :report(report, heard_at) => keeps_times(host, was, report.copies, now)
-      and finds_overdue(host.overdue, was, report.copies, services, min(heard_at, now))
-    :no_report(_) => keeps_times(host, was, [], now) and host.overdue.is_empty()
   }
 }
 

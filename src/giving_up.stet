@@ -1,17 +1,17 @@
 // Finds the copies that have taken too long to start, and stops them.
 import ./declaration { Service }
 import ./hosts { Host, Listed, gives_up_overdue }
-import ./limit_rules { finds_overdue }
-import ./rules { serving_on }
+import ./terms/planning { serving_on }
+import ./terms/start_limits { finds_overdue }
 
 // The ids of the reported copies that are past their limits. `known` is the host as the last pass
 // left it, and `at` is when its report came in.
-pub fn overdue(known: Host, reported: [Listed], services: [Service], at: Moment) -> Set<Text> {
-  claim finds_overdue(result, known, reported, services, at)
+pub fn overdue(known: Host, listed: [Listed], services: [Service], at: Moment) -> Set<Text> {
+  claim finds_overdue(result, known, listed, services, at)
 
   accepted = known.accepted_stops()
   var ids = Set<Text>()
-  for replica in reported {
+  for replica in listed {
     if replica.state is not :starting { continue }
     attempt = known.attempts.get(replica.id) else continue
 

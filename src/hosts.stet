@@ -1,7 +1,10 @@
 // What's known about one host: whether it answers, and which copies it holds.
+part terms/one_host
+
 import json { Json }
 import ./declaration { DeclaredHost, Megabytes, Service }
-import ./limit_rules { keeps_times }
+import ./terms/reports { takes_in }
+import ./terms/start_limits { keeps_times }
 
 // The two `_sent` states are pending: the order may or may not have been carried out.
 pub type State = start_sent | starting | running | stop_sent | stopping
@@ -131,15 +134,15 @@ pub const took_too_long = "it took too long to start"
 pub fn Host.after_report(
   self,
   declared: DeclaredHost,
-  reported: [Listed],
+  listed: [Listed],
   now: Moment,
   overdue: Set<Text> = Set(),
 ) -> Host {
   claim result.declared == declared and result.contact is :answering
-  claim takes_in(result, self, reported) and result.overdue == overdue
-  claim keeps_times(result, self, reported, now)
+  claim takes_in(result, self, listed) and result.overdue == overdue
+  claim keeps_times(result, self, listed, now)
 
-  alive = Set.of(reported.filter(one => one.state is not :stopping).map(one => copy one.id))
+  alive = Set.of(listed.filter(one => one.state is not :stopping).map(one => copy one.id))
   var failed = Map<Text, Text>()
   for replica in @replicas {
     if @attempts.get(replica.id)?.has_failed == true { continue }
@@ -150,7 +153,7 @@ pub fn Host.after_report(
 
   var moves = List<Move>(), failed_moves = copy @failed_moves
   for move in @moves {
-    match reported.first_where(replica => replica.id == move.id)?.state {
+    match listed.first_where(replica => replica.id == move.id)?.state {
       some(:running) => {}
       some(:starting) if not overdue.has(move.id) => moves.push(move)
       some(:starting) => failed_moves[move.service.name] = FailedMove {
@@ -162,7 +165,7 @@ pub fn Host.after_report(
   }
 
   var attempts = Map<Text, Attempt>()
-  for replica in reported {
+  for replica in listed {
     if replica.state is not :starting { continue }
     var attempt = (@attempts.get(replica.id) else Attempt { since: now }).as_of(now)
     if overdue.has(replica.id) and not attempt.has_failed {
@@ -175,7 +178,7 @@ pub fn Host.after_report(
 
   accepted = @accepted_stops()
   have_run = @have_run()
-  replicas = reported.map(one => one.to_replica(accepted.has(one.id), have_run.has(one.id)))
+  replicas = listed.map(one => one.to_replica(accepted.has(one.id), have_run.has(one.id)))
 
   // A copy that comes up shows that its service's earlier failures here are over.
   var setbacks = one_pass_older(@setbacks)
@@ -199,41 +202,11 @@ pub fn Host.after_report(
   }
 }
 
-// The host holds just the listed copies, each in its listed state unless its stop was accepted.
-// `was` is the host as the last pass left it, if that knew of it.
-pub spec fn takes_in(host: Host, was: Host?, reported: [Listed]) -> Bool {
-  host.replicas.size == reported.size and every at, listed in reported {
-    replica = host.replicas[at]
-    is_accepted = was is some(known) and known.has_accepted_stop_of(listed.id)
-    replica.id == listed.id
-      and replica.service == listed.service
-      and replica.memory_mb == listed.memory_mb
-      and replica.has_accepted_stop() == is_accepted
-      and replica.has_run
-        == (replica.state is :running or (was is some(known) and known.has_run(listed.id)))
-      and match listed.state {
-        :starting => replica.state == if is_accepted { :stop_sent } else { :starting }
-        :running => replica.state == if is_accepted { :stop_sent } else { :running }
-        :stopping => replica.state is :stopping
-      }
-  }
-}
-
-pub spec fn Host.has_accepted_stop_of(self, id: Str) -> Bool {
-  any replica in @replicas { replica.id == id and replica.has_accepted_stop() }
-}
-
 // The ids of the copies that the agent has agreed to stop, in any pass.
 pub fn Host.accepted_stops(self) -> Set<Text> {
   claim every id: Text { result.has(id) == @has_accepted_stop_of(id) }
 
   Set.of(@replicas.filter(replica => replica.has_accepted_stop()).map(replica => copy replica.id))
-}
-
-pub spec fn Host.has_run(self, id: Str) -> Bool {
-  any replica in @replicas {
-    replica.id == id and (replica.has_run or replica.state is :running)
-  }
 }
 
 // The ids of the copies that have been reported running. In older states, only the state says so.
@@ -314,12 +287,6 @@ pub fn Host.free_mb(self) -> Int { @declared.memory_mb - @used_mb() }
 pub fn Host.supplies(self, service: Service) -> Int {
   if @contact is :lost(_) or @declared.is_in_repair { return 0 }
   @replicas.count(replica => replica.is_live() and replica.is_current(service))
-}
-
-pub spec fn Host.can_take(self, service: Service) -> Bool {
-  @contact is :answering
-    and not @declared.is_in_repair
-    and @replicas.sum(replica => replica.memory_mb) + service.memory_mb <= @declared.memory_mb
 }
 
 pub fn Host.obstacle(self, service: Service) -> Obstacle? {
@@ -411,18 +378,6 @@ pub fn Host.orders(self) -> Orders {
   }
 }
 
-pub spec fn Host.remembers(self, was: Replica) -> Bool {
-  any replica in @replicas { is_same_copy(was, replica) }
-}
-
-// An order may have been confirmed, but the copy counts toward its service just as it did.
-pub spec fn is_same_copy(was: Replica, now: Replica) -> Bool {
-  now == Replica { ..was, state: now.state, is_stop_accepted: now.is_stop_accepted }
-    and (now.has_accepted_stop() or not was.has_accepted_stop())
-    and now.is_live() == was.is_live()
-    and (now.state is :running) == (was.state is :running)
-}
-
 // The agent has taken every order but those in `refused`, which has a reason for each id.
 pub fn Host.note_receipt(edit self, refused: Map<Text, Text>, now: Moment) {
   claim @declared == old @declared and @contact == old @contact
@@ -471,10 +426,6 @@ pub fn Host.keep_setbacks(edit self, services: Set<Text>) {
 
 pub fn Host.count_turn(edit self, name: Str) {
   if edit @setbacks.get(name) is some(setback) { setback.turns += 1 }
-}
-
-pub spec fn differs_only_in_setbacks(before: Host, after: Host) -> Bool {
-  identical(after, Host { ..before, setbacks: after.setbacks })
 }
 
 // How many of the service's copies are confirmed to be running here, and can stay.
@@ -541,31 +492,7 @@ pub fn Host.time_starts(edit self, now: Moment) {
   }
 }
 
-pub spec fn Host.is_to_start(self, id: Str) -> Bool {
-  @contact is :answering
-    and any replica in @replicas { replica.id == id and replica.state is :start_sent }
-}
-
-// The copies that are to be started in this pass are timed from `now`, and that's all.
-pub spec fn times_its_starts(before: Host, after: Host, now: Moment) -> Bool {
-  identical(after, Host { ..before, attempts: after.attempts }) and every id: Text {
-    after.attempts.get(id)?.since
-      == if before.is_to_start(id) { now } else { before.attempts.get(id)?.since }
-  }
-}
-
 pub fn Host.gives_up_a_copy_of(self, name: Str) -> Bool {
   not @overdue.is_empty()
     and @replicas.any(replica => replica.service == name and @overdue.has(replica.id))
-}
-
-// The overdue copies that are starting are told to stop, and that's all.
-pub spec fn gives_up_overdue(before: Host, after: Host) -> Bool {
-  identical(after, Host { ..before, replicas: after.replicas })
-    and after.replicas.size == before.replicas.size
-    and every at, was in before.replicas {
-      is_given_up =
-        before.contact is :answering and was.state is :starting and before.overdue.has(was.id)
-      after.replicas[at] == if is_given_up { Replica { ..was, state: :stop_sent } } else { was }
-    }
 }

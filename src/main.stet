@@ -15,6 +15,7 @@ import ./declaration { Declaration, Mistake, has_distinct_names }
 import ./fleets
 import ./pass
 import ./status
+import ./terms/matching { is_at_rest }
 
 // Keeps the declared number of each service's copies running across several hosts.
 data Options {
@@ -114,8 +115,7 @@ fn run(folder: Path) -> u8 {
 
 fn once(folder: Path) -> u8 {
   claim if succeeds {
-    last pass.make(fleet, _, _) returned _
-      and result == if status.is_at_rest(fleet) { 0 } else { 1 }
+    last pass.make(fleet, _, _) returned _ and result == if is_at_rest(fleet) { 0 } else { 1 }
   }
 
   declared = read_declaration()
@@ -132,8 +132,7 @@ fn show_status(folder: Path) -> u8 {
         and if now - fleet.at > (fleet.interval_seconds + fleet.timeout_seconds) * 3 {
           result == 1
         } else {
-          not has_distinct_names(fleet.services)
-            or result == if status.is_at_rest(fleet) { 0 } else { 1 }
+          not has_distinct_names(fleet.services) or result == if is_at_rest(fleet) { 0 } else { 1 }
         }
       none => result == 3
     }
@@ -154,7 +153,7 @@ fn show_status(folder: Path) -> u8 {
 // Returns the exit code.
 fn print_status(fleet: fleets.Fleet) -> u8 {
   claim if has_distinct_names(fleet.services) {
-    result == if status.is_at_rest(fleet) { 0 } else { 1 }
+    result == if is_at_rest(fleet) { 0 } else { 1 }
   }
 
   Console.print(status.describe(fleet))

@@ -670,7 +670,6 @@ test "a start that timed out is shown as pending" {
   })
 }
 
-const matching = "What's running matches the declaration.\n"
 const out_of_date = "This is out of date: is the reconciler running?\n"
 
 test "the status says when the last pass is out of date, until there's another" {
@@ -708,7 +707,8 @@ test "a state that was saved with no interval or timeout is judged by the defaul
 
     wait(2s)
     shown = run_command("status")
-    expect shown.exit_code == 1 and shown.stdout.ends_with(matching + out_of_date)
+    expect shown.exit_code == 1
+      and shown.stdout.ends_with("What's running matches the declaration.\n" + out_of_date)
   })
 }
 

@@ -1,13 +1,13 @@
 // Chooses the moves to begin. A move only starts an extra copy. Once that's running, the service
 // has a duplicate, which is cleared like any other.
 import ./declaration { Service, has_distinct_names }
-import ./fairness { has_no_room }
 import ./hosts { Host }
-import ./move_rules { begins_a_move, crowded, is_behind, moves_of, under_way, whole }
-import ./needed { Tally, counted_on }
-import ./placing { Ids, is_unchanged }
-import ./rules { only_starts, serving }
+import ./placing { Ids }
 import ./spread
+import ./terms/first_copies { has_no_room }
+import ./terms/moves { crowded, is_behind, is_unmoved, moves_once_or_not, under_way, whole }
+import ./terms/needed_copies { counts_stay }
+import ./terms/planning { only_starts, placed_on, serving, serving_on, starts_to_send_on }
 
 // What holds a pass's moves back. `now` is the time of the pass.
 pub data Pace { now: Moment, max_moves: Int, wait: Duration }
@@ -69,8 +69,8 @@ fn begin_move(edit fleet: List<Host>, service: Service, pace: Pace, edit ids: Id
 
   at = destination(fleet, service, pace) else return
   prove every host in fleet {
-    rules.starts_to_send_on(host, service.name) == 0
-      and rules.placed_on(host, service) == rules.serving_on(host, service.name)
+    starts_to_send_on(host, service.name) == 0
+      and placed_on(host, service) == serving_on(host, service.name)
   }
 
   fleet[at].begin_move(service, ids.next(service))
@@ -92,24 +92,4 @@ fn is_passed_over(host: Host, service: Service, pace: Pace) -> Bool {
   host.is_stopping_a_copy()
     or pace.wait_end(host.returned_at) is not none
     or pace.wait_end(host.failed_moves.get(service.name)?.at) is not none
-}
-
-pub spec fn moves_once_or_not(before: [Host], after: [Host], service: Service) -> Bool {
-  is_unmoved(before, after, service)
-    or (begins_a_move(before, after, service) and not has_no_room(before, service))
-}
-
-spec fn is_unmoved(before: [Host], after: [Host], service: Service) -> Bool {
-  is_unchanged(before, after, service)
-    and moves_of(after, service.name) == moves_of(before, service.name)
-}
-
-pub spec fn counts_stay(before: [Host], after: [Host]) -> Bool {
-  after.size == before.size and every service: Service {
-    every tally: Tally {
-      every at, host in after {
-        counted_on(host, service, tally) == counted_on(before[at], service, tally)
-      }
-    }
-  }
 }

@@ -8,8 +8,8 @@ import ./declaration { Declaration }
 import ./fleets { Fleet }
 import ./giving_up
 import ./hosts { Host, gives_up_overdue, times_its_starts }
-import ./move_rules { needs_no_orders }
 import ./plan
+import ./terms/matching { needs_no_orders }
 
 pub fn make(edit fleet: Fleet, declared: Declaration, folder: Path) {
   claim fleet.services == declared.services

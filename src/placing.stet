@@ -1,15 +1,16 @@
 // Chooses where to start the copies that are missing.
 import ./declaration { Service, has_distinct_names }
-import ./fairness {
-  gets_no_second_copy, had_its_chance, has_no_copy, has_no_room, has_no_smaller_start, is_fair_to,
-  is_left_out,
-}
 import ./hosts { Host, differs_only_in_setbacks }
-import ./move_rules { has_same_moves }
-import ./needed { Tally, counted_on }
-import ./rules {
-  counts_agree, has_no_start_to_send, is_met, is_placed_if_possible, matches, only_starts, placed,
-  reported, serving, starts_to_send,
+import ./terms/first_copies {
+  gets_no_second_copy, had_its_chance, has_no_copy, has_no_room, has_no_smaller_start, is_fair_to,
+  is_left_out, starts_leave_no_more_out, stays_fair,
+}
+import ./terms/matching { counts_agree, is_met, listed_on, matches }
+import ./terms/moves { has_same_moves }
+import ./terms/needed_copies { Tally, counted_on }
+import ./terms/planning {
+  has_no_start_to_send, is_placed_if_possible, is_unchanged, only_starts, placed, serving,
+  starts_only_missing, starts_to_send,
 }
 
 // One failed start isn't worth giving up the best host for, since most copies never move back.
@@ -62,11 +63,11 @@ pub fn start_missing(edit fleet: List<Host>, services: [Service], edit ids: Ids)
     spec firsts = fleet
     start_in_turn(edit fleet, before, services, edit ids)
     prove every service in services { is_fair_to(fleet, service, services) } by {
-      fairness.stays_fair(firsts, fleet, services, service)
+      stays_fair(firsts, fleet, services, service)
     }
   } else {
     prove every service in services { not is_left_out(fleet, service) } by {
-      fairness.starts_leave_no_more_out(before, fleet, services, service)
+      starts_leave_no_more_out(before, fleet, services, service)
     }
   }
 }
@@ -149,7 +150,7 @@ fn start_one(edit fleet: List<Host>, service: Service, edit ids: Ids) {
   prove every other: Service {
     if had_its_chance(old fleet, other) { had_its_chance(fleet, other) }
   } by {
-    fairness.starts_leave_no_more_out(old fleet, fleet, [service], other)
+    starts_leave_no_more_out(old fleet, fleet, [service], other)
   }
 }
 
@@ -232,7 +233,7 @@ fn start_copies(edit fleet: List<Host>, service: Service, edit ids: Ids) {
   prove if is_met(fleet, service) {
     fleet.sum(host => host.supplies(service)) >= service.copies
   } by {
-    prove every host in fleet { host.supplies(service) >= reported(host, service.name) } by {
+    prove every host in fleet { host.supplies(service) >= listed_on(host, service.name) } by {
       counts_agree(host, service)
     }
   }
@@ -257,18 +258,6 @@ fn start_copies(edit fleet: List<Host>, service: Service, edit ids: Ids) {
     at = best_host(fleet, service) else return
     fleet[at].start(service, ids.next(service))
   }
-}
-
-// Each start places a copy, and none takes the service above its declared number.
-pub spec fn starts_only_missing(before: [Host], after: [Host], service: Service) -> Bool {
-  placed(after, service) <= max(placed(before, service), service.copies)
-    and starts_to_send(after, service.name) - starts_to_send(before, service.name)
-      == placed(after, service) - placed(before, service)
-}
-
-pub spec fn is_unchanged(before: [Host], after: [Host], service: Service) -> Bool {
-  placed(after, service) == placed(before, service)
-    and starts_to_send(after, service.name) == starts_to_send(before, service.name)
 }
 
 // Prefers the host with the fewest copies of this service, and then the one with the most room.

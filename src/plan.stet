@@ -2,17 +2,20 @@
 part proofs/plan
 
 import ./declaration { Service, has_distinct_names }
-import ./fairness { is_fair_to }
 import ./hosts { Host }
-import ./move_rules { begins_a_move, has_same_moves, moves_of, needs_no_orders, under_way }
-import ./moving { Pace, counts_stay, moves_once_or_not }
-import ./needed { Tally, keeps_needed, keeps_what_fits }
-import ./placing
-import ./rules {
-  all_fit, has_no_start_to_send, is_placed_if_possible, is_over_memory, keeps_only_declared,
-  only_orders, only_starts, placed, serving, shortfall, starts_to_send,
-}
+import ./moving { Pace }
+import ./placing { Ids }
 import ./stopping
+import ./terms/first_copies { is_fair_to, stays_fair }
+import ./terms/matching { all_fit, needs_no_orders }
+import ./terms/moves { begins_a_move, has_same_moves, moves_of, moves_once_or_not, under_way }
+import ./terms/needed_copies {
+  Tally, counts_stay, keeps_needed, keeps_what_fits, starts_make_no_room, stops_add_no_shortfall,
+}
+import ./terms/planning {
+  has_no_start_to_send, is_over_memory, is_placed_if_possible, keeps_only_declared, only_orders,
+  only_starts, placed, serving, shortfall, starts_to_send,
+}
 
 pub fn close_gap(edit fleet: List<Host>, services: [Service], pace: Pace, tag: Str) {
   proved require has_distinct_names(services), every host in fleet { has_no_start_to_send(host) }
@@ -60,14 +63,14 @@ pub fn close_gap(edit fleet: List<Host>, services: [Service], pace: Pace, tag: S
     }
   }
 
-  var ids = placing.Ids { tag }
+  var ids = Ids { tag }
   stopping.stop_unwanted(edit fleet, services)
   prove every service in services {
     placed(fleet, service) <= placed(old fleet, service)
       and starts_to_send(fleet, service.name) == 0
       and service.copies - placed(fleet, service) <= shortfall(old fleet, service)
   } by {
-    needed.stops_add_no_shortfall(old fleet, fleet, service)
+    stops_add_no_shortfall(old fleet, fleet, service)
   }
 
   // Starts change none of these counts, so it's enough that the stops keep the needed copies.
@@ -91,7 +94,7 @@ pub fn close_gap(edit fleet: List<Host>, services: [Service], pace: Pace, tag: S
   moving.begin_moves(edit fleet, services, pace, edit ids)
   proof starts_add_up(stopped, started, fleet, services)
   prove every service in services { keeps_what_fits(old fleet, fleet, service) } by {
-    needed.starts_make_no_room(old fleet, stopped, fleet, services, service)
+    starts_make_no_room(old fleet, stopped, fleet, services, service)
   }
 
   prove every service in services { is_placed_if_possible(fleet, service) } by {

@@ -1,7 +1,7 @@
 // How evenly a service's copies are spread. NOTES.md defines "behind", "crowded" and "whole".
 import ./declaration { Service }
 import ./hosts { Host }
-import ./move_rules { crowded, is_behind, whole }
+import ./terms/moves { crowded, is_behind, whole }
 
 // The positions of the hosts that are behind. Only a spread service has any.
 pub fn hosts_behind(fleet: [Host], service: Service) -> List<Size> {

@@ -5,26 +5,15 @@ import printf
 import unicode
 import ./declaration { Service, has_distinct_names }
 import ./fleets { Fleet }
-import ./hosts { Host }
-import ./move_rules { needs_no_orders, under_way }
+import ./hosts { Host, Replica, State }
 import ./moving
 import ./placing
-import ./rules { can_keep, has_only_declared, matches, reported }
 import ./spread
 import ./stopping
-
-// The fleet needs no commands, no move is under way, all its copies have come up, and the latest
-// declaration is in use.
-pub spec fn is_at_rest(fleet: Fleet) -> Bool {
-  needs_no_orders(fleet.hosts, fleet.services)
-    and under_way(fleet.hosts) == 0
-    and fleet.mistake is none
-    and every host in fleet.hosts { all_run(host) }
+import ./terms/matching {
+  all_run, can_keep, fits, has_only_declared, is_at_rest, listed_on, matches,
 }
-
-pub spec fn all_run(host: Host) -> Bool {
-  host.contact is not :answering or every replica in host.replicas { replica.state is :running }
-}
+import ./terms/planning { is_over_memory }
 
 // Whether the hosts that answer run exactly the declared copies, with nothing still changing.
 pub fn is_as_declared(fleet: Fleet) -> Bool {
@@ -122,7 +111,7 @@ fn holdings(host: Host) -> Text {
   counts.keys().sorted().map(label => "{counts[label]} {label}").join(", ")
 }
 
-table state_label(state: hosts.State) -> Str {
+table state_label(state: State) -> Str {
   :start_sent => " (start pending)"
   :starting   => " (starting)"
   :running    => ""

@@ -4,12 +4,13 @@ part proofs/stopping
 
 import ./declaration { Service, has_distinct_names }
 import ./hosts { Host, Replica, State }
-import ./needed {
+import ./terms/matching { all_fit, fits, has_only_declared, is_met, matches }
+import ./terms/needed_copies {
   Tally, counted_on, is_counted, is_of_use, keeps_what_fits, none_lost_fit_on, secure, spares,
 }
-import ./rules {
-  all_fit, has_no_start_to_send, fits, has_only_declared, is_met, is_over_memory,
-  keeps_only_declared, kept_mb, matches, only_stops, only_stops_on, serving, serving_on,
+import ./terms/planning {
+  has_no_start_to_send, is_over_memory, keeps_only_declared, kept_mb, only_stops, only_stops_on,
+  serving, serving_on,
 }
 
 pub fn running(fleet: [Host], name: Str) -> Int {
@@ -35,7 +36,7 @@ pub fn stop_unwanted(edit fleet: List<Host>, services: [Service]) {
     }
   }
 
-  reported = copy fleet
+  before = copy fleet
   for edit host in fleet {
     invariant if matches(old fleet, services) { identical(fleet, old fleet) }
 
@@ -86,7 +87,7 @@ pub fn stop_unwanted(edit fleet: List<Host>, services: [Service]) {
     stop_extra_starting(edit fleet, service, :all_hosts)
   }
 
-  keep_needed(edit fleet, reported, services)
+  keep_needed(edit fleet, before, services)
 }
 
 fn stop_undeclared(edit host: Host, services: [Service]) {
@@ -339,73 +340,74 @@ fn running_counts(fleet: [Host], is_included: fn(Size) -> Bool) -> Map<Text, Int
 
 // An overfull host's later losses may have made room for its earlier ones. Each service with no
 // running copy gets one back first, and then the one that had the fewest gets the room that's left.
-fn keep_needed(edit fleet: List<Host>, reported: [Host], services: [Service]) {
-  proved require has_distinct_names(services), is_sound_plan(reported, fleet, services)
-  claim is_sound_plan(reported, fleet, services)
-  claim every service in services { keeps_what_fits(reported, fleet, service) }
-  claim if all_fit(reported) { identical(fleet, old fleet) }
+// Here and below, `before` is the fleet with none of the plan's stops.
+fn keep_needed(edit fleet: List<Host>, before: [Host], services: [Service]) {
+  proved require has_distinct_names(services), is_sound_plan(before, fleet, services)
+  claim is_sound_plan(before, fleet, services)
+  claim every service in services { keeps_what_fits(before, fleet, service) }
+  claim if all_fit(before) { identical(fleet, old fleet) }
 
   in_order = services.sorted_by(service => running(fleet, service.name))
   for service in in_order {
-    invariant is_sound_plan(reported, fleet, services)
-    invariant if all_fit(reported) { identical(fleet, old fleet) }
+    invariant is_sound_plan(before, fleet, services)
+    invariant if all_fit(before) { identical(fleet, old fleet) }
 
     if running(fleet, service.name) > 0 { break }
-    if needless_stop(fleet, reported, service, only_running: true) is some(spot) {
-      keep(edit fleet, reported, spot)
+    if needless_stop(fleet, before, service, only_running: true) is some(spot) {
+      keep(edit fleet, before, spot)
     }
   }
 
   for at, service in in_order {
-    invariant every done in in_order[..at] { keeps_what_fits(reported, fleet, done) }
+    invariant every done in in_order[..at] { keeps_what_fits(before, fleet, done) }
 
-    while needless_stop(fleet, reported, service) is some(spot) {
-      invariant is_sound_plan(reported, fleet, services)
-      invariant if all_fit(reported) { identical(fleet, old fleet) }
+    while needless_stop(fleet, before, service) is some(spot) {
+      invariant is_sound_plan(before, fleet, services)
+      invariant if all_fit(before) { identical(fleet, old fleet) }
 
-      keep(edit fleet, reported, spot)
+      keep(edit fleet, before, spot)
     }
   }
 }
 
-fn keep(edit fleet: List<Host>, reported: [Host], spot: Spot) {
-  proved require only_stops(reported, fleet), can_be_kept(fleet, reported, spot)
-  claim only_stops(reported, fleet)
+fn keep(edit fleet: List<Host>, before: [Host], spot: Spot) {
+  proved require only_stops(before, fleet), can_be_kept(fleet, before, spot)
+  claim only_stops(before, fleet)
   claim every at, host in old fleet { is_over_memory(fleet[at]) == is_over_memory(host) }
   claim every service: Service {
-    if spares(reported, old fleet, service) { spares(reported, fleet, service) }
+    if spares(before, old fleet, service) { spares(before, fleet, service) }
   }
 
   claim every service: Service {
-    if keeps_what_fits(reported, old fleet, service) { keeps_what_fits(reported, fleet, service) }
+    if keeps_what_fits(before, old fleet, service) { keeps_what_fits(before, fleet, service) }
   }
 
   claim every name: Text {
     serving(fleet, name)
       == serving(old fleet, name) + Int(
-        reported[spot.host].replicas[spot.replica].state is :running
-          and reported[spot.host].replicas[spot.replica].service == name
+        before[spot.host].replicas[spot.replica].state is :running
+          and before[spot.host].replicas[spot.replica].service == name
       )
   }
 
-  fleet[spot.host].keep(spot.replica, reported[spot.host].replicas[spot.replica].state)
+  fleet[spot.host].keep(spot.replica, before[spot.host].replicas[spot.replica].state)
 }
 
 // Finds a copy that's to be stopped, though the service is short and its host has room for it. One
 // that would only wait for its replacement comes last.
 fn needless_stop(
   fleet: [Host],
-  reported: [Host],
+  before: [Host],
   service: Service,
   only_running: Bool = false,
 ) -> Spot? {
-  proved require only_stops(reported, fleet), every host in fleet { has_no_start_to_send(host) }
+  proved require only_stops(before, fleet), every host in fleet { has_no_start_to_send(host) }
   claim match result {
-    some(spot) => can_be_kept(fleet, reported, spot)
-      and reported[spot.host].replicas[spot.replica].service == service.name
-      and (reported[spot.host].replicas[spot.replica].state is :starting
+    some(spot) => can_be_kept(fleet, before, spot)
+      and before[spot.host].replicas[spot.replica].service == service.name
+      and (before[spot.host].replicas[spot.replica].state is :starting
         or serving(fleet, service.name) < service.copies)
-    none => only_running or keeps_what_fits(reported, fleet, service)
+    none => only_running or keeps_what_fits(before, fleet, service)
   }
 
   prove every host in fleet {
@@ -418,19 +420,19 @@ fn needless_stop(
   lacks_confirmed = not only_running and confirmed(fleet, service) < service.copies
   lacks_waiting = not only_running and running_or_waiting(fleet, service) < service.copies
   var waiting: Spot? = none
-  for at, host in reported {
-    invariant if waiting is some(spot) { was_starting(fleet, reported, spot, service) }
+  for at, host in before {
+    invariant if waiting is some(spot) { was_starting(fleet, before, spot, service) }
     invariant every i in 0..at {
-      not is_over_memory(reported[i])
-        or (not lacks_running or none_lost_fit_on(reported[i], fleet[i], service, :running))
-          and (not lacks_confirmed or none_lost_fit_on(reported[i], fleet[i], service, :starting))
+      not is_over_memory(before[i])
+        or (not lacks_running or none_lost_fit_on(before[i], fleet[i], service, :running))
+          and (not lacks_confirmed or none_lost_fit_on(before[i], fleet[i], service, :starting))
     }
 
     if not host.is_overfull() { continue }
 
     room = host.declared.memory_mb - fleet[at].live_mb()
     for replica, was in host.replicas {
-      invariant if waiting is some(spot) { was_starting(fleet, reported, spot, service) }
+      invariant if waiting is some(spot) { was_starting(fleet, before, spot, service) }
       invariant every i in 0..replica {
         if fleet[at].replicas[i].state is :stop_sent
             and host.replicas[i].memory_mb <= room

@@ -20,7 +20,7 @@ proof fn moves_keep_fair(started: [Host], after: [Host], services: [Service], se
   require every name: Text { serving(after, name) == serving(started, name) }
   claim is_fair_to(after, service, services)
 
-  fairness.stays_fair(started, after, services, service)
+  stays_fair(started, after, services, service)
 }
 
 proof fn moves_keep_needed(

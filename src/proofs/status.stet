@@ -1,11 +1,13 @@
 // Why comparing two totals is enough to show that a fleet has no stray copy.
 part of status
 
+import ../terms/matching
+
 spec fn held_on(host: Host) -> Int {
   if host.contact is :answering { host.replicas.size } else { 0 }
 }
 
-spec fn is_settled(host: Host, replica: hosts.Replica, service: Service) -> Bool {
+spec fn is_settled(host: Host, replica: Replica, service: Service) -> Bool {
   not host.declared.is_in_repair and replica.state is :running and replica.is_current(service)
 }
 
@@ -58,7 +60,7 @@ proof fn totals_tell(fleet: [Host], services: [Service]) {
   claim if has_distinct_names(services) {
     ((every service in services { fleet.sum(host => host.settled(service)) == service.copies })
         and fleet.sum(host => held_on(host)) == services.sum(service => service.copies)
-        and every host in fleet { not rules.is_over_memory(host) })
+        and every host in fleet { not is_over_memory(host) })
       == (matches(fleet, services) and every host in fleet { all_run(host) })
   }
 
@@ -69,14 +71,14 @@ proof fn totals_tell(fleet: [Host], services: [Service]) {
         == (all_run(host)
           and has_only_declared(host, services)
           and every service in services { can_keep(host, service) })
-      and (not all_run(host) or rules.is_over_memory(host) == not rules.fits(host))
+      and (not all_run(host) or is_over_memory(host) == not fits(host))
       and (not all_settled(host, services)
-        or every service in services { host.settled(service) == reported(host, service.name) })
+        or every service in services { host.settled(service) == listed_on(host, service.name) })
   }
 
   prove if every host in fleet { all_settled(host, services) } {
     every service in services {
-      fleet.sum(host => host.settled(service)) == fleet.sum(host => reported(host, service.name))
+      fleet.sum(host => host.settled(service)) == fleet.sum(host => listed_on(host, service.name))
     }
   }
 }

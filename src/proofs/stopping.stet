@@ -67,32 +67,32 @@ proof fn extra_starting_is_spare(fleet: [Host], spot: Spot, service: Service, gr
 }
 
 // What the stops have achieved, and taking one back mustn't undo.
-spec fn is_sound_plan(reported: [Host], fleet: [Host], services: [Service]) -> Bool {
-  only_stops(reported, fleet)
+spec fn is_sound_plan(before: [Host], fleet: [Host], services: [Service]) -> Bool {
+  only_stops(before, fleet)
     and (every host in fleet {
       has_no_start_to_send(host)
         and keeps_only_declared(host, services)
         and not is_over_memory(host)
     })
     and every service in services {
-      spares(reported, fleet, service) and serving(fleet, service.name) <= service.copies
+      spares(before, fleet, service) and serving(fleet, service.name) <= service.copies
     }
 }
 
 // An overfull host is to stop this copy, which would fit.
-spec fn can_be_kept(fleet: [Host], reported: [Host], spot: Spot) -> Bool {
-  spot.host < reported.size
-    and spot.replica < reported[spot.host].replicas.size
-    and is_over_memory(reported[spot.host])
-    and reported[spot.host].replicas[spot.replica].state is :starting | :running
+spec fn can_be_kept(fleet: [Host], before: [Host], spot: Spot) -> Bool {
+  spot.host < before.size
+    and spot.replica < before[spot.host].replicas.size
+    and is_over_memory(before[spot.host])
+    and before[spot.host].replicas[spot.replica].state is :starting | :running
     and fleet[spot.host].replicas[spot.replica].state is :stop_sent
-    and kept_mb(fleet[spot.host]) + reported[spot.host].replicas[spot.replica].memory_mb
-      <= reported[spot.host].declared.memory_mb
+    and kept_mb(fleet[spot.host]) + before[spot.host].replicas[spot.replica].memory_mb
+      <= before[spot.host].declared.memory_mb
 }
 
 // It's also one of the service's, and was reported starting.
-spec fn was_starting(fleet: [Host], reported: [Host], spot: Spot, service: Service) -> Bool {
-  can_be_kept(fleet, reported, spot)
-    and reported[spot.host].replicas[spot.replica].service == service.name
-    and reported[spot.host].replicas[spot.replica].state is :starting
+spec fn was_starting(fleet: [Host], before: [Host], spot: Spot, service: Service) -> Bool {
+  can_be_kept(fleet, before, spot)
+    and before[spot.host].replicas[spot.replica].service == service.name
+    and before[spot.host].replicas[spot.replica].state is :starting
 }

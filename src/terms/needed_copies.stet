@@ -1,9 +1,9 @@
 // The terms in which the claims say that a needed copy isn't stopped, which is rule 5 of NOTES.md.
-import ./declaration { DeclaredHost, Service }
-import ./hosts { Host, Replica, State }
-import ./rules {
-  has_no_start_to_send, is_over_memory, kept_mb, only_stops, placed, placed_on, serving, serving_on,
-  only_starts, shortfall, starts_to_send, starts_to_send_on,
+import ../declaration { DeclaredHost, Service }
+import ../hosts { Host, Replica, State }
+import ./planning {
+  has_no_start_to_send, is_over_memory, kept_mb, only_starts, only_stops, placed, placed_on,
+  serving, serving_on, shortfall, starts_to_send, starts_to_send_on,
 }
 
 // The ways to count a service's copies on the hosts that answer. A copy can stay if it has the
@@ -147,5 +147,15 @@ pub proof fn starts_make_no_room(
         >= counted_on(host, service, :confirmed_and_can_stay)
   } by {
     prove after[at].replicas == host.replicas + after[at].replicas[host.replicas.size..]
+  }
+}
+
+pub spec fn counts_stay(before: [Host], after: [Host]) -> Bool {
+  after.size == before.size and every service: Service {
+    every tally: Tally {
+      every at, host in after {
+        counted_on(host, service, tally) == counted_on(before[at], service, tally)
+      }
+    }
   }
 }

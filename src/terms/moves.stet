@@ -1,7 +1,8 @@
-// The terms in which the claims state the rules for moves. The planner doesn't call any of them.
-import ./declaration { Service }
-import ./hosts { Host }
-import ./rules { matches, placed, serving, serving_on, starts_to_send }
+// The terms in which the claims state the rules for moves.
+import ../declaration { Service }
+import ../hosts { Host }
+import ./first_copies { has_no_room }
+import ./planning { is_unchanged, placed, serving, serving_on, starts_to_send }
 
 pub spec fn under_way(fleet: [Host]) -> Int { fleet.sum(host => host.moves.size) }
 
@@ -17,11 +18,6 @@ pub spec fn is_behind(host: Host, fleet: [Host], service: Service) -> Bool {
 
 pub spec fn crowded(fleet: [Host], service: Service) -> Bool {
   any host in fleet { is_behind(host, fleet, service) and host.can_take(service) }
-}
-
-// The hosts that answer have the declared copies, and no spread service is crowded.
-pub spec fn needs_no_orders(fleet: [Host], services: [Service]) -> Bool {
-  matches(fleet, services) and every service in services { not crowded(fleet, service) }
 }
 
 pub spec fn whole(fleet: [Host], service: Service) -> Bool {
@@ -54,4 +50,14 @@ pub spec fn begins_a_move(before: [Host], after: [Host], service: Service) -> Bo
 
 pub spec fn has_same_moves(before: [Host], after: [Host]) -> Bool {
   after.size == before.size and every at, host in before { after[at].moves == host.moves }
+}
+
+pub spec fn moves_once_or_not(before: [Host], after: [Host], service: Service) -> Bool {
+  is_unmoved(before, after, service)
+    or (begins_a_move(before, after, service) and not has_no_room(before, service))
+}
+
+pub spec fn is_unmoved(before: [Host], after: [Host], service: Service) -> Bool {
+  is_unchanged(before, after, service)
+    and moves_of(after, service.name) == moves_of(before, service.name)
 }

@@ -1,59 +1,6 @@
-// The terms in which the claims state the rules of NOTES.md. The planner doesn't call any of them.
-import ./declaration { Service }
-import ./hosts { Host, Replica }
-
-// The hosts that answer have the declared copies and no others, within their memory.
-pub spec fn matches(fleet: [Host], services: [Service]) -> Bool {
-  all_fit(fleet)
-    and (every host in fleet { has_only_declared(host, services) })
-    and every service in services { is_met(fleet, service) }
-}
-
-pub spec fn all_fit(fleet: [Host]) -> Bool {
-  every host in fleet { fits(host) }
-}
-
-pub spec fn fits(host: Host) -> Bool {
-  host.contact is not :answering
-    or host.replicas.sum(replica => replica.memory_mb) <= host.declared.memory_mb
-}
-
-pub spec fn has_only_declared(host: Host, services: [Service]) -> Bool {
-  host.contact is not :answering or every replica in host.replicas {
-    any service in services { service.name == replica.service }
-  }
-}
-
-// The hosts that answer have the right number of copies, and none has to move or be resized.
-pub spec fn is_met(fleet: [Host], service: Service) -> Bool {
-  fleet.sum(host => reported(host, service.name)) == service.copies
-    and every host in fleet { can_keep(host, service) }
-}
-
-pub spec fn reported(host: Host, name: Str) -> Int {
-  if host.contact is :answering {
-    host.replicas.count(replica => replica.service == name)
-  } else {
-    0
-  }
-}
-
-pub spec fn can_keep(host: Host, service: Service) -> Bool {
-  host.contact is not :answering or every replica in host.replicas {
-    if replica.service == service.name {
-      replica.state is :running | :starting
-        and replica.memory_mb == service.memory_mb
-        and not host.declared.is_in_repair
-    }
-  }
-}
-
-// For a service that's met, the planner's ways of counting copies agree with `reported`.
-pub proof fn counts_agree(host: Host, service: Service) {
-  require can_keep(host, service)
-  claim host.running(service.name) <= reported(host, service.name) <= host.supplies(service)
-  claim if host.contact is :answering { host.supplies(service) == reported(host, service.name) }
-}
+// The terms in which the claims count copies, and say what each step of a plan may change.
+import ../declaration { Service }
+import ../hosts { Host, Replica }
 
 // The copies that are confirmed to be running, and haven't been told to stop.
 pub spec fn serving(fleet: [Host], name: Str) -> Int { fleet.sum(host => serving_on(host, name)) }
@@ -209,4 +156,16 @@ pub proof fn starts_never_overfill(before: Host, after: Host, services: [Service
   require only_starts_on(before, after, services)
 
   claim is_over_memory(before) or not is_over_memory(after)
+}
+
+// Each start places a copy, and none takes the service above its declared number.
+pub spec fn starts_only_missing(before: [Host], after: [Host], service: Service) -> Bool {
+  placed(after, service) <= max(placed(before, service), service.copies)
+    and starts_to_send(after, service.name) - starts_to_send(before, service.name)
+      == placed(after, service) - placed(before, service)
+}
+
+pub spec fn is_unchanged(before: [Host], after: [Host], service: Service) -> Bool {
+  placed(after, service) == placed(before, service)
+    and starts_to_send(after, service.name) == starts_to_send(before, service.name)
 }

@@ -1,7 +1,7 @@
-// The terms in which the claims state the rules for start limits. The planner doesn't call any of
-// them.
-import ./declaration { Service }
-import ./hosts { Host, Listed }
+// The terms in which the claims state the rules for start limits.
+import ../agents { Answer }
+import ../declaration { Service }
+import ../hosts { Host, Listed }
 
 // `was` is the host as the last pass left it, if that knew of it.
 pub spec fn timed_from(was: Host?, id: Str) -> Moment? { (try was).attempts.get(id)?.since }
@@ -31,13 +31,13 @@ pub spec fn was_stopped_in_time(was: Host?, id: Str) -> Bool {
 pub spec fn finds_overdue(
   overdue: Set<Text>,
   was: Host?,
-  reported: [Listed],
+  listed: [Listed],
   services: [Service],
   at: Moment,
 ) -> Bool {
   every id: Text {
     overdue.has(id)
-      == (not was_stopped_in_time(was, id) and any replica in reported {
+      == (not was_stopped_in_time(was, id) and any replica in listed {
         replica.id == id and is_past_its_limit(replica, timed_from(was, id), services, at)
       })
   }
@@ -45,15 +45,30 @@ pub spec fn finds_overdue(
 
 // A report leaves a time on just the copies that it lists as starting, and a silence on those that
 // had one. Each keeps the time that it had, unless the clock is now before that.
-pub spec fn keeps_times(host: Host, was: Host?, reported: [Listed], now: Moment) -> Bool {
+pub spec fn keeps_times(host: Host, was: Host?, listed: [Listed], now: Moment) -> Bool {
   every id: Text {
     is_timed = if host.contact is :answering {
-      any replica in reported { replica.id == id and replica.state is :starting }
+      any replica in listed { replica.id == id and replica.state is :starting }
     } else {
       timed_from(was, id) is not none
     }
 
     host.attempts.has(id) == is_timed
       and (not is_timed or host.attempts[id].since == min(timed_from(was, id) else now, now))
+  }
+}
+
+// Only a report makes a copy overdue, and it's judged as of when that came in.
+pub spec fn follows_limits(
+  host: Host,
+  was: Host?,
+  answer: Answer,
+  now: Moment,
+  services: [Service],
+) -> Bool {
+  match answer {
+    :report(report, heard_at) => keeps_times(host, was, report.copies, now)
+      and finds_overdue(host.overdue, was, report.copies, services, min(heard_at, now))
+    :no_report(_) => keeps_times(host, was, [], now) and host.overdue.is_empty()
   }
 }

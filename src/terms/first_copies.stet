@@ -1,8 +1,8 @@
 // The terms in which the claims say that first copies come first, which is rule 7 of NOTES.md.
 // They're about a fleet as a plan leaves it, with its starts still to be sent.
-import ./declaration { Service }
-import ./hosts { Host }
-import ./rules {
+import ../declaration { Service }
+import ../hosts { Host }
+import ./planning {
   only_starts, only_starts_on, placed, placed_on, serving, serving_on, starts_to_send,
 }
 
