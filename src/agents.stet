@@ -2,7 +2,8 @@
 import json { Json }
 import web
 import ./declaration { Declaration }
-import ./hosts { Listed, Orders, Start }
+import ./hosts { Orders, Start }
+import ./replicas { Listed }
 import ./terms/reports { is_sound }
 import ./unreadable
 

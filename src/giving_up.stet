@@ -1,6 +1,7 @@
 // Finds the copies that have taken too long to start, and stops them.
 import ./declaration { Service }
-import ./hosts { Host, Listed, gives_up_overdue }
+import ./hosts { Host, gives_up_overdue }
+import ./replicas { Listed }
 import ./terms/planning { serving_on }
 import ./terms/start_limits { finds_overdue }
 

@@ -1,3 +1,4 @@
+import ./replicas { Phase }
 import ./samples { listing }
 
 const declared = DeclaredHost { name: "a", memory_mb: 1000 }

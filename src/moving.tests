@@ -1,7 +1,7 @@
 // Tries the rules for moves on generated fleets. The checks count for themselves, and use none of
 // the planner's helpers.
-import ./hosts { Replica }
 import ./plan
+import ./replicas { Replica }
 import ./samples { Kind, Units, host, listing, lost, replica, silent, spread_service, usual_pace }
 
 type Few = Int where 0 <= it <= 3

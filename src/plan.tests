@@ -1,6 +1,6 @@
 // Tries the rules in NOTES.md on generated fleets. The checks count for themselves, and use none of
 // the planner's helpers.
-import ./hosts { Replica }
+import ./replicas { Replica }
 import ./samples {
   Capacity, Kind, Machine, Wanted, declare, host, listing, replica, service, staying, usual_pace,
 }

@@ -1,7 +1,8 @@
 // Short ways to write hosts and services in tests.
 import ./declaration { DeclaredHost, Megabytes, Service }
-import ./hosts { Host, Listed, Replica, State }
+import ./hosts { Host }
 import ./moving { Pace }
+import ./replicas { Listed, Phase, Replica, State }
 
 pub const usual_pace = Pace { now: Moment.epoch(), max_moves: 1, wait: 300s }
 
@@ -24,7 +25,7 @@ pub fn listing(replicas: [Replica]) -> List<Listed> {
     id: held.id,
     service: held.service,
     memory_mb: held.memory_mb,
-    state: hosts.Phase.from_name(held.state.name) else panic("no agent reports {held.state}"),
+    state: Phase.from_name(held.state.name) else panic("no agent reports {held.state}"),
   })
 }
 

@@ -1,4 +1,4 @@
-import ./hosts { Replica, State }
+import ./replicas { Replica, State }
 import ./samples { host, lost, replica, service, silent, spread_service }
 
 fn web(number: Int, state: State = :running) -> Replica { replica("web-{number}", 100, state) }

@@ -5,9 +5,10 @@ import printf
 import unicode
 import ./declaration { Service, has_distinct_names }
 import ./fleets { Fleet }
-import ./hosts { Host, Replica, State }
+import ./hosts { Host }
 import ./moving
 import ./placing
+import ./replicas { Replica, State }
 import ./spread
 import ./stopping
 import ./terms/matching {

@@ -3,7 +3,8 @@
 part proofs/stopping
 
 import ./declaration { Service, has_distinct_names }
-import ./hosts { Host, Replica, State }
+import ./hosts { Host }
+import ./replicas { Replica, State }
 import ./terms/matching { all_fit, fits, has_only_declared, is_met, matches }
 import ./terms/needed_copies {
   Tally, counted_on, is_counted, is_of_use, keeps_what_fits, none_lost_fit_on, secure, spares,

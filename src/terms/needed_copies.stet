@@ -1,6 +1,7 @@
 // The terms in which the claims say that a needed copy isn't stopped, which is rule 5 of NOTES.md.
 import ../declaration { DeclaredHost, Service }
-import ../hosts { Host, Replica, State }
+import ../hosts { Host }
+import ../replicas { Replica, State }
 import ./planning {
   has_no_start_to_send, is_over_memory, kept_mb, only_starts, only_stops, placed, placed_on,
   serving, serving_on, shortfall, starts_to_send, starts_to_send_on,

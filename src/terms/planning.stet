@@ -1,6 +1,7 @@
 // The terms in which the claims count copies, and say what each step of a plan may change.
 import ../declaration { Service }
-import ../hosts { Host, Replica }
+import ../hosts { Host }
+import ../replicas { Replica }
 
 // The copies that are confirmed to be running, and haven't been told to stop.
 pub spec fn serving(fleet: [Host], name: Str) -> Int { fleet.sum(host => serving_on(host, name)) }

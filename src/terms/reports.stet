@@ -1,7 +1,8 @@
 // The terms in which the claims say how a pass takes in a report or a silence.
 import ../agents { Answer, Report }
 import ../fleets { Fleet }
-import ../hosts { Host, Listed }
+import ../hosts { Host }
+import ../replicas { Listed }
 
 pub spec fn is_sound(report: Report, host: Str) -> Bool {
   report.host == host and every at, replica in report.copies {

@@ -1,7 +1,8 @@
 // The terms in which the claims state the rules for start limits.
 import ../agents { Answer }
 import ../declaration { Service }
-import ../hosts { Host, Listed }
+import ../hosts { Host }
+import ../replicas { Listed }
 
 // `was` is the host as the last pass left it, if that knew of it.
 pub spec fn timed_from(was: Host?, id: Str) -> Moment? { (try was).attempts.get(id)?.since }

@@ -1,0 +1,25 @@
+// How long a host's copies have been starting.
+part of hosts
+
+// A copy that has yet to come up. `since` is the time of the pass that ordered it, or that first
+// saw it starting. It `has_failed` once it has been given up, even if it then isn't stopped.
+pub data Attempt { since: Moment, has_failed: Bool = false }
+
+// If the clock was set back, a copy's time starts again, as a grace period does.
+fn Attempt.as_of(self, now: Moment) -> Attempt { Attempt { ..self, since: min(@since, now) } }
+
+// Every start is timed, since its service may yet be given a limit. What's pending on a silent host
+// is from an earlier pass.
+pub fn Host.time_starts(edit self, now: Moment) {
+  claim times_its_starts(old self, self, now)
+
+  if @contact is not :answering { return }
+  for replica in @replicas {
+    if replica.state is :start_sent { @attempts[replica.id] = Attempt { since: now } }
+  }
+}
+
+pub fn Host.gives_up_a_copy_of(self, name: Str) -> Bool {
+  not @overdue.is_empty()
+    and @replicas.any(replica => replica.service == name and @overdue.has(replica.id))
+}
