@@ -4,10 +4,10 @@ import json { Json }
 import time
 import ./agents { Answer }
 import ./declaration { Declaration, Service }
+import ./failed_starts
 import ./giving_up
 import ./hosts { Host }
 import ./moving { Pace }
-import ./placing
 import ./terms/reports { follows, remembered }
 import ./terms/start_limits { follows_limits }
 import ./unreadable
@@ -97,18 +97,14 @@ pub fn Fleet.observed(self, declared: Declaration, answers: [Answer], now: Momen
     })
   }
 
-  // Once a service is whole, every host gets a fresh chance with it.
-  short =
-    declared.services.filter(service => updated.sum(host => host.settled(service)) < service.copies)
-  names = Set.of(short.map(service => "{service.name}"))
-  all_names = Set.of(declared.services.map(service => "{service.name}"))
+  failed_starts.forget_unless_short(edit updated, declared.services)
+  names = Set.of(declared.services.map(service => "{service.name}"))
   for edit host in updated {
-    host.keep_setbacks(names)
     host.call_off_moves(declared.services)
-    host.review_waits(all_names, now, declared.move_wait)
+    host.review_waits(names, now, declared.move_wait)
   }
 
-  placing.count_turns(edit updated, declared.services)
+  failed_starts.count_turns(edit updated, declared.services)
   Fleet {
     at: now,
     services: declared.services,

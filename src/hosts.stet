@@ -3,6 +3,7 @@ part hosts/attempts, hosts/moves, hosts/orders, hosts/reports, terms/one_host
 
 import json { Json }
 import ./declaration { DeclaredHost, Megabytes, Service }
+import ./failed_starts { Setback }
 import ./replicas { Listed, Replica, State }
 import ./terms/reports { takes_in }
 import ./terms/start_limits { keeps_times }
@@ -11,12 +12,6 @@ import ./terms/start_limits { keeps_times }
 pub type Contact = answering | silent(Silence) | lost(Silence)
 
 pub data Silence { since: Moment, reason: Text }
-
-// In how many passes a service has failed to start on a host, and why it did last. `age` is how
-// many passes ago that was. It isn't a time, so that a clock that's set back costs no host its
-// turn. `turns` is in how many of those the service has lacked a copy, and this host was next for
-// it.
-pub data Setback { passes: Int, reason: Text, age: Int = 0, turns: Int = 0 }
 
 // A host that doesn't answer keeps the replicas that it was last known to have. `setbacks` is by
 // service, and `troubles` says what went wrong with this pass's orders. `moves` has those that are
@@ -28,7 +23,7 @@ pub type Host {
   pub readonly declared: DeclaredHost,
   pub readonly contact: Contact,
   pub readonly replicas: List<Replica>,
-  pub readonly setbacks: Map<Text, Setback> = Map(),
+  pub setbacks: Map<Text, Setback> = Map(),
   pub readonly troubles: List<Text> = [],
   pub readonly moves: List<Move> = [],
   pub readonly returned_at: Moment? = none,
@@ -90,14 +85,6 @@ pub fn Host.is_overfull(self) -> Bool {
 pub fn Host.running(self, name: Str) -> Int {
   if @contact is not :answering { return 0 }
   @replicas.count(replica => replica.state is :running and replica.service == name)
-}
-
-pub fn Host.keep_setbacks(edit self, services: Set<Text>) {
-  @setbacks.retain((service, _) => services.has(service))
-}
-
-pub fn Host.count_turn(edit self, name: Str) {
-  if edit @setbacks.get(name) is some(setback) { setback.turns += 1 }
 }
 
 // How many of the service's copies are confirmed to be running here, and can stay.

@@ -155,7 +155,7 @@ fn carried_out(one: Host, is_slow: Bool, now: Moment) -> Host {
 
 // A failure goes on aging in a fleet that's at rest.
 fn without_failures(take fleet: List<Host>) -> List<Host> {
-  for edit one in fleet { one.keep_setbacks(Set()) }
+  for edit one in fleet { one.setbacks = Map() }
   fleet
 }
 

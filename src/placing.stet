@@ -1,6 +1,7 @@
 // Chooses where to start the copies that are missing.
 import ./declaration { Service, has_distinct_names }
-import ./hosts { Host, differs_only_in_setbacks }
+import ./failed_starts
+import ./hosts { Host }
 import ./terms/first_copies {
   gets_no_second_copy, had_its_chance, has_no_copy, has_no_room, has_no_smaller_start, is_fair_to,
   is_left_out, starts_leave_no_more_out, stays_fair,
@@ -12,13 +13,6 @@ import ./terms/planning {
   has_no_start_to_send, is_placed_if_possible, is_unchanged, only_starts, placed, serving,
   starts_only_missing, starts_to_send,
 }
-
-// One failed start isn't worth giving up the best host for, since most copies never move back.
-const tries_per_host = 3
-
-// By the usual order, services that keep failing can keep one of their number off a host for good.
-// So one that has missed this many turns there goes ahead of the rest.
-const most_missed_turns = 10
 
 // Makes the ids of new copies. Each pass has a random tag, so that ids don't repeat.
 pub data Ids { tag: Text, count: Int = 0 }
@@ -80,7 +74,9 @@ fn is_owed_a_copy(fleet: [Host], service: Service) -> Bool {
 
   service.copies > 0
     and not has_a_copy(fleet, service)
-    and fleet.any(host => host.obstacle(service) is none and not keeps_failing(host, service))
+    and fleet.any(
+      host => host.obstacle(service) is none and not failed_starts.keeps_failing(host, service)
+    )
 }
 
 // Here and below, `before` is the fleet with none of the pass's starts. Judging by that keeps a
@@ -178,7 +174,11 @@ fn start_in_turn(edit fleet: List<Host>, before: [Host], services: [Service], ed
   }
 
   in_order = services.sorted_by(
-    service => (place_in_queue(before, service), has_a_copy(fleet, service), -service.memory_mb)
+    service => (
+      failed_starts.service_place(before, service),
+      has_a_copy(fleet, service),
+      -service.memory_mb,
+    )
   )
   prove has_distinct_names(in_order)
   for at, service in in_order {
@@ -262,7 +262,7 @@ fn start_copies(edit fleet: List<Host>, service: Service, edit ids: Ids) {
 
 // Prefers the host with the fewest copies of this service, and then the one with the most room.
 // One where the service keeps failing to start goes to the back of the queue.
-fn best_host(fleet: [Host], service: Service) -> Size? {
+pub fn best_host(fleet: [Host], service: Service) -> Size? {
   claim match result {
     some(at) => at < fleet.size and fleet[at].can_take(service)
     none => every host in fleet { not host.can_take(service) }
@@ -271,45 +271,10 @@ fn best_host(fleet: [Host], service: Service) -> Size? {
   at = try fleet.find_min_by(
     host => (
       host.obstacle(service) is not none,
-      host_place(host, service),
+      failed_starts.host_place(host, service),
       host.supplies(service),
       -host.free_mb(),
     )
   )
   if fleet[at].obstacle(service) is none { at } else { none }
-}
-
-fn keeps_failing(host: Host, service: Service) -> Bool {
-  (host.setbacks.get(service.name)?.passes else 0) >= tries_per_host
-}
-
-// Hosts where the service keeps failing come last, and of those the oldest failure comes first.
-fn host_place(host: Host, service: Service) -> (Bool, Int) {
-  if keeps_failing(host, service) { (true, -host.setbacks[service.name].age) } else { (false, 0) }
-}
-
-// A service loses its place only once it has failed on every host that can take it. Of those that
-// have, any that's owed a turn comes first, and then the one whose latest failure is oldest.
-fn place_in_queue(fleet: [Host], service: Service) -> (Bool, Int, Int) {
-  at = best_host(fleet, service) else return (false, 0, 0)
-  if not keeps_failing(fleet[at], service) { return (false, 0, 0) }
-
-  // The count includes this pass's turn.
-  turns = fleet[at].setbacks[service.name].turns
-  owed = if turns > most_missed_turns { turns } else { 0 }
-  ages = fleet.filter_map(host => host.setbacks.get(service.name)?.age)
-  (true, -owed, -(ages.min() else panic("it has failed on its best host")))
-}
-
-// Each service that lacks a copy, or is about to, has a turn on its best host in this pass. The
-// count starts again when it's tried there and fails.
-pub fn count_turns(edit fleet: List<Host>, services: [Service]) {
-  claim fleet.size == (old fleet).size
-    and every at, host in old fleet { differs_only_in_setbacks(host, fleet[at]) }
-
-  for service in services {
-    lacks_a_copy = supplied(fleet, service) < service.copies
-      or fleet.any(host => host.gives_up_a_copy_of(service.name))
-    if lacks_a_copy and best_host(fleet, service) is some(at) { fleet[at].count_turn(service.name) }
-  }
 }

@@ -1,5 +1,6 @@
 // Tries the rules in NOTES.md on generated fleets. The checks count for themselves, and use none of
 // the planner's helpers.
+import ./failed_starts
 import ./replicas { Replica }
 import ./samples {
   Capacity, Kind, Machine, Wanted, declare, host, listing, replica, service, staying, usual_pace,
@@ -201,7 +202,7 @@ test "whichever starts fail, a copy stays missing only if no host that could run
   var fleet = machines.map(machine => machine.to_host())
   services = declare(web, db)
   for _ in 0..60 {
-    placing.count_turns(edit fleet, services)
+    failed_starts.count_turns(edit fleet, services)
     for at, one in planned(fleet, services) {
       doomed = one.orders().start.filter(start => cannot_start(faults, at, start.service))
       failing: Map<Text, Text> = Map.of(doomed, start => (copy start.id, "no such image"))
@@ -241,7 +242,7 @@ fn failing_pass(
   services: [Service],
   is_refused: fn(Int) -> Bool,
 ) -> List<(Int, Text)> {
-  placing.count_turns(edit fleet, services)
+  failed_starts.count_turns(edit fleet, services)
   var tried = List<(Int, Text)>()
   for at, one in planned(fleet, services) {
     starts = one.orders().start

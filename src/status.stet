@@ -4,6 +4,7 @@ part proofs/status
 import printf
 import unicode
 import ./declaration { Service, has_distinct_names }
+import ./failed_starts
 import ./fleets { Fleet }
 import ./hosts { Host }
 import ./moving
@@ -134,7 +135,7 @@ fn explain(fleet: [Host], service: Service) -> List<Text> {
   for host in fleet {
     name = host.declared.name
     var reasons = List<Text>()
-    if host.gives_up_a_copy_of(service.name) { reasons.push(hosts.took_too_long) }
+    if host.gives_up_a_copy_of(service.name) { reasons.push(failed_starts.took_too_long) }
     if missing == 0 and host.setbacks.get(service.name) is some(setback) {
       reasons.push_unique(setback.reason)
     }

@@ -19,6 +19,8 @@ pub fn Host.time_starts(edit self, now: Moment) {
   }
 }
 
+pub fn Host.has_given_up(self, id: Str) -> Bool { @attempts.get(id)?.has_failed == true }
+
 pub fn Host.gives_up_a_copy_of(self, name: Str) -> Bool {
   not @overdue.is_empty()
     and @replicas.any(replica => replica.service == name and @overdue.has(replica.id))

@@ -106,7 +106,7 @@ pub fn Host.note_receipt(edit self, refused: Map<Text, Text>, now: Moment) {
   }
 
   @replicas = kept
-  @setbacks = with_failures(@setbacks, failed)
+  failed_starts.count(edit @setbacks, failed)
 }
 
 // The orders stay pending until the next report.

@@ -1,9 +1,6 @@
 // What a pass learns of a host from its report, or from its silence.
 part of hosts
 
-const never_came_up = "it never came up"
-pub const took_too_long = "it took too long to start"
-
 // A report settles everything that was pending, since an agent refuses any orders that reach it
 // after a later report.
 pub fn Host.after_report(
@@ -17,15 +14,6 @@ pub fn Host.after_report(
   claim takes_in(result, self, listed) and result.overdue == overdue
   claim keeps_times(result, self, listed, now)
 
-  alive = Set.of(listed.filter(one => one.state is not :stopping).map(one => copy one.id))
-  var failed = Map<Text, Text>()
-  for replica in @replicas {
-    if @attempts.get(replica.id)?.has_failed == true { continue }
-    if replica.state is :start_sent | :starting and not alive.has(replica.id) {
-      failed[replica.service] = never_came_up
-    }
-  }
-
   var moves = List<Move>(), failed_moves = copy @failed_moves
   for move in @moves {
     match listed.first_where(replica => replica.id == move.id)?.state {
@@ -33,9 +21,12 @@ pub fn Host.after_report(
       some(:starting) if not overdue.has(move.id) => moves.push(move)
       some(:starting) => failed_moves[move.service.name] = FailedMove {
         at: now,
-        reason: took_too_long,
+        reason: failed_starts.took_too_long,
       }
-      else => failed_moves[move.service.name] = FailedMove { at: now, reason: never_came_up }
+      else => failed_moves[move.service.name] = FailedMove {
+        at: now,
+        reason: failed_starts.never_came_up,
+      }
     }
   }
 
@@ -43,11 +34,7 @@ pub fn Host.after_report(
   for replica in listed {
     if replica.state is not :starting { continue }
     var attempt = (@attempts.get(replica.id) else Attempt { since: now }).as_of(now)
-    if overdue.has(replica.id) and not attempt.has_failed {
-      failed[replica.service] = took_too_long
-      attempt.has_failed = true
-    }
-
+    if overdue.has(replica.id) { attempt.has_failed = true }
     attempts[replica.id] = attempt
   }
 
@@ -55,19 +42,14 @@ pub fn Host.after_report(
   have_run = @have_run()
   replicas = listed.map(one => one.to_replica(accepted.has(one.id), have_run.has(one.id)))
 
-  // A copy that comes up shows that its service's earlier failures here are over.
-  var setbacks = one_pass_older(@setbacks)
-  for replica in replicas {
-    if replica.state is :running and not have_run.has(replica.id) {
-      _ = setbacks.swap_remove(replica.service)
-    }
-  }
-
+  var setbacks = failed_starts.one_pass_older(@setbacks)
+  failed_starts.forget_on_first_run(edit setbacks, replicas, have_run)
+  failed_starts.count(edit setbacks, failed_starts.shown_by_report(self, listed, overdue))
   Host {
     declared,
     contact: :answering,
     replicas,
-    setbacks: with_failures(setbacks, failed),
+    setbacks,
     moves,
     returned_at: if @contact is :answering { @returned_at } else { now },
     failed_moves,
@@ -90,25 +72,6 @@ fn Host.have_run(self) -> Set<Text> {
 
   have_run = @replicas.filter(replica => replica.has_run or replica.state is :running)
   Set.of(have_run.map(replica => copy replica.id))
-}
-
-fn one_pass_older(take setbacks: Map<Text, Setback>) -> Map<Text, Setback> {
-  for _, edit setback in setbacks { setback.age += 1 }
-  setbacks
-}
-
-// `failed` has a reason for each service that didn't start.
-fn with_failures(take setbacks: Map<Text, Setback>, failed: Map<Text, Text>) -> Map<Text, Setback> {
-  for service, reason in failed {
-    setbacks[service] = Setback {
-      passes: (setbacks.get(service)?.passes else 0) + 1,
-      reason,
-      age: 0,
-      turns: 0,
-    }
-  }
-
-  setbacks
 }
 
 // The grace period runs from the first question that went unanswered, and not from the last answer.
@@ -135,7 +98,7 @@ pub fn Host.after_silence(
     ..self,
     declared,
     contact,
-    setbacks: one_pass_older(@setbacks),
+    setbacks: failed_starts.one_pass_older(@setbacks),
     troubles: [],
     refused_moves: [],
     attempts,

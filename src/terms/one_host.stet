@@ -30,8 +30,10 @@ pub spec fn is_same_copy(was: Replica, now: Replica) -> Bool {
     and (now.state is :running) == (was.state is :running)
 }
 
-pub spec fn differs_only_in_setbacks(before: Host, after: Host) -> Bool {
-  identical(after, Host { ..before, setbacks: after.setbacks })
+pub spec fn differ_only_in_setbacks(before: [Host], after: [Host]) -> Bool {
+  after.size == before.size and every at, host in before {
+    identical(after[at], Host { ..host, setbacks: after[at].setbacks })
+  }
 }
 
 pub spec fn Host.is_to_start(self, id: Str) -> Bool {
