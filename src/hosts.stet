@@ -6,31 +6,31 @@ import ./declaration { DeclaredHost, Megabytes, Service }
 import ./failed_starts { Setback }
 import ./replicas { Listed, Replica, State }
 import ./terms/reports { takes_in }
-import ./terms/start_limits { keeps_times }
+import ./terms/start_limits { keeps_times, timed_from }
 
 // A silent host becomes lost when its grace period is over.
 pub type Contact = answering | silent(Silence) | lost(Silence)
 
 pub data Silence { since: Moment, reason: Text }
 
-// A host that doesn't answer keeps the replicas that it was last known to have. `setbacks` is by
-// service, and `troubles` says what went wrong with this pass's orders. `moves` has those that are
-// under way to this host, and `returned_at` is the time of the pass that last saw a silence end.
-// `failed_moves` has each service's latest, and `refused_moves` names the services whose moves were
-// refused in this pass. `attempts` is by id, and `overdue` has the ids of the copies
-// that this pass gives up.
 pub type Host {
   pub readonly declared: DeclaredHost,
+
+  // These are remembered from pass to pass.
   pub readonly contact: Contact,
-  pub readonly replicas: List<Replica>,
-  pub setbacks: Map<Text, Setback> = Map(),
-  pub readonly troubles: List<Text> = [],
-  pub readonly moves: List<Move> = [],
-  pub readonly returned_at: Moment? = none,
-  pub readonly failed_moves: Map<Text, FailedMove> = Map(),
-  pub readonly refused_moves: List<Text> = [],
-  pub readonly attempts: Map<Text, Attempt> = Map(),
-  pub readonly overdue: Set<Text> = Set(),
+  pub readonly replicas: List<Replica>,               // as last known, if it doesn't answer
+  pub setbacks: Map<Text, Setback> = Map(),           // its failed starts, by service
+  pub readonly attempts: Map<Text, Attempt> = Map(),  // the copies yet to come up, by id
+
+  // So are these, for moves to this host.
+  pub readonly moves: List<Move> = [],                       // those under way
+  pub readonly failed_moves: Map<Text, FailedMove> = Map(),  // each service's latest
+  pub readonly returned_at: Moment? = none,                  // when a pass last saw a silence end
+
+  // These last one pass, and are saved only for `status`. Each report or silence resets them.
+  pub readonly overdue: Set<Text> = Set(),      // the ids of the copies to give up
+  pub readonly troubles: List<Text> = [],       // what went wrong with the orders
+  pub readonly refused_moves: List<Text> = [],  // the services whose moves were refused
 }
   // Once a start is to be sent, all that's confirmed or pending fits in the declared memory.
   claim if @contact is :answering and @replicas.any(replica => replica.state is :start_sent) {

@@ -35,15 +35,13 @@ pub fn Listed.to_replica(self, is_stop_accepted: Bool, ran_earlier: Bool) -> Rep
   }
 }
 
-// One copy of a service. It `has_run` once it has been reported running. Ask `has_accepted_stop` in
-// place of reading `is_stop_accepted`.
 pub data Replica is Json {
   id: Text,
   service: Text,
   memory_mb: Megabytes,
   state: State,
-  is_stop_accepted: Bool? = none,
-  has_run: Bool = false,
+  is_stop_accepted: Bool? = none,  // none in older states, which `has_accepted_stop` allows for
+  has_run: Bool = false,           // whether it has ever been reported running
 }
 
 // Older states don't say why a copy is stopping, so it's taken to have been told to.

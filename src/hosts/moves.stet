@@ -23,6 +23,34 @@ pub fn Host.is_moving_in(self, replica: Replica) -> Bool {
 
 pub fn Host.is_stopping_a_copy(self) -> Bool { @replicas.any(replica => not replica.is_live()) }
 
+// Returns the moves that are still under way, and each service's latest failure. A move is over
+// once its copy is running.
+fn Host.moves_after_report(
+  self,
+  listed: [Listed],
+  overdue: Set<Text>,
+  now: Moment,
+) -> (List<Move>, Map<Text, FailedMove>) {
+  var under_way = List<Move>(), failures = copy @failed_moves
+  for move in @moves {
+    name = move.service.name
+    match listed.first_where(one => one.id == move.id)?.state {
+      some(:running) => {}
+      some(:starting) if not overdue.has(move.id) => under_way.push(move)
+      some(:starting) => failures[name] = FailedMove {
+        at: now,
+        reason: failed_starts.took_too_long,
+      }
+      some(:stopping) | none => failures[name] = FailedMove {
+        at: now,
+        reason: failed_starts.never_came_up,
+      }
+    }
+  }
+
+  (under_way, failures)
+}
+
 // The copy of a move that's called off is left to be treated like any other.
 pub fn Host.call_off_moves(edit self, services: [Service]) {
   is_unfit = @contact is :lost(_) or @is_overfull() or @declared.is_in_repair

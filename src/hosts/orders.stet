@@ -30,7 +30,7 @@ pub fn Host.stop(edit self, at: Size) {
 // Takes back a stop that hasn't been sent yet. `was` is the state that the report gave.
 pub fn Host.keep(edit self, at: Size, was: State) {
   proved require @contact is :answering and was is :starting | :running
-  proved require at < @replicas.size and @replicas[at].is_stop_accepted != true
+  proved require at < @replicas.size and not @replicas[at].has_accepted_stop()
 
   @replicas[at].state = was
 }

@@ -12,7 +12,7 @@ pub spec fn Host.has_accepted_stop_of(self, id: Str) -> Bool {
   any replica in @replicas { replica.id == id and replica.has_accepted_stop() }
 }
 
-pub spec fn Host.has_run(self, id: Str) -> Bool {
+pub spec fn Host.has_reported_running(self, id: Str) -> Bool {
   any replica in @replicas {
     replica.id == id and (replica.has_run or replica.state is :running)
   }

@@ -25,7 +25,8 @@ pub spec fn takes_in(host: Host, was: Host?, listed: [Listed]) -> Bool {
       and replica.memory_mb == one.memory_mb
       and replica.has_accepted_stop() == is_accepted
       and replica.has_run
-        == (replica.state is :running or (was is some(known) and known.has_run(one.id)))
+        == (replica.state is :running
+          or (was is some(known) and known.has_reported_running(one.id)))
       and match one.state {
         :starting => replica.state == if is_accepted { :stop_sent } else { :starting }
         :running => replica.state == if is_accepted { :stop_sent } else { :running }
