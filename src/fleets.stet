@@ -104,7 +104,6 @@ pub fn Fleet.observed(self, declared: Declaration, answers: [Answer], now: Momen
     host.review_waits(names, now, declared.move_wait)
   }
 
-  failed_starts.count_turns(edit updated, declared.services)
   Fleet {
     at: now,
     services: declared.services,

@@ -5,8 +5,8 @@ import printf
 import tasks
 import ./agents { Agent, Answer }
 import ./declaration { Declaration }
+import ./failed_starts
 import ./fleets { Fleet }
-import ./giving_up
 import ./hosts { Host, gives_up_overdue, times_its_starts }
 import ./plan
 import ./terms/matching { needs_no_orders }
@@ -29,13 +29,17 @@ pub fn make(edit fleet: Fleet, declared: Declaration, folder: Path) {
       and every at, host in planned { times_its_starts(host, saved.hosts[at], saved.at) }
   }
 
-  // The plan is made from this pass's answers, and from what earlier passes left, once the overdue
-  // copies are given up.
+  // The plan is made from this pass's answers, and from what earlier passes left, once its turns
+  // are counted and the overdue copies are given up.
+  claim before failed_starts.count_turns(known, _) {
+    last Fleet.observed returned seen and identical(known, seen.hosts)
+  }
+
   claim before plan.close_gap(known, services, _, _) {
     services == declared.services
-      and last Fleet.observed returned seen
-      and known.size == seen.hosts.size
-      and every at, host in seen.hosts { gives_up_overdue(host, known[at]) }
+      and last failed_starts.count_turns(counted, _) returned _
+      and known.size == counted.size
+      and every at, host in counted { gives_up_overdue(host, known[at]) }
   }
 
   claim before plan.close_gap(_, _, pace, _) {
@@ -106,11 +110,14 @@ pub fn make(edit fleet: Fleet, declared: Declaration, folder: Path) {
   }
 
   // The next pass starts from what was saved last. If a save failed, it starts from what that held,
-  // or else, with nothing sent, from the reports.
+  // or else, with nothing sent, from the reports and the turns that were counted.
   claim if succeeds { last fleets.save(_, saved) returned _ and saved == fleet }
   claim if fails {
     any fleets.save(_, unsaved) failed _ { unsaved == fleet }
-      or (Agent.send never called and last Fleet.observed returned seen and seen == fleet)
+      or (Agent.send never called
+        and last Fleet.observed returned seen
+        and last failed_starts.count_turns(counted, _) returned _
+        and fleet == Fleet { ..seen, hosts: counted })
   }
 
   // Nothing is sent if the reports match the declaration, and no copy is overdue.
@@ -125,16 +132,9 @@ pub fn make(edit fleet: Fleet, declared: Declaration, folder: Path) {
 
   // The commands are saved first, so that they're still pending after a crash. If that fails they
   // aren't sent, and so mustn't be remembered.
-  var planned = copy fleet
-  for edit host in planned.hosts { giving_up.stop_overdue(edit host) }
-  prove if every host in fleet.hosts { host.overdue.is_empty() } {
-    identical(planned.hosts, fleet.hosts)
-  }
-
-  plan.close_gap(edit planned.hosts, planned.services, fleet.pace(), codec.hex(Random.bytes(4)))
-  spec untimed = planned.hosts
-  for edit host in planned.hosts { host.time_starts(fleet.at) }
-  prove every at, host in untimed { times_its_starts(host, planned.hosts[at], fleet.at) }
+  tag = codec.hex(Random.bytes(4))
+  with_orders = plan.draw_up(edit fleet.hosts, declared.services, fleet.pace(), tag)
+  planned = Fleet { ..fleet, hosts: with_orders }
   fleets.save(folder, planned)
   fleet = planned
   prove every at, host in fleet.hosts { host.declared.name == declared.hosts[at].name }

@@ -2,19 +2,44 @@
 part proofs/plan
 
 import ./declaration { Service, has_distinct_names }
-import ./hosts { Host }
+import ./failed_starts
+import ./giving_up
+import ./hosts { Host, differ_only_in_setbacks, times_its_starts }
 import ./moving { Pace }
 import ./placing { Ids }
 import ./stopping
 import ./terms/first_copies { is_fair_to, stays_fair }
-import ./terms/matching { all_fit, needs_no_orders }
-import ./terms/moves { begins_a_move, has_same_moves, moves_of, moves_once_or_not, under_way }
+import ./terms/matching { all_fit, listed_on, needs_no_orders }
+import ./terms/moves {
+  begins_a_move, crowded, has_same_moves, moves_of, moves_once_or_not, under_way,
+}
 import ./terms/needed_copies {
   Tally, counts_stay, keeps_needed, keeps_what_fits, starts_make_no_room, stops_add_no_shortfall,
 }
 import ./terms/planning {
   has_no_start_to_send, is_over_memory, is_placed_if_possible, keeps_only_declared, only_orders,
   only_starts, placed, serving, shortfall, starts_to_send,
+}
+
+// Returns the fleet with the pass's orders marked, and counts the pass's turns in both. A service
+// has had its turn even if the plan is then dropped, as it is if it can't be saved.
+pub fn draw_up(edit fleet: List<Host>, services: [Service], pace: Pace, tag: Str) -> List<Host> {
+  proved require has_distinct_names(services), every host in fleet { has_no_start_to_send(host) }
+  claim differ_only_in_setbacks(old fleet, fleet)
+
+  // Turns go by the copies as they were reported, so this comes before any stop.
+  failed_starts.count_turns(edit fleet, services)
+  proof turns_need_no_orders(old fleet, fleet, services)
+
+  var planned = copy fleet
+  for edit host in planned { giving_up.stop_overdue(edit host) }
+  prove if every host in fleet { host.overdue.is_empty() } { identical(planned, fleet) }
+
+  close_gap(edit planned, services, pace, tag)
+  spec untimed = planned
+  for edit host in planned { host.time_starts(pace.now) }
+  prove every at, host in untimed { times_its_starts(host, planned[at], pace.now) }
+  planned
 }
 
 pub fn close_gap(edit fleet: List<Host>, services: [Service], pace: Pace, tag: Str) {

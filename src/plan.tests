@@ -1,6 +1,5 @@
 // Tries the rules in NOTES.md on generated fleets. The checks count for themselves, and use none of
 // the planner's helpers.
-import ./failed_starts
 import ./replicas { Replica }
 import ./samples {
   Capacity, Kind, Machine, Wanted, declare, host, listing, replica, service, staying, usual_pace,
@@ -10,8 +9,7 @@ type FewMachines = List<Machine> where it.size <= 3
 
 fn planned(before: [Host], services: [Service]) -> List<Host> {
   var fleet = copy before
-  close_gap(edit fleet, services, usual_pace, "t")
-  fleet
+  draw_up(edit fleet, services, usual_pace, "t")
 }
 
 fn used(one: Host) -> Int { one.replicas.sum(held => held.memory_mb) }
@@ -202,7 +200,6 @@ test "whichever starts fail, a copy stays missing only if no host that could run
   var fleet = machines.map(machine => machine.to_host())
   services = declare(web, db)
   for _ in 0..60 {
-    failed_starts.count_turns(edit fleet, services)
     for at, one in planned(fleet, services) {
       doomed = one.orders().start.filter(start => cannot_start(faults, at, start.service))
       failing: Map<Text, Text> = Map.of(doomed, start => (copy start.id, "no such image"))
@@ -242,7 +239,6 @@ fn failing_pass(
   services: [Service],
   is_refused: fn(Int) -> Bool,
 ) -> List<(Int, Text)> {
-  failed_starts.count_turns(edit fleet, services)
   var tried = List<(Int, Text)>()
   for at, one in planned(fleet, services) {
     starts = one.orders().start

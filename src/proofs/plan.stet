@@ -1,5 +1,19 @@
-// Why the moves at the end of a plan undo nothing that its stops and starts have achieved.
+// Why each step of a plan undoes nothing that holds before it.
 part of plan
+
+proof fn turns_need_no_orders(before: [Host], after: [Host], services: [Service]) {
+  require differ_only_in_setbacks(before, after)
+  claim if needs_no_orders(before, services) { needs_no_orders(after, services) }
+
+  prove every service in services {
+    after.sum(host => listed_on(host, service.name))
+      == before.sum(host => listed_on(host, service.name))
+  }
+
+  prove every service in services {
+    if crowded(after, service) { crowded(before, service) }
+  }
+}
 
 proof fn moves_keep_placed(started: [Host], after: [Host], services: [Service], service: Service) {
   require only_starts(started, after, services), moves_once_or_not(started, after, service)
