@@ -1,4 +1,6 @@
 // Chooses where to start the copies that are missing.
+part proofs/placing
+
 import ./declaration { Service, has_distinct_names }
 import ./failed_starts
 import ./hosts { Host }
@@ -7,11 +9,12 @@ import ./terms/first_copies {
   is_left_out, starts_leave_no_more_out, stays_fair,
 }
 import ./terms/matching { counts_agree, is_met, listed_on, matches }
-import ./terms/moves { has_same_moves }
-import ./terms/needed_copies { Tally, counted_on }
+import ./terms/placements {
+  gains_one_copy, only_places, places_just, reopens_nothing, starts_only_missing,
+}
 import ./terms/planning {
-  has_no_start_to_send, is_placed_if_possible, is_unchanged, only_starts, placed, serving,
-  starts_only_missing, starts_to_send,
+  has_no_start_to_send, is_placed_if_possible, is_unchanged, only_starts, placed, placed_on,
+  starts_to_send,
 }
 
 // Makes the ids of new copies. Each pass has a random tag, so that ids don't repeat.
@@ -31,21 +34,11 @@ pub fn supplied(fleet: [Host], service: Service) -> Int {
 // Each service gets all its copies in its turn, unless that would leave another with none.
 pub fn start_missing(edit fleet: List<Host>, services: [Service], edit ids: Ids) {
   proved require has_distinct_names(services), every host in fleet { has_no_start_to_send(host) }
-  claim only_starts(old fleet, fleet, services)
-  claim has_same_moves(old fleet, fleet)
+  claim only_places(old fleet, fleet, services)
   claim every service in services { starts_only_missing(old fleet, fleet, service) }
-  claim every service: Service {
-    every tally: Tally {
-      every at, host in fleet {
-        counted_on(host, service, tally) == counted_on((old fleet)[at], service, tally)
-      }
-    }
-  }
-
   claim if matches(old fleet, services) { identical(fleet, old fleet) }
   claim every service in services { is_placed_if_possible(fleet, service) }
   claim every service in services { is_fair_to(fleet, service, services) }
-  claim every name: Text { serving(fleet, name) == serving(old fleet, name) }
 
   prove every service in services { not (is_met(fleet, service) and is_left_out(fleet, service)) }
 
@@ -66,6 +59,13 @@ pub fn start_missing(edit fleet: List<Host>, services: [Service], edit ids: Ids)
   }
 }
 
+// One that's due to be replaced counts, as long as it's running.
+fn has_a_copy(fleet: [Host], service: Service) -> Bool {
+  claim result == not has_no_copy(fleet, service)
+
+  fleet.any(host => host.supplies(service) > 0 or host.running(service.name) > 0)
+}
+
 // The service has no copy, and a host where it doesn't keep failing has room for one.
 fn is_owed_a_copy(fleet: [Host], service: Service) -> Bool {
   claim if every host in fleet { has_no_start_to_send(host) } {
@@ -84,69 +84,22 @@ fn is_owed_a_copy(fleet: [Host], service: Service) -> Bool {
 fn start_first_copies(edit fleet: List<Host>, before: [Host], services: [Service], edit ids: Ids) {
   proved require has_distinct_names(services), identical(fleet[..], before)
   proved require every host in fleet { has_no_start_to_send(host) }
-  claim only_starts(old fleet, fleet, services)
-  claim has_same_moves(old fleet, fleet)
+  claim only_places(old fleet, fleet, services)
   claim every service in services { starts_only_missing(old fleet, fleet, service) }
   claim every service in services { gets_no_second_copy(fleet, service) }
   claim every service in services { had_its_chance(fleet, service) }
-  claim every name: Text { serving(fleet, name) == serving(old fleet, name) }
-  claim every other: Service {
-    every tally: Tally {
-      every at, host in fleet {
-        counted_on(host, other, tally) == counted_on((old fleet)[at], other, tally)
-      }
-    }
-  }
 
   // So a service that's left unchanged gets no second copy.
   prove every name: Text { starts_to_send(fleet, name) == 0 }
 
   in_order = services.sorted_by(service => -service.memory_mb)
   for at, service in in_order {
-    invariant only_starts(old fleet, fleet, services)
-    invariant every name: Text { serving(fleet, name) == serving(old fleet, name) }
+    invariant only_places(old fleet, fleet, services) and reopens_nothing(old fleet, fleet)
     invariant every i in 0..at { had_its_chance(fleet, in_order[i]) }
     invariant every i in at..in_order.size { is_unchanged(old fleet, fleet, in_order[i]) }
     invariant every i in at..in_order.size { has_no_smaller_start(fleet, in_order[i]) }
-    invariant every other: Service {
-      if had_its_chance(old fleet, other) { had_its_chance(fleet, other) }
-    }
 
-    if is_owed_a_copy(before, service) { start_one(edit fleet, service, edit ids) }
-  }
-}
-
-fn start_one(edit fleet: List<Host>, service: Service, edit ids: Ids) {
-  claim only_starts(old fleet, fleet, [service])
-  claim has_same_moves(old fleet, fleet)
-  claim every name: Text { serving(fleet, name) == serving(old fleet, name) }
-  claim every other: Service {
-    every tally: Tally {
-      every at, host in fleet {
-        counted_on(host, other, tally) == counted_on((old fleet)[at], other, tally)
-      }
-    }
-  }
-
-  claim every other: Service {
-    other.name == service.name or is_unchanged(old fleet, fleet, other)
-  }
-
-  claim is_unchanged(old fleet, fleet, service)
-    or (placed(fleet, service) == placed(old fleet, service) + 1
-      and starts_to_send(fleet, service.name) == starts_to_send(old fleet, service.name) + 1)
-
-  claim if has_no_smaller_start(old fleet, service) { had_its_chance(fleet, service) }
-  claim every other: Service {
-    if had_its_chance(old fleet, other) { had_its_chance(fleet, other) }
-  }
-
-  at = best_host(fleet, service) else return
-  fleet[at].start(service, ids.next(service))
-  prove every other: Service {
-    if had_its_chance(old fleet, other) { had_its_chance(fleet, other) }
-  } by {
-    starts_leave_no_more_out(old fleet, fleet, [service], other)
+    if is_owed_a_copy(before, service) { _ = start_one(edit fleet, service, edit ids) }
   }
 }
 
@@ -155,20 +108,10 @@ fn start_one(edit fleet: List<Host>, service: Service, edit ids: Ids) {
 // the gaps that large ones leave.
 fn start_in_turn(edit fleet: List<Host>, before: [Host], services: [Service], edit ids: Ids) {
   proved require has_distinct_names(services)
-  claim only_starts(old fleet, fleet, services)
-  claim has_same_moves(old fleet, fleet)
+  claim only_places(old fleet, fleet, services)
   claim every service in services { starts_only_missing(old fleet, fleet, service) }
-  claim every service: Service {
-    every tally: Tally {
-      every at, host in fleet {
-        counted_on(host, service, tally) == counted_on((old fleet)[at], service, tally)
-      }
-    }
-  }
-
   claim if matches(old fleet, services) { identical(fleet, old fleet) }
   claim every service in services { is_placed_if_possible(fleet, service) }
-  claim every name: Text { serving(fleet, name) == serving(old fleet, name) }
   claim every service in services {
     if has_no_room(old fleet, service) { is_unchanged(old fleet, fleet, service) }
   }
@@ -185,79 +128,37 @@ fn start_in_turn(edit fleet: List<Host>, before: [Host], services: [Service], ed
     invariant every i in 0..at { starts_only_missing(old fleet, fleet, in_order[i]) }
     invariant every i in at..in_order.size { is_unchanged(old fleet, fleet, in_order[i]) }
     invariant every done in in_order[..at] { is_placed_if_possible(fleet, done) }
-    invariant every other: Service {
-      if has_no_room(old fleet, other) { has_no_room(fleet, other) }
-    }
+    invariant only_places(old fleet, fleet, services) and reopens_nothing(old fleet, fleet)
 
     start_copies(edit fleet, service, edit ids)
   }
 }
 
-// One that's due to be replaced counts, as long as it's running.
-fn has_a_copy(fleet: [Host], service: Service) -> Bool {
-  claim result == not has_no_copy(fleet, service)
+// It starts no more than are missing, and stops short only if no host can take one.
+fn start_copies(edit fleet: List<Host>, service: Service, edit ids: Ids) {
+  claim places_just(old fleet, fleet, service) and reopens_nothing(old fleet, fleet)
+  claim starts_only_missing(old fleet, fleet, service) and is_placed_if_possible(fleet, service)
+  claim if is_met(old fleet, service) or has_no_room(old fleet, service) {
+    identical(fleet, old fleet)
+  }
 
-  fleet.any(host => host.supplies(service) > 0 or host.running(service.name) > 0)
+  proof met_is_placed(fleet, service)
+  while supplied(fleet, service) < service.copies {
+    if not start_one(edit fleet, service, edit ids) { return }
+  }
 }
 
-fn start_copies(edit fleet: List<Host>, service: Service, edit ids: Ids) {
-  claim only_starts(old fleet, fleet, [service])
-  claim has_same_moves(old fleet, fleet)
+// Returns false if no host can take a copy.
+fn start_one(edit fleet: List<Host>, service: Service, edit ids: Ids) -> Bool {
+  claim places_just(old fleet, fleet, service) and reopens_nothing(old fleet, fleet)
+  claim result == not has_no_room(old fleet, service)
+  claim if result { gains_one_copy(old fleet, fleet, service) } else { identical(fleet, old fleet) }
+  claim if has_no_smaller_start(old fleet, service) { had_its_chance(fleet, service) }
 
-  claim every other: Service {
-    every tally: Tally {
-      every at, host in fleet {
-        counted_on(host, other, tally) == counted_on((old fleet)[at], other, tally)
-      }
-    }
-  }
-
-  // It starts no more than are missing, and stops short only if no host can take one.
-  claim starts_only_missing(old fleet, fleet, service)
-  claim every other: Service {
-    other.name == service.name or is_unchanged(old fleet, fleet, other)
-  }
-
-  claim is_placed_if_possible(fleet, service)
-  claim every other: Service {
-    if is_placed_if_possible(old fleet, other) { is_placed_if_possible(fleet, other) }
-  }
-
-  claim every name: Text { serving(fleet, name) == serving(old fleet, name) }
-  claim if is_met(old fleet, service) { identical(fleet, old fleet) }
-  claim if has_no_room(old fleet, service) { identical(fleet, old fleet) }
-  claim every other: Service {
-    if has_no_room(old fleet, other) { has_no_room(fleet, other) }
-  }
-
-  prove if is_met(fleet, service) {
-    fleet.sum(host => host.supplies(service)) >= service.copies
-  } by {
-    prove every host in fleet { host.supplies(service) >= listed_on(host, service.name) } by {
-      counts_agree(host, service)
-    }
-  }
-
-  while supplied(fleet, service) < service.copies {
-    invariant starts_only_missing(old fleet, fleet, service)
-    invariant every other: Service {
-      other.name == service.name or is_unchanged(old fleet, fleet, other)
-    }
-
-    invariant every other: Service {
-      if is_placed_if_possible(old fleet, other) { is_placed_if_possible(fleet, other) }
-    }
-
-    invariant every name: Text { serving(fleet, name) == serving(old fleet, name) }
-    invariant if is_met(old fleet, service) { identical(fleet, old fleet) }
-    invariant if has_no_room(old fleet, service) { identical(fleet, old fleet) }
-    invariant every other: Service {
-      if has_no_room(old fleet, other) { has_no_room(fleet, other) }
-    }
-
-    at = best_host(fleet, service) else return
-    fleet[at].start(service, ids.next(service))
-  }
+  at = best_host(fleet, service) else return false
+  fleet[at].start(service, ids.next(service))
+  proof starts_reopen_nothing(old fleet, fleet, [service])
+  true
 }
 
 // Prefers the host with the fewest copies of this service, and then the one with the most room.

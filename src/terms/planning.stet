@@ -159,13 +159,6 @@ pub proof fn starts_never_overfill(before: Host, after: Host, services: [Service
   claim is_over_memory(before) or not is_over_memory(after)
 }
 
-// Each start places a copy, and none takes the service above its declared number.
-pub spec fn starts_only_missing(before: [Host], after: [Host], service: Service) -> Bool {
-  placed(after, service) <= max(placed(before, service), service.copies)
-    and starts_to_send(after, service.name) - starts_to_send(before, service.name)
-      == placed(after, service) - placed(before, service)
-}
-
 pub spec fn is_unchanged(before: [Host], after: [Host], service: Service) -> Bool {
   placed(after, service) == placed(before, service)
     and starts_to_send(after, service.name) == starts_to_send(before, service.name)
