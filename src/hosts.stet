@@ -43,9 +43,6 @@ pub type Host {
 
 pub Host is Json
 
-// Why a host can't take another copy of a service.
-pub type Obstacle = no_answer | in_repair | no_room
-
 // A host that has never been asked. It's taken to be empty until it says otherwise.
 pub fn Host.new(declared: DeclaredHost) -> Host {
   Host { declared, contact: :answering, replicas: [] }
@@ -55,21 +52,6 @@ pub fn Host.new(declared: DeclaredHost) -> Host {
 pub fn Host.used_mb(self) -> Int { @replicas.sum(replica => replica.memory_mb) }
 
 pub fn Host.free_mb(self) -> Int { @declared.memory_mb - @used_mb() }
-
-// How many of the service's declared copies this host supplies. The rest need starting elsewhere.
-pub fn Host.supplies(self, service: Service) -> Int {
-  if @contact is :lost(_) or @declared.is_in_repair { return 0 }
-  @replicas.count(replica => replica.is_live() and replica.is_current(service))
-}
-
-pub fn Host.obstacle(self, service: Service) -> Obstacle? {
-  claim (result is none) == @can_take(service)
-
-  if @contact is not :answering { return :no_answer }
-  if @declared.is_in_repair { return :in_repair }
-  if @free_mb() < service.memory_mb { return :no_room }
-  none
-}
 
 // The memory that will be in use once the stops have taken effect.
 pub fn Host.live_mb(self) -> Int {
@@ -81,27 +63,37 @@ pub fn Host.is_overfull(self) -> Bool {
   @contact is :answering and @live_mb() > @declared.memory_mb
 }
 
-// Only a host that has just answered is believed.
-pub fn Host.running(self, name: Str) -> Int {
-  if @contact is not :answering { return 0 }
-  @replicas.count(replica => replica.state is :running and replica.service == name)
+// Why a host can't take another copy of a service.
+pub type Obstacle = no_answer | in_repair | no_room
+
+pub fn Host.obstacle(self, service: Service) -> Obstacle? {
+  claim (result is none) == @can_take(service)
+
+  if @contact is not :answering { return :no_answer }
+  if @declared.is_in_repair { return :in_repair }
+  if @free_mb() < service.memory_mb { return :no_room }
+  none
+}
+
+// Whether it's a copy of the service that isn't due to be replaced, for a repair or a new size.
+pub fn Host.can_stay(self, replica: Replica, service: Service) -> Bool {
+  not @declared.is_in_repair and replica.is_current(service)
+}
+
+// How many of the service's declared copies this host supplies. The rest need starting elsewhere.
+pub fn Host.supplies(self, service: Service) -> Int {
+  if @contact is :lost(_) { return 0 }
+  @replicas.count(replica => replica.is_live() and @can_stay(replica, service))
 }
 
 // How many of the service's copies are confirmed to be running here, and can stay.
 pub fn Host.settled(self, service: Service) -> Int {
-  if @contact is not :answering or @declared.is_in_repair { return 0 }
-  @replicas.count(replica => replica.state is :running and replica.is_current(service))
-}
-
-// Whether the copy is due to be replaced, and is starting again after it has run.
-pub fn Host.is_waiting(self, replica: Replica, service: Service) -> Bool {
-  replica.state is :starting
-    and replica.has_run
-    and replica.service == service.name
-    and (@declared.is_in_repair or not replica.is_current(service))
-}
-
-pub fn Host.waiting(self, service: Service) -> Int {
   if @contact is not :answering { return 0 }
-  @replicas.count(replica => @is_waiting(replica, service))
+  @replicas.count(replica => replica.state is :running and @can_stay(replica, service))
+}
+
+// Only a host that has just answered is believed.
+pub fn Host.running(self, name: Str) -> Int {
+  if @contact is not :answering { return 0 }
+  @replicas.count(replica => replica.state is :running and replica.service == name)
 }

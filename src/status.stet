@@ -11,7 +11,7 @@ import ./moving
 import ./placing
 import ./replicas { Replica, State }
 import ./spread
-import ./stopping
+import ./standings
 import ./terms/matching {
   all_run, can_keep, fits, has_only_declared, is_at_rest, listed_on, matches,
 }
@@ -75,7 +75,7 @@ fn service_table(fleet: Fleet) -> Text {
       }
     }
 
-    running = stopping.running(fleet.hosts, service.name)
+    running = standings.running(fleet.hosts, service.name)
     counts = [service.copies, running, starting, silent, unplaced(fleet.hosts, service)]
     var row: List<Text> = [service.name]
     for count in counts { row.push("{count}") }
@@ -144,7 +144,8 @@ fn explain(fleet: [Host], service: Service) -> List<Text> {
       notes.push("{service.name}: a start on {name} failed: {reason}")
     }
 
-    leaving = host.running(service.name) - host.settled(service) + host.waiting(service)
+    leaving =
+      host.running(service.name) - host.settled(service) + standings.holdovers(host, service)
     if leaving > 0 {
       cause = if host.declared.is_in_repair { "for the repair" } else { "for the new size" }
       notes.push("{service.name}: keeping {copies(leaving)} on {name} until replaced {cause}")

@@ -4,20 +4,15 @@ part proofs/stopping, stopping/overfull
 
 import ./declaration { Service, has_distinct_names }
 import ./hosts { Host }
-import ./replicas { Replica, State }
+import ./replicas { Replica }
+import ./standings { Standing }
 import ./terms/matching { all_fit, fits, has_only_declared, is_met, matches }
 import ./terms/needed_copies {
-  Tally, counted_on, is_counted, is_of_use, keeps_what_fits, none_lost_fit_on, secure, spares,
+  Tally, counted_on, is_counted, keeps_what_fits, none_lost_fit_on, secure, spares,
 }
 import ./terms/planning {
   has_no_start_to_send, is_over_memory, keeps_only_declared, kept_mb, only_stops, only_stops_on,
   serving, serving_on,
-}
-
-pub fn running(fleet: [Host], name: Str) -> Int {
-  claim result == serving(fleet, name)
-
-  fleet.sum(host => host.running(name))
 }
 
 pub fn stop_unwanted(edit fleet: List<Host>, services: [Service]) {
@@ -131,33 +126,21 @@ fn stop_extra_running(edit fleet: List<Host>, service: Service) {
   claim if is_met(old fleet, service) { identical(fleet, old fleet) }
 
   prove if is_met(fleet, service) { serving(fleet, service.name) <= service.copies }
-  while running(fleet, service.name) > service.copies {
+  while standings.running(fleet, service.name) > service.copies {
     invariant min(serving(old fleet, service.name), service.copies)
       <= serving(fleet, service.name)
       <= serving(old fleet, service.name)
 
-    spot = least_wanted(fleet, service, :running) else panic("a copy was counted as running")
+    spot = least_wanted(fleet, service, [:running]) else panic("a copy was counted as running")
     proof extra_running_is_spare(fleet, spot, service)
     stop(edit fleet, spot)
   }
 }
 
-// The copies that can stay, on hosts that have just answered.
-fn confirmed(fleet: [Host], service: Service) -> Int {
-  fleet.sum(host => if host.contact is :answering { host.supplies(service) } else { 0 })
-}
-
-// The copies that are running, or are kept in place of running ones.
-fn running_or_waiting(fleet: [Host], service: Service) -> Int {
-  claim result == fleet.sum(host => counted_on(host, service, :running_or_waiting))
-
-  fleet.sum(host => host.running(service.name) + host.waiting(service))
-}
-
 type Scope = overfull_hosts | all_hosts
 
-// A copy that has never run has no replacement to wait for. Of those that have, and can't stay, the
-// service keeps as many as it lacks running copies.
+const starting: [Standing] = [:coming_up, :holdover, :unwanted]
+
 fn stop_extra_starting(edit fleet: List<Host>, service: Service, scope: Scope) {
   proved require every host in fleet { has_no_start_to_send(host) }
   proved require scope is :overfull_hosts or every host in fleet { not is_over_memory(host) }
@@ -175,24 +158,28 @@ fn stop_extra_starting(edit fleet: List<Host>, service: Service, scope: Scope) {
       <= service.copies
   }
 
+  if not has_a_starting_copy(fleet, service) { return }
+
   loop {
     invariant only_stops(old fleet, fleet)
     invariant every other: Service {
       if other == service or other.name != service.name { spares(old fleet, fleet, other) }
     }
 
-    needs_waiting = running_or_waiting(fleet, service) <= service.copies
-    group: Group = if needs_waiting { :starting_but_not_waiting } else { :starting }
-    spot = least_wanted(fleet, service, group) else return
+    extra = starting.filter(standing => standings.has_too_many(fleet, service, standing))
+    spot = least_wanted(fleet, service, extra) else return
     if scope is :overfull_hosts and not fleet[spot.host].is_overfull() { return }
-    if confirmed(fleet, service) <= service.copies
-        and may_stay(fleet[spot.host], spot.replica, service) {
-      return
-    }
 
-    proof extra_starting_is_spare(fleet, spot, service, group)
+    proof extra_starting_is_spare(fleet, spot, service, extra)
     stop(edit fleet, spot)
   }
+}
+
+// This is much quicker than counting, and is false of most services in most passes.
+fn has_a_starting_copy(fleet: [Host], service: Service) -> Bool {
+  fleet.any(host => {
+    host.replicas.any(replica => replica.state is :starting and replica.service == service.name)
+  })
 }
 
 // Positions in the fleet, and in that host's replicas.
@@ -219,49 +206,44 @@ fn stop(edit fleet: List<Host>, spot: Spot) {
   fleet[spot.host].stop(spot.replica)
 }
 
-fn may_stay(host: Host, at: Size, service: Service) -> Bool {
-  not host.declared.is_in_repair and host.replicas[at].is_current(service)
-}
-
-// The copies from which a duplicate is chosen.
-table Group                | state: State {
-  running                  | :running
-  starting                 | :starting
-  starting_but_not_waiting | :starting
-}
-
-// Of the service's copies in this group, finds the one that would be missed least.
-fn least_wanted(fleet: [Host], service: Service, group: Group) -> Spot? {
+// Of the service's copies with these standings, finds the one that would be missed least.
+fn least_wanted(fleet: [Host], service: Service, among: [Standing]) -> Spot? {
   claim if result is some(spot) {
-    is_at(fleet, spot, service, group) and goes_first(fleet, spot, service, group)
+    is_at(fleet, spot, service, among) and goes_first(fleet, spot, service, among)
   }
 
   var spots = List<Spot>()
   for at, host in fleet {
-    invariant every spot in spots { is_at(fleet, spot, service, group) }
+    invariant every spot in spots { is_at(fleet, spot, service, among) }
     invariant every spot in spots {
-      if may_stay(fleet[spot.host], spot.replica, service) {
-        all_may_stay(fleet[spot.host], service, group)
+      if stays(fleet[spot.host], spot.replica, service) {
+        all_stay(fleet[spot.host], service, among)
       }
     }
 
     invariant every i in 0..at {
-      if holds(fleet[i], service, group) {
+      if holds(fleet[i], service, among) {
         any spot in spots { spot.host == i }
       }
     }
 
-    if candidate(host, service, group) is some(replica) { spots.push(Spot { host: at, replica }) }
+    if candidate(host, service, among) is some(replica) { spots.push(Spot { host: at, replica }) }
   }
 
   spots.min_by(spot => {
     host = fleet[spot.host]
+    replica = host.replicas[spot.replica]
 
     // Running copies of any size crowd a running one, but starting copies may be about to go.
-    crowd = if group is :running { host.running(service.name) } else { host.supplies(service) }
+    crowd = if replica.state is :running {
+      host.running(service.name)
+    } else {
+      host.supplies(service)
+    }
+
     (
       not host.is_overfull(),
-      may_stay(host, spot.replica, service),
+      host.can_stay(replica, service),
       -crowd,
       host.declared.memory_mb - host.live_mb(),
     )
@@ -270,23 +252,20 @@ fn least_wanted(fleet: [Host], service: Service, group: Group) -> Spot? {
 
 // The host's copy that should go first: one of an earlier size, or else the last one listed. A
 // move's copy is never a duplicate.
-fn candidate(host: Host, service: Service, group: Group) -> Size? {
-  claim (result is not none) == holds(host, service, group)
+fn candidate(host: Host, service: Service, among: [Standing]) -> Size? {
+  claim (result is not none) == holds(host, service, among)
   claim if result is some(at) {
     at < host.replicas.size
-      and is_candidate(host, host.replicas[at], service, group)
-      and (not may_stay(host, at, service) or all_may_stay(host, service, group))
+      and is_candidate(host, host.replicas[at], service, among)
+      and (not stays(host, at, service) or all_stay(host, service, among))
   }
 
   if host.contact is not :answering { return none }
   host.replicas.find_where(replica => {
-    may_go(host, replica, service, group) and not replica.is_current(service)
-  }) else host.replicas.find_last_where(replica => may_go(host, replica, service, group))
+    replica.memory_mb != service.memory_mb and may_go(host, replica, service, among)
+  }) else host.replicas.find_last_where(replica => may_go(host, replica, service, among))
 }
 
-fn may_go(host: Host, replica: Replica, service: Service, group: Group) -> Bool {
-  replica.state == group.state
-    and replica.service == service.name
-    and not host.is_moving_in(replica)
-    and not (group is :starting_but_not_waiting and host.is_waiting(replica, service))
+fn may_go(host: Host, replica: Replica, service: Service, among: [Standing]) -> Bool {
+  standings.is_among(host, replica, service, among) and not host.is_moving_in(replica)
 }

@@ -1,3 +1,4 @@
+import ./replicas { State }
 import ./samples {
   Copies, Kind, Progress, Units, host, lost, replica, restarted, service, silent, staying,
 }

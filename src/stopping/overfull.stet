@@ -60,23 +60,31 @@ fn keep_needed(edit fleet: List<Host>, before: [Host], services: [Service]) {
   claim every service in services { keeps_what_fits(before, fleet, service) }
   claim if all_fit(before) { identical(fleet, old fleet) }
 
-  in_order = services.sorted_by(service => running(fleet, service.name))
+  if not before.any(host => host.is_overfull()) { return }
+
+  in_order = services.sorted_by(service => standings.running(fleet, service.name))
   for service in in_order {
     invariant is_sound_plan(before, fleet, services)
-    invariant if all_fit(before) { identical(fleet, old fleet) }
 
-    if running(fleet, service.name) > 0 { break }
-    if needless_stop(fleet, before, service, only_running: true) is some(spot) {
+    if standings.running(fleet, service.name) > 0 { break }
+    if needless_stop(fleet, before, service, [:running]) is some(spot) {
       keep(edit fleet, before, spot)
     }
   }
 
   for at, service in in_order {
+    invariant is_sound_plan(before, fleet, services)
     invariant every done in in_order[..at] { keeps_what_fits(before, fleet, done) }
 
-    while needless_stop(fleet, before, service) is some(spot) {
+    while needless_stop(fleet, before, service, [:running, :coming_up]) is some(spot) {
       invariant is_sound_plan(before, fleet, services)
-      invariant if all_fit(before) { identical(fleet, old fleet) }
+
+      keep(edit fleet, before, spot)
+    }
+
+    // A holdover isn't up and is due to be replaced, so it gets only the room that's left.
+    while needless_stop(fleet, before, service, [:holdover]) is some(spot) {
+      invariant is_sound_plan(before, fleet, services) and keeps_what_fits(before, fleet, service)
 
       keep(edit fleet, before, spot)
     }
@@ -106,21 +114,17 @@ fn keep(edit fleet: List<Host>, before: [Host], spot: Spot) {
   fleet[spot.host].keep(spot.replica, before[spot.host].replicas[spot.replica].state)
 }
 
-// Finds a copy that's to be stopped, though the service is short and its host has room for it. One
-// that would only wait for its replacement comes last.
-fn needless_stop(
-  fleet: [Host],
-  before: [Host],
-  service: Service,
-  only_running: Bool = false,
-) -> Spot? {
+// Finds a copy with one of these standings that's to be stopped, though the service has too few
+// like it and its host has room for it.
+fn needless_stop(fleet: [Host], before: [Host], service: Service, among: [Standing]) -> Spot? {
   proved require only_stops(before, fleet), every host in fleet { has_no_start_to_send(host) }
   claim match result {
     some(spot) => can_be_kept(fleet, before, spot)
       and before[spot.host].replicas[spot.replica].service == service.name
       and (before[spot.host].replicas[spot.replica].state is :starting
         or serving(fleet, service.name) < service.copies)
-    none => only_running or keeps_what_fits(before, fleet, service)
+    none =>
+      not (among.has(:running) and among.has(:coming_up)) or keeps_what_fits(before, fleet, service)
   }
 
   prove every host in fleet {
@@ -129,48 +133,25 @@ fn needless_stop(
         == if host.contact is :answering { host.supplies(service) } else { 0 }
   }
 
-  lacks_running = running(fleet, service.name) < service.copies
-  lacks_confirmed = not only_running and confirmed(fleet, service) < service.copies
-  lacks_waiting = not only_running and running_or_waiting(fleet, service) < service.copies
-  var waiting: Spot? = none
+  needed = among.filter(standing => standings.has_too_few(fleet, service, standing))
+  if needed.is_empty() { return none }
+
   for at, host in before {
-    invariant if waiting is some(spot) { was_starting(fleet, before, spot, service) }
     invariant every i in 0..at {
-      not is_over_memory(before[i])
-        or (not lacks_running or none_lost_fit_on(before[i], fleet[i], service, :running))
-          and (not lacks_confirmed or none_lost_fit_on(before[i], fleet[i], service, :starting))
+      not is_over_memory(before[i]) or loses_none_that_fit(before[i], fleet[i], service, needed)
     }
 
     if not host.is_overfull() { continue }
 
     room = host.declared.memory_mb - fleet[at].live_mb()
     for replica, was in host.replicas {
-      invariant if waiting is some(spot) { was_starting(fleet, before, spot, service) }
-      invariant every i in 0..replica {
-        if fleet[at].replicas[i].state is :stop_sent
-            and host.replicas[i].memory_mb <= room
-            and is_of_use(host.replicas[i], host.declared, service) {
-          if host.replicas[i].state is :running { not lacks_running } else { not lacks_confirmed }
-        }
-      }
-
-      is_needed = match was.state {
-        :running => lacks_running
-        :starting if host.is_waiting(was, service) => lacks_waiting
-        :starting => lacks_confirmed and may_stay(host, replica, service)
-        :start_sent | :stop_sent | :stopping => false
-      }
-
-      if was.service == service.name
-          and is_needed
+      if standings.is_among(host, was, service, needed)
           and was.memory_mb <= room
           and fleet[at].replicas[replica].state is :stop_sent {
-        spot = Spot { host: at, replica }
-        if not host.is_waiting(was, service) { return spot }
-        waiting = waiting else spot
+        return Spot { host: at, replica }
       }
     }
   }
 
-  waiting
+  none
 }

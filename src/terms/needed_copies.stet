@@ -8,15 +8,15 @@ import ./planning {
 }
 
 // The ways to count a service's copies on the hosts that answer. A copy can stay if it has the
-// declared size and its host isn't in repair, so the last two protect a replacement. One that's
-// waiting has run, is starting again and can't stay.
-pub type Tally = running | running_or_waiting | running_and_can_stay | confirmed_and_can_stay
+// declared size and its host isn't in repair, so the last two protect a replacement. A holdover has
+// run, is starting again and can't stay.
+pub type Tally = running | running_or_holdover | running_and_can_stay | confirmed_and_can_stay
 
 pub spec fn is_counted(replica: Replica, on: DeclaredHost, service: Service, tally: Tally) -> Bool {
   can_stay = replica.memory_mb == service.memory_mb and not on.is_in_repair
   replica.service == service.name and match tally {
     :running => replica.state is :running
-    :running_or_waiting =>
+    :running_or_holdover =>
       replica.state is :running or (replica.state is :starting and replica.has_run and not can_stay)
     :running_and_can_stay => replica.state is :running and can_stay
     :confirmed_and_can_stay => replica.state is :starting | :running and can_stay
