@@ -1,6 +1,7 @@
 // Agents that keep to the protocol in README.md, and check every order against the rules.
 import json { Json }
-import server/scenarios { FakeResponse, PeerRequest, Peers, peer_address, write_file }
+import server/scenarios { FakeResponse, PeerRequest, Peers }
+import ./declaring { ServiceEntry, usual_memory_mb }
 
 pub data Process is Json { id: Text, service: Text, memory_mb: Int, state: Text = "running" }
 
@@ -14,15 +15,13 @@ pub data Machine {
   processes: List<Process> = [],
   reports: Int = 0,
   spent_ticket: Text = "",
-  memory_mb: Int = host_memory_mb,
+  memory_mb: Int = usual_memory_mb,
   finish: Finish = :by_the_second_report,
   refusal: Text? = none,  // why it refuses every start
   refuses_stops: Bool = false,
   hides_stops: Bool = false,   // whether it accepts a stop, and goes on listing the copy as it was
   exiting: Set<Text> = Set(),  // the ids of those copies
 }
-
-pub const host_memory_mb = 1000
 
 pub shared type Agents {
   pub machines: Map<Text, Machine> = Map(),
@@ -118,10 +117,12 @@ fn Agents.obey(edit self, host: Str, sent: Sent) -> FakeResponse {
 
 pub fn Agents.refuse_starts(edit self, service: Str, reason: Str) { @refusals[service] = reason }
 
-// Adds a machine that finishes its orders at once, and runs these copies, as `declare` lists them.
-pub fn Agents.add(edit self, host: Str, memory_mb: Int, running: [(Str, Int, Int)] = []) {
-  processes = running.flat_map(((service, copies, size)) => {
-    List.filled_by(copies, at => Process { id: "{service}-{host}{at}", service, memory_mb: size })
+// Adds a machine that finishes its orders at once, and runs these copies.
+pub fn Agents.add(edit self, host: Str, memory_mb: Int, running: [ServiceEntry] = []) {
+  processes = running.flat_map(entry => {
+    List.filled_by(entry.copies, at => {
+      Process { id: "{entry.name}-{host}{at}", service: entry.name, memory_mb: entry.memory_mb }
+    })
   })
 
   @machines[host] = Machine { processes, memory_mb, finish: :at_once }
@@ -165,47 +166,4 @@ pub fn Agents.layout(self) -> Text {
   }
 
   parts.sorted().join(", ")
-}
-
-// Writes fleet.json, in which each service is a name, its copies and their memory. `host_mb` has
-// each host's memory, if that isn't the usual.
-pub fn declare(
-  hosts: [Str],
-  services: [(Str, Int, Int)],
-  in_repair: Str = "",
-  grace: Duration? = none,
-  interval: Duration? = none,
-  timeout: Duration? = none,
-  host_mb: [Int] = [],
-  spread: [Str] = [],
-  max_moves: Int? = none,
-  move_wait: Duration? = none,
-  web_limit: Duration? = none,
-) {
-  host_entries = hosts.map(name => {
-    at = hosts.find(name) else panic("it's one of them")
-    json.object()
-      .put("name", name)
-      .put("agent", peer_address(name))
-      .put("memory_mb", host_mb.get(at) else host_memory_mb)
-      .put("repair", name == in_repair)
-      .finish()
-  })
-
-  service_entries = services.map(((name, copies, memory_mb)) => {
-    var entry = json.object().put("name", name).put("copies", copies).put("memory_mb", memory_mb)
-    if name == "web" and web_limit is some(limit) {
-      entry = entry.put("start_limit_seconds", limit.float_seconds())
-    }
-
-    if spread.has(name) { entry.put("spread", true).finish() } else { entry.finish() }
-  })
-
-  var file = json.object().raw_list("hosts", host_entries).raw_list("services", service_entries)
-  if grace is some(period) { file = file.put("grace_seconds", period.seconds()) }
-  if interval is some(pause) { file = file.put("interval_seconds", pause.float_seconds()) }
-  if timeout is some(limit) { file = file.put("timeout_seconds", limit.float_seconds()) }
-  if max_moves is some(most) { file = file.put("max_moves", most) }
-  if move_wait is some(period) { file = file.put("move_wait_seconds", period.float_seconds()) }
-  write_file("fleet.json", file.finish())
 }

@@ -8,7 +8,10 @@ import server/scenarios {
   remove_file, run_command, start_command, set_disk_fault, set_peer, set_peer_behavior, wait,
   write_file,
 }
-import ./fakes { Agents, declare }
+import ./declaring {
+  HostEntry, ServiceEntry, Settings, a, b, c, copies_of, declare, host_named, one_web, two_webs,
+}
+import ./fakes { Agents }
 
 with scenarios
 with Peers = Agents {}
@@ -220,7 +223,7 @@ fn passes(count: Int) {
 
 test "copies are started, and then nothing more is sent" {
   scene(() => {
-    declare(["a", "b", "c"], [("web", 3, 300), ("db", 1, 700)])
+    declare([a, b, c], [copies_of("web", 3, 300), copies_of("db", 1, 700)])
     passes(1)
     expect Peers.layout() == "a: db web, b: web, c: web"
 
@@ -233,7 +236,7 @@ test "copies are started, and then nothing more is sent" {
 
 test "a large service's second copy gives way to a service that would have none" {
   scene(() => {
-    declare(["a", "b"], [("db", 2, 800), ("web", 2, 300)])
+    declare([a, b], [copies_of("db", 2, 800), copies_of("web", 2, 300)])
     passes(1)
     expect Peers.layout() == "a: db, b: web web"
 
@@ -246,7 +249,7 @@ test "a large service's second copy gives way to a service that would have none"
 
 test "a large service gets all its copies first if that leaves no service without one" {
   scene(() => {
-    declare(["a", "b"], [("db", 2, 900), ("mail", 1, 100), ("cron", 1, 100)])
+    declare([a, b], [copies_of("db", 2, 900), copies_of("mail", 1, 100), copies_of("cron", 1, 100)])
     passes(1)
     expect Peers.layout() == "a: db mail, b: cron db"
   })
@@ -254,7 +257,7 @@ test "a large service gets all its copies first if that leaves no service withou
 
 test "a lost host's copy is replaced after the grace period, and one is cleared when it returns" {
   scene(() => {
-    declare(["a", "b", "c"], [("web", 2, 300)])
+    declare([a, b, c], [copies_of("web", 2, 300)])
     passes(3)
     set_peer("a", :down)
     wait(1h)  // Time in which nobody asked doesn't count.
@@ -275,7 +278,7 @@ test "a lost host's copy is replaced after the grace period, and one is cleared 
 
 test "a start that timed out but was carried out isn't repeated" {
   scene(() => {
-    declare(["a", "b"], [("web", 1, 600)])
+    declare([a, b], [copies_of("web", 1, 600)])
     set_peer_behavior("a", Behavior { path: "/orders", send_duration: 20s })
     passes(1)
     set_peer("a", :down)
@@ -288,7 +291,7 @@ test "a start that timed out but was carried out isn't repeated" {
 
 test "a start that's held up is repeated after a report, and the first does nothing" {
   scene(() => {
-    declare(["a"], [("web", 1, 600)])
+    declare([a], [copies_of("web", 1, 600)])
     set_peer_behavior("a", Behavior { path: "/orders", response: :slow(20s) })
     passes(1)
     expect Peers.starts == 0
@@ -302,7 +305,7 @@ test "a start that's held up is repeated after a report, and the first does noth
 
 test "a start that an agent refuses isn't pending, and the status gives its reason" {
   scene(() => {
-    declare(["a"], [("web", 1, 600)])
+    declare([a], [copies_of("web", 1, 600)])
     Peers.refuse_starts("web", "no such image")
     outcome = run_once()
     expect outcome.exit_code == 1 and outcome.stdout.contains(" 0/1000 MB  none\n")
@@ -312,7 +315,7 @@ test "a start that an agent refuses isn't pending, and the status gives its reas
 
 test "a service that can't be started doesn't keep another off an empty host" {
   scene(() => {
-    declare(["a"], [("db", 1, 800), ("web", 1, 300)])
+    declare([a], [copies_of("db", 1, 800), copies_of("web", 1, 300)])
     Peers.refuse_starts("db", "no such image")
     passes(3)
     expect Peers.layout() == ""
@@ -324,9 +327,9 @@ test "a service that can't be started doesn't keep another off an empty host" {
 
 test "a host in repair is emptied" {
   scene(() => {
-    declare(["a", "b"], [("web", 2, 300)])
+    declare([a, b], [copies_of("web", 2, 300)])
     passes(3)
-    declare(["a", "b"], [("web", 2, 300)], in_repair: "a")
+    declare([a.in_repair(), b], [copies_of("web", 2, 300)])
     passes(2)
     expect Peers.stops == 0
 
@@ -337,7 +340,7 @@ test "a host in repair is emptied" {
 
 test "hosts that hang are waited for together" {
   scene(() => {
-    declare(["a", "b", "c", "d", "e"], [("web", 3, 300)])
+    declare([a, b, c, host_named("d"), host_named("e")], [copies_of("web", 3, 300)])
     for name in ["a", "b"] { set_peer(name, :stall) }
     for name in ["c", "d"] {
       set_peer_behavior(name, Behavior { path: "/orders", response: :stall })
@@ -361,7 +364,7 @@ test "a report that can't be trusted counts as silence" {
     good.replace("ENTRY", entry.replace("300", "9223372036854775807")),
   )
   scene(() => {
-    declare(["a", "b"], [("web", 2, 300)])
+    declare([a, b], [copies_of("web", 2, 300)])
     set_peer_behavior("b", Behavior { body })
     passes(3)
     expect Peers.layout() == "a: web web" and Peers.stops == 0
@@ -377,7 +380,7 @@ test "a null list of copies or an unknown state is silence, for a reason that an
     ),
   )
   scene(() => {
-    declare(["a"], [])
+    declare([a], [])
     body = `{"host": "a", "ticket": "t", "copies": COPIES}`.replace("COPIES", copies)
     set_peer_behavior("a", Behavior { body })
     shown = run_once().stdout
@@ -405,7 +408,7 @@ test "whichever value of a report is wrong, the reason keeps to the terms of the
   name = each("host", "ticket", "copies", "id", "service", "memory_mb", "state")
   body = spoiled(good, name, odd_value())
   scene(() => {
-    declare(["a"], [])
+    declare([a], [])
     set_peer_behavior("a", Behavior { path: "/report", body })
     expect not speaks_of_the_source(run_once().stdout)
   })
@@ -414,7 +417,7 @@ test "whichever value of a report is wrong, the reason keeps to the terms of the
 test "an answer that isn't a 200 is no report and no receipt, whatever it holds" {
   status = each(202, 404, 409)
   scene(() => {
-    declare(["a"], [("web", 1, 300)])
+    declare([a], [copies_of("web", 1, 300)])
     set_peer_behavior("a", Behavior { path: "/orders", response: :status(status), body: "\{}" })
     expect run_once().stdout.contains("1 web (start pending)")
 
@@ -431,18 +434,18 @@ test "an answer that isn't a 200 is no report and no receipt, whatever it holds"
 
 test "each order is printed, with its host" {
   scene(() => {
-    declare(["a"], [("web", 1, 300)])
+    declare([a], [copies_of("web", 1, 300)])
     [_, "start", id, "on", "a", ..] = run_once().stdout.words().list() else panic("no start")
-    declare(["a"], [])
+    declare([a], [])
     expect run_once().stdout.lines()[0].ends_with(" stop {id} on a")
   })
 }
 
 test "nothing is sent unless it was saved" {
   scene(() => {
-    declare(["a"], [])
+    declare([a], [])
     passes(1)
-    declare(["a"], [("web", 1, 300)])
+    declare([a], [copies_of("web", 1, 300)])
     set_disk_fault(:full)
     expect run_once().exit_code == 3 and Peers.starts == 0
   })
@@ -450,7 +453,7 @@ test "nothing is sent unless it was saved" {
 
 test "damaged state isn't taken for none" {
   scene(() => {
-    declare(["a"], [("web", 1, 300)])
+    declare([a], [copies_of("web", 1, 300)])
     write_file("reconciler-state/fleet.json", "\{")
     outcome = run_once()
     expect outcome.exit_code == 3 and outcome.stderr.contains("damaged") and Peers.starts == 0
@@ -472,7 +475,7 @@ test "the user is never told to remove a file that may not be the reconciler's" 
 
 test "of two passes at once, one is turned away" {
   scene(() => {
-    declare(["a"], [("web", 1, 300)])
+    declare([a], [copies_of("web", 1, 300)])
     set_peer("a", :slow(1s))
     outcomes = tasks.map_index(2, _ => run_once())
     expect outcomes.count(outcome => outcome.stderr.contains("another reconciler")) == 1
@@ -486,7 +489,7 @@ test "a host that keeps failing to start a service is passed over, and later tri
     Behavior { path: "/orders", response: :status(500) },
   )
   scene(() => {
-    declare(["a", "b"], [("web", 1, 300)])
+    declare([a, b], [copies_of("web", 1, 300)])
     set_peer_behavior("a", broken)
     passes(3)
     expect Peers.layout() == ""
@@ -495,7 +498,7 @@ test "a host that keeps failing to start a service is passed over, and later tri
     expect Peers.layout() == "b: web"
 
     set_peer("a", :ok)
-    declare(["a", "b"], [("web", 2, 300)])
+    declare([a, b], [copies_of("web", 2, 300)])
     passes(1)
     expect Peers.layout() == "a: web, b: web"
   })
@@ -517,7 +520,7 @@ const saved_with_failures = `
 
 test "a state with failed starts opens, unless it's cut short" {
   scene(() => {
-    declare([], [("web", 1, 400)])
+    declare([], [copies_of("web", 1, 400)])
     write_file("reconciler-state/fleet.json", saved_with_failures[..350])
     cut_short = run_once()
     expect cut_short.exit_code == 3 and cut_short.stdout == ""
@@ -571,7 +574,11 @@ test "a saved silence goes on, with its pending orders, until its host is lost o
   why = "not sent, because the connection failed: connection refused"
   scene(() => {
     write_file("kept/fleet.json", saved_in_a_silence)
-    declare(["alpha", "beta"], [("web", 3, 300)], in_repair: "beta", grace: 3_000_000_000 * 1s)
+    declare(
+      [host_named("alpha"), host_named("beta").in_repair()],
+      [copies_of("web", 3, 300)],
+      Settings { grace: 3_000_000_000 * 1s },
+    )
     for name in ["alpha", "beta"] { set_peer(name, :down) }
     in_grace = """
       SERVICE  WANTED  RUNNING  STARTING  SILENT  UNPLACED
@@ -592,7 +599,7 @@ test "a saved silence goes on, with its pending orders, until its host is lost o
     expect run_command("once fleet.json --state kept")
       == CommandResult { exit_code: 1, stdout: in_grace }
 
-    declare(["alpha"], [("web", 3, 300)])
+    declare([host_named("alpha")], [copies_of("web", 3, 300)])
     past_grace = """
       SERVICE  WANTED  RUNNING  STARTING  SILENT  UNPLACED
       web           3        0         0       0         3
@@ -622,7 +629,7 @@ test "whichever list of a saved state is wrong, the message doesn't ask for a ch
 
 test "a service that wants no copies matches, even with no hosts" {
   scene(() => {
-    declare([], [("web", 0, 400)])
+    declare([], [copies_of("web", 0, 400)])
     stdout = """
       SERVICE  WANTED  RUNNING  STARTING  SILENT  UNPLACED
       web           0        0         0       0         0
@@ -643,7 +650,7 @@ test "the status is that of the last pass, and asks nobody" {
     stderr = "reconciler: no pass has been saved in the state folder\n"
     expect run_command("status") == CommandResult { exit_code: 3, stderr }
 
-    declare(["a"], [("web", 2, 600)])
+    declare([a], [copies_of("web", 2, 600)])
     expect run_once().exit_code == 1
     wait(30s)
 
@@ -653,7 +660,7 @@ test "the status is that of the last pass, and asks nobody" {
     expect shown.stdout.contains("web: couldn't place 1 copy of 600 MB:\n  a has 400 MB free\n")
     expect since.outgoing_calls("POST").is_empty()
 
-    declare(["a"], [("web", 1, 600)])
+    declare([a], [copies_of("web", 1, 600)])
     passes(1)
     expect run_once().exit_code == 0 and run_command("status").exit_code == 0
   })
@@ -661,7 +668,7 @@ test "the status is that of the last pass, and asks nobody" {
 
 test "a start that timed out is shown as pending" {
   scene(() => {
-    declare(["a"], [("web", 1, 600)])
+    declare([a], [copies_of("web", 1, 600)])
     set_peer_behavior("a", Behavior { path: "/orders", response: :stall })
     _ = run_command("once fleet.json --state elsewhere")
     shown = run_command("status --state elsewhere").stdout
@@ -674,7 +681,7 @@ const out_of_date = "This is out of date: is the reconciler running?\n"
 
 test "the status says when the last pass is out of date, until there's another" {
   scene(() => {
-    declare(["a"], [("web", 1, 300)], interval: 1s, timeout: 1s)
+    declare([a], [copies_of("web", 1, 300)], Settings { interval: 1s, timeout: 1s })
     passes(2)
     found = run_once()
     expect found.exit_code == 0
@@ -723,10 +730,10 @@ test "whatever the last pass used, it's out of date just when it's older than th
 ) {
   scene(() => {
     // Neither an earlier pass's settings count, nor a later edit's.
-    declare(["a"], [], interval: 1h)
+    declare([a], [], Settings { interval: 1h })
     passes(1)
-    wanted: (Str, Int, Int) = ("huge", Int(not is_matched), 2000)
-    declare(["a"], [wanted], interval: interval * 250ms, timeout: timeout * 250ms)
+    wanted = copies_of("huge", Int(not is_matched), 2000)
+    declare([a], [wanted], Settings { interval: interval * 250ms, timeout: timeout * 250ms })
     match last_pass {
       :by_once => passes(1)
       :by_killed_run => {
@@ -736,7 +743,7 @@ test "whatever the last pass used, it's out of date just when it's older than th
       }
     }
 
-    declare(["a"], [], interval: 1h)
+    declare([a], [], Settings { interval: 1h })
     wait((3 * (interval + timeout) - 1) * 250ms)
     recent = run_command("status")
     expect recent.exit_code == Int(not is_matched) and recent.stdout.ends_with("declaration.\n")
@@ -751,7 +758,7 @@ test "whatever the last pass used, it's out of date just when it's older than th
 
 test "run follows edits, and is quiet while nothing changes" {
   scene(() => {
-    declare(["a", "b"], [("web", 2, 300)])
+    declare([a, b], [copies_of("web", 2, 300)])
     process = start_command("run fleet.json")
     wait(35s)
     expect Peers.layout() == "a: web, b: web" and run_command("status").exit_code == 0
@@ -762,7 +769,7 @@ test "run follows edits, and is quiet while nothing changes" {
     expect since.outgoing_calls("POST /report").size == 12
     expect since.outgoing_calls("POST /orders").is_empty() and process.stdout() == printed
 
-    declare(["a", "b", "c"], [("db", 3, 900)])
+    declare([a, b, c], [copies_of("db", 3, 900)])
     wait(1m)
     expect Peers.layout() == "a: db, b: db, c: db"
     process.signal(:term)
@@ -772,7 +779,7 @@ test "run follows edits, and is quiet while nothing changes" {
 
 test "after a bad edit, run keeps to the last good declaration and says so" {
   scene(() => {
-    declare(["a", "b"], [("web", 1, 300)])
+    declare([a, b], [copies_of("web", 1, 300)])
     process = start_command("run fleet.json")
     wait(35s)
     write_file("fleet.json", `{"hosts": [`)
@@ -782,7 +789,7 @@ test "after a bad edit, run keeps to the last good declaration and says so" {
     expect Peers.layout() == "a: web, b: web"
     expect shown.exit_code == 1 and shown.stdout.contains("the file has a mistake")
 
-    declare(["a", "b"], [("web", 1, 300)])
+    declare([a, b], [copies_of("web", 1, 300)])
     wait(20s)
     expect run_command("status").exit_code == 0
     process.signal(:kill)
@@ -791,7 +798,7 @@ test "after a bad edit, run keeps to the last good declaration and says so" {
 
 test "run doesn't follow an edit that gives two hosts the same agent" {
   scene(() => {
-    declare(["a", "b"], [("web", 2, 300)])
+    declare([a, b], [copies_of("web", 2, 300)])
     process = start_command("run fleet.json")
     wait(35s)
     text = read_file("fleet.json") else panic("it was declared")
@@ -807,7 +814,7 @@ test "run doesn't follow an edit that gives two hosts the same agent" {
 test "a mistake that's mended while run is down is forgotten by the first pass" {
   restart = each("run fleet.json", "once fleet.json")
   scene(() => {
-    declare(["a"], [("web", 1, 300)])
+    declare([a], [copies_of("web", 1, 300)])
     first = start_command("run fleet.json")
     wait(35s)
     write_file("fleet.json", `{"hosts": [`)
@@ -815,7 +822,7 @@ test "a mistake that's mended while run is down is forgotten by the first pass" 
     first.signal(:kill)
     expect run_command("status").exit_code == 1
 
-    declare(["a"], [("web", 1, 300)])
+    declare([a], [copies_of("web", 1, 300)])
     second = start_command(restart)
     wait(1s)
     expect run_command("status").exit_code == 0
@@ -825,7 +832,7 @@ test "a mistake that's mended while run is down is forgotten by the first pass" 
 
 test "run counts a grace period from pass to pass, and across a restart" {
   scene(() => {
-    declare(["a", "b"], [("web", 1, 300)], grace: 100s)
+    declare([a, b], [copies_of("web", 1, 300)], Settings { grace: 100s })
     first = start_command("run fleet.json")
     wait(35s)
     set_peer("a", :down)  // It's first missed at 40 s.
@@ -843,7 +850,7 @@ test "run counts a grace period from pass to pass, and across a restart" {
 
 test "run keeps the state folder to itself between its passes" {
   scene(() => {
-    declare(["a"], [])
+    declare([a], [])
     process = start_command("run fleet.json")
     wait(15s)
     outcome = run_once()
@@ -858,12 +865,12 @@ fn remove_state() {
 
 test "run makes its state folder again if that's removed, and forgets nothing" {
   scene(() => {
-    declare(["a", "b"], [("web", 1, 300)], grace: 1h)
+    declare([a, b], [copies_of("web", 1, 300)], Settings { grace: 1h })
     process = start_command("run fleet.json")
     wait(35s)
     set_peer("a", :down)
     remove_state()
-    declare(["a", "b"], [("web", 1, 300), ("db", 1, 300)], grace: 1h)
+    declare([a, b], [copies_of("web", 1, 300), copies_of("db", 1, 300)], Settings { grace: 1h })
     wait(1m)
     expect Peers.layout() == "a: web, b: db"
     expect run_once().stderr.contains("another reconciler")
@@ -873,7 +880,7 @@ test "run makes its state folder again if that's removed, and forgets nothing" {
 
 test "run gives way to one that has taken over a new state folder" {
   scene(() => {
-    declare(["a"], [])
+    declare([a], [])
     first = start_command("run fleet.json")
     wait(15s)
     remove_state()
@@ -885,10 +892,10 @@ test "run gives way to one that has taken over a new state folder" {
 
 test "run waits out a full disk" {
   scene(() => {
-    declare(["a"], [])
+    declare([a], [])
     process = start_command("run fleet.json")
     wait(5s)
-    declare(["a"], [("web", 1, 300)])
+    declare([a], [copies_of("web", 1, 300)])
     set_disk_fault(:full)
     wait(1m)
     expect Peers.starts == 0 and process.stderr().contains("can't be saved")
@@ -902,7 +909,7 @@ test "run waits out a full disk" {
 
 test "while nothing can be saved, run doesn't say that an overfull host matches" {
   scene(() => {
-    declare(["a"], [("web", 1, 600)])
+    declare([a], [copies_of("web", 1, 600)])
     process = start_command("run fleet.json")
     wait(35s)
     expect process.stdout().ends_with("What's running matches the declaration.\n\n")
@@ -927,7 +934,7 @@ fn troubled_passes(count: Int) {
 
 test "whatever fails, no copy is started twice" {
   scene(() => {
-    declare(["a", "b", "c"], [("web", 2, 600), ("db", 1, 400)], grace: 24h)
+    declare([a, b, c], [copies_of("web", 2, 600), copies_of("db", 1, 400)], Settings { grace: 24h })
     troubled_passes(3)
     passes(3)
     wait(1m)
@@ -937,9 +944,9 @@ test "whatever fails, no copy is started twice" {
 
 test "whatever fails, emptying a host never leaves a service short" {
   scene(() => {
-    declare(["a", "b", "c"], [("web", 2, 600)], grace: 24h)
+    declare([a, b, c], [copies_of("web", 2, 600)], Settings { grace: 24h })
     passes(2)
-    declare(["a", "b", "c"], [("web", 2, 600)], in_repair: "a", grace: 24h)
+    declare([a.in_repair(), b, c], [copies_of("web", 2, 600)], Settings { grace: 24h })
     troubled_passes(4)
     passes(4)
     wait(1m)
@@ -950,7 +957,7 @@ test "whatever fails, emptying a host never leaves a service short" {
 test "hosts that come and go are never overfilled, and end up as declared" {
   scene(() => {
     hosts: [Str] = ["a", "b", "c"]
-    declare(hosts, [("web", 4, 400)], grace: 0s)
+    declare([a, b, c], [copies_of("web", 4, 400)], Settings { grace: 0s })
     passes(3)
     for name in hosts { set_peer(name, :flaky(40)) }
     simulate(only: [], () => passes(12))
@@ -965,7 +972,7 @@ test "hosts that come and go are never overfilled, and end up as declared" {
 
 test "a start is still pending after the reconciler is killed while sending it" {
   scene(() => {
-    declare(["a", "b"], [("web", 1, 600)])
+    declare([a, b], [copies_of("web", 1, 600)])
     set_peer_behavior("a", Behavior { path: "/orders", send_duration: 20s })
     process = start_command("run fleet.json")
     wait(1s)
@@ -988,7 +995,7 @@ test "a copy is replaced when its host's grace period is over, and at no other t
   events: Events,
 ) {
   scene(() => {
-    declare(["a", "b", "c"], [("web", 2, 100)], grace: 1h)
+    declare([a, b, c], [copies_of("web", 2, 100)], Settings { grace: 1h })
     var minutes = 0, first_missed = Map<Text, Int>()
     for event in events {
       match event {
@@ -1034,7 +1041,7 @@ test "whatever becomes of the state folder, just one run goes on, and saves its 
   upsets: Upsets,
 ) {
   scene(() => {
-    declare(["a"], [])
+    declare([a], [])
     var runs: List<HostProcess> = [start_command("run fleet.json")]
     for upset in upsets {
       wait(1s)
@@ -1050,7 +1057,7 @@ test "whatever becomes of the state folder, just one run goes on, and saves its 
     }
 
     wait(15s)
-    declare(["a"], [("web", 1, 300)])
+    declare([a], [copies_of("web", 1, 300)])
     wait(35s)
     expect runs.count(process => process.exit_code() is none) == 1
     expect Peers.layout() == "a: web" and run_command("status").exit_code == 0
@@ -1092,12 +1099,16 @@ fn pass_sending(orders: Str, exit_code: Int = 1) -> Text {
   description
 }
 
-const seven: [(Str, Int, Int)] = [("web", 3, 500), ("api", 2, 800), ("db", 2, 1000)]
+const seven: List<ServiceEntry> = [
+  copies_of("web", 3, 500).spread_out(),
+  copies_of("api", 2, 800),
+  copies_of("db", 2, 1000).spread_out(),
+]
 
 fn seven_on_one_host(max_moves: Int? = none) {
   Peers.add("a", 8000, seven)
   Peers.add("b", 8000)
-  declare(["a", "b"], seven, host_mb: [8000, 8000], spread: ["web", "db"], max_moves: max_moves)
+  declare([a.with_mb(8000), b.with_mb(8000)], seven, Settings { max_moves })
 }
 
 test "spread services are moved apart, one move at a time" {
@@ -1131,37 +1142,34 @@ test "max_moves lets several services move at once" {
 
 test "a missing copy gets the room before a move does" {
   scene(() => {
-    Peers.add("a", 1000, [("web", 2, 400)])
+    Peers.add("a", 1000, [copies_of("web", 2, 400)])
     Peers.add("b", 1000)
-    declare(["a", "b"], [("web", 2, 400), ("db", 1, 700)], spread: ["web"])
+    declare([a, b], [copies_of("web", 2, 400).spread_out(), copies_of("db", 1, 700)])
     _ = pass_sending("start db on b")
     expect pass_sending("", exit_code: 0)
       .contains("web: isn't evenly spread:\n  b has 300 MB free\n")
   })
 }
 
-// Web is spread, and both its copies run on a.
-const two_webs: [(Str, Int, Int)] = [("web", 2, 500)]
-
 type Edit = not_spread | fewer_copies | service_removed | in_repair | overfull | host_removed
 
 test "an edit calls a move off, and the other rules take over in the same pass" {
   change = each(Edit.all)
   scene(() => {
-    Peers.add("a", 1000, two_webs)
+    Peers.add("a", 1000, [two_webs])
     Peers.add("b", 1000)
     Peers.set_finish("b", :not_yet)
-    declare(["a", "b"], two_webs, spread: ["web"])
+    declare([a, b], [two_webs.spread_out()])
     _ = pass_sending("start web on b")
     expect pass_sending("").contains("web: moving a copy to b\n")
 
     match change {
-      :not_spread => declare(["a", "b"], two_webs)
-      :fewer_copies => declare(["a", "b"], [("web", 1, 500)], spread: ["web"])
-      :service_removed => declare(["a", "b"], [])
-      :in_repair => declare(["a", "b"], two_webs, in_repair: "b", spread: ["web"])
-      :overfull => declare(["a", "b"], two_webs, host_mb: [1000, 499], spread: ["web"])
-      :host_removed => declare(["a", "c"], two_webs, spread: ["web"])
+      :not_spread => declare([a, b], [two_webs])
+      :fewer_copies => declare([a, b], [copies_of("web", 1, 500).spread_out()])
+      :service_removed => declare([a, b], [])
+      :in_repair => declare([a, b.in_repair()], [two_webs.spread_out()])
+      :overfull => declare([a, b.with_mb(499)], [two_webs.spread_out()])
+      :host_removed => declare([a, c], [two_webs.spread_out()])
     }
 
     shown = pass_sending(match change {
@@ -1183,9 +1191,9 @@ fn last_pass_time() -> Moment {
 
 test "a host that has been silent takes no move until its wait is over, but takes a missing copy" {
   scene(() => {
-    Peers.add("a", 2000, two_webs)
+    Peers.add("a", 2000, [two_webs])
     Peers.add("b", 2000)
-    declare(["a", "b"], two_webs, host_mb: [2000, 2000], spread: ["web"], move_wait: 2s)
+    declare([a.with_mb(2000), b.with_mb(2000)], [two_webs.spread_out()], Settings { move_wait: 2s })
     set_peer("b", :down)
     expect pass_sending("", exit_code: 0)
       .contains("web: isn't evenly spread:\n  b isn't answering\n")
@@ -1195,8 +1203,11 @@ test "a host that has been silent takes no move until its wait is over, but take
     end = last_pass_time() + 2s
     expect shown.contains("evenly spread:\n  b was silent, and has to wait until {end}\n")
 
-    with_mail: [(Str, Int, Int)] = [("web", 2, 500), ("mail", 1, 100)]
-    declare(["a", "b"], with_mail, host_mb: [2000, 2000], spread: ["web"], move_wait: 2s)
+    declare(
+      [a.with_mb(2000), b.with_mb(2000)],
+      [copies_of("web", 2, 500).spread_out(), copies_of("mail", 1, 100)],
+      Settings { move_wait: 2s },
+    )
     _ = pass_sending("start mail on b")
     wait(end - Clock.now() - 100ms)
     expect pass_sending("").contains("until {end}\n")
@@ -1208,12 +1219,12 @@ test "a host that has been silent takes no move until its wait is over, but take
 
 // The roomier of the two empty hosts refuses web, which is then tried on the other.
 fn refused_by_b() {
-  Peers.add("a", 2000, two_webs)
+  Peers.add("a", 2000, [two_webs])
   Peers.add("b", 2000)
   Peers.add("c", 1000)
   Peers.set_refusal("b", "no such image")
   Peers.set_finish("c", :not_yet)
-  declare(["a", "b", "c"], two_webs, host_mb: [2000, 2000, 1000], spread: ["web"])
+  declare([a.with_mb(2000), b.with_mb(2000), c], [two_webs.spread_out()])
   shown = pass_sending("start web on b")
   expect shown.contains("""
     web: isn't evenly spread:
@@ -1277,9 +1288,9 @@ test "a failed move holds back only its own service's moves, and only until its 
 test "the status gives an agent's reason for a refusal, however short or long the wait" {
   move_wait = each(0s, 30_000 * 365 * 24h)
   scene(() => {
-    Peers.add("a", 1000, two_webs)
+    Peers.add("a", 1000, [two_webs])
     Peers.refuse_starts("web", "no such image")
-    declare(["a", "b"], two_webs, spread: ["web"], move_wait: move_wait)
+    declare([a, b], [two_webs.spread_out()], Settings { move_wait })
     (_, some(line)) = pass_sending("start web on b").cut_text("spread:\n  b ") else panic("no line")
     expect line.lines()[0].ends_with(": no such image")
     _ = pass_sending(if move_wait == 0s { "start web on b" } else { "" })
@@ -1298,18 +1309,18 @@ test "a state from before there were moves opens, with none under way and no wai
     shown = run_command("status")
     expect shown.exit_code == 1 and not shown.stdout.contains("moving")
 
-    Peers.add("a", 1000, two_webs)
-    declare(["a", "b"], two_webs, spread: ["web"])
+    Peers.add("a", 1000, [two_webs])
+    declare([a, b], [two_webs.spread_out()])
     _ = pass_sending("start web on b")
   })
 }
 
 test "run carries a wait and a move across restarts" {
   scene(() => {
-    Peers.add("a", 1000, two_webs)
+    Peers.add("a", 1000, [two_webs])
     Peers.add("b", 1000)
     Peers.set_finish("b", :not_yet)
-    declare(["a", "b"], two_webs, spread: ["web"], move_wait: 100s)
+    declare([a, b], [two_webs.spread_out()], Settings { move_wait: 100s })
     set_peer("b", :down)
     first = start_command("run fleet.json")
     wait(5s)
@@ -1338,18 +1349,18 @@ test "lowering max_moves calls off no move" {
     seven_on_one_host(max_moves: 2)
     Peers.set_finish("b", :not_yet)
     _ = pass_sending("start web on b, start db on b")
-    declare(["a", "b"], seven, host_mb: [8000, 8000], spread: ["web", "db"])
+    declare([a.with_mb(8000), b.with_mb(8000)], seven)
     expect pass_sending("").contains("web: moving a copy to b\ndb: moving a copy to b\n")
   })
 }
 
 test "whatever fails, a move never leaves a service short, and its copies end up apart" {
   scene(() => {
-    three_webs: [(Str, Int, Int)] = [("web", 3, 300)]
-    Peers.add("a", 1000, three_webs)
-    declare(["a"], three_webs)
+    three_webs = copies_of("web", 3, 300)
+    Peers.add("a", 1000, [three_webs])
+    declare([a], [three_webs])
     passes(1)  // A host that has never answered would be taken to be empty.
-    declare(["a", "b", "c"], three_webs, grace: 24h, spread: ["web"], move_wait: 0s)
+    declare([a, b, c], [three_webs.spread_out()], Settings { grace: 24h, move_wait: 0s })
     troubled_passes(4)
     wait(1m)
     passes(8)
@@ -1362,9 +1373,9 @@ test "whichever hosts come and go, no stop leaves a spread service short, and it
   events: Events,
 ) {
   scene(() => {
-    three_webs: [(Str, Int, Int)] = [("web", 3, 100)]
-    Peers.add("a", 1000, three_webs)
-    declare(["a", "b", "c"], three_webs, grace: 1h, spread: ["web"])
+    three_webs = copies_of("web", 3, 100)
+    Peers.add("a", 1000, [three_webs])
+    declare([a, b, c], [three_webs.spread_out()], Settings { grace: 1h })
     for event in events {
       match event {
         :nothing => {}
@@ -1388,7 +1399,6 @@ test "whichever hosts come and go, no stop leaves a spread service short, and it
 
 // ## Start limits
 
-const one_web: [(Str, Int, Int)] = [("web", 1, 400)]
 const too_long_on_a = "\nweb: a start on a failed: it took too long to start\n"
 
 // Web has a limit of 2 s, and is started on a, which sticks. Returns the time of that pass.
@@ -1396,7 +1406,7 @@ fn stuck_on_a(a_mb: Int = 1000) -> Moment {
   Peers.add("a", a_mb)
   Peers.add("b", 1000)
   Peers.set_finish("a", :sticks)
-  declare(["a", "b"], one_web, host_mb: [a_mb, 1000], web_limit: 2s)
+  declare([a.with_mb(a_mb), b], [one_web.with_limit(2s)])
   _ = pass_sending("start web on a")
   last_pass_time()
 }
@@ -1427,12 +1437,12 @@ test "a new limit applies to a copy that's already starting, even with no room t
   scene(() => {
     Peers.add("a", 1000)
     Peers.set_finish("a", :sticks)
-    declare(["a"], [("web", 1, 600)])
+    declare([a], [copies_of("web", 1, 600)])
     _ = pass_sending("start web on a")
     wait(3s)
     _ = pass_sending("")
 
-    declare(["a"], [("web", 1, 600)], web_limit: 2s)
+    declare([a], [copies_of("web", 1, 600).with_limit(2s)])
     shown = pass_sending("stop web on a")
     expect shown.contains(too_long_on_a)
     expect shown.contains("a has 400 MB free, and is stopping 600 MB of copies")
@@ -1485,9 +1495,9 @@ test "a copy that's starting in an older state is timed from the first pass that
     `.replace("STATE", each("starting", "start_sent"))
   scene(() => {
     write_file("reconciler-state/fleet.json", saved.replace("NOW", "{Clock.now()}"))
-    Peers.add("a", 1000, one_web)
+    Peers.add("a", 1000, [one_web])
     Peers.hang_copies("a")
-    declare(["a"], one_web, web_limit: 2s)
+    declare([a], [one_web.with_limit(2s)])
     wait(1h)
     _ = pass_sending("")
     wait(1900ms)
@@ -1500,13 +1510,13 @@ test "a copy that's starting in an older state is timed from the first pass that
 const too_long_on_b = "\nweb: a start on b failed: it took too long to start\n"
 
 test "a move whose copy is given up fails, and makes way for the next" {
-  services: [(Str, Int, Int)] = [("web", 2, 500), ("db", 2, 300)]
+  services = [two_webs.spread_out().with_limit(2s), copies_of("db", 2, 300).spread_out()]
   scene(() => {
     Peers.add("a", 2000, services)
     Peers.add("b", 2000)
     Peers.add("c", 1000)
     Peers.set_finish("b", :sticks)
-    declare(["a", "b", "c"], services, host_mb: [2000, 2000], spread: ["web", "db"], web_limit: 2s)
+    declare([a.with_mb(2000), b.with_mb(2000), c], services)
     _ = pass_sending("start web on b")
     wait(3s)
     shown = pass_sending("stop web on b, start db on c")
@@ -1519,10 +1529,10 @@ test "a move whose copy is given up fails, and makes way for the next" {
 }
 
 fn moving_to_stuck_b() {
-  Peers.add("a", 1000, two_webs)
+  Peers.add("a", 1000, [two_webs])
   Peers.add("b", 1000)
   Peers.set_finish("b", :sticks)
-  declare(["a", "b"], two_webs, spread: ["web"])
+  declare([a, b], [two_webs.spread_out()])
   _ = pass_sending("start web on b")
   wait(1h)
   expect pass_sending("").contains("web: moving a copy to b\n")
@@ -1531,7 +1541,7 @@ fn moving_to_stuck_b() {
 test "a new limit fails a move that's past it, with the usual wait" {
   scene(() => {
     moving_to_stuck_b()
-    declare(["a", "b"], two_webs, spread: ["web"], web_limit: 2s)
+    declare([a, b], [two_webs.spread_out().with_limit(2s)])
     expect pass_sending("stop web on b").contains(too_long_on_b)
 
     end = last_pass_time() + 300s
@@ -1547,7 +1557,7 @@ test "a new limit fails a move that's past it, with the usual wait" {
 test "a new limit calls off a move that isn't past it, as any edit does" {
   scene(() => {
     moving_to_stuck_b()
-    declare(["a", "b"], two_webs, spread: ["web"], web_limit: 2h)
+    declare([a, b], [two_webs.spread_out().with_limit(2h)])
     expect not pass_sending("stop web on b").contains("failed")
     _ = pass_sending("start web on b")
   })
@@ -1587,11 +1597,16 @@ test "a copy that wouldn't stop counts again if it comes up, or has no limit to 
     Peers.add("a", 1000)
     Peers.set_finish("a", :sticks)
     Peers.refuse_stops("a")
-    declare(["a"], [("web", 1, 600)], web_limit: 2s)
+    declare([a], [copies_of("web", 1, 600).with_limit(2s)])
     _ = pass_sending("start web on a")
     wait(3s)
     _ = pass_sending("stop web on a")
-    if comes_up { Peers.set_finish("a", :at_once) } else { declare(["a"], [("web", 1, 600)]) }
+    if comes_up {
+      Peers.set_finish("a", :at_once)
+    } else {
+      declare([a], [copies_of("web", 1, 600)])
+    }
+
     _ = pass_sending("", exit_code: Int(not comes_up))
   })
 }
@@ -1611,7 +1626,7 @@ test "run times a start from its order, even if it's killed while sending that" 
     Peers.add("a", 1000)
     Peers.add("b", 1000)
     Peers.set_finish("a", :sticks)
-    declare(["a", "b"], one_web, web_limit: 100s)
+    declare([a, b], [one_web.with_limit(100s)])
     set_link("a", :loses_receipts)
     first = start_command("run fleet.json")
     wait(1s)
@@ -1632,7 +1647,7 @@ test "whatever fails, a copy is given up only after its limit, and is replaced j
   scene(() => {
     Peers.add("a", 1000)
     Peers.set_finish("a", :sticks)
-    declare(["a", "b"], [("web", 1, 600)], grace: 24h, web_limit: 1h)
+    declare([a, b], [copies_of("web", 1, 600).with_limit(1h)], Settings { grace: 24h })
     passes(1)
     simulate(() => {
       _ = run_once()
@@ -1660,7 +1675,7 @@ test "the copies that are stopped are just those that are still starting at thei
   happenings: Happenings,
 ) {
   scene(() => {
-    declare(["a", "b", "c"], [])
+    declare([a, b, c], [])
     for peer in Peer.all {
       Peers.add(peer.name, 1000)
       Peers.hang_copies(peer.name)
@@ -1700,7 +1715,10 @@ test "the copies that are stopped are just those that are still starting at thei
         }
       }
 
-      declare(["a", "b", "c"], [("web", 2, 100)], grace: 24h, web_limit: limit.map(n => n * 1m))
+      declare([a, b, c], [copies_of("web", 2, 100).with_limit(limit.map(n => n * 1m))], Settings {
+        grace: 24h,
+      })
+
       var stopped = Set<Text>()
       for line in run_once().stdout.lines() {
         match line.words().list() {
@@ -1723,7 +1741,7 @@ test "a host whose new copies are next reported stopping is passed over" {
     Peers.add("a", 4000)
     Peers.add("b", 1000)
     Peers.set_finish("a", :aborts)
-    declare(["a", "b"], one_web, host_mb: [4000, 1000])
+    declare([a.with_mb(4000), b], [one_web])
     expect not pass_sending("start web on a").contains("failed")
     for host in ["a", "a", "b"] {
       expect pass_sending("start web on {host}")
@@ -1743,7 +1761,7 @@ test "hosts that have each refused three times take turns, even if the clock is 
   step = each(0s, -1h)
   scene(() => {
     Peers.refuse_starts("web", "no such image")
-    declare(["a", "b"], one_web, host_mb: [2000, 1000])
+    declare([a.with_mb(2000), b], [one_web])
     for hosts in ["a a a", "b b b", "a", "b", "a", "b"] {
       web_is_tried_on(hosts)
       move_clock(step)
@@ -1755,7 +1773,7 @@ test "hosts that have each refused three times take turns, even if the clock is 
 fn refused_for_an_hour(memory_mb: Int) {
   Peers.add("a", 1000)
   Peers.set_refusal("a", "no such image")
-  declare(["a"], [("web", 1, memory_mb)])
+  declare([a], [copies_of("web", 1, memory_mb)])
   passes(360)
 }
 
@@ -1764,7 +1782,7 @@ test "a mended host is tried as soon as the other has had its three passes" {
     refused_for_an_hour(400)
     Peers.add("b", 1000)
     Peers.set_refusal("b", "no such image")
-    declare(["a", "b"], one_web)
+    declare([a, b], [one_web])
     web_is_tried_on("b b b")
     Peers.set_refusal("a", none)
     web_is_tried_on("a")
@@ -1777,7 +1795,7 @@ test "a mended service is tried as soon as the other has had its three passes" {
     refused_for_an_hour(600)
     Peers.set_refusal("a", none)
     Peers.refuse_starts("bad", "no such image")
-    declare(["a"], [("web", 1, 600), ("bad", 1, 600)])
+    declare([a], [copies_of("web", 1, 600), copies_of("bad", 1, 600)])
     for _ in 0..3 { _ = pass_sending("start bad on a") }
     web_is_tried_on("a")
     _ = pass_sending("")
@@ -1791,7 +1809,7 @@ test "a service that keeps failing on one host isn't kept off another by a rival
     Peers.set_refusal("a", "no such image")
     Peers.set_refusal("b", "no such image")
     Peers.refuse_starts("bad", "no such image")
-    declare(["a", "b"], [("bad", 1, 800), ("web", 1, 400)], host_mb: [1000, 500])
+    declare([a, b.with_mb(500)], [copies_of("bad", 1, 800), copies_of("web", 1, 400)])
     passes(6)
     Peers.set_refusal("a", none)
 
@@ -1809,7 +1827,7 @@ test "a pass whose plan can't be saved is still a missed turn" {
     Peers.set_refusal("a", "no such image")
     Peers.set_refusal("b", "no such image")
     Peers.refuse_starts("bad", "no such image")
-    declare(["a", "b"], [("bad", 1, 800), ("web", 1, 400)], host_mb: [1000, 500])
+    declare([a, b.with_mb(500)], [copies_of("bad", 1, 800), copies_of("web", 1, 400)])
     passes(12)
     Peers.set_refusal("a", none)
 
@@ -1834,7 +1852,7 @@ test "a turn goes to the host that was next before the pass gave up any copy" {
       Peers.set_finish(name, :sticks)
     }
 
-    declare(["a", "b"], [("web", 3, 400)], host_mb: [4000, 2000], web_limit: 2s)
+    declare([a.with_mb(4000), b.with_mb(2000)], [copies_of("web", 3, 400).with_limit(2s)])
     _ = pass_sending("start web on a, start web on a, start web on b")
     wait(3s)
     passes(1)
@@ -1857,7 +1875,7 @@ test "failures in an older state tie, whatever their counts, and are older than 
   scene(() => {
     write_file("reconciler-state/fleet.json", saved.replace("NOW", "{Clock.now()}"))
     Peers.refuse_starts("web", "no such image")
-    declare(["a", "b"], one_web, host_mb: [1000, 2000])
+    declare([a, b.with_mb(2000)], [one_web])
     web_is_tried_on("b a b a")
   })
 }
@@ -1866,11 +1884,11 @@ test "failures that are long over don't cost a service its room, though it never
   scene(() => {
     Peers.add("a", 1000)
     Peers.set_refusal("a", "no such image")
-    declare(["a"], [("login", 4, 300)])
+    declare([a], [copies_of("login", 4, 300)])
     passes(3)
     Peers.set_refusal("a", none)
     passes(50)
-    declare(["a"], [("login", 4, 300), ("worker", 2, 500)])
+    declare([a], [copies_of("login", 4, 300), copies_of("worker", 2, 500)])
     _ = pass_sending("")
     Peers.crash_copies("a")
     _ = pass_sending("start worker on a, start login on a")
@@ -1880,18 +1898,16 @@ test "failures that are long over don't cost a service its room, though it never
 // ## Stops that were accepted
 
 // Both hosts run web, and a goes on listing a copy as it was after accepting its stop.
-fn duplicate_on_slow_a(services: [(Str, Int, Int)] = one_web) {
-  Peers.add("a", 1000, one_web)
-  Peers.add("b", 1200, one_web)
+fn duplicate_on_slow_a(services: [ServiceEntry] = [one_web]) {
+  Peers.add("a", 1000, [one_web])
+  Peers.add("b", 1200, [one_web])
   Peers.hide_stops("a")
-  declare(["a", "b"], services, host_mb: [1000, 1200])
+  declare([a, b.with_mb(1200)], services)
 }
-
-const web_and_db: [(Str, Int, Int)] = [("web", 1, 400), ("db", 1, 500)]
 
 test "a duplicate that's still listed as running after its stop doesn't get the other stopped" {
   scene(() => {
-    duplicate_on_slow_a(web_and_db)
+    duplicate_on_slow_a([one_web, copies_of("db", 1, 500)])
     _ = pass_sending("stop web on a, start db on b")
     _ = pass_sending("stop web on a")
     Peers.finish_exits("a")
@@ -1939,7 +1955,7 @@ test "a copy that was stopped before its limit is no failed start, however long 
   scene(() => {
     _ = stuck_on_a()
     Peers.hide_stops("a")
-    declare(["a", "b"], one_web, in_repair: "a", web_limit: 2s)
+    declare([a.in_repair(), b], [one_web.with_limit(2s)])
     _ = pass_sending("stop web on a, start web on b")
     wait(3s)
     expect not pass_sending("stop web on a").contains("failed")
@@ -1990,12 +2006,12 @@ test "however long a stopped copy is listed, it's asked for again and never stan
 ) {
   scene(() => {
     for peer in Peer.all {
-      Peers.add(peer.name, 10_000, one_web)
+      Peers.add(peer.name, 10_000, [one_web])
       Peers.hide_stops(peer.name)
     }
 
     var wanted = 2, in_repair = "", links = Map<Text, Link>()
-    declare(["a", "b", "c"], [("web", wanted, 400)])
+    declare([a, b, c], [copies_of("web", wanted, 400)])
     _ = pass_sending("stop web on a")
     var confirmed = copy Peers.machines["a"].exiting
     for mishap in mishaps {
@@ -2013,8 +2029,11 @@ test "however long a stopped copy is listed, it's asked for again and never stan
         :nothing => {}
       }
 
-      hosts: [Str] = ["a", "b", "c"]
-      declare(hosts, [("web", wanted, 400)], in_repair, grace: 0s, host_mb: [10_000; 3])
+      hosts = Peer.all.map(peer => {
+        HostEntry { name: peer.name, memory_mb: 10_000, repair: peer.name == in_repair }
+      })
+
+      declare(hosts, [copies_of("web", wanted, 400)], Settings { grace: 0s })
       up = Peer.all.map(peer => "{peer.name}").filter(host => links.get(host) != :is_down)
       had = webs_that_stay(up, only_running: true)
       printed = run_once().stdout
@@ -2041,8 +2060,8 @@ test "however long a stopped copy is listed, it's asked for again and never stan
 
 test "a copy that restarts is kept while its new size fits nowhere" {
   scene(() => {
-    Peers.add("a", 1000, [("web", 1, 600)])
-    declare(["a"], [("web", 1, 1200)])
+    Peers.add("a", 1000, [copies_of("web", 1, 600)])
+    declare([a], [copies_of("web", 1, 1200)])
     _ = pass_sending("")
     Peers.hang_copies("a")
     expect pass_sending("").contains("\nweb: keeping 1 copy on a until replaced for the new size\n")
@@ -2050,10 +2069,10 @@ test "a copy that restarts is kept while its new size fits nowhere" {
 }
 
 // Web's only copy has restarted on a, which is in repair, and b has no room for it.
-fn restarted_in_repair(web_limit: Duration? = none) -> Text {
-  Peers.add("a", 1000, one_web)
+fn restarted_in_repair(limit: Duration? = none) -> Text {
+  Peers.add("a", 1000, [one_web])
   Peers.add("b", 1000)
-  declare(["a", "b"], one_web, in_repair: "a", host_mb: [1000, 300], web_limit: web_limit)
+  declare([a.in_repair(), b.with_mb(300)], [one_web.with_limit(limit)])
   _ = pass_sending("")
   Peers.hang_copies("a")
   pass_sending("")
@@ -2065,7 +2084,7 @@ test "a copy that restarts on a host in repair waits until its replacement is ru
       .contains("\nweb: keeping 1 copy on a until replaced for the repair\n")
 
     Peers.set_finish("b", :not_yet)
-    declare(["a", "b"], one_web, in_repair: "a")
+    declare([a.in_repair(), b], [one_web])
     _ = pass_sending("start web on b")
     _ = pass_sending("")
     Peers.set_finish("b", :at_once)
@@ -2076,7 +2095,7 @@ test "a copy that restarts on a host in repair waits until its replacement is ru
 
 test "a copy that restarts on a host in repair is still given up at its limit" {
   scene(() => {
-    _ = restarted_in_repair(web_limit: 2s)
+    _ = restarted_in_repair(limit: 2s)
     wait(3s)
     shown = pass_sending("stop web on a")
     expect shown.contains(too_long_on_a) and not shown.contains("keeping")

@@ -42,7 +42,7 @@ fn Site.to_host(self, entries: [Entry]) -> Host {
 }
 
 // Each service wants as many copies as there are, leaving out those on lost hosts.
-fn declare(sites: [Site], entries: [Entry]) -> List<Service> {
+fn services_on(sites: [Site], entries: [Entry]) -> List<Service> {
   List.filled_by(3, at => Service {
     name: Kind.all[at].name,
     copies: sites.sum(site => if site.condition is :is_lost { 0 } else { site.running[at] }),
@@ -126,7 +126,7 @@ test "the moves that begin are those of a plain model" (
   max_moves: Limit,
 ) {
   pace = Pace { now: Moment.epoch() + each(300s - 1us, 300s), max_moves, wait: 300s }
-  services = declare(sites, entries)
+  services = services_on(sites, entries)
   var unmoved = sites.map(site => site.to_host(entries)), fleet = copy unmoved
   plan.close_gap(edit unmoved, services.map(one => Service { ..one, spread: false }), pace, "t")
   plan.close_gap(edit fleet, services, pace, "t")
@@ -165,7 +165,7 @@ test "if nothing fails, moves end with no whole service crowded, and none is eve
   max_moves: Limit,
   is_slow: Bool,
 ) {
-  services = declare(sites, entries)
+  services = services_on(sites, entries)
   var fleet = sites.map(site => site.to_host(entries)), pace = Pace { ..usual_pace, max_moves }
   had = services.map(wanted => fleet.sum(one => running_on(one, wanted.name)))
   for number in 0..100 {

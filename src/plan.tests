@@ -2,7 +2,7 @@
 // the planner's helpers.
 import ./replicas { Replica }
 import ./samples {
-  Capacity, Kind, Machine, Wanted, declare, host, listing, replica, service, staying, usual_pace,
+  Capacity, Kind, Machine, Wanted, web_and_db, host, listing, replica, service, staying, usual_pace,
 }
 
 type FewMachines = List<Machine> where it.size <= 3
@@ -39,7 +39,7 @@ fn carried_out(fleet: [Host]) -> List<Host> {
 
 test "one pass keeps the rules" (machines: List<Machine>, web: Wanted, db: Wanted) {
   before = machines.map(machine => machine.to_host())
-  services = declare(web, db)
+  services = web_and_db(web, db)
   after = planned(before, services)
 
   for at, one in after {
@@ -73,7 +73,7 @@ test "a service that ends up short lost copies only on overfull hosts" (
   db: Wanted,
 ) {
   before = machines.map(machine => machine.to_host())
-  services = declare(web, db)
+  services = web_and_db(web, db)
   after = planned(before, services)
 
   for wanted in services {
@@ -106,7 +106,7 @@ test "a service is never left down so that a running one can have the room" (
   db: Wanted,
 ) {
   before = machines.map(machine => machine.to_host())
-  services = declare(web, db)
+  services = web_and_db(web, db)
   after = planned(before, services)
 
   (down, up) = each((services[0], services[1]), (services[1], services[0]))
@@ -120,7 +120,7 @@ test "a service is never left down so that a running one can have the room" (
 
 test "passes come to rest, with nothing extra" (machines: List<Machine>, web: Wanted, db: Wanted) {
   var fleet = machines.map(machine => machine.to_host())
-  services = declare(web, db)
+  services = web_and_db(web, db)
 
   // In the slowest case, one copy is resized in every two passes.
   for _ in 0..20 { fleet = carried_out(planned(fleet, services)) }
@@ -140,7 +140,7 @@ test "with room to spare, any fleet ends up as declared" (
 ) {
   var fleet = machines.map(machine => Machine { ..machine, reach: :answers }.to_host())
   fleet.push(host(100))
-  services = declare(web, db)
+  services = web_and_db(web, db)
   for _ in 0..3 { fleet = carried_out(planned(fleet, services)) }
 
   for wanted in services {
@@ -198,7 +198,7 @@ test "whichever starts fail, a copy stays missing only if no host that could run
   is_refused: Bool,
 ) {
   var fleet = machines.map(machine => machine.to_host())
-  services = declare(web, db)
+  services = web_and_db(web, db)
   for _ in 0..60 {
     for at, one in planned(fleet, services) {
       doomed = one.orders().start.filter(start => cannot_start(faults, at, start.service))

@@ -89,7 +89,7 @@ pub fn Machine.to_host(self, name: Str = "host") -> Host {
 }
 
 // The cache is never declared.
-pub fn declare(web: Wanted, db: Wanted) -> List<Service> {
+pub fn web_and_db(web: Wanted, db: Wanted) -> List<Service> {
   [service("web", web.copies, web.units), service("db", db.copies, db.units)]
 }
 

@@ -1,8 +1,8 @@
 import ./declaration { DeclaredHost }
 import ./plan
 import ./samples {
-  Machine, Wanted, declare, host, listing, lost, replica, service, silent, spread_service, staying,
-  usual_pace,
+  Machine, Wanted, web_and_db, host, listing, lost, replica, service, silent, spread_service,
+  staying, usual_pace,
 }
 
 fn fleet_of(machines: [Host], services: [Service]) -> Fleet {
@@ -67,7 +67,7 @@ test "after any plan, each missing copy is explained host by host" (
 ) {
   var fleet = List<Host>()
   for at, machine in machines { fleet.push(machine.to_host("h{at}")) }
-  services = declare(web, db)
+  services = web_and_db(web, db)
   plan.close_gap(edit fleet, services, usual_pace, "t")
   shown = describe(fleet_of(fleet, services))
 
