@@ -8,26 +8,83 @@ import ./steps { run_once, valid }
 with scenarios
 with Peers = Agents {}
 
+const with_moves = `
+  {
+    "hosts": [
+      {"name": "alpha", "agent": "http://127.0.0.1:7071", "memory_mb": 1000},
+      {"name": "beta", "agent": "http://127.0.0.1:7072", "memory_mb": 1000}
+    ],
+    "services": [
+      {"name": "web", "copies": 2, "memory_mb": 100, "spread": true},
+      {"name": "db", "copies": 1, "memory_mb": 300, "spread": false}
+    ],
+    "max_moves": 3, "move_wait_seconds": 0
+  }
+  `
+
+const with_limits = `
+  {
+    "hosts": [
+      {"name": "alpha", "agent": "http://127.0.0.1:7071", "memory_mb": 1000},
+      {"name": "beta", "agent": "http://127.0.0.1:7072", "memory_mb": 1000}
+    ],
+    "services": [
+      {"name": "web", "copies": 2, "memory_mb": 100, "spread": true, "start_limit_seconds": 0.5},
+      {"name": "db", "copies": 2, "memory_mb": 100, "start_limit_seconds": 600},
+      {"name": "mail", "copies": 2, "memory_mb": 100}
+    ]
+  }
+  `
+
+const at_the_edges = `
+  {"hosts": [{"name": "Rack_1.a-2", "agent": "http://127.0.0.1:7071", "memory_mb": 4000000000}],
+   "services": [], "grace_seconds": 0}
+  `
+
 fn check_text(text: Str) -> CommandResult {
   write_file("fleet.json", text)
   run_command("check fleet.json")
 }
 
 test "a valid declaration is accepted" {
+  (text, contents) = each(
+    (valid, "2 hosts and 2 services"),
+    (with_moves, "2 hosts and 2 services"),
+    (with_limits, "2 hosts and 3 services"),
+    (at_the_edges, "1 host and 0 services"),
+  )
   scene(() => {
-    expect check_text(valid)
-      == CommandResult { stdout: "The declaration is valid, with 2 hosts and 2 services.\n" }
+    expect check_text(text)
+      == CommandResult { stdout: "The declaration is valid, with {contents}.\n" }
   })
 }
 
-test "a declaration may be at the edge of every limit" {
-  text = `
-    {"hosts": [{"name": "Rack_1.a-2", "agent": "http://127.0.0.1:7071", "memory_mb": 4000000000}],
-     "services": [], "grace_seconds": 0}
-    `
+test "each mistake in a declaration is named, by every command" {
+  command = each("check", "once", "run")
+  (text, right, wrong, message) = each(
+    (valid, `"name": "b"`, `"name": "a"`, "the host a is declared twice"),
+    (valid, `"db"`, `"web"`, "the service web is declared twice"),
+    (valid, `"db"`, `"d b"`, "letters, digits"),
+    (valid, `"copies": 2`, `"copies": -1`, "7: copies must be at least 0"),
+    (valid, "300", "0", "7: memory_mb must be"),
+    (valid, "repair", "repiar", "repiar"),
+    (valid, "http://b", "ftp://b", "the agent of b isn't"),
+    (valid, `"grace_seconds": 30`, `"grace_seconds": -1`, "grace_seconds"),
+    (valid, `"interval_seconds": 2`, `"interval_seconds": 0`, "interval_seconds"),
+    (valid, "0.5", "0", "timeout_seconds"),
+    (with_moves, `"max_moves": 3`, `"max_moves": 0`, "max_moves has to be at least 1"),
+    (with_moves, `"max_moves": 3`, `"max_moves": -1`, "max_moves has to be at least 1"),
+    (with_moves, `"max_moves": 3`, `"max_moves": 1.5`, "max_moves"),
+    (with_moves, `seconds": 0`, `seconds": -1`, "move_wait_seconds can't be negative"),
+    (with_moves, "true", `"yes"`, "spread"),
+    (with_limits, "0.5", "0", "the start_limit_seconds of web has to be above 0"),
+    (with_limits, "600", "-1", "the start_limit_seconds of db has to be above 0"),
+    (with_limits, "0.5", `"soon"`, "start_limit_seconds"),
+  )
   scene(() => {
-    expect check_text(text)
-      == CommandResult { stdout: "The declaration is valid, with 1 host and 0 services.\n" }
+    write_file("fleet.json", text.replace(right, wrong))
+    outcome = run_command("{command} fleet.json")
+    expect outcome.exit_code == 2 and outcome.stdout == "" and outcome.stderr.contains(message)
   })
 }
 
@@ -36,25 +93,6 @@ test "a file that has lost its services is refused before any pass" {
     write_file("fleet.json", `{"hosts": [{"name": "a", "agent": "http://a", "memory_mb": 1000}]}`)
     outcome = run_once()
     expect outcome.exit_code == 2 and outcome.stdout == "" and outcome.stderr.contains("services")
-  })
-}
-
-test "each mistake in a declaration is named" {
-  (right, wrong, message) = each(
-    (`"name": "b"`, `"name": "a"`, "the host a is declared twice"),
-    (`"db"`, `"web"`, "the service web is declared twice"),
-    (`"db"`, `"d b"`, "letters, digits"),
-    (`"copies": 2`, `"copies": -1`, "7: copies must be at least 0"),
-    ("300", "0", "7: memory_mb must be"),
-    ("repair", "repiar", "repiar"),
-    ("http://b", "ftp://b", "the agent of b isn't"),
-    (`"grace_seconds": 30`, `"grace_seconds": -1`, "grace_seconds"),
-    (`"interval_seconds": 2`, `"interval_seconds": 0`, "interval_seconds"),
-    ("0.5", "0", "timeout_seconds"),
-  )
-  scene(() => {
-    outcome = check_text(valid.replace(right, wrong))
-    expect outcome.exit_code == 2 and outcome.stdout == "" and outcome.stderr.contains(message)
   })
 }
 
@@ -104,78 +142,6 @@ test "the first host that repeats an address is named, even if the other is in r
     ("omega", 7071, false),
   ])
   scene(() => { expect check_text(text) == same_agent("gamma", "beta") })
-}
-
-const with_moves = `
-  {
-    "hosts": [
-      {"name": "alpha", "agent": "http://127.0.0.1:7071", "memory_mb": 1000},
-      {"name": "beta", "agent": "http://127.0.0.1:7072", "memory_mb": 1000}
-    ],
-    "services": [
-      {"name": "web", "copies": 2, "memory_mb": 100, "spread": true},
-      {"name": "db", "copies": 1, "memory_mb": 300, "spread": false}
-    ],
-    "max_moves": 3, "move_wait_seconds": 0
-  }
-  `
-
-test "the settings for moves are accepted" {
-  scene(() => {
-    expect check_text(with_moves)
-      == CommandResult { stdout: "The declaration is valid, with 2 hosts and 2 services.\n" }
-  })
-}
-
-test "each mistake in the settings for moves is named, by every command" {
-  command = each("check", "once", "run")
-  (right, wrong, message) = each(
-    (`"max_moves": 3`, `"max_moves": 0`, "max_moves has to be at least 1"),
-    (`"max_moves": 3`, `"max_moves": -1`, "max_moves has to be at least 1"),
-    (`"max_moves": 3`, `"max_moves": 1.5`, "max_moves"),
-    (`seconds": 0`, `seconds": -1`, "move_wait_seconds can't be negative"),
-    ("true", `"yes"`, "spread"),
-  )
-  scene(() => {
-    write_file("fleet.json", with_moves.replace(right, wrong))
-    outcome = run_command("{command} fleet.json")
-    expect outcome.exit_code == 2 and outcome.stdout == "" and outcome.stderr.contains(message)
-  })
-}
-
-const with_limits = `
-  {
-    "hosts": [
-      {"name": "alpha", "agent": "http://127.0.0.1:7071", "memory_mb": 1000},
-      {"name": "beta", "agent": "http://127.0.0.1:7072", "memory_mb": 1000}
-    ],
-    "services": [
-      {"name": "web", "copies": 2, "memory_mb": 100, "spread": true, "start_limit_seconds": 0.5},
-      {"name": "db", "copies": 2, "memory_mb": 100, "start_limit_seconds": 600},
-      {"name": "mail", "copies": 2, "memory_mb": 100}
-    ]
-  }
-  `
-
-test "a service may have a start limit" {
-  scene(() => {
-    expect check_text(with_limits)
-      == CommandResult { stdout: "The declaration is valid, with 2 hosts and 3 services.\n" }
-  })
-}
-
-test "each mistake in a start limit is named, by every command" {
-  command = each("check", "once", "run")
-  (right, wrong, message) = each(
-    ("0.5", "0", "the start_limit_seconds of web has to be above 0"),
-    ("600", "-1", "the start_limit_seconds of db has to be above 0"),
-    ("0.5", `"soon"`, "start_limit_seconds"),
-  )
-  scene(() => {
-    write_file("fleet.json", with_limits.replace(right, wrong))
-    outcome = run_command("{command} fleet.json")
-    expect outcome.exit_code == 2 and outcome.stdout == "" and outcome.stderr.contains(message)
-  })
 }
 
 test "a null in place of a number of copies is named" {

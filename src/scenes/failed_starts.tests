@@ -116,16 +116,22 @@ test "a mended service is tried as soon as the other has had its three passes" {
   })
 }
 
+// Bad fits only on a, and web on b too. Both fail everywhere for a time, and then a is mended, so
+// that web could run there.
+fn rivals_for_a(failing_passes: Int) {
+  Peers.add("a", 1000)
+  Peers.add("b", 500)
+  Peers.set_refusal("a", "no such image")
+  Peers.set_refusal("b", "no such image")
+  Peers.refuse_starts("bad", "no such image")
+  declare([a, b.with_mb(500)], [copies_of("bad", 1, 800), one_web])
+  passes(failing_passes)
+  Peers.set_refusal("a", none)
+}
+
 test "a service that keeps failing on one host isn't kept off another by a rival that fails too" {
   scene(() => {
-    Peers.add("a", 1000)
-    Peers.add("b", 500)
-    Peers.set_refusal("a", "no such image")
-    Peers.set_refusal("b", "no such image")
-    Peers.refuse_starts("bad", "no such image")
-    declare([a, b.with_mb(500)], [copies_of("bad", 1, 800), copies_of("web", 1, 400)])
-    passes(6)
-    Peers.set_refusal("a", none)
+    rivals_for_a(failing_passes: 6)
 
     // They fail in the same passes, so they tie, and the larger goes first.
     for _ in 0..11 { _ = pass_sending("start bad on a, start web on b") }
@@ -136,14 +142,7 @@ test "a service that keeps failing on one host isn't kept off another by a rival
 
 test "a pass whose plan can't be saved is still a missed turn" {
   scene(() => {
-    Peers.add("a", 1000)
-    Peers.add("b", 500)
-    Peers.set_refusal("a", "no such image")
-    Peers.set_refusal("b", "no such image")
-    Peers.refuse_starts("bad", "no such image")
-    declare([a, b.with_mb(500)], [copies_of("bad", 1, 800), copies_of("web", 1, 400)])
-    passes(12)
-    Peers.set_refusal("a", none)
+    rivals_for_a(failing_passes: 12)
 
     // Web has missed six turns on a, and now misses five more.
     process = start_command("run fleet.json")

@@ -11,10 +11,15 @@ import ./steps {
 with scenarios
 with Peers = Agents {}
 
+// Puts this text where an earlier run would have saved it, with NOW standing for the present time.
+fn leave_state(text: Str) {
+  write_file("reconciler-state/fleet.json", text.replace("NOW", "{Clock.now()}"))
+}
+
 test "damaged state isn't taken for none" {
   scene(() => {
     declare([a], [copies_of("web", 1, 300)])
-    write_file("reconciler-state/fleet.json", "\{")
+    leave_state("\{")
     outcome = run_once()
     expect outcome.exit_code == 3 and outcome.stderr.contains("damaged") and Peers.starts == 0
   })
@@ -50,12 +55,12 @@ const saved_with_failures = `
 test "a state with failed starts opens, unless it's cut short" {
   scene(() => {
     declare([], [copies_of("web", 1, 400)])
-    write_file("reconciler-state/fleet.json", saved_with_failures[..350])
+    leave_state(saved_with_failures[..350])
     cut_short = run_once()
     expect cut_short.exit_code == 3 and cut_short.stdout == ""
     expect cut_short.stderr.contains("damaged")
 
-    write_file("reconciler-state/fleet.json", saved_with_failures)
+    leave_state(saved_with_failures)
     stdout = """
       SERVICE  WANTED  RUNNING  STARTING  SILENT  UNPLACED
       web           1        0         0       0         1
@@ -150,7 +155,7 @@ test "a saved silence goes on, with its pending orders, until its host is lost o
 test "whichever list of a saved state is wrong, the message doesn't ask for a change to the source" {
   text = spoiled(saved_with_failures, each("services", "hosts", "replicas"), odd_value())
   scene(() => {
-    write_file("reconciler-state/fleet.json", text)
+    leave_state(text)
     outcome = run_command("status")
     expect outcome.exit_code == 3 and not speaks_of_the_source(outcome.stderr)
   })
@@ -164,7 +169,7 @@ test "a state that was saved with no interval or timeout is judged by the defaul
      "setbacks":{},"troubles":[]}]}
     `
   scene(() => {
-    write_file("reconciler-state/fleet.json", saved.replace("NOW", "{Clock.now()}"))
+    leave_state(saved)
     wait(44s)
     expect run_command("status").exit_code == 0
 
@@ -183,7 +188,7 @@ test "a state from before there were moves opens, with none under way and no wai
      "setbacks":{},"troubles":[]}],"interval_seconds":10,"timeout_seconds":5}
     `
   scene(() => {
-    write_file("reconciler-state/fleet.json", saved.replace("NOW", "{Clock.now()}"))
+    leave_state(saved)
     shown = run_command("status")
     expect shown.exit_code == 1 and not shown.stdout.contains("moving")
 
@@ -201,7 +206,7 @@ test "a copy that's starting in an older state is timed from the first pass that
      "setbacks":{},"troubles":[],"moves":[],"failed_moves":{},"refused_moves":[]}]}
     `.replace("STATE", each("starting", "start_sent"))
   scene(() => {
-    write_file("reconciler-state/fleet.json", saved.replace("NOW", "{Clock.now()}"))
+    leave_state(saved)
     Peers.add("a", 1000, [one_web])
     Peers.hang_copies("a")
     declare([a], [one_web.with_limit(2s)])
@@ -223,7 +228,7 @@ test "failures in an older state tie, whatever their counts, and are older than 
       "setbacks":{"web":{"passes":360,"reason":"no such image"}}}]}
     `
   scene(() => {
-    write_file("reconciler-state/fleet.json", saved.replace("NOW", "{Clock.now()}"))
+    leave_state(saved)
     Peers.refuse_starts("web", "no such image")
     declare([a, b.with_mb(2000)], [one_web])
     web_is_tried_on("b a b a")
@@ -237,7 +242,7 @@ test "a copy that's stopping in an older state is taken to have had its stop acc
      "replicas":[{"id":"web-a0","service":"web","memory_mb":400,"state":"stopping"}]}]}
     `
   scene(() => {
-    write_file("reconciler-state/fleet.json", saved.replace("NOW", "{Clock.now()}"))
+    leave_state(saved)
     Peers.add("a", 1000, [one_web])
     Peers.add("b", 1200)
     Peers.hide_stops("a")
