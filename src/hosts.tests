@@ -1,5 +1,5 @@
 import ./replicas { Phase }
-import ./samples { listing }
+import ./samples { after_refusing, listing }
 
 const declared = DeclaredHost { name: "a", memory_mb: 1000 }
 
@@ -213,7 +213,7 @@ test "however a start ends without coming up, it counts once, unless it was told
 
 test "a failure counts even if the same report shows another copy coming up" {
   host =
-    Host(declared).refuses("web").refuses("web").reports([web("1", :starting), web("2", :starting)])
+    after_refusing(Host(declared), "web", 2).reports([web("1", :starting), web("2", :starting)])
   next = host.reports(
     each([web("1", :running), web("2", :stopping)], [web("1", :stopping), web("2", :running)])
   )
@@ -242,14 +242,6 @@ fn Host.after(self, sighting: Sighting) -> Host {
   host
 }
 
-// It refuses a start of the service, and any stops that are pending.
-fn Host.refuses(self, name: Str) -> Host {
-  var host = copy self
-  host.start(Service { name, copies: 1, memory_mb: 1 }, "new")
-  host.note_receipt(Map.of(host.replicas, one => (copy one.id, "no image")), Moment.epoch())
-  host
-}
-
 // Two hosts give the same reports, and one of them also refuses a start in every pass.
 test "a failure counts until a copy of its service is first reported running, and no longer" (
   sightings: List<Sighting>,
@@ -266,7 +258,7 @@ test "a failure counts until a copy of its service is first reported running, an
 
     expect refuser.failed_passes() == plain.failed_passes() + refusals
     expect (refuser.setbacks.get("db")?.passes else 0) == number
-    refuser = refuser.refuses("web").refuses("db")
+    refuser = after_refusing(after_refusing(refuser, "web"), "db")
     refusals += 1
   }
 }

@@ -2,7 +2,10 @@
 // the planner's helpers.
 import ./plan
 import ./replicas { Replica }
-import ./samples { Kind, Units, host, listing, lost, replica, silent, spread_service, usual_pace }
+import ./samples {
+  Kind, Units, carried_out, host, listing, lost, replica, running_copies, silent, spread_service,
+  used, usual_pace,
+}
 
 type Few = Int where 0 <= it <= 3
 type Room = Int where 0 <= it <= 6
@@ -51,14 +54,7 @@ fn services_on(sites: [Site], entries: [Entry]) -> List<Service> {
   })
 }
 
-fn running_on(one: Host, name: Str) -> Int {
-  if one.contact is not :answering { return 0 }
-  one.replicas.count(held => held.service == name and held.state is :running)
-}
-
-fn free_on(one: Host) -> Int {
-  one.declared.memory_mb - one.replicas.sum(held => held.memory_mb)
-}
+fn free_on(one: Host) -> Int { one.declared.memory_mb - used(one) }
 
 fn is_whole(fleet: [Host], wanted: Service) -> Bool {
   var count = 0
@@ -75,7 +71,9 @@ fn is_whole(fleet: [Host], wanted: Service) -> Bool {
 
 fn makes_crowded(one: Host, free: Int, fleet: [Host], wanted: Service) -> Bool {
   wanted.spread
-    and fleet.any(other => running_on(other, wanted.name) - running_on(one, wanted.name) >= 2)
+    and fleet.any(
+      other => running_copies([other], wanted.name) - running_copies([one], wanted.name) >= 2
+    )
     and one.contact is :answering
     and not one.declared.is_in_repair
     and free >= wanted.memory_mb
@@ -87,7 +85,7 @@ fn model(sites: [Site], fleet: [Host], services: [Service], pace: Pace) -> List<
   var moved = List.filled(fleet.size, List<Text>()), free = fleet.map(one => free_on(one))
   for breadth in 0..=fleet.size {
     for wanted in services {
-      if fleet.count(one => running_on(one, wanted.name) > 0) != breadth { continue }
+      if fleet.count(one => running_copies([one], wanted.name) > 0) != breadth { continue }
       if not is_whole(fleet, wanted) or moved.sum(names => names.size) == pace.max_moves {
         continue
       }
@@ -103,7 +101,7 @@ fn model(sites: [Site], fleet: [Host], services: [Service], pace: Pace) -> List<
 
         if is_barred or not makes_crowded(one, free[at], fleet, wanted) { continue }
         if best is some(rival) {
-          lead = running_on(one, wanted.name) - running_on(fleet[rival], wanted.name)
+          lead = running_copies([one], wanted.name) - running_copies([fleet[rival]], wanted.name)
           if lead > 0 or (lead == 0 and free[at] <= free[rival]) { continue }
         }
 
@@ -139,20 +137,6 @@ test "the moves that begin are those of a plain model" (
   }
 }
 
-// The next report, if every order is carried out. A slow host's starts take a pass longer.
-fn carried_out(one: Host, is_slow: Bool, now: Moment) -> Host {
-  if one.contact is not :answering { return one }
-
-  left = one.replicas.filter(held => held.state is not :stop_sent | :stopping).map(held => {
-    Replica {
-      ..held,
-      state: if is_slow and held.state is :start_sent { :starting } else { :running },
-    }
-  })
-
-  one.after_report(one.declared, listing(left), now)
-}
-
 // A failure goes on aging in a fleet that's at rest.
 fn without_failures(take fleet: List<Host>) -> List<Host> {
   for edit one in fleet { one.setbacks = Map() }
@@ -167,19 +151,17 @@ test "if nothing fails, moves end with no whole service crowded, and none is eve
 ) {
   services = services_on(sites, entries)
   var fleet = sites.map(site => site.to_host(entries)), pace = Pace { ..usual_pace, max_moves }
-  had = services.map(wanted => fleet.sum(one => running_on(one, wanted.name)))
+  had = services.map(wanted => running_copies(fleet, wanted.name))
   for number in 0..100 {
     before = copy fleet
     plan.close_gap(edit fleet, services, pace, "t{number}")
     under_way = fleet.flat_map(one => one.moves.map(move => copy move.service.name))
     expect under_way.size <= max_moves and Set.of(under_way).size == under_way.size
-    for at, wanted in services {
-      expect fleet.sum(one => running_on(one, wanted.name)) >= had[at]
-    }
+    for at, wanted in services { expect running_copies(fleet, wanted.name) >= had[at] }
 
     // Every wait is over by the fourth pass.
     pace.now += 100s
-    fleet = fleet.map(one => carried_out(one, is_slow, pace.now))
+    fleet = fleet.map(one => carried_out(one, pace.now, is_slow))
     if number >= 3 and without_failures(fleet) == without_failures(before) { break }
     expect number < 99
   }
@@ -205,7 +187,7 @@ fn with_web_moving() -> List<Host> {
     usual_pace,
     "t",
   )
-  fleet.map(one => carried_out(one, is_slow: true, Moment.epoch()))
+  fleet.map(one => carried_out(one, is_slow: true))
 }
 
 test "a move's copy counts toward its service, and other duplicates go in its place" {

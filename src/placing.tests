@@ -1,4 +1,7 @@
-import ./samples { Capacity, Kind, Machine, Wanted, host, lost, replica, service, silent, staying }
+import ./samples {
+  Capacity, Kind, Machine, Wanted, after_refusing, carried_out, host, is_down, lost, replica,
+  running_copies, service, silent, staying, used,
+}
 
 // The services that each host is told to start.
 fn starts(given: [Host], services: [Service]) -> List<Text> {
@@ -95,12 +98,8 @@ data Vacant { capacity: Capacity, refused: List<(Kind, Passes)>, pause: Pause = 
 fn Vacant.to_host(self) -> Host {
   var one = host(@capacity)
   for (kind, passes) in @refused.first_items(2) {
-    for _ in 0..passes {
-      one.start(service(kind.name, 1, 1), "id")
-      one.note_receipt(Map.of_pairs([("id", "no such image")]), Moment.epoch())
-    }
-
-    for _ in 0..@pause { one = one.after_report(one.declared, [], Moment.epoch()) }
+    one = after_refusing(one, kind.name, passes)
+    for _ in 0..@pause { one = carried_out(one) }
   }
 
   one
@@ -120,20 +119,9 @@ fn Contest.services(self) -> List<Service> {
   Kind.all.map(kind => service(kind.name, @wanted[Int(kind)].copies, @wanted[Int(kind)].units))
 }
 
-fn serves(fleet: [Host], wanted: Service) -> Bool {
-  fleet.any(one => {
-    one.contact is :answering
-      and one.replicas.any(held => held.service == wanted.name and held.state is :running)
-  })
-}
-
-fn is_down(fleet: [Host], wanted: Service) -> Bool {
-  wanted.copies > 0 and staying(fleet, wanted) == 0 and not serves(fleet, wanted)
-}
-
 fn room(one: Host) -> Int {
   if one.contact is not :answering or one.declared.is_in_repair { return 0 }
-  one.declared.memory_mb - one.replicas.sum(held => held.memory_mb)
+  one.declared.memory_mb - used(one)
 }
 
 fn failures(one: Host, wanted: Service) -> Int { one.setbacks.get(wanted.name)?.passes else 0 }
@@ -146,8 +134,9 @@ test "a service is left with no copy only if it wouldn't fit in place of every s
   var after = copy before, ids = Ids { tag: "t" }
   start_missing(edit after, services, edit ids)
 
-  with_one_copy =
-    services.filter(wanted => staying(after, wanted) == 1 and not serves(after, wanted))
+  with_one_copy = services.filter(
+    wanted => staying(after, wanted) == 1 and running_copies(after, wanted.name) == 0
+  )
   for down in services.filter(wanted => is_down(after, wanted)) {
     if before.all(one => room(one) < down.memory_mb or failures(one, down) >= 3) { continue }
     for at, one in after {

@@ -1,8 +1,8 @@
 // Tries the rules in NOTES.md on generated fleets. The checks count for themselves, and use none of
 // the planner's helpers.
-import ./replicas { Replica }
 import ./samples {
-  Capacity, Kind, Machine, Wanted, web_and_db, host, listing, replica, service, staying, usual_pace,
+  Capacity, Kind, Machine, Wanted, after_refusing, carried_out, host, is_down, replica,
+  running_copies, service, staying, used, usual_pace, web_and_db,
 }
 
 type FewMachines = List<Machine> where it.size <= 3
@@ -12,29 +12,12 @@ fn planned(before: [Host], services: [Service]) -> List<Host> {
   draw_up(edit fleet, services, usual_pace, "t")
 }
 
-fn used(one: Host) -> Int { one.replicas.sum(held => held.memory_mb) }
-
-fn running_copies(fleet: [Host], name: Str) -> Int {
-  fleet
-    .filter(one => one.contact is :answering)
-    .sum(one => one.replicas.count(held => held.service == name and held.state is :running))
+fn after_a_pass(fleet: [Host], services: [Service]) -> List<Host> {
+  planned(fleet, services).map(one => carried_out(one))
 }
 
 fn is_started(fleet: [Host], name: Str) -> Bool {
   fleet.any(one => one.orders().start.any(start => start.service == name))
-}
-
-// What the next reports say, if every command is carried out.
-fn carried_out(fleet: [Host]) -> List<Host> {
-  fleet.map(one => {
-    if one.contact is not :answering { return copy one }
-    left = one.replicas.filter(held => held.state is not :stop_sent | :stopping)
-    one.after_report(
-      one.declared,
-      listing(left.map(held => Replica { ..held, state: :running })),
-      Moment.epoch(),
-    )
-  })
 }
 
 test "one pass keeps the rules" (machines: List<Machine>, web: Wanted, db: Wanted) {
@@ -96,10 +79,6 @@ test "a service that ends up short lost copies only on overfull hosts" (
   }
 }
 
-fn is_down(fleet: [Host], wanted: Service) -> Bool {
-  running_copies(fleet, wanted.name) == 0 and staying(fleet, wanted) == 0
-}
-
 test "a service is never left down so that a running one can have the room" (
   machines: FewMachines,
   web: Wanted,
@@ -110,7 +89,7 @@ test "a service is never left down so that a running one can have the room" (
   after = planned(before, services)
 
   (down, up) = each((services[0], services[1]), (services[1], services[0]))
-  if down.copies == 0 or not is_down(after, down) or running_copies(after, up.name) == 0 { return }
+  if not is_down(after, down) or running_copies(after, up.name) == 0 { return }
   for one in before {
     if one.contact is :answering and not one.declared.is_in_repair {
       expect used(one) + down.memory_mb > one.declared.memory_mb
@@ -123,7 +102,7 @@ test "passes come to rest, with nothing extra" (machines: List<Machine>, web: Wa
   services = web_and_db(web, db)
 
   // In the slowest case, one copy is resized in every two passes.
-  for _ in 0..20 { fleet = carried_out(planned(fleet, services)) }
+  for _ in 0..20 { fleet = after_a_pass(fleet, services) }
 
   expect planned(fleet, services) == fleet
   expect running_copies(fleet, "cache") == 0
@@ -141,7 +120,7 @@ test "with room to spare, any fleet ends up as declared" (
   var fleet = machines.map(machine => Machine { ..machine, reach: :answers }.to_host())
   fleet.push(host(100))
   services = web_and_db(web, db)
-  for _ in 0..3 { fleet = carried_out(planned(fleet, services)) }
+  for _ in 0..3 { fleet = after_a_pass(fleet, services) }
 
   for wanted in services {
     expect staying(fleet, wanted) == wanted.copies
@@ -167,6 +146,30 @@ test "two overfull hosts don't drop a whole service between them" {
 
 // ## Starts that fail
 
+// Makes a pass in which the starts that `is_doomed` picks fail, by the host's position and the
+// service. Each is refused, or else is accepted and then missing from the next report. Returns
+// the position and the service of each.
+fn failing_pass(
+  edit fleet: List<Host>,
+  services: [Service],
+  is_refused: fn(Int) -> Bool,
+  is_doomed: fn(Int, Str) -> Bool,
+) -> List<(Int, Text)> {
+  var failed = List<(Int, Text)>()
+  fleet = planned(fleet, services)
+  for at, edit one in fleet {
+    if one.contact is not :answering { continue }
+
+    doomed = one.orders().start.filter(start => is_doomed(at, start.service))
+    for start in doomed { failed.push((at, start.service)) }
+    reasons: Map<Text, Text> = Map.of(doomed, start => (copy start.id, "no such image"))
+    one.note_receipt(if is_refused(at) { copy reasons } else { Map() }, Moment.epoch())
+    one = carried_out(one, dropped: reasons.keys())
+  }
+
+  failed
+}
+
 type Position = Int where 0 <= it < 3
 
 // The host at this position never manages to start this service.
@@ -174,20 +177,6 @@ data Fault { at: Position, kind: Kind }
 
 fn cannot_start(faults: [Fault], at: Int, name: Str) -> Bool {
   faults.any(fault => fault.at == at and fault.kind.name == name)
-}
-
-// A start that fails is refused, or else is accepted and then missing from the next report.
-fn carried_out_despite(one: Host, failing: Map<Text, Text>, is_refused: Bool) -> Host {
-  if one.contact is not :answering { return one }
-
-  var told = copy one
-  told.note_receipt(if is_refused { copy failing } else { Map() }, Moment.epoch())
-  left = told.replicas.filter(held => held.state is not :stopping and not failing.has(held.id))
-  told.after_report(
-    one.declared,
-    listing(left.map(held => Replica { ..held, state: :running })),
-    Moment.epoch(),
-  )
 }
 
 test "whichever starts fail, a copy stays missing only if no host that could run it has room" (
@@ -200,11 +189,12 @@ test "whichever starts fail, a copy stays missing only if no host that could run
   var fleet = machines.map(machine => machine.to_host())
   services = web_and_db(web, db)
   for _ in 0..60 {
-    for at, one in planned(fleet, services) {
-      doomed = one.orders().start.filter(start => cannot_start(faults, at, start.service))
-      failing: Map<Text, Text> = Map.of(doomed, start => (copy start.id, "no such image"))
-      fleet[at] = carried_out_despite(one, failing, is_refused)
-    }
+    _ = failing_pass(
+      edit fleet,
+      services,
+      _ => is_refused,
+      (at, name) => cannot_start(faults, at, name),
+    )
   }
 
   for wanted in services {
@@ -223,33 +213,6 @@ test "whichever starts fail, a copy stays missing only if no host that could run
 type Failures = Int where 3 <= it <= 400
 type Histories = List<Failures> where 2 <= it.size <= 4
 
-// The host after it has refused to start the service in so many passes.
-fn after_refusing(take one: Host, name: Str, passes: Int) -> Host {
-  for _ in 0..passes {
-    one.start(service(name, 1, 1), "id")
-    one.note_receipt(Map.of_pairs([("id", "no such image")]), Moment.epoch())
-  }
-
-  one.after_report(one.declared, [], Moment.epoch())
-}
-
-// Makes a pass in which every start fails. Returns the host's position and the service of each.
-fn failing_pass(
-  edit fleet: List<Host>,
-  services: [Service],
-  is_refused: fn(Int) -> Bool,
-) -> List<(Int, Text)> {
-  var tried = List<(Int, Text)>()
-  for at, one in planned(fleet, services) {
-    starts = one.orders().start
-    for start in starts { tried.push((at, start.service)) }
-    failing: Map<Text, Text> = Map.of(starts, start => (copy start.id, "no such image"))
-    fleet[at] = carried_out_despite(one, failing, is_refused(at))
-  }
-
-  tried
-}
-
 test "however long each has failed, hosts take turns with a service, and services with a host" (
   histories: Histories,
   is_refused: Bool,
@@ -257,19 +220,21 @@ test "however long each has failed, hosts take turns with a service, and service
   var fleet = List<Host>(), services = List<Service>()
   if each("hosts", "services") == "hosts" {
     services.push(service("web", 1, 2))
-    for at, passes in histories { fleet.push(after_refusing(host(2 + at), "web", passes)) }
+    for at, passes in histories {
+      fleet.push(carried_out(after_refusing(host(2 + at), "web", passes)))
+    }
   } else {
     fleet.push(host(3))
     for at, passes in histories {
       services.push(service("s{at}", 1, 2))
-      fleet[0] = after_refusing(fleet[0], "s{at}", passes)
+      fleet[0] = carried_out(after_refusing(fleet[0], "s{at}", passes))
     }
   }
 
   for _ in 0..3 {
     var tried = Set<(Int, Text)>()
     for _ in histories {
-      tried.extend(failing_pass(edit fleet, services, _ => is_refused))
+      tried.extend(failing_pass(edit fleet, services, _ => is_refused, (_, _) => true))
     }
 
     expect tried.size == histories.size
@@ -292,7 +257,9 @@ test "however failing services compete, each keeps getting turns on every host w
   for _ in 0..3 {
     var tried = Set<(Int, Text)>()
     for _ in 0..45 {
-      tried.extend(failing_pass(edit fleet, services, at => machines[at].is_refuser))
+      tried.extend(
+        failing_pass(edit fleet, services, at => machines[at].is_refuser, (_, _) => true)
+      )
     }
 
     for one in services.filter(one => one.copies > 0) {

@@ -1,4 +1,4 @@
-// Short ways to write hosts and services in tests.
+// Short ways to write hosts and services in tests, and to count what a fleet holds.
 import ./declaration { DeclaredHost, Megabytes, Service }
 import ./hosts { Host }
 import ./moving { Pace }
@@ -51,6 +51,39 @@ pub fn silent(was: Host) -> Host { was.after_silence(was.declared, "down", Momen
 
 pub fn lost(was: Host) -> Host { was.after_silence(was.declared, "down", Moment.epoch(), 0s) }
 
+// ## What agents do
+
+// The host after it has refused to start the service in so many passes. It also refuses any stops
+// that are pending.
+pub fn after_refusing(take one: Host, name: Str, passes: Int = 1) -> Host {
+  for _ in 0..passes {
+    one.start(service(name, 1, 1), "new")
+    one.note_receipt(Map.of(one.replicas, held => (copy held.id, "no such image")), Moment.epoch())
+  }
+
+  one
+}
+
+// The host after its next report, if every order is carried out. A slow host's starts take a pass
+// longer, and the copies whose ids are in `dropped` never come up.
+pub fn carried_out(
+  one: Host,
+  now: Moment = Moment.epoch(),
+  is_slow: Bool = false,
+  dropped: [Text] = [],
+) -> Host {
+  if one.contact is not :answering { return one }
+
+  left = one.replicas
+    .filter(held => held.state is not :stop_sent | :stopping and not dropped.has(held.id))
+    .map(held => {
+      state: State = if is_slow and held.state is :start_sent { :starting } else { :running }
+      Replica { ..held, state }
+    })
+
+  one.after_report(one.declared, listing(left), now)
+}
+
 // ## Generated fleets
 
 // There are few names and sizes, so that they often coincide.
@@ -93,6 +126,8 @@ pub fn web_and_db(web: Wanted, db: Wanted) -> List<Service> {
   [service("web", web.copies, web.units), service("db", db.copies, db.units)]
 }
 
+// ## Counting, without the program's helpers
+
 // The copies that can stay where they are, including pending ones and those in a grace period.
 pub fn staying(fleet: [Host], wanted: Service) -> Int {
   fleet.filter(one => one.contact is not :lost(_) and not one.declared.is_in_repair).sum(one => {
@@ -103,3 +138,15 @@ pub fn staying(fleet: [Host], wanted: Service) -> Int {
     })
   })
 }
+
+pub fn running_copies(fleet: [Host], name: Str) -> Int {
+  fleet
+    .filter(one => one.contact is :answering)
+    .sum(one => one.replicas.count(held => held.service == name and held.state is :running))
+}
+
+pub fn is_down(fleet: [Host], wanted: Service) -> Bool {
+  wanted.copies > 0 and staying(fleet, wanted) == 0 and running_copies(fleet, wanted.name) == 0
+}
+
+pub fn used(one: Host) -> Int { one.replicas.sum(held => held.memory_mb) }

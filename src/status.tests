@@ -1,27 +1,22 @@
-import ./declaration { DeclaredHost }
 import ./plan
 import ./samples {
-  Machine, Wanted, web_and_db, host, listing, lost, replica, service, silent, spread_service,
-  staying, usual_pace,
+  Machine, Wanted, host, lost, replica, service, silent, spread_service, staying, used, usual_pace,
+  web_and_db,
 }
 
 fn fleet_of(machines: [Host], services: [Service]) -> Fleet {
   Fleet { at: Moment.epoch(), services, hosts: machines }
 }
 
-fn named(name: Str, one: Host) -> Host {
-  one.after_report(DeclaredHost { ..one.declared, name }, listing(one.replicas), Moment.epoch())
-}
-
 test "every host's reason for not taking a copy is given" {
-  var refuser = named("e", host(400))
+  var refuser = host(400, name: "e")
   refuser.start(service("web", 4, 300), "web-9")
   refuser.note_receipt(Map.of_pairs([("web-9", "no image\u{1b}[2J")]), Moment.epoch())
   machines = [
-    named("a", host(800, [replica("web-1", 300, :starting), replica("old-1", 400, :stopping)])),
-    named("b", host(900, [replica("web-2", 300)], is_in_repair: true)),
-    silent(named("c", host(900, [replica("web-3", 300)]))),
-    lost(named("d", host(900, [replica("web-4", 300), replica("web-5", 300)]))),
+    host(800, [replica("web-1", 300, :starting), replica("old-1", 400, :stopping)], name: "a"),
+    host(900, [replica("web-2", 300)], is_in_repair: true, name: "b"),
+    silent(host(900, [replica("web-3", 300)], name: "c")),
+    lost(host(900, [replica("web-4", 300), replica("web-5", 300)], name: "d")),
     refuser,
   ]
   expect describe(fleet_of(machines, [service("web", 4, 300)])) == """
@@ -53,7 +48,7 @@ fn reason(one: Host) -> Text {
   if one.contact is not :answering { return "isn't answering" }
   if one.declared.is_in_repair { return "is in repair" }
 
-  free = max(one.declared.memory_mb - one.replicas.sum(held => held.memory_mb), 0)
+  free = max(one.declared.memory_mb - used(one), 0)
   freeing =
     one.replicas.filter(held => held.state is :stop_sent | :stopping).sum(held => held.memory_mb)
   if freeing == 0 { return "has {free} MB free" }

@@ -1,6 +1,7 @@
 import ./replicas { State }
 import ./samples {
-  Copies, Kind, Progress, Units, host, lost, replica, restarted, service, silent, staying,
+  Copies, Kind, Progress, Units, host, lost, replica, restarted, running_copies, service, silent,
+  staying, used,
 }
 
 // The ids of the copies that are told to stop.
@@ -295,10 +296,6 @@ fn Cramped.to_host(self, sizes: [Units; 3]) -> Host {
   host(@memory_mb, replicas)
 }
 
-fn count_running(fleet: [Host], name: Str) -> Int {
-  fleet.sum(one => still_running(one).count(held => held.service == name))
-}
-
 // Each service declares just the copies that it has, since duplicates go by an order of their own.
 test "no service loses its last copy to a host's second copy, or to one that's safe elsewhere" (
   machines: [Cramped; 3],
@@ -306,16 +303,16 @@ test "no service loses its last copy to a host's second copy, or to one that's s
 ) {
   before = machines.map(machine => machine.to_host(sizes))
   services =
-    Kind.all.map(kind => service(kind.name, count_running(before, kind.name), sizes[Int(kind)]))
+    Kind.all.map(kind => service(kind.name, running_copies(before, kind.name), sizes[Int(kind)]))
   var after = copy before
   stop_unwanted(edit after, services)
 
-  safe = before.filter(one => one.replicas.sum(held => held.memory_mb) <= one.declared.memory_mb)
-  at_risk = services.filter(wanted => count_running(safe, wanted.name) == 0)
-  for dropped in services.filter(wanted => count_running(after, wanted.name) == 0) {
+  safe = before.filter(one => used(one) <= one.declared.memory_mb)
+  at_risk = services.filter(wanted => running_copies(safe, wanted.name) == 0)
+  for dropped in services.filter(wanted => running_copies(after, wanted.name) == 0) {
     for at, one in after {
-      if count_running([before[at]], dropped.name) == 0 { continue }
-      spared = at_risk.filter(wanted => count_running([one], wanted.name) > 0)
+      if running_copies([before[at]], dropped.name) == 0 { continue }
+      spared = at_risk.filter(wanted => running_copies([one], wanted.name) > 0)
       expect spared.sum(wanted => wanted.memory_mb) + dropped.memory_mb > one.declared.memory_mb
     }
   }
