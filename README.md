@@ -1,28 +1,61 @@
 # reconciler
 
-Keeps the declared number of each service's copies running across several hosts. In each pass it
-asks every host's agent what's really running, and sends the starts and stops that close the gap.
-It spreads copies apart, replaces those on a silent host after a grace period, clears the duplicates
-when that host returns, and empties hosts that are marked for repair. If a service asks for it, its
-copies are moved apart again afterward, and one that takes too long to start is given up.
+This program is for a small team that runs services on a few hosts. You write down which services
+should run, how many copies each needs and how much memory a copy uses. The reconciler then keeps
+that many copies running.
+
+It works in passes. In each one it asks an agent on every host what's really running, and sends the
+starts and stops that close the gap. It spreads copies apart, replaces those on a silent host after a
+grace period, clears the duplicates when that host returns, and empties hosts that are marked for
+repair. Its status explains anything that it couldn't place.
 
 ## Try it
-This builds the program and runs it against three pretend agents. To move the program, take the
-`stet-tls-…` file beside it too.
+Run these commands in one shell, from the project's top folder. They build the program, start three
+pretend agents, and have the reconciler keep the services in [demo/fleet.json](demo/fleet.json)
+running on them.
 
     stet build -o tmp/reconciler
-    python3 demo/agent.py alpha 7071 &
-    python3 demo/agent.py beta 7072 &
-    python3 demo/agent.py gamma 7073 &
-    tmp/reconciler run demo/fleet.json
+    python3 demo/agent.py alpha 7071 & alpha=$!
+    python3 demo/agent.py beta 7072 & beta=$!
+    python3 demo/agent.py gamma 7073 & gamma=$!
+    sleep 2
+    tmp/reconciler run demo/fleet.json > tmp/run.log & reconciler=$!
+    sleep 3
+    tmp/reconciler status
 
-While it runs, edit demo/fleet.json or kill an agent. With beta gone, `tmp/reconciler status` soon
-includes:
+After a line that gives the time of the last pass, the status shows a healthy fleet:
+
+    SERVICE  WANTED  RUNNING  STARTING  SILENT  UNPLACED
+    web           3        3         0       0         0
+    search        2        2         0       0         0
+
+    HOST   STATE        MEMORY  COPIES
+    alpha  up     3512/4096 MB  1 search, 1 web
+    beta   up     3512/4096 MB  1 search, 1 web
+    gamma  up      512/2048 MB  1 web
+
+    What's running matches the declaration.
+
+Now take a host away, and wait for its grace period of five seconds to end.
+
+    kill $beta
+    sleep 10
+    tmp/reconciler status
+
+Its copy of web has been replaced, and the status says why its copy of search can't be:
 
     search: couldn't place 1 copy of 3000 MB:
       alpha has 584 MB free
       beta isn't answering
       gamma has 1024 MB free
+
+You can also edit demo/fleet.json while it runs, and read the orders that it sends in tmp/run.log.
+When you're done, stop everything and remove what the reconciler remembered.
+
+    kill $reconciler $alpha $gamma
+    rm -r reconciler-state
+
+If you move the program elsewhere, take the `stet-tls-…` file beside it too.
 
 ## Commands
 | Command | What it does |
@@ -35,11 +68,15 @@ includes:
 What's remembered between passes is kept in `./reconciler-state`, or in the folder that
 `--state DIR` names. Only one `run` or `once` can use a folder at a time, and either is safe to kill.
 **Losing that folder can skip a grace period.** A host that was never heard from is taken to be
-empty, so the copies of one that's silent just then are started elsewhere at once.
+empty, so the copies of one that's silent just then are started elsewhere at once. **The declaration
+can't be inside the state folder,** since the program refuses to take it from a place that it may edit.
+
+**`run` stalls if nobody reads its output.** Once a pipe is full, it makes no more passes and sends no
+more orders, so send the output to a file or to something that keeps reading.
 
 `once` and `status` exit with 0 if what's running matches the declaration, and with 1 if it doesn't
-yet, as in any pass that sends orders. 2 is a mistake in the command line or the declaration, and 3
-a state folder that's in use, damaged, unwritable or, for `status`, empty.
+yet, as in any pass that sends orders. The code is 2 for a mistake in the command line or the
+declaration, and 3 for a state folder that's in use, damaged, unwritable or, for `status`, empty.
 
 The last pass is out of date once it's older than three times the sum of the `interval_seconds` and
 `timeout_seconds` that it used, which is 45 seconds by default. `status` then adds the last line
@@ -54,7 +91,7 @@ so after the clock is set back, a reconciler that has stopped goes unnoticed for
 |-|-|
 | `hosts` | Each has a `name`, its `agent`'s URL and the `memory_mb` that copies may use. `"repair": true` empties it |
 | `services` | Each has a `name`, a number of `copies` and the `memory_mb` of one copy. `"spread": true` has its copies moved apart. `start_limit_seconds`, above 0, is how long a copy may take to start |
-| `grace_seconds` | How long a host may be silent before its copies are replaced. The default is 60 |
+| `grace_seconds` | How long a host may be silent before it's *lost*, and its copies are replaced. The default is 60 |
 | `interval_seconds` | The pause between passes. The default is 10 |
 | `timeout_seconds` | How long an agent has to answer a call. The default is 5 |
 | `max_moves` | How many moves may be under way at once. The default is 1 |
@@ -65,9 +102,10 @@ spelled in two ways, as with `localhost` and `127.0.0.1`, isn't caught, and its 
 orders.
 
 A copy on a host in repair is stopped only once its replacement is running, and so is one whose
-service's `memory_mb` has changed. Such a copy also waits if it restarts and is reported `starting`:
-a service keeps as many of those as it lacks running copies, though start limits and overfull hosts
-still apply. One that was never reported running is stopped at once.
+service's `memory_mb` has changed. If the replacement fits nowhere, the copy keeps running, and the
+status says why. Such a copy is also kept if it restarts and is reported `starting`. A service keeps
+as many of those as it lacks running copies, though start limits and overfull hosts treat them as
+starting. One that was never reported running is stopped at once.
 
 Copies of a service that isn't declared are stopped. **Empty a host before you delete it from the
 file,** since it's then forgotten, along with whatever it runs.
@@ -76,11 +114,12 @@ When room is short, a service that would be left with no copy gets one before an
 unless it keeps failing to start. Room that's being freed isn't held for anyone, so **stop a service
 in one edit, and use its room in the next.**
 
-If a host's memory is lowered below what it runs, it stops copies until the rest fit. It spares a
-service's last running copy first, and next one whose others are all on other hosts that are still
-overfull. Hosts are relieved one at a time, in declared order, and after duplicates are cleared,
-which is done without looking ahead. **This doesn't find the best choice for every fleet,** so a
-service can still lose all its copies where another choice would have kept one.
+If a host's memory is lowered below what it runs, it's *overfull*, and stops copies until the rest fit,
+even if they have nowhere else to go. It spares a service's last running copy first, and next one whose
+others are all on other hosts that are still overfull. Hosts are relieved one at a time, in declared
+order, and after duplicates are cleared, which is done without looking ahead. **This doesn't find the
+best choice for every fleet,** so a service can still lose all its copies where another choice would
+have kept one.
 
 ## Starts that keep failing
 A start fails if its agent refuses it, or if its copy is dropped or reported `stopping` before it has
@@ -134,6 +173,9 @@ accepted until its memory is free, and the agent drops one that fails to come up
     {"host": "alpha", "ticket": "9f2c",
      "copies": [{"id": "web-7730584b-4", "service": "web", "memory_mb": 512, "state": "running"}]}
 
+**A report has to repeat the order's `memory_mb`.** If the agent rounds it, the copy is taken to have
+an earlier size, and is replaced again and again.
+
 `POST /orders` brings a pass's commands. The agent answers without waiting for them to finish, with
 `{}` or with reasons for those that it won't carry out, as in `{"refused": {"ID": "no such image"}}`.
 
@@ -151,93 +193,78 @@ copy that's still listed as `running` can then get the service's other copy stop
 Receipts are saved at the end of their pass, so one is lost if the reconciler ends before that save.
 
 ## What's proved, and what's only tested
-The numbers are those of the rules in [NOTES.md](NOTES.md). These words are used below:
-- A copy *can stay* if it has the declared size and its host isn't in repair.
-- A copy is *placed* if it can stay, is ordered, starting or running, and its host isn't lost.
-- A host is *overfull* if its copies exceed its declared memory, leaving out those that are stopping.
-- A copy whose stop was accepted is *stopping*, whatever it's reported to be.
-- A *plan* is what a pass decides after it has given up any copies, so it takes those to be stopping.
+The compiler proves the following for every fleet. **Each proof is about one pass, and takes the
+agents' reports at their word.**
 
-**Each proof is about one pass, and otherwise takes the agents' reports at their word.** After a stop
-with no saved receipt, a copy that's reported running counts as running, so two passes can between them
-stop both copies of a duplicate. A copy that comes up just after its report can still be given up.
+- **No start overfills a host.** A new copy always fits beside everything that's there, on its way
+  or still stopping. An overfull host that answers is told to stop copies until the rest
+  fit, though its agent may refuse.
+- **A start with no answer isn't forgotten.** Orders are saved before they're sent, and go only to a
+  host that has reported in that pass, with its report's ticket. A start is remembered until its agent
+  refuses it or reports again. What's saved reads back unchanged.
+- **A pass with nothing to do sends nothing.** That's when the hosts that answer hold just the declared
+  copies, within their memory, and none has to be replaced, moved apart or given up.
+- **"Matches" can be trusted.** The status says so, and `once` and `status` exit with 0, exactly when
+  there's nothing to do, every copy is running, no move is under way and no bad edit has been noted.
+  Silent hosts are left out, whatever they may still run. `status` exits with 1 if the last pass is
+  out of date, and otherwise relies on a state file that a pass wrote.
+- **A silent host is lost exactly when its grace period ends,** though that starts again if the clock is
+  set back to before it. Until then its copies still count, unless they're due to be replaced for a
+  repair or a new size.
+- **Nothing extra is started.** Apart from a move, a pass starts no more copies than a service lacks or
+  has on overfull hosts. Its starts never leave more than the declared number, apart from copies
+  that are due to be replaced, stopping or on a lost host.
+- **A needed copy isn't stopped.** A running copy is stopped only if its service keeps its declared
+  number running, or if its host is overfull and it wouldn't fit beside the rest. Nor is a needed
+  replacement stopped in place of the old copy, unless its host is overfull or it's given up.
+- **Extra copies are stopped.** On the hosts that answer, running copies beyond the declared number
+  are told to stop, and so is every copy of a service that isn't declared.
+- **A restart doesn't cost a copy its place.** If it's due to be replaced and is starting again, it's
+  stopped only if its service keeps enough copies that are running or like it, its host is
+  overfull, or it's given up.
+- **A copy whose stop was accepted never counts again,** for as long as it's listed. That a new
+  acceptance is in the pass's last save is only tested.
+- **A missing copy is ordered if any host can take it.** That doesn't mean that it will come up.
+- **First copies come first.** If a service is left with no copy, any room that it could have had
+  went to the only copies of services that are at least as large. That leaves out room that's still
+  being freed, and hosts where it's recorded as having failed in three passes.
+- **A move is careful.** It begins only for a spread service that has no other move and keeps its
+  declared copies running, and it starts just one more. None begins while `max_moves` are under way.
+- **A copy is given up exactly when it's too slow.** Its host has just reported it still starting at or
+  past its service's limit, and no stop of it has been accepted. Its time is saved before any order
+  is sent, and is kept through silences, unless the clock is set back to before it began.
+- **No two hosts have the same text as their `agent`** in a declaration that's accepted.
+
 The proofs don't cover a crash, or how `run` and `once` hand the declaration and the state from one
-pass to the next. They say what a pass does if it ends, and not that it ends or never panics.
+pass to the next. After a stop with no saved receipt, a copy that's reported running counts as running,
+so two passes can between them stop both copies of a duplicate. A copy that comes up just after its
+report can still be given up. The proofs also don't say that a pass always ends, or never panics.
 
-These are proved, for any fleet:
-- **Memory (1).** A host's starts fit in its declared memory beside all that's confirmed or pending
-  there, including copies that are being stopped. A plan stops copies on each overfull host that
-  answers, until the rest fit, though an agent may refuse a stop.
-- **Starts with no answer (2).** Only a pass sends orders. They're the ones that it has just saved
-  for that host, with the ticket of a report that the host gave in the same pass. A start is
-  remembered, and saved, until its agent refuses it or reports again, and a host that didn't answer
-  gets no orders. The text that's saved reads back as the same state.
-- **Quiet (3).** A pass sends no orders if the hosts that answer hold just the declared copies, within
-  their memory, all of those can stay, no spread service is crowded and no copy is past its start
-  limit.
-- **"Matches".** The status says so, and `once` and `status` exit with 0, exactly when the fleet is
-  quiet in that way, those copies are all running, no move is under way and no bad edit has been
-  noted. Silent hosts are left out, whatever they may still run. For `status`, this assumes a state
-  file that a pass wrote, and that isn't out of date.
-- **Grace (4).** A silence runs from the first pass that got no answer, or from when the clock was set
-  back, and a host is lost exactly when that has lasted the grace period. A plan leaves a silent
-  host's copies as they were, so they're still placed until it's lost. Apart from a move, a plan
-  starts copies only for those that aren't placed or are on overfull hosts, and never beyond the
-  declared number.
-- **Needed copies (5).** On the hosts that answer, a plan keeps at most the declared number of a
-  service's running copies. If it keeps fewer, it stops one only on an overfull host, and only if it
-  wouldn't fit beside what that host keeps. On any other host, it stops a copy that can stay only if
-  it keeps the declared number of those, all running if that one was. So it's the copy on a host in
-  repair that goes, and not its replacement. Every copy of an undeclared service is told to stop, if
-  its host answers.
-- **Restarts.** A copy is known to have run from the first report that shows it running, for as long
-  as it's listed. If it's starting again and can't stay, a plan stops it only on an overfull host, or
-  if the service keeps its declared number of running copies and ones like it.
-- **Accepted stops (14).** A receipt marks each stop that it doesn't refuse as accepted. The mark lasts
-  through reports, silences and saves for as long as the copy is listed, and a marked copy never counts
-  as ordered, starting or running. A report that lists it as starting or running leaves its stop to be
-  sent again. That a new mark is in the pass's last save is only tested.
-- **Missing copies (6).** After a plan, each service has all its copies placed, or else no host can
-  take another. That doesn't mean that they ever run: a start is placed even if it goes on to fail.
-- **First copies (7).** If a plan leaves a service that wants copies with none, any room that it could
-  have had went to services that are at least as large, each for its only copy. That leaves out room
-  that's still being freed, and hosts where it's recorded as having failed in three passes.
-- **An old pass (8).** A pass saves its time, and the interval and the timeout that it used. `status`
-  exits with 1 if by those the saved pass is out of date.
-- **Moves (9, 10).** A plan begins a move only for a spread service that has no other. It then keeps
-  the declared number of that service's copies running, and starts just one more. It begins none while
-  the declared `max_moves` are under way. The stop that follows a move keeps the needed copies, as
-  every stop does (5).
-- **Start limits (12, 13).** A pass gives up a copy exactly when its host has just reported it
-  starting, its service has a limit, that limit had passed when the report came in, and no stop of it
-  has been accepted. So it never gives up one that's reported running. A copy's time runs from the pass
-  that ordered it or found it starting, and is saved before any order is sent. It's kept through
-  silences, and for as long as reports list the copy as starting, unless the clock is set back to
-  before it.
-- **Agents.** A declaration is accepted only if no two hosts have the same text as their `agent`.
-
-These are only tested:
-- The order in which services are placed, which host gets a copy, which of equally spare copies is
-  stopped, and which ones an overfull host loses or keeps.
-- That a duplicate that's still starting is stopped, as is a restarted copy that's no longer needed,
-  and one that can't stay and has never run.
-- Counting and forgetting failed starts, passing over a host for them, and that every host with room
-  for a failing service keeps getting turns (15).
-- That a service whose starts keep failing is placed after the others. It can still keep a larger
-  one out, if its copies are given up and each replacement fits beside the one that's stopping.
-- That a crowded service does get its move, which service and host are chosen, the waits, and that a
-  move's copy isn't cleared while it starts.
-- When a move ends or fails, that it's remembered until then, and that moves come to an end (11).
-- That every host's orders are sent, and only once in a pass, that ids don't repeat, and that passes
-  come to rest.
-- The status apart from the line that says whether it matches. That includes its reasons for a copy
-  that couldn't be placed or moved or was given up, and the line that says it's out of date.
-- That `run` follows edits to the declaration, and notes a bad one.
-- Reading the declaration's file, the state folder and its lock, and the HTTP calls.
+The rest is only tested:
+- Tests check the order in which services are placed, which host gets a copy, which of equally spare
+  copies is stopped, and which ones an overfull host loses.
+- They check that a starting copy is stopped if it's a duplicate, or is due to be replaced and either
+  has never run or is no longer needed.
+- They check how failed starts are counted and forgotten, and that every host with room for a failing
+  service keeps getting turns. Such a service is placed after the others, but it can still keep a
+  larger one out, if its copies are given up and each replacement fits beside the one that's stopping.
+- They check that a crowded service gets its move, where that goes, its waits, that its copy isn't
+  cleared while it starts, how it ends or fails, and that moves come to an end.
+- They check that every host's orders are sent just once in a pass, that ids don't repeat, and that
+  passes come to rest.
+- They check the rest of the status, including its reasons and the line that says it's out of date.
+- They check reading the declaration, following edits to it, the state folder and its lock, and the
+  HTTP calls.
 
 The tests run the whole program with lost and late calls, failing disks, kills and generated outages,
 and run the built one with 3,000 copies.
 
-These are checked as it runs: that a report names its own host, lists no id twice and has only known
-states, and that a state file that's read has no starts that overfill a host that answered, and counts
-no copy whose stop was accepted. That an agent keeps its promises is assumed.
+As it runs, the program checks that a report names its own host, lists no id twice and has only known
+states. It also checks that a state file has no starts that overfill a host that answered, and counts
+no copy whose stop was accepted. It assumes that agents keep their promises.
+
+## Working on it
+`stet test` runs the tests, and `stet prove` proves the claims. Start reading at src/pass.stet, which
+makes one pass, and src/plan.stet, which decides its orders. The terms that the claims use are in
+src/terms, and the tests of the whole program are in src/scenes. [NOTES.md](NOTES.md) has the rules
+that must always hold, and the finer ones that this page leaves out.
