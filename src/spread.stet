@@ -1,4 +1,4 @@
-// How evenly a service's copies are spread. NOTES.md defines "behind", "crowded" and "whole".
+// How evenly a service's copies are spread. README.md defines "behind", "crowded" and "whole".
 import ./declaration { Service }
 import ./hosts { Host }
 import ./terms/moves { crowded, is_behind, whole }
