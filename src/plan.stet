@@ -9,7 +9,7 @@ import ./moving { Pace }
 import ./placing { Ids }
 import ./stopping
 import ./terms/first_copies { is_fair_to, stays_fair }
-import ./terms/matching { all_fit, listed_on, needs_no_orders }
+import ./terms/matching { all_fit, needs_no_orders }
 import ./terms/moves {
   begins_a_move, crowded, has_same_moves, moves_of, moves_once_or_not, under_way,
 }

@@ -5,6 +5,8 @@ proof fn met_is_placed(fleet: [Host], service: Service) {
   claim if is_met(fleet, service) { placed(fleet, service) >= service.copies }
 
   if not is_met(fleet, service) { return }
+
+  // Every copy that's listed can stay, so each is placed.
   prove every host in fleet { placed_on(host, service) >= listed_on(host, service.name) } by {
     counts_agree(host, service)
   }

@@ -6,11 +6,6 @@ proof fn turns_need_no_orders(before: [Host], after: [Host], services: [Service]
   claim if needs_no_orders(before, services) { needs_no_orders(after, services) }
 
   prove every service in services {
-    after.sum(host => listed_on(host, service.name))
-      == before.sum(host => listed_on(host, service.name))
-  }
-
-  prove every service in services {
     if crowded(after, service) { crowded(before, service) }
   }
 }
