@@ -241,12 +241,9 @@ fn least_wanted(fleet: [Host], service: Service, among: [Standing]) -> Spot? {
       host.supplies(service)
     }
 
-    (
-      not host.is_overfull(),
-      host.can_stay(replica, service),
-      -crowd,
-      host.declared.memory_mb - host.live_mb(),
-    )
+    // An overfull host has less than none.
+    room = host.declared.memory_mb - host.live_mb()
+    (room >= 0, host.can_stay(replica, service), -crowd, room)
   })
 }
 
